@@ -1,0 +1,33 @@
+# Notes
+
+## Open questions
+- **What happens to a dropout's rating when the statement is reworded?** The brief says to restore dropouts' last ratings, and also never to pool ratings of different wordings. Restoring only those of the same wording would let a small edit wash out the warning. So a rating of another wording is never counted, but its giver is: agreement also gets a warning if it would be lost had those people rated against it.
+- **Does flagged agreement settle a statement?** Here it does, and the warning goes wherever the verdict goes. The lead may choose to ask it again.
+- **May the lead know who gave a rating?** The brief only hides that from panelists. No screen or download tells the lead either. But she sees who has answered, so she can sometimes work it out, as when one person drops out.
+
+## Who may see and do what
+- An **admin** invites researchers, gives roles and disables accounts. That opens nobody's study to them.
+- A **researcher** or an admin can start a study, and is then its **lead**. She writes its statements, chooses its panel, and opens and closes its rounds. She sees who has answered, and each round's results once it has closed.
+- A **panelist** rates the statements of the open round, and sees their own answers and the results of closed rounds. They don't see who else is on the panel, or a wording that hasn't been put to it yet.
+- **Anyone else,** including someone who has left the panel, can't tell that the study exists.
+
+## Rules that always hold
+1. A panelist never sees who gave a rating or a reason.
+2. Nobody sees another person's answer until its round has closed, not even the lead.
+3. Ratings of different wordings are never pooled. An answer from an old screen is refused.
+4. Agreement is judged on exact counts, and never on a rounded percentage.
+5. Agreement is always flagged if restoring dropouts' last ratings would undo it.
+6. The threshold can't change once the first round has opened.
+7. Only a current panelist can answer, only for themselves, and only while the round is open. Each has one answer to a statement in a round.
+8. No answer is ever deleted, and closing a round counts every answer that was given in it.
+9. What a round asked, and what it found, never change.
+10. Only the lead changes a study, and she can't be on its panel.
+11. Rounds go in order, and a finished study stays finished.
+12. A settled statement isn't reworded, and is only asked again if its agreement is flagged.
+
+## Other rules
+- Ratings go from 1 to 9. 1 to 3 disagree, 4 to 6 are unsure, and 7 to 9 agree. Each needs a reason.
+- A statement is accepted if at least the threshold's share of its ratings agree, and rejected if that share disagree. The threshold is from 51% to 100%.
+- The lead also fixes the fewest ratings that can settle a statement, which is at least two.
+- A statement's dropouts are those who rated it in an earlier round and not in this one, whether they left, were removed or just skipped it.
+- Statements are added and reworded between rounds, and never during one.
