@@ -7,7 +7,7 @@ import ./layout { Field, Shell }
 
 view Home() at "/" in Shell {
   live led = await Server.studies.led()
-  live may_lead = await Server.account.is_staff()
+  live may_lead = await Server.account.may_lead()
 
   <header>
     <h1>"Your studies"</h1>

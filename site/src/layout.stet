@@ -31,7 +31,7 @@ pub view Doorway(children: view()) in Layout {
 // Goes around the screens that need an account.
 pub view Shell(children: view()) in Layout {
   live name = await Server.account.my_name()
-  live is_staff = await Server.account.is_staff()
+  live is_admin = await Server.account.is_admin()
 
   task live { await Server.follow_changes() }
 
@@ -39,7 +39,7 @@ pub view Shell(children: view()) in Layout {
     <header>
       <Brand/>
       <div class="row end">
-        if @is_staff { <a class="button ghost" href="/people">"People"</a> }
+        if @is_admin { <a class="button ghost" href="/people">"People"</a> }
         <a class="button ghost" href="/account" aria-label="Your account">
           <Avatar name={@name}/>
           <span class="wide-only">{@name}</span>
