@@ -3,6 +3,7 @@
 import server/members
 import server/saved_state
 import server/store
+import ../share/consensus { Criteria }
 import ./roles { Role }
 
 // A form shows the message that follows each `where`.
@@ -14,7 +15,7 @@ pub type Title = Text
 
 pub type Briefing = Text where it.char_count() <= 3_000, "Keep this to 3,000 characters."
 
-pub data Study { lead_id: Text, title: Title, briefing: Briefing }
+pub data Study { lead_id: Text, title: Title, briefing: Briefing, criteria: Criteria }
 
 pub data StudyIndexes { lead: store.Index<Text> }
 

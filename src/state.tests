@@ -18,7 +18,9 @@ test "only a researcher or an admin can set someone else's name" {
   expect is_allowed("bo", Role.researcher.rank(), current => current.names.put("ann", "Ann"))
 }
 
-fn led_by(lead_id: Str) -> Study { Study { lead_id, title: "Falls", briefing: "" } }
+fn led_by(lead_id: Str) -> Study {
+  Study { lead_id, title: "Falls", briefing: "", criteria: Criteria {} }
+}
 
 test "only its lead changes a study" {
   expect is_allowed("ann", current => current.studies.remove("s"))

@@ -1,19 +1,48 @@
-// Starting a study, and listing a person's own.
+// Starting a study, changing its plan, and listing a person's own.
+import calls { Edit }
 import server/backend { Staff, Tx, User }
+import ../share/consensus { Criteria }
 import ./access
+import ./account
 import ./state { Briefing, State, Study, Title }
 
 // What the lead decides before the first round.
-pub data Plan { title: Title, briefing: Briefing = "" }
+pub data Plan { title: Title, briefing: Briefing = "", criteria: Criteria = Criteria {} }
 
-pub data Listed { key id: Text, title: Text }
-
-export query led(user: User, db: State) -> List<Listed> {
-  access.studies_led(db, user).map(((id, study)) => Listed { id, title: study.title })
+fn Plan.of(study: Study) -> Plan {
+  Plan { title: study.title, briefing: study.briefing, criteria: study.criteria }
 }
 
-export mutation create(lead: Staff, edit db: State, edit tx: Tx, plan: Plan) -> Text {
+// What everyone in a study may know about it.
+pub data Overview { key id: Text, plan: Plan, lead: Text }
+
+fn describe(db: State, id: Str, study: Study) -> Overview {
+  Overview { id, plan: Plan.of(study), lead: account.name_of(db, study.lead_id) }
+}
+
+export query led(user: User, db: State) -> List<Overview> {
+  access.studies_led(db, user).map(((id, study)) => describe(db, id, study))
+}
+
+export query overview(user: User, db: State, id: Text) -> Overview {
+  describe(db, id, access.study_to_lead(db, user, id))
+}
+
+export query plan(user: User, db: State, id: Text) -> Plan {
+  Plan.of(access.study_to_lead(db, user, id))
+}
+
+export mutation create(lead: Staff, edit db: State, edit tx: Tx, new_plan: Plan) -> Text {
+  Plan { title, briefing, criteria } = new_plan
   id = tx.new_id()
-  db.studies.insert(id, Study { lead_id: lead.id, title: plan.title, briefing: plan.briefing })
+  db.studies.insert(id, Study { lead_id: lead.id, title, briefing, criteria })
   id
+}
+
+export mutation revise(user: User, edit db: State, id: Text, change: Edit<Plan>) -> Plan {
+  study = access.study_to_lead(db, user, id)
+  revised = change.over(Plan.of(study))
+  Plan { title, briefing, criteria } = revised
+  db.studies.put(id, Study { ..study, title, briefing, criteria })
+  revised
 }

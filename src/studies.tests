@@ -12,6 +12,7 @@ test "a new study is listed for its lead, newest first, and for nobody else" wit
       tab.click("New study")
       tab.type("Title", title)
       tab.click("Create study")
+      tab.click("Consensus Rounds")
     }
 
     expect tab.texts(css(".study-card h3")) == ["Sleep", "Falls"]
@@ -24,5 +25,36 @@ test "an ordinary member can't start a study" with test_tabs {
     bo = joined("bo")
     expect not bo.open_tab("/").is_visible("New study")
     expect bo.send(Server.studies.create(Plan { title: "Falls" })) fails e and e.kind is :forbidden
+  })
+}
+
+test "the lead sets the threshold, and is told if it's no majority" with test_tabs {
+  play(() => {
+    tab = signed_in("admin").open_tab("/new")
+    tab.type("Title", "Falls")
+    tab.type("Agreement threshold (%)", "50")
+    tab.click("Create study")
+    expect tab.is_visible("Choose a whole percentage from 51 to 100.")
+    tab.type("Agreement threshold (%)", "70")
+    tab.click("Create study")
+    expect tab.has_text(css(".method"), "at least 70% of its ratings are 7 to 9")
+
+    tab.click("Settings")
+    tab.type("Agreement threshold (%)", "80")
+    tab.type("Fewest ratings", "5")
+    tab.click("Save")
+    tab.click("Overview")
+    expect tab.has_text(css(".method"), "at least 80% of its ratings are 7 to 9")
+    expect tab.has_text(css(".method"), "fewer than 5 ratings")
+  })
+}
+
+test "a stale form doesn't overwrite a newer plan" {
+  play(() => {
+    (lead, first) = (signed_in("admin"), Plan { title: "Falls" })
+    id = lead.send(Server.studies.create(first))
+    _ = lead.send(Server.studies.revise(id, Edit.of(first, Plan { title: "Sleep" })))
+    expect lead.send(Server.studies.revise(id, Edit.of(first, Plan { title: "Diet" }))) fails e
+      and e.code == "changed_elsewhere"
   })
 }

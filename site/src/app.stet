@@ -1,10 +1,12 @@
 // The page. Each screen is a view with an address, in one of the files that are imported here.
 import calls { CallError }
 import site
-import ./layout { Doorway }
 import ./account_screen
 import ./home_screen
+import ./layout { Doorway }
+import ./overview_screen
 import ./people_screen
+import ./plan_screens
 import ./reset_screens
 import ./sign_in { SignInForm }
 

@@ -1,0 +1,44 @@
+// A study's first screen.
+import ../../share/consensus { Criteria }
+import ../../src/studies
+import ./study_layout { StudyLayout }
+
+view OverviewScreen(id: Text) at "/studies/{id}" in StudyLayout {
+  live study = await Server.studies.overview(id)
+
+  <div class="columns">
+    if not @study.plan.briefing.is_blank() {
+      <section>
+        <h2>"About this study"</h2>
+        <p class="written">{@study.plan.briefing}</p>
+      </section>
+    }
+    <section>
+      <h2>"How agreement is judged"</h2>
+      <Method criteria={@study.plan.criteria}/>
+    </section>
+  </div>
+}
+
+pub view Method(criteria: Criteria) {
+  <ul class="method">
+    <li>"Each panelist rates each statement from 1 (strongly disagree) to 9 (strongly agree)."</li>
+    <li>
+      "A statement is "
+      <strong>"accepted"</strong>
+      " if at least {criteria.threshold}% of its ratings are 7 to 9, and "
+      <strong>"rejected"</strong>
+      " if at least {criteria.threshold}% are 1 to 3. Nothing is rounded up."
+    </li>
+    <li>
+      "Otherwise, or with fewer than {criteria.quorum} ratings, it stays "
+      <strong>"open"</strong>
+      " for the next round. Ratings of different wordings are never pooled."
+    </li>
+    <li>
+      "Agreement is "
+      <strong>"flagged"</strong>
+      " if it would be lost with the ratings of those who dropped out."
+    </li>
+  </ul>
+}

@@ -1,0 +1,67 @@
+// The forms that start a study and change its plan.
+import editing { Draft }
+import router
+import widgets/toasts
+import ../../src/studies { Plan }
+import ./layout { Field, Shell }
+import ./study_layout { StudyLayout }
+
+view NewStudy() at "/new" in Shell {
+  var draft = Draft<Plan>.blank()
+
+  <title>"New study"</title>
+  <h1>"New study"</h1>
+  <form
+    class="card plan"
+    edits={edit @draft}
+    key={1}
+    on.submit={
+      id = await Server.studies.create(form)
+      router.push("/studies/{id}")
+    }
+  >
+    <PlanFields plan={edit @draft}/>
+    <footer><button class="primary">"Create study"</button></footer>
+  </form>
+}
+
+view Settings(id: Text) at "/studies/{id}/settings" in StudyLayout {
+  live plan = await Server.studies.plan(id)
+  var draft = Draft.of(@plan)
+
+  <form
+    class="card plan"
+    edits={edit @draft}
+    key={id}
+    on.submit={
+      await Server.studies.revise(id, form)
+      toasts.show("Saved.", kind: :success)
+    }
+  >
+    <PlanFields plan={edit @draft}/>
+    <footer><button class="primary">"Save"</button></footer>
+  </form>
+}
+
+view PlanFields(edit plan: Draft<Plan>) {
+  <Field label="Title" value={edit @plan.title} required/>
+  <label>
+    "Briefing for the panel"
+    <textarea
+      rows="5"
+      placeholder="What the recommendations are for, and what to keep in mind when rating them"
+      value={edit @plan.briefing}
+    ></textarea>
+  </label>
+  <div class="columns">
+    <Field
+      label="Agreement threshold (%)"
+      inputmode="numeric"
+      value={edit @plan.criteria.threshold}
+    />
+    <Field label="Fewest ratings" inputmode="numeric" value={edit @plan.criteria.quorum}/>
+  </div>
+  <p class="muted">
+    "A statement is settled when it has at least the fewest ratings, and the threshold's share of them agree or disagree. Both numbers are fixed once the first round opens."
+  </p>
+}

@@ -1,0 +1,28 @@
+// The frame around a study's screens.
+import router
+import ../../src/studies
+import ./layout { Shell }
+
+pub view StudyLayout(id: Text, children: view()) at "/studies/{id}" in Shell {
+  live study = await Server.studies.overview(id)
+  live section: Text = router.segments().get(2) else ""
+
+  <title>{@study.plan.title}</title>
+  <div class="study-header">
+    <h1>{@study.plan.title}</h1>
+    <p class="row muted">"Led by {@study.lead}"</p>
+    <nav class="sections" aria-label="This study">
+      <a href="/studies/{id}" aria-current={if @section == "" { "page" }}>
+        "Overview"
+      </a>
+      <SectionLink id={id} path="settings" label="Settings" current={@section}/>
+    </nav>
+  </div>
+  children()
+}
+
+view SectionLink(id: Str, path: Str, label: Str, current: Str) {
+  <a href="/studies/{id}/{path}" aria-current={if path == current { "page" }}>
+    {label}
+  </a>
+}
