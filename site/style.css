@@ -20,6 +20,12 @@
 .plan { max-width: 44rem }
 .method { display: grid; gap: .5rem; max-width: 44rem }
 
+/* Statements */
+.wording { font-family: var(--serif); font-size: 1.125rem; line-height: 1.45; overflow-wrap: anywhere }
+.statement { display: flex; flex: 1; flex-wrap: wrap; gap: .5rem .75rem; align-items: baseline; min-width: 0 }
+.statement > :is(div, form) { flex: 1 1 14rem; min-width: 0 }
+.ordinal { min-width: 1.5rem; color: var(--muted-foreground); font-variant-numeric: tabular-nums }
+
 /* Signing in */
 .sign-in { width: 100%; max-width: 24rem; margin-inline: auto }
 .signed-out { visibility: hidden }

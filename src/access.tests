@@ -5,6 +5,7 @@ import ./account { joined, signed_in }
 import ./main { play }
 import ./people { invited }
 import ./studies { Plan }
+import ./statements
 
 // This fails if a user can see or change what's another's, or use what's only for staff. It finds
 // each export by itself.
@@ -38,7 +39,8 @@ fn set_up_users(name: Str) -> Customer {
   (signed_out, admin) = (joined("old-{name}"), signed_in("admin"))
   expect signed_out.post("/_calls/sign_out", "").status() == 204
   (lead, _) = invited(name, :researcher)
-  _ = lead.send(Server.studies.create(Plan { title: "Study of {name}" }))
+  id = lead.send(Server.studies.create(Plan { title: "Study of {name}" }))
+  lead.send(Server.statements.add(id, "Walk with {name}.\nSwim with {name}."))
   Customer {
     people: [lead],
     staff: [admin],

@@ -15,6 +15,9 @@ pub type Title = Text
 
 pub type Briefing = Text where it.char_count() <= 3_000, "Keep this to 3,000 characters."
 
+pub type Wording = Text
+  where not it.is_blank() and it.char_count() <= 600, "Enter a statement of up to 600 characters."
+
 pub data Study { lead_id: Text, title: Title, briefing: Briefing, criteria: Criteria }
 
 pub data StudyIndexes { lead: store.Index<Text> }
@@ -23,9 +26,13 @@ pub StudyIndexes is store.Indexes<Text, Study> {
   fn add_keys(edit self, _id: Text, study: Study) { @lead.add(study.lead_id) }
 }
 
+// `wording` is what the next round will ask. Statements are listed in order of `place`.
+pub data Statement { wording: Wording, place: Int }
+
 pub type State {
   pub names: store.Table<Text, UserName> = store.Table(),  // by user
   pub studies: store.Table<Text, Study, store.InMemory, StudyIndexes> = store.Table(),
+  pub statements: store.Table<(Text, Text), Statement> = store.Table(),  // by study and id
 }
 
 pub State is store.Tables
@@ -51,7 +58,7 @@ pub State is saved_state.Stored {
   // This runs after every change, whichever mutation, job or sign-up made it. If a rule is broken,
   // nothing is saved.
   fn rules(before: State, after: State, edit tx: saved_state.Tx) {
-    State { names, studies } = after
+    State { names, studies, statements } = after
 
     only_own_name = names.all_changes(before.names, (member_id, _, _) => member_id == tx.user_id)
     tx.guard_rule(
@@ -61,6 +68,17 @@ pub State is saved_state.Stored {
 
     only_own_studies = studies.all_old_rows(before.studies, study => study.lead_id == tx.user_id)
       and studies.all_new_values(before.studies, study => study.lead_id, id => id == tx.user_id)
+      and statements.all_changes(before.statements, (key, _, _) => before.leads(tx.user_id, key.0))
     tx.guard_rule("only its lead changes a study", only_own_studies)
   }
+}
+
+fn State.leads(self, user_id: Str, study_id: Str) -> Bool {
+  @studies.get(study_id) is some(study) and study.lead_id == user_id
+}
+
+// A study's statements, in the order that they're numbered, each with its id.
+pub fn State.statements_of(self, study_id: Str) -> List<(Text, Statement)> {
+  rows = @statements.all().under(study_id).map(row => (copy row.key().1, row.value()))
+  rows.sorted_by(((_, statement)) => statement.place)
 }

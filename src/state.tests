@@ -28,3 +28,9 @@ test "only its lead changes a study" {
   expect not is_allowed(each("ann", "bo"), current => current.studies.put("s", led_by("bo")))
   expect not is_allowed("bo", current => current.studies.put("t", led_by("ann")))
 }
+
+test "only its lead changes a study's statements" {
+  statement = Statement { wording: "Walk daily.", place: 1 }
+  expect is_allowed("ann", current => current.statements.put(("s", "2"), statement))
+  expect not is_allowed("bo", current => current.statements.put(("s", "2"), statement))
+}

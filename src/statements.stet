@@ -1,0 +1,91 @@
+// The lead's list of statements.
+import calls { Edit, Seen }
+import unicode
+import server/backend { Tx, User }
+import ./access
+import ./state { State, Statement }
+
+pub type Wording = state.Wording
+
+const max_statements = 200
+
+pub data Item { key id: Text, wording: Wording }
+
+export query list(user: User, db: State, id: Text) -> List<Item> {
+  _ = access.study_to_lead(db, user, id)
+  db.statements_of(id)
+    .map(((statement_id, saved)) => Item { id: statement_id, wording: saved.wording })
+}
+
+// Adds a statement for each line that isn't blank.
+export mutation add(user: User, edit db: State, edit tx: Tx, id: Text, lines: Text) {
+  _ = access.study_to_lead(db, user, id)
+  typed = lines.lines().filter(line => not unicode.trim(line).is_empty())
+  if typed.is_empty() {
+    fail calls.invalid("Enter at least one statement.", field: "lines")
+  }
+
+  if db.statements.count_under(id) + typed.size > max_statements {
+    fail calls.invalid("A study can have up to {max_statements} statements.", field: "lines")
+  }
+
+  for line in typed {
+    wording = tidy(line)
+    check_is_new(db, id, wording)
+    place = (db.statements_of(id).last()?.1.place else 0) + 1
+    db.statements.insert((id, tx.new_id()), Statement { wording, place })
+  }
+}
+
+export mutation reword(
+  user: User,
+  edit db: State,
+  id: Text,
+  statement_id: Text,
+  change: Edit<Wording>,
+) -> Wording {
+  _ = access.study_to_lead(db, user, id)
+  saved = find(db, id, statement_id)
+  wording = tidy(change.over(saved.wording))
+  if wording != saved.wording {
+    check_is_new(db, id, wording)
+    db.statements.put((id, statement_id), Statement { ..saved, wording })
+  }
+
+  wording
+}
+
+export mutation remove(user: User, edit db: State, id: Text, seen: Seen<Item>) {
+  _ = access.study_to_lead(db, user, id)
+  statement_id = seen.value.id
+  seen.check_unchanged(Item { id: statement_id, wording: find(db, id, statement_id).wording })
+  db.statements.remove((id, statement_id))
+}
+
+// Puts a statement just before another, or else last.
+export mutation move(user: User, edit db: State, id: Text, statement_id: Text, before: Text?) {
+  _ = access.study_to_lead(db, user, id)
+  _ = find(db, id, statement_id)
+  var order = db.statements_of(id).map(((other, _)) => other).filter(other => other != statement_id)
+  order.insert(order.find_where(other => other == before) else order.size, statement_id)
+  for place, other in order {
+    _ = db.statements.update((id, other), statement => { statement.place = place })
+  }
+}
+
+fn find(db: State, id: Str, statement_id: Str) -> Statement {
+  db.statements.get((id, statement_id))
+    else fail calls.not_found("That statement has been removed.")
+}
+
+// Wordings are told apart by their text, so spacing that nobody can see mustn't make a new one.
+fn tidy(typed: Str) -> Wording {
+  Wording.of(unicode.trim(typed).words().list().join(" "))
+    else fail calls.invalid("Keep each statement to between 1 and 600 characters.")
+}
+
+fn check_is_new(db: State, id: Str, wording: Str) {
+  if db.statements.all().under(id).values().any(other => other.wording == wording) {
+    fail calls.invalid("“{wording}” would be in the list twice.")
+  }
+}
