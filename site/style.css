@@ -26,6 +26,9 @@
 .statement > :is(div, form) { flex: 1 1 14rem; min-width: 0 }
 .ordinal { min-width: 1.5rem; color: var(--muted-foreground); font-variant-numeric: tabular-nums }
 
+/* The panel */
+.seat-buttons { display: flex; justify-content: end; gap: .25rem }
+
 /* Signing in */
 .sign-in { width: 100%; max-width: 24rem; margin-inline: auto }
 .signed-out { visibility: hidden }

@@ -3,6 +3,7 @@ import server/scenarios { anonymous }
 import server/two_worlds
 import ./account { joined, signed_in }
 import ./main { play }
+import ./panel { seat_id, seated }
 import ./people { invited }
 import ./studies { Plan }
 import ./statements
@@ -41,10 +42,19 @@ fn set_up_users(name: Str) -> Customer {
   (lead, _) = invited(name, :researcher)
   id = lead.send(Server.studies.create(Plan { title: "Study of {name}" }))
   lead.send(Server.statements.add(id, "Walk with {name}.\nSwim with {name}."))
+  panelist = seated(lead, id, "expert-{name}")
+  leaver = seated(lead, id, "left-{name}")
   Customer {
-    people: [lead],
+    people: [copy lead, copy panelist],
     staff: [admin],
     staff_only: ["/_calls/people/*"],
-    refused: [(signed_out, "/_calls/account/my_name")],
+    refused: [(signed_out, "/_calls/account/my_name"), (panelist, only_for_leads)],
+    leavers: [(leaver, lead.new_call(Server.panel.remove(id, seat_id(lead, id, "left-{name}"))))],
   }
 }
+
+// What a panelist may use comes after `except`, so that a route that's added later is refused too.
+const only_for_leads = """
+  /_calls/* except /_calls/account/* /_calls/reset/* /_calls/session /_calls/sign_out
+  /_calls/studies/mine /_calls/studies/overview /_calls/panel/leave
+  """

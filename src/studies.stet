@@ -14,19 +14,23 @@ fn Plan.of(study: Study) -> Plan {
 }
 
 // What everyone in a study may know about it.
-pub data Overview { key id: Text, plan: Plan, lead: Text }
+pub data Overview { key id: Text, plan: Plan, lead: Text, is_lead: Bool }
 
-fn describe(db: State, id: Str, study: Study) -> Overview {
-  Overview { id, plan: Plan.of(study), lead: account.name_of(db, study.lead_id) }
+fn describe(db: State, user: User, id: Str) -> Overview {
+  study = access.study_to_view(db, user, id)
+  Overview {
+    id,
+    plan: Plan.of(study),
+    lead: account.name_of(db, study.lead_id),
+    is_lead: access.leads(user, study),
+  }
 }
 
-export query led(user: User, db: State) -> List<Overview> {
-  access.studies_led(db, user).map(((id, study)) => describe(db, id, study))
+export query mine(user: User, db: State) -> List<Overview> {
+  access.own_study_ids(db, user).map(id => describe(db, user, id))
 }
 
-export query overview(user: User, db: State, id: Text) -> Overview {
-  describe(db, id, access.study_to_lead(db, user, id))
-}
+export query overview(user: User, db: State, id: Text) -> Overview { describe(db, user, id) }
 
 export query plan(user: User, db: State, id: Text) -> Plan {
   Plan.of(access.study_to_lead(db, user, id))

@@ -16,7 +16,7 @@ test "a new study is listed for its lead, newest first, and for nobody else" wit
     }
 
     expect tab.texts(css(".study-card h3")) == ["Sleep", "Falls"]
-    expect joined("bo").send(Server.studies.led()).is_empty()
+    expect joined("bo").send(Server.studies.mine()).is_empty()
   })
 }
 

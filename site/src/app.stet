@@ -5,6 +5,7 @@ import ./account_screen
 import ./home_screen
 import ./layout { Doorway }
 import ./overview_screen
+import ./panel_screen
 import ./people_screen
 import ./plan_screens
 import ./reset_screens

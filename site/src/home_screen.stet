@@ -5,7 +5,7 @@ import ../../src/studies
 import ./layout { Shell }
 
 view Home() at "/" in Shell {
-  live led = await Server.studies.led()
+  live mine = await Server.studies.mine()
   live may_lead = await Server.account.may_lead()
 
   <header>
@@ -14,7 +14,7 @@ view Home() at "/" in Shell {
       <a class="button primary" href="/new"><Icon name={icons.plus}/>"New study"</a>
     }
   </header>
-  for study in @led {
+  for study in @mine {
     <a class="card study-card" href="/studies/{study.id}"><h3>{study.plan.title}</h3></a>
   }
 }

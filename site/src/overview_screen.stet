@@ -1,5 +1,8 @@
 // A study's first screen.
+import router
+import widgets/dialog
 import ../../share/consensus { Criteria }
+import ../../src/panel
 import ../../src/studies
 import ./study_layout { StudyLayout }
 
@@ -18,6 +21,21 @@ view OverviewScreen(id: Text) at "/studies/{id}" in StudyLayout {
       <Method criteria={@study.plan.criteria}/>
     </section>
   </div>
+  if not @study.is_lead { <LeavePanel id={id}/> }
+}
+
+view LeavePanel(id: Text) {
+  action leave() {
+    skip if running
+
+    detail = "The answers that you've given stay in the study. Only its lead can let you back in."
+    if await dialog.confirm("Leave this panel?", detail, accept: "Leave", is_destructive: true) {
+      await Server.panel.leave(id)
+      router.push("/")
+    }
+  }
+
+  <p><button class="ghost small" on.click={leave()}>"Leave this panel"</button></p>
 }
 
 pub view Method(criteria: Criteria) {

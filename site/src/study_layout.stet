@@ -15,8 +15,11 @@ pub view StudyLayout(id: Text, children: view()) at "/studies/{id}" in Shell {
       <a href="/studies/{id}" aria-current={if @section == "" { "page" }}>
         "Overview"
       </a>
-      <SectionLink id={id} path="statements" label="Statements" current={@section}/>
-      <SectionLink id={id} path="settings" label="Settings" current={@section}/>
+      if @study.is_lead {
+        <SectionLink id={id} path="statements" label="Statements" current={@section}/>
+        <SectionLink id={id} path="panel" label="Panel" current={@section}/>
+        <SectionLink id={id} path="settings" label="Settings" current={@section}/>
+      }
     </nav>
   </div>
   children()

@@ -1,0 +1,39 @@
+// Reads a list of people, as it's pasted from a mail or a spreadsheet.
+import calls
+import email { Email }
+import ./state { UserName }
+
+pub data Invitee { name: UserName, email: Text }
+
+pub fn parse(lines: Str) -> List<Invitee> {
+  typed = lines.lines().filter(line => not line.is_blank())
+  if typed.is_empty() {
+    fail calls.invalid("Enter at least one person.", field: "lines")
+  }
+
+  typed.map(line => {
+    parse_line(line) else fail calls.invalid(
+      "“{line.trim().first_bytes(80)}” isn't a name and one email address.",
+      field: "lines",
+    )
+  })
+}
+
+// The name is whatever isn't the address. Without one, the address serves as the name.
+fn parse_line(line: Str) -> Invitee? {
+  var spaced = Text(line)
+  for mark in ["<", ">", ",", ";", "\""] { spaced = spaced.replace(mark, " ") }
+  words = spaced.words().list()
+  [address] = words.filter(word => word.has('@')) else return none
+  _ = try Email.read(address)
+  name = words.filter(word => word != address).join(" ")
+  Invitee {
+    name: try UserName.of(if name.is_empty() { Text(address) } else { name }),
+    email: address,
+  }
+}
+
+expect parse_line("Ann Lee <ann@x.org>") == Invitee { name: "Ann Lee", email: "ann@x.org" }
+expect parse_line("ann@x.org\tAnn O'Lee,") == Invitee { name: "Ann O'Lee", email: "ann@x.org" }
+expect parse_line("ann@x.org") == Invitee { name: "ann@x.org", email: "ann@x.org" }
+expect parse_line(each("Ann Lee", "Ann ann@", "ann@x.org, bo@x.org")) is none

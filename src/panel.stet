@@ -1,0 +1,91 @@
+// Who is on a study's panel. Only its lead sees that.
+import calls
+import fields
+import server/backend { After, Staff, Tx, User }
+import server/members
+import server/password_reset
+import ./access
+import ./account_mail
+import ./invitees { Invitee }
+import ./state { database, Seat, State }
+
+const max_panel_size = 100
+
+// `invited` is someone who hasn't chosen a password yet, and `locked_out` someone whose account an
+// admin has disabled or removed.
+pub type Standing = joined | invited | locked_out | left
+
+pub data Panelist { key id: Text, name: Text, email: Text, standing: Standing }
+
+pub Panelist is fields.Fields
+
+export query list(user: User, id: Text) -> List<Panelist> {
+  db = database.state()  // A query that takes the State itself can't read the accounts.
+  _ = access.study_to_lead(db, user, id)
+  db.seats.all().under(id).to_list().map(((key, seat)) => Panelist {
+    id: key.1,
+    name: seat.name,
+    email: seat.email,
+    standing: standing(seat, database.members().get(key.1)),
+  })
+}
+
+fn standing(seat: Seat, account: members.Member?) -> Standing {
+  if not seat.is_active { return :left }
+  member = account else return :locked_out
+  if member.disabled { :locked_out } else if member.invited { :invited } else { :joined }
+}
+
+// Seats a person for each line. Those who have no password yet are mailed a link to choose one, so
+// inviting them again sends a new link.
+export mutation invite(_: Staff, id: Text, lines: Text) -> After<Invitations, ()> {
+  account_mail.check_can_send()
+  After(Invitations { id, lines })
+}
+
+data Invitations { id: Text, lines: Text }
+
+Invitations is backend.Change {
+  fn save(self, lead: Staff, edit db: State, edit tx: Tx) {
+    study = access.study_to_lead(db, User.of_staff(lead), @id)
+    for invitee in invitees.parse(@lines) {
+      member_id = account_for(lead, edit db, edit tx, invitee)
+      if member_id == study.lead_id {
+        fail calls.invalid("You can't be on the panel of a study that you lead.", field: "lines")
+      }
+
+      db.seats.put((@id, member_id), Seat { name: invitee.name, email: invitee.email })
+      if db.panelists_of(@id).size > max_panel_size {
+        fail calls.invalid("A panel can have up to {max_panel_size} people.", field: "lines")
+      }
+    }
+  }
+}
+
+// Returns the id of the account that has this address, which is made if there's none.
+fn account_for(lead: Staff, edit db: State, edit tx: Tx, invitee: Invitee) -> Text {
+  // A researcher can't renew a link that an admin has sent to another researcher.
+  if tx.members.by_name(invitee.email) is some(known)
+      and (not known.invited or known.disabled or known.role >= lead.role) {
+    return known.id
+  }
+
+  member = password_reset.invite(edit tx, invitee.email, members.as_staff(lead), database)
+  if not db.names.has(member.id) { db.names.put(member.id, invitee.name) }
+  member.id
+}
+
+export mutation remove(user: User, edit db: State, id: Text, panelist_id: Text) {
+  _ = access.study_to_lead(db, user, id)
+  vacate(edit db, id, panelist_id)
+}
+
+export mutation leave(user: User, edit db: State, id: Text) {
+  _ = access.study_to_answer(db, user, id)
+  vacate(edit db, id, user.id)
+}
+
+fn vacate(edit db: State, id: Str, panelist_id: Str) {
+  seat = db.seats.get((id, panelist_id)) else fail calls.not_found("They aren't on this panel.")
+  db.seats.put((id, panelist_id), Seat { ..seat, is_active: false })
+}

@@ -1,0 +1,84 @@
+import test_tabs { css }
+import server/scenarios { TestClient, anonymous, checkpoint }
+import ./account { joined, mailed_code, signed_in }
+import ./main { play }
+import ./reset
+import ./studies { Plan }
+
+with scenarios
+
+// Invites someone new to a panel, and has them choose a password.
+pub fn seated(lead: TestClient, id: Str, name: Str) -> TestClient {
+  since = checkpoint()
+  lead.send(Server.panel.invite(id, "{name} <{name}@example.com>"))
+  anonymous().send(Server.reset.set_password(mailed_code(name, since), "a-password"))
+  signed_in(name)
+}
+
+pub fn seat_id(lead: TestClient, id: Str, name: Str) -> Text {
+  copy (lead.send(Server.panel.list(id)).first_where(it => it.name == name)
+    else panic("not listed")).id
+}
+
+fn new_study(lead: TestClient) -> Text { lead.send(Server.studies.create(Plan { title: "Falls" })) }
+
+test "the lead invites a newcomer and a member, and removes one" with test_tabs {
+  play(() => {
+    (lead, cy) = (signed_in("admin"), joined("cy"))
+    id = new_study(lead)
+    tab = lead.open_tab("/studies/{id}/panel")
+    tab.type("Experts to invite", "Cy Tan, CY@example.com\n\nBo Lind <bo@example.com>")
+    tab.click("Invite")
+    expect tab.texts(css("tbody .status")) == ["Hasn't signed up", "On the panel"]
+    expect cy.open_tab("/").is_visible("Falls")
+
+    tab.click("Remove Cy Tan")
+    tab.click(css("dialog button", text: "Remove"))
+    expect tab.texts(css("tbody .status")) == ["Hasn't signed up", "Left"]
+    expect cy.send(Server.studies.overview(id)) fails e and e.kind is :not_found
+    expect cy.send(Server.studies.mine()).is_empty()
+
+    tab.click("Invite Cy Tan again")
+    expect cy.send(Server.studies.overview(id)).lead == "Admin"
+  })
+}
+
+test "inviting a newcomer again sends a new link, and keeps their one seat" {
+  play(() => {
+    lead = signed_in("admin")
+    (id, since) = (new_study(lead), checkpoint())
+    lead.send(Server.panel.invite(id, "bo@example.com"))
+    _ = mailed_code("bo", since)
+    _ = seated(lead, id, "bo")
+    expect lead.send(Server.panel.list(id)).map(it => it.standing) == [Standing.joined]
+  })
+}
+
+test "a list that has a mistake invites nobody" {
+  play(() => {
+    lead = signed_in("admin")
+    id = new_study(lead)
+    (line, refusal) = each(
+      ("Cy Tan", "“Cy Tan” isn't a name and one email address."),
+      ("Me, Admin@example.com", "You can't be on the panel of a study that you lead."),
+    )
+
+    expect lead.send(Server.panel.invite(id, "bo@example.com\n{line}")) fails e
+      and e.message == refusal
+    expect lead.send(Server.panel.list(id)).is_empty()
+  })
+}
+
+test "a panelist can't see the panel, but can leave it" with test_tabs {
+  play(() => {
+    lead = signed_in("admin")
+    id = new_study(lead)
+    tab = seated(lead, id, "bo").open_tab("/studies/{id}/panel")
+    expect tab.is_visible("Only the study's lead can do that.")
+    tab.visit("/studies/{id}")
+    tab.click("Leave this panel")
+    tab.click("Leave")
+    expect tab.address() == "/" and not tab.is_visible("Falls")
+    expect lead.send(Server.panel.list(id))[0].standing is :left
+  })
+}
