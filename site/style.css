@@ -20,6 +20,8 @@
 .plan { max-width: 44rem }
 .method { display: grid; gap: .5rem; max-width: 44rem }
 
+.next-step { border-inline-start: 3px solid var(--primary) }
+
 /* Statements */
 .wording { font-family: var(--serif); font-size: 1.125rem; line-height: 1.45; overflow-wrap: anywhere }
 .statement { display: flex; flex: 1; flex-wrap: wrap; gap: .5rem .75rem; align-items: baseline; min-width: 0 }

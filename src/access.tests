@@ -1,7 +1,9 @@
 import server/access_test { Customer }
-import server/scenarios { anonymous }
+import server/scenarios { TestClient, anonymous }
 import server/two_worlds
+import ../share/consensus { Criteria }
 import ./account { joined, signed_in }
+import ./helpers { Trial }
 import ./main { play }
 import ./panel { seat_id, seated }
 import ./people { invited }
@@ -40,10 +42,11 @@ fn set_up_users(name: Str) -> Customer {
   (signed_out, admin) = (joined("old-{name}"), signed_in("admin"))
   expect signed_out.post("/_calls/sign_out", "").status() == 204
   (lead, _) = invited(name, :researcher)
-  id = lead.send(Server.studies.create(Plan { title: "Study of {name}" }))
-  lead.send(Server.statements.add(id, "Walk with {name}.\nSwim with {name}."))
-  panelist = seated(lead, id, "expert-{name}")
-  leaver = seated(lead, id, "left-{name}")
+  _ = start_study(lead, "draft of {name}")
+  id = start_study(lead, name)
+  (panelist, leaver) = (seated(lead, id, "expert-{name}"), seated(lead, id, "left-{name}"))
+  trial = Trial { id, lead, panel: [panelist, leaver] }
+  trial.open_round()
   Customer {
     people: [copy lead, copy panelist],
     staff: [admin],
@@ -51,6 +54,13 @@ fn set_up_users(name: Str) -> Customer {
     refused: [(signed_out, "/_calls/account/my_name"), (panelist, only_for_leads)],
     leavers: [(leaver, lead.new_call(Server.panel.remove(id, seat_id(lead, id, "left-{name}"))))],
   }
+}
+
+fn start_study(lead: TestClient, name: Str) -> Text {
+  plan = Plan { title: "Study of {name}", criteria: Criteria { quorum: 2 } }
+  id = lead.send(Server.studies.create(plan))
+  lead.send(Server.statements.add(id, "Walk with {name}.\nSwim with {name}."))
+  id
 }
 
 // What a panelist may use comes after `except`, so that a route that's added later is refused too.

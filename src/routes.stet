@@ -6,6 +6,7 @@ import ./account_mail
 import ./panel
 import ./people
 import ./reset
+import ./rounds
 import ./state { database }
 import ./statements
 import ./studies
@@ -23,6 +24,7 @@ pub fn add(edit router: backend.Router) {
   panel.add_routes(edit router)
   people.add_routes(edit router)
   reset.add_routes(edit router)
+  rounds.add_routes(edit router)
   statements.add_routes(edit router)
   studies.add_routes(edit router)
   backend.add_sign_out(edit router, database)

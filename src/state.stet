@@ -1,5 +1,8 @@
-// What the server saves, and the rules that it follows. Rows are held in memory, and each change is
-// synced to a log on disk before the reply is sent.
+// What the server saves. Rows are held in memory, and each change is synced to a log on disk before
+// the reply is sent. rules.stet has what every change must keep true.
+part rules
+
+import time
 import server/members
 import server/saved_state
 import server/store
@@ -18,7 +21,20 @@ pub type Briefing = Text where it.char_count() <= 3_000, "Keep this to 3,000 cha
 pub type Wording = Text
   where not it.is_blank() and it.char_count() <= 600, "Enter a statement of up to 600 characters."
 
-pub data Study { lead_id: Text, title: Title, briefing: Briefing, criteria: Criteria }
+pub type Note = Text where it.char_count() <= 1_000, "Keep the note to 1,000 characters."
+
+// A study is `rating` while a round is open, and `reviewing` between rounds.
+pub type Stage = draft | rating | reviewing | finished
+
+// `round` is the latest that has opened, and 0 in a draft.
+pub data Study {
+  lead_id: Text,
+  title: Title,
+  briefing: Briefing,
+  criteria: Criteria,
+  stage: Stage = :draft,
+  round: Int = 0,
+}
 
 pub data StudyIndexes { lead: store.Index<Text> }
 
@@ -40,6 +56,13 @@ pub SeatIndexes is store.Indexes<(Text, Text), Seat> {
   }
 }
 
+// `due` is only a request. A round is open until its lead closes it.
+pub data Round { opened: Moment, due: time.Date?, note: Note }
+
+// A question is one statement as one round asked it. Its key is the study, the statement and the
+// round.
+pub type QuestionKey = (Text, Text, Int)
+
 pub type State {
   pub names: store.Table<Text, UserName> = store.Table(),  // by user
   pub studies: store.Table<Text, Study, store.InMemory, StudyIndexes> = store.Table(),
@@ -47,6 +70,8 @@ pub type State {
 
   // By study and user.
   pub seats: store.Table<(Text, Text), Seat, store.InMemory, SeatIndexes> = store.Table(),
+  pub rounds: store.Table<(Text, Int), Round> = store.Table(),  // by study and number
+  pub questions: store.Table<QuestionKey, Wording> = store.Table(),
 }
 
 pub State is store.Tables
@@ -69,35 +94,16 @@ pub State is saved_state.Stored {
   keeps_jobs = true
   staff_role = Role.researcher.rank()  // The lowest rank for an export that takes `Staff`.
 
-  // This runs after every change, whichever mutation, job or sign-up made it. If a rule is broken,
-  // nothing is saved.
+  // This runs after every change, whichever mutation or job made it. If a rule is broken, nothing
+  // is saved.
   fn rules(before: State, after: State, edit tx: saved_state.Tx) {
-    State { names, studies, statements, seats } = after
+    // A new table won't compile until it's listed here, as a reminder to give it rules.
+    State { names: _, studies: _, statements: _, seats: _, rounds: _, questions: _ } = after
 
-    only_own_name = names.all_changes(before.names, (member_id, _, _) => member_id == tx.user_id)
-    tx.guard_rule(
-      "only a researcher or an admin can set someone else's name",
-      only_own_name or tx.role >= Role.researcher.rank(),
-    )
-
-    only_own_studies = studies.all_old_rows(before.studies, study => study.lead_id == tx.user_id)
-      and studies.all_new_values(before.studies, study => study.lead_id, id => id == tx.user_id)
-      and statements.all_changes(before.statements, (key, _, _) => before.leads(tx.user_id, key.0))
-    tx.guard_rule("only its lead changes a study", only_own_studies)
-
-    only_lead_seats = seats.all_changes(before.seats, (key, _, seat) => {
-      before.leads(tx.user_id, key.0) or (key.1 == tx.user_id and seat?.is_active == false)
-    })
-
-    tx.guard_rule("only its lead changes a panel, though anyone may leave it", only_lead_seats)
-
-    lead_is_apart = seats.all_changes(before.seats, (key, _, _) => not after.leads(key.1, key.0))
-    tx.guard_rule("a lead isn't on her own panel", lead_is_apart)
+    guard_people(before, after, edit tx)
+    guard_studies(before, after, edit tx)
+    guard_rounds(before, after, edit tx)
   }
-}
-
-fn State.leads(self, user_id: Str, study_id: Str) -> Bool {
-  @studies.get(study_id) is some(study) and study.lead_id == user_id
 }
 
 // A study's statements, in the order that they're numbered, each with its id.
@@ -117,4 +123,9 @@ pub fn State.panelists_of(self, study_id: Str) -> List<Text> {
     .to_list()
     .filter(((_, seat)) => seat.is_active)
     .map(((key, _)) => key.1)
+}
+
+// The ids of the statements that a round asked, in the order that they're numbered.
+pub fn State.asked_in(self, study_id: Str, round: Int) -> List<Text> {
+  @statements_of(study_id).map(((id, _)) => id).filter(id => @questions.has((study_id, id, round)))
 }

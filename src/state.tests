@@ -1,16 +1,32 @@
-// These tests break each rule in `State.rules` on purpose. The mutations never do, so nothing else
+// These tests break each rule in rules.stet on purpose. The mutations never do, so nothing else
 // would notice if a rule were weakened or removed.
 
-// Returns whether the rules let `user_id` make this edit, starting from a State in which Ann leads
-// a study that has Bo on its panel.
-fn is_allowed(user_id: Str, role: Int = 0, make_edit: fn(edit State)) -> Bool {
-  var before = State {}
-  before.studies.insert("s", led_by("ann"))
-  before.seats.insert(("s", "bo"), seat(true))
+// Ann leads a study, and Bo is on its panel. Unless it's a draft, round 1 has asked one statement.
+fn sample(stage: Stage) -> State {
+  var current = State {}
+  current.studies.insert("s", Study {
+    ..led_by("ann"),
+    stage,
+    round: if stage is :draft { 0 } else { 1 },
+  })
+
+  current.seats.insert(("s", "bo"), seat(true))
+  current.statements.insert(("s", "1"), Statement { wording: "Walk.", place: 1 })
+  if stage is not :draft { current.questions.insert(("s", "1", 1), "Walk.") }
+  current
+}
+
+fn is_allowed(
+  user_id: Str,
+  role: Int = 0,
+  stage: Stage = :draft,
+  make_edit: fn(edit State),
+) -> Bool {
+  before = sample(stage)
   var after = copy before, tx = saved_state.fake_tx(user_id, Moment.epoch(), role)
   make_edit(edit after)
   saved_state.run_rules(before, after, edit tx)
-  tx.broken_rule is none  // It's an Error, whose text() is the rule's message, or else its name.
+  tx.broken_rule is none
 }
 
 test "only a researcher or an admin can set someone else's name" {
@@ -47,4 +63,42 @@ test "only its lead changes a panel, though anyone may leave it" {
 
 test "a lead isn't on her own panel" {
   expect not is_allowed("ann", current => current.seats.put(("s", "ann"), seat(true)))
+}
+
+fn move_to(edit current: State, stage: Stage, round: Int) {
+  current.studies.put("s", Study { ..led_by("ann"), stage, round })
+}
+
+test "the threshold is fixed once the first round has opened" {
+  stage = each(Stage.draft, Stage.rating, Stage.reviewing, Stage.finished)
+  criteria = each(Criteria { threshold: 60 }, Criteria { quorum: 2 })
+  is_changed = is_allowed("ann", stage: stage, current => {
+    _ = current.studies.update("s", study => { study.criteria = criteria })
+  })
+
+  expect is_changed == (stage is :draft)
+}
+
+test "rounds go in order, and a finished study stays finished" {
+  expect is_allowed("ann", current => move_to(edit current, :rating, 1))
+  expect is_allowed("ann", stage: :rating, current => move_to(edit current, :reviewing, 1))
+  expect not is_allowed("ann", current => move_to(edit current, :rating, 2))
+  expect not is_allowed("ann", stage: :rating, current => move_to(edit current, :draft, 0))
+  expect not is_allowed("ann", stage: :reviewing, current => move_to(edit current, :rating, 1))
+  expect not is_allowed("ann", stage: :finished, current => move_to(edit current, :rating, 2))
+  expect not is_allowed("ann", stage: :finished, current => current.studies.remove("s"))
+}
+
+test "what a round asked never changes" {
+  expect not is_allowed(
+    "ann",
+    stage: :rating,
+    current => current.questions.put(("s", "1", 1), "Run."),
+  )
+  expect not is_allowed("ann", stage: :rating, current => current.questions.remove(("s", "1", 1)))
+  expect not is_allowed(
+    "ann",
+    stage: :rating,
+    current => current.questions.put(("s", "2", 1), "Run."),
+  )
 }

@@ -3,6 +3,7 @@ import calls { Edit, Seen }
 import unicode
 import server/backend { Tx, User }
 import ./access
+import ./rounds { check_between_rounds }
 import ./state { State, Statement }
 
 pub type Wording = state.Wording
@@ -19,7 +20,7 @@ export query list(user: User, db: State, id: Text) -> List<Item> {
 
 // Adds a statement for each line that isn't blank.
 export mutation add(user: User, edit db: State, edit tx: Tx, id: Text, lines: Text) {
-  _ = access.study_to_lead(db, user, id)
+  check_between_rounds(access.study_to_lead(db, user, id))
   typed = lines.lines().filter(line => not unicode.trim(line).is_empty())
   if typed.is_empty() {
     fail calls.invalid("Enter at least one statement.", field: "lines")
@@ -44,7 +45,7 @@ export mutation reword(
   statement_id: Text,
   change: Edit<Wording>,
 ) -> Wording {
-  _ = access.study_to_lead(db, user, id)
+  check_between_rounds(access.study_to_lead(db, user, id))
   saved = find(db, id, statement_id)
   wording = tidy(change.over(saved.wording))
   if wording != saved.wording {
@@ -56,15 +57,22 @@ export mutation reword(
 }
 
 export mutation remove(user: User, edit db: State, id: Text, seen: Seen<Item>) {
-  _ = access.study_to_lead(db, user, id)
+  check_between_rounds(access.study_to_lead(db, user, id))
   statement_id = seen.value.id
   seen.check_unchanged(Item { id: statement_id, wording: find(db, id, statement_id).wording })
+  if db.questions.count_under((id, statement_id)) > 0 {
+    fail calls.invalid("The panel has been asked that statement, so it stays in the record.")
+  }
+
   db.statements.remove((id, statement_id))
 }
 
 // Puts a statement just before another, or else last.
 export mutation move(user: User, edit db: State, id: Text, statement_id: Text, before: Text?) {
-  _ = access.study_to_lead(db, user, id)
+  if access.study_to_lead(db, user, id).stage is not :draft {
+    fail calls.invalid("The statements keep their numbers once round 1 has opened.")
+  }
+
   _ = find(db, id, statement_id)
   var order = db.statements_of(id).map(((other, _)) => other).filter(other => other != statement_id)
   order.insert(order.find_where(other => other == before) else order.size, statement_id)

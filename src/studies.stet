@@ -4,7 +4,7 @@ import server/backend { Staff, Tx, User }
 import ../share/consensus { Criteria }
 import ./access
 import ./account
-import ./state { Briefing, State, Study, Title }
+import ./state { Briefing, Stage, State, Study, Title }
 
 // What the lead decides before the first round.
 pub data Plan { title: Title, briefing: Briefing = "", criteria: Criteria = Criteria {} }
@@ -14,7 +14,7 @@ fn Plan.of(study: Study) -> Plan {
 }
 
 // What everyone in a study may know about it.
-pub data Overview { key id: Text, plan: Plan, lead: Text, is_lead: Bool }
+pub data Overview { key id: Text, plan: Plan, lead: Text, is_lead: Bool, stage: Stage, round: Int }
 
 fn describe(db: State, user: User, id: Str) -> Overview {
   study = access.study_to_view(db, user, id)
@@ -23,6 +23,8 @@ fn describe(db: State, user: User, id: Str) -> Overview {
     plan: Plan.of(study),
     lead: account.name_of(db, study.lead_id),
     is_lead: access.leads(user, study),
+    stage: study.stage,
+    round: study.round,
   }
 }
 
@@ -47,6 +49,10 @@ export mutation revise(user: User, edit db: State, id: Text, change: Edit<Plan>)
   study = access.study_to_lead(db, user, id)
   revised = change.over(Plan.of(study))
   Plan { title, briefing, criteria } = revised
+  if study.stage is not :draft and criteria != study.criteria {
+    fail calls.invalid("The threshold and the fewest ratings were fixed when round 1 opened.")
+  }
+
   db.studies.put(id, Study { ..study, title, briefing, criteria })
   revised
 }

@@ -4,11 +4,13 @@ import widgets/dialog
 import ../../share/consensus { Criteria }
 import ../../src/panel
 import ../../src/studies
+import ./next_round { NextRound }
 import ./study_layout { StudyLayout }
 
 view OverviewScreen(id: Text) at "/studies/{id}" in StudyLayout {
   live study = await Server.studies.overview(id)
 
+  if @study.is_lead and @study.stage is :draft { <NextRound id={id}/> }
   <div class="columns">
     if not @study.plan.briefing.is_blank() {
       <section>

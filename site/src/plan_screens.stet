@@ -26,6 +26,7 @@ view NewStudy() at "/new" in Shell {
 }
 
 view Settings(id: Text) at "/studies/{id}/settings" in StudyLayout {
+  live study = await Server.studies.overview(id)
   live plan = await Server.studies.plan(id)
   var draft = Draft.of(@plan)
 
@@ -38,12 +39,12 @@ view Settings(id: Text) at "/studies/{id}/settings" in StudyLayout {
       toasts.show("Saved.", kind: :success)
     }
   >
-    <PlanFields plan={edit @draft}/>
+    <PlanFields plan={edit @draft} has_started={@study.stage is not :draft}/>
     <footer><button class="primary">"Save"</button></footer>
   </form>
 }
 
-view PlanFields(edit plan: Draft<Plan>) {
+view PlanFields(edit plan: Draft<Plan>, has_started: Bool = false) {
   <Field label="Title" value={edit @plan.title} required/>
   <label>
     "Briefing for the panel"
@@ -57,9 +58,15 @@ view PlanFields(edit plan: Draft<Plan>) {
     <Field
       label="Agreement threshold (%)"
       inputmode="numeric"
+      disabled={has_started}
       value={edit @plan.criteria.threshold}
     />
-    <Field label="Fewest ratings" inputmode="numeric" value={edit @plan.criteria.quorum}/>
+    <Field
+      label="Fewest ratings"
+      inputmode="numeric"
+      disabled={has_started}
+      value={edit @plan.criteria.quorum}
+    />
   </div>
   <p class="muted">
     "A statement is settled when it has at least the fewest ratings, and the threshold's share of them agree or disagree. Both numbers are fixed once the first round opens."

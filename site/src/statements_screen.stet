@@ -5,19 +5,31 @@ import icons { Icon }
 import extra/sortable { Sortable }
 import widgets/dialog
 import ../../src/statements { Item }
+import ../../src/studies
 import ./study_layout { StudyLayout }
 
 view StatementsScreen(id: Text) at "/studies/{id}/statements" in StudyLayout {
+  live study = await Server.studies.overview(id)
   live items = await Server.statements.list(id)
+  live may_edit = @study.stage is :draft | :reviewing
 
   if @items.is_empty() {
     <p class="empty">
       "There are no statements yet. Write the recommendations that the panel will rate."
     </p>
-  } else {
+  } else if @study.stage is :draft {
     <SortableStatements id={id} items={@items}/>
+  } else {
+    if @study.stage is :rating {
+      <p class="alert">"Statements can't change while a round is open."</p>
+    }
+    <ul class="list">
+      for i, item in @items {
+        <li><StatementRow id={id} item={item} number={i + 1} may_edit={@may_edit}/></li>
+      }
+    </ul>
   }
-  <AddStatements id={id}/>
+  if @may_edit { <AddStatements id={id}/> }
 }
 
 view SortableStatements(id: Text, items: List<Item>) {
@@ -37,7 +49,7 @@ view SortableStatements(id: Text, items: List<Item>) {
     on.move={Server.statements.move(id, value.id, value.before)}
   >
     view row(item) {
-      <StatementRow id={id} item={item} number={(@shown.find(item) else 0) + 1}/>
+      <StatementRow id={id} item={item} number={(@shown.find(item) else 0) + 1} may_edit={true}/>
     }
   </Sortable>
 }
@@ -51,13 +63,15 @@ fn moved(items: [Item], moved_id: Str, before: Text?) -> List<Item> {
   order
 }
 
-view StatementRow(id: Text, item: Item, number: Int) {
+view StatementRow(id: Text, item: Item, number: Int, may_edit: Bool) {
   live decision = calls.deciding_on(item)
   var is_editing = false
 
   <div class="statement">
     <span class="ordinal">"{number}"</span>
-    if @is_editing {
+    if not may_edit {
+      <div><p class="wording">{item.wording}</p></div>
+    } else if @is_editing {
       <WordingEditor id={id} item={item} on.close={@is_editing = false}/>
     } else {
       <div><p class="wording">{item.wording}</p></div>

@@ -1,6 +1,6 @@
 // The frame around a study's screens.
 import router
-import ../../src/studies
+import ../../src/studies { Overview }
 import ./layout { Shell }
 
 pub view StudyLayout(id: Text, children: view()) at "/studies/{id}" in Shell {
@@ -10,7 +10,7 @@ pub view StudyLayout(id: Text, children: view()) at "/studies/{id}" in Shell {
   <title>{@study.plan.title}</title>
   <div class="study-header">
     <h1>{@study.plan.title}</h1>
-    <p class="row muted">"Led by {@study.lead}"</p>
+    <p class="row muted"><StageBadge study={@study}/>"Led by {@study.lead}"</p>
     <nav class="sections" aria-label="This study">
       <a href="/studies/{id}" aria-current={if @section == "" { "page" }}>
         "Overview"
@@ -29,4 +29,15 @@ view SectionLink(id: Str, path: Str, label: Str, current: Str) {
   <a href="/studies/{id}/{path}" aria-current={if path == current { "page" }}>
     {label}
   </a>
+}
+
+pub view StageBadge(study: Overview) {
+  match study.stage {
+    :draft => <span class="badge">"Not started"</span>
+    :rating => <span class="badge primary">"Round {study.round} is open"</span>
+    :reviewing => <span class="badge">"Round {study.round} has closed"</span>
+    :finished => <span class="badge">
+      "Finished after {study.round.with_noun("round", "rounds")}"
+    </span>
+  }
 }

@@ -1,0 +1,58 @@
+// The card on which the lead opens the next round.
+import calls
+import time
+import widgets/dialog
+import ../../src/rounds { Agenda }
+import ./layout { Field }
+
+pub view NextRound(id: Text) {
+  live next = Server.rounds.next(id)
+
+  if @next is some(next) {
+    <div class="card stack next-step">
+      <h2>"Next: round {next.agenda.round}"</h2>
+      <p class="agenda">
+        "It will put "
+        <a href="/studies/{id}/statements">
+          {next.agenda.items.size.with_noun("statement", "statements")}
+        </a>
+        " to "
+        <a href="/studies/{id}/panel">{next.panel_size.with_noun("panelist", "panelists")}</a>
+        "."
+      </p>
+      if next.obstacle is some(reason) {
+        <p class="alert">{reason}</p>
+      } else {
+        <OpenForm id={id} agenda={next.agenda}/>
+      }
+    </div>
+  }
+}
+
+view OpenForm(id: Text, agenda: Agenda) {
+  live decision = calls.deciding_on(agenda)
+
+  action open(due: time.Date?, note: rounds.Note) {
+    skip if running
+
+    detail: Text = if agenda.round == 1 {
+      "This fixes the threshold at {agenda.criteria.threshold}% for the whole study. Statements can't change until you close the round."
+    } else {
+      "Statements can't change until you close it."
+    }
+
+    if await dialog.confirm("Open round {agenda.round}?", detail, accept: "Open it") {
+      await Server.rounds.open(id, @decision.seen, due, note)
+    }
+  }
+
+  <form key={agenda.round} on.submit={open(form)}>
+    <div class="columns">
+      <Field label="Ask for answers by (optional)" name="due" type="date"/>
+      <div class="wide">
+        <label>"Note to the panel (optional)" <textarea name="note" rows="1"></textarea></label>
+      </div>
+    </div>
+    <div><button class="primary">"Open round {agenda.round}"</button></div>
+  </form>
+}

@@ -1,0 +1,75 @@
+// Opening a study's rounds.
+import calls { Seen }
+import time
+import server/backend { Tx, User }
+import ../share/consensus { Criteria }
+import ./access
+import ./state { Round, State, Study }
+
+pub type Note = state.Note
+
+pub fn check_between_rounds(study: Study) {
+  if study.stage is :rating {
+    fail calls.invalid("That has to wait until round {study.round} has closed.")
+  }
+
+  if study.stage is :finished { fail calls.invalid("This study has finished.") }
+}
+
+pub data AgendaItem { key id: Text, wording: state.Wording }
+
+// All that opening the next round commits the lead to.
+pub data Agenda { round: Int, criteria: Criteria, items: List<AgendaItem> }
+
+// `obstacle` says why the round can't open yet.
+pub data NextRound { agenda: Agenda, panel_size: Int, obstacle: Text? }
+
+fn plan_next(db: State, id: Str, study: Study) -> NextRound {
+  items = db.statements_of(id)
+    .map(((statement_id, statement)) => AgendaItem { id: statement_id, wording: statement.wording })
+  panel_size = db.panelists_of(id).size
+  obstacle: Text? = if items.is_empty() {
+    "There's nothing for the panel to rate."
+  } else if panel_size < study.criteria.quorum {
+    "The panel needs at least {study.criteria.quorum} people, since no fewer can settle a statement."
+  } else {
+    none
+  }
+
+  NextRound {
+    agenda: Agenda { round: study.round + 1, criteria: study.criteria, items },
+    panel_size,
+    obstacle,
+  }
+}
+
+export query next(user: User, db: State, id: Text) -> NextRound {
+  plan_next(db, id, access.study_to_lead(db, user, id))
+}
+
+export mutation open(
+  user: User,
+  edit db: State,
+  edit tx: Tx,
+  id: Text,
+  seen: Seen<Agenda>,
+  due: time.Date? = none,
+  note: Note = "",
+) {
+  study = access.study_to_lead(db, user, id)
+  if study.stage is :rating { fail calls.invalid("Round {study.round} is already open.") }
+  check_between_rounds(study)
+  NextRound { agenda, obstacle, .. } = plan_next(db, id, study)
+  seen.check_unchanged(agenda)
+  if obstacle is some(reason) { fail calls.invalid(reason) }
+
+  // The last place on Earth to finish a day is twelve hours behind UTC.
+  if due is some(day) and day < time.date(tx.now - 12h) {
+    fail calls.invalid("That date has already passed.", field: "due")
+  }
+
+  round = study.round + 1
+  db.studies.put(id, Study { ..study, stage: :rating, round })
+  db.rounds.insert((id, round), Round { opened: tx.now, due, note })
+  for item in agenda.items { db.questions.insert((id, item.id, round), item.wording) }
+}
