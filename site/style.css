@@ -5,7 +5,13 @@
 :root {
   --serif: "Iowan Old Style", "Palatino Linotype", Palatino, Charter, Georgia, serif;
   --font-heading: var(--serif);
+  --on-side: light-dark(#fff, #16181d);
 }
+
+/* The three sides of the scale. Orange and blue can be told apart with any color blindness. */
+.disagree { --side: light-dark(#b9502a, #ee9468) }
+.unsure { --side: light-dark(#77726b, #aaa59d) }
+.agree { --side: light-dark(#1f6f9b, #6db7e0) }
 
 /* Text that people wrote keeps its line breaks. */
 .written { white-space: pre-line; overflow-wrap: anywhere }
@@ -27,6 +33,31 @@
 .statement { display: flex; flex: 1; flex-wrap: wrap; gap: .5rem .75rem; align-items: baseline; min-width: 0 }
 .statement > :is(div, form) { flex: 1 1 14rem; min-width: 0 }
 .ordinal { min-width: 1.5rem; color: var(--muted-foreground); font-variant-numeric: tabular-nums }
+
+/* Rating */
+.rating-desk { display: grid; grid-template-columns: 16rem minmax(0, 1fr); gap: 2rem; align-items: start }
+.rating-desk > article { max-width: 48rem }
+.rating-desk h2.wording { font-size: 1.5rem; font-weight: 500; line-height: 1.35 }
+.eyebrow { color: var(--muted-foreground); font-size: .8125rem; font-weight: 600; letter-spacing: .04em; text-transform: uppercase }
+.entries { display: grid; grid-template-columns: minmax(0, 1fr); gap: 2px }
+.entries a { display: flex; gap: .5rem; align-items: center; padding: .45rem .6rem; border-radius: var(--radius); color: inherit; text-decoration: none }
+.entries a:hover, .entries a[aria-current] { background: var(--accent) }
+.entries .excerpt { flex: 1; overflow: hidden; text-overflow: ellipsis; white-space: nowrap }
+.score { display: inline-grid; flex: none; place-items: center; width: 1.6rem; height: 1.6rem; border-radius: 50%; background: var(--side); color: var(--on-side); font-size: .875rem; font-weight: 700 }
+.score.unrated { border: 1.5px dashed var(--input) }
+.nine { display: grid; grid-template-columns: repeat(9, minmax(0, 1fr)); gap: .3rem }
+.scale label { position: relative; display: grid; place-items: center; height: 3rem; border: 1px solid color-mix(in srgb, var(--side) 55%, transparent); border-radius: var(--radius); background: color-mix(in srgb, var(--side) 10%, transparent); font-size: 1.125rem; font-weight: 600 }
+.scale label:hover { background: color-mix(in srgb, var(--side) 25%, transparent) }
+.scale label:has(:checked) { background: var(--side); color: var(--on-side) }
+.scale label:has(:focus-visible) { outline: 2px solid var(--ring); outline-offset: 2px }
+.scale input { position: absolute; inset: 0; width: 100%; height: 100%; margin: 0; opacity: 0; cursor: pointer }
+.thirds { display: grid; grid-template-columns: repeat(3, 1fr); gap: .3rem; color: var(--muted-foreground); font-size: .875rem; text-align: center }
+
+@media (width < 50rem) {
+  .rating-desk { grid-template-columns: minmax(0, 1fr) }
+  .rating-desk > aside { order: 1 }
+  .rating-desk h2.wording { font-size: 1.25rem }
+}
 
 /* The panel */
 .seat-buttons { display: flex; justify-content: end; gap: .25rem }

@@ -2,7 +2,8 @@
 // test the user themselves.
 import calls
 import server/backend { User }
-import ./state { State, Study }
+import server/private_rows
+import ./state { Opinion, QuestionKey, State, Study }
 
 // A stranger gets the same answer whether or not the study exists.
 const no_such_study = "That study doesn't exist, or you aren't on its panel."
@@ -48,4 +49,14 @@ pub fn own_study_ids(db: State, user: User) -> List<Text> {
   led = db.studies.all_with_key(it => it.lead, user.id).keys()
   joined = db.seats.all_with_key(it => it.holder, user.id).keys().map(key => key.0)
   (led + joined).sorted().reversed()
+}
+
+// What the user answered to a question. Nothing else can show an answer with its giver known.
+pub fn own_opinion(db: State, user: User, question: QuestionKey) -> Opinion? {
+  claim if result is not none {
+    db.answers.row((question.0, question.1, question.2, user.id))?.opinion.owner == user.id
+  }
+
+  answer = try db.answers.get((question.0, question.1, question.2, user.id))
+  answer.opinion.read(private_rows.read_as(user.id))
 }

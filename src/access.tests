@@ -47,6 +47,7 @@ fn set_up_users(name: Str) -> Customer {
   (panelist, leaver) = (seated(lead, id, "expert-{name}"), seated(lead, id, "left-{name}"))
   trial = Trial { id, lead, panel: [panelist, leaver] }
   trial.open_round()
+  trial.answer(0, 1, 8, "It suits {name}.")
   Customer {
     people: [copy lead, copy panelist],
     staff: [admin],
@@ -66,5 +67,5 @@ fn start_study(lead: TestClient, name: Str) -> Text {
 // What a panelist may use comes after `except`, so that a route that's added later is refused too.
 const only_for_leads = """
   /_calls/* except /_calls/account/* /_calls/reset/* /_calls/session /_calls/sign_out
-  /_calls/studies/mine /_calls/studies/overview /_calls/panel/leave
+  /_calls/studies/mine /_calls/studies/overview /_calls/panel/leave /_calls/answers/*
   """

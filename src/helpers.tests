@@ -1,10 +1,13 @@
 // Sets up a study for a scene, and takes it through its rounds.
-import calls { Seen }
+import calls { Edit, Seen }
 import test_tabs { BrowserTab }
 import server/scenarios { TestClient }
+import ../share/consensus { Rating }
 import ./account { signed_in }
+import ./answers
 import ./panel { seated }
 import ./rounds
+import ./state { Opinion, Reason }
 import ./statements
 import ./studies { Plan }
 
@@ -37,4 +40,27 @@ pub fn Trial.statement(self, number: Int) -> statements.Item {
 
 pub fn Trial.lead_tab(self, section: Str = "") -> BrowserTab {
   @lead.open_tab("/studies/{@id}{section}")
+}
+
+pub fn Trial.panelist_tab(self, panelist: Int, section: Str = "") -> BrowserTab {
+  @panel[panelist].open_tab("/studies/{@id}{section}")
+}
+
+// A statement as the open round shows it to a panelist.
+pub fn Trial.entry(self, panelist: Int, number: Int) -> answers.Entry {
+  sheet = @panel[panelist].send(Server.answers.sheet(@id))
+  copy (sheet.entries.first_where(entry => entry.number == number) else panic("it isn't asked"))
+}
+
+pub fn Trial.answer(self, panelist: Int, number: Int, rating: Rating, reason: Reason = "Because.") {
+  entry = @entry(panelist, number)
+  change = Edit.of(entry.mine, some(Opinion { rating, reason }))
+  _ = @panel[panelist].send(Server.answers.save(@id, entry.question, change))
+}
+
+// Has the panelists rate a statement in turn. One whose rating is 0 gives none.
+pub fn Trial.rate(self, number: Int, ratings: [Int]) {
+  for panelist, given in ratings {
+    if Rating.of(given) is some(rating) { @answer(panelist, number, rating) }
+  }
 }

@@ -54,6 +54,25 @@ fn guard_rounds(before: State, after: State, edit tx: saved_state.Tx) {
   tx.guard_rule("what a round asked never changes", questions_are_fixed)
 }
 
+fn guard_answers(before: State, after: State, edit tx: saved_state.Tx) {
+  State { answers, questions, .. } = after
+
+  only_own = answers.all_changes(before.answers, (key, _, new_answer) => {
+    key.3 == tx.user_id and before.is_on_panel(key.3, key.0) and new_answer?.opinion.owner == key.3
+  })
+
+  tx.guard_rule("only a panelist answers, for themselves, and no answer is deleted", only_own)
+
+  in_time = answers.all_changes(before.answers, (key, _, _) => after.is_open(key.0, key.2))
+  tx.guard_rule("an answer is only given while its round is open", in_time)
+
+  same_wording = answers.all_changes(before.answers, (key, _, new_answer) => {
+    new_answer?.wording == questions.get((key.0, key.1, key.2))
+  })
+
+  tx.guard_rule("an answer is to the wording that its round asked", same_wording)
+}
+
 // How many rounds open when a study goes from one stage to another, or none if it can't.
 table rounds_opened(from: Stage, to: Stage) -> Int? {
   :draft or :reviewing    | :rating    => 1

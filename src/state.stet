@@ -4,9 +4,10 @@ part rules
 
 import time
 import server/members
+import server/private_rows { Private }
 import server/saved_state
 import server/store
-import ../share/consensus { Criteria }
+import ../share/consensus { Criteria, Rating }
 import ./roles { Role }
 
 // A form shows the message that follows each `where`.
@@ -63,6 +64,17 @@ pub data Round { opened: Moment, due: time.Date?, note: Note }
 // round.
 pub type QuestionKey = (Text, Text, Int)
 
+pub type Reason = Text
+  where not it.is_blank() and it.char_count() <= 1_000, "Give a reason, in up to 1,000 characters."
+
+pub data Opinion { rating: Rating, reason: Reason }
+
+// `wording` is the one that was on the panelist's screen. main.stet lists who can read `opinion`.
+pub data Answer { wording: Wording, opinion: Private<Opinion> }
+
+// A question's key, and then the panelist.
+pub type AnswerKey = (Text, Text, Int, Text)
+
 pub type State {
   pub names: store.Table<Text, UserName> = store.Table(),  // by user
   pub studies: store.Table<Text, Study, store.InMemory, StudyIndexes> = store.Table(),
@@ -72,6 +84,7 @@ pub type State {
   pub seats: store.Table<(Text, Text), Seat, store.InMemory, SeatIndexes> = store.Table(),
   pub rounds: store.Table<(Text, Int), Round> = store.Table(),  // by study and number
   pub questions: store.Table<QuestionKey, Wording> = store.Table(),
+  pub answers: store.Table<AnswerKey, Answer> = store.Table(),
 }
 
 pub State is store.Tables
@@ -98,11 +111,13 @@ pub State is saved_state.Stored {
   // is saved.
   fn rules(before: State, after: State, edit tx: saved_state.Tx) {
     // A new table won't compile until it's listed here, as a reminder to give it rules.
-    State { names: _, studies: _, statements: _, seats: _, rounds: _, questions: _ } = after
+    State { names: _, studies: _, statements: _, seats: _, rounds: _, questions: _, answers: _ } =
+      after
 
     guard_people(before, after, edit tx)
     guard_studies(before, after, edit tx)
     guard_rounds(before, after, edit tx)
+    guard_answers(before, after, edit tx)
   }
 }
 

@@ -1,7 +1,8 @@
 // These tests break each rule in rules.stet on purpose. The mutations never do, so nothing else
 // would notice if a rule were weakened or removed.
 
-// Ann leads a study, and Bo is on its panel. Unless it's a draft, round 1 has asked one statement.
+// Ann leads a study, and Bo is on its panel. Unless it's a draft, round 1 has asked one statement,
+// and he has answered.
 fn sample(stage: Stage) -> State {
   var current = State {}
   current.studies.insert("s", Study {
@@ -12,7 +13,11 @@ fn sample(stage: Stage) -> State {
 
   current.seats.insert(("s", "bo"), seat(true))
   current.statements.insert(("s", "1"), Statement { wording: "Walk.", place: 1 })
-  if stage is not :draft { current.questions.insert(("s", "1", 1), "Walk.") }
+  if stage is not :draft {
+    current.questions.insert(("s", "1", 1), "Walk.")
+    answer(edit current, "bo", rating: 2)
+  }
+
   current
 }
 
@@ -100,5 +105,33 @@ test "what a round asked never changes" {
     "ann",
     stage: :rating,
     current => current.questions.put(("s", "2", 1), "Run."),
+  )
+}
+
+fn answer(edit current: State, user_id: Str, rating: Rating = 9, wording: Wording = "Walk.") {
+  opinion = Private(user_id, Opinion { rating, reason: "It works." })
+  current.answers.put(("s", "1", 1, user_id), Answer { wording, opinion })
+}
+
+test "only a panelist answers, for themselves, and no answer is deleted" {
+  expect is_allowed("bo", stage: :rating, current => answer(edit current, "bo"))
+  victim = each("ann", "bo")
+  expect not is_allowed("ann", stage: :rating, current => answer(edit current, victim))
+  expect not is_allowed("cy", stage: :rating, current => answer(edit current, "cy"))
+  expect not is_allowed(each("ann", "bo"), stage: :rating, current => {
+    current.answers.remove(("s", "1", 1, "bo"))
+  })
+}
+
+test "an answer is only given while its round is open" {
+  stage = each(Stage.reviewing, Stage.finished)
+  expect not is_allowed("bo", stage: stage, current => answer(edit current, "bo"))
+}
+
+test "an answer is to the wording that its round asked" {
+  expect not is_allowed(
+    "bo",
+    stage: :rating,
+    current => answer(edit current, "bo", wording: "Run."),
   )
 }

@@ -8,6 +8,7 @@ import ./overview_screen
 import ./panel_screen
 import ./people_screen
 import ./plan_screens
+import ./rating_screen
 import ./reset_screens
 import ./sign_in { SignInForm }
 import ./statements_screen

@@ -6,11 +6,13 @@ import ../../src/panel
 import ../../src/studies
 import ./next_round { NextRound }
 import ./study_layout { StudyLayout }
+import ./your_turn { YourTurn }
 
 view OverviewScreen(id: Text) at "/studies/{id}" in StudyLayout {
   live study = await Server.studies.overview(id)
 
   if @study.is_lead and @study.stage is :draft { <NextRound id={id}/> }
+  if not @study.is_lead { <YourTurn study={@study}/> }
   <div class="columns">
     if not @study.plan.briefing.is_blank() {
       <section>

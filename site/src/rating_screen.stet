@@ -1,0 +1,101 @@
+// Where a panelist rates the open round's statements, one at a time.
+import editing { Draft }
+import router
+import widgets/toasts
+import ../../src/answers { Entry, Opinion }
+import ./scale { Score, ScaleField }
+import ./study_layout { StudyLayout }
+
+view RatingScreen(id: Text, number: Int) at "/studies/{id}/rate/{number}" in StudyLayout {
+  live sheet = await Server.answers.sheet(id)
+  live entries = @sheet.entries
+
+  if @entries.first_where(entry => entry.number == number) is some(entry) {
+    <div class="rating-desk">
+      <EntryList id={id} entries={@entries} current={number}/>
+      <article class="stack">
+        <p class="eyebrow">"Statement {number}"</p>
+        <h2 class="wording">{entry.question.wording}</h2>
+        <AnswerForm
+          id={id}
+          entry={entry}
+          next={next_unanswered(@entries, number)}
+          key={entry.question.round}
+        />
+      </article>
+    </div>
+  } else {
+    <div class="empty">
+      if @entries.is_empty() {
+        <p>"No round is open, so there's nothing to rate for now."</p>
+      } else {
+        <p>"That statement isn't part of this round."</p>
+      }
+      <a href="/studies/{id}">"Go to the overview"</a>
+    </div>
+  }
+}
+
+// Looks after `number` first, and then at any that were skipped.
+fn next_unanswered(entries: [Entry], number: Int) -> Int? {
+  waiting = entries.filter(entry => entry.mine is none and entry.number != number)
+  later = waiting.first_where(entry => entry.number > number) else return waiting.first()?.number
+  later.number
+}
+
+view EntryList(id: Text, entries: List<Entry>, current: Int) {
+  live answered = entries.count(entry => entry.mine is not none)
+
+  <aside class="stack">
+    <label>
+      "{@answered} of {entries.size} answered"
+      <progress max={entries.size} value={@answered}></progress>
+    </label>
+    <nav class="entries" aria-label="This round's statements">
+      for entry in entries {
+        <a
+          href="/studies/{id}/rate/{entry.number}"
+          aria-current={if entry.number == current { "page" }}
+        >
+          <span class="ordinal">"{entry.number}"</span>
+          <span class="excerpt">{entry.question.wording}</span>
+          <Score rating={entry.mine?.rating}/>
+        </a>
+      }
+    </nav>
+  </aside>
+}
+
+// The form starts over with each round, so that nothing typed for one wording is sent for another.
+view AnswerForm(id: Text, entry: Entry, next: Int?) {
+  var draft = Draft.of(entry.mine)
+
+  <form
+    class="card"
+    edits={edit @draft}
+    key={entry.question.round}
+    on.submit={
+      await Server.answers.save(id, entry.question, form)
+      if next is some(number) {
+        router.push("/studies/{id}/rate/{number}")
+      } else {
+        toasts.show("Your answer has been saved.", kind: :success)
+        router.push("/studies/{id}")
+      }
+    }
+  >
+    <ScaleField rating={edit @draft.rating}/>
+    <label>
+      "Your reason"
+      <textarea rows="3" value={edit @draft.reason} required></textarea>
+    </label>
+    <p class="muted">
+      "The panel will see this unsigned when the round closes, so leave out anything that says who you are."
+    </p>
+    <footer>
+      <button class="primary">
+        if next is none { "Save" } else { "Save and continue" }
+      </button>
+    </footer>
+  </form>
+}

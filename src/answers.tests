@@ -1,0 +1,73 @@
+import test_tabs { BrowserTab, css }
+import server/scenarios
+import ./helpers { open_trial }
+import ./main { play }
+import ./panel { seat_id }
+
+with scenarios
+
+pub fn fill_in(tab: BrowserTab, rating: Int, reason: Str) {
+  tab.click("Rate {rating}")
+  tab.type("Your reason", reason)
+}
+
+test "a panelist skips a statement, is brought back to it, and changes an answer" with test_tabs {
+  play(() => {
+    trial = open_trial(["Walk.", "Swim."])
+    tab = trial.panelist_tab(0)
+    expect tab.is_visible("You've answered 0 of 2 statements.")
+    tab.click("Start rating")
+    tab.click(css(".entries a", showing: "Swim."))
+    fill_in(tab, 2, "Few can.")
+    tab.click("Save and continue")
+    expect tab.texts(css("h2.wording")) == ["Walk."] and tab.value("Your reason") == ""
+    expect tab.is_visible("1 of 2 answered")
+    fill_in(tab, 8, "It's free.")
+    tab.click("Save")
+    expect tab.is_visible("You've finished round 1")
+
+    tab.click("Review your answers")
+    expect tab.texts(css(".entries .score")) == ["8", "2"] and tab.is_checked("Rate 8")
+    tab.click("Rate 9")
+    tab.click("Save")
+    expect trial.entry(0, 1).mine == Opinion { rating: 9, reason: "It's free." }
+    expect trial.entry(1, 1).mine is none
+  })
+}
+
+test "an answer needs both a rating and a reason" with test_tabs {
+  play(() => {
+    trial = open_trial(["Walk."])
+    tab = trial.panelist_tab(0, "/rate/1")
+    match each("nothing", "rating", "reason") {
+      "rating" => fill_in(tab, 7, " ")
+      "reason" => tab.type("Your reason", "It's free.")
+      else => {}
+    }
+
+    tab.click("Save")
+    expect tab.count(css(".field-error")) > 0 and trial.entry(0, 1).mine is none
+  })
+}
+
+test "an answer that arrives late doesn't replace a newer one" {
+  play(() => {
+    trial = open_trial(["Walk."])
+    late = Edit.of(none, some(Opinion { rating: 2, reason: "No." }))
+    trial.answer(0, 1, 8)
+    expect trial.panel[0].send(
+      Server.answers.save(trial.id, trial.entry(0, 1).question, late)
+    ) fails e and e.code == "changed_elsewhere"
+  })
+}
+
+test "neither the lead nor someone who has been removed can answer" {
+  play(() => {
+    trial = open_trial(["Walk."])
+    change = Edit.of(none, some(Opinion { rating: 9, reason: "Yes." }))
+    saving = Server.answers.save(trial.id, trial.entry(0, 1).question, change)
+    trial.lead.send(Server.panel.remove(trial.id, seat_id(trial.lead, trial.id, "bo")))
+    expect trial.lead.send(saving) fails e and e.message == "Only a panelist can do that."
+    expect trial.panel[0].send(saving) fails e and e.kind is :not_found
+  })
+}
