@@ -7,7 +7,7 @@ import server/members
 import server/private_rows { Private }
 import server/saved_state
 import server/store
-import ../share/consensus { Criteria, Rating }
+import ../share/consensus { Criteria, Dropouts, Rating, Tally }
 import ./roles { Role }
 
 // A form shows the message that follows each `where`.
@@ -74,6 +74,11 @@ pub data Answer { wording: Wording, opinion: Private<Opinion> }
 
 // A question's key, and then the panelist.
 pub type AnswerKey = (Text, Text, Int, Text)
+
+// What a round found about one statement. It says nothing of who gave what.
+pub data Outcome { opinions: List<Opinion>, dropouts: Dropouts }
+
+pub fn Outcome.tally(self) -> Tally { Tally.of(@opinions.map(opinion => opinion.rating)) }
 
 pub type State {
   pub names: store.Table<Text, UserName> = store.Table(),  // by user
