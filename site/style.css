@@ -27,6 +27,7 @@
 .method { display: grid; gap: .5rem; max-width: 44rem }
 
 .next-step { border-inline-start: 3px solid var(--primary) }
+.finish { padding-top: 1rem; border-top: 1px solid var(--border) }
 
 /* Statements */
 .wording { font-family: var(--serif); font-size: 1.125rem; line-height: 1.45; overflow-wrap: anywhere }

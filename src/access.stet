@@ -51,7 +51,7 @@ pub fn own_study_ids(db: State, user: User) -> List<Text> {
   (led + joined).sorted().reversed()
 }
 
-// What the user answered to a question. Nothing else can show an answer with its giver known.
+// What the user answered to a question. Nothing else shows an answer whose giver is known.
 pub fn own_opinion(db: State, user: User, question: QuestionKey) -> Opinion? {
   claim if result is not none {
     db.answers.row((question.0, question.1, question.2, user.id))?.opinion.owner == user.id

@@ -48,6 +48,8 @@ fn set_up_users(name: Str) -> Customer {
   trial = Trial { id, lead, panel: [panelist, leaver] }
   trial.open_round()
   trial.answer(0, 1, 8, "It suits {name}.")
+  trial.next_round()
+  trial.answer(0, 1, 9, "It still suits {name}.")
   Customer {
     people: [copy lead, copy panelist],
     staff: [admin],

@@ -5,6 +5,7 @@ import server/scenarios { TestClient }
 import ../share/consensus { Rating }
 import ./account { signed_in }
 import ./answers
+import ./closing
 import ./panel { seated }
 import ./rounds
 import ./state { Opinion, Reason }
@@ -63,4 +64,13 @@ pub fn Trial.rate(self, number: Int, ratings: [Int]) {
   for panelist, given in ratings {
     if Rating.of(given) is some(rating) { @answer(panelist, number, rating) }
   }
+}
+
+pub fn Trial.close_round(self) {
+  @lead.send(Server.closing.close(@id, @lead.send(Server.studies.overview(@id)).round))
+}
+
+pub fn Trial.next_round(self) {
+  @close_round()
+  @open_round()
 }

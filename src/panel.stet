@@ -15,18 +15,29 @@ const max_panel_size = 100
 // admin has disabled or removed.
 pub type Standing = joined | invited | locked_out | left
 
-pub data Panelist { key id: Text, name: Text, email: Text, standing: Standing }
+// `answered` is out of the `asked` statements of the latest round.
+pub data Panelist {
+  key id: Text,
+  name: Text,
+  email: Text,
+  standing: Standing,
+  answered: Int,
+  asked: Int,
+}
 
 pub Panelist is fields.Fields
 
 export query list(user: User, id: Text) -> List<Panelist> {
   db = database.state()  // A query that takes the State itself can't read the accounts.
-  _ = access.study_to_lead(db, user, id)
+  round = access.study_to_lead(db, user, id).round
+  asked = db.asked_in(id, round)
   db.seats.all().under(id).to_list().map(((key, seat)) => Panelist {
     id: key.1,
     name: seat.name,
     email: seat.email,
     standing: standing(seat, database.members().get(key.1)),
+    answered: db.answer_count(id, asked, round, key.1),
+    asked: asked.size,
   })
 }
 

@@ -1,4 +1,4 @@
-// Opening a study's rounds.
+// Opening a study's next round, or finishing the study.
 import calls { Seen }
 import time
 import server/backend { Tx, User }
@@ -26,10 +26,11 @@ pub data NextRound { agenda: Agenda, panel_size: Int, obstacle: Text? }
 
 fn plan_next(db: State, id: Str, study: Study) -> NextRound {
   items = db.statements_of(id)
+    .filter(((statement_id, _)) => not db.is_settled(id, study, statement_id))
     .map(((statement_id, statement)) => AgendaItem { id: statement_id, wording: statement.wording })
   panel_size = db.panelists_of(id).size
   obstacle: Text? = if items.is_empty() {
-    "There's nothing for the panel to rate."
+    "No statement is waiting to be rated."
   } else if panel_size < study.criteria.quorum {
     "The panel needs at least {study.criteria.quorum} people, since no fewer can settle a statement."
   } else {
@@ -72,4 +73,19 @@ export mutation open(
   db.studies.put(id, Study { ..study, stage: :rating, round })
   db.rounds.insert((id, round), Round { opened: tx.now, due, note })
   for item in agenda.items { db.questions.insert((id, item.id, round), item.wording) }
+}
+
+// `round` is the last one that the lead knew of.
+export mutation finish(user: User, edit db: State, id: Text, round: Int) {
+  study = access.study_to_lead(db, user, id)
+  check_between_rounds(study)
+  if study.stage is :draft {
+    fail calls.invalid("A study can't finish before its first round.")
+  }
+
+  if study.round != round {
+    fail calls.invalid("Round {study.round} has been held since. Look at its results first.")
+  }
+
+  db.studies.put(id, Study { ..study, stage: :finished })
 }

@@ -4,6 +4,7 @@ import server/http
 import ./account
 import ./account_mail
 import ./answers
+import ./closing
 import ./panel
 import ./people
 import ./reset
@@ -23,6 +24,7 @@ pub fn config() -> http.Config {
 pub fn add(edit router: backend.Router) {
   account.add_routes(edit router)
   answers.add_routes(edit router)
+  closing.add_routes(edit router)
   panel.add_routes(edit router)
   people.add_routes(edit router)
   reset.add_routes(edit router)

@@ -73,6 +73,30 @@ fn guard_answers(before: State, after: State, edit tx: saved_state.Tx) {
   tx.guard_rule("an answer is to the wording that its round asked", same_wording)
 }
 
+fn guard_outcomes(before: State, after: State, edit tx: saved_state.Tx) {
+  State { studies, answers, outcomes, .. } = after
+
+  outcomes_are_fixed = outcomes.all_changes(before.outcomes, (key, old_outcome, _) => {
+    old_outcome is none and before.is_open(key.0, key.2) and not after.is_open(key.0, key.2)
+  })
+
+  tx.guard_rule(
+    "a result only appears when its round closes, and never changes",
+    outcomes_are_fixed,
+  )
+
+  all_counted = studies.all_changes(before.studies, (id, old_study, _) => {
+    round = old_study?.round else return true
+    if not before.is_open(id, round) or after.is_open(id, round) { return true }
+    after.asked_in(id, round).all(statement_id => {
+      key = (copy id, copy statement_id, round)
+      outcomes.get(key)?.opinions.size == answers.count_under(key)
+    })
+  })
+
+  tx.guard_rule("closing a round counts every answer", all_counted)
+}
+
 // How many rounds open when a study goes from one stage to another, or none if it can't.
 table rounds_opened(from: Stage, to: Stage) -> Int? {
   :draft or :reviewing    | :rating    => 1

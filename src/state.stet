@@ -58,7 +58,10 @@ pub SeatIndexes is store.Indexes<(Text, Text), Seat> {
 }
 
 // `due` is only a request. A round is open until its lead closes it.
-pub data Round { opened: Moment, due: time.Date?, note: Note }
+pub data Round { opened: Moment, due: time.Date?, note: Note, closing: Closing? = none }
+
+// `respondents` answered something in the round. `dropouts` didn't, but had in an earlier one.
+pub data Closing { at: Moment, respondents: Int, dropouts: Int }
 
 // A question is one statement as one round asked it. Its key is the study, the statement and the
 // round.
@@ -90,6 +93,7 @@ pub type State {
   pub rounds: store.Table<(Text, Int), Round> = store.Table(),  // by study and number
   pub questions: store.Table<QuestionKey, Wording> = store.Table(),
   pub answers: store.Table<AnswerKey, Answer> = store.Table(),
+  pub outcomes: store.Table<QuestionKey, Outcome> = store.Table(),
 }
 
 pub State is store.Tables
@@ -116,13 +120,22 @@ pub State is saved_state.Stored {
   // is saved.
   fn rules(before: State, after: State, edit tx: saved_state.Tx) {
     // A new table won't compile until it's listed here, as a reminder to give it rules.
-    State { names: _, studies: _, statements: _, seats: _, rounds: _, questions: _, answers: _ } =
-      after
+    State {
+      names: _,
+      studies: _,
+      statements: _,
+      seats: _,
+      rounds: _,
+      questions: _,
+      answers: _,
+      outcomes: _,
+    } = after
 
     guard_people(before, after, edit tx)
     guard_studies(before, after, edit tx)
     guard_rounds(before, after, edit tx)
     guard_answers(before, after, edit tx)
+    guard_outcomes(before, after, edit tx)
   }
 }
 
@@ -148,4 +161,25 @@ pub fn State.panelists_of(self, study_id: Str) -> List<Text> {
 // The ids of the statements that a round asked, in the order that they're numbered.
 pub fn State.asked_in(self, study_id: Str, round: Int) -> List<Text> {
   @statements_of(study_id).map(((id, _)) => id).filter(id => @questions.has((study_id, id, round)))
+}
+
+// What the last closed round to ask a statement found.
+pub fn State.latest_outcome(self, study_id: Str, statement_id: Str) -> Outcome? {
+  @outcomes.all().under((study_id, statement_id)).reversed().limit(1).values().first()
+}
+
+pub fn State.is_settled(self, study_id: Str, study: Study, statement_id: Str) -> Bool {
+  outcome = @latest_outcome(study_id, statement_id) else return false
+  study.criteria.verdict(outcome.tally()) is not :open
+}
+
+// How many of `statement_ids` a panelist has answered in a round.
+pub fn State.answer_count(
+  self,
+  study_id: Str,
+  statement_ids: [Text],
+  round: Int,
+  user_id: Str,
+) -> Int {
+  statement_ids.count(id => @answers.has((study_id, id, round, user_id)))
 }

@@ -18,6 +18,8 @@ fn sample(stage: Stage) -> State {
     answer(edit current, "bo", rating: 2)
   }
 
+  if stage is :reviewing | :finished { record(edit current, [2]) }
+
   current
 }
 
@@ -86,7 +88,7 @@ test "the threshold is fixed once the first round has opened" {
 
 test "rounds go in order, and a finished study stays finished" {
   expect is_allowed("ann", current => move_to(edit current, :rating, 1))
-  expect is_allowed("ann", stage: :rating, current => move_to(edit current, :reviewing, 1))
+  expect is_allowed("ann", stage: :rating, current => close_with(edit current, [2]))
   expect not is_allowed("ann", current => move_to(edit current, :rating, 2))
   expect not is_allowed("ann", stage: :rating, current => move_to(edit current, :draft, 0))
   expect not is_allowed("ann", stage: :reviewing, current => move_to(edit current, :rating, 1))
@@ -134,4 +136,26 @@ test "an answer is to the wording that its round asked" {
     stage: :rating,
     current => answer(edit current, "bo", wording: "Run."),
   )
+}
+
+fn record(edit current: State, ratings: [Rating]) {
+  opinions = ratings.map(rating => Opinion { rating, reason: "It works." })
+  current.outcomes.put(("s", "1", 1), Outcome { opinions, dropouts: Dropouts {} })
+}
+
+fn close_with(edit current: State, ratings: [Rating]) {
+  move_to(edit current, :reviewing, 1)
+  record(edit current, ratings)
+}
+
+test "a result only appears when its round closes, and never changes" {
+  expect not is_allowed("ann", stage: :rating, current => record(edit current, [2]))
+  expect not is_allowed("ann", stage: :reviewing, current => record(edit current, [9]))
+  expect not is_allowed("ann", stage: :reviewing, current => current.outcomes.remove(("s", "1", 1)))
+}
+
+test "closing a round counts every answer" {
+  expect not is_allowed("ann", stage: :rating, current => move_to(edit current, :reviewing, 1))
+  expect not is_allowed("ann", stage: :rating, current => close_with(edit current, []))
+  expect not is_allowed("ann", stage: :rating, current => close_with(edit current, [2, 2]))
 }

@@ -1,4 +1,4 @@
-// The card on which the lead opens the next round.
+// The card on which the lead opens the next round, or finishes the study.
 import calls
 import time
 import widgets/dialog
@@ -25,6 +25,7 @@ pub view NextRound(id: Text) {
       } else {
         <OpenForm id={id} agenda={next.agenda}/>
       }
+      if next.agenda.round > 1 { <FinishButton id={id} round={next.agenda.round - 1}/> }
     </div>
   }
 }
@@ -55,4 +56,20 @@ view OpenForm(id: Text, agenda: Agenda) {
     </div>
     <div><button class="primary">"Open round {agenda.round}"</button></div>
   </form>
+}
+
+view FinishButton(id: Text, round: Int) {
+  action finish(last_round: Int) {
+    skip if running
+
+    detail = "There will be no more rounds, and statements that are open will stay so. This can't be undone."
+    if await dialog.confirm("Finish this study?", detail, accept: "Finish", is_destructive: true) {
+      await Server.rounds.finish(id, last_round)
+    }
+  }
+
+  <p class="row finish">
+    <span class="muted">"No need for another round?"</span>
+    <button on.click={finish(round)}>"Finish the study"</button>
+  </p>
 }

@@ -5,14 +5,20 @@ import ../../share/consensus { Criteria }
 import ../../src/panel
 import ../../src/studies
 import ./next_round { NextRound }
+import ./round_progress { RoundProgress }
 import ./study_layout { StudyLayout }
 import ./your_turn { YourTurn }
 
 view OverviewScreen(id: Text) at "/studies/{id}" in StudyLayout {
   live study = await Server.studies.overview(id)
 
-  if @study.is_lead and @study.stage is :draft { <NextRound id={id}/> }
-  if not @study.is_lead { <YourTurn study={@study}/> }
+  if not @study.is_lead {
+    <YourTurn study={@study}/>
+  } else if @study.stage is :rating {
+    <RoundProgress id={id}/>
+  } else if @study.stage is not :finished {
+    <NextRound id={id}/>
+  }
   <div class="columns">
     if not @study.plan.briefing.is_blank() {
       <section>

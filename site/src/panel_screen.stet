@@ -3,14 +3,17 @@ import extra/data_table
 import widgets/dialog
 import widgets/toasts
 import ../../src/panel { Panelist, Standing }
+import ../../src/studies
 import ./study_layout { StudyLayout }
 
 view PanelScreen(id: Text) at "/studies/{id}/panel" in StudyLayout {
+  live study = await Server.studies.overview(id)
   live panelists = await Server.panel.list(id)
   live columns = [
     data_table.column("name", "Name"),
     data_table.column("email", "Email"),
     data_table.column("standing", "Status"),
+    data_table.column("answered", "Answered in round {max(@study.round, 1)}"),
     data_table.actions_column("Actions", width: 220),
   ]
   live table = data_table.table(
@@ -26,6 +29,11 @@ view PanelScreen(id: Text) at "/studies/{id}/panel" in StudyLayout {
     view cell(panelist, field) {
       match field {
         "standing" => <StandingLabel standing={panelist.standing}/>
+        "answered" => if panelist.asked == 0 {
+          "–"
+        } else {
+          "{panelist.answered} of {panelist.asked}"
+        }
         "actions" => <SeatButtons id={id} panelist={panelist}/>
         else => "{@table.cell_text(panelist, field)}"
       }

@@ -1,0 +1,68 @@
+// Following an open round, and closing it.
+import calls
+import time
+import server/backend { Tx, User }
+import server/private_rows
+import ./access
+import ./counting { Vote }
+import ./state { Closing, QuestionKey, Round, State, Study }
+
+// How far the current panel has got. This says who has answered, and never what.
+pub data Progress {
+  round: Int,
+  due: time.Date?,
+  finished: Int = 0,
+  started: Int = 0,
+  not_started: Int = 0,
+}
+
+// It's none unless a round is open.
+export query progress(user: User, db: State, id: Text) -> Progress? {
+  Study { stage, round, .. } = access.study_to_lead(db, user, id)
+  if stage is not :rating { return none }
+  asked = db.asked_in(id, round)
+  counts = db.panelists_of(id).map(panelist => db.answer_count(id, asked, round, panelist))
+  Progress {
+    round,
+    due: db.rounds.get((id, round))?.due,
+    finished: counts.count(count => count == asked.size),
+    started: counts.count(count => 0 < count < asked.size),
+    not_started: counts.count(count => count == 0),
+  }
+}
+
+// The lead names the round, so that a late request can't close the one after it.
+export mutation close(user: User, edit db: State, edit tx: Tx, id: Text, round: Int) {
+  study = access.study_to_lead(db, user, id)
+  if study.stage is not :rating or study.round != round {
+    fail calls.invalid("Round {round} isn't open.")
+  }
+
+  saved = db.rounds.get((id, round)) else panic("opening a round saves it")
+  db.rounds.put((id, round), Round { ..saved, closing: attendance(db, id, round, tx.now) })
+  for statement_id in db.asked_in(id, round) { save_outcome(edit db, (id, statement_id, round)) }
+  db.studies.put(id, Study { ..study, stage: :reviewing })
+}
+
+fn attendance(db: State, id: Str, round: Int, now: Moment) -> Closing {
+  keys = db.answers.all().under(id).keys()
+  present = Set.of(keys.filter(key => key.2 == round).map(key => key.3))
+  ever = Set.of(keys.map(key => key.3))
+  Closing { at: now, respondents: present.size, dropouts: ever.size - present.size }
+}
+
+// This is the only function that reads other people's answers. It returns nothing, and the rules
+// only let its outcome be saved by the change that closes the round.
+pub fn save_outcome(edit db: State, question: QuestionKey) {
+  (id, statement_id, round) = question
+  wording = db.questions.get(question) else panic("the round asked this statement")
+  votes = db.answers.all().under((id, statement_id)).to_list().map(((key, answer)) => Vote {
+    panelist: key.3,
+    round: key.2,
+    wording: answer.wording,
+    opinion: answer.opinion.read(private_rows.read_as(key.3))
+      else panic("an answer is its giver's"),
+  })
+
+  db.outcomes.insert(question, counting.count(votes, round, wording))
+}
