@@ -3,6 +3,8 @@
 
 pub type Rating = Int where 1 <= it <= 9, "Choose a rating from 1 to 9."
 
+pub const all_ratings: List<Rating> = [1, 2, 3, 4, 5, 6, 7, 8, 9]
+
 // More than half, so that a statement can't be both accepted and rejected.
 pub type Threshold = Int where 51 <= it <= 100, "Choose a whole percentage from 51 to 100."
 pub type Quorum = Int where 2 <= it <= 100, "Choose a number from 2 to 100."

@@ -60,6 +60,21 @@
   .rating-desk h2.wording { font-size: 1.25rem }
 }
 
+/* Feedback */
+.verdict { white-space: nowrap }
+.histogram { display: grid; gap: .25rem }
+.histogram ol { margin: 0; padding: 0; list-style: none }
+.histogram li { display: flex; flex-direction: column; justify-content: end; margin: 0; text-align: center }
+.histogram .count { font-size: .875rem; font-weight: 600 }
+.histogram .bar { border-radius: 4px 4px 0 0; background: var(--side) }
+.histogram .tick { padding-block: .15rem; border-top: 2px solid var(--side); color: var(--muted-foreground); font-size: .875rem }
+.histogram .mine .tick { border-radius: 0 0 4px 4px; background: var(--foreground); color: var(--background); font-weight: 700 }
+.reasons { display: grid; gap: 1.25rem; --gap: .5rem }
+.reason { display: flex; gap: .6rem; align-items: baseline }
+.reason.own { padding: .6rem .75rem; border-radius: var(--radius); background: var(--muted) }
+.wording-change { font-family: var(--serif); font-size: 1.0625rem }
+.histogram, .score, .split-bar { print-color-adjust: exact }
+
 /* The panel */
 .seat-buttons { display: flex; justify-content: end; gap: .25rem }
 

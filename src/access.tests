@@ -69,5 +69,5 @@ fn start_study(lead: TestClient, name: Str) -> Text {
 // What a panelist may use comes after `except`, so that a route that's added later is refused too.
 const only_for_leads = """
   /_calls/* except /_calls/account/* /_calls/reset/* /_calls/session /_calls/sign_out
-  /_calls/studies/mine /_calls/studies/overview /_calls/panel/leave /_calls/answers/*
+  /_calls/studies/mine /_calls/studies/overview /_calls/panel/leave /_calls/answers/* /_calls/results/*
   """

@@ -55,7 +55,6 @@ fn attendance(db: State, id: Str, round: Int, now: Moment) -> Closing {
 // only let its outcome be saved by the change that closes the round.
 pub fn save_outcome(edit db: State, question: QuestionKey) {
   (id, statement_id, round) = question
-  wording = db.questions.get(question) else panic("the round asked this statement")
   votes = db.answers.all().under((id, statement_id)).to_list().map(((key, answer)) => Vote {
     panelist: key.3,
     round: key.2,
@@ -64,5 +63,5 @@ pub fn save_outcome(edit db: State, question: QuestionKey) {
       else panic("an answer is its giver's"),
   })
 
-  db.outcomes.insert(question, counting.count(votes, round, wording))
+  db.outcomes.insert(question, counting.count(votes, round, db.wording_asked(question)))
 }

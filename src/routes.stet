@@ -8,6 +8,7 @@ import ./closing
 import ./panel
 import ./people
 import ./reset
+import ./results
 import ./rounds
 import ./state { database }
 import ./statements
@@ -28,6 +29,7 @@ pub fn add(edit router: backend.Router) {
   panel.add_routes(edit router)
   people.add_routes(edit router)
   reset.add_routes(edit router)
+  results.add_routes(edit router)
   rounds.add_routes(edit router)
   statements.add_routes(edit router)
   studies.add_routes(edit router)

@@ -163,6 +163,10 @@ pub fn State.asked_in(self, study_id: Str, round: Int) -> List<Text> {
   @statements_of(study_id).map(((id, _)) => id).filter(id => @questions.has((study_id, id, round)))
 }
 
+pub fn State.wording_asked(self, question: QuestionKey) -> Wording {
+  @questions.get(question) else panic("a round only has outcomes for what it asked")
+}
+
 // What the last closed round to ask a statement found.
 pub fn State.latest_outcome(self, study_id: Str, statement_id: Str) -> Outcome? {
   @outcomes.all().under((study_id, statement_id)).reversed().limit(1).values().first()

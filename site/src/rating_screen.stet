@@ -2,13 +2,20 @@
 import editing { Draft }
 import router
 import widgets/toasts
+import ../../share/consensus { Criteria }
 import ../../src/answers { Entry, Opinion }
+import ../../src/results { Feedback }
+import ../../src/studies
+import ./feedback { Reasons, RoundSummary, WordingChange }
 import ./scale { Score, ScaleField }
 import ./study_layout { StudyLayout }
 
 view RatingScreen(id: Text, number: Int) at "/studies/{id}/rate/{number}" in StudyLayout {
   live sheet = await Server.answers.sheet(id)
+  live study = await Server.studies.overview(id)
+  live history = await Server.results.history(id, number)
   live entries = @sheet.entries
+  live last = @history.first()
 
   if @entries.first_where(entry => entry.number == number) is some(entry) {
     <div class="rating-desk">
@@ -16,7 +23,17 @@ view RatingScreen(id: Text, number: Int) at "/studies/{id}/rate/{number}" in Stu
       <article class="stack">
         <p class="eyebrow">"Statement {number}"</p>
         <h2 class="wording">{entry.question.wording}</h2>
+        if @last is some(last) {
+          <LastRound
+            feedback={last}
+            wording={entry.question.wording}
+            criteria={@study.plan.criteria}
+          />
+        }
         <AnswerForm
+          earlier={
+            if @last?.finding.wording == entry.question.wording { @last?.mine } else { none }
+          }
           id={id}
           entry={entry}
           next={next_unanswered(@entries, number)}
@@ -66,8 +83,23 @@ view EntryList(id: Text, entries: List<Entry>, current: Int) {
   </aside>
 }
 
+view LastRound(feedback: Feedback, wording: Str, criteria: Criteria) {
+  <div class="card stack">
+    if feedback.finding.wording != wording {
+      <p>
+        <strong>"This has been reworded. "</strong>
+        "The ratings below were of the old wording, and won't count toward the new one."
+      </p>
+      <WordingChange before={feedback.finding.wording} after={wording}/>
+    }
+    <RoundSummary feedback={feedback} criteria={criteria}/>
+    <Reasons feedback={feedback}/>
+  </div>
+}
+
+// `earlier` is their answer in the last round, if that was to this same wording.
 // The form starts over with each round, so that nothing typed for one wording is sent for another.
-view AnswerForm(id: Text, entry: Entry, next: Int?) {
+view AnswerForm(id: Text, entry: Entry, next: Int?, earlier: Opinion?) {
   var draft = Draft.of(entry.mine)
 
   <form
@@ -93,6 +125,9 @@ view AnswerForm(id: Text, entry: Entry, next: Int?) {
       "The panel will see this unsigned when the round closes, so leave out anything that says who you are."
     </p>
     <footer>
+      if earlier is some(opinion) {
+        <button type="button" on.click={@draft.set(opinion)}>"Use my last answer"</button>
+      }
       <button class="primary">
         if next is none { "Save" } else { "Save and continue" }
       </button>

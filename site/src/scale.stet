@@ -1,8 +1,6 @@
 // The scale from 1 to 9.
 import editing { Draft }
-import ../../share/consensus { Rating, side_of }
-
-pub const all_ratings: List<Rating> = [1, 2, 3, 4, 5, 6, 7, 8, 9]
+import ../../share/consensus { Rating, all_ratings, side_of }
 
 pub view ScaleField(edit rating: Draft<Rating>) {
   <fieldset class="scale">

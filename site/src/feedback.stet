@@ -1,0 +1,95 @@
+// What one closed round said about one statement: its spread and reasons, beside the reader's own
+// answer.
+import extra/diff_view
+import extra/prose_diff
+import ../../share/consensus { Criteria, Rating, Side, all_ratings, side_of }
+import ../../src/results { Feedback, Finding }
+import ./scale { Score }
+import ./verdict { DropoutWarning, VerdictBadges, explain }
+
+pub view RoundSummary(feedback: Feedback, criteria: Criteria) {
+  live finding = feedback.finding
+
+  <div class="row">
+    <h3>"Round {@finding.round}"</h3>
+    <VerdictBadges finding={@finding}/>
+    if @finding.median is some(median) {
+      <span class="muted end">"Median {median_text(median)}"</span>
+    }
+  </div>
+  <p class="explanation">{explain(@finding, criteria)}</p>
+  <DropoutWarning finding={@finding} criteria={criteria}/>
+  <Histogram finding={@finding} mine={feedback.mine?.rating}/>
+  if feedback.mine is some(mine) {
+    <div class="reason own">
+      <Score rating={mine.rating}/>
+      <p class="written"><strong>"You said: "</strong>{mine.reason}</p>
+    </div>
+  }
+}
+
+pub fn median_text(median: F64) -> Text {
+  median.to_fixed(if median == median.floor() { 0 } else { 1 })
+}
+
+view Histogram(finding: Finding, mine: Rating?) {
+  live tallest = max(finding.spread.max() else 0, 1)
+
+  <div class="histogram">
+    <ol class="nine" aria-label="How many gave each rating">
+      for rating in all_ratings {
+        count = finding.spread[rating - 1]
+        <li
+          class="{side_of(rating).name}"
+          class.mine={mine == rating}
+          aria-label="{count} rated it {rating}"
+        >
+          <span class="count">
+            if count > 0 { "{count}" }
+          </span>
+          <span class="bar" style.height="{count * 80 / @tallest}px"></span>
+          <span class="tick">
+            if mine == rating { "You" } else { "{rating}" }
+          </span>
+        </li>
+      }
+    </ol>
+    <div class="thirds">
+      <span>"{finding.tally.disagree} disagree"</span>
+      <span>"{finding.tally.unsure} unsure"</span>
+      <span>"{finding.tally.agree} agree"</span>
+    </div>
+  </div>
+}
+
+pub view Reasons(feedback: Feedback) {
+  <div class="reasons">
+    for side in Side.all key side {
+      reasons = feedback.reasons.filter(opinion => side_of(opinion.rating) == side)
+      if reasons.is_empty() { continue }
+      <div class="stack">
+        <h4 class="eyebrow">{heading(side)}</h4>
+        for i, opinion in reasons key i {
+          <div class="reason">
+            <Score rating={opinion.rating}/><p class="written">{opinion.reason}</p>
+          </div>
+        }
+      </div>
+    }
+  </div>
+}
+
+table heading(side: Side) -> Str {
+  :disagree => "Why some disagreed"
+  :unsure   => "Why some were unsure"
+  :agree    => "Why some agreed"
+}
+
+pub view WordingChange(before: Str, after: Str) {
+  <diff_view.Prose
+    class="wording-change"
+    before={prose_diff.from_text(before)}
+    after={prose_diff.from_text(after)}
+    whole_text={true}
+  />
+}
