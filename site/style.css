@@ -33,12 +33,13 @@
 .wording { font-family: var(--serif); font-size: 1.125rem; line-height: 1.45; overflow-wrap: anywhere }
 .statement { display: flex; flex: 1; flex-wrap: wrap; gap: .5rem .75rem; align-items: baseline; min-width: 0 }
 .statement > :is(div, form) { flex: 1 1 14rem; min-width: 0 }
+.numbered { display: flex; gap: .5rem; align-items: baseline }
 .ordinal { min-width: 1.5rem; color: var(--muted-foreground); font-variant-numeric: tabular-nums }
 
 /* Rating */
 .rating-desk { display: grid; grid-template-columns: 16rem minmax(0, 1fr); gap: 2rem; align-items: start }
 .rating-desk > article { max-width: 48rem }
-.rating-desk h2.wording { font-size: 1.5rem; font-weight: 500; line-height: 1.35 }
+h2.wording { font-size: 1.5rem; font-weight: 500; line-height: 1.35 }
 .eyebrow { color: var(--muted-foreground); font-size: .8125rem; font-weight: 600; letter-spacing: .04em; text-transform: uppercase }
 .entries { display: grid; grid-template-columns: minmax(0, 1fr); gap: 2px }
 .entries a { display: flex; gap: .5rem; align-items: center; padding: .45rem .6rem; border-radius: var(--radius); color: inherit; text-decoration: none }
@@ -57,7 +58,7 @@
 @media (width < 50rem) {
   .rating-desk { grid-template-columns: minmax(0, 1fr) }
   .rating-desk > aside { order: 1 }
-  .rating-desk h2.wording { font-size: 1.25rem }
+  h2.wording { font-size: 1.25rem }
 }
 
 /* Feedback */
@@ -72,6 +73,12 @@
 .reasons { display: grid; gap: 1.25rem; --gap: .5rem }
 .reason { display: flex; gap: .6rem; align-items: baseline }
 .reason.own { padding: .6rem .75rem; border-radius: var(--radius); background: var(--muted) }
+.split-bar { display: flex; gap: 1px; width: 10rem; max-width: 100%; overflow: hidden; border-radius: 4px }
+.split-bar span { flex-basis: 0; background: var(--side); color: var(--on-side); font-size: .75rem; font-weight: 600; line-height: 1.25rem; text-align: center }
+.legend { display: flex; flex-wrap: wrap; gap: .25rem 1rem; color: var(--muted-foreground); font-size: .875rem }
+.legend span::before { content: ""; display: inline-block; width: .7rem; height: .7rem; margin-inline-end: .35rem; border-radius: 2px; background: var(--side) }
+.results .row-link { font-family: var(--serif); font-size: 1rem; font-weight: 400 }
+.history { max-width: 48rem }
 .wording-change { font-family: var(--serif); font-size: 1.0625rem }
 .histogram, .score, .split-bar { print-color-adjust: exact }
 

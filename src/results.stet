@@ -2,7 +2,7 @@
 import server/backend { User }
 import ../share/consensus { Criteria, Dropouts, Rating, Tally, Verdict, Warning, all_ratings }
 import ./access
-import ./state { Opinion, Outcome, State }
+import ./state { Opinion, Outcome, State, Study }
 
 // How the dropouts rated is only told when it's the reason for a warning.
 pub data Flag { warning: Warning, dropouts: Dropouts }
@@ -41,6 +41,27 @@ fn median(ratings: [Rating]) -> F64? {
   if ratings.is_empty() { return none }
   sorted = ratings.sorted()
   F64(sorted[(sorted.size - 1) / 2] + sorted[sorted.size / 2]) / 2.0
+}
+
+// Each closed round's finding about a statement, oldest first.
+pub fn findings(db: State, id: Str, study: Study, statement_id: Str) -> List<Finding> {
+  outcomes = db.outcomes.all().under((id, statement_id)).to_list()
+  outcomes.map(((key, outcome)) => judge(study.criteria, key.2, db.wording_asked(key), outcome))
+}
+
+// Where a statement stands, which is what the last round to ask it found.
+pub data Standing { key number: Int, finding: Finding, my_rating: Rating? }
+
+export query standings(user: User, db: State, id: Text) -> List<Standing> {
+  study = access.study_to_view(db, user, id)
+  var listed = List<Standing>()
+  for i, (statement_id, _) in db.statements_of(id) {
+    finding = findings(db, id, study, statement_id).last() else continue
+    mine = access.own_opinion(db, user, (id, statement_id, finding.round))
+    listed.push(Standing { number: i + 1, finding, my_rating: mine?.rating })
+  }
+
+  listed
 }
 
 // `reasons` are everyone's, unsigned, and include the user's own.

@@ -1,6 +1,6 @@
 import test_tabs { css }
 import server/scenarios
-import ./helpers { open_trial }
+import ./helpers { Trial, open_trial }
 import ./main { play }
 
 with scenarios
@@ -52,5 +52,52 @@ test "how dropouts rated is only sent when it undoes an agreement" {
     expect latest[0].verdict is :accepted
       and latest[0].flag == Flag { warning: :dropouts, dropouts }
     expect latest[1].verdict is :accepted and latest[1].flag is none
+  })
+}
+
+// In round 1, "Fast." is rejected and "Nap." accepted. In round 2 Ed and Flo are gone. They had
+// held up "Walk.", which is now accepted, and "Swim." stays open.
+pub fn trial_with_dropouts() -> Trial {
+  trial = open_trial(["Walk.", "Swim.", "Fast.", "Nap."], panel_size: 5)
+  trial.rate(1, [8, 8, 7, 2, 5])
+  trial.rate(2, [8, 2, 5, 8, 2])
+  trial.rate(3, [1, 2, 3, 3, 9])
+  trial.rate(4, [9, 9, 9, 9, 7])
+  trial.next_round()
+  trial.rate(1, [9, 8, 7])
+  trial.rate(2, [7, 7, 3])
+  trial.close_round()
+  trial
+}
+
+test "the results give each statement's latest verdict, and flag the one that dropouts made"
+    with test_tabs {
+  play(() => {
+    tab = trial_with_dropouts().panelist_tab(0)
+    expect tab.texts(css(".stats dd")) == ["2", "1 flagged for dropouts", "1", "1"]
+    tab.click("Results")
+    expect tab.texts(css(".results .verdict"))
+      == ["Accepted Flagged", "Still open", "Rejected", "Accepted"]
+    expect tab.texts(css(".results .share"))
+      == ["3 of 3 (100%)", "2 of 3 (66.6%)", "1 of 5 (20%)", "5 of 5 (100%)"]
+    expect tab.texts(css(".results .split-bar span")) == ["3", "1", "2", "4", "1", "5"]
+    expect tab.texts(css(".results .score")) == ["9", "7", "1", "9"]
+
+    tab.click("Walk.")
+    expect tab.texts(css(".history h3")) == ["Round 2", "Round 1"]
+    expect tab.texts(css(".dropout-warning")) == [
+      "This agreement comes from people dropping out. 2 panelists rated this wording before, but not in round 2. With their last ratings, 3 of 5 (60%) would agree, which is under the 75% threshold.",
+    ]
+  })
+}
+
+test "there are no results before a round has closed" with test_tabs {
+  play(() => {
+    trial = open_trial(["Walk."])
+    trial.rate(1, [8, 8, 8])
+    tab = trial.lead_tab("/results")
+    expect tab.is_visible("Results will appear here when the first round has closed.")
+    tab.visit("/studies/{trial.id}/results/{each(0, 1, 2)}")
+    expect tab.is_visible("That statement has no results yet.")
   })
 }

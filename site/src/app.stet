@@ -10,6 +10,7 @@ import ./people_screen
 import ./plan_screens
 import ./rating_screen
 import ./reset_screens
+import ./results_screens
 import ./sign_in { SignInForm }
 import ./statements_screen
 

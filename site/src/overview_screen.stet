@@ -3,14 +3,17 @@ import router
 import widgets/dialog
 import ../../share/consensus { Criteria }
 import ../../src/panel
+import ../../src/results
 import ../../src/studies
 import ./next_round { NextRound }
 import ./round_progress { RoundProgress }
 import ./study_layout { StudyLayout }
+import ./verdict { Totals }
 import ./your_turn { YourTurn }
 
 view OverviewScreen(id: Text) at "/studies/{id}" in StudyLayout {
   live study = await Server.studies.overview(id)
+  live standings = await Server.results.standings(id)
 
   if not @study.is_lead {
     <YourTurn study={@study}/>
@@ -18,6 +21,10 @@ view OverviewScreen(id: Text) at "/studies/{id}" in StudyLayout {
     <RoundProgress id={id}/>
   } else if @study.stage is not :finished {
     <NextRound id={id}/>
+  }
+  if not @standings.is_empty() {
+    <Totals standings={@standings}/>
+    <p><a href="/studies/{id}/results">"See each statement's results"</a></p>
   }
   <div class="columns">
     if not @study.plan.briefing.is_blank() {

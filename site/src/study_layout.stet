@@ -15,6 +15,7 @@ pub view StudyLayout(id: Text, children: view()) at "/studies/{id}" in Shell {
       <a href="/studies/{id}" aria-current={if @section == "" { "page" }}>
         "Overview"
       </a>
+      <SectionLink id={id} path="results" label="Results" current={@section}/>
       if @study.is_lead {
         <SectionLink id={id} path="statements" label="Statements" current={@section}/>
         <SectionLink id={id} path="panel" label="Panel" current={@section}/>

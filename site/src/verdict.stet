@@ -1,16 +1,23 @@
 // A statement's verdict, the counts behind it, and its warning.
 import icons { Icon }
-import ../../share/consensus { Criteria, percent }
-import ../../src/results { Finding, Flag }
+import ../../share/consensus { Criteria, Tally, Verdict, percent }
+import ../../src/results { Finding, Flag, Standing }
 
-// A verdict is only ever drawn by this view, so it can't be shown without its flag.
+pub table label(verdict: Verdict) -> Str {
+  :accepted => "Accepted"
+  :rejected => "Rejected"
+  :open     => "Still open"
+}
+
 pub view VerdictBadges(finding: Finding) {
   <span class="verdict">
-    match finding.verdict {
-      :accepted => <span class="badge success">"Accepted"</span>
-      :rejected => <span class="badge danger">"Rejected"</span>
-      :open => <span class="badge">"Open"</span>
-    }
+    <span
+      class="badge"
+      class.success={finding.verdict is :accepted}
+      class.danger={finding.verdict is :rejected}
+    >
+      {label(finding.verdict)}
+    </span>
     if finding.flag is not none {
       " "
       <span class="badge warning"><Icon name={icons.triangle_alert}/>"Flagged"</span>
@@ -18,7 +25,38 @@ pub view VerdictBadges(finding: Finding) {
   </span>
 }
 
-fn share(count: Int, total: Int) -> Text { "{count} of {total} ({percent(count, total)})" }
+pub view Totals(standings: List<Standing>) {
+  <dl class="stats">
+    for verdict in Verdict.all key verdict {
+      these = standings.filter(standing => standing.finding.verdict == verdict)
+      flagged = these.count(standing => standing.finding.flag is not none)
+      <div>
+        <dt>{label(verdict)}</dt>
+        <dd>"{these.size}"</dd>
+        if flagged > 0 { <dd class="warning">"{flagged} flagged for dropouts"</dd> }
+      </div>
+    }
+  </dl>
+}
+
+// The three sides' shares of the ratings, as one bar.
+pub view SplitBar(tally: Tally) {
+  <span
+    class="split-bar"
+    role="img"
+    aria-label="{tally.disagree} disagree, {tally.unsure} unsure, {tally.agree} agree"
+  >
+    <Segment class="disagree" count={tally.disagree}/>
+    <Segment class="unsure" count={tally.unsure}/>
+    <Segment class="agree" count={tally.agree}/>
+  </span>
+}
+
+view Segment(count: Int, ...span) {
+  if count > 0 { <span style.flex-grow="{count}" ...>"{count}"</span> }
+}
+
+pub fn share(count: Int, total: Int) -> Text { "{count} of {total} ({percent(count, total)})" }
 
 pub fn explain(finding: Finding, criteria: Criteria) -> Text {
   (tally, total) = (finding.tally, finding.tally.total())
