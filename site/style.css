@@ -32,7 +32,7 @@
 /* Statements */
 .wording { font-family: var(--serif); font-size: 1.125rem; line-height: 1.45; overflow-wrap: anywhere }
 .statement { display: flex; flex: 1; flex-wrap: wrap; gap: .5rem .75rem; align-items: baseline; min-width: 0 }
-.statement > :is(div, form) { flex: 1 1 14rem; min-width: 0 }
+.statement > :is(div, form) { flex: 1 1 14rem; min-width: 0; --gap: .5rem }
 .numbered { display: flex; gap: .5rem; align-items: baseline }
 .ordinal { min-width: 1.5rem; color: var(--muted-foreground); font-variant-numeric: tabular-nums }
 

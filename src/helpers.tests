@@ -7,6 +7,7 @@ import ./account { signed_in }
 import ./answers
 import ./closing
 import ./panel { seated }
+import ./results
 import ./rounds
 import ./state { Opinion, Reason }
 import ./statements
@@ -36,7 +37,7 @@ pub fn Trial.open_round(self) {
 
 // Statements are numbered from 1, as they are on the page.
 pub fn Trial.statement(self, number: Int) -> statements.Item {
-  copy @lead.send(Server.statements.list(@id))[number - 1]
+  copy @lead.send(Server.statements.list(@id))[number - 1].item
 }
 
 pub fn Trial.lead_tab(self, section: Str = "") -> BrowserTab {
@@ -73,4 +74,14 @@ pub fn Trial.close_round(self) {
 pub fn Trial.next_round(self) {
   @close_round()
   @open_round()
+}
+
+pub fn Trial.reword(self, number: Int, wording: statements.Wording) {
+  item = @statement(number)
+  _ = @lead.send(Server.statements.reword(@id, item.id, Edit.of(item.wording, wording)))
+}
+
+// What the last closed round found about a statement.
+pub fn Trial.finding(self, number: Int) -> results.Finding {
+  copy @lead.send(Server.results.history(@id, number))[0].finding
 }

@@ -26,7 +26,9 @@ pub data NextRound { agenda: Agenda, panel_size: Int, obstacle: Text? }
 
 fn plan_next(db: State, id: Str, study: Study) -> NextRound {
   items = db.statements_of(id)
-    .filter(((statement_id, _)) => not db.is_settled(id, study, statement_id))
+    .filter(((statement_id, statement)) => {
+      not db.is_settled(id, study, statement_id) or statement.again_in == study.round + 1
+    })
     .map(((statement_id, statement)) => AgendaItem { id: statement_id, wording: statement.wording })
   panel_size = db.panelists_of(id).size
   obstacle: Text? = if items.is_empty() {

@@ -97,6 +97,22 @@ fn guard_outcomes(before: State, after: State, edit tx: saved_state.Tx) {
   tx.guard_rule("closing a round counts every answer", all_counted)
 }
 
+fn guard_settled(before: State, after: State, edit tx: saved_state.Tx) {
+  keeps_wording = after.statements.all_changes(before.statements, (key, old_row, new_row) => {
+    study = before.studies.get(key.0) else return true
+    old_row?.wording == new_row?.wording or not before.is_settled(key.0, study, key.1)
+  })
+
+  tx.guard_rule("a settled statement isn't reworded", keeps_wording)
+
+  stays_settled = after.questions.all_changes(before.questions, (key, _, _) => {
+    study = before.studies.get(key.0) else return true
+    not before.is_settled(key.0, study, key.1) or before.is_flagged(key.0, study, key.1)
+  })
+
+  tx.guard_rule("a settled statement is only asked again if it's flagged", stays_settled)
+}
+
 // How many rounds open when a study goes from one stage to another, or none if it can't.
 table rounds_opened(from: Stage, to: Stage) -> Int? {
   :draft or :reviewing    | :rating    => 1

@@ -44,7 +44,8 @@ pub StudyIndexes is store.Indexes<Text, Study> {
 }
 
 // `wording` is what the next round will ask. Statements are listed in order of `place`.
-pub data Statement { wording: Wording, place: Int }
+// `again_in` is a round in which the lead wants it asked, although it's settled.
+pub data Statement { wording: Wording, place: Int, again_in: Int? = none }
 
 // A place on a panel. It stays when its holder leaves, since their ratings still count.
 pub data Seat { name: UserName, email: Text, is_active: Bool = true }
@@ -136,6 +137,7 @@ pub State is saved_state.Stored {
     guard_rounds(before, after, edit tx)
     guard_answers(before, after, edit tx)
     guard_outcomes(before, after, edit tx)
+    guard_settled(before, after, edit tx)
   }
 }
 
@@ -175,6 +177,11 @@ pub fn State.latest_outcome(self, study_id: Str, statement_id: Str) -> Outcome? 
 pub fn State.is_settled(self, study_id: Str, study: Study, statement_id: Str) -> Bool {
   outcome = @latest_outcome(study_id, statement_id) else return false
   study.criteria.verdict(outcome.tally()) is not :open
+}
+
+pub fn State.is_flagged(self, study_id: Str, study: Study, statement_id: Str) -> Bool {
+  outcome = @latest_outcome(study_id, statement_id) else return false
+  study.criteria.warning(outcome.tally(), outcome.dropouts) is not none
 }
 
 // How many of `statement_ids` a panelist has answered in a round.

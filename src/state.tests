@@ -29,7 +29,10 @@ fn is_allowed(
   stage: Stage = :draft,
   make_edit: fn(edit State),
 ) -> Bool {
-  before = sample(stage)
+  keeps_rules(sample(stage), user_id, role, make_edit)
+}
+
+fn keeps_rules(before: State, user_id: Str, role: Int, make_edit: fn(edit State)) -> Bool {
   var after = copy before, tx = saved_state.fake_tx(user_id, Moment.epoch(), role)
   make_edit(edit after)
   saved_state.run_rules(before, after, edit tx)
@@ -138,9 +141,9 @@ test "an answer is to the wording that its round asked" {
   )
 }
 
-fn record(edit current: State, ratings: [Rating]) {
+fn record(edit current: State, ratings: [Rating], dropouts: Dropouts = Dropouts {}) {
   opinions = ratings.map(rating => Opinion { rating, reason: "It works." })
-  current.outcomes.put(("s", "1", 1), Outcome { opinions, dropouts: Dropouts {} })
+  current.outcomes.put(("s", "1", 1), Outcome { opinions, dropouts })
 }
 
 fn close_with(edit current: State, ratings: [Rating]) {
@@ -158,4 +161,31 @@ test "closing a round counts every answer" {
   expect not is_allowed("ann", stage: :rating, current => move_to(edit current, :reviewing, 1))
   expect not is_allowed("ann", stage: :rating, current => close_with(edit current, []))
   expect not is_allowed("ann", stage: :rating, current => close_with(edit current, [2, 2]))
+}
+
+// Returns whether Ann may make this edit after a round that gave the statement these ratings.
+fn is_allowed_after(ratings: [Rating], dissenters_gone: Int, make_edit: fn(edit State)) -> Bool {
+  var before = sample(:reviewing)
+  record(edit before, ratings, dropouts: Dropouts {
+    last_ratings: Tally { disagree: dissenters_gone },
+  })
+
+  keeps_rules(before, "ann", 0, make_edit)
+}
+
+test "a settled statement isn't reworded" {
+  reworded = Statement { wording: "Run.", place: 1 }
+  expect is_allowed_after([9, 9, 1], 0, current => current.statements.put(("s", "1"), reworded))
+  expect not is_allowed_after([9, 9, 9], 0, current => current.statements.put(("s", "1"), reworded))
+}
+
+fn ask_again(edit current: State) {
+  move_to(edit current, :rating, 2)
+  current.questions.put(("s", "1", 2), "Walk.")
+}
+
+test "a settled statement is only asked again if it's flagged" {
+  expect is_allowed_after([9, 9, 1], 0, ask_again)
+  expect is_allowed_after([9, 9, 9], 2, ask_again)
+  expect not is_allowed_after([9, 9, 9], 1, ask_again)
 }

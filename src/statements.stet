@@ -3,6 +3,7 @@ import calls { Edit, Seen }
 import unicode
 import server/backend { Tx, User }
 import ./access
+import ./results { Finding }
 import ./rounds { check_between_rounds }
 import ./state { State, Statement }
 
@@ -12,10 +13,27 @@ const max_statements = 200
 
 pub data Item { key id: Text, wording: Wording }
 
-export query list(user: User, db: State, id: Text) -> List<Item> {
-  _ = access.study_to_lead(db, user, id)
-  db.statements_of(id)
-    .map(((statement_id, saved)) => Item { id: statement_id, wording: saved.wording })
+// A statement, with the last round's finding and what the lead may do about it now.
+pub data Listed {
+  item: Item,
+  latest: Finding?,
+  is_asked_again: Bool,
+  may_edit: Bool,
+  may_remove: Bool,
+  may_ask_again: Bool,
+}
+
+export query list(user: User, db: State, id: Text) -> List<Listed> {
+  study = access.study_to_lead(db, user, id)
+  is_between_rounds = study.stage is :draft | :reviewing
+  db.statements_of(id).map(((statement_id, saved)) => Listed {
+    item: Item { id: statement_id, wording: saved.wording },
+    latest: results.findings(db, id, study, statement_id).last(),
+    is_asked_again: is_between_rounds and saved.again_in == study.round + 1,
+    may_edit: is_between_rounds and not db.is_settled(id, study, statement_id),
+    may_remove: is_between_rounds and not has_been_asked(db, id, statement_id),
+    may_ask_again: is_between_rounds and db.is_flagged(id, study, statement_id),
+  })
 }
 
 // Adds a statement for each line that isn't blank.
@@ -45,8 +63,13 @@ export mutation reword(
   statement_id: Text,
   change: Edit<Wording>,
 ) -> Wording {
-  check_between_rounds(access.study_to_lead(db, user, id))
+  study = access.study_to_lead(db, user, id)
+  check_between_rounds(study)
   saved = find(db, id, statement_id)
+  if db.is_settled(id, study, statement_id) {
+    fail calls.invalid("The panel has settled that statement, so its wording stays.")
+  }
+
   wording = tidy(change.over(saved.wording))
   if wording != saved.wording {
     check_is_new(db, id, wording)
@@ -60,11 +83,31 @@ export mutation remove(user: User, edit db: State, id: Text, seen: Seen<Item>) {
   check_between_rounds(access.study_to_lead(db, user, id))
   statement_id = seen.value.id
   seen.check_unchanged(Item { id: statement_id, wording: find(db, id, statement_id).wording })
-  if db.questions.count_under((id, statement_id)) > 0 {
+  if has_been_asked(db, id, statement_id) {
     fail calls.invalid("The panel has been asked that statement, so it stays in the record.")
   }
 
   db.statements.remove((id, statement_id))
+}
+
+// Puts a flagged statement in the next round, to give its dropouts a chance to answer, or takes it
+// out.
+export mutation ask_again(
+  user: User,
+  edit db: State,
+  id: Text,
+  statement_id: Text,
+  is_wanted: Bool,
+) {
+  study = access.study_to_lead(db, user, id)
+  check_between_rounds(study)
+  saved = find(db, id, statement_id)
+  if not db.is_flagged(id, study, statement_id) {
+    fail calls.invalid("Only an agreement that's flagged can be asked again.")
+  }
+
+  again_in = if is_wanted { some(study.round + 1) } else { none }
+  db.statements.put((id, statement_id), Statement { ..saved, again_in })
 }
 
 // Puts a statement just before another, or else last.
@@ -84,6 +127,10 @@ export mutation move(user: User, edit db: State, id: Text, statement_id: Text, b
 fn find(db: State, id: Str, statement_id: Str) -> Statement {
   db.statements.get((id, statement_id))
     else fail calls.not_found("That statement has been removed.")
+}
+
+fn has_been_asked(db: State, id: Str, statement_id: Str) -> Bool {
+  db.questions.count_under((id, statement_id)) > 0
 }
 
 // Wordings are told apart by their text, so spacing that nobody can see mustn't make a new one.

@@ -1,15 +1,19 @@
 import test_tabs { css }
 import server/scenarios { TestClient }
 import ./account { signed_in }
+import ./answers { Opinion }
+import ./helpers { open_trial }
 import ./main { play }
+import ./results { trial_with_dropouts }
 import ./studies { Plan }
+import ../share/consensus
 
 with scenarios
 
 fn new_study(lead: TestClient) -> Text { lead.send(Server.studies.create(Plan { title: "Falls" })) }
 
 fn wordings(lead: TestClient, id: Str) -> List<Text> {
-  lead.send(Server.statements.list(id)).map(item => Text(item.wording))
+  lead.send(Server.statements.list(id)).map(listed => Text(listed.item.wording))
 }
 
 test "the lead pastes statements, edits one and removes another" with test_tabs {
@@ -35,7 +39,8 @@ test "statements can be put in another order, and a new one goes last" {
     lead = signed_in("admin")
     id = new_study(lead)
     lead.send(Server.statements.add(id, "A\nB\nC"))
-    [a, b, c] = lead.send(Server.statements.list(id)) else panic("three were added")
+    [a, b, c] =
+      lead.send(Server.statements.list(id)).map(it => it.item) else panic("three were added")
     lead.send(Server.statements.move(id, c.id, a.id))
     expect wordings(lead, id) == ["C", "A", "B"]
     lead.send(Server.statements.move(id, a.id, none))
@@ -58,5 +63,86 @@ test "a paste that has a mistake adds nothing" {
 
     expect lead.send(Server.statements.add(id, lines)) fails e and e.message == refusal
     expect wordings(lead, id).is_empty()
+  })
+}
+
+// ## Between rounds
+
+test "only a statement that's stuck can be reworded, and none that was asked can be removed"
+    with test_tabs {
+  play(() => {
+    trial = trial_with_dropouts()
+    tab = trial.lead_tab("/statements")
+    expect tab.texts(css(".statement button")) == ["Reword"]
+    expect trial.reword(each(1, 3, 4), "Run.") fails e and e.message.contains("has settled")
+    expect trial.lead.send(Server.statements.remove(trial.id, Seen.of(trial.statement(2)))) fails e
+      and e.message.contains("stays in the record")
+
+    tab.click("Reword statement 2")
+    tab.type("Wording", "Swim weekly.")
+    tab.click("Save wording")
+    expect tab.is_visible("Reworded since") and trial.finding(2).wording == "Swim."
+    trial.open_round()
+
+    panelist = trial.panelist_tab(0, "/rate/2")
+    expect panelist.texts(css("h2.wording")) == ["Swim weekly."]
+    expect panelist.is_visible("This has been reworded.")
+      and not panelist.is_visible("Use my last answer")
+  })
+}
+
+test "a rating of the old wording isn't pooled, whichever round it claims to be for" {
+  play(() => {
+    trial = open_trial(["Walk."], panel_size: 4)
+    trial.rate(1, [9, 9, 1])
+    old_question = trial.entry(3, 1).question
+    trial.close_round()
+    trial.reword(1, "Run.")
+    trial.open_round()
+
+    question = answers.Question { ..old_question, round: each(1, 2) }
+    change = Edit.of(none, some(Opinion { rating: 9, reason: "Yes." }))
+    expect trial.panel[3].send(Server.answers.save(trial.id, question, change)) fails e
+      and e.message.contains("has been reworded")
+    trial.rate(1, [0, 0, 8])
+    trial.close_round()
+    expect trial.finding(1).tally == consensus.Tally { agree: 1 }
+      and trial.finding(1).verdict is :open
+  })
+}
+
+test "rewording a statement doesn't wash out the warning about its dropouts" with test_tabs {
+  play(() => {
+    trial = open_trial(["Walk."], panel_size: 5)
+    trial.rate(1, [1, 2, 3, 9, 9])
+    trial.close_round()
+    trial.reword(1, "Walk!")
+    trial.open_round()
+    trial.rate(1, [1, 2, 3])
+    trial.close_round()
+
+    tab = trial.lead_tab("/results/1")
+    expect tab.texts(css(".verdict")) == ["Rejected Flagged", "Still open"]
+    expect tab.has_text(css(".dropout-warning"), "2 panelists last rated another wording")
+    expect tab.has_text(css(".dropout-warning"), "as few as 3 of 5 (60%) might disagree")
+    expect tab.is_visible("Worded as: Walk.")
+  })
+}
+
+test "a flagged statement can be asked again, and its flag goes when the dropouts return"
+    with test_tabs {
+  play(() => {
+    trial = trial_with_dropouts()
+    expect trial.lead.send(
+      Server.statements.ask_again(trial.id, trial.statement(4).id, true)
+    ) fails e and e.message == "Only an agreement that's flagged can be asked again."
+    trial.lead_tab("/statements").click("Ask statement 1 again")
+    trial.open_round()
+    trial.rate(1, [9, 8, 7, 7, 4])
+    trial.close_round()
+
+    expect trial.finding(1).verdict is :accepted and trial.finding(1).flag is none
+    expect trial.lead.send(Server.rounds.next(trial.id)).agenda.items
+      == [rounds.AgendaItem { id: trial.statement(2).id, wording: "Swim." }]
   })
 }

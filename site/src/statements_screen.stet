@@ -1,17 +1,17 @@
-// Where the lead writes and orders the statements.
+// Where the lead writes and orders the statements, and rewords those that are stuck.
 import calls
 import editing { Draft }
 import icons { Icon }
 import extra/sortable { Sortable }
 import widgets/dialog
-import ../../src/statements { Item }
+import ../../src/statements { Item, Listed }
 import ../../src/studies
 import ./study_layout { StudyLayout }
+import ./verdict { SplitBar, VerdictBadges }
 
 view StatementsScreen(id: Text) at "/studies/{id}/statements" in StudyLayout {
   live study = await Server.studies.overview(id)
   live items = await Server.statements.list(id)
-  live may_edit = @study.stage is :draft | :reviewing
 
   if @items.is_empty() {
     <p class="empty">
@@ -24,15 +24,15 @@ view StatementsScreen(id: Text) at "/studies/{id}/statements" in StudyLayout {
       <p class="alert">"Statements can't change while a round is open."</p>
     }
     <ul class="list">
-      for i, item in @items {
-        <li><StatementRow id={id} item={item} number={i + 1} may_edit={@may_edit}/></li>
+      for i, listed in @items key listed.item.id {
+        <li><StatementRow id={id} listed={listed} number={i + 1}/></li>
       }
     </ul>
   }
-  if @may_edit { <AddStatements id={id}/> }
+  if @study.stage is :draft | :reviewing { <AddStatements id={id}/> }
 }
 
-view SortableStatements(id: Text, items: List<Item>) {
+view SortableStatements(id: Text, items: List<Listed>) {
   // A row stays where it was dropped while that's being saved.
   live shown = if Server.statements.move.pending.last() is some(call) {
     moved(items, call.args.statement_id, call.args.before)
@@ -42,60 +42,101 @@ view SortableStatements(id: Text, items: List<Item>) {
 
   <Sortable
     items={@shown}
-    id={item => item.id}
-    name={item => item.wording}
+    id={listed => listed.item.id}
+    name={listed => listed.item.wording}
     label="Statements"
     by_handle_only={true}
     on.move={Server.statements.move(id, value.id, value.before)}
   >
-    view row(item) {
-      <StatementRow id={id} item={item} number={(@shown.find(item) else 0) + 1} may_edit={true}/>
+    view row(listed) {
+      <StatementRow id={id} listed={listed} number={(@shown.find(listed) else 0) + 1}/>
     }
   </Sortable>
 }
 
-fn moved(items: [Item], moved_id: Str, before: Text?) -> List<Item> {
-  var order = items.filter(item => item.id != moved_id)
-  if items.first_where(item => item.id == moved_id) is some(item) {
-    order.insert(order.find_where(other => other.id == before) else order.size, item)
+fn moved(items: [Listed], moved_id: Str, before: Text?) -> List<Listed> {
+  var order = items.filter(listed => listed.item.id != moved_id)
+  if items.first_where(listed => listed.item.id == moved_id) is some(listed) {
+    order.insert(order.find_where(other => other.item.id == before) else order.size, listed)
   }
 
   order
 }
 
-view StatementRow(id: Text, item: Item, number: Int, may_edit: Bool) {
-  live decision = calls.deciding_on(item)
+view StatementRow(id: Text, listed: Listed, number: Int) {
+  live verb = if listed.latest is none { "Edit" } else { "Reword" }
   var is_editing = false
 
   <div class="statement">
     <span class="ordinal">"{number}"</span>
-    if not may_edit {
-      <div><p class="wording">{item.wording}</p></div>
-    } else if @is_editing {
-      <WordingEditor id={id} item={item} on.close={@is_editing = false}/>
+    if @is_editing and listed.may_edit {
+      <WordingEditor id={id} item={listed.item} on.close={@is_editing = false}/>
     } else {
-      <div><p class="wording">{item.wording}</p></div>
-      <button class="small" aria-label="Edit statement {number}" on.click={@is_editing = true}>
-        <Icon name={icons.pencil}/>"Edit"
-      </button>
-      <button
-        class="small ghost"
-        aria-label="Remove statement {number}"
-        on.click={
-          if await dialog.confirm(
-            "Remove this statement?",
-            item.wording,
-            accept: "Remove",
-            is_destructive: true,
-          ) {
-            await Server.statements.remove(id, @decision.seen)
-          }
-        }
-      >
-        "Remove"
-      </button>
+      <div class="stack">
+        <p class="wording">{listed.item.wording}</p>
+        <LastFinding id={id} listed={listed} number={number}/>
+      </div>
+      if listed.may_ask_again { <AskAgain id={id} listed={listed} number={number}/> }
+      if listed.may_edit {
+        <button class="small" aria-label="{@verb} statement {number}" on.click={@is_editing = true}>
+          <Icon name={icons.pencil}/>
+          {@verb}
+        </button>
+      }
+      if listed.may_remove {
+        <RemoveButton id={id} item={listed.item} number={number}/>
+      }
     }
   </div>
+}
+
+view LastFinding(id: Text, listed: Listed, number: Int) {
+  if listed.latest is some(finding) {
+    <p class="row">
+      <VerdictBadges finding={finding}/>
+      <SplitBar tally={finding.tally}/>
+      <a href="/studies/{id}/results/{number}">"Reasons in round {finding.round}"</a>
+      if finding.wording != listed.item.wording {
+        <span class="badge primary">"Reworded since"</span>
+      }
+    </p>
+  }
+}
+
+view AskAgain(id: Text, listed: Listed, number: Int) {
+  live pending =
+    Server.statements.ask_again.pending.last_where(call => call.args.statement_id == listed.item.id)
+
+  <label>
+    <input
+      type="checkbox"
+      aria-label="Ask statement {number} again"
+      checked={@pending?.args.is_wanted else listed.is_asked_again}
+      on.change={Server.statements.ask_again(id, listed.item.id, checked)}
+    />
+    "Ask again"
+  </label>
+}
+
+view RemoveButton(id: Text, item: Item, number: Int) {
+  live decision = calls.deciding_on(item)
+
+  action remove() {
+    skip if running
+
+    if await dialog.confirm(
+      "Remove this statement?",
+      item.wording,
+      accept: "Remove",
+      is_destructive: true,
+    ) {
+      await Server.statements.remove(id, @decision.seen)
+    }
+  }
+
+  <button class="small ghost" aria-label="Remove statement {number}" on.click={remove()}>
+    "Remove"
+  </button>
 }
 
 view WordingEditor(id: Text, item: Item, on.close) {
