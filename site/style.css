@@ -16,6 +16,11 @@
 /* Text that people wrote keeps its line breaks. */
 .written { white-space: pre-line; overflow-wrap: anywhere }
 
+/* The home screen */
+.study-cards { display: grid; grid-template-columns: repeat(auto-fill, minmax(min(22rem, 100%), 1fr)); gap: 1rem }
+.study-card { display: grid; gap: .5rem; align-content: start; color: inherit; text-decoration: none; overflow-wrap: anywhere }
+.study-card:hover { border-color: var(--primary) }
+
 /* A study's frame */
 .study-header { display: grid; gap: .5rem }
 .study-header h1 { overflow-wrap: anywhere }
@@ -86,6 +91,8 @@ h2.wording { font-size: 1.5rem; font-weight: 500; line-height: 1.35 }
 .seat-buttons { display: flex; justify-content: end; gap: .25rem }
 
 /* Signing in */
+.doorway { max-width: 28rem; padding-top: 12vh }
+.doorway .brand { display: flex; gap: .5rem; align-items: center; justify-content: center; color: var(--primary-text); font: 600 1.5rem var(--serif); text-decoration: none }
 .sign-in { width: 100%; max-width: 24rem; margin-inline: auto }
 .signed-out { visibility: hidden }
 .sign-in-again { width: 26rem; border: 0; background: none; box-shadow: none }

@@ -28,8 +28,16 @@ fn describe(db: State, user: User, id: Str) -> Overview {
   }
 }
 
-export query mine(user: User, db: State) -> List<Overview> {
-  access.own_study_ids(db, user).map(id => describe(db, user, id))
+// `unanswered` is how many statements are waiting for this user.
+pub data Listed { study: Overview, unanswered: Int }
+
+export query mine(user: User, db: State) -> List<Listed> {
+  access.own_study_ids(db, user).map(id => {
+    study = describe(db, user, id)
+    is_waiting = study.stage is :rating and not study.is_lead
+    asked: List<Text> = if is_waiting { db.asked_in(id, study.round) } else { [] }
+    Listed { study, unanswered: asked.size - db.answer_count(id, asked, study.round, user.id) }
+  })
 }
 
 export query overview(user: User, db: State, id: Text) -> Overview { describe(db, user, id) }
@@ -55,4 +63,14 @@ export mutation revise(user: User, edit db: State, id: Text, change: Edit<Plan>)
 
   db.studies.put(id, Study { ..study, title, briefing, criteria })
   revised
+}
+
+export mutation delete(user: User, edit db: State, id: Text) {
+  if access.study_to_lead(db, user, id).stage is not :draft {
+    fail calls.invalid("This study has started, so its record has to be kept.")
+  }
+
+  for key in db.statements.all().under(id).keys() { db.statements.remove(key) }
+  for key in db.seats.all().under(id).keys() { db.seats.remove(key) }
+  db.studies.remove(id)
 }

@@ -1,6 +1,7 @@
 import test_tabs { css }
-import server/scenarios
+import server/scenarios { becomes_true }
 import ./account { joined, signed_in }
+import ./helpers { draft_trial, open_trial }
 import ./main { play }
 
 with scenarios
@@ -15,7 +16,7 @@ test "a new study is listed for its lead, newest first, and for nobody else" wit
       tab.click("Consensus Rounds")
     }
 
-    expect tab.texts(css(".study-card h3")) == ["Sleep", "Falls"]
+    expect tab.texts(css(".study-card h2")) == ["Sleep", "Falls"]
     expect joined("bo").send(Server.studies.mine()).is_empty()
   })
 }
@@ -56,5 +57,36 @@ test "a stale form doesn't overwrite a newer plan" {
     _ = lead.send(Server.studies.revise(id, Edit.of(first, Plan { title: "Sleep" })))
     expect lead.send(Server.studies.revise(id, Edit.of(first, Plan { title: "Diet" }))) fails e
       and e.code == "changed_elsewhere"
+  })
+}
+
+test "a panelist's home screen says how much is waiting for them" with test_tabs {
+  play(() => {
+    trial = open_trial(["Walk.", "Swim.", "Nap."])
+    trial.rate(2, [8])
+    tab = trial.panel[0].open_tab("/")
+    expect tab.texts(css(".study-card strong")) == ["2 statements to rate"]
+    expect trial.lead.send(Server.studies.mine())[0].unanswered == 0
+    trial.close_round()
+    expect becomes_true(5s, () => tab.count(css(".study-card strong")) == 0)
+  })
+}
+
+test "a draft can be deleted" with test_tabs {
+  play(() => {
+    trial = draft_trial(["Walk."])
+    tab = trial.lead_tab("/settings")
+    tab.click("Delete this study")
+    tab.click("Delete")
+    expect tab.address() == "/" and tab.count(css(".study-card")) == 0
+    expect trial.panel[0].send(Server.studies.mine()).is_empty()
+  })
+}
+
+test "a study that has started can't be deleted" {
+  play(() => {
+    trial = open_trial(["Walk."])
+    expect trial.lead.send(Server.studies.delete(trial.id)) fails e
+      and e.message.contains("has started")
   })
 }

@@ -1,6 +1,7 @@
 // The forms that start a study and change its plan.
 import editing { Draft }
 import router
+import widgets/dialog
 import widgets/toasts
 import ../../src/studies { Plan }
 import ./layout { Field, Shell }
@@ -42,6 +43,21 @@ view Settings(id: Text) at "/studies/{id}/settings" in StudyLayout {
     <PlanFields plan={edit @draft} has_started={@study.stage is not :draft}/>
     <footer><button class="primary">"Save"</button></footer>
   </form>
+  if @study.stage is :draft { <DeleteButton id={id}/> }
+}
+
+view DeleteButton(id: Text) {
+  action delete() {
+    skip if running
+
+    detail = "Its statements and its list of panelists will go too."
+    if await dialog.confirm("Delete this study?", detail, accept: "Delete", is_destructive: true) {
+      await Server.studies.delete(id)
+      router.push("/")
+    }
+  }
+
+  <p><button class="ghost small" on.click={delete()}>"Delete this study"</button></p>
 }
 
 view PlanFields(edit plan: Draft<Plan>, has_started: Bool = false) {
