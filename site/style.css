@@ -4,6 +4,7 @@
 
 :root {
   --serif: "Iowan Old Style", "Palatino Linotype", Palatino, Charter, Georgia, serif;
+  --font-size: 15px;
   --font-heading: var(--serif);
   --on-side: light-dark(#fff, #16181d);
 }
@@ -24,11 +25,12 @@
 /* A study's frame */
 .study-header { display: grid; gap: .5rem }
 .study-header h1 { overflow-wrap: anywhere }
+.study-header > * { margin-block: 0 }
 .sections { display: flex; gap: 1.5rem; overflow-x: auto; border-bottom: 1px solid var(--border) }
 .sections a { padding-block: .6rem; border-bottom: 2px solid transparent; color: var(--muted-foreground); font-weight: 500; text-decoration: none; white-space: nowrap }
 .sections a:hover { color: var(--foreground) }
 .sections a[aria-current] { border-color: var(--primary); color: var(--primary-text) }
-.plan { max-width: 44rem }
+form.roomy { max-width: 48rem }
 .method { display: grid; gap: .5rem; max-width: 44rem }
 
 .next-step { border-inline-start: 3px solid var(--primary) }
@@ -37,33 +39,42 @@
 /* Statements */
 .wording { font-family: var(--serif); font-size: 1.125rem; line-height: 1.45; overflow-wrap: anywhere }
 .statement { display: flex; flex: 1; flex-wrap: wrap; gap: .5rem .75rem; align-items: baseline; min-width: 0 }
+.statement > button { align-self: start }
 .statement > :is(div, form) { flex: 1 1 14rem; min-width: 0; --gap: .5rem }
 .numbered { display: flex; gap: .5rem; align-items: baseline }
 .ordinal { min-width: 1.5rem; color: var(--muted-foreground); font-variant-numeric: tabular-nums }
 
 /* Rating */
-.rating-desk { display: grid; grid-template-columns: 16rem minmax(0, 1fr); gap: 2rem; align-items: start }
-.rating-desk > article { max-width: 48rem }
-h2.wording { font-size: 1.5rem; font-weight: 500; line-height: 1.35 }
 .eyebrow { color: var(--muted-foreground); font-size: .8125rem; font-weight: 600; letter-spacing: .04em; text-transform: uppercase }
-.entries { display: grid; grid-template-columns: minmax(0, 1fr); gap: 2px }
-.entries a { display: flex; gap: .5rem; align-items: center; padding: .45rem .6rem; border-radius: var(--radius); color: inherit; text-decoration: none }
-.entries a:hover, .entries a[aria-current] { background: var(--accent) }
-.entries .excerpt { flex: 1; overflow: hidden; text-overflow: ellipsis; white-space: nowrap }
+h2.wording { max-width: 56rem; margin-block: .25rem; font-size: 1.6rem; font-weight: 500; line-height: 1.3; text-wrap: pretty }
+.question { padding-top: .5rem }
+.rating-desk { display: grid; grid-template-columns: minmax(0, 44rem); gap: 1rem; align-items: start }
+.rating-desk > form { max-width: none }
+.rating-desk .actions { justify-content: end }
+.entries { display: flex; flex-wrap: wrap; gap: .35rem; align-items: center }
+.entries a { display: flex; gap: .4rem; align-items: center; padding: .2rem .25rem .2rem .65rem; border: 1px solid var(--border); border-radius: 1rem; background: var(--card); color: inherit; font-variant-numeric: tabular-nums; text-decoration: none }
+.entries a:hover, .entries a[aria-current] { border-color: var(--primary) }
+.entries a[aria-current] { box-shadow: 0 0 0 1px var(--primary); font-weight: 700 }
+.entries .score { width: 1.35rem; height: 1.35rem; font-size: .75rem }
+.entries > span { margin-inline-start: .5rem }
 .score { display: inline-grid; flex: none; place-items: center; width: 1.6rem; height: 1.6rem; border-radius: 50%; background: var(--side); color: var(--on-side); font-size: .875rem; font-weight: 700 }
 .score.unrated { border: 1.5px dashed var(--input) }
 .nine { display: grid; grid-template-columns: repeat(9, minmax(0, 1fr)); gap: .3rem }
-.scale label { position: relative; display: grid; place-items: center; height: 3rem; border: 1px solid color-mix(in srgb, var(--side) 55%, transparent); border-radius: var(--radius); background: color-mix(in srgb, var(--side) 10%, transparent); font-size: 1.125rem; font-weight: 600 }
+.scale label { position: relative; display: flex; align-items: center; justify-content: center; height: 3rem; padding: 0; border: 1px solid color-mix(in srgb, var(--side) 55%, transparent); border-radius: var(--radius); background: color-mix(in srgb, var(--side) 10%, transparent); font-size: 1.125rem; font-weight: 600 }
 .scale label:hover { background: color-mix(in srgb, var(--side) 25%, transparent) }
 .scale label:has(:checked) { background: var(--side); color: var(--on-side) }
 .scale label:has(:focus-visible) { outline: 2px solid var(--ring); outline-offset: 2px }
 .scale input { position: absolute; inset: 0; width: 100%; height: 100%; margin: 0; opacity: 0; cursor: pointer }
 .thirds { display: grid; grid-template-columns: repeat(3, 1fr); gap: .3rem; color: var(--muted-foreground); font-size: .875rem; text-align: center }
 
-@media (width < 50rem) {
-  .rating-desk { grid-template-columns: minmax(0, 1fr) }
-  .rating-desk > aside { order: 1 }
-  h2.wording { font-size: 1.25rem }
+/* The form stays in view beside a long list of reasons. */
+@media (width >= 60rem) {
+  .rating-desk.has-feedback { grid-template-columns: minmax(0, 1fr) 28rem }
+  .rating-desk.has-feedback > form { position: sticky; top: 4.5rem }
+}
+
+@media (width < 40rem) {
+  h2.wording { font-size: 1.3rem }
 }
 
 /* Feedback */
@@ -75,7 +86,9 @@ h2.wording { font-size: 1.5rem; font-weight: 500; line-height: 1.35 }
 .histogram .bar { border-radius: 4px 4px 0 0; background: var(--side) }
 .histogram .tick { padding-block: .15rem; border-top: 2px solid var(--side); color: var(--muted-foreground); font-size: .875rem }
 .histogram .mine .tick { border-radius: 0 0 4px 4px; background: var(--foreground); color: var(--background); font-weight: 700 }
-.reasons { display: grid; gap: 1.25rem; --gap: .5rem }
+.reasons { display: grid; gap: 1.25rem }
+.reasons > div { display: grid; gap: .5rem }
+.reasons :is(h4, p) { margin: 0 }
 .reason { display: flex; gap: .6rem; align-items: baseline }
 .reason.own { padding: .6rem .75rem; border-radius: var(--radius); background: var(--muted) }
 .split-bar { display: flex; gap: 1px; width: 10rem; max-width: 100%; overflow: hidden; border-radius: 4px }
@@ -83,8 +96,10 @@ h2.wording { font-size: 1.5rem; font-weight: 500; line-height: 1.35 }
 .legend { display: flex; flex-wrap: wrap; gap: .25rem 1rem; color: var(--muted-foreground); font-size: .875rem }
 .legend span::before { content: ""; display: inline-block; width: .7rem; height: .7rem; margin-inline-end: .35rem; border-radius: 2px; background: var(--side) }
 .results .row-link { font-family: var(--serif); font-size: 1rem; font-weight: 400 }
+.results .numbered { padding-block: .4rem }
 .history { max-width: 48rem }
 .wording-change { font-family: var(--serif); font-size: 1.0625rem }
+.wording-change .prose-toolbar { display: none }
 .histogram, .score, .split-bar { print-color-adjust: exact }
 
 /* The panel */

@@ -17,7 +17,7 @@ test "a panelist skips a statement, is brought back to it, and changes an answer
     tab = trial.panelist_tab(0)
     expect tab.is_visible("You've answered 0 of 2 statements.")
     tab.click("Start rating")
-    tab.click(css(".entries a", showing: "Swim."))
+    tab.click(css(".entries a[title='Swim.']"))
     fill_in(tab, 2, "Few can.")
     tab.click("Save and continue")
     expect tab.texts(css("h2.wording")) == ["Walk."] and tab.value("Your reason") == ""

@@ -16,6 +16,7 @@ pub data Item { key id: Text, wording: Wording }
 // A statement, with the last round's finding and what the lead may do about it now.
 pub data Listed {
   item: Item,
+  number: Int,
   latest: Finding?,
   is_asked_again: Bool,
   may_edit: Bool,
@@ -26,14 +27,20 @@ pub data Listed {
 export query list(user: User, db: State, id: Text) -> List<Listed> {
   study = access.study_to_lead(db, user, id)
   is_between_rounds = study.stage is :draft | :reviewing
-  db.statements_of(id).map(((statement_id, saved)) => Listed {
-    item: Item { id: statement_id, wording: saved.wording },
-    latest: results.findings(db, id, study, statement_id).last(),
-    is_asked_again: is_between_rounds and saved.again_in == study.round + 1,
-    may_edit: is_between_rounds and not db.is_settled(id, study, statement_id),
-    may_remove: is_between_rounds and not has_been_asked(db, id, statement_id),
-    may_ask_again: is_between_rounds and db.is_flagged(id, study, statement_id),
-  })
+  var listed = List<Listed>()
+  for i, (statement_id, saved) in db.statements_of(id) {
+    listed.push(Listed {
+      item: Item { id: statement_id, wording: saved.wording },
+      number: i + 1,
+      latest: results.findings(db, id, study, statement_id).last(),
+      is_asked_again: is_between_rounds and saved.again_in == study.round + 1,
+      may_edit: is_between_rounds and not db.is_settled(id, study, statement_id),
+      may_remove: is_between_rounds and not has_been_asked(db, id, statement_id),
+      may_ask_again: is_between_rounds and db.is_flagged(id, study, statement_id),
+    })
+  }
+
+  listed
 }
 
 // Adds a statement for each line that isn't blank.

@@ -3,7 +3,7 @@ import calls { CallError }
 import site
 import ./account_screen
 import ./home_screen
-import ./layout { Doorway }
+import ./layout { Centered, Layout }
 import ./overview_screen
 import ./panel_screen
 import ./people_screen
@@ -19,12 +19,16 @@ const config = site.Config {}
 
 // This takes a screen's place if there's no such address, or if a query that the screen awaits is
 // refused.
-view ErrorPage(error: CallError) at else in Doorway {
-  // If a session has just ended, the layout is already offering a sign-in.
-  if error.kind is :signed_out and not Server.session_ended {
-    <SignInForm/>
-  } else {
-    <h1>{error.message}</h1>
-    <a href="/">"Go to your studies"</a>
-  }
+view ErrorPage(error: CallError) at else in Layout {
+  <Centered>
+    // If a session has just ended, the layout is already offering a sign-in.
+    if error.kind is :signed_out and not Server.session_ended {
+      <SignInForm/>
+    } else {
+      <div class="card stack">
+        <h2>{error.message}</h2>
+        <a href="/">"Go to your studies"</a>
+      </div>
+    }
+  </Centered>
 }

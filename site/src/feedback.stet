@@ -67,7 +67,7 @@ pub view Reasons(feedback: Feedback) {
     for side in Side.all key side {
       reasons = feedback.reasons.filter(opinion => side_of(opinion.rating) == side)
       if reasons.is_empty() { continue }
-      <div class="stack">
+      <div>
         <h4 class="eyebrow">{heading(side)}</h4>
         for i, opinion in reasons key i {
           <div class="reason">

@@ -21,8 +21,10 @@ pub view Layout(children: view()) {
 }
 
 // Goes around the screens that need no account.
-pub view Doorway(children: view()) in Layout {
-  <main class="flow narrow doorway">
+pub view Doorway(children: view()) in Layout { <Centered>children()</Centered> }
+
+pub view Centered(children: view()) {
+  <main class="flow doorway">
     <Brand/>
     children()
   </main>

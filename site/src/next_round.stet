@@ -20,6 +20,11 @@ pub view NextRound(id: Text) {
         <a href="/studies/{id}/panel">{next.panel_size.with_noun("panelist", "panelists")}</a>
         "."
       </p>
+      if next.agenda.round > 1 {
+        <p class="muted">
+          "Before you open it, you can reword the statements that are stuck, add new ones, or ask a flagged one again."
+        </p>
+      }
       if next.obstacle is some(reason) {
         <p class="alert">{reason}</p>
       } else {
@@ -68,8 +73,8 @@ view FinishButton(id: Text, round: Int) {
     }
   }
 
-  <p class="row finish">
+  <div class="row finish">
     <span class="muted">"No need for another round?"</span>
     <button on.click={finish(round)}>"Finish the study"</button>
-  </p>
+  </div>
 }

@@ -23,8 +23,13 @@ view OverviewScreen(id: Text) at "/studies/{id}" in StudyLayout {
     <NextRound id={id}/>
   }
   if not @standings.is_empty() {
-    <Totals standings={@standings}/>
-    <p><a href="/studies/{id}/results">"See each statement's results"</a></p>
+    <section>
+      <header>
+        <h2>"Where the statements stand"</h2>
+        <a class="button" href="/studies/{id}/results">"See the results"</a>
+      </header>
+      <Totals standings={@standings}/>
+    </section>
   }
   <div class="columns">
     if not @study.plan.briefing.is_blank() {

@@ -93,7 +93,7 @@ view SeatButtons(id: Text, panelist: Panelist) {
 
 view InviteForm(id: Text) {
   <form
-    class="card"
+    class="card roomy"
     key={id}
     on.submit={
       await Server.panel.invite(id, form)
@@ -107,6 +107,6 @@ view InviteForm(id: Text) {
     <p class="muted">
       "Put a name and an email address on each line. Anyone who is new here is mailed a link to choose a password."
     </p>
-    <footer><button class="primary">"Invite"</button></footer>
+    <div><button class="primary">"Invite"</button></div>
   </form>
 }

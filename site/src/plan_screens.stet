@@ -13,7 +13,7 @@ view NewStudy() at "/new" in Shell {
   <title>"New study"</title>
   <h1>"New study"</h1>
   <form
-    class="card plan"
+    class="card roomy"
     edits={edit @draft}
     key={1}
     on.submit={
@@ -22,7 +22,7 @@ view NewStudy() at "/new" in Shell {
     }
   >
     <PlanFields plan={edit @draft}/>
-    <footer><button class="primary">"Create study"</button></footer>
+    <div><button class="primary">"Create study"</button></div>
   </form>
 }
 
@@ -32,7 +32,7 @@ view Settings(id: Text) at "/studies/{id}/settings" in StudyLayout {
   var draft = Draft.of(@plan)
 
   <form
-    class="card plan"
+    class="card roomy"
     edits={edit @draft}
     key={id}
     on.submit={
@@ -41,7 +41,7 @@ view Settings(id: Text) at "/studies/{id}/settings" in StudyLayout {
     }
   >
     <PlanFields plan={edit @draft} has_started={@study.stage is not :draft}/>
-    <footer><button class="primary">"Save"</button></footer>
+    <div><button class="primary">"Save"</button></div>
   </form>
   if @study.stage is :draft { <DeleteButton id={id}/> }
 }

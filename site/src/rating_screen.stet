@@ -18,28 +18,23 @@ view RatingScreen(id: Text, number: Int) at "/studies/{id}/rate/{number}" in Stu
   live last = @history.first()
 
   if @entries.first_where(entry => entry.number == number) is some(entry) {
-    <div class="rating-desk">
-      <EntryList id={id} entries={@entries} current={number}/>
-      <article class="stack">
-        <p class="eyebrow">"Statement {number}"</p>
-        <h2 class="wording">{entry.question.wording}</h2>
-        if @last is some(last) {
-          <LastRound
-            feedback={last}
-            wording={entry.question.wording}
-            criteria={@study.plan.criteria}
-          />
-        }
-        <AnswerForm
-          earlier={
-            if @last?.finding.wording == entry.question.wording { @last?.mine } else { none }
-          }
-          id={id}
-          entry={entry}
-          next={next_unanswered(@entries, number)}
-          key={entry.question.round}
-        />
-      </article>
+    wording = entry.question.wording
+    <EntryList id={id} entries={@entries} current={number}/>
+    <div class="question">
+      <p class="eyebrow">"Statement {number}"</p>
+      <h2 class="wording">{wording}</h2>
+    </div>
+    <div class="rating-desk" class.has-feedback={@last is not none}>
+      if @last is some(last) {
+        <LastRound feedback={last} wording={wording} criteria={@study.plan.criteria}/>
+      }
+      <AnswerForm
+        key={entry.question.round}
+        id={id}
+        entry={entry}
+        next={next_unanswered(@entries, number)}
+        earlier={if @last?.finding.wording == wording { @last?.mine } else { none }}
+      />
     </div>
   } else {
     <div class="empty">
@@ -63,24 +58,19 @@ fn next_unanswered(entries: [Entry], number: Int) -> Int? {
 view EntryList(id: Text, entries: List<Entry>, current: Int) {
   live answered = entries.count(entry => entry.mine is not none)
 
-  <aside class="stack">
-    <label>
-      "{@answered} of {entries.size} answered"
-      <progress max={entries.size} value={@answered}></progress>
-    </label>
-    <nav class="entries" aria-label="This round's statements">
-      for entry in entries {
-        <a
-          href="/studies/{id}/rate/{entry.number}"
-          aria-current={if entry.number == current { "page" }}
-        >
-          <span class="ordinal">"{entry.number}"</span>
-          <span class="excerpt">{entry.question.wording}</span>
-          <Score rating={entry.mine?.rating}/>
-        </a>
-      }
-    </nav>
-  </aside>
+  <nav class="entries" aria-label="This round's statements">
+    for entry in entries {
+      <a
+        href="/studies/{id}/rate/{entry.number}"
+        title={entry.question.wording}
+        aria-current={if entry.number == current { "page" }}
+      >
+        "{entry.number}"
+        <Score rating={entry.mine?.rating}/>
+      </a>
+    }
+    <span class="muted">"{@answered} of {entries.size} answered"</span>
+  </nav>
 }
 
 view LastRound(feedback: Feedback, wording: Str, criteria: Criteria) {
@@ -124,13 +114,13 @@ view AnswerForm(id: Text, entry: Entry, next: Int?, earlier: Opinion?) {
     <p class="muted">
       "The panel will see this unsigned when the round closes, so leave out anything that says who you are."
     </p>
-    <footer>
+    <div class="row actions">
       if earlier is some(opinion) {
         <button type="button" on.click={@draft.set(opinion)}>"Use my last answer"</button>
       }
       <button class="primary">
         if next is none { "Save" } else { "Save and continue" }
       </button>
-    </footer>
+    </div>
   </form>
 }

@@ -47,11 +47,11 @@ view ResultsTable(id: Text, standings: List<Standing>, is_lead: Bool) {
   live rows = standings.map(standing => Row.of(standing))
   live columns = [
     data_table.column("wording", "Statement", cell_class: "wrap"),
-    data_table.column("status", "Verdict", filter: true),
-    data_table.column("spread", "Ratings", has_data: false),
-    data_table.column("agreeing", "Agreed", searchable: false),
-    data_table.column("round", "Round", searchable: false),
-    data_table.column("mine", "You", searchable: false),
+    data_table.column("status", "Verdict", filter: true, width: 200),
+    data_table.column("spread", "Ratings", width: 190, has_data: false),
+    data_table.column("agreeing", "Agreed", width: 150, searchable: false),
+    data_table.column("round", "Round", width: 90, cell_class: "wide-only", searchable: false),
+    data_table.column("mine", "You", width: 70, searchable: false),
   ].filter(column => not is_lead or column.field != "mine")
   live table = data_table.table(@rows, row => "{row.number}", @columns, is_paged: false)
 

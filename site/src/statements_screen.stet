@@ -18,14 +18,14 @@ view StatementsScreen(id: Text) at "/studies/{id}/statements" in StudyLayout {
       "There are no statements yet. Write the recommendations that the panel will rate."
     </p>
   } else if @study.stage is :draft {
-    <SortableStatements id={id} items={@items}/>
+    <div><SortableStatements id={id} items={@items}/></div>
   } else {
     if @study.stage is :rating {
       <p class="alert">"Statements can't change while a round is open."</p>
     }
     <ul class="list">
-      for i, listed in @items key listed.item.id {
-        <li><StatementRow id={id} listed={listed} number={i + 1}/></li>
+      for listed in @items key listed.item.id {
+        <li><StatementRow id={id} listed={listed}/></li>
       }
     </ul>
   }
@@ -49,7 +49,7 @@ view SortableStatements(id: Text, items: List<Listed>) {
     on.move={Server.statements.move(id, value.id, value.before)}
   >
     view row(listed) {
-      <StatementRow id={id} listed={listed} number={(@shown.find(listed) else 0) + 1}/>
+      <StatementRow id={id} listed={listed}/>
     }
   </Sortable>
 }
@@ -63,39 +63,43 @@ fn moved(items: [Listed], moved_id: Str, before: Text?) -> List<Listed> {
   order
 }
 
-view StatementRow(id: Text, listed: Listed, number: Int) {
+view StatementRow(id: Text, listed: Listed) {
   live verb = if listed.latest is none { "Edit" } else { "Reword" }
   var is_editing = false
 
   <div class="statement">
-    <span class="ordinal">"{number}"</span>
+    <span class="ordinal">"{listed.number}"</span>
     if @is_editing and listed.may_edit {
       <WordingEditor id={id} item={listed.item} on.close={@is_editing = false}/>
     } else {
       <div class="stack">
         <p class="wording">{listed.item.wording}</p>
-        <LastFinding id={id} listed={listed} number={number}/>
+        <LastFinding id={id} listed={listed}/>
       </div>
-      if listed.may_ask_again { <AskAgain id={id} listed={listed} number={number}/> }
+      if listed.may_ask_again { <AskAgain id={id} listed={listed}/> }
       if listed.may_edit {
-        <button class="small" aria-label="{@verb} statement {number}" on.click={@is_editing = true}>
+        <button
+          class="small"
+          aria-label="{@verb} statement {listed.number}"
+          on.click={@is_editing = true}
+        >
           <Icon name={icons.pencil}/>
           {@verb}
         </button>
       }
       if listed.may_remove {
-        <RemoveButton id={id} item={listed.item} number={number}/>
+        <RemoveButton id={id} item={listed.item} number={listed.number}/>
       }
     }
   </div>
 }
 
-view LastFinding(id: Text, listed: Listed, number: Int) {
+view LastFinding(id: Text, listed: Listed) {
   if listed.latest is some(finding) {
     <p class="row">
       <VerdictBadges finding={finding}/>
       <SplitBar tally={finding.tally}/>
-      <a href="/studies/{id}/results/{number}">"Reasons in round {finding.round}"</a>
+      <a href="/studies/{id}/results/{listed.number}">"Reasons in round {finding.round}"</a>
       if finding.wording != listed.item.wording {
         <span class="badge primary">"Reworded since"</span>
       }
@@ -103,14 +107,14 @@ view LastFinding(id: Text, listed: Listed, number: Int) {
   }
 }
 
-view AskAgain(id: Text, listed: Listed, number: Int) {
+view AskAgain(id: Text, listed: Listed) {
   live pending =
     Server.statements.ask_again.pending.last_where(call => call.args.statement_id == listed.item.id)
 
   <label>
     <input
       type="checkbox"
-      aria-label="Ask statement {number} again"
+      aria-label="Ask statement {listed.number} again"
       checked={@pending?.args.is_wanted else listed.is_asked_again}
       on.change={Server.statements.ask_again(id, listed.item.id, checked)}
     />
@@ -160,7 +164,7 @@ view WordingEditor(id: Text, item: Item, on.close) {
 
 view AddStatements(id: Text) {
   <form
-    class="card"
+    class="card roomy"
     key={id}
     on.submit={
       await Server.statements.add(id, form)
@@ -176,6 +180,6 @@ view AddStatements(id: Text) {
         required
       ></textarea>
     </label>
-    <footer><button><Icon name={icons.plus}/>"Add statements"</button></footer>
+    <div><button><Icon name={icons.plus}/>"Add statements"</button></div>
   </form>
 }
