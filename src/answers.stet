@@ -19,7 +19,7 @@ pub data Sheet { entries: List<Entry> = [], due: time.Date? = none, note: Text =
 export query sheet(user: User, db: State, id: Text) -> Sheet {
   study = access.study_to_answer(db, user, id)
   if study.stage is not :rating { return Sheet {} }
-  round = db.rounds.get((id, study.round)) else panic("opening a round saves it")
+  round = db.round(id, study.round)
   var entries = List<Entry>()
   for i, (statement_id, _) in db.statements_of(id) {
     key = (copy id, copy statement_id, study.round)

@@ -5,6 +5,7 @@ import server/backend { Tx, User }
 import server/private_rows
 import ./access
 import ./counting { Vote }
+import ./panel_mail
 import ./state { Closing, QuestionKey, Round, State, Study }
 
 // How far the current panel has got. This says who has answered, and never what.
@@ -24,21 +25,41 @@ export query progress(user: User, db: State, id: Text) -> Progress? {
   counts = db.panelists_of(id).map(panelist => db.answer_count(id, asked, round, panelist))
   Progress {
     round,
-    due: db.rounds.get((id, round))?.due,
+    due: db.round(id, round).due,
     finished: counts.count(count => count == asked.size),
     started: counts.count(count => 0 < count < asked.size),
     not_started: counts.count(count => count == 0),
   }
 }
 
-// The lead names the round, so that a late request can't close the one after it.
-export mutation close(user: User, edit db: State, edit tx: Tx, id: Text, round: Int) {
-  study = access.study_to_lead(db, user, id)
+fn check_is_open(study: Study, round: Int) {
   if study.stage is not :rating or study.round != round {
     fail calls.invalid("Round {round} isn't open.")
   }
+}
 
-  saved = db.rounds.get((id, round)) else panic("opening a round saves it")
+// Mails those who haven't finished, and returns how many that is.
+export mutation remind(user: User, edit db: State, edit tx: Tx, id: Text, round: Int) -> Int {
+  check_is_open(access.study_to_lead(db, user, id), round)
+  saved = db.round(id, round)
+  if saved.reminded is some(last) and tx.now < last + 24h {
+    fail calls.invalid("You've sent a reminder in the last 24 hours.")
+  }
+
+  asked = db.asked_in(id, round)
+  behind =
+    db.panelists_of(id).filter(panelist => db.answer_count(id, asked, round, panelist) < asked.size)
+  if behind.is_empty() { fail calls.invalid("Everyone has finished.") }
+  db.rounds.put((id, round), Round { ..saved, reminded: tx.now })
+  panel_mail.send(edit tx, :reminder, id, round, behind)
+  behind.size
+}
+
+// The lead names the round, so that a late request can't close the one after it.
+export mutation close(user: User, edit db: State, edit tx: Tx, id: Text, round: Int) {
+  study = access.study_to_lead(db, user, id)
+  check_is_open(study, round)
+  saved = db.round(id, round)
   db.rounds.put((id, round), Round { ..saved, closing: attendance(db, id, round, tx.now) })
   for statement_id in db.asked_in(id, round) { save_outcome(edit db, (id, statement_id, round)) }
   db.studies.put(id, Study { ..study, stage: :reviewing })

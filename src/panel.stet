@@ -7,6 +7,7 @@ import server/password_reset
 import ./access
 import ./account_mail
 import ./invitees { Invitee }
+import ./panel_mail
 import ./state { database, Seat, State }
 
 const max_panel_size = 100
@@ -63,6 +64,10 @@ Invitations is backend.Change {
       member_id = account_for(lead, edit db, edit tx, invitee)
       if member_id == study.lead_id {
         fail calls.invalid("You can't be on the panel of a study that you lead.", field: "lines")
+      }
+
+      if not db.is_on_panel(member_id, @id) {
+        panel_mail.send(edit tx, :seated, @id, study.round, [member_id])
       }
 
       db.seats.put((@id, member_id), Seat { name: invitee.name, email: invitee.email })

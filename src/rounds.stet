@@ -4,6 +4,7 @@ import time
 import server/backend { Tx, User }
 import ../share/consensus { Criteria }
 import ./access
+import ./panel_mail
 import ./state { Round, State, Study }
 
 pub type Note = state.Note
@@ -75,10 +76,11 @@ export mutation open(
   db.studies.put(id, Study { ..study, stage: :rating, round })
   db.rounds.insert((id, round), Round { opened: tx.now, due, note })
   for item in agenda.items { db.questions.insert((id, item.id, round), item.wording) }
+  panel_mail.send(edit tx, :round_opened, id, round, db.panelists_of(id))
 }
 
 // `round` is the last one that the lead knew of.
-export mutation finish(user: User, edit db: State, id: Text, round: Int) {
+export mutation finish(user: User, edit db: State, edit tx: Tx, id: Text, round: Int) {
   study = access.study_to_lead(db, user, id)
   check_between_rounds(study)
   if study.stage is :draft {
@@ -90,4 +92,5 @@ export mutation finish(user: User, edit db: State, id: Text, round: Int) {
   }
 
   db.studies.put(id, Study { ..study, stage: :finished })
+  panel_mail.send(edit tx, :study_finished, id, round, db.panelists_of(id))
 }

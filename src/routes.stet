@@ -6,6 +6,7 @@ import ./account_mail
 import ./answers
 import ./closing
 import ./panel
+import ./panel_mail
 import ./people
 import ./reset
 import ./results
@@ -36,6 +37,7 @@ pub fn add(edit router: backend.Router) {
   backend.add_sign_out(edit router, database)
   router.background(() => account_mail.send_codes(database))
   router.background(() => account_mail.send_links(database))
+  router.background(() => panel_mail.deliver_queued())
 }
 
 // Says who sent each request.

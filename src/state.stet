@@ -59,7 +59,13 @@ pub SeatIndexes is store.Indexes<(Text, Text), Seat> {
 }
 
 // `due` is only a request. A round is open until its lead closes it.
-pub data Round { opened: Moment, due: time.Date?, note: Note, closing: Closing? = none }
+pub data Round {
+  opened: Moment,
+  due: time.Date?,
+  note: Note,
+  reminded: Moment? = none,
+  closing: Closing? = none,
+}
 
 // `respondents` answered something in the round. `dropouts` didn't, but had in an earlier one.
 pub data Closing { at: Moment, respondents: Int, dropouts: Int }
@@ -163,6 +169,10 @@ pub fn State.panelists_of(self, study_id: Str) -> List<Text> {
 // The ids of the statements that a round asked, in the order that they're numbered.
 pub fn State.asked_in(self, study_id: Str, round: Int) -> List<Text> {
   @statements_of(study_id).map(((id, _)) => id).filter(id => @questions.has((study_id, id, round)))
+}
+
+pub fn State.round(self, study_id: Str, number: Int) -> Round {
+  @rounds.get((study_id, number)) else panic("opening a round saves it")
 }
 
 pub fn State.wording_asked(self, question: QuestionKey) -> Wording {

@@ -1,6 +1,7 @@
 // The card on which the lead follows the open round, and closes it.
 import locale
 import widgets/dialog
+import widgets/toasts
 import ../../src/closing { Progress }
 
 pub view RoundProgress(id: Text) {
@@ -28,6 +29,16 @@ view ProgressCard(id: Text, progress: Progress) {
     }
   }
 
+  action remind() {
+    skip if running
+
+    count = await Server.closing.remind(id, progress.round)
+    toasts.show(
+      "A reminder is on its way to {count.with_noun("panelist", "panelists")}.",
+      kind: :success,
+    )
+  }
+
   <div class="card stack next-step">
     <h2>"{progress.finished} of {@panel_size} have finished round {progress.round}"</h2>
     <progress
@@ -45,6 +56,7 @@ view ProgressCard(id: Text, progress: Progress) {
       <button class="primary" on.click={close(progress.round)}>
         "Close round {progress.round}"
       </button>
+      if @waiting > 0 { <button on.click={remind()}>"Send a reminder"</button> }
     </div>
   </div>
 }

@@ -10,7 +10,7 @@ pub view YourTurn(study: Overview) {
     match study.stage {
       :draft => {
         <h2>"The first round hasn't opened yet"</h2>
-        <p>"There's nothing to do until it does."</p>
+        <p>"You'll get an email when it does."</p>
       }
       :rating => if @sheet is some(sheet) { <OpenRound study={study} sheet={sheet}/> }
       :reviewing => {

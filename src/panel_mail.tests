@@ -1,0 +1,86 @@
+import calls { Seen }
+import test_tabs
+import time
+import server/scenarios { Checkpoint, checkpoint, last_as_reply, wait }
+import ./account { joined }
+import ./closing
+import ./helpers { draft_trial, open_trial }
+import ./main { play }
+import ./panel
+import ./rounds
+
+with scenarios
+
+fn mail_counts(since: Checkpoint, names: [Str]) -> List<Int> {
+  wait(1m)
+  names.map(name => Int(since.outgoing_calls("MAIL {name}@example.com").size))
+}
+
+fn last_mail(since: Checkpoint, name: Str) -> Text {
+  last_as_reply(since.outgoing_calls("MAIL {name}@example.com")).body
+}
+
+test "opening a round mails each panelist its date, its note and a link" {
+  play(() => {
+    trial = draft_trial(["Walk."], panel_size: 4)
+    trial.panel[3].send(Server.panel.leave(trial.id))
+    wait(1m)
+    (since, agenda) = (checkpoint(), trial.lead.send(Server.rounds.next(trial.id)).agenda)
+    trial.lead.send(
+      Server.rounds.open(trial.id, Seen.of(agenda), time.Date.of(2027, 3, 9), "Thanks!")
+    )
+    expect mail_counts(since, ["bo", "cy", "di", "ed"]) == [1, 1, 1, 0]
+    expect last_mail(since, "bo").lines().filter(line => not line.is_empty()) == [
+      "Admin asks for your ratings in round 1 of “Falls”. Please finish by 2027-03-09.",
+      "Thanks!",
+      "https://app.example/studies/{trial.id}",
+    ]
+  })
+}
+
+test "a member who is seated during a round is told of it once" {
+  play(() => {
+    (trial, _) = (open_trial(["Walk."]), joined("zed"))
+    since = checkpoint()
+    for _ in 0..2 {
+      trial.lead.send(Server.panel.invite(trial.id, "zed@example.com"))
+    }
+
+    expect mail_counts(since, ["zed"]) == [1]
+    expect last_mail(since, "zed")
+      .contains("Admin invites you to join the expert panel for “Falls”.")
+    expect last_mail(since, "zed").contains("Round 1 is open now.")
+  })
+}
+
+test "a reminder goes to those who haven't finished, at most once a day" with test_tabs {
+  play(() => {
+    trial = open_trial(["Walk.", "Swim."])
+    trial.rate(1, [8, 8])
+    trial.rate(2, [8])
+    wait(1m)
+    (since, tab) = (checkpoint(), trial.lead_tab())
+    tab.click("Send a reminder")
+    expect tab.is_visible("A reminder is on its way to 2 panelists.")
+    expect mail_counts(since, ["bo", "cy", "di"]) == [0, 1, 1]
+    tab.close()
+
+    wait(23h)
+    expect trial.lead.send(Server.closing.remind(trial.id, 1)) fails e
+      and e.message.contains("24 hours")
+    wait(1h)
+    expect trial.lead.send(Server.closing.remind(trial.id, 1)) == 2
+  })
+}
+
+test "the panel is thanked when the study finishes" {
+  play(() => {
+    trial = open_trial(["Walk."])
+    trial.close_round()
+    wait(1m)
+    since = checkpoint()
+    trial.lead.send(Server.rounds.finish(trial.id, 1))
+    expect mail_counts(since, ["bo"]) == [1]
+      and last_mail(since, "bo").contains("has finished “Falls”")
+  })
+}
