@@ -105,6 +105,11 @@ h2.wording { max-width: 56rem; margin-block: .25rem; font-size: 1.6rem; font-wei
 /* The panel */
 .seat-buttons { display: flex; justify-content: end; gap: .25rem }
 
+@media print {
+  .screen-only, .shell > header { display: none }
+  .findings li { break-inside: avoid }
+}
+
 /* Signing in */
 .doorway { max-width: 28rem; padding-top: 12vh }
 .doorway .brand { display: flex; gap: .5rem; align-items: center; justify-content: center; color: var(--primary-text); font: 600 1.5rem var(--serif); text-decoration: none }

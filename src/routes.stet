@@ -8,6 +8,7 @@ import ./closing
 import ./panel
 import ./panel_mail
 import ./people
+import ./report
 import ./reset
 import ./results
 import ./rounds
@@ -29,11 +30,13 @@ pub fn add(edit router: backend.Router) {
   closing.add_routes(edit router)
   panel.add_routes(edit router)
   people.add_routes(edit router)
+  report.add_routes(edit router)
   reset.add_routes(edit router)
   results.add_routes(edit router)
   rounds.add_routes(edit router)
   statements.add_routes(edit router)
   studies.add_routes(edit router)
+  report.add_downloads(edit router)
   backend.add_sign_out(edit router, database)
   router.background(() => account_mail.send_codes(database))
   router.background(() => account_mail.send_links(database))

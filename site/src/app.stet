@@ -9,6 +9,7 @@ import ./panel_screen
 import ./people_screen
 import ./plan_screens
 import ./rating_screen
+import ./report_screen
 import ./reset_screens
 import ./results_screens
 import ./sign_in { SignInForm }

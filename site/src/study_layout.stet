@@ -19,6 +19,7 @@ pub view StudyLayout(id: Text, children: view()) at "/studies/{id}" in Shell {
       if @study.is_lead {
         <SectionLink id={id} path="statements" label="Statements" current={@section}/>
         <SectionLink id={id} path="panel" label="Panel" current={@section}/>
+        <SectionLink id={id} path="report" label="Report" current={@section}/>
         <SectionLink id={id} path="settings" label="Settings" current={@section}/>
       }
     </nav>

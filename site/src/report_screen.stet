@@ -1,0 +1,101 @@
+// The lead's write-up of a study, to print or to copy from.
+import browser
+import fields
+import icons { Icon }
+import locale
+import extra/data_table
+import ../../share/consensus { Criteria, Verdict }
+import ../../src/report { RoundFigures }
+import ../../src/results { Standing }
+import ../../src/studies
+import ./overview_screen { Method }
+import ./study_layout { StudyLayout }
+import ./verdict { DropoutWarning, explain, label }
+
+view ReportScreen(id: Text) at "/studies/{id}/report" in StudyLayout {
+  live study = await Server.studies.overview(id)
+  live rounds = await Server.report.rounds(id)
+  live standings = await Server.results.standings(id)
+  live criteria = @study.plan.criteria
+
+  if @rounds.is_empty() {
+    <p class="empty">"There will be a report when the first round has closed."</p>
+  } else {
+    <div class="row screen-only">
+      <button on.click={browser.window.print()}><Icon name={icons.printer}/>"Print"</button>
+      <a class="button" href="/downloads/{id}/results.csv" download="">
+        <Icon name={icons.download}/>"Results (CSV)"
+      </a>
+      <a class="button" href="/downloads/{id}/reasons.csv" download="">
+        <Icon name={icons.download}/>"Reasons (CSV)"
+      </a>
+    </div>
+    <section><h2>"Method"</h2><Method criteria={@criteria}/></section>
+    <section><h2>"Rounds"</h2><RoundsTable rounds={@rounds}/></section>
+    for verdict in Verdict.all key verdict {
+      these = @standings.filter(standing => standing.finding.verdict == verdict)
+      if these.is_empty() { continue }
+      <section class="findings">
+        <h2>"{label(verdict)} ({these.size})"</h2>
+        <ul class="list">
+          for standing in these { <FindingRow standing={standing} criteria={@criteria}/> }
+        </ul>
+      </section>
+    }
+  }
+}
+
+data Row {
+  round: Int,
+  closed: Text,
+  respondents: Int,
+  dropouts: Int,
+  asked: Int,
+  accepted: Int,
+  rejected: Int,
+  flagged: Int,
+}
+
+Row is fields.Fields
+
+view RoundsTable(rounds: List<RoundFigures>) {
+  live rows = rounds.map(figures => Row {
+    round: figures.round,
+    closed: locale.date_time(figures.closing.at),
+    respondents: figures.closing.respondents,
+    dropouts: figures.closing.dropouts,
+    asked: figures.asked,
+    accepted: figures.accepted,
+    rejected: figures.rejected,
+    flagged: figures.flagged,
+  })
+
+  live columns = [
+    data_table.column("round", "Round"),
+    data_table.column("closed", "Closed", sortable: false),
+    data_table.column("respondents", "Took part"),
+    data_table.column("dropouts", "Dropped out"),
+    data_table.column("asked", "Statements"),
+    data_table.column("accepted", "Accepted"),
+    data_table.column("rejected", "Rejected"),
+    data_table.column("flagged", "Flagged"),
+  ]
+  live table = data_table.table(@rows, row => "{row.round}", @columns, is_paged: false)
+
+  <data_table.Table table={@table} label="Rounds"/>
+}
+
+view FindingRow(standing: Standing, criteria: Criteria) {
+  live finding = standing.finding
+
+  <li>
+    <div class="statement">
+      <span class="ordinal">"{standing.number}"</span>
+      <div class="stack">
+        <p class="wording">{@finding.wording}</p>
+        <p class="muted">"Round {@finding.round}: {explain(@finding, criteria)}"</p>
+        <DropoutWarning finding={@finding} criteria={criteria}/>
+      </div>
+    </div>
+  </li>
+}

@@ -1,0 +1,114 @@
+// What the lead needs to write a study up: each round's figures, and spreadsheets of the results.
+import csv
+import error
+import server/backend { User }
+import server/http { Request }
+import server/sheets
+import server/verbs { Verbs }
+import ../share/consensus { all_ratings }
+import ./access
+import ./results { Finding }
+import ./state { database, Closing, State, Study }
+
+// `flagged` are among the accepted and the rejected.
+pub data RoundFigures {
+  key round: Int,
+  closing: Closing,
+  asked: Int,
+  accepted: Int,
+  rejected: Int,
+  flagged: Int,
+}
+
+export query rounds(user: User, db: State, id: Text) -> List<RoundFigures> {
+  study = access.study_to_lead(db, user, id)
+  findings = db.statements_of(id)
+    .flat_map(((statement_id, _)) => results.findings(db, id, study, statement_id))
+  db.rounds.all().under(id).to_list().filter_map(((key, round)) => {
+    these = findings.filter(finding => finding.round == key.1)
+    some(RoundFigures {
+      round: key.1,
+      closing: try round.closing,
+      asked: these.size,
+      accepted: these.count(finding => finding.verdict is :accepted),
+      rejected: these.count(finding => finding.verdict is :rejected),
+      flagged: these.count(finding => finding.flag is not none),
+    })
+  })
+}
+
+pub fn add_downloads(edit router: backend.Router) {
+  router.read("GET /downloads/:id/results.csv", (user: User, request: Request, id: Str) => {
+    database.read(
+      request,
+      db => sheets.download("results.csv", results_sheet(db, id, study_to_download(db, user, id))),
+    )
+  })
+
+  router.read("GET /downloads/:id/reasons.csv", (user: User, request: Request, id: Str) => {
+    database.read(request, db => {
+      _ = study_to_download(db, user, id)
+      sheets.download("reasons.csv", reasons_sheet(db, id))
+    })
+  })
+}
+
+fn study_to_download(db: State, user: User, id: Str) -> Study {
+  access.study_to_lead(db, user, id) catch _ { fail error.not_found() }
+}
+
+// A row for each statement in each round that asked it.
+fn results_sheet(db: State, id: Str, study: Study) -> csv.Writer {
+  var sheet = csv.Writer.for_people(',', [:general, :general, :words])
+  headings: List<Text> = [
+    "statement", "round", "wording", "verdict", "warning", "ratings", "median",
+  ]
+  sheet.write_row(headings + all_ratings.map(rating => "rated {rating}"))
+  for i, (statement_id, _) in db.statements_of(id) {
+    for finding in results.findings(db, id, study, statement_id) {
+      sheet.write_row(cells(i + 1, finding))
+    }
+  }
+
+  sheet
+}
+
+fn cells(number: Int, finding: Finding) -> List<Text> {
+  warning = match finding.flag?.warning {
+    some(:dropouts) => "lost if dropouts are restored"
+    some(:reworded) => "may be lost if dropouts from another wording return"
+    none => ""
+  }
+
+  summary: List<Text> = [
+    "{number}",
+    "{finding.round}",
+    finding.wording,
+    finding.verdict.name,
+    warning,
+    "{finding.tally.total()}",
+    finding.median.map(median => median.to_fixed(1)) else "",
+  ]
+  summary + finding.spread.map(count => "{count}")
+}
+
+// A row for each unsigned answer.
+fn reasons_sheet(db: State, id: Str) -> csv.Writer {
+  var sheet = csv.Writer.for_people(',', [:general, :general, :words, :general, :words])
+  sheet.write_row(["statement", "round", "wording", "rating", "reason"])
+  for i, (statement_id, _) in db.statements_of(id) {
+    for (key, outcome) in db.outcomes.all().under((id, statement_id)).to_list() {
+      for opinion in outcome.opinions {
+        sheet.write_row([
+          "{i + 1}",
+          "{key.2}",
+          db.wording_asked(key),
+          "{opinion.rating}",
+          opinion.reason,
+        ])
+      }
+    }
+  }
+
+  sheet
+}

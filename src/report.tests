@@ -1,0 +1,55 @@
+import csv
+import test_tabs { css }
+import server/scenarios { anonymous }
+import ./helpers { Trial, open_trial }
+import ./main { play }
+import ./results { trial_with_dropouts }
+
+with scenarios
+
+fn download(trial: Trial, name: Str) -> List<Text> {
+  body = trial.lead.get("/downloads/{trial.id}/{name}.csv").body
+  csv.rows(body, ',').map(row => row.join("|"))
+}
+
+test "the report has each round's figures, and each verdict with its warning" with test_tabs {
+  play(() => {
+    trial = trial_with_dropouts()
+    trial.open_round()
+    tab = trial.lead_tab("/report")
+    expect tab.texts(css("tbody td:not(:nth-child(2))")).join(" ") == "1 5 0 4 1 1 0 2 3 2 2 1 0 1"
+    expect tab.texts(css(".findings h2")) == ["Accepted (2)", "Rejected (1)", "Still open (1)"]
+    expect tab.texts(css(".findings .wording")) == ["Walk.", "Nap.", "Fast.", "Swim."]
+    expect tab.is_visible("Round 1: 4 of 5 (80%) disagreed, and it took 4.")
+    expect tab.count(css(".dropout-warning")) == 1
+  })
+}
+
+test "the results spreadsheet has every round of every statement, with its warning" {
+  play(() => {
+    rows = download(trial_with_dropouts(), "results")
+    expect rows[0].starts_with("statement|round|wording|verdict|warning|ratings|median|rated 1|")
+    expect rows[1..] == [
+      "1|1|Walk.|open||5|7.0|0|1|0|0|1|0|1|2|0",
+      "1|2|Walk.|accepted|lost if dropouts are restored|3|8.0|0|0|0|0|0|0|1|1|1",
+      "2|1|Swim.|open||5|5.0|0|2|0|0|1|0|0|2|0",
+      "2|2|Swim.|open||3|7.0|0|0|1|0|0|0|2|0|0",
+      "3|1|Fast.|rejected||5|3.0|1|1|2|0|0|0|0|0|1",
+      "4|1|Nap.|accepted||5|9.0|0|0|0|0|0|0|1|0|4",
+    ]
+  })
+}
+
+test "the reasons spreadsheet is unsigned, has only closed rounds, and is only for the lead" {
+  play(() => {
+    trial = open_trial(["Walk."])
+    trial.answer(0, 1, 8, "Cheap, \"safe\".")
+    trial.answer(1, 1, 2, "Icy.")
+    trial.next_round()
+    trial.answer(0, 1, 9, "Sealed.")
+    expect download(trial, "reasons")[1..] == ["1|1|Walk.|2|Icy.", "1|1|Walk.|8|Cheap, \"safe\"."]
+
+    path = "/downloads/{trial.id}/{each("results", "reasons")}.csv"
+    expect trial.panel[0].get(path).status() == 404 and anonymous().get(path).status() == 401
+  })
+}
