@@ -1,14 +1,18 @@
+import calls { CallErrorKind, Seen }
 import server/access_test { Customer }
 import server/scenarios { TestClient, anonymous }
 import server/two_worlds
 import ../share/consensus { Criteria }
 import ./account { joined, signed_in }
-import ./helpers { Trial }
+import ./helpers { Trial, draft_trial }
 import ./main { play }
 import ./panel { seat_id, seated }
 import ./people { invited }
 import ./studies { Plan }
 import ./statements
+import ./results
+import ./rounds
+import ./closing
 
 // This fails if a user can see or change what's another's, or use what's only for staff. It finds
 // each export by itself.
@@ -21,8 +25,8 @@ test "each route keeps users apart" with scenarios {
 }
 
 // The test above lets a `:shared` route send anything. This one plays a scene twice, changing only
-// a secret, and fails if any route then sends an outsider something different. Copy it for each
-// thing that your app hides, such as a private title or a bid.
+// a secret, and fails if any route then sends an outsider something different. anonymity.tests
+// does the same for what a panel hides.
 test "only an admin can tell what a member's email address is" with scenarios {
   set_time_limit(5m)
   two_worlds.run(play, worlds => {
@@ -45,11 +49,24 @@ fn set_up_users(name: Str) -> Customer {
   _ = start_study(lead, "draft of {name}")
   id = start_study(lead, name)
   (panelist, leaver) = (seated(lead, id, "expert-{name}"), seated(lead, id, "left-{name}"))
-  trial = Trial { id, lead, panel: [panelist, leaver] }
-  trial.open_round()
-  trial.answer(0, 1, 8, "It suits {name}.")
-  trial.next_round()
-  trial.answer(0, 1, 9, "It still suits {name}.")
+  panel: List<TestClient> = [panelist, leaver, seated(lead, id, "dissenter-{name}")]
+
+  // This study ends up in its third round, and a second one finishes.
+  ongoing = Trial { id, lead, panel }
+  reach_flagged_agreement(ongoing)
+  ongoing.open_round()
+  ongoing.answer(0, 1, 9, "It suits {name}.")
+  _ = panelist.send(Server.results.history(id, 1))
+
+  ended = Trial { id: start_study(lead, "ended {name}"), lead, panel }
+  for seat in lead.send(Server.panel.list(id)) {
+    lead.send(Server.panel.invite(ended.id, seat.email))
+  }
+
+  reach_flagged_agreement(ended)
+  lead.send(Server.rounds.finish(ended.id, 2))
+  leaver.send(Server.panel.leave(ended.id))
+
   Customer {
     people: [copy lead, copy panelist],
     staff: [admin],
@@ -66,8 +83,40 @@ fn start_study(lead: TestClient, name: Str) -> Text {
   id
 }
 
+fn reach_flagged_agreement(trial: Trial) {
+  trial.open_round()
+  trial.rate(1, [8, 8, 1])
+  trial.next_round()
+  trial.rate(1, [8, 8])
+  trial.close_round()
+  trial.lead.send(Server.statements.ask_again(trial.id, trial.statement(1).id, true))
+}
+
 // What a panelist may use comes after `except`, so that a route that's added later is refused too.
 const only_for_leads = """
   /_calls/* except /_calls/account/* /_calls/reset/* /_calls/session /_calls/sign_out
   /_calls/studies/mine /_calls/studies/overview /_calls/panel/leave /_calls/answers/* /_calls/results/*
   """
+
+test "only its lead can open or close a study's round, whatever anyone else's role is"
+    with scenarios {
+  play(() => {
+    trial = draft_trial(["Walk."])
+    (caller, kind) = match each("panelist", "researcher", "admin") {
+      "panelist" => (copy trial.panel[0], CallErrorKind.forbidden)
+      "researcher" => (invited("zed", :researcher).0, CallErrorKind.not_found)
+      else => (invited("zed", :admin).0, CallErrorKind.not_found)
+    }
+
+    agenda = trial.lead.send(Server.rounds.next(trial.id)).agenda
+    expect caller.send(Server.rounds.open(trial.id, Seen.of(agenda))) fails e and e.kind == kind
+    trial.open_round()
+    expect caller.send(Server.closing.progress(trial.id)) fails e and e.kind == kind
+    expect caller.send(Server.closing.remind(trial.id, 1)) fails e and e.kind == kind
+    expect caller.send(Server.closing.close(trial.id, 1)) fails e and e.kind == kind
+    trial.close_round()
+    expect caller.send(Server.rounds.finish(trial.id, 1)) fails e and e.kind == kind
+    expect caller.send(Server.panel.list(trial.id)) fails e and e.kind == kind
+    expect (caller.send(Server.results.history(trial.id, 1)) fails _) == (kind is :not_found)
+  })
+}

@@ -1,0 +1,100 @@
+// Each test plays a scene twice, changing only a secret, and fails if any route then sends an
+// outsider something different. That covers routes that are added later.
+import calls { Edit }
+import server/scenarios { Reply }
+import server/two_worlds
+import ../share/consensus { Rating }
+import ./answers { Opinion }
+import ./helpers { Trial, open_trial }
+import ./main { play }
+import ./panel
+import ./results
+import ./statements
+
+with scenarios
+
+fn post_answer(trial: Trial, panelist: Int, rating: Rating) -> Reply {
+  entry = trial.entry(panelist, 1)
+  change = Edit.of(entry.mine, some(Opinion { rating, reason: "It deserves {rating}." }))
+  trial.panel[panelist].post_call(Server.answers.save(trial.id, entry.question, change))
+}
+
+fn post_both(trial: Trial, bos_rating: Rating, cys_rating: Rating) -> Reply {
+  _ = post_answer(trial, 1, cys_rating)
+  post_answer(trial, 0, bos_rating)
+}
+
+fn read_history(trial: Trial, panelist: Int) {
+  _ = trial.panel[panelist].send(Server.results.history(trial.id, 1))
+}
+
+test "neither a panelist nor the lead can tell which of two people gave which rating" {
+  set_time_limit(5m)
+  two_worlds.run(play, worlds => {
+    trial = open_trial(["Walk."])
+    _ = worlds.secretly_either(
+      owner: trial.panel[0],
+      outsiders: [trial.panel[2], trial.lead],
+      () => post_both(trial, 2, 9),
+      () => post_both(trial, 9, 2),
+    )
+
+    trial.answer(2, 1, 5)
+    trial.next_round()
+    trial.answer(2, 1, 6)
+    read_history(trial, 2)
+  })
+}
+
+test "a panelist can't tell which dissenter dropped out" {
+  set_time_limit(5m)
+  two_worlds.run(play, worlds => {
+    trial = open_trial(["Walk."], panel_size: 4)
+    trial.rate(1, [2, 2, 8, 8])
+    trial.next_round()
+    trial.rate(1, [0, 0, 8, 8])
+    _ = worlds.secretly_either(
+      owner: trial.panel[0],
+      outsiders: [trial.panel[2]],
+      () => post_answer(trial, 0, 7),
+      () => post_answer(trial, 1, 7),
+    )
+
+    trial.close_round()
+    read_history(trial, 2)
+  })
+}
+
+test "nobody else can tell what an answer says until its round has closed" {
+  set_time_limit(5m)
+  two_worlds.run(play, except: ["POST /_calls/closing/close"], scene: worlds => {
+    trial = open_trial(["Walk."])
+    _ = worlds.secretly_either(
+      owner: trial.panel[0],
+      outsiders: [trial.panel[1], trial.lead],
+      () => post_answer(trial, 0, 2),
+      () => post_answer(trial, 0, 9),
+    )
+
+    trial.answer(1, 1, 5)
+    read_history(trial, 1)
+  })
+}
+
+test "a panelist can't tell who joins the panel, or what the next round will ask" {
+  set_time_limit(5m)
+  two_worlds.run(play, worlds => {
+    trial = open_trial(["Walk."])
+    question = trial.entry(0, 1).question
+    trial.close_round()
+    _ = worlds.secretly(owner: trial.lead, outsiders: [trial.panel[0]], () => {
+      trial.reword(1, "Run.")
+      trial.lead.send(Server.statements.add(trial.id, "Swim."))
+      trial.lead.post_call(Server.panel.invite(trial.id, "zed@example.com"))
+    })
+
+    change = Edit.of(none, some(Opinion { rating: 9, reason: "Yes." }))
+    _ = trial.panel[0].post_call(Server.answers.save(trial.id, question, change))
+    _ = trial.panel[0].send(Server.results.history(trial.id, 2))
+  })
+}
