@@ -48,8 +48,8 @@ fn set_up_users(name: Str) -> Customer {
   (lead, _) = invited(name, :researcher)
   _ = start_study(lead, "draft of {name}")
   id = start_study(lead, name)
-  (panelist, leaver) = (seated(lead, id, "expert-{name}"), seated(lead, id, "left-{name}"))
-  panel: List<TestClient> = [panelist, leaver, seated(lead, id, "dissenter-{name}")]
+  panel = ["expert", "supporter", "dissenter"].map(kind => seated(lead, id, "{kind}-{name}"))
+  panelist = copy panel[0]
 
   // This study ends up in its third round, and a second one finishes.
   ongoing = Trial { id, lead, panel }
@@ -65,10 +65,11 @@ fn set_up_users(name: Str) -> Customer {
 
   reach_flagged_agreement(ended)
   lead.send(Server.rounds.finish(ended.id, 2))
-  leaver.send(Server.panel.leave(ended.id))
+
+  leaver = seated(lead, id, "left-{name}")
 
   Customer {
-    people: [copy lead, copy panelist],
+    people: [copy lead] + panel,
     staff: [admin],
     staff_only: ["/_calls/people/*"],
     refused: [(signed_out, "/_calls/account/my_name"), (panelist, only_for_leads)],
