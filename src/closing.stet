@@ -61,8 +61,8 @@ export mutation close(user: User, edit db: State, edit tx: Tx, id: Text, round: 
   check_is_open(study, round)
   saved = db.round(id, round)
   db.rounds.put((id, round), Round { ..saved, closing: attendance(db, id, round, tx.now) })
-  for statement_id in db.asked_in(id, round) { save_outcome(edit db, (id, statement_id, round)) }
   db.studies.put(id, Study { ..study, stage: :reviewing })
+  for statement_id in db.asked_in(id, round) { save_outcome(edit db, (id, statement_id, round)) }
 }
 
 fn attendance(db: State, id: Str, round: Int, now: Moment) -> Closing {

@@ -60,6 +60,7 @@ data Invitations { id: Text, lines: Text }
 Invitations is backend.Change {
   fn save(self, lead: Staff, edit db: State, edit tx: Tx) {
     study = access.study_to_lead(db, User.of_staff(lead), @id)
+    if study.lead_id != tx.user_id { panic("a change is made for its caller") }
     for invitee in invitees.parse(@lines) {
       member_id = account_for(lead, edit db, edit tx, invitee)
       if member_id == study.lead_id {

@@ -118,35 +118,6 @@ pub const store_options: saved_state.Options = saved_state.Options {
   },
 }
 
-pub State is saved_state.Stored {
-  keeps_members = true
-  keeps_jobs = true
-  staff_role = Role.researcher.rank()  // The lowest rank for an export that takes `Staff`.
-
-  // This runs after every change, whichever mutation or job made it. If a rule is broken, nothing
-  // is saved.
-  fn rules(before: State, after: State, edit tx: saved_state.Tx) {
-    // A new table won't compile until it's listed here, as a reminder to give it rules.
-    State {
-      names: _,
-      studies: _,
-      statements: _,
-      seats: _,
-      rounds: _,
-      questions: _,
-      answers: _,
-      outcomes: _,
-    } = after
-
-    guard_people(before, after, edit tx)
-    guard_studies(before, after, edit tx)
-    guard_rounds(before, after, edit tx)
-    guard_answers(before, after, edit tx)
-    guard_outcomes(before, after, edit tx)
-    guard_settled(before, after, edit tx)
-  }
-}
-
 // A study's statements, in the order that they're numbered, each with its id.
 pub fn State.statements_of(self, study_id: Str) -> List<(Text, Statement)> {
   rows = @statements.all().under(study_id).map(row => (copy row.key().1, row.value()))

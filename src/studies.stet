@@ -46,10 +46,10 @@ export query plan(user: User, db: State, id: Text) -> Plan {
   Plan.of(access.study_to_lead(db, user, id))
 }
 
-export mutation create(lead: Staff, edit db: State, edit tx: Tx, new_plan: Plan) -> Text {
+export mutation create(_: Staff, edit db: State, edit tx: Tx, new_plan: Plan) -> Text {
   Plan { title, briefing, criteria } = new_plan
   id = tx.new_id()
-  db.studies.insert(id, Study { lead_id: lead.id, title, briefing, criteria })
+  db.studies.insert(id, Study { lead_id: tx.user_id, title, briefing, criteria })
   id
 }
 
