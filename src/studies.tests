@@ -90,3 +90,13 @@ test "a study that has started can't be deleted" {
       and e.message.contains("has started")
   })
 }
+
+test "a panel sees the name that its lead has chosen" with test_tabs {
+  play(() => {
+    trial = draft_trial(["Walk."])
+    tab = trial.lead.open_tab("/account")
+    tab.type("Your name", "Maya Lindqvist")
+    tab.click("Save name")
+    expect trial.panelist_tab(0).has_text(css(".study-header"), "Led by Maya Lindqvist")
+  })
+}
