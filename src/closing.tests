@@ -71,5 +71,7 @@ test "a study finishes only between rounds, and then has no more" with test_tabs
     tab.click("Finish")
     expect tab.is_visible("Finished after 2 rounds")
     expect trial.open_round() fails e and e.message == "This study has finished."
+    expect trial.lead.send(Server.panel.invite(trial.id, "zed@example.com")) fails e
+      and e.message == "This study has finished."
   })
 }

@@ -61,7 +61,10 @@ Invitations is backend.Change {
   fn save(self, lead: Staff, edit db: State, edit tx: Tx) {
     study = access.study_to_lead(db, User.of_staff(lead), @id)
     if study.lead_id != tx.user_id { panic("a change is made for its caller") }
-    for invitee in invitees.parse(@lines) {
+    if study.stage is :finished { fail calls.invalid("This study has finished.") }
+    listed = invitees.parse(@lines)
+    check_panel_size(listed.size)
+    for invitee in listed {
       member_id = account_for(lead, edit db, edit tx, invitee)
       if member_id == study.lead_id {
         fail calls.invalid("You can't be on the panel of a study that you lead.", field: "lines")
@@ -72,10 +75,15 @@ Invitations is backend.Change {
       }
 
       db.seats.put((@id, member_id), Seat { name: invitee.name, email: invitee.email })
-      if db.panelists_of(@id).size > max_panel_size {
-        fail calls.invalid("A panel can have up to {max_panel_size} people.", field: "lines")
-      }
     }
+
+    check_panel_size(db.panelists_of(@id).size)
+  }
+}
+
+fn check_panel_size(size: Int) {
+  if size > max_panel_size {
+    fail calls.invalid("A panel can have up to {max_panel_size} people.", field: "lines")
   }
 }
 

@@ -82,3 +82,13 @@ test "a panelist can't see the panel, but can leave it" with test_tabs {
     expect lead.send(Server.panel.list(id))[0].standing is :left
   })
 }
+
+test "a panel can't grow past a hundred" {
+  play(() => {
+    lead = signed_in("admin")
+    id = new_study(lead)
+    lead.send(Server.panel.invite(id, List.filled_by(100, i => "expert{i}@example.com").join("\n")))
+    expect lead.send(Server.panel.invite(id, "zed@example.com")) fails e
+      and e.message == "A panel can have up to 100 people."
+  })
+}

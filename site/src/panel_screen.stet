@@ -34,12 +34,16 @@ view PanelScreen(id: Text) at "/studies/{id}/panel" in StudyLayout {
         } else {
           "{panelist.answered} of {panelist.asked}"
         }
-        "actions" => <SeatButtons id={id} panelist={panelist}/>
+        "actions" => <SeatButtons
+          id={id}
+          panelist={panelist}
+          may_invite={@study.stage is not :finished}
+        />
         else => "{@table.cell_text(panelist, field)}"
       }
     }
   </data_table.Table>
-  <InviteForm id={id}/>
+  if @study.stage is not :finished { <InviteForm id={id}/> }
 }
 
 view StandingLabel(standing: Standing) {
@@ -51,7 +55,7 @@ view StandingLabel(standing: Standing) {
   }
 }
 
-view SeatButtons(id: Text, panelist: Panelist) {
+view SeatButtons(id: Text, panelist: Panelist, may_invite: Bool) {
   action invite_again() {
     skip if running
 
@@ -74,7 +78,7 @@ view SeatButtons(id: Text, panelist: Panelist) {
   }
 
   <span class="seat-buttons">
-    if panelist.standing is :invited | :left {
+    if may_invite and panelist.standing is :invited | :left {
       <button
         class="small ghost"
         aria-label="Invite {panelist.name} again"
