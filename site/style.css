@@ -26,7 +26,7 @@
 .study-header { display: grid; gap: .5rem }
 .study-header h1 { overflow-wrap: anywhere }
 .study-header > * { margin-block: 0 }
-.sections { display: flex; gap: 1.5rem; overflow-x: auto; border-bottom: 1px solid var(--border) }
+.sections { display: flex; flex-wrap: wrap; gap: 0 1.5rem; border-bottom: 1px solid var(--border) }
 .sections a { padding-block: .6rem; border-bottom: 2px solid transparent; color: var(--muted-foreground); font-weight: 500; text-decoration: none; white-space: nowrap }
 .sections a:hover { color: var(--foreground) }
 .sections a[aria-current] { border-color: var(--primary); color: var(--primary-text) }
@@ -34,12 +34,15 @@ form.roomy { max-width: 48rem }
 .method { display: grid; gap: .5rem; max-width: 44rem }
 
 .next-step { border-inline-start: 3px solid var(--primary) }
+.set-up { display: grid; gap: .5rem }
+.set-up li::marker { font-weight: 600 }
 .finish { padding-top: 1rem; border-top: 1px solid var(--border) }
 
 /* Statements */
 .wording { font-family: var(--serif); font-size: 1.125rem; line-height: 1.45; overflow-wrap: anywhere }
 .statement { display: flex; flex: 1; flex-wrap: wrap; gap: .5rem .75rem; align-items: baseline; min-width: 0 }
 .statement > button { align-self: start }
+.statement > :is(button, label):nth-child(3) { margin-inline-start: 2.25rem }
 .statement > :is(div, form) { flex: 1 1 14rem; min-width: 0; --gap: .5rem }
 .numbered { display: flex; gap: .5rem; align-items: baseline }
 .ordinal { min-width: 1.5rem; color: var(--muted-foreground); font-variant-numeric: tabular-nums }
@@ -56,7 +59,6 @@ h2.wording { max-width: 56rem; margin-block: .25rem; font-size: 1.6rem; font-wei
 .entries a:hover, .entries a[aria-current] { border-color: var(--primary) }
 .entries a[aria-current] { box-shadow: 0 0 0 1px var(--primary); font-weight: 700 }
 .entries .score { width: 1.35rem; height: 1.35rem; font-size: .75rem }
-.entries > span { margin-inline-start: .5rem }
 .score { display: inline-grid; flex: none; place-items: center; width: 1.6rem; height: 1.6rem; border-radius: 50%; background: var(--side); color: var(--on-side); font-size: .875rem; font-weight: 700 }
 .score.unrated { border: 1.5px dashed var(--input) }
 .nine { display: grid; grid-template-columns: repeat(9, minmax(0, 1fr)); gap: .3rem }
@@ -97,6 +99,7 @@ h2.wording { max-width: 56rem; margin-block: .25rem; font-size: 1.6rem; font-wei
 .legend span::before { content: ""; display: inline-block; width: .7rem; height: .7rem; margin-inline-end: .35rem; border-radius: 2px; background: var(--side) }
 .results .row-link { font-family: var(--serif); font-size: 1rem; font-weight: 400 }
 .results .numbered { padding-block: .4rem }
+.dropout-warning { max-width: 48rem }
 .history { max-width: 48rem }
 .wording-change { font-family: var(--serif); font-size: 1.0625rem }
 .wording-change .prose-toolbar { display: none }
@@ -106,7 +109,7 @@ h2.wording { max-width: 56rem; margin-block: .25rem; font-size: 1.6rem; font-wei
 .seat-buttons { display: flex; justify-content: end; gap: .25rem }
 
 @media print {
-  .screen-only, .shell > header { display: none }
+  .screen-only, .sections, .shell > header { display: none }
   .findings li { break-inside: avoid }
 }
 

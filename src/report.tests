@@ -20,8 +20,10 @@ test "the report has each round's figures, and each verdict with its warning" wi
     expect tab.texts(css("tbody td:not(:nth-child(2))")).join(" ") == "1 5 0 4 1 1 0 2 3 2 2 1 0 1"
     expect tab.texts(css(".findings h2")) == ["Accepted (2)", "Rejected (1)", "Still open (1)"]
     expect tab.texts(css(".findings .wording")) == ["Walk.", "Nap.", "Fast.", "Swim."]
-    expect tab.is_visible("Round 1: 4 of 5 (80%) disagreed, and it took 4.")
+    expect tab.is_visible("Round 1: 4 of 5 (80%) disagreed, and 4 were needed.")
     expect tab.count(css(".dropout-warning")) == 1
+    expect tab.attribute("Results (CSV)", "href") == "/downloads/{trial.id}/results.csv"
+    expect tab.attribute("Reasons (CSV)", "href") == "/downloads/{trial.id}/reasons.csv"
   })
 }
 

@@ -1,5 +1,5 @@
 import test_tabs { css }
-import server/scenarios
+import server/scenarios { becomes_true }
 import ./helpers { Trial, open_trial }
 import ./main { play }
 
@@ -88,6 +88,45 @@ test "the results give each statement's latest verdict, and flag the one that dr
     expect tab.texts(css(".dropout-warning")) == [
       "This agreement comes from people dropping out. 2 panelists rated this wording before, but not in round 2. With their last ratings, 3 of 5 (60%) would agree, which is under the 75% threshold.",
     ]
+  })
+}
+
+test "the results can be sorted by agreement and searched" with test_tabs {
+  play(() => {
+    tab = trial_with_dropouts().lead_tab("/results")
+    tab.click("Agreed")
+    expect tab.texts(css(".row-link")) == ["Fast.", "Swim.", "Walk.", "Nap."]
+    tab.type("Search", "flagged")
+    expect becomes_true(2s, () => tab.texts(css(".row-link")) == ["Walk."])
+  })
+}
+
+test "a warning counts dropouts from both this wording and an earlier one" with test_tabs {
+  play(() => {
+    trial = open_trial(["Walk."], panel_size: 6)
+    trial.rate(1, [5, 5, 5, 5, 5, 9])
+    trial.close_round()
+    trial.reword(1, "Run.")
+    trial.open_round()
+    trial.rate(1, [5, 5, 5, 8, 2])
+    trial.next_round()
+    trial.rate(1, [8, 8, 8])
+    trial.close_round()
+
+    // With Ed's 8 and Flo's 2 it would still be 4 of 5. Gus's 9 was for another wording.
+    tab = trial.lead_tab("/results/1")
+    expect tab.has_text(css(".dropout-warning"), "1 panelist last rated another wording")
+    expect tab.has_text(css(".dropout-warning"), "as few as 4 of 6 (66.6%) might agree")
+  })
+}
+
+test "a statement with too few ratings says so" with test_tabs {
+  play(() => {
+    trial = open_trial(["Walk."])
+    trial.rate(1, [8, 8])
+    trial.close_round()
+    expect trial.panelist_tab(2, "/results/1")
+      .is_visible("It had 2 ratings, and needs 3 to be settled.")
   })
 }
 

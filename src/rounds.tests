@@ -29,7 +29,9 @@ test "the lead opens the first round, but not with a date that has passed" with 
 test "a round doesn't open with too small a panel to settle anything" with test_tabs {
   play(() => {
     trial = draft_trial(["Walk."], panel_size: 2)
-    expect not trial.lead_tab().is_visible("Open round 1")
+    tab = trial.lead_tab()
+    expect tab.is_visible("Invite the panel. It has 2 so far, and needs at least 3.")
+    expect not tab.is_visible("Open round 1")
     expect trial.open_round() fails e and e.message.contains("at least 3 people")
   })
 }
@@ -60,5 +62,21 @@ test "while a round is open, its threshold and its statements can't change" {
     expect lead.send(Server.statements.remove(id, Seen.of(item))) fails e and e.message == must_wait
     expect lead.send(Server.statements.move(id, item.id, none)) fails e and e.kind is :invalid
     expect trial.open_round() fails e and e.message == "Round 1 is already open."
+  })
+}
+
+test "the lead's date and note reach the panel" with test_tabs {
+  play(() => {
+    trial = draft_trial(["Walk."])
+    tab = trial.lead_tab()
+    tab.type("Ask for answers by (optional)", "2027-03-09")
+    tab.type("Note to the panel (optional)", "Think of winter too.")
+    tab.click("Open round 1")
+    tab.click("Open it")
+    expect tab.has_text(css(".next-step"), "You asked for answers by March 9, 2027.")
+
+    panelist = trial.panelist_tab(0)
+    expect panelist.has_text(css(".next-step"), "Please finish by March 9, 2027.")
+    expect panelist.is_visible("Think of winter too.")
   })
 }

@@ -88,7 +88,13 @@ pub type AnswerKey = (Text, Text, Int, Text)
 // What a round found about one statement. It says nothing of who gave what.
 pub data Outcome { opinions: List<Opinion>, dropouts: Dropouts }
 
-pub fn Outcome.tally(self) -> Tally { Tally.of(@opinions.map(opinion => opinion.rating)) }
+pub fn Outcome.tally(self) -> Tally {
+  claim result.disagree == @opinions.count(opinion => opinion.rating <= 3)
+  claim result.unsure == @opinions.count(opinion => 4 <= opinion.rating <= 6)
+  claim result.agree == @opinions.count(opinion => opinion.rating >= 7)
+
+  Tally.of(@opinions.map(opinion => opinion.rating))
+}
 
 pub type State {
   pub names: store.Table<Text, UserName> = store.Table(),  // by user

@@ -50,6 +50,19 @@ test "statements can be put in another order, and a new one goes last" {
   })
 }
 
+test "the lead moves a statement with the keys" with test_tabs {
+  play(() => {
+    lead = signed_in("admin")
+    id = new_study(lead)
+    lead.send(Server.statements.add(id, "A\nB\nC"))
+    tab = lead.open_tab("/studies/{id}/statements")
+    tab.focus(css("main li:first-child button:not(.small)"))
+    for key in ["space", "arrowdown", "space"] { tab.press(key) }
+    expect wordings(lead, id) == ["B", "A", "C"] and tab.texts(css(".wording")) == ["B", "A", "C"]
+    expect tab.texts(css(".ordinal")) == ["1", "2", "3"]
+  })
+}
+
 test "a paste that has a mistake adds nothing" {
   play(() => {
     lead = signed_in("admin")

@@ -9,30 +9,58 @@ pub view NextRound(id: Text) {
   live next = Server.rounds.next(id)
 
   if @next is some(next) {
+    round = next.agenda.round
     <div class="card stack next-step">
-      <h2>"Next: round {next.agenda.round}"</h2>
-      <p class="agenda">
-        "It will put "
-        <a href="/studies/{id}/statements">
-          {next.agenda.items.size.with_noun("statement", "statements")}
-        </a>
-        " to "
-        <a href="/studies/{id}/panel">{next.panel_size.with_noun("panelist", "panelists")}</a>
-        "."
-      </p>
-      if next.agenda.round > 1 {
-        <p class="muted">
-          "Before you open it, you can reword the statements that are stuck, add new ones, or ask a flagged one again."
-        </p>
-      }
-      if next.obstacle is some(reason) {
-        <p class="alert">{reason}</p>
+      if next.obstacle is none {
+        <Ready id={id} next={next}/>
+      } else if round == 1 {
+        <SetUp id={id} next={next}/>
       } else {
-        <OpenForm id={id} agenda={next.agenda}/>
+        <h2>"There's no round {round} to open"</h2>
+        <p>{next.obstacle else ""}</p>
+        if next.agenda.items.is_empty() {
+          <p>
+            <a href="/studies/{id}/statements">"Add a statement, or ask a flagged one again"</a>
+          </p>
+        }
       }
-      if next.agenda.round > 1 { <FinishButton id={id} round={next.agenda.round - 1}/> }
+      if round > 1 { <FinishButton id={id} round={round - 1}/> }
     </div>
   }
+}
+
+view SetUp(id: Text, next: rounds.NextRound) {
+  <h2>"Get ready for round 1"</h2>
+  <ol class="set-up">
+    <li>
+      <a href="/studies/{id}/statements">"Write the statements."</a>
+      " You have {next.agenda.items.size} so far."
+    </li>
+    <li>
+      <a href="/studies/{id}/panel">"Invite the panel."</a>
+      " It has {next.panel_size} so far, and needs at least {next.agenda.criteria.quorum}."
+    </li>
+    <li>"Come back here to open the round."</li>
+  </ol>
+}
+
+view Ready(id: Text, next: rounds.NextRound) {
+  <h2>"Next: round {next.agenda.round}"</h2>
+  <p>
+    "It will put "
+    <a href="/studies/{id}/statements">
+      {next.agenda.items.size.with_noun("statement", "statements")}
+    </a>
+    " to "
+    <a href="/studies/{id}/panel">{next.panel_size.with_noun("panelist", "panelists")}</a>
+    "."
+  </p>
+  if next.agenda.round > 1 {
+    <p class="muted">
+      "Before you open it, you can reword the statements that are stuck, add new ones, or ask a flagged one again."
+    </p>
+  }
+  <OpenForm id={id} agenda={next.agenda}/>
 }
 
 view OpenForm(id: Text, agenda: Agenda) {

@@ -43,10 +43,10 @@ view OverviewScreen(id: Text) at "/studies/{id}" in StudyLayout {
       <Method criteria={@study.plan.criteria}/>
     </section>
   </div>
-  if not @study.is_lead { <LeavePanel id={id}/> }
+  if not @study.is_lead { <Privacy id={id}/> }
 }
 
-view LeavePanel(id: Text) {
+view Privacy(id: Text) {
   action leave() {
     skip if running
 
@@ -57,7 +57,13 @@ view LeavePanel(id: Text) {
     }
   }
 
-  <p><button class="ghost small" on.click={leave()}>"Leave this panel"</button></p>
+  <section>
+    <h2>"Your privacy"</h2>
+    <p class="muted">
+      "Other panelists see your ratings and reasons unsigned, and aren't told that you're on the panel. The lead isn't shown who gave what either. But the lead does see who has answered, and so can sometimes work it out, as when one person drops out."
+    </p>
+    <p><button on.click={leave()}>"Leave this panel"</button></p>
+  </section>
 }
 
 pub view Method(criteria: Criteria) {
@@ -78,7 +84,7 @@ pub view Method(criteria: Criteria) {
     <li>
       "Agreement is "
       <strong>"flagged"</strong>
-      " if it would be lost with the ratings of those who dropped out."
+      " if restoring dropouts' last ratings would undo it, or if dropouts who last rated another wording could."
     </li>
   </ul>
 }

@@ -19,7 +19,6 @@ view RatingScreen(id: Text, number: Int) at "/studies/{id}/rate/{number}" in Stu
 
   if @entries.first_where(entry => entry.number == number) is some(entry) {
     wording = entry.question.wording
-    <EntryList id={id} entries={@entries} current={number}/>
     <div class="question">
       <p class="eyebrow">"Statement {number}"</p>
       <h2 class="wording">{wording}</h2>
@@ -36,6 +35,7 @@ view RatingScreen(id: Text, number: Int) at "/studies/{id}/rate/{number}" in Stu
         earlier={if @last?.finding.wording == wording { @last?.mine } else { none }}
       />
     </div>
+    <EntryList id={id} entries={@entries} current={number}/>
   } else {
     <div class="empty">
       if @entries.is_empty() {
@@ -58,19 +58,21 @@ fn next_unanswered(entries: [Entry], number: Int) -> Int? {
 view EntryList(id: Text, entries: List<Entry>, current: Int) {
   live answered = entries.count(entry => entry.mine is not none)
 
-  <nav class="entries" aria-label="This round's statements">
-    for entry in entries {
-      <a
-        href="/studies/{id}/rate/{entry.number}"
-        title={entry.question.wording}
-        aria-current={if entry.number == current { "page" }}
-      >
-        "{entry.number}"
-        <Score rating={entry.mine?.rating}/>
-      </a>
-    }
-    <span class="muted">"{@answered} of {entries.size} answered"</span>
-  </nav>
+  <section>
+    <h2>"{@answered} of {entries.size} answered"</h2>
+    <nav class="entries" aria-label="This round's statements">
+      for entry in entries {
+        <a
+          href="/studies/{id}/rate/{entry.number}"
+          title={entry.question.wording}
+          aria-current={if entry.number == current { "page" }}
+        >
+          "{entry.number}"
+          <Score rating={entry.mine?.rating}/>
+        </a>
+      }
+    </nav>
+  </section>
 }
 
 view LastRound(feedback: Feedback, wording: Str, criteria: Criteria) {

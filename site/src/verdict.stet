@@ -66,8 +66,8 @@ pub fn explain(finding: Finding, criteria: Criteria) -> Text {
 
   needed = criteria.needed(total)
   match finding.verdict {
-    :accepted => "{share(tally.agree, total)} agreed, and it took {needed}."
-    :rejected => "{share(tally.disagree, total)} disagreed, and it took {needed}."
+    :accepted => "{share(tally.agree, total)} agreed, and {needed} were needed."
+    :rejected => "{share(tally.disagree, total)} disagreed, and {needed} were needed."
     :open => "{share(tally.agree, total)} agreed and {tally.disagree} disagreed. It takes {needed} on one side."
   }
 }
