@@ -31,6 +31,9 @@ test "a panelist rates again beside the spread, the unsigned reasons and their o
     expect tab.texts(css(".reasons p"))
       == ["Ice is a risk.", "It depends.", "Good evidence.", "It's free."]
 
+    expect tab.texts(css(".reasons h4")).map(heading => heading.lower_ascii())
+      == ["why some disagreed", "why some were unsure", "why some agreed"]
+
     tab.click("Use my last answer")
     tab.click("Save")
     expect trial.entry(1, 1).mine == Opinion { rating: 2, reason: "Ice is a risk." }
@@ -80,7 +83,9 @@ test "the results give each statement's latest verdict, and flag the one that dr
       == ["Accepted Flagged", "Still open", "Rejected", "Accepted"]
     expect tab.texts(css(".results .share"))
       == ["3 of 3 (100%)", "2 of 3 (66.6%)", "1 of 5 (20%)", "5 of 5 (100%)"]
-    expect tab.texts(css(".results .split-bar span")) == ["3", "1", "2", "4", "1", "5"]
+    expect tab.texts(css(".split-bar .disagree")) == ["1", "4"]
+    expect tab.texts(css(".split-bar .agree")) == ["3", "2", "1", "5"]
+    expect tab.count(css(".split-bar .unsure")) == 0
     expect tab.texts(css(".results .score")) == ["9", "7", "1", "9"]
 
     tab.click("Walk.")
