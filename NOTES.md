@@ -31,3 +31,12 @@
 - The lead also fixes the fewest ratings that can settle a statement, which is at least two.
 - A statement's dropouts are those who rated it in an earlier round and not in this one, whether they left, were removed or just skipped it.
 - Statements are added and reworded between rounds, and never during one.
+- A wording is its text, apart from spacing. Going back to an earlier text is going back to that wording.
+- A statement keeps its number once round 1 has opened, and can't be removed once it has been asked. No two in a study read the same.
+- Percentages are shown rounded down.
+- A round's date is only a request. It can't be in the past, and the round stays open until the lead closes it.
+- A round doesn't open unless it has something to ask, and the panel is large enough to settle it.
+- The lead may invite people until the study finishes, including during a round. Someone who leaves or is removed loses access, and their answers still count, even in the open round.
+- A panelist is mailed when they're seated, when a round opens and when the study finishes. The lead can remind those who haven't finished, once in 24 hours for each round.
+- Only a study that hasn't started can be deleted.
+- A study has up to 200 statements and 100 panelists.
