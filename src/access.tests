@@ -99,11 +99,14 @@ const only_for_leads = """
   /_calls/studies/mine /_calls/studies/overview /_calls/panel/leave /_calls/answers/* /_calls/results/*
   """
 
+// The first test can't try these calls as everyone, since each only works once.
 test "only its lead can open or close a study's round, whatever anyone else's role is"
     with scenarios {
   play(() => {
-    trial = draft_trial(["Walk."])
-    (caller, kind) = match each("panelist", "researcher", "admin") {
+    trial = draft_trial(["Walk."], panel_size: 4)
+    trial.panel[3].send(Server.panel.leave(trial.id))
+    (caller, kind) = match each("panelist", "leaver", "researcher", "admin") {
+      "leaver" => (copy trial.panel[3], CallErrorKind.not_found)
       "panelist" => (copy trial.panel[0], CallErrorKind.forbidden)
       "researcher" => (invited("zed", :researcher).0, CallErrorKind.not_found)
       else => (invited("zed", :admin).0, CallErrorKind.not_found)
@@ -117,6 +120,8 @@ test "only its lead can open or close a study's round, whatever anyone else's ro
     expect caller.send(Server.closing.close(trial.id, 1)) fails e and e.kind == kind
     trial.close_round()
     expect caller.send(Server.rounds.finish(trial.id, 1)) fails e and e.kind == kind
+    asking_again = Server.statements.ask_again(trial.id, trial.statement(1).id, true)
+    expect caller.send(asking_again) fails e and e.kind == kind
     expect caller.send(Server.panel.list(trial.id)) fails e and e.kind == kind
     expect (caller.send(Server.results.history(trial.id, 1)) fails _) == (kind is :not_found)
   })
