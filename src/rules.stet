@@ -54,6 +54,24 @@ pub State is saved_state.Stored {
     )
     proved require kept_order
 
+    kept_pause = tx.keeps_rule(
+      "statements only change between rounds, and never once the study has finished",
+      statements_change_between_rounds(before, after),
+    )
+    proved require kept_pause
+
+    kept_asked = tx.keeps_rule(
+      "a statement that has been asked isn't removed",
+      asked_statements_stay(before, after),
+    )
+    proved require kept_asked
+
+    kept_places = tx.keeps_rule(
+      "once round 1 has opened, no statement moves, and a new one goes last",
+      places_are_fixed(before, after),
+    )
+    proved require kept_places
+
     kept_questions =
       tx.keeps_rule("what a round asked never changes", questions_are_fixed(before, after))
     proved require kept_questions
@@ -116,6 +134,31 @@ fn criteria_are_fixed(before: State, after: State) -> Bool {
   after.studies.all_changes(before.studies, (_, old_study, new_study) => {
     previous = old_study else return true
     previous.stage is :draft or new_study?.criteria == previous.criteria
+  })
+}
+
+// ## Statements
+
+fn statements_change_between_rounds(before: State, after: State) -> Bool {
+  after.statements.all_changes(before.statements, (key, _, _) => {
+    before.is_between_rounds(key.0)
+      and (after.is_between_rounds(key.0) or not after.studies.has(key.0))
+  })
+}
+
+// Every screen finds a statement's results through its row. A draft has asked nothing.
+fn asked_statements_stay(before: State, after: State) -> Bool {
+  after.statements.all_changes(before.statements, (key, _, statement) => {
+    statement is not none or before.is_at(key.0, :draft) or not before.has_been_asked(key.0, key.1)
+  })
+}
+
+fn places_are_fixed(before: State, after: State) -> Bool {
+  after.statements.all_changes(before.statements, (key, old_row, new_row) => {
+    statement = new_row else return true
+    if before.is_at(key.0, :draft) { return true }
+    if old_row is some(previous) { return statement.place == previous.place }
+    statement.place > before.last_place(key.0)
   })
 }
 
@@ -200,6 +243,12 @@ fn settled_stay_settled(before: State, after: State) -> Bool {
 
 fn State.leads(self, user_id: Str, study_id: Str) -> Bool {
   @studies.get(study_id) is some(study) and study.lead_id == user_id
+}
+
+fn State.is_at(self, study_id: Str, stage: Stage) -> Bool { @studies.get(study_id)?.stage == stage }
+
+fn State.is_between_rounds(self, study_id: Str) -> Bool {
+  @is_at(study_id, :draft) or @is_at(study_id, :reviewing)
 }
 
 fn State.is_open(self, study_id: Str, round: Int) -> Bool {

@@ -130,6 +130,27 @@ pub fn State.statements_of(self, study_id: Str) -> List<(Text, Statement)> {
   rows.sorted_by(((_, statement)) => statement.place)
 }
 
+pub spec fn State.same_statements_outside(self, earlier: State, study_id: Str) -> Bool {
+  every key: (Text, Text) {
+    key.0 == study_id or identical(@statements.row(key), earlier.statements.row(key))
+  }
+}
+
+// A statement that's placed after this goes last.
+pub fn State.last_place(self, study_id: Str) -> Int {
+  claim every id: Text {
+    if @statements.row((study_id, id)) is some(row) { row.place <= result }
+  }
+
+  @statements.all().under(study_id).values().map(statement => statement.place).max() else 0
+}
+
+pub fn State.has_been_asked(self, study_id: Str, statement_id: Str) -> Bool {
+  claim result == any round: Int { @questions.row((study_id, statement_id, round)) is not none }
+
+  @questions.count_under((study_id, statement_id)) > 0
+}
+
 pub fn State.is_on_panel(self, user_id: Str, study_id: Str) -> Bool {
   @seats.get((study_id, user_id)) is some(seat) and seat.is_active
 }

@@ -62,6 +62,36 @@ test "only its lead changes a study's statements" {
   expect not is_allowed("bo", current => current.statements.put(("s", "2"), statement))
 }
 
+fn put_statement(edit current: State, id: Str, wording: Wording, place: Int) {
+  current.statements.put(("s", id), Statement { wording, place })
+}
+
+test "statements only change between rounds, and never once the study has finished" {
+  stage = each(Stage.draft, Stage.rating, Stage.reviewing, Stage.finished)
+  is_between_rounds = stage is :draft | :reviewing
+  expect is_allowed("ann", stage: stage, current => put_statement(edit current, "1", "Run.", 1))
+    == is_between_rounds
+  expect is_allowed("ann", stage: stage, current => put_statement(edit current, "2", "Run.", 2))
+    == is_between_rounds
+}
+
+test "a statement that has been asked isn't removed" {
+  stage = each(Stage.draft, Stage.rating, Stage.reviewing, Stage.finished)
+  expect is_allowed("ann", stage: stage, current => current.statements.remove(("s", "1")))
+    == (stage is :draft)
+
+  var before = sample(:reviewing)
+  put_statement(edit before, "2", "Run.", 2)
+  expect keeps_rules(before, "ann", 0, current => current.statements.remove(("s", "2")))
+}
+
+test "once round 1 has opened, no statement moves, and a new one goes last" {
+  stage = each(Stage.draft, Stage.reviewing)
+  (id, wording, place) = each(("1", Wording("Walk."), 5), ("0", "Run.", 0), ("0", "Run.", 1))
+  expect is_allowed("ann", stage: stage, current => put_statement(edit current, id, wording, place))
+    == (stage is :draft)
+}
+
 fn seat(is_active: Bool) -> Seat { Seat { name: "Someone", email: "a@example.com", is_active } }
 
 test "only its lead changes a panel, though anyone may leave it" {

@@ -35,7 +35,7 @@ export query list(user: User, db: State, id: Text) -> List<Listed> {
       latest: results.findings(db, id, study, statement_id).last(),
       is_asked_again: is_between_rounds and saved.again_in == study.round + 1,
       may_edit: is_between_rounds and not db.is_settled(id, study, statement_id),
-      may_remove: is_between_rounds and not has_been_asked(db, id, statement_id),
+      may_remove: is_between_rounds and not db.has_been_asked(id, statement_id),
       may_ask_again: is_between_rounds and db.is_flagged(id, study, statement_id),
     })
   }
@@ -55,10 +55,20 @@ export mutation add(user: User, edit db: State, edit tx: Tx, id: Text, lines: Te
     fail calls.invalid("A study can have up to {max_statements} statements.", field: "lines")
   }
 
+  var place = db.last_place(id)
   for line in typed {
+    invariant place >= (old db).last_place(id)
+    invariant every key: (Text, Text) {
+      identical(db.statements.row(key), (old db).statements.row(key))
+        or (key.0 == id
+          and (old db).statements.row(key) is none
+          and db.statements.row(key) is some(added)
+          and added.place > (old db).last_place(id))
+    }
+
     wording = tidy(line)
     check_is_new(db, id, wording)
-    place = (db.statements_of(id).last()?.1.place else 0) + 1
+    place += 1
     db.statements.insert((id, tx.new_id()), Statement { wording, place })
   }
 }
@@ -90,7 +100,7 @@ export mutation remove(user: User, edit db: State, id: Text, seen: Seen<Item>) {
   check_between_rounds(access.study_to_lead(db, user, id))
   statement_id = seen.value.id
   seen.check_unchanged(Item { id: statement_id, wording: find(db, id, statement_id).wording })
-  if has_been_asked(db, id, statement_id) {
+  if db.has_been_asked(id, statement_id) {
     fail calls.invalid("The panel has been asked that statement, so it stays in the record.")
   }
 
@@ -127,6 +137,8 @@ export mutation move(user: User, edit db: State, id: Text, statement_id: Text, b
   var order = db.statements_of(id).map(((other, _)) => other).filter(other => other != statement_id)
   order.insert(order.find_where(other => other == before) else order.size, statement_id)
   for place, other in order {
+    invariant db.same_statements_outside(old db, id)
+
     _ = db.statements.update((id, other), statement => { statement.place = place })
   }
 }
@@ -134,10 +146,6 @@ export mutation move(user: User, edit db: State, id: Text, statement_id: Text, b
 fn find(db: State, id: Str, statement_id: Str) -> Statement {
   db.statements.get((id, statement_id))
     else fail calls.not_found("That statement has been removed.")
-}
-
-fn has_been_asked(db: State, id: Str, statement_id: Str) -> Bool {
-  db.questions.count_under((id, statement_id)) > 0
 }
 
 // Wordings are told apart by their text, so spacing that nobody can see mustn't make a new one.

@@ -70,7 +70,12 @@ export mutation delete(user: User, edit db: State, id: Text) {
     fail calls.invalid("This study has started, so its record has to be kept.")
   }
 
-  for key in db.statements.all().under(id).keys() { db.statements.remove(key) }
+  for key in db.statements.all().under(id).keys() {
+    invariant db.same_statements_outside(old db, id)
+
+    db.statements.remove(key)
+  }
+
   for key in db.seats.all().under(id).keys() { db.seats.remove(key) }
   db.studies.remove(id)
 }
