@@ -5,6 +5,8 @@ import ./answers { Opinion }
 import ./helpers { open_trial }
 import ./main { play }
 import ./panel
+import ./report
+import ./results
 import ./rounds
 
 with scenarios
@@ -73,5 +75,22 @@ test "a study finishes only between rounds, and then has no more" with test_tabs
     expect trial.open_round() fails e and e.message == "This study has finished."
     expect trial.lead.send(Server.panel.invite(trial.id, "zed@example.com")) fails e
       and e.message == "This study has finished."
+  })
+}
+
+test "a finished study's panelists can still leave or be removed, and its record stays" {
+  play(() => {
+    trial = open_trial(["Walk."])
+    trial.rate(1, [8, 8, 8])
+    trial.close_round()
+    trial.lead.send(Server.rounds.finish(trial.id, 1))
+    (figures, finding) = (trial.lead.send(Server.report.rounds(trial.id)), trial.finding(1))
+
+    trial.panel[0].send(Server.panel.leave(trial.id))
+    trial.lead.send(Server.panel.remove(trial.id, panel.seat_id(trial.lead, trial.id, "cy")))
+    expect trial.panel[each(0, 1)].send(Server.results.standings(trial.id)) fails e
+      and e.kind is :not_found
+    expect trial.lead.send(Server.report.rounds(trial.id)) == figures
+      and trial.finding(1) == finding
   })
 }

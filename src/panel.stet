@@ -65,6 +65,11 @@ Invitations is backend.Change {
     listed = invitees.parse(@lines)
     check_panel_size(listed.size)
     for invitee in listed {
+      invariant every key: (Text, Text) {
+        identical(db.seats.row(key), (old db).seats.row(key))
+          or (key.0 == @id and db.seats.row(key) is not none)
+      }
+
       member_id = account_for(lead, edit db, edit tx, invitee)
       if member_id == study.lead_id {
         fail calls.invalid("You can't be on the panel of a study that you lead.", field: "lines")

@@ -26,6 +26,10 @@ pub data Agenda { round: Int, criteria: Criteria, items: List<AgendaItem> }
 pub data NextRound { agenda: Agenda, panel_size: Int, obstacle: Text? }
 
 fn plan_next(db: State, id: Str, study: Study) -> NextRound {
+  claim every item in result.agenda.items {
+    db.statements.row((id, item.id))?.wording == item.wording
+  }
+
   items = db.statements_of(id)
     .filter(((statement_id, statement)) => {
       not db.is_settled(id, study, statement_id) or statement.again_in == study.round + 1

@@ -42,6 +42,12 @@ pub State is saved_state.Stored {
     kept_apart = tx.keeps_rule("a lead isn't on her own panel", lead_stays_apart(before, after))
     proved require kept_apart
 
+    kept_seats = tx.keeps_rule(
+      "a seat is kept once round 1 has opened, and can only be vacated once the study has finished",
+      seats_are_kept(before, after),
+    )
+    proved require kept_seats
+
     kept_criteria = tx.keeps_rule(
       "the threshold is fixed once the first round has opened",
       criteria_are_fixed(before, after),
@@ -53,6 +59,12 @@ pub State is saved_state.Stored {
       rounds_are_in_order(before, after),
     )
     proved require kept_order
+
+    kept_rounds = tx.keeps_rule(
+      "a round is saved as it opens, gets its figures as it closes, and then never changes",
+      rounds_are_recorded(before, after),
+    )
+    proved require kept_rounds
 
     kept_pause = tx.keeps_rule(
       "statements only change between rounds, and never once the study has finished",
@@ -75,6 +87,12 @@ pub State is saved_state.Stored {
     kept_questions =
       tx.keeps_rule("what a round asked never changes", questions_are_fixed(before, after))
     proved require kept_questions
+
+    kept_agenda = tx.keeps_rule(
+      "a round only asks the study's own statements, as they're worded",
+      questions_are_statements(before, after),
+    )
+    proved require kept_agenda
 
     kept_authors = tx.keeps_rule(
       "only a panelist answers, for themselves, and no answer is deleted",
@@ -127,6 +145,15 @@ fn only_lead_changes_panel(before: State, after: State, user_id: Str) -> Bool {
 fn lead_stays_apart(before: State, after: State) -> Bool {
   after.seats.all_changes(before.seats, (key, _, seat) => {
     seat?.is_active != true or not after.leads(key.1, key.0)
+  })
+}
+
+// Vacating a seat only takes away its holder's access, so that stays possible.
+fn seats_are_kept(before: State, after: State) -> Bool {
+  after.seats.all_changes(before.seats, (key, old_seat, new_seat) => {
+    seat = new_seat else return before.is_at(key.0, :draft) and not after.is_at(key.0, :rating)
+    if not after.is_at(key.0, :finished) { return true }
+    old_seat is some(previous) and seat == Seat { ..previous, is_active: false }
   })
 }
 
@@ -183,10 +210,35 @@ table rounds_opened(from: Stage, to: Stage) -> Int? {
   _                       | _          => none
 }
 
+fn rounds_are_recorded(before: State, after: State) -> Bool {
+  rows_follow_study = after.rounds.all_changes(before.rounds, (key, old_round, new_round) => {
+    round = new_round else return false
+    previous = old_round else return after.is_open(key.0, key.1) and round.closing is none
+    before.is_open(key.0, key.1)
+      and round.opened == previous.opened
+      and (round.closing == previous.closing or not after.is_open(key.0, key.1))
+  })
+
+  rows_follow_study and after.studies.all_changes(before.studies, (id, _, new_study) => {
+    round = new_study?.round else return true
+    match (before.is_open(id, round), after.is_open(id, round)) {
+      (false, true) => after.rounds.has((id, round))
+      (true, false) => after.rounds.get((id, round))?.closing is not none
+      else => true
+    }
+  })
+}
+
 // A question is only added by the change that opens its round.
 fn questions_are_fixed(before: State, after: State) -> Bool {
   after.questions.all_changes(before.questions, (key, old_question, _) => {
     old_question is none and after.is_open(key.0, key.2) and not before.is_open(key.0, key.2)
+  })
+}
+
+fn questions_are_statements(before: State, after: State) -> Bool {
+  after.questions.all_changes(before.questions, (key, _, wording) => {
+    wording == after.statements.get((key.0, key.1))?.wording
   })
 }
 

@@ -126,7 +126,15 @@ pub const store_options: saved_state.Options = saved_state.Options {
 
 // A study's statements, in the order that they're numbered, each with its id.
 pub fn State.statements_of(self, study_id: Str) -> List<(Text, Statement)> {
-  rows = @statements.all().under(study_id).map(row => (copy row.key().1, row.value()))
+  claim every (id, statement) in result {
+    identical(@statements.row((study_id, id)), some(statement))
+  }
+
+  claim every id: Text {
+    @statements.row((study_id, id)) is none or any row in result { row.0 == id }
+  }
+
+  rows = @statements.all().under(study_id).to_list().map(((key, statement)) => (key.1, statement))
   rows.sorted_by(((_, statement)) => statement.place)
 }
 

@@ -1,25 +1,22 @@
 // These tests break each rule in rules.stet on purpose. The mutations never do, so nothing else
-// would notice if a rule were weakened or removed.
+// would notice if a rule were weakened or removed. Each names the rule that has to refuse the
+// change, so that another rule can't cover for it.
 
 // Ann leads a study, and Bo is on its panel. Unless it's a draft, round 1 has asked one statement,
 // and he has answered.
 fn sample(stage: Stage) -> State {
   var current = State {}
-  current.studies.insert("s", Study {
-    ..led_by("ann"),
-    stage,
-    round: if stage is :draft { 0 } else { 1 },
-  })
-
+  current.studies.insert("s", led_by("ann"))
   current.seats.insert(("s", "bo"), seat(true))
-  current.statements.insert(("s", "1"), Statement { wording: "Walk.", place: 1 })
-  if stage is not :draft {
-    current.questions.insert(("s", "1", 1), "Walk.")
-    answer(edit current, "bo", rating: 2)
-  }
+  put_statement(edit current, "1", "Walk.", 1)
+  if stage is :draft { return current }
 
-  if stage is :reviewing | :finished { record(edit current, [2]) }
+  open_round(edit current, 1)
+  answer(edit current, "bo", rating: 2)
+  if stage is :rating { return current }
 
+  close_with(edit current, [2])
+  move_to(edit current, stage, 1)
   current
 }
 
@@ -29,119 +26,227 @@ fn is_allowed(
   stage: Stage = :draft,
   make_edit: fn(edit State),
 ) -> Bool {
-  keeps_rules(sample(stage), user_id, role, make_edit)
+  broken_rule(sample(stage), user_id, role, make_edit) is none
 }
 
-fn keeps_rules(before: State, user_id: Str, role: Int, make_edit: fn(edit State)) -> Bool {
+// `words` are from the rule's name.
+fn breaks(
+  words: Str,
+  user_id: Str = "ann",
+  stage: Stage = :draft,
+  make_edit: fn(edit State),
+) -> Bool {
+  broken_rule(sample(stage), user_id, 0, make_edit)?.contains(words) == true
+}
+
+fn broken_rule(before: State, user_id: Str, role: Int, make_edit: fn(edit State)) -> Text? {
   var after = copy before, tx = saved_state.fake_tx(user_id, Moment.epoch(), role)
   make_edit(edit after)
   saved_state.run_rules(before, after, edit tx)
-  tx.broken_rule is none
+  tx.broken_rule.map(name => "{name}")
 }
 
 test "only a researcher or an admin can set someone else's name" {
   expect is_allowed("ann", current => current.names.put("ann", "Ann"))
-  expect not is_allowed("bo", current => current.names.put("ann", "Ann"))
+  expect breaks("else's name", user_id: "bo", current => current.names.put("ann", "Ann"))
   expect is_allowed("bo", Role.researcher.rank(), current => current.names.put("ann", "Ann"))
 }
+
+// ## Studies and panels
 
 fn led_by(lead_id: Str) -> Study {
   Study { lead_id, title: "Falls", briefing: "", criteria: Criteria {} }
 }
 
 test "only its lead changes a study" {
+  rule = "only its lead changes a study"
   expect is_allowed("ann", current => current.studies.remove("s"))
-  expect not is_allowed("bo", current => current.studies.remove("s"))
-  expect not is_allowed(each("ann", "bo"), current => current.studies.put("s", led_by("bo")))
-  expect not is_allowed("bo", current => current.studies.put("t", led_by("ann")))
+  expect breaks(rule, user_id: "bo", current => current.studies.remove("s"))
+  expect breaks(rule, user_id: each("ann", "bo"), current => current.studies.put("s", led_by("bo")))
+  expect breaks(rule, user_id: "bo", current => current.studies.put("t", led_by("ann")))
 }
 
-test "only its lead changes a study's statements" {
-  statement = Statement { wording: "Walk daily.", place: 1 }
-  expect is_allowed("ann", current => current.statements.put(("s", "2"), statement))
-  expect not is_allowed("bo", current => current.statements.put(("s", "2"), statement))
-}
-
-fn put_statement(edit current: State, id: Str, wording: Wording, place: Int) {
-  current.statements.put(("s", id), Statement { wording, place })
-}
-
-test "statements only change between rounds, and never once the study has finished" {
-  stage = each(Stage.draft, Stage.rating, Stage.reviewing, Stage.finished)
-  is_between_rounds = stage is :draft | :reviewing
-  expect is_allowed("ann", stage: stage, current => put_statement(edit current, "1", "Run.", 1))
-    == is_between_rounds
-  expect is_allowed("ann", stage: stage, current => put_statement(edit current, "2", "Run.", 2))
-    == is_between_rounds
-}
-
-test "a statement that has been asked isn't removed" {
-  stage = each(Stage.draft, Stage.rating, Stage.reviewing, Stage.finished)
-  expect is_allowed("ann", stage: stage, current => current.statements.remove(("s", "1")))
-    == (stage is :draft)
-
-  var before = sample(:reviewing)
-  put_statement(edit before, "2", "Run.", 2)
-  expect keeps_rules(before, "ann", 0, current => current.statements.remove(("s", "2")))
-}
-
-test "once round 1 has opened, no statement moves, and a new one goes last" {
-  stage = each(Stage.draft, Stage.reviewing)
-  (id, wording, place) = each(("1", Wording("Walk."), 5), ("0", "Run.", 0), ("0", "Run.", 1))
-  expect is_allowed("ann", stage: stage, current => put_statement(edit current, id, wording, place))
-    == (stage is :draft)
+test "only its lead changes a study's statements and rounds" {
+  rule = "only its lead changes a study"
+  expect is_allowed("ann", add_statement)
+  expect breaks(rule, user_id: "bo", add_statement)
+  expect is_allowed("ann", stage: :rating, remind)
+  expect breaks(rule, user_id: "bo", stage: :rating, remind)
 }
 
 fn seat(is_active: Bool) -> Seat { Seat { name: "Someone", email: "a@example.com", is_active } }
 
 test "only its lead changes a panel, though anyone may leave it" {
+  rule = "only its lead changes a panel"
   expect is_allowed("ann", current => current.seats.put(("s", "cy"), seat(true)))
   expect is_allowed(each("ann", "bo"), current => current.seats.put(("s", "bo"), seat(false)))
-  expect not is_allowed("cy", current => current.seats.put(("s", "cy"), seat(true)))
-  expect not is_allowed("cy", current => current.seats.put(("s", "bo"), seat(false)))
+  expect breaks(rule, user_id: "cy", current => current.seats.put(("s", "cy"), seat(true)))
+  expect breaks(rule, user_id: "cy", current => current.seats.put(("s", "bo"), seat(false)))
 }
 
 test "a lead isn't on her own panel" {
-  expect not is_allowed("ann", current => current.seats.put(("s", "ann"), seat(true)))
+  expect breaks("her own panel", current => current.seats.put(("s", "ann"), seat(true)))
 }
+
+test "a seat is kept once round 1 has opened" {
+  stage = each(Stage.rating, Stage.reviewing, Stage.finished)
+  expect is_allowed("ann", current => current.seats.remove(("s", "bo")))
+  expect breaks("a seat is kept", stage: stage, current => current.seats.remove(("s", "bo")))
+}
+
+test "a finished study's seats can only be vacated" {
+  rule = "can only be vacated"
+  expect is_allowed(
+    each("ann", "bo"),
+    stage: :finished,
+    current => current.seats.put(("s", "bo"), seat(false)),
+  )
+
+  is_active = each(true, false)
+  expect breaks(rule, stage: :finished, current => current.seats.put(("s", "cy"), seat(is_active)))
+  renamed = Seat { ..seat(is_active), name: "Someone else" }
+  expect breaks(rule, stage: :finished, current => current.seats.put(("s", "bo"), renamed))
+
+  var before = sample(:finished)
+  before.seats.put(("s", "bo"), seat(false))
+  expect broken_rule(before, "ann", 0, current => current.seats.put(("s", "bo"), seat(true)))
+      ?.contains(rule)
+    == true
+}
+
+test "the threshold is fixed once the first round has opened" {
+  criteria = each(Criteria { threshold: 60 }, Criteria { quorum: 2 })
+  revised = Study { ..led_by("ann"), criteria }
+  expect is_allowed("ann", current => current.studies.put("s", revised))
+
+  stage = each(Stage.rating, Stage.reviewing, Stage.finished)
+  expect breaks("the threshold is fixed", stage: stage, current => current.studies.put("s", Study {
+    ..revised,
+    stage,
+    round: 1,
+  }))
+}
+
+// ## Statements
+
+fn put_statement(edit current: State, id: Str, wording: Wording, place: Int) {
+  current.statements.put(("s", id), Statement { wording, place })
+}
+
+fn add_statement(edit current: State) { put_statement(edit current, "2", "Swim.", 2) }
+fn reword(edit current: State) { put_statement(edit current, "1", "Run.", 1) }
+
+test "statements only change between rounds, and never once the study has finished" {
+  between = each(Stage.draft, Stage.reviewing)
+  expect is_allowed("ann", stage: between, add_statement)
+    and is_allowed("ann", stage: between, reword)
+
+  (rule, stage) = ("only change between rounds", each(Stage.rating, Stage.finished))
+  expect breaks(rule, stage: stage, add_statement) and breaks(rule, stage: stage, reword)
+  expect breaks(rule, stage: stage, current => current.statements.remove(("s", "1")))
+}
+
+test "a statement that has been asked isn't removed" {
+  expect is_allowed("ann", current => current.statements.remove(("s", "1")))
+  expect breaks(
+    "isn't removed",
+    stage: :reviewing,
+    current => current.statements.remove(("s", "1")),
+  )
+
+  var before = sample(:reviewing)
+  add_statement(edit before)
+  expect broken_rule(before, "ann", 0, current => current.statements.remove(("s", "2"))) is none
+}
+
+test "once round 1 has opened, no statement moves, and a new one goes last" {
+  (id, wording, place) = each(("1", Wording("Walk."), 5), ("0", "Run.", 0), ("0", "Run.", 1))
+  expect is_allowed("ann", current => put_statement(edit current, id, wording, place))
+  expect breaks(
+    "no statement moves",
+    stage: :reviewing,
+    current => put_statement(edit current, id, wording, place),
+  )
+}
+
+// ## Rounds
 
 fn move_to(edit current: State, stage: Stage, round: Int) {
   current.studies.put("s", Study { ..led_by("ann"), stage, round })
 }
 
-test "the threshold is fixed once the first round has opened" {
-  stage = each(Stage.draft, Stage.rating, Stage.reviewing, Stage.finished)
-  criteria = each(Criteria { threshold: 60 }, Criteria { quorum: 2 })
-  is_changed = is_allowed("ann", stage: stage, current => {
-    _ = current.studies.update("s", study => { study.criteria = criteria })
-  })
+fn new_round() -> Round { Round { opened: Moment.epoch(), due: none, note: "" } }
 
-  expect is_changed == (stage is :draft)
+fn open_round(edit current: State, round: Int) {
+  move_to(edit current, :rating, round)
+  current.rounds.put(("s", round), new_round())
+  current.questions.put(("s", "1", round), "Walk.")
+}
+
+fn remind(edit current: State) {
+  _ = current.rounds.update(("s", 1), round => { round.reminded = Moment.epoch() })
+}
+
+fn set_figures(edit current: State, respondents: Int) {
+  closing = Closing { at: Moment.epoch(), respondents, dropouts: 0 }
+  _ = current.rounds.update(("s", 1), round => { round.closing = closing })
 }
 
 test "rounds go in order, and a finished study stays finished" {
-  expect is_allowed("ann", current => move_to(edit current, :rating, 1))
+  rule = "rounds go in order"
+  expect is_allowed("ann", current => open_round(edit current, 1))
   expect is_allowed("ann", stage: :rating, current => close_with(edit current, [2]))
-  expect not is_allowed("ann", current => move_to(edit current, :rating, 2))
-  expect not is_allowed("ann", stage: :rating, current => move_to(edit current, :draft, 0))
-  expect not is_allowed("ann", stage: :reviewing, current => move_to(edit current, :rating, 1))
-  expect not is_allowed("ann", stage: :finished, current => move_to(edit current, :rating, 2))
+  expect is_allowed("ann", stage: :reviewing, current => move_to(edit current, :finished, 1))
+  expect breaks(rule, current => open_round(edit current, 2))
+  expect breaks(rule, stage: :rating, current => move_to(edit current, :draft, 0))
+  expect breaks(rule, stage: :reviewing, current => move_to(edit current, :rating, 1))
+  expect breaks(rule, stage: :finished, current => open_round(edit current, 2))
   expect not is_allowed("ann", stage: :finished, current => current.studies.remove("s"))
 }
 
-test "what a round asked never changes" {
-  expect not is_allowed(
-    "ann",
-    stage: :rating,
-    current => current.questions.put(("s", "1", 1), "Run."),
-  )
-  expect not is_allowed("ann", stage: :rating, current => current.questions.remove(("s", "1", 1)))
-  expect not is_allowed(
-    "ann",
-    stage: :rating,
-    current => current.questions.put(("s", "2", 1), "Run."),
-  )
+test "a round is saved as it opens, and gets its figures as it closes" {
+  rule = "a round is saved as it opens"
+  expect breaks(rule, current => current.rounds.put(("s", 1), new_round()))
+  expect breaks(rule, current => {
+    open_round(edit current, 1)
+    if each(true, false) { current.rounds.remove(("s", 1)) } else { set_figures(edit current, 1) }
+  })
+
+  expect breaks(rule, stage: :rating, current => set_figures(edit current, 1))
+  expect breaks(rule, stage: :rating, current => current.rounds.remove(("s", 1)))
+  expect breaks(rule, stage: :rating, current => {
+    current.rounds.put(("s", 1), Round { ..new_round(), opened: Moment.epoch() + 1h })
+  })
+
+  expect breaks(rule, stage: :rating, current => {
+    move_to(edit current, :reviewing, 1)
+    record(edit current, [2])
+  })
 }
+
+test "a closed round never changes" {
+  (rule, stage) = ("and then never changes", each(Stage.reviewing, Stage.finished))
+  expect breaks(rule, stage: stage, current => set_figures(edit current, 7))
+  expect breaks(rule, stage: stage, remind)
+  expect breaks(rule, stage: stage, current => current.rounds.put(("s", 1), new_round()))
+  expect breaks(rule, stage: stage, current => current.rounds.remove(("s", 1)))
+}
+
+test "what a round asked never changes" {
+  rule = "what a round asked"
+  expect breaks(rule, stage: :rating, current => current.questions.put(("s", "1", 1), "Run."))
+  expect breaks(rule, stage: :rating, current => current.questions.remove(("s", "1", 1)))
+  expect breaks(rule, stage: :rating, current => current.questions.put(("s", "2", 1), "Run."))
+}
+
+test "a round only asks the study's own statements, as they're worded" {
+  expect breaks("the study's own statements", current => {
+    open_round(edit current, 1)
+    current.questions.put(("s", each("1", "2"), 1), "Run.")
+  })
+}
+
+// ## Answers
 
 fn answer(edit current: State, user_id: Str, rating: Rating = 9, wording: Wording = "Walk.") {
   opinion = Private(user_id, Opinion { rating, reason: "It works." })
@@ -149,27 +254,36 @@ fn answer(edit current: State, user_id: Str, rating: Rating = 9, wording: Wordin
 }
 
 test "only a panelist answers, for themselves, and no answer is deleted" {
+  rule = "only a panelist answers"
   expect is_allowed("bo", stage: :rating, current => answer(edit current, "bo"))
   victim = each("ann", "bo")
-  expect not is_allowed("ann", stage: :rating, current => answer(edit current, victim))
-  expect not is_allowed("cy", stage: :rating, current => answer(edit current, "cy"))
-  expect not is_allowed(each("ann", "bo"), stage: :rating, current => {
+  expect breaks(rule, stage: :rating, current => answer(edit current, victim))
+  expect breaks(rule, user_id: "cy", stage: :rating, current => answer(edit current, "cy"))
+  expect breaks(rule, user_id: each("ann", "bo"), stage: :rating, current => {
     current.answers.remove(("s", "1", 1, "bo"))
   })
 }
 
 test "an answer is only given while its round is open" {
   stage = each(Stage.reviewing, Stage.finished)
-  expect not is_allowed("bo", stage: stage, current => answer(edit current, "bo"))
+  expect breaks(
+    "while its round is open",
+    user_id: "bo",
+    stage: stage,
+    current => answer(edit current, "bo"),
+  )
 }
 
 test "an answer is to the wording that its round asked" {
-  expect not is_allowed(
-    "bo",
+  expect breaks(
+    "to the wording",
+    user_id: "bo",
     stage: :rating,
     current => answer(edit current, "bo", wording: "Run."),
   )
 }
+
+// ## Results
 
 fn record(edit current: State, ratings: [Rating], dropouts: Dropouts = Dropouts {}) {
   opinions = ratings.map(rating => Opinion { rating, reason: "It works." })
@@ -178,44 +292,48 @@ fn record(edit current: State, ratings: [Rating], dropouts: Dropouts = Dropouts 
 
 fn close_with(edit current: State, ratings: [Rating]) {
   move_to(edit current, :reviewing, 1)
+  set_figures(edit current, 1)
   record(edit current, ratings)
 }
 
 test "a result only appears when its round closes, and never changes" {
-  expect not is_allowed("ann", stage: :rating, current => record(edit current, [2]))
-  expect not is_allowed("ann", stage: :reviewing, current => record(edit current, [9]))
-  expect not is_allowed("ann", stage: :reviewing, current => current.outcomes.remove(("s", "1", 1)))
+  rule = "a result only appears"
+  expect breaks(rule, stage: :rating, current => record(edit current, [2]))
+  expect breaks(rule, stage: :reviewing, current => record(edit current, [9]))
+  expect breaks(rule, stage: :reviewing, current => current.outcomes.remove(("s", "1", 1)))
 }
 
 test "closing a round counts every answer" {
-  expect not is_allowed("ann", stage: :rating, current => move_to(edit current, :reviewing, 1))
-  expect not is_allowed("ann", stage: :rating, current => close_with(edit current, []))
-  expect not is_allowed("ann", stage: :rating, current => close_with(edit current, [2, 2]))
+  rule = "counts every answer"
+  expect breaks(rule, stage: :rating, current => {
+    move_to(edit current, :reviewing, 1)
+    set_figures(edit current, 1)
+  })
+
+  expect breaks(rule, stage: :rating, current => close_with(edit current, []))
+  expect breaks(rule, stage: :rating, current => close_with(edit current, [2, 2]))
 }
 
-// Returns whether Ann may make this edit after a round that gave the statement these ratings.
-fn is_allowed_after(ratings: [Rating], dissenters_gone: Int, make_edit: fn(edit State)) -> Bool {
+// The rule that Ann's edit breaks, after a round that gave the statement these ratings.
+fn broken_after(ratings: [Rating], dissenters_gone: Int, make_edit: fn(edit State)) -> Text? {
   var before = sample(:reviewing)
   record(edit before, ratings, dropouts: Dropouts {
     last_ratings: Tally { disagree: dissenters_gone },
   })
 
-  keeps_rules(before, "ann", 0, make_edit)
+  broken_rule(before, "ann", 0, make_edit)
 }
 
 test "a settled statement isn't reworded" {
-  reworded = Statement { wording: "Run.", place: 1 }
-  expect is_allowed_after([9, 9, 1], 0, current => current.statements.put(("s", "1"), reworded))
-  expect not is_allowed_after([9, 9, 9], 0, current => current.statements.put(("s", "1"), reworded))
+  expect broken_after([9, 9, 1], 0, reword) is none
+  expect broken_after([9, 9, 9], 0, reword) == "a settled statement isn't reworded"
 }
 
-fn ask_again(edit current: State) {
-  move_to(edit current, :rating, 2)
-  current.questions.put(("s", "1", 2), "Walk.")
-}
+fn ask_again(edit current: State) { open_round(edit current, 2) }
 
 test "a settled statement is only asked again if it's flagged" {
-  expect is_allowed_after([9, 9, 1], 0, ask_again)
-  expect is_allowed_after([9, 9, 9], 2, ask_again)
-  expect not is_allowed_after([9, 9, 9], 1, ask_again)
+  expect broken_after([9, 9, 1], 0, ask_again) is none
+  expect broken_after([9, 9, 9], 2, ask_again) is none
+  expect broken_after([9, 9, 9], 1, ask_again)
+    == "a settled statement is only asked again if it's flagged"
 }

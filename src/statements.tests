@@ -159,3 +159,35 @@ test "a flagged statement can be asked again, and its flag goes when the dropout
       == [rounds.AgendaItem { id: trial.statement(2).id, wording: "Swim." }]
   })
 }
+
+test "the list can't change during a round or after the last, or be reordered after the first" {
+  play(() => {
+    trial = open_trial(["Walk.", "Swim."])
+    (lead, id, first) = (trial.lead, trial.id, trial.statement(1))
+    refusal = each("That has to wait until round 1 has closed.", "This study has finished.")
+    if refusal.contains("finished") {
+      trial.close_round()
+      lead.send(Server.rounds.finish(id, 1))
+    }
+
+    expect lead.send(Server.statements.add(id, "Nap.")) fails e and e.message == refusal
+    expect trial.reword(1, "Run.") fails e and e.message == refusal
+    expect lead.send(Server.statements.remove(id, Seen.of(first))) fails e and e.message == refusal
+    expect lead.send(Server.statements.ask_again(id, first.id, true)) fails e
+      and e.message == refusal
+    expect lead.send(Server.statements.move(id, first.id, none)) fails e
+      and e.message.contains("keep their numbers")
+  })
+}
+
+test "a statement that's added between rounds goes last, and can be removed until it's asked" {
+  play(() => {
+    trial = open_trial(["Walk.", "Swim."])
+    trial.close_round()
+    trial.lead.send(Server.statements.add(trial.id, "Fast.\nNap."))
+    expect trial.lead.send(Server.statements.move(trial.id, trial.statement(1).id, none)) fails e
+      and e.message.contains("keep their numbers")
+    trial.lead.send(Server.statements.remove(trial.id, Seen.of(trial.statement(3))))
+    expect wordings(trial.lead, trial.id) == ["Walk.", "Swim.", "Nap."]
+  })
+}
