@@ -5,7 +5,7 @@ import server/backend { Tx, User }
 import ../share/consensus { Criteria }
 import ./access
 import ./panel_mail
-import ./state { Round, State, Study }
+import ./state { QuestionKey, Round, State, Study }
 
 pub type Note = state.Note
 
@@ -30,9 +30,21 @@ fn plan_next(db: State, id: Str, study: Study) -> NextRound {
     db.statements.row((id, item.id))?.wording == item.wording
   }
 
+  claim every item in result.agenda.items {
+    not db.is_settled(id, study, item.id) or db.is_flagged(id, study, item.id)
+  }
+
+  claim every statement_id: Text {
+    if db.statements.row((id, statement_id)) is not none
+        and not db.is_settled(id, study, statement_id) {
+      any item in result.agenda.items { item.id == statement_id }
+    }
+  }
+
   items = db.statements_of(id)
     .filter(((statement_id, statement)) => {
-      not db.is_settled(id, study, statement_id) or statement.again_in == study.round + 1
+      not db.is_settled(id, study, statement_id)
+        or (statement.again_in == study.round + 1 and db.is_flagged(id, study, statement_id))
     })
     .map(((statement_id, statement)) => AgendaItem { id: statement_id, wording: statement.wording })
   panel_size = db.panelists_of(id).size
@@ -79,7 +91,19 @@ export mutation open(
   round = study.round + 1
   db.studies.put(id, Study { ..study, stage: :rating, round })
   db.rounds.insert((id, round), Round { opened: tx.now, due, note })
-  for item in agenda.items { db.questions.insert((id, item.id, round), item.wording) }
+  for done, item in agenda.items {
+    invariant every asked in agenda.items[..done] {
+      db.questions.row((id, asked.id, round)) is not none
+    }
+
+    invariant every key: QuestionKey {
+      identical(db.questions.row(key), (old db).questions.row(key))
+        or (key.0 == id and any asked in agenda.items { asked.id == key.1 })
+    }
+
+    db.questions.insert((id, item.id, round), item.wording)
+  }
+
   panel_mail.send(edit tx, :round_opened, id, round, db.panelists_of(id))
 }
 

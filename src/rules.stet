@@ -119,11 +119,22 @@ pub State is saved_state.Stored {
     proved require kept_outcomes
 
     tx.guard_rule("closing a round counts every answer", all_answers_are_counted(before, after))
-    tx.guard_rule("a settled statement isn't reworded", settled_keep_their_wording(before, after))
-    tx.guard_rule(
+
+    kept_settled_wording =
+      tx.keeps_rule("a settled statement isn't reworded", settled_keep_their_wording(before, after))
+    proved require kept_settled_wording
+
+    kept_settled = tx.keeps_rule(
       "a settled statement is only asked again if it's flagged",
       settled_stay_settled(before, after),
     )
+    proved require kept_settled
+
+    kept_unsettled = tx.keeps_rule(
+      "a round asks every statement that isn't settled",
+      unsettled_are_asked(before, after),
+    )
+    proved require kept_unsettled
   }
 }
 
@@ -281,8 +292,9 @@ fn all_answers_are_counted(before: State, after: State) -> Bool {
 
 fn settled_keep_their_wording(before: State, after: State) -> Bool {
   after.statements.all_changes(before.statements, (key, old_row, new_row) => {
+    (some(previous), some(statement)) = (old_row, new_row) else return true
     study = before.studies.get(key.0) else return true
-    old_row?.wording == new_row?.wording or not before.is_settled(key.0, study, key.1)
+    statement.wording == previous.wording or not before.is_settled(key.0, study, key.1)
   })
 }
 
@@ -290,6 +302,16 @@ fn settled_stay_settled(before: State, after: State) -> Bool {
   after.questions.all_changes(before.questions, (key, _, _) => {
     study = before.studies.get(key.0) else return true
     not before.is_settled(key.0, study, key.1) or before.is_flagged(key.0, study, key.1)
+  })
+}
+
+fn unsettled_are_asked(before: State, after: State) -> Bool {
+  after.studies.all_changes(before.studies, (id, _, new_study) => {
+    study = new_study else return true
+    if study.stage is not :rating or before.is_open(id, study.round) { return true }
+    after.statements.all().under(id).keys().all(key => {
+      after.questions.has((id, key.1, study.round)) or before.is_settled(id, study, key.1)
+    })
   })
 }
 

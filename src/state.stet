@@ -144,6 +144,12 @@ pub spec fn State.same_statements_outside(self, earlier: State, study_id: Str) -
   }
 }
 
+pub spec fn State.keeps_wordings_of(self, earlier: State) -> Bool {
+  every key: (Text, Text) {
+    if @statements.row(key) is some(row) { earlier.statements.row(key)?.wording == row.wording }
+  }
+}
+
 // A statement that's placed after this goes last.
 pub fn State.last_place(self, study_id: Str) -> Int {
   claim every id: Text {
@@ -187,7 +193,17 @@ pub fn State.wording_asked(self, question: QuestionKey) -> Wording {
 
 // What the last closed round to ask a statement found.
 pub fn State.latest_outcome(self, study_id: Str, statement_id: Str) -> Outcome? {
-  @outcomes.all().under((study_id, statement_id)).reversed().limit(1).values().first()
+  @outcomes.get((study_id, statement_id, try @last_judged_in(study_id, statement_id)))
+}
+
+fn State.last_judged_in(self, study_id: Str, statement_id: Str) -> Int? {
+  claim if result is some(round) { @outcomes.row((study_id, statement_id, round)) is not none }
+  claim every round: Int {
+    @outcomes.row((study_id, statement_id, round)) is none
+      or (result is some(last) and round <= last)
+  }
+
+  @outcomes.all().under((study_id, statement_id)).keys().map(key => key.2).max()
 }
 
 pub fn State.is_settled(self, study_id: Str, study: Study, statement_id: Str) -> Bool {

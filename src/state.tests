@@ -337,3 +337,18 @@ test "a settled statement is only asked again if it's flagged" {
   expect broken_after([9, 9, 9], 1, ask_again)
     == "a settled statement is only asked again if it's flagged"
 }
+
+test "a round asks every statement that isn't settled" {
+  rule = "a round asks every statement that isn't settled"
+  expect broken_after([9, 9, 9], 0, ask_nothing) is none
+  expect broken_after([9, 9, 1], 0, ask_nothing) == rule
+
+  var before = sample(:reviewing)
+  add_statement(edit before)
+  expect broken_rule(before, "ann", 0, ask_again) == rule
+}
+
+fn ask_nothing(edit current: State) {
+  move_to(edit current, :rating, 2)
+  current.rounds.put(("s", 2), new_round())
+}

@@ -138,6 +138,7 @@ export mutation move(user: User, edit db: State, id: Text, statement_id: Text, b
   order.insert(order.find_where(other => other == before) else order.size, statement_id)
   for place, other in order {
     invariant db.same_statements_outside(old db, id)
+    invariant db.keeps_wordings_of(old db)
 
     _ = db.statements.update((id, other), statement => { statement.place = place })
   }

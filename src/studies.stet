@@ -72,6 +72,7 @@ export mutation delete(user: User, edit db: State, id: Text) {
 
   for key in db.statements.all().under(id).keys() {
     invariant db.same_statements_outside(old db, id)
+    invariant db.keeps_wordings_of(old db)
 
     db.statements.remove(key)
   }
