@@ -2,9 +2,7 @@
 import calls
 import time
 import server/backend { Tx, User }
-import server/private_rows
 import ./access
-import ./counting { Vote }
 import ./panel_mail
 import ./state { Closing, QuestionKey, Round, State, Study }
 
@@ -62,7 +60,17 @@ export mutation close(user: User, edit db: State, edit tx: Tx, id: Text, round: 
   saved = db.round(id, round)
   db.rounds.put((id, round), Round { ..saved, closing: attendance(db, id, round, tx.now) })
   db.studies.put(id, Study { ..study, stage: :reviewing })
-  for statement_id in db.asked_in(id, round) { save_outcome(edit db, (id, statement_id, round)) }
+  asked = db.questions.all().under(id).keys().filter(question => question.2 == round)
+  for done, question in asked {
+    invariant every earlier in asked[..done] { db.outcomes.row(earlier) is not none }
+    invariant db.new_outcomes_are_true(old db)
+    invariant every key: QuestionKey {
+      identical(db.outcomes.row(key), (old db).outcomes.row(key))
+        or (key.0 == id and key.2 == round and (old db).outcomes.row(key) is none)
+    }
+
+    db.save_outcome(question)
+  }
 }
 
 fn attendance(db: State, id: Str, round: Int, now: Moment) -> Closing {
@@ -70,19 +78,4 @@ fn attendance(db: State, id: Str, round: Int, now: Moment) -> Closing {
   present = Set.of(keys.filter(key => key.2 == round).map(key => key.3))
   ever = Set.of(keys.map(key => key.3))
   Closing { at: now, respondents: present.size, dropouts: ever.size - present.size }
-}
-
-// This is the only function that reads other people's answers. It returns nothing, and the rules
-// only let its outcome be saved by the change that closes the round.
-pub fn save_outcome(edit db: State, question: QuestionKey) {
-  (id, statement_id, round) = question
-  votes = db.answers.all().under((id, statement_id)).to_list().map(((key, answer)) => Vote {
-    panelist: key.3,
-    round: key.2,
-    wording: answer.wording,
-    opinion: answer.opinion.read(private_rows.read_as(key.3))
-      else panic("an answer is its giver's"),
-  })
-
-  db.outcomes.insert(question, counting.count(votes, round, db.wording_asked(question)))
 }

@@ -13,13 +13,12 @@ import server/http
 import server/private_rows
 import server/saved_state
 import ./access
-import ./closing
 import ./people
 import ./routes
 import ./state { database }
 
-// A saved rating or reason can only be read for the person who gave it, or to close its round.
-claim never uses private_rows.read_as except [access.own_opinion, closing.save_outcome]
+// A saved rating or reason can only be read for the person who gave it, or to count a round.
+claim never uses private_rows.read_as except [access.own_opinion, state.State.votes_on]
 
 fn main() {
   system.private_file_modes()  // so that this machine's other users can't read what it saves

@@ -118,6 +118,21 @@ pub State is saved_state.Stored {
     )
     proved require kept_outcomes
 
+    kept_results = tx.keeps_rule(
+      "closing a round gives each of its questions a result",
+      all_questions_get_outcomes(before, after),
+    )
+    proved require kept_results
+
+    // The guard counts again. The proof compares with a spec that shares no code with the count.
+    tx.guard_rule(
+      "a result has just the ratings, reasons and dropouts of the saved answers",
+      outcomes_match_answers(before, after),
+    )
+    if not tx.skips_proof {
+      proved require after.new_outcomes_are_true(before)
+    }
+
     tx.guard_rule("closing a round counts every answer", all_answers_are_counted(before, after))
 
     kept_settled_wording =
@@ -276,6 +291,20 @@ fn answers_match_wording(before: State, after: State) -> Bool {
 fn outcomes_are_fixed(before: State, after: State) -> Bool {
   after.outcomes.all_changes(before.outcomes, (key, old_outcome, _) => {
     old_outcome is none and before.is_open(key.0, key.2) and not after.is_open(key.0, key.2)
+  })
+}
+
+fn all_questions_get_outcomes(before: State, after: State) -> Bool {
+  after.studies.all_changes(before.studies, (id, old_study, _) => {
+    round = old_study?.round else return true
+    if not before.is_open(id, round) or after.is_open(id, round) { return true }
+    after.questions.all().under(id).keys().all(key => key.2 != round or after.outcomes.has(key))
+  })
+}
+
+fn outcomes_match_answers(before: State, after: State) -> Bool {
+  after.outcomes.all_changes(before.outcomes, (key, _, outcome) => {
+    outcome is some(found) and after.is_outcome_of(key, found)
   })
 }
 

@@ -1,5 +1,6 @@
 // What the server saves. Rows are held in memory, and each change is synced to a log on disk before
 // the reply is sent. rules.stet has what every change must keep true.
+part outcomes
 part rules
 
 import time
@@ -8,6 +9,7 @@ import server/private_rows { Private }
 import server/saved_state
 import server/store
 import ../share/consensus { Criteria, Dropouts, Rating, Tally }
+import ./counting { Vote }
 import ./roles { Role }
 
 // A form shows the message that follows each `where`.

@@ -187,9 +187,9 @@ fn remind(edit current: State) {
   _ = current.rounds.update(("s", 1), round => { round.reminded = Moment.epoch() })
 }
 
-fn set_figures(edit current: State, respondents: Int) {
+fn set_figures(edit current: State, respondents: Int, round: Int = 1) {
   closing = Closing { at: Moment.epoch(), respondents, dropouts: 0 }
-  _ = current.rounds.update(("s", 1), round => { round.closing = closing })
+  _ = current.rounds.update(("s", round), saved => { saved.closing = closing })
 }
 
 test "rounds go in order, and a finished study stays finished" {
@@ -303,15 +303,58 @@ test "a result only appears when its round closes, and never changes" {
   expect breaks(rule, stage: :reviewing, current => current.outcomes.remove(("s", "1", 1)))
 }
 
-test "closing a round counts every answer" {
-  rule = "counts every answer"
-  expect breaks(rule, stage: :rating, current => {
+test "closing a round gives each of its questions a result" {
+  expect breaks("gives each of its questions", stage: :rating, current => {
     move_to(edit current, :reviewing, 1)
     set_figures(edit current, 1)
   })
+}
 
+test "a result has just the ratings and reasons of the saved answers" {
+  rule = "of the saved answers"
   expect breaks(rule, stage: :rating, current => close_with(edit current, []))
   expect breaks(rule, stage: :rating, current => close_with(edit current, [2, 2]))
+  expect breaks(rule, stage: :rating, current => close_with(edit current, [each(1, 9)]))
+  expect breaks(rule, stage: :rating, current => {
+    close_with(edit current, [2])
+    _ = current.outcomes.update(("s", "1", 1), found => {
+      found.opinions[0].reason = "Bo says so."
+    })
+  })
+}
+
+test "a result has just the dropouts of the saved answers" {
+  // Bo rated it 2 in round 1, and gives no answer in round 2.
+  var before = sample(:reviewing)
+  open_round(edit before, 2)
+  true_dropouts = Dropouts { last_ratings: Tally { disagree: 1 } }
+  dropouts = each(
+    true_dropouts,
+    Dropouts {},
+    Dropouts { last_ratings: Tally { agree: 1 } },
+    Dropouts { last_ratings: Tally { disagree: 2 } },
+    Dropouts { of_other_wordings: 1 },
+  )
+
+  broken = broken_rule(before, "ann", 0, current => {
+    move_to(edit current, :reviewing, 2)
+    set_figures(edit current, 0, round: 2)
+    current.outcomes.put(("s", "1", 2), Outcome { opinions: [], dropouts })
+  })
+
+  if dropouts == true_dropouts {
+    expect broken is none
+  } else {
+    expect broken?.contains("dropouts of the saved answers") == true
+  }
+}
+
+// No change can save such an answer. If one were there, the count would leave it out.
+test "closing a round counts every answer" {
+  var before = sample(:rating)
+  answer(edit before, "cy", wording: "Run.")
+  expect broken_rule(before, "ann", 0, current => close_with(edit current, [2]))
+    == "closing a round counts every answer"
 }
 
 // The rule that Ann's edit breaks, after a round that gave the statement these ratings.
