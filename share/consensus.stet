@@ -45,7 +45,7 @@ pub type Verdict = accepted | rejected | open
 pub fn Criteria.needed(self, total: Int) -> Int { (@threshold * total).ceil_div(100) }
 
 // The rule as it's told to the panel. The claims below compare the code with this.
-spec fn by_the_rule(criteria: Criteria, disagree: Int, unsure: Int, agree: Int) -> Verdict {
+pub spec fn by_the_rule(criteria: Criteria, disagree: Int, unsure: Int, agree: Int) -> Verdict {
   total = disagree + unsure + agree
   if total < criteria.quorum { return :open }
   if agree * 100 >= criteria.threshold * total { return :accepted }

@@ -2,7 +2,8 @@
 import server/backend { User }
 import ../share/consensus { Criteria, Dropouts, Rating, Tally, Verdict, Warning, all_ratings }
 import ./access
-import ./state { Opinion, Outcome, State, Study }
+import ./counting
+import ./state { Opinion, Outcome, QuestionKey, State, Study }
 
 // How the dropouts rated is only told when it's the reason for a warning.
 pub data Flag { warning: Warning, dropouts: Dropouts }
@@ -20,8 +21,11 @@ pub data Finding {
 
 // Every verdict that's shown or downloaded is made here, so none goes without its warning.
 fn judge(criteria: Criteria, round: Int, wording: Str, outcome: Outcome) -> Finding {
-  claim result.tally == outcome.tally() and result.verdict == criteria.verdict(result.tally)
-  claim result.flag?.warning == criteria.warning(result.tally, outcome.dropouts)
+  claim result.round == round and result.wording == wording
+  claim is_judgment_of(result, criteria, outcome)
+  claim result.spread.size == 9 and every i, count in result.spread {
+    count == outcome.opinions.count(opinion => opinion.rating == i + 1)
+  }
 
   ratings = outcome.opinions.map(opinion => opinion.rating)
   tally = outcome.tally()
@@ -37,6 +41,71 @@ fn judge(criteria: Criteria, round: Int, wording: Str, outcome: Outcome) -> Find
   }
 }
 
+spec fn is_judgment_of(finding: Finding, criteria: Criteria, outcome: Outcome) -> Bool {
+  finding.tally.disagree == outcome.opinions.count(opinion => opinion.rating <= 3)
+    and finding.tally.unsure == outcome.opinions.count(opinion => 4 <= opinion.rating <= 6)
+    and finding.tally.agree == outcome.opinions.count(opinion => opinion.rating >= 7)
+    and finding.verdict == criteria.verdict(finding.tally)
+    and finding.flag?.warning == criteria.warning(finding.tally, outcome.dropouts)
+}
+
+// The finding judges the outcome that its round saved, by the study's own criteria.
+spec fn is_on_record(db: State, id: Str, statement_id: Str, finding: Finding) -> Bool {
+  opaque
+
+  db.studies.row(id) is some(study)
+    and db.outcomes.row((id, statement_id, finding.round)) is some(outcome)
+    and db.questions.row((id, statement_id, finding.round)) == finding.wording
+    and is_judgment_of(finding, study.criteria, outcome)
+}
+
+// The brief's promise, from the saved answers to the verdict and the flag that are sent. The first
+// `require` is what rules.stet proves of every outcome as it's saved.
+pub proof fn flags_follow_the_answers(
+  db: State,
+  criteria: Criteria,
+  question: QuestionKey,
+  outcome: Outcome,
+  finding: Finding,
+) {
+  require db.follows_from_answers(question, outcome)
+  require db.questions.row(question) == finding.wording
+  require is_judgment_of(finding, criteria, outcome)
+
+  spec votes = db.saved_votes(question.0, question.1)
+  spec given = votes
+    .filter(vote => vote.round == question.2 and vote.wording == finding.wording)
+    .map(vote => vote.opinion)
+  spec ratings = given.map(opinion => opinion.rating)
+  spec restored = counting.dropouts_last_votes(votes, question.2)
+    .filter(vote => vote.wording == finding.wording)
+    .map(vote => vote.opinion.rating)
+
+  claim finding.verdict == verdict_from(criteria, ratings)
+  claim (finding.flag?.warning == :dropouts)
+    == (finding.verdict != :open and verdict_from(criteria, ratings + restored) != finding.verdict)
+
+  prove is_permutation(outcome.opinions, given)
+  prove is_tally_of(finding.tally, outcome.opinions.map(opinion => opinion.rating))
+  prove is_tally_of(finding.tally, ratings)
+  prove is_tally_of(outcome.dropouts.last_ratings, restored)
+}
+
+spec fn is_tally_of(tally: Tally, ratings: [Rating]) -> Bool {
+  tally.disagree == ratings.count(rating => rating <= 3)
+    and tally.unsure == ratings.count(rating => 4 <= rating <= 6)
+    and tally.agree == ratings.count(rating => rating >= 7)
+}
+
+spec fn verdict_from(criteria: Criteria, ratings: [Rating]) -> Verdict {
+  consensus.by_the_rule(
+    criteria,
+    ratings.count(rating => rating <= 3),
+    ratings.count(rating => 4 <= rating <= 6),
+    ratings.count(rating => rating >= 7),
+  )
+}
+
 fn median(ratings: [Rating]) -> F64? {
   if ratings.is_empty() { return none }
   sorted = ratings.sorted()
@@ -45,6 +114,10 @@ fn median(ratings: [Rating]) -> F64? {
 
 // Each closed round's finding about a statement, oldest first.
 pub fn findings(db: State, id: Str, study: Study, statement_id: Str) -> List<Finding> {
+  claim if db.studies.row(id) == study {
+    every finding in result { is_on_record(db, id, statement_id, finding) }
+  }
+
   outcomes = db.outcomes.all().under((id, statement_id)).to_list()
   outcomes.map(((key, outcome)) => judge(study.criteria, key.2, db.wording_asked(key), outcome))
 }
@@ -53,6 +126,12 @@ pub fn findings(db: State, id: Str, study: Study, statement_id: Str) -> List<Fin
 pub data Standing { key number: Int, finding: Finding, my_rating: Rating? }
 
 export query standings(user: User, db: State, id: Text) -> List<Standing> {
+  claim if succeeds {
+    every standing in result {
+      any statement_id: Text { is_on_record(db, id, statement_id, standing.finding) }
+    }
+  }
+
   study = access.study_to_view(db, user, id)
   var listed = List<Standing>()
   for i, (statement_id, _) in db.statements_of(id) {
@@ -70,16 +149,25 @@ pub data Feedback { finding: Finding, reasons: List<Opinion>, mine: Opinion? }
 // Each closed round that asked a statement, newest first. A statement that's still to be asked
 // looks just like one that doesn't exist.
 export query history(user: User, db: State, id: Text, number: Int) -> List<Feedback> {
+  claim if succeeds {
+    every feedback in result {
+      any statement_id: Text { is_on_record(db, id, statement_id, feedback.finding) }
+    }
+  }
+
   study = access.study_to_view(db, user, id)
   if number < 1 { return [] }
   (statement_id, _) = db.statements_of(id).get(number - 1) else return []
-  db.outcomes.all()
-    .under((id, statement_id))
-    .reversed()
-    .to_list()
-    .map(((key, outcome)) => Feedback {
+  var listed = List<Feedback>()
+  for (key, outcome) in db.outcomes.all().under((id, statement_id)).reversed().to_list() {
+    invariant every feedback in listed { is_on_record(db, id, statement_id, feedback.finding) }
+
+    listed.push(Feedback {
       finding: judge(study.criteria, key.2, db.wording_asked(key), outcome),
       reasons: outcome.opinions,
       mine: access.own_opinion(db, user, key),
     })
+  }
+
+  listed
 }
