@@ -84,6 +84,12 @@ pub State is saved_state.Stored {
     )
     proved require kept_places
 
+    tx.guard_rule("no two of a study's statements read the same", readings_differ(before, after))
+    tx.guard_rule(
+      "going back to an earlier text is going back to that wording",
+      earlier_wordings_are_reused(before, after),
+    )
+
     kept_questions =
       tx.keeps_rule("what a round asked never changes", questions_are_fixed(before, after))
     proved require kept_questions
@@ -212,6 +218,29 @@ fn places_are_fixed(before: State, after: State) -> Bool {
     if before.is_at(key.0, :draft) { return true }
     if old_row is some(previous) { return statement.place == previous.place }
     statement.place > before.last_place(key.0)
+  })
+}
+
+// Earlier releases could save two that read the same, so this only tests a reading that's new.
+fn readings_differ(before: State, after: State) -> Bool {
+  after.statements.all_changes(before.statements, (key, old_row, new_row) => {
+    statement = new_row else return true
+    if old_row is some(previous)
+        and wordings.reading(previous.wording) == wordings.reading(statement.wording) {
+      return true
+    }
+
+    after.count_alike(key.0, statement.wording) == 1
+  })
+}
+
+// Counting compares wordings byte for byte, so a lookalike would hide its dropouts' last ratings.
+fn earlier_wordings_are_reused(before: State, after: State) -> Bool {
+  after.statements.all_changes(before.statements, (key, old_row, new_row) => {
+    wording = new_row?.wording else return true
+    if old_row?.wording == wording { return true }
+    alike = after.asked_alike(key.0, key.1, wording)
+    alike.is_empty() or alike.has(wording)
   })
 }
 

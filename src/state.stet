@@ -11,6 +11,7 @@ import server/store
 import ../share/consensus { Criteria, Dropouts, Rating, Tally }
 import ./counting { Vote }
 import ./roles { Role }
+import ./wordings
 
 // A form shows the message that follows each `where`.
 pub type UserName = Text
@@ -48,6 +49,15 @@ pub StudyIndexes is store.Indexes<Text, Study> {
 // `wording` is what the next round will ask. Statements are listed in order of `place`.
 // `again_in` is a round in which the lead wants it asked, although it's settled.
 pub data Statement { wording: Wording, place: Int, again_in: Int? = none }
+
+// `reading` finds a study's statements by how they read.
+pub data StatementIndexes { reading: store.Index<(Text, Text)> }
+
+pub StatementIndexes is store.Indexes<(Text, Text), Statement> {
+  fn add_keys(edit self, key: (Text, Text), statement: Statement) {
+    @reading.add((key.0, wordings.reading(statement.wording)))
+  }
+}
 
 // A place on a panel. It stays when its holder leaves, since their ratings still count.
 pub data Seat { name: UserName, email: Text, is_active: Bool = true }
@@ -101,7 +111,10 @@ pub fn Outcome.tally(self) -> Tally {
 pub type State {
   pub names: store.Table<Text, UserName> = store.Table(),  // by user
   pub studies: store.Table<Text, Study, store.InMemory, StudyIndexes> = store.Table(),
-  pub statements: store.Table<(Text, Text), Statement> = store.Table(),  // by study and id
+
+  // By study and id.
+  pub statements: store.Table<(Text, Text), Statement, store.InMemory, StatementIndexes> =
+    store.Table(),
 
   // By study and user.
   pub seats: store.Table<(Text, Text), Seat, store.InMemory, SeatIndexes> = store.Table(),
@@ -165,6 +178,20 @@ pub fn State.has_been_asked(self, study_id: Str, statement_id: Str) -> Bool {
   claim result == any round: Int { @questions.row((study_id, statement_id, round)) is not none }
 
   @questions.count_under((study_id, statement_id)) > 0
+}
+
+// How many of a study's statements read the same as `wording`.
+pub fn State.count_alike(self, study_id: Str, wording: Str) -> Int {
+  @statements.count_by(it => it.reading, (study_id, wordings.reading(wording)))
+}
+
+// The wordings in which a statement has been asked that read the same as `wording`, oldest first.
+pub fn State.asked_alike(self, study_id: Str, statement_id: Str, wording: Str) -> List<Wording> {
+  reading = wordings.reading(wording)
+  @questions.all()
+    .under((study_id, statement_id))
+    .values()
+    .filter(asked => wordings.reading(asked) == reading)
 }
 
 pub fn State.is_on_panel(self, user_id: Str, study_id: Str) -> Bool {

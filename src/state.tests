@@ -169,6 +169,31 @@ test "once round 1 has opened, no statement moves, and a new one goes last" {
   )
 }
 
+test "no two of a study's statements read the same" {
+  lookalike = each(Wording("Walk."), "Walk.\u{a0}", "Wa\u{200b}lk.")
+  expect breaks("read the same", current => put_statement(edit current, "2", lookalike, 2))
+
+  // If an earlier release saved such a pair, either can still be moved or reworded.
+  var before = sample(:draft)
+  put_statement(edit before, "2", lookalike, 2)
+  expect broken_rule(before, "ann", 0, current => put_statement(edit current, "2", lookalike, 0))
+    is none
+  expect broken_rule(before, "ann", 0, reword) is none
+}
+
+test "going back to an earlier text is going back to that wording" {
+  var before = sample(:reviewing)
+  if each(false, true) { reword(edit before) }
+  expect broken_rule(before, "ann", 0, current => put_statement(edit current, "1", "Walk.", 1))
+    is none
+  expect broken_rule(
+    before,
+    "ann",
+    0,
+    current => put_statement(edit current, "1", "Wa\u{ad}lk.", 1),
+  ) == "going back to an earlier text is going back to that wording"
+}
+
 // ## Rounds
 
 fn move_to(edit current: State, stage: Stage, round: Int) {

@@ -1,11 +1,11 @@
 // The lead's list of statements.
 import calls { Edit, Seen }
-import unicode
 import server/backend { Tx, User }
 import ./access
 import ./results { Finding }
 import ./rounds { check_between_rounds }
 import ./state { State, Statement }
+import ./wordings
 
 pub type Wording = state.Wording
 
@@ -46,7 +46,7 @@ export query list(user: User, db: State, id: Text) -> List<Listed> {
 // Adds a statement for each line that isn't blank.
 export mutation add(user: User, edit db: State, edit tx: Tx, id: Text, lines: Text) {
   check_between_rounds(access.study_to_lead(db, user, id))
-  typed = lines.lines().filter(line => not unicode.trim(line).is_empty())
+  typed = lines.lines().filter(line => not wordings.is_blank(line))
   if typed.is_empty() {
     fail calls.invalid("Enter at least one statement.", field: "lines")
   }
@@ -87,12 +87,11 @@ export mutation reword(
     fail calls.invalid("The panel has settled that statement, so its wording stays.")
   }
 
-  wording = tidy(change.over(saved.wording))
-  if wording != saved.wording {
-    check_is_new(db, id, wording)
-    db.statements.put((id, statement_id), Statement { ..saved, wording })
-  }
-
+  // A text that reads like one that has been asked is that wording again, so its ratings apply.
+  typed = tidy(change.over(saved.wording))
+  wording = db.asked_alike(id, statement_id, typed).last() else typed
+  if wordings.reading(wording) != wordings.reading(saved.wording) { check_is_new(db, id, wording) }
+  db.statements.put((id, statement_id), Statement { ..saved, wording })
   wording
 }
 
@@ -149,14 +148,16 @@ fn find(db: State, id: Str, statement_id: Str) -> Statement {
     else fail calls.not_found("That statement has been removed.")
 }
 
-// Wordings are told apart by their text, so spacing that nobody can see mustn't make a new one.
 fn tidy(typed: Str) -> Wording {
-  Wording.of(unicode.trim(typed).words().list().join(" "))
-    else fail calls.invalid("Keep each statement to between 1 and 600 characters.")
+  if Wording.of(wordings.tidy(typed)) is some(wording) and not wordings.is_blank(wording) {
+    return wording
+  }
+
+  fail calls.invalid("Keep each statement to between 1 and 600 characters.")
 }
 
 fn check_is_new(db: State, id: Str, wording: Str) {
-  if db.statements.all().under(id).values().any(other => other.wording == wording) {
+  if db.count_alike(id, wording) > 0 {
     fail calls.invalid("“{wording}” would be in the list twice.")
   }
 }

@@ -2,7 +2,7 @@ import test_tabs { css }
 import server/scenarios { TestClient }
 import ./account { signed_in }
 import ./answers { Opinion }
-import ./helpers { open_trial }
+import ./helpers { draft_trial, open_trial }
 import ./main { play }
 import ./results { trial_with_dropouts }
 import ./studies { Plan }
@@ -69,6 +69,10 @@ test "a paste that has a mistake adds nothing" {
     id = new_study(lead)
     (lines, refusal) = each(
       (Text("A\nB\n A"), "“A” would be in the list twice."),
+      (Text("A b\nA\u{a0}b"), "“A b” would be in the list twice."),
+      (Text("caf\u{e9}\ncafe\u{301}"), "“caf\u{e9}” would be in the list twice."),
+      (Text("Ab\nA\u{200b}b"), "“A\u{200b}b” would be in the list twice."),
+      (Text("\u{200b}\n\u{a0}"), "Enter at least one statement."),
       ("A\n{"x".repeat(601)}", "Keep each statement to between 1 and 600 characters."),
       (Text(" \n"), "Enter at least one statement."),
       ("A\n".repeat(201), "A study can have up to 200 statements."),
@@ -76,6 +80,16 @@ test "a paste that has a mistake adds nothing" {
 
     expect lead.send(Server.statements.add(id, lines)) fails e and e.message == refusal
     expect wordings(lead, id).is_empty()
+  })
+}
+
+test "the longest statements are told apart by their last character" {
+  play(() => {
+    lead = signed_in("admin")
+    (id, start) = (new_study(lead), "\u{20000}".repeat(599))
+    lead.send(Server.statements.add(id, "{start}a\n{start}b"))
+    expect wordings(lead, id) == ["{start}a", "{start}b"]
+    expect lead.send(Server.statements.add(id, "{start}b")) fails e and e.message.contains("twice")
   })
 }
 
@@ -139,6 +153,40 @@ test "rewording a statement doesn't wash out the warning about its dropouts" wit
     expect tab.has_text(css(".dropout-warning"), "2 panelists last rated another wording")
     expect tab.has_text(css(".dropout-warning"), "as few as 3 of 5 (60%) might disagree")
     expect tab.is_visible("Worded as: Walk.")
+  })
+}
+
+test "a statement can't be reworded to read like another, or like nothing" {
+  play(() => {
+    trial = draft_trial(["Un caf\u{e9}", "Swim."], panel_size: 0)
+    lookalike = each(Wording("Un\u{a0}caf\u{e9}"), "Un cafe\u{301}", "Un caf\u{e9}\u{2060}")
+    expect trial.reword(2, lookalike) fails e and e.message.contains("in the list twice")
+    expect trial.reword(2, "\u{7f}") fails e and e.message.contains("between 1 and 600")
+
+    // It doesn't clash with itself, and another study may have the same.
+    trial.reword(1, lookalike)
+    trial.lead.send(Server.statements.add(new_study(trial.lead), lookalike))
+  })
+}
+
+test "a text that only looks like a new wording keeps its dropouts' last ratings" {
+  play(() => {
+    trial = open_trial(["Un caf\u{e9}"], panel_size: 5)
+    trial.rate(1, [8, 8, 8, 1, 1])
+    trial.close_round()
+    if each(false, true) {
+      trial.reword(1, "Run.")
+      trial.open_round()
+      trial.close_round()
+    }
+
+    trial.reword(1, each(Wording("Un\u{a0}caf\u{e9}"), "Un cafe\u{301}", "Un ca\u{ad}f\u{e9}"))
+    trial.open_round()
+    trial.rate(1, [8, 8, 8])
+    trial.close_round()
+    dropouts = consensus.Dropouts { last_ratings: consensus.Tally { disagree: 2 } }
+    expect trial.finding(1).wording == "Un caf\u{e9}"
+    expect trial.finding(1).flag == results.Flag { warning: :dropouts, dropouts }
   })
 }
 
