@@ -20,15 +20,23 @@ export query sheet(user: User, db: State, id: Text) -> Sheet {
   study = access.study_to_answer(db, user, id)
   if study.stage is not :rating { return Sheet {} }
   round = db.round(id, study.round)
-  var entries = List<Entry>()
-  for i, (statement_id, _) in db.statements_of(id) {
-    key = (copy id, copy statement_id, study.round)
-    wording = db.questions.get(key) else continue
-    question = Question { statement_id, round: study.round, wording }
-    entries.push(Entry { number: i + 1, question, mine: access.own_opinion(db, user, key) })
-  }
+  entries = numbered_questions(db, id, study.round).map(((number, question)) => Entry {
+    number,
+    question,
+    mine: access.own_opinion(db, user, (id, question.statement_id, question.round)),
+  })
 
   Sheet { entries, due: round.due, note: round.note }
+}
+
+fn numbered_questions(db: State, id: Str, round: Int) -> List<(Int, Question)> {
+  var listed = List<(Int, Question)>()
+  for i, (statement_id, _) in db.statements_of(id) {
+    wording = db.questions.get((id, statement_id, round)) else continue
+    listed.push((i + 1, Question { statement_id, round, wording }))
+  }
+
+  listed
 }
 
 export mutation save(

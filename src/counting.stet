@@ -57,7 +57,7 @@ pub spec fn dropouts_last_votes(votes: [Vote], round: Int) -> [Vote] {
   votes.filter(vote => is_dropouts_last(votes, vote, round))
 }
 
-spec fn is_dropouts_last(votes: [Vote], vote: Vote, round: Int) -> Bool {
+pub spec fn is_dropouts_last(votes: [Vote], vote: Vote, round: Int) -> Bool {
   vote.round < round
     and every other in votes { other.panelist != vote.panelist or other.round <= vote.round }
 }

@@ -133,11 +133,19 @@ export query standings(user: User, db: State, id: Text) -> List<Standing> {
   }
 
   study = access.study_to_view(db, user, id)
-  var listed = List<Standing>()
+  latest_findings(db, id, study).map(((number, statement_id, finding)) => Standing {
+    number,
+    finding,
+    my_rating: access.own_opinion(db, user, (id, statement_id, finding.round))?.rating,
+  })
+}
+
+// Each has its statement's number and id.
+fn latest_findings(db: State, id: Str, study: Study) -> List<(Int, Text, Finding)> {
+  var listed = List<(Int, Text, Finding)>()
   for i, (statement_id, _) in db.statements_of(id) {
     finding = findings(db, id, study, statement_id).last() else continue
-    mine = access.own_opinion(db, user, (id, statement_id, finding.round))
-    listed.push(Standing { number: i + 1, finding, my_rating: mine?.rating })
+    listed.push((i + 1, statement_id, finding))
   }
 
   listed
@@ -158,16 +166,12 @@ export query history(user: User, db: State, id: Text, number: Int) -> List<Feedb
   study = access.study_to_view(db, user, id)
   if number < 1 { return [] }
   (statement_id, _) = db.statements_of(id).get(number - 1) else return []
-  var listed = List<Feedback>()
-  for (key, outcome) in db.outcomes.all().under((id, statement_id)).reversed().to_list() {
-    invariant every feedback in listed { is_on_record(db, id, statement_id, feedback.finding) }
-
-    listed.push(Feedback {
-      finding: judge(study.criteria, key.2, db.wording_asked(key), outcome),
-      reasons: outcome.opinions,
-      mine: access.own_opinion(db, user, key),
-    })
-  }
-
-  listed
+  findings(db, id, study, statement_id).reversed().map(finding => {
+    question = (copy id, copy statement_id, finding.round)
+    Feedback {
+      finding,
+      reasons: db.outcomes.get(question)?.opinions else panic("a finding is made from its outcome"),
+      mine: access.own_opinion(db, user, question),
+    }
+  })
 }
