@@ -13,19 +13,19 @@ import ./statements
 
 with scenarios
 
-fn post_answer(trial: Trial, panelist: Int, rating: Rating) -> Reply {
-  entry = trial.entry(panelist, 1)
+fn post_answer(trial: Trial, panelist: Int, rating: Rating, number: Int = 1) -> Reply {
+  entry = trial.entry(panelist, number)
   change = Edit.of(entry.mine, some(Opinion { rating, reason: "It deserves {rating}." }))
   trial.panel[panelist].post_call(Server.answers.save(trial.id, entry.question, change))
 }
 
-fn post_both(trial: Trial, bos_rating: Rating, cys_rating: Rating) -> Reply {
-  _ = post_answer(trial, 1, cys_rating)
-  post_answer(trial, 0, bos_rating)
+fn post_both(trial: Trial, bos_rating: Rating, cys_rating: Rating, number: Int = 1) -> Reply {
+  _ = post_answer(trial, 1, cys_rating, number: number)
+  post_answer(trial, 0, bos_rating, number: number)
 }
 
-fn read_history(trial: Trial, panelist: Int) {
-  _ = trial.panel[panelist].send(Server.results.history(trial.id, 1))
+fn read_history(trial: Trial, panelist: Int, number: Int = 1) {
+  _ = trial.panel[panelist].send(Server.results.history(trial.id, number))
 }
 
 test "neither a panelist nor the lead can tell which of two people gave which rating" {
@@ -62,6 +62,70 @@ test "a panelist can't tell which dissenter dropped out" {
 
     trial.close_round()
     read_history(trial, 2)
+  })
+}
+
+// In one world Bo dissents from both statements, and in the other he and Cy each dissent from one.
+test "neither a panelist nor the lead can tell that answers to two statements came from one person" {
+  set_time_limit(5m)
+  two_worlds.run(play, worlds => {
+    trial = open_trial(["Walk.", "Swim."])
+    _ = post_both(trial, 2, 9)
+    _ = worlds.secretly_either(
+      owner: trial.panel[0],
+      outsiders: [trial.panel[2], trial.lead],
+      () => post_both(trial, 1, 8, number: 2),
+      () => post_both(trial, 8, 1, number: 2),
+    )
+
+    for number in [1, 2] { trial.answer(2, number, 5) }
+    trial.next_round()
+    trial.answer(2, 2, 6)
+    for number in [1, 2] { read_history(trial, 2, number: number) }
+  })
+}
+
+// In one world they both keep their ratings, and in the other they both change sides.
+test "neither a panelist nor the lead can tell that answers in two rounds came from one person" {
+  set_time_limit(5m)
+  two_worlds.run(play, worlds => {
+    trial = open_trial(["Walk."])
+    _ = post_both(trial, 2, 9)
+    trial.next_round()
+    _ = worlds.secretly_either(
+      owner: trial.panel[0],
+      outsiders: [trial.panel[2], trial.lead],
+      () => post_both(trial, 2, 9),
+      () => post_both(trial, 9, 2),
+    )
+
+    trial.close_round()
+    read_history(trial, 2)
+  })
+}
+
+// Bo drops out of the first statement. In one world he drops out of the second too, and in the
+// other Cy does. The lead can tell, since she sees who has answered.
+test "a panelist can't tell that two statements' flags are due to one person" {
+  set_time_limit(5m)
+  two_worlds.run(play, worlds => {
+    trial = open_trial(["Walk.", "Swim."], panel_size: 5)
+    for number in [1, 2] { trial.rate(number, [2, 2, 8, 8, 8]) }
+    trial.next_round()
+    trial.rate(1, [0, 3, 8, 8, 8])
+    trial.rate(2, [0, 0, 8, 8, 8])
+    _ = worlds.secretly_either(
+      owner: trial.panel[0],
+      outsiders: [trial.panel[2]],
+      () => post_answer(trial, 1, 3, number: 2),
+      () => post_answer(trial, 0, 3, number: 2),
+    )
+
+    trial.close_round()
+    for number in [1, 2] {
+      expect trial.finding(number).flag?.warning == :dropouts
+      read_history(trial, 2, number: number)
+    }
   })
 }
 
