@@ -13,13 +13,22 @@ import server/http
 import server/private_rows
 import server/saved_state
 import ./access
+import ./closing
 import ./people
 import ./privacy  // so that its claims are proved
 import ./routes
 import ./state { database }
 
-// A saved rating or reason can only be read for the person who gave it, or to count a round.
-claim never uses private_rows.read_as except [access.own_opinion, state.State.votes_on]
+// A saved rating or reason can only be read for the person who gave it, to close its round, or to
+// check that round's count.
+claim never uses private_rows.read_as except [
+  access.own_opinion,
+  state.State.save_outcome,
+  state.State.rules,
+]
+
+// Otherwise a query could count an open round in a copy of the State, and show the result.
+claim never uses state.State.save_outcome except [closing.close]
 
 fn main() {
   system.private_file_modes()  // so that this machine's other users can't read what it saves

@@ -149,6 +149,8 @@ pub fn State.statements_of(self, study_id: Str) -> List<(Text, Statement)> {
     @statements.row((study_id, id)) is none or any row in result { row.0 == id }
   }
 
+  claim every i in 1..result.size { result[i - 1].1.place <= result[i].1.place }
+
   rows = @statements.all().under(study_id).to_list().map(((key, statement)) => (key.1, statement))
   rows.sorted_by(((_, statement)) => statement.place)
 }
