@@ -4,6 +4,8 @@
 - **What happens to a dropout's rating when the statement is reworded?** The brief says to restore dropouts' last ratings, and also never to pool ratings of different wordings. Restoring only those of the same wording would let a small edit wash out the warning. So a rating of another wording is never counted, but its giver is: agreement also gets a warning if it would be lost had those people rated against it.
 - **Does flagged agreement settle a statement?** Here it does, and the warning goes wherever the verdict goes. The lead may choose to ask it again.
 - **May the lead know who gave a rating?** The brief only hides that from panelists. No screen or download tells the lead either. But she sees who has answered, so she can sometimes work it out, as when one person drops out.
+- **May someone be removed from a finished study's panel?** Here the lead can still remove a panelist, and a panelist can still leave, since that's the only way to end their access. It changes no result or figure. Nobody can be added, put back or renamed.
+- **How much may a flag say?** It tells the panel how many dropouts had disagreed, been unsure and agreed. That names nobody. But if a statement's only dissenter drops out, a reader can tell which unsigned reason was the dropout's, and may guess that two such flags are due to one person.
 
 ## Who may see and do what
 - An **admin** invites researchers, gives roles and disables accounts. That opens nobody's study to them.
@@ -12,7 +14,7 @@
 - **Anyone else,** including someone who has left the panel, can't tell that the study exists.
 
 ## Rules that always hold
-1. A panelist never sees who gave a rating or a reason.
+1. A panelist never sees who gave a rating or a reason, and isn't told that two came from one person.
 2. Nobody sees another person's answer until its round has closed, not even the lead.
 3. Ratings of different wordings are never pooled. An answer from an old screen is refused.
 4. Agreement is judged on exact counts, and never on a rounded percentage.
@@ -20,10 +22,10 @@
 6. The threshold can't change once the first round has opened.
 7. Only a current panelist can answer, only for themselves, and only while the round is open. Each has one answer to a statement in a round.
 8. No answer is ever deleted, and closing a round counts every answer that was given in it.
-9. What a round asked, and what it found, never change.
+9. What a round asked, what it found and its figures never change, and a statement that has been asked is never removed or renumbered.
 10. Only the lead changes a study, and she can't be on its panel.
-11. Rounds go in order, and a finished study stays finished.
-12. A settled statement isn't reworded, and is only asked again if its agreement is flagged.
+11. Rounds go in order, and a finished study stays finished. Its statements don't change, and nobody joins its panel.
+12. A settled statement isn't reworded, and is only asked again if its agreement is flagged. Every other statement is asked in the next round.
 
 ## Other rules
 - Ratings go from 1 to 9. 1 to 3 disagree, 4 to 6 are unsure, and 7 to 9 agree. Each needs a reason.
@@ -31,8 +33,9 @@
 - The lead also fixes the fewest ratings that can settle a statement, which is at least two.
 - A statement's dropouts are those who rated it in an earlier round and not in this one, whether they left, were removed or just skipped it.
 - Statements are added and reworded between rounds, and never during one.
-- A wording is its text, apart from spacing. Going back to an earlier text is going back to that wording.
-- A statement keeps its number once round 1 has opened, and can't be removed once it has been asked. No two in a study read the same.
+- A wording is its text, apart from spacing of any kind, invisible characters, and whether an accent is typed as one character or two. Case counts, and so do letters of other alphabets that look alike. Going back to an earlier text is going back to that wording, exactly as it was asked.
+- Statements can't be reordered once round 1 has opened, and a new one goes last. Until it's asked it can be removed, and any newer ones then move up.
+- No two statements in a study read the same. A pair that an earlier release saved stays until the lead changes one.
 - Percentages are shown rounded down.
 - A round's date is only a request. It can't be in the past, and the round stays open until the lead closes it.
 - A round doesn't open unless it has something to ask, and the panel is large enough to settle it.

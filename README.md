@@ -9,30 +9,43 @@ Sign in with those, set your name on the account screen, and start a study. Ever
 NOTES.md has the rules, and the questions that the brief left open.
 
 ## What's proved
-- **Verdicts.** Given a round's counts, a statement is accepted or rejected exactly when enough people rated it and the threshold's share is on that side, with no rounding.
-- **Warnings.** Given those and the dropouts' counts, agreement is flagged whenever restoring their last ratings would undo it. Agreement with no flag would also stand however those who last rated another wording had rated this one.
-- **Counting.** Given a statement's answers, a round's result has just that round's answers to that wording, in an order that depends only on what they say. Each dropout is counted by their last rating, and never by a rating of another wording. Fetching the answers to count is only tested.
+The proofs take the store's word for how it keeps rows. Those about changes say nothing of rows that an earlier release saved.
+
+- **Verdicts.** A statement is accepted or rejected exactly when enough people rated it and the threshold's share is on that side, with no rounding.
+- **Counting.** Whichever change saves a result, it has just that round's saved answers to that wording, in an order that depends only on what they say. Each dropout is counted once, by their last rating, and never by a rating of another wording. Closing a round gives a result to everything that it asked.
+- **Warnings.** For such a result, agreement gets the dropout flag exactly when restoring their last ratings would undo it. Agreement with no flag would also stand however those who last rated another wording had rated this one. Each verdict and flag that `results.standings` and `results.history` send is that of one of the study's saved results. That none is missing or misnumbered is only tested, and so are the lead's list of statements, her report and her downloads.
+- **Anonymity,** in src/privacy.stet:
+  - Adding, changing or removing someone else's saved answer makes no difference to the five queries that show a panelist their studies, or to the reply when they save an answer. That includes refusals. So others' ratings only reach them there in a closed round's result.
+  - What a saved answer says makes no difference to the lead's plan, statements, next round, progress or round figures. She can see who has answered.
+  - A statement's result is the same if two people's answers to it are exchanged, whatever they gave to other statements. So results don't show who gave an answer, or that answers to two statements came from one person.
+  - This stops at the queries that the file lists. It doesn't cover the lead's panel list, downloads, mail, or how long a reply takes.
 - **No change to the saved data can break these:**
   - Only a current panelist answers, for themselves, in the open round, and to the wording that it asked. No answer is deleted.
   - The threshold is fixed once round 1 opens. Rounds go in order, and a finished study stays finished.
-  - What a round asked and found never changes, and a result only appears when its round closes.
-  - Only the lead changes a study or its panel, though anyone may leave. She is never seated on it.
+  - What a round asked and found never changes, and a result only appears when its round closes. Nor do a closed round's dates, note or attendance figures change. Working out those figures is only tested.
+  - Statements only change between rounds, and never once the study has finished. After round 1 opens, none moves, a new one goes last, and one that has been asked isn't removed.
+  - A round asks the study's own statements as they're worded: all that are unsettled, and a settled one only if it's flagged. A settled statement isn't reworded. These rules and the routes share the two short functions that read "settled" and "flagged" from a statement's latest result, and those are only tested.
+  - Only the lead changes a study or its panel, though anyone may leave. She is never seated on it. No seat is deleted after round 1 opens, and a finished study's can only be vacated.
 - **Access.** The check for viewing a study lets in just its lead and its panelists, and the stricter checks let in just one or the other. That each route uses the right check is only tested.
 
-The compiler also checks that only two functions can read a saved answer: one that gives a person their own, and one that closes a round.
+The compiler also checks that a saved answer is only read to give a person their own, to close a round, or by the rules that check its count.
 
 ## What's checked on every change, but not proved
-Closing a round counts every answer. A settled statement isn't reworded, and is only asked again if it's flagged. Only a researcher or an admin sets someone else's name.
+- A round's result has as many ratings as there are answers saved for it, whatever their wording.
+- A statement isn't given a text that reads the same as another in its study, or a lookalike of a wording in which it has been asked.
+- Only a researcher or an admin sets someone else's name.
 
 ## What's only tested
-- **Anonymity.** src/anonymity.tests swaps who gave which rating, and fails if any route then tells a panelist or the lead something different. It does the same for open rounds, the panel's members and rewordings to come.
+- **Anonymity on every route.** src/anonymity.tests swaps who gave which rating, and fails if any route then tells a panelist or the lead something different. It does the same for links between two statements, two rounds and two flags, and for open rounds, the panel's members and rewordings to come.
+- Which texts read the same (src/wordings.tests).
+- That a valid request is accepted, and that each rule refuses a bad change (src/state.tests).
 - Everything on the page, in the spreadsheets and in the mail.
 - Old screens, races, lost replies and crashes (src/mishaps.tests), generated studies against a plain model (src/whole_study.tests), and the largest study on the built server (test/largest_study.py).
 
-Answers are saved with their giver's id, so whoever runs the server could read them. A reason can also give its writer away by what it says.
+Answers are saved with their giver's id, so whoever runs the server could read them. A reason can also give its writer away by what it says, and a flag tells how its dropouts had rated (NOTES.md).
 
 ## The code
-Start with share/consensus.stet, which judges agreement, and src/counting.stet. src/state.stet has the saved data, src/rules.stet what every change must keep true, and src/access.stet who may do what. The other files in src/ export what the screens in site/src/ call.
+Start with share/consensus.stet, which judges agreement, and src/counting.stet. src/state.stet has the saved data, src/outcomes.stet how a result is taken from it, src/rules.stet what every change must keep true, and src/access.stet who may do what. Most other files in src/ export what the screens in site/src/ call.
 
 The page uses Stet's data table, sortable list, diff view, dialogs, toasts and icons. It leaves out widgets/tabs, since a study's sections are screens with addresses of their own, and `MultiSelect`, since an invitee is a name and an address, which are often pasted with a comma between them.
 
