@@ -142,6 +142,10 @@ export query standings(user: User, db: State, id: Text) -> List<Standing> {
 
 // Each has its statement's number and id.
 fn latest_findings(db: State, id: Str, study: Study) -> List<(Int, Text, Finding)> {
+  claim if db.studies.row(id) == study {
+    every (_, statement_id, finding) in result { is_on_record(db, id, statement_id, finding) }
+  }
+
   var listed = List<(Int, Text, Finding)>()
   for i, (statement_id, _) in db.statements_of(id) {
     finding = findings(db, id, study, statement_id).last() else continue
