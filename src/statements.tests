@@ -190,6 +190,31 @@ test "a text that only looks like a new wording keeps its dropouts' last ratings
   })
 }
 
+test "a wording can't shed its dissenters by moving to another statement" {
+  play(() => {
+    trial = open_trial(["Walk.", "Swim."], panel_size: 5)
+    trial.rate(1, [8, 8, 8, 1, 1])
+    trial.close_round()
+    trial.reword(1, "Run.")
+    if each(false, true) {
+      trial.open_round()
+      trial.close_round()
+    }
+
+    text = each(Wording("Walk."), "Wa\u{ad}lk.")
+    refusal = "“{text}” was asked as another statement, and only that one can go back to it."
+    expect trial.lead.send(Server.statements.add(trial.id, text)) fails e and e.message == refusal
+    expect trial.reword(2, text) fails e and e.message == refusal
+    trial.lead.send(Server.statements.add(new_study(trial.lead), text))
+
+    trial.reword(1, text)
+    trial.open_round()
+    trial.rate(1, [8, 8, 8])
+    trial.close_round()
+    expect trial.finding(1).flag?.warning == :dropouts
+  })
+}
+
 test "a flagged statement can be asked again, and its flag goes when the dropouts return"
     with test_tabs {
   play(() => {
