@@ -89,6 +89,10 @@ pub State is saved_state.Stored {
       "going back to an earlier text is going back to that wording",
       earlier_wordings_are_reused(before, after),
     )
+    tx.guard_rule(
+      "a text that has been asked stays with its statement",
+      asked_texts_stay(before, after),
+    )
 
     kept_questions =
       tx.keeps_rule("what a round asked never changes", questions_are_fixed(before, after))
@@ -221,8 +225,20 @@ fn places_are_fixed(before: State, after: State) -> Bool {
   })
 }
 
-// Earlier releases could save two that read the same, so this only tests a reading that's new.
 fn readings_differ(before: State, after: State) -> Bool {
+  all_new_readings(before, after, (key, wording) => after.count_alike(key.0, wording) == 1)
+}
+
+// Dropouts are counted for each statement, so a text that moved would leave its dissenters behind.
+fn asked_texts_stay(before: State, after: State) -> Bool {
+  all_new_readings(before, after, (key, wording) => {
+    after.asked_as(key.0, wording).all(id => id == key.1)
+  })
+}
+
+// Tests each statement that's new or reads differently. One that an earlier release saved may clash
+// with another, and can still be moved or asked.
+fn all_new_readings(before: State, after: State, is_valid: fn((Text, Text), Str) -> Bool) -> Bool {
   after.statements.all_changes(before.statements, (key, old_row, new_row) => {
     statement = new_row else return true
     if old_row is some(previous)
@@ -230,7 +246,7 @@ fn readings_differ(before: State, after: State) -> Bool {
       return true
     }
 
-    after.count_alike(key.0, statement.wording) == 1
+    is_valid(key, statement.wording)
   })
 }
 

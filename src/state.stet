@@ -86,6 +86,15 @@ pub data Closing { at: Moment, respondents: Int, dropouts: Int }
 // round.
 pub type QuestionKey = (Text, Text, Int)
 
+// `reading` finds a study's questions by how they read.
+pub data QuestionIndexes { reading: store.Index<(Text, Text)> }
+
+pub QuestionIndexes is store.Indexes<QuestionKey, Wording> {
+  fn add_keys(edit self, key: QuestionKey, wording: Wording) {
+    @reading.add((key.0, wordings.reading(wording)))
+  }
+}
+
 pub type Reason = Text
   where not it.is_blank() and it.char_count() <= 1_000, "Give a reason, in up to 1,000 characters."
 
@@ -119,7 +128,7 @@ pub type State {
   // By study and user.
   pub seats: store.Table<(Text, Text), Seat, store.InMemory, SeatIndexes> = store.Table(),
   pub rounds: store.Table<(Text, Int), Round> = store.Table(),  // by study and number
-  pub questions: store.Table<QuestionKey, Wording> = store.Table(),
+  pub questions: store.Table<QuestionKey, Wording, store.InMemory, QuestionIndexes> = store.Table(),
   pub answers: store.Table<AnswerKey, Answer> = store.Table(),
   pub outcomes: store.Table<QuestionKey, Outcome> = store.Table(),
 }
@@ -194,6 +203,14 @@ pub fn State.asked_alike(self, study_id: Str, statement_id: Str, wording: Str) -
     .under((study_id, statement_id))
     .values()
     .filter(asked => wordings.reading(asked) == reading)
+}
+
+// The ids of the statements that have been asked in a wording that reads the same as this one.
+pub fn State.asked_as(self, study_id: Str, wording: Str) -> List<Text> {
+  @questions
+    .all_with_key(it => it.reading, (study_id, wordings.reading(wording)))
+    .keys()
+    .map(key => key.1)
 }
 
 pub fn State.is_on_panel(self, user_id: Str, study_id: Str) -> Bool {

@@ -194,6 +194,20 @@ test "going back to an earlier text is going back to that wording" {
   ) == "going back to an earlier text is going back to that wording"
 }
 
+test "a text that has been asked stays with its statement" {
+  var before = sample(:reviewing)
+  reword(edit before)
+  if each(false, true) { add_statement(edit before) }
+  text = each(Wording("Walk."), "Wa\u{ad}lk.")
+  expect broken_rule(before, "ann", 0, current => put_statement(edit current, "2", text, 2))
+    == "a text that has been asked stays with its statement"
+
+  // If an earlier release moved one, that statement can still be reworded.
+  put_statement(edit before, "2", text, 2)
+  expect broken_rule(before, "ann", 0, current => put_statement(edit current, "2", "Nap.", 2))
+    is none
+}
+
 // ## Rounds
 
 fn move_to(edit current: State, stage: Stage, round: Int) {
