@@ -35,7 +35,7 @@
 - Statements are added and reworded between rounds, and never during one.
 - A wording is its text, apart from spacing of any kind, invisible characters, and whether an accent is typed as one character or two. Case counts, and so do letters of other alphabets that look alike. Going back to an earlier text is going back to that wording, exactly as it was asked.
 - Statements can't be reordered once round 1 has opened, and a new one goes last. Until it's asked it can be removed, and any newer ones then move up.
-- No two statements in a study read the same. A pair that an earlier release saved stays until the lead changes one.
+- No two statements in a study read the same, and a text that has been asked as one statement can't be given to another, since its dropouts wouldn't go with it. A clash that an earlier release saved stays until the lead rewords it.
 - Percentages are shown rounded down.
 - A round's date is only a request. It can't be in the past, and the round stays open until the lead closes it.
 - A round doesn't open unless it has something to ask, and the panel is large enough to settle it.

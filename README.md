@@ -32,7 +32,7 @@ The compiler also checks that a saved answer is only read to give a person their
 
 ## What's checked on every change, but not proved
 - A round's result has as many ratings as there are answers saved for it, whatever their wording.
-- A statement isn't given a text that reads the same as another in its study, or a lookalike of a wording in which it has been asked.
+- A statement isn't given a text that reads the same as another in its study, or as a wording in which another has been asked. Nor is it given a lookalike of one of its own earlier wordings.
 - Only a researcher or an admin sets someone else's name.
 
 ## What's only tested

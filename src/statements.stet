@@ -67,9 +67,10 @@ export mutation add(user: User, edit db: State, edit tx: Tx, id: Text, lines: Te
     }
 
     wording = tidy(line)
-    check_is_new(db, id, wording)
+    statement_id = tx.new_id()
+    check_is_free(db, id, statement_id, wording)
     place += 1
-    db.statements.insert((id, tx.new_id()), Statement { wording, place })
+    db.statements.insert((id, statement_id), Statement { wording, place })
   }
 }
 
@@ -90,7 +91,10 @@ export mutation reword(
   // A text that reads like one that has been asked is that wording again, so its ratings apply.
   typed = tidy(change.over(saved.wording))
   wording = db.asked_alike(id, statement_id, typed).last() else typed
-  if wordings.reading(wording) != wordings.reading(saved.wording) { check_is_new(db, id, wording) }
+  if wordings.reading(wording) != wordings.reading(saved.wording) {
+    check_is_free(db, id, statement_id, wording)
+  }
+
   db.statements.put((id, statement_id), Statement { ..saved, wording })
   wording
 }
@@ -156,8 +160,15 @@ fn tidy(typed: Str) -> Wording {
   fail calls.invalid("Keep each statement to between 1 and 600 characters.")
 }
 
-fn check_is_new(db: State, id: Str, wording: Str) {
+// Refuses a text that's another statement's, now or in an earlier round.
+fn check_is_free(db: State, id: Str, statement_id: Str, wording: Str) {
   if db.count_alike(id, wording) > 0 {
     fail calls.invalid("“{wording}” would be in the list twice.")
+  }
+
+  if db.asked_as(id, wording).any(other => other != statement_id) {
+    fail calls.invalid(
+      "“{wording}” was asked as another statement, and only that one can go back to it."
+    )
   }
 }
