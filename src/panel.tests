@@ -54,6 +54,30 @@ test "inviting a newcomer again sends a new link, and keeps their one seat" {
   })
 }
 
+test "someone who was invited by their address alone can be invited again" with test_tabs {
+  play(() => {
+    lead = signed_in("admin")
+    (id, first) = (new_study(lead), checkpoint())
+    lead.send(Server.panel.invite(id, "bo@example.com"))
+    first_code = mailed_code("bo", first)
+
+    (tab, second) = (lead.open_tab("/studies/{id}/panel"), checkpoint())
+    tab.click("Invite bo@example.com again")
+    expect tab.is_visible("bo@example.com has been invited again.")
+    expect mailed_code("bo", second) != first_code
+  })
+}
+
+test "a line that's pasted with no-break spaces is read like any other" {
+  play(() => {
+    lead = signed_in("admin")
+    id = new_study(lead)
+    lead.send(Server.panel.invite(id, "Bo Lind\u{a0}bo@example.com\u{a0}"))
+    expect lead.send(Server.panel.list(id)).map(it => (it.name, it.email))
+      == [("Bo Lind", "bo@example.com")]
+  })
+}
+
 test "a list that has a mistake invites nobody" {
   play(() => {
     lead = signed_in("admin")
