@@ -1,6 +1,7 @@
 // Reads a list of people, as it's pasted from a mail or a spreadsheet.
 import calls
 import email { Email }
+import unicode
 import ./state { UserName }
 
 pub data Invitee { name: UserName, email: Text }
@@ -19,12 +20,14 @@ pub fn parse(lines: Str) -> List<Invitee> {
   })
 }
 
-// The name is whatever isn't the address. Without one, the address serves as the name.
+// The name is whatever isn't the address. Without one, the address serves as the name, so a line
+// may have it twice.
 fn parse_line(line: Str) -> Invitee? {
   var spaced = Text(line)
   for mark in ["<", ">", ",", ";", "\""] { spaced = spaced.replace(mark, " ") }
-  words = spaced.words().list()
-  [address] = words.filter(word => word.has('@')) else return none
+  words = unicode.words(spaced)
+  address = try words.first_where(word => word.has('@'))
+  if words.any(word => word.has('@') and word != address) { return none }
   _ = try Email.read(address)
   name = words.filter(word => word != address).join(" ")
   Invitee {
