@@ -1,8 +1,9 @@
 #!/usr/bin/env python3
 """Takes the largest study that's allowed through two rounds on the built server.
 
-That's 100 panelists and 200 statements. In round 1, 70 agree and 30 disagree, which settles
-nothing. In round 2 the 30 are gone, so every statement has to be accepted and flagged.
+That's 100 panelists and 200 statements, with the longest reasons. In round 1, 70 agree and 30
+disagree, which settles nothing. In round 2 the 30 are gone, so every statement has to be accepted
+and flagged.
 """
 import http.client
 import json
@@ -17,6 +18,8 @@ from concurrent.futures import ThreadPoolExecutor
 PORT = int(os.environ["PORT"])
 PASSWORD = "a-long-password"
 PANELISTS, AGREEING, STATEMENTS = 100, 70, 200
+WIDEST = "\U00020000"  # The limits count characters, and this one takes four bytes.
+REASON = WIDEST * 1000
 
 
 class Client:
@@ -82,7 +85,7 @@ def seat_panel(lead, study, log_path):
 
 def answer_all(panelist, study, rating):
     for entry in panelist.call("answers/sheet", id=study)["entries"]:
-        opinion = {"rating": rating, "reason": "A reason of an ordinary length. " * 6}
+        opinion = {"rating": rating, "reason": REASON}
         change = {"was": None, "now": opinion}
         panelist.call("answers/save", id=study, question=entry["question"], change=change)
 
