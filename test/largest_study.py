@@ -1,9 +1,10 @@
 #!/usr/bin/env python3
 """Takes the largest study that's allowed through two rounds on the built server.
 
-That's 100 panelists and 200 statements, with the longest reasons. In round 1, 70 agree and 30
-disagree, which settles nothing. In round 2 the 30 are gone, so every statement has to be accepted
-and flagged.
+That's 100 panelists and 200 statements, with every text at its limit. In round 1, 70 agree and 30
+disagree. Those 30 are replaced by others who do too, so the round has more answers than the panel
+has seats, and nothing is settled. In round 2 only the 70 answer, so every statement has to be
+accepted and flagged.
 """
 import http.client
 import json
@@ -18,8 +19,10 @@ from concurrent.futures import ThreadPoolExecutor
 PORT = int(os.environ["PORT"])
 PASSWORD = "a-long-password"
 PANELISTS, AGREEING, STATEMENTS = 100, 70, 200
+DISSENTING = PANELISTS - AGREEING
 WIDEST = "\U00020000"  # The limits count characters, and this one takes four bytes.
 REASON = WIDEST * 1000
+WORDINGS = [f"{number} ".ljust(600, WIDEST) for number in range(1, STATEMENTS + 1)]
 
 
 class Client:
@@ -69,18 +72,25 @@ def is_listening():
         return False
 
 
-def mailed_codes(log_path):
+def mailed_codes(log_path, count):
     with open(log_path) as log:
-        codes = set(re.findall(r"/reset#([\w.-]+)", log.read()))
-    return codes if len(codes) == PANELISTS else None
+        codes = list(dict.fromkeys(re.findall(r"/reset#([\w.-]+)", log.read())))
+    return codes if len(codes) == count else None
 
 
-def seat_panel(lead, study, log_path):
-    emails = [f"expert{i}@example.com" for i in range(PANELISTS)]
-    lead.timed("panel/invite", id=study, lines="\n".join(emails))
-    for code in wait_for(lambda: mailed_codes(log_path)):
+def seat(lead, study, log_path, numbers):
+    """Seats the experts who have these numbers, which follow on from the last that were seated."""
+    emails = [f"expert{i}@example.com" for i in numbers]
+    lead.timed("panel/invite", id=study, lines="\n".join(f"{WIDEST * 100} {it}" for it in emails))
+    for code in wait_for(lambda: mailed_codes(log_path, numbers.stop))[numbers.start:]:
         Client().call("reset/set_password", code=code, password=PASSWORD)
     return [signed_in(email) for email in emails]
+
+
+def unseat(lead, study, numbers):
+    ids = {panelist["email"]: panelist["id"] for panelist in lead.timed("panel/list", id=study)}
+    for i in numbers:
+        lead.call("panel/remove", id=study, panelist_id=ids[f"expert{i}@example.com"])
 
 
 def answer_all(panelist, study, rating):
@@ -90,28 +100,42 @@ def answer_all(panelist, study, rating):
         panelist.call("answers/save", id=study, question=entry["question"], change=change)
 
 
-def hold_round(lead, study, panel):
-    agenda = lead.call("rounds/next", id=study)["agenda"]
-    lead.timed("rounds/open", id=study, seen=agenda)
-    ratings = [8 if i < AGREEING else 2 for i in range(len(panel))]
+def rate(study, panel, rating):
     with ThreadPoolExecutor(16) as pool:
-        list(pool.map(lambda panelist, rating: answer_all(panelist, study, rating), panel, ratings))
-    assert lead.timed("closing/progress", id=study)["finished"] == len(panel)
-    lead.timed("closing/close", id=study, round=agenda["round"])
+        list(pool.map(lambda panelist: answer_all(panelist, study, rating), panel))
+
+
+def open_round(lead, study):
+    agenda = lead.call("rounds/next", id=study)["agenda"]
+    lead.timed("rounds/open", id=study, seen=agenda, note=WIDEST * 1000)
+
+
+def close_round(lead, study, finished):
+    progress = lead.timed("closing/progress", id=study)
+    assert progress["finished"] == finished
+    lead.timed("closing/close", id=study, round=progress["round"])
     return [standing["finding"] for standing in lead.timed("results/standings", id=study)]
 
 
 def play(log_path):
     wait_for(is_listening)
     lead = signed_in("lead@example.com")
-    study = lead.call("studies/create", new_plan={"title": "The largest study"})
-    lines = "\n".join(f"Statement {i} ".ljust(600, "x") for i in range(STATEMENTS))
-    lead.timed("statements/add", id=study, lines=lines)
-    panel = seat_panel(lead, study, log_path)
+    study = lead.call("studies/create", new_plan={"title": WIDEST * 150, "briefing": WIDEST * 3000})
+    lead.timed("statements/add", id=study, lines="\n".join(WORDINGS))
+    panel = seat(lead, study, log_path, range(PANELISTS))
 
-    first = hold_round(lead, study, panel)
-    assert [finding["verdict"] for finding in first] == ["open"] * STATEMENTS
-    second = hold_round(lead, study, panel[:AGREEING])
+    open_round(lead, study)
+    rate(study, panel[:AGREEING], 8)
+    rate(study, panel[AGREEING:], 2)
+    unseat(lead, study, range(AGREEING, PANELISTS))
+    rate(study, seat(lead, study, log_path, range(PANELISTS, PANELISTS + DISSENTING)), 2)
+    first = close_round(lead, study, finished=PANELISTS)
+    tally = {"disagree": 2 * DISSENTING, "unsure": 0, "agree": AGREEING}
+    assert [(it["verdict"], it["tally"]) for it in first] == [("open", tally)] * STATEMENTS
+
+    open_round(lead, study)
+    rate(study, panel[:AGREEING], 8)
+    second = close_round(lead, study, finished=AGREEING)
     assert [(it["verdict"], it["flag"]["warning"]) for it in second] == [("accepted", "dropouts")] * STATEMENTS
 
 
