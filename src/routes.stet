@@ -1,4 +1,5 @@
 // The server's routes.
+import system
 import server/backend
 import server/http
 import ./account
@@ -27,7 +28,6 @@ pub fn config() -> http.Config {
 pub fn add(edit router: backend.Router) {
   account.add_routes(edit router)
   answers.add_routes(edit router)
-  closing.add_routes(edit router)
   panel.add_routes(edit router)
   people.add_routes(edit router)
   report.add_routes(edit router)
@@ -36,6 +36,10 @@ pub fn add(edit router: backend.Router) {
   rounds.add_routes(edit router)
   statements.add_routes(edit router)
   studies.add_routes(edit router)
+
+  // Closing needs room for a copy of the round's answers, and a study can't go on without it.
+  router.with(http.Options { memory: system.no_limit }, group => closing.add_routes(edit group))
+
   report.add_downloads(edit router)
   backend.add_sign_out(edit router, database)
   router.background(() => account_mail.send_codes(database))

@@ -3,6 +3,7 @@
 part outcomes
 part rules
 
+import system
 import time
 import server/members
 import server/private_rows { Private }
@@ -146,6 +147,9 @@ pub const store_options: saved_state.Options = saved_state.Options {
     // the rest, so say that in your README.
     top_role: Role.admin.rank(),
   },
+  // Closing a round copies all of its reasons in one change. Replacing panelists adds to those, so
+  // no fixed limit is sure to be enough.
+  max_change_bytes: system.no_limit,
 }
 
 // A study's statements, in the order that they're numbered, each with its id.
