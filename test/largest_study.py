@@ -6,7 +6,9 @@ disagree. Those 30 are replaced by others who do too, so the round has more answ
 has seats, and nothing is settled. In round 2 only the 70 answer, so every statement has to be
 accepted and flagged.
 """
+import csv
 import http.client
+import io
 import json
 import os
 import re
@@ -14,6 +16,7 @@ import subprocess
 import tempfile
 import time
 import uuid
+from collections import Counter
 from concurrent.futures import ThreadPoolExecutor
 
 PORT = int(os.environ["PORT"])
@@ -48,6 +51,17 @@ class Client:
         result = self.call(name, **arguments)
         print(f"{name}: {time.monotonic() - began:.2f} s")
         return result
+
+    def download(self, study, name):
+        """Yields a spreadsheet's rows, after its headings."""
+        connection = http.client.HTTPConnection("127.0.0.1", PORT, timeout=60)
+        connection.request("GET", f"/downloads/{study}/{name}", headers={"Cookie": self.cookie})
+        reply = connection.getresponse()
+        assert reply.status == 200, (name, reply.status, reply.read())
+        rows = csv.reader(io.TextIOWrapper(reply, encoding="utf-8-sig", newline=""))
+        assert next(rows)[0] == "statement"
+        yield from rows
+        connection.close()
 
 
 def signed_in(email):
@@ -117,6 +131,22 @@ def close_round(lead, study, finished):
     return [standing["finding"] for standing in lead.timed("results/standings", id=study)]
 
 
+def check_downloads(lead, study):
+    results = [row[:4] for row in lead.download(study, "results.csv")]
+    assert results == [
+        [str(number), round, wording, verdict]
+        for number, wording in enumerate(WORDINGS, 1)
+        for round, verdict in [("1", "open"), ("2", "accepted")]
+    ]
+
+    counts = {("1", "2"): 2 * DISSENTING, ("1", "8"): AGREEING, ("2", "8"): AGREEING}
+    assert Counter(tuple(row) for row in lead.download(study, "reasons.csv")) == {
+        (str(number), round, wording, rating, REASON): count
+        for number, wording in enumerate(WORDINGS, 1)
+        for (round, rating), count in counts.items()
+    }
+
+
 def play(log_path):
     wait_for(is_listening)
     lead = signed_in("lead@example.com")
@@ -137,6 +167,7 @@ def play(log_path):
     rate(study, panel[:AGREEING], 8)
     second = close_round(lead, study, finished=AGREEING)
     assert [(it["verdict"], it["flag"]["warning"]) for it in second] == [("accepted", "dropouts")] * STATEMENTS
+    check_downloads(lead, study)
 
 
 def main():
