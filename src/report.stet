@@ -8,7 +8,7 @@ import server/verbs { Verbs }
 import ../share/consensus { all_ratings }
 import ./access
 import ./results { Finding }
-import ./state { database, Closing, State, Study }
+import ./state { database, Closing, QuestionKey, State, Study }
 
 // `flagged` are among the accepted and the rejected.
 pub data RoundFigures {
@@ -45,12 +45,7 @@ pub fn add_downloads(edit router: backend.Router) {
     )
   })
 
-  router.read("GET /downloads/:id/reasons.csv", (user: User, request: Request, id: Str) => {
-    database.read(request, db => {
-      _ = study_to_download(db, user, id)
-      sheets.download("reasons.csv", reasons_sheet(db, id))
-    })
-  })
+  router.stream("GET /downloads/:id/reasons.csv", send_reasons)
 }
 
 fn study_to_download(db: State, user: User, id: Str) -> Study {
@@ -92,23 +87,38 @@ fn cells(number: Int, finding: Finding) -> List<Text> {
   summary + finding.spread.map(count => "{count}")
 }
 
-// A row for each unsigned answer.
-fn reasons_sheet(db: State, id: Str) -> csv.Writer {
+// A row for each unsigned answer. That can be hundreds of megabytes, so it's sent a question at a
+// time. A closed round never changes, so the pieces all agree.
+fn send_reasons(user: User, edit out: http.Stream, id: Str) {
+  _ = study_to_download(database.state(), user, id)
+  questions = judged_questions(database.state(), id)
   var sheet = csv.Writer.for_people(',', [:general, :general, :words, :general, :words])
   sheet.write_row(["statement", "round", "wording", "rating", "reason"])
+  out.send_with(http.bytes(200, sheets.content_type, []).as_attachment("reasons.csv"), to => {
+    to.add("\u{feff}{sheet.take_text()}")  // Excel needs that mark to read it as UTF-8.
+    for (number, question) in questions {
+      write_reasons(edit sheet, database.state(), number, question)
+      to.add(sheet.take_text())
+    }
+  })
+}
+
+// What the closed rounds asked, each with its statement's number.
+fn judged_questions(db: State, id: Str) -> List<(Int, QuestionKey)> {
+  var listed = List<(Int, QuestionKey)>()
   for i, (statement_id, _) in db.statements_of(id) {
-    for (key, outcome) in db.outcomes.all().under((id, statement_id)).to_list() {
-      for opinion in outcome.opinions {
-        sheet.write_row([
-          "{i + 1}",
-          "{key.2}",
-          db.wording_asked(key),
-          "{opinion.rating}",
-          opinion.reason,
-        ])
-      }
+    for question in db.outcomes.all().under((id, statement_id)).keys() {
+      listed.push((i + 1, question))
     }
   }
 
-  sheet
+  listed
+}
+
+fn write_reasons(edit sheet: csv.Writer, db: State, number: Int, question: QuestionKey) {
+  wording = db.wording_asked(question)
+  outcome = db.outcomes.get(question) else panic("an outcome is never removed")
+  for opinion in outcome.opinions {
+    sheet.write_row(["{number}", "{question.2}", wording, "{opinion.rating}", opinion.reason])
+  }
 }

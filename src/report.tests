@@ -42,6 +42,18 @@ test "the results spreadsheet has every round of every statement, with its warni
   })
 }
 
+test "a spreadsheet is sent as a file that isn't cached, and that Excel reads as UTF-8" {
+  play(() => {
+    (trial, name) = (open_trial(["Walk."]), "{each("results", "reasons")}.csv")
+    reply = trial.lead.get("/downloads/{trial.id}/{name}")
+    expect reply.body.starts_with("\u{feff}statement,")
+    expect reply.header("content-type") == "text/csv; charset=utf-8"
+    expect reply.header("content-disposition")
+      == "attachment; filename=\"{name}\"; filename*=UTF-8''{name}"
+    expect reply.header("cache-control").contains("no-store")
+  })
+}
+
 test "the reasons spreadsheet is unsigned, has only closed rounds, and is only for the lead" {
   play(() => {
     trial = open_trial(["Walk."])
