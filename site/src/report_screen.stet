@@ -71,7 +71,7 @@ view RoundsTable(rounds: List<RoundFigures>) {
   })
 
   live columns = [
-    data_table.column("round", "Round", width: 70),
+    data_table.column("round", "Round", width: 90),
     data_table.column("closed", "Closed", sortable: false, width: 220),
     data_table.column("respondents", "Took part"),
     data_table.column("dropouts", "Dropped out"),
