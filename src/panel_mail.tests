@@ -1,7 +1,7 @@
 import calls { Seen }
 import test_tabs
 import time
-import server/scenarios { Checkpoint, checkpoint, last_as_reply, wait }
+import server/scenarios { Checkpoint, checkpoint, last_as_reply, set_peer, wait }
 import ./account { joined }
 import ./closing
 import ./helpers { draft_trial, open_trial }
@@ -70,6 +70,23 @@ test "a reminder goes to those who haven't finished, at most once a day" with te
       and e.message.contains("24 hours")
     wait(1h)
     expect trial.lead.send(Server.closing.remind(trial.id, 1)) == 2
+  })
+}
+
+test "mail that waited for the relay isn't sent to someone who has left, or for a closed round" {
+  play(() => {
+    trial = draft_trial(["Walk."], panel_size: 4)
+    wait(1m)
+    set_peer("smtp", :down)
+    trial.open_round()
+    trial.next_round()
+    trial.panel[3].send(Server.panel.leave(trial.id))
+    wait(1m)
+    since = checkpoint()
+    set_peer("smtp", :ok)
+    wait(10m)
+    expect mail_counts(since, ["bo", "ed"]) == [1, 0]
+    expect last_mail(since, "bo").contains("in round 2")
   })
 }
 

@@ -42,6 +42,37 @@ test "the results spreadsheet has every round of every statement, with its warni
   })
 }
 
+test "a warning that follows a rewording is in the lead's list, her figures and her spreadsheet"
+    with test_tabs {
+  play(() => {
+    trial = open_trial(["Walk."], panel_size: 5)
+    trial.rate(1, [8, 8, 8, 1, 1])
+    trial.close_round()
+    trial.reword(1, "Run.")
+    trial.open_round()
+    trial.rate(1, [8, 8, 8])
+    trial.close_round()
+
+    expect trial.lead_tab("/statements").texts(css(".verdict")) == ["Accepted Flagged"]
+    expect trial.lead.send(Server.report.rounds(trial.id)).map(it => it.flagged) == [0, 1]
+    expect download(trial, "results")[2]
+      .starts_with("1|2|Run.|accepted|may be lost if dropouts from another wording return|3|")
+  })
+}
+
+test "someone counts as a dropout in every round until they come back" {
+  play(() => {
+    trial = open_trial(["Walk."], panel_size: 4)
+    for ratings in [[5, 5, 5, 0], [5, 0, 0, 0], [5, 0, 5, 5]] {
+      trial.rate(1, ratings)
+      trial.next_round()
+    }
+
+    closings = trial.lead.send(Server.report.rounds(trial.id)).map(it => it.closing)
+    expect closings.map(it => (it.respondents, it.dropouts)) == [(3, 0), (1, 2), (3, 1)]
+  })
+}
+
 test "a spreadsheet is sent as a file that isn't cached, and that Excel reads as UTF-8" {
   play(() => {
     (trial, name) = (open_trial(["Walk."]), "{each("results", "reasons")}.csv")
