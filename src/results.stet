@@ -47,6 +47,7 @@ spec fn is_judgment_of(finding: Finding, criteria: Criteria, outcome: Outcome) -
     and finding.tally.agree == outcome.opinions.count(opinion => opinion.rating >= 7)
     and finding.verdict == criteria.verdict(finding.tally)
     and finding.flag?.warning == criteria.warning(finding.tally, outcome.dropouts)
+    and (finding.flag is none or finding.flag?.dropouts == outcome.dropouts)
 }
 
 // The finding judges the outcome that its round saved, by the study's own criteria.
