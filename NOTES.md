@@ -1,11 +1,17 @@
 # Notes
 
 ## Open questions
+- **May an admin sit on a panel?** Here one can, and that can defeat rule 1. The People screen lists every account, and an admin who disables one person between rounds can read that person's rating from the flag, or from what's missing in the next round. Refusing to seat admins would stop the plain case, but not an admin with a second address. Until this is settled, only make admins of people whom the panels would trust with their answers.
+- **Should a new statement be flagged for people who left before it was asked?** Here it isn't, since they never rated it. So a near copy of a stuck statement, added once its dissenters have gone, can be accepted with no flag, though the report counts the round's dropouts. The alternative is to warn whenever the study's dropouts could have undone an agreement, which would flag most late statements.
 - **What happens to a dropout's rating when the statement is reworded?** The brief says to restore dropouts' last ratings, and also never to pool ratings of different wordings. Restoring only those of the same wording would let a small edit wash out the warning. So a rating of another wording is never counted, but its giver is: agreement also gets a warning if it would be lost had those people rated against it.
 - **Does flagged agreement settle a statement?** Here it does, and the warning goes wherever the verdict goes. The lead may choose to ask it again.
 - **May the lead know who gave a rating?** The brief only hides that from panelists. No screen or download tells the lead either. But she sees who has answered, so she can sometimes work it out, as when one person drops out.
 - **May someone be removed from a finished study's panel?** Here the lead can still remove a panelist, and a panelist can still leave, since that's the only way to end their access. It changes no result or figure. Nobody can be added, put back or renamed.
 - **How much may a flag say?** It tells the panel how many dropouts had disagreed, been unsure and agreed. That names nobody. But if a statement's only dissenter drops out, a reader can tell which unsigned reason was the dropout's, and may guess that two such flags are due to one person.
+- **May a researcher learn who has an account?** By inviting an address to a study of her own, she sees whether it has signed up. If she's on a panel, that hints at who else is. Hiding it would also hide from every lead who still has to sign up.
+- **May the title and the briefing change after round 1 opens?** Here they can, even during a round or once the study has finished, and the old text isn't kept. They could be fixed as the threshold is.
+- **Is someone whose account is closed still on the panel?** Here they are until the lead removes them, so they count toward the size that a round needs, its progress and the number reminded. If an admin deleted their invitation, inviting them again adds a second seat.
+- **What becomes of a study whose lead is demoted or disabled?** Here a demoted lead goes on leading it, but can't invite anyone. Nobody can take over from one who is disabled, so her open round stays open.
 
 ## Who may see and do what
 - An **admin** invites researchers, gives roles and disables accounts. That opens nobody's study to them.
@@ -42,4 +48,4 @@
 - The lead may invite people until the study finishes, including during a round. Someone who leaves or is removed loses access, and their answers still count, even in the open round.
 - A panelist is mailed when they're seated, when a round opens and when the study finishes. The lead can remind those who haven't finished, once in 24 hours for each round.
 - Only a study that hasn't started can be deleted.
-- A study has up to 200 statements and 100 panelists.
+- A study has up to 200 statements, and 100 panelists at a time.

@@ -12,12 +12,12 @@ NOTES.md has the rules, and the questions that the brief left open.
 The proofs take the store's word for how it keeps rows. Those about changes say nothing of rows that an earlier release saved.
 
 - **Verdicts.** A statement is accepted or rejected exactly when enough people rated it and the threshold's share is on that side, with no rounding.
-- **Counting.** Whichever change saves a result, it has just that round's saved answers to that wording, in an order that depends only on what they say. Each dropout is counted once, by their last rating, and never by a rating of another wording. Closing a round gives a result to everything that it asked.
+- **Counting.** Whichever change saves a result, it has just that round's saved answers to that wording, in an order that depends only on what they say. Each of the statement's dropouts is counted once, by their last rating, and never by a rating of another wording. Closing a round gives a result to everything that it asked.
 - **Warnings.** For such a result, agreement gets the dropout flag exactly when restoring their last ratings would undo it. Agreement with no flag would also stand however those who last rated another wording had rated this one. Each verdict and flag that `results.standings` and `results.history` send is that of one of the study's saved results. That none is missing or misnumbered is only tested, and so are the lead's list of statements, her report and her downloads.
 - **Anonymity,** in src/privacy.stet:
   - Adding, changing or removing someone else's saved answer makes no difference to the five queries that show a panelist their studies, or to the reply when they save an answer. That includes refusals. So others' ratings only reach them there in a closed round's result.
   - What a saved answer says makes no difference to the lead's plan, statements, next round, progress or round figures. She can see who has answered.
-  - A statement's result is the same if two people's answers to it are exchanged, whatever they gave to other statements. So results don't show who gave an answer, or that answers to two statements came from one person.
+  - A statement's result is the same if two people's answers to it are exchanged, whatever they gave to other statements. So results alone don't show who gave an answer, or that answers to two statements came from one person.
   - This stops at the queries that the file lists. It doesn't cover the lead's panel list, downloads, mail, or how long a reply takes.
 - **No change to the saved data can break these:**
   - Only a current panelist answers, for themselves, in the open round, and to the wording that it asked. No answer is deleted.
@@ -37,12 +37,12 @@ The compiler also checks that a saved answer is only read to give a person their
 
 ## What's only tested
 - **Anonymity on every route.** src/anonymity.tests swaps who gave which rating, and fails if any route then tells a panelist or the lead something different. It does the same for links between two statements, two rounds and two flags, and for open rounds, the panel's members and rewordings to come.
-- Which texts read the same (src/wordings.tests).
+- Which texts read the same (src/wordings.tests), and how a list of invitees is read (src/invitees.tests).
 - That a valid request is accepted, and that each rule refuses a bad change (src/state.tests).
 - Everything on the page, in the spreadsheets and in the mail.
-- Old screens, races, lost replies and crashes (src/mishaps.tests), generated studies against a plain model (src/whole_study.tests), and the largest study on the built server (test/largest_study.py).
+- Old screens, races, lost replies and crashes (src/mishaps.tests), generated studies against a plain model (src/whole_study.tests), and the largest study on the built server, with its longest texts and its downloads (test/largest_study.py).
 
-Answers are saved with their giver's id, so whoever runs the server could read them. A reason can also give its writer away by what it says, and a flag tells how its dropouts had rated (NOTES.md).
+Answers are saved with their giver's id, so whoever runs the server could read them. A reason can also give its writer away by what it says, and a flag tells how its dropouts had rated. So someone who knows who dropped out may learn that person's answer, as the lead can, or an admin who is on the panel (NOTES.md).
 
 ## The code
 Start with share/consensus.stet, which judges agreement, and src/counting.stet. src/state.stet has the saved data, src/outcomes.stet how a result is taken from it, src/rules.stet what every change must keep true, and src/access.stet who may do what. Most other files in src/ export what the screens in site/src/ call.
