@@ -1,7 +1,8 @@
 import test_tabs { css }
-import server/scenarios { TestClient, anonymous, checkpoint }
+import server/scenarios { TestClient, anonymous, checkpoint, wait }
 import ./account { joined, mailed_code, signed_in }
 import ./main { play }
+import ./people { invited }
 import ./reset
 import ./studies { Plan }
 
@@ -90,6 +91,23 @@ test "a list that has a mistake invites nobody" {
     expect lead.send(Server.panel.invite(id, "bo@example.com\n{line}")) fails e
       and e.message == refusal
     expect lead.send(Server.panel.list(id)).is_empty()
+  })
+}
+
+test "a list that has an admin's address is refused whole" {
+  play(() => {
+    ((lead, _), admin) = (invited("ann", :researcher), signed_in("admin"))
+    (id, since) = (new_study(lead), checkpoint())
+    expect lead.send(Server.panel.invite(id, "bo@example.com\nADMIN@EXAMPLE.COM")) fails e
+      and e.message
+        == "ADMIN@EXAMPLE.COM is an admin's address. An admin can't be on a panel, since they could find out who gave a rating."
+
+    wait(1m)
+    expect lead.send(Server.panel.list(id)).is_empty() and since.outgoing_calls("MAIL").is_empty()
+    expect admin.send(Server.people.list()).map(it => it.email).sorted()
+      == ["admin@example.com", "ann@example.com"]
+
+    expect seated(lead, id, "bo").send(Server.studies.mine()).map(it => it.study.id) == [id]
   })
 }
 

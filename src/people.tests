@@ -1,10 +1,15 @@
 import test_tabs { open_tab }
-import server/scenarios { TestClient, anonymous, checkpoint }
+import server/scenarios { TestClient, anonymous, checkpoint, start }
 import ./account { mailed_code, signed_in }
+import ./helpers { draft_trial, open_trial }
 import ./main { play }
+import ./panel
 import ./people
 import ./reset
+import ./results
 import ./roles { Role }
+import ./rounds
+import ./studies
 
 // Returns someone whom the admin has invited, and their account's id.
 pub fn invited(name: Str, role: Role = :member) -> (TestClient, Text) {
@@ -57,5 +62,59 @@ test "an admin can disable another, even the first, but not themselves" with sce
     ann.send(Server.people.set_disabled(id_of(ann, "admin"), true))
     expect first.send(Server.people.list()) fails e and e.kind is :signed_out
     expect ann.send(Server.people.set_disabled(ann_id, true)) fails e and e.kind is :forbidden
+  })
+}
+
+const still_seated = "Someone who is on a panel can't be made an admin, since they could then find out who gave a rating."
+
+test "a panelist can't be made an admin until they've left, even once the study has finished"
+    with scenarios, test_tabs {
+  play(() => {
+    trial = open_trial(["Walk."])
+    trial.rate(1, [2, 8, 8])
+    trial.close_round()
+    trial.lead.send(Server.rounds.finish(trial.id, 1))
+    (bo, before) = (trial.panel[0], trial.lead.send(Server.results.history(trial.id, 1)))
+
+    office = trial.lead.open_tab("/people")
+    office.click("Make bo@example.com researcher")
+    office.click("Make bo@example.com admin")
+    expect office.is_visible(still_seated)
+    expect bo.send(Server.account.may_lead()) and not bo.send(Server.account.is_admin())
+
+    bo.send(Server.panel.leave(trial.id))
+    office.click("Make bo@example.com admin")
+    expect bo.send(Server.account.is_admin())
+    expect trial.lead.send(Server.results.history(trial.id, 1)) == before
+  })
+}
+
+test "a panelist who has no password yet can't be invited as an admin, and keeps their link"
+    with scenarios, test_tabs {
+  play(() => {
+    (trial, first) = (draft_trial(["Walk."], panel_size: 0), checkpoint())
+    trial.lead.send(Server.panel.invite(trial.id, "bo@example.com"))
+    code = mailed_code("bo", first)
+
+    office = trial.lead.open_tab("/people")
+    office.type("Their name", "Bo")
+    office.type("Their email", each("bo@example.com", "BO@example.com"))
+    office.type("Their role", "admin")
+    office.click("Invite")
+    expect office.is_visible(still_seated)
+
+    anonymous().send(Server.reset.set_password(code, "a-password"))
+    bo = signed_in("bo")
+    expect not bo.send(Server.account.is_admin()) and bo.send(Server.studies.mine()).size == 1
+  })
+}
+
+test "the server's settings don't make a panelist an admin" with scenarios {
+  play(() => {
+    trial = draft_trial(["Walk."], panel_size: 1)
+    trial.lead.send(Server.panel.invite(trial.id, "cy@example.com"))
+    start(["ADMIN_EMAIL={each("bo", "cy")}@example.com", "ADMIN_PASSWORD=a-password"])
+    admins = trial.lead.send(Server.people.list()).filter(it => it.role is :admin)
+    expect admins.map(it => it.email) == ["admin@example.com"]
   })
 }
