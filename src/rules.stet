@@ -42,6 +42,12 @@ pub State is saved_state.Stored {
     kept_apart = tx.keeps_rule("a lead isn't on her own panel", lead_stays_apart(before, after))
     proved require kept_apart
 
+    kept_admins_off =
+      tx.keeps_rule("an admin isn't seated", no_admin_is_seated(before, after, tx.members))
+    proved require kept_admins_off
+
+    tx.guard_rule("a panelist isn't made an admin", no_panelist_is_made_admin(after, tx.members))
+
     kept_seats = tx.keeps_rule(
       "a seat is kept once round 1 has opened, and can only be vacated once the study has finished",
       seats_are_kept(before, after),
@@ -182,6 +188,20 @@ fn lead_stays_apart(before: State, after: State) -> Bool {
   after.seats.all_changes(before.seats, (key, _, seat) => {
     seat?.is_active != true or not after.leads(key.1, key.0)
   })
+}
+
+// An admin can disable one panelist, and then read their rating from what the next round lacks. A
+// seat that an earlier release gave to an admin stays until it's vacated.
+fn no_admin_is_seated(before: State, after: State, accounts: members.Members) -> Bool {
+  after.seats.all_changes(before.seats, (key, _, seat) => {
+    holder = accounts.get(key.1) else return true
+    seat?.is_active != true or not roles.is_admin(holder.role)
+  })
+}
+
+fn no_panelist_is_made_admin(after: State, accounts: members.Members) -> Bool {
+  accounts.new_roles()
+    .all(given => not roles.is_admin(given.role) or not after.is_on_any_panel(given.id))
 }
 
 // Vacating a seat only takes away its holder's access, so that stays possible.

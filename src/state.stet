@@ -221,6 +221,12 @@ pub fn State.is_on_panel(self, user_id: Str, study_id: Str) -> Bool {
   @seats.get((study_id, user_id)) is some(seat) and seat.is_active
 }
 
+pub fn State.is_on_any_panel(self, user_id: Str) -> Bool {
+  claim result == any study_id: Text { @seats.row((study_id, user_id))?.is_active == true }
+
+  @seats.count_by(it => it.holder, user_id) > 0
+}
+
 // The ids of the people who are on a study's panel now.
 pub fn State.panelists_of(self, study_id: Str) -> List<Text> {
   @seats.all()

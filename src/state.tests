@@ -88,6 +88,32 @@ test "a lead isn't on her own panel" {
   expect breaks("her own panel", current => current.seats.put(("s", "ann"), seat(true)))
 }
 
+// The rule that's broken by a change that gives Cy a role, and takes his seat from `was_active` to
+// `is_active`.
+fn broken_by_role(role: Role, was_active: Bool?, is_active: Bool) -> Text? {
+  var before = sample(:draft), tx = saved_state.fake_tx("ann", Moment.epoch())
+  id = members.add_account(edit tx, "cy@example.com", members.no_password(), database).id
+  members.set_role(edit tx, id, role.rank(), members.allowed_by_app(), database)
+  if was_active is some(active) { before.seats.put(("s", id), seat(active)) }
+  var after = copy before
+  after.seats.put(("s", id), seat(is_active))
+  saved_state.run_rules(before, after, edit tx)
+  tx.broken_rule.map(name => "{name}")
+}
+
+test "an admin isn't seated, but can give up a seat" {
+  was_active = each(none, some(false))
+  expect broken_by_role(each(Role.member, Role.researcher), was_active, true) is none
+  expect broken_by_role(:admin, was_active, true) == "an admin isn't seated"
+  expect broken_by_role(:admin, true, false) is none
+}
+
+test "a panelist isn't made an admin" {
+  expect broken_by_role(:researcher, true, true) is none
+  expect broken_by_role(:admin, false, false) is none
+  expect broken_by_role(:admin, true, true) == "a panelist isn't made an admin"
+}
+
 test "a seat is kept once round 1 has opened" {
   stage = each(Stage.rating, Stage.reviewing, Stage.finished)
   expect is_allowed("ann", current => current.seats.remove(("s", "bo")))
