@@ -1,7 +1,6 @@
 # Notes
 
 ## Open questions
-- **May an admin sit on a panel?** Here one can, and that can defeat rule 1. The People screen lists every account, and an admin who disables one person between rounds can read that person's rating from the flag, or from what's missing in the next round. Refusing to seat admins would stop the plain case, but not an admin with a second address. Until this is settled, only make admins of people whom the panels would trust with their answers.
 - **Should a new statement be flagged for people who left before it was asked?** Here it isn't, since they never rated it. So a near copy of a stuck statement, added once its dissenters have gone, can be accepted with no flag, though the report counts the round's dropouts. The alternative is to warn whenever the study's dropouts could have undone an agreement, which would flag most late statements.
 - **What happens to a dropout's rating when the statement is reworded?** The brief says to restore dropouts' last ratings, and also never to pool ratings of different wordings. Restoring only those of the same wording would let a small edit wash out the warning. So a rating of another wording is never counted, but its giver is: agreement also gets a warning if it would be lost had those people rated against it.
 - **Does flagged agreement settle a statement?** Here it does, and the warning goes wherever the verdict goes. The lead may choose to ask it again.
@@ -14,7 +13,7 @@
 - **What becomes of a study whose lead is demoted or disabled?** Here a demoted lead goes on leading it, but can't invite anyone. Nobody can take over from one who is disabled, so her open round stays open.
 
 ## Who may see and do what
-- An **admin** invites researchers, gives roles and disables accounts. That opens nobody's study to them.
+- An **admin** invites researchers, gives roles and disables accounts. That opens nobody's study to them. They may lead a study, but not sit on a panel.
 - A **researcher** or an admin can start a study, and is then its **lead**. She writes its statements, chooses its panel, and opens and closes its rounds. She sees who has answered, and each round's results once it has closed.
 - A **panelist** rates the statements of the open round, and sees their own answers and the results of closed rounds. They don't see who else is on the panel, or a wording that hasn't been put to it yet.
 - **Anyone else,** including someone who has left the panel, can't tell that the study exists.
@@ -32,6 +31,7 @@
 10. Only the lead changes a study, and she can't be on its panel.
 11. Rounds go in order, and a finished study stays finished. Its statements don't change, and nobody joins its panel.
 12. A settled statement isn't reworded, and is only asked again if its agreement is flagged. Every other statement is asked in the next round.
+13. No change makes anyone both an admin and a current panelist.
 
 ## Other rules
 - Ratings go from 1 to 9. 1 to 3 disagree, 4 to 6 are unsure, and 7 to 9 agree. Each needs a reason.
@@ -46,6 +46,8 @@
 - A round's date is only a request. It can't be in the past, and the round stays open until the lead closes it.
 - A round doesn't open unless it has something to ask, and the panel is large enough to settle it.
 - The lead may invite people until the study finishes, including during a round. Someone who leaves or is removed loses access, and their answers still count, even in the open round.
+- An invitation list that has an admin's address is refused whole, even if that admin is disabled or has no password yet. The message names the address.
+- Nobody is made an admin while they're on a panel, even a finished study's. The message names no study.
 - A panelist is mailed when they're seated, when a round opens and when the study finishes. The lead can remind those who haven't finished, once in 24 hours for each round.
 - Only a study that hasn't started can be deleted.
 - A study has up to 200 statements, and 100 panelists at a time.

@@ -26,6 +26,7 @@ The proofs take the store's word for how it keeps rows. Those about changes say 
   - Statements only change between rounds, and never once the study has finished. After round 1 opens, none moves, a new one goes last, and one that has been asked isn't removed.
   - A round asks the study's own statements as they're worded: all that are unsettled, and a settled one only if it's flagged. A settled statement isn't reworded. These rules and the routes share the two short functions that read "settled" and "flagged" from a statement's latest result, and those are only tested.
   - Only the lead changes a study or its panel, though anyone may leave. She is never seated on it. No seat is deleted after round 1 opens, and a finished study's can only be vacated.
+  - No seat is given to an admin's account. The other way round, making a panelist an admin, is only checked (below).
 - **Access.** The check for viewing a study lets in just its lead and its panelists, and the stricter checks let in just one or the other. That each route uses the right check is only tested.
 
 The compiler also checks that a saved answer is only read to give a person their own, to close a round, or by the rules that check its count.
@@ -33,6 +34,7 @@ The compiler also checks that a saved answer is only read to give a person their
 ## What's checked on every change, but not proved
 - A round's result has as many ratings as there are answers saved for it, whatever their wording.
 - A statement isn't given a text that reads the same as another in its study, or as a wording in which another has been asked. Nor is it given a lookalike of one of its own earlier wordings.
+- Nobody is made an admin while they're on a panel.
 - Only a researcher or an admin sets someone else's name.
 
 ## What's only tested
@@ -42,7 +44,9 @@ The compiler also checks that a saved answer is only read to give a person their
 - Everything on the page, in the spreadsheets and in the mail.
 - Old screens, races, lost replies and crashes (src/mishaps.tests), generated studies against a plain model (src/whole_study.tests), and the largest study on the built server, with its longest texts and its downloads (test/largest_study.py).
 
-Answers are saved with their giver's id, so whoever runs the server could read them. A reason can also give its writer away by what it says, and a flag tells how its dropouts had rated. So someone who knows who dropped out may learn that person's answer, as the lead can, or an admin who is on the panel (NOTES.md).
+Answers are saved with their giver's id, so whoever runs the server could read them. A reason can also give its writer away by what it says, and a flag tells how its dropouts had rated. So someone who knows who dropped out may learn that person's answer, as the lead can.
+
+An admin could make someone drop out by disabling them, so admins are kept off panels. That has two limits. A seat that an admin already holds in saved data stays until it's vacated, by their leaving or by the lead. And the app can't recognize an admin's second address, so only make admins of people whom the panels would trust.
 
 ## The code
 Start with share/consensus.stet, which judges agreement, and src/counting.stet. src/state.stet has the saved data, src/outcomes.stet how a result is taken from it, src/rules.stet what every change must keep true, and src/access.stet who may do what. Most other files in src/ export what the screens in site/src/ call.

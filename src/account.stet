@@ -22,7 +22,7 @@ export mutation rename(user: User, edit db: State, change: Edit<UserName>) -> Us
 }
 
 export query may_lead(user: User) -> Bool { user.role >= Role.researcher.rank() }
-export query is_admin(user: User) -> Bool { user.role >= Role.admin.rank() }
+export query is_admin(user: User) -> Bool { roles.is_admin(user.role) }
 
 // The page calls this twice: the first call mails a code, and the second brings it. Without that, a
 // stranger could take someone's address, and be given their records by staff who go by it. The

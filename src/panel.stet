@@ -8,6 +8,7 @@ import ./access
 import ./account_mail
 import ./invitees { Invitee }
 import ./panel_mail
+import ./roles
 import ./state { database, Seat, State }
 
 const max_panel_size = 100
@@ -64,13 +65,20 @@ Invitations is backend.Change {
     if study.stage is :finished { fail calls.invalid("This study has finished.") }
     listed = invitees.parse(@lines)
     check_panel_size(listed.size)
+
+    // The accounts are all made first, so that each role is checked as it will be saved.
+    var accounts = List<(Text, Invitee)>()
     for invitee in listed {
+      accounts.push((account_for(lead, edit db, edit tx, invitee), invitee))
+    }
+
+    for (member_id, invitee) in accounts {
       invariant every key: (Text, Text) {
         identical(db.seats.row(key), (old db).seats.row(key))
           or (key.0 == @id and db.seats.row(key) is not none)
       }
 
-      member_id = account_for(lead, edit db, edit tx, invitee)
+      check_is_no_admin(tx.members.get(member_id), invitee)
       if member_id == study.lead_id {
         fail calls.invalid("You can't be on the panel of a study that you lead.", field: "lines")
       }
@@ -83,6 +91,15 @@ Invitations is backend.Change {
     }
 
     check_panel_size(db.panelists_of(@id).size)
+  }
+}
+
+fn check_is_no_admin(account: members.Member?, invitee: Invitee) {
+  if account is some(member) and roles.is_admin(member.role) {
+    fail calls.invalid(
+      "{invitee.email} is an admin's address. An admin can't be on a panel, since they could find out who gave a rating.",
+      field: "lines",
+    )
   }
 }
 

@@ -1,3 +1,4 @@
+import tasks
 import test_tabs { css }
 import server/scenarios { TestClient, anonymous, checkpoint, wait }
 import ./account { joined, mailed_code, signed_in }
@@ -81,11 +82,11 @@ test "a line that's pasted with no-break spaces is read like any other" {
 
 test "a list that has a mistake invites nobody" {
   play(() => {
-    lead = signed_in("admin")
+    (lead, _) = invited("ann", :researcher)
     id = new_study(lead)
     (line, refusal) = each(
       ("Cy Tan", "“Cy Tan” isn't a name and one email address."),
-      ("Me, Admin@example.com", "You can't be on the panel of a study that you lead."),
+      ("Me, Ann@example.com", "You can't be on the panel of a study that you lead."),
     )
 
     expect lead.send(Server.panel.invite(id, "bo@example.com\n{line}")) fails e
@@ -108,6 +109,31 @@ test "a list that has an admin's address is refused whole" {
       == ["admin@example.com", "ann@example.com"]
 
     expect seated(lead, id, "bo").send(Server.studies.mine()).map(it => it.study.id) == [id]
+  })
+}
+
+test "an admin isn't seated even if they're disabled, have no password yet or lead the study" {
+  play(() => {
+    admin = signed_in("admin")
+    admin.send(Server.people.set_disabled(invited("cy", :admin).1, true))
+    admin.send(Server.people.invite("Di", "di@example.com", :admin))
+    (id, address) = (new_study(admin), "{each("cy", "di", "Admin")}@example.com")
+    expect admin.send(Server.panel.invite(id, address)) fails e
+      and e.message.starts_with("{address} is an admin's address.")
+  })
+}
+
+test "of an invitation and a promotion that race, just one is accepted" {
+  play(() => {
+    (admin, (bo, bo_id)) = (signed_in("admin"), invited("bo"))
+    racing = [
+      Server.panel.invite(new_study(admin), "bo@example.com"),
+      Server.people.set_role(bo_id, :admin),
+    ]
+    statuses =
+      simulate(only: [], () => tasks.map_index(2, i => admin.post_call(racing[i]).status()))
+    expect statuses.sorted() == [200, 400]
+    expect bo.send(Server.account.is_admin()) == bo.send(Server.studies.mine()).is_empty()
   })
 }
 
