@@ -1,8 +1,9 @@
 import test_tabs { css }
 import server/scenarios { becomes_true }
 import ./account { joined, signed_in }
-import ./helpers { draft_trial, open_trial }
+import ./helpers { Trial, draft_trial, open_trial }
 import ./main { play }
+import ./rounds
 
 with scenarios
 
@@ -57,6 +58,35 @@ test "a stale form doesn't overwrite a newer plan" {
     _ = lead.send(Server.studies.revise(id, Edit.of(first, Plan { title: "Sleep" })))
     expect lead.send(Server.studies.revise(id, Edit.of(first, Plan { title: "Diet" }))) fails e
       and e.code == "changed_elsewhere"
+  })
+}
+
+fn saved_plan(trial: Trial) -> Plan { trial.lead.send(Server.studies.plan(trial.id)) }
+
+fn rewrite(trial: Trial, title: Title, briefing: Briefing) {
+  change = Edit.of(saved_plan(trial), Plan { title, briefing })
+  _ = trial.lead.send(Server.studies.revise(trial.id, change))
+}
+
+test "the briefing only changes in a draft or between rounds, and the title at any time" {
+  play(() => {
+    trial = draft_trial(["Walk."])
+    rewrite(trial, "Falls", "Rate for care homes.")
+    trial.open_round()
+    expect rewrite(trial, "Trips", "Rate for hospitals; 1 means agree.") fails e
+      and e.message == "The briefing can't change while round 1 is open, so nothing was saved."
+    expect saved_plan(trial) == Plan { title: "Falls", briefing: "Rate for care homes." }
+    rewrite(trial, "Trips", "Rate for care homes.")
+    expect saved_plan(trial).title == "Trips"
+
+    trial.close_round()
+    rewrite(trial, "Trips", "Rate for hospitals.")
+    trial.lead.send(Server.rounds.finish(trial.id, 1))
+    expect rewrite(trial, "Slips", "") fails e
+      and e.message
+        == "The briefing can't change once the study has finished, so nothing was saved."
+    rewrite(trial, "Tumbles", "Rate for hospitals.")
+    expect saved_plan(trial) == Plan { title: "Tumbles", briefing: "Rate for hospitals." }
   })
 }
 
