@@ -60,6 +60,12 @@ pub State is saved_state.Stored {
     )
     proved require kept_criteria
 
+    kept_briefing = tx.keeps_rule(
+      "the briefing only changes between rounds, and never once the study has finished",
+      briefing_changes_between_rounds(before, after),
+    )
+    proved require kept_briefing
+
     kept_order = tx.keeps_rule(
       "rounds go in order, and a finished study stays finished",
       rounds_are_in_order(before, after),
@@ -217,6 +223,14 @@ fn criteria_are_fixed(before: State, after: State) -> Bool {
   after.studies.all_changes(before.studies, (_, old_study, new_study) => {
     previous = old_study else return true
     previous.stage is :draft or new_study?.criteria == previous.criteria
+  })
+}
+
+fn briefing_changes_between_rounds(before: State, after: State) -> Bool {
+  after.studies.all_changes(before.studies, (id, old_study, new_study) => {
+    (some(previous), some(study)) = (old_study, new_study) else return true
+    study.briefing == previous.briefing
+      or (before.is_between_rounds(id) and after.is_between_rounds(id))
   })
 }
 

@@ -153,6 +153,25 @@ test "the threshold is fixed once the first round has opened" {
   }))
 }
 
+fn rebrief(edit current: State) {
+  _ = current.studies.update("s", study => { study.briefing = "Rate for hospitals." })
+}
+
+test "the briefing only changes between rounds, and never once the study has finished" {
+  rule = "the briefing only changes"
+  expect is_allowed("ann", stage: each(Stage.draft, Stage.reviewing), rebrief)
+  expect breaks(rule, stage: each(Stage.rating, Stage.finished), rebrief)
+  expect breaks(rule, stage: :rating, current => {
+    close_with(edit current, [2])
+    rebrief(edit current)
+  })
+
+  expect breaks(rule, stage: :reviewing, current => {
+    move_to(edit current, :finished, 1)
+    rebrief(edit current)
+  })
+}
+
 // ## Statements
 
 fn put_statement(edit current: State, id: Str, wording: Wording, place: Int) {
