@@ -8,7 +8,6 @@
 - **May someone be removed from a finished study's panel?** Here the lead can still remove a panelist, and a panelist can still leave, since that's the only way to end their access. It changes no result or figure. Nobody can be added, put back or renamed.
 - **How much may a flag say?** It tells the panel how many dropouts had disagreed, been unsure and agreed. That names nobody. But if a statement's only dissenter drops out, a reader can tell which unsigned reason was the dropout's, and may guess that two such flags are due to one person.
 - **May a researcher learn who has an account?** By inviting an address to a study of her own, she sees whether it has signed up. If she's on a panel, that hints at who else is. Hiding it would also hide from every lead who still has to sign up.
-- **May the title and the briefing change after round 1 opens?** Here they can, even during a round or once the study has finished, and the old text isn't kept. They could be fixed as the threshold is.
 - **Is someone whose account is closed still on the panel?** Here they are until the lead removes them, so they count toward the size that a round needs, its progress and the number reminded. If an admin deleted their invitation, inviting them again adds a second seat.
 - **What becomes of a study whose lead is demoted or disabled?** Here a demoted lead goes on leading it, but can't invite anyone. Nobody can take over from one who is disabled, so her open round stays open.
 
@@ -32,12 +31,14 @@
 11. Rounds go in order, and a finished study stays finished. Its statements don't change, and nobody joins its panel.
 12. A settled statement isn't reworded, and is only asked again if its agreement is flagged. Every other statement is asked in the next round.
 13. No change makes anyone both an admin and a current panelist.
+14. Everyone in a round rates under the same briefing, and a finished study's briefing never changes.
 
 ## Other rules
 - Ratings go from 1 to 9. 1 to 3 disagree, 4 to 6 are unsure, and 7 to 9 agree. Each needs a reason.
 - A statement is accepted if at least the threshold's share of its ratings agree, and rejected if that share disagree. The threshold is from 51% to 100%.
 - The lead also fixes the fewest ratings that can settle a statement, which is at least two.
 - A statement's dropouts are those who rated it in an earlier round and not in this one, whether they left, were removed or just skipped it.
+- The briefing can change in a draft and between rounds, and its old text isn't kept. At other times a save that changes it is refused whole. The title can change at any time.
 - Statements are added and reworded between rounds, and never during one.
 - A wording is its text, apart from spacing of any kind, invisible characters, and whether an accent is typed as one character or two. Case counts, and so do letters of other alphabets that look alike. Going back to an earlier text is going back to that wording, exactly as it was asked.
 - Statements can't be reordered once round 1 has opened, and a new one goes last. Until it's asked it can be removed, and any newer ones then move up.

@@ -22,6 +22,7 @@ The proofs take the store's word for how it keeps rows. Those about changes say 
 - **No change to the saved data can break these:**
   - Only a current panelist answers, for themselves, in the open round, and to the wording that it asked. No answer is deleted.
   - The threshold is fixed once round 1 opens. Rounds go in order, and a finished study stays finished.
+  - The briefing only changes in a draft or between rounds, so never during a round or once the study has finished.
   - What a round asked and found never changes, and a result only appears when its round closes. Nor do a closed round's dates, note or attendance figures change. Working out those figures is only tested.
   - Statements only change between rounds, and never once the study has finished. After round 1 opens, none moves, a new one goes last, and one that has been asked isn't removed.
   - A round asks the study's own statements as they're worded: all that are unsettled, and a settled one only if it's flagged. A settled statement isn't reworded. These rules and the routes share the two short functions that read "settled" and "flagged" from a statement's latest result, and those are only tested.

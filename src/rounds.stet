@@ -19,7 +19,7 @@ pub fn check_between_rounds(study: Study) {
 
 pub data AgendaItem { key id: Text, wording: state.Wording }
 
-// All that opening the next round commits the lead to.
+// What the next round will ask, and how it will be judged. The lead commits to that by opening it.
 pub data Agenda { round: Int, criteria: Criteria, items: List<AgendaItem> }
 
 // `obstacle` says why the round can't open yet.

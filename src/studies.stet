@@ -61,8 +61,19 @@ export mutation revise(user: User, edit db: State, id: Text, change: Edit<Plan>)
     fail calls.invalid("The threshold and the fewest ratings were fixed when round 1 opened.")
   }
 
+  if briefing != study.briefing { check_briefing_may_change(study) }
   db.studies.put(id, Study { ..study, title, briefing, criteria })
   revised
+}
+
+fn check_briefing_may_change(study: Study) {
+  when: Text = match study.stage {
+    :draft | :reviewing => return
+    :rating => "while round {study.round} is open"
+    :finished => "once the study has finished"
+  }
+
+  fail calls.invalid("The briefing can't change {when}, so nothing was saved.")
 }
 
 export mutation delete(user: User, edit db: State, id: Text) {

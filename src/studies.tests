@@ -1,5 +1,5 @@
 import test_tabs { css }
-import server/scenarios { becomes_true }
+import server/scenarios { becomes_true, wait }
 import ./account { joined, signed_in }
 import ./helpers { Trial, draft_trial, open_trial }
 import ./main { play }
@@ -87,6 +87,59 @@ test "the briefing only changes in a draft or between rounds, and the title at a
         == "The briefing can't change once the study has finished, so nothing was saved."
     rewrite(trial, "Tumbles", "Rate for hospitals.")
     expect saved_plan(trial) == Plan { title: "Tumbles", briefing: "Rate for hospitals." }
+  })
+}
+
+test "a briefing from an old screen is refused, and the form then shows the saved one as fixed"
+    with test_tabs {
+  play(() => {
+    trial = draft_trial(["Walk."])
+    rewrite(trial, "Falls", "Rate for care homes.")
+    tab = trial.lead_tab("/settings")
+    tab.type("Title", "Trips")
+    tab.type("Briefing for the panel", "Rate for hospitals.")
+    trial.open_round()
+    wait(each(0s, 5s))  // The screen may or may not have heard of that.
+    tab.click("Save")
+    expect tab.is_visible("The briefing can't change while round 1 is open, so nothing was saved.")
+    expect saved_plan(trial) == Plan { title: "Falls", briefing: "Rate for care homes." }
+
+    expect becomes_true(5s, () => tab.is_disabled("Briefing for the panel"))
+    expect tab.value("Briefing for the panel") == "Rate for care homes."
+    expect tab.texts(css(".unsaved-briefing .written")) == ["Rate for hospitals."]
+    if each(false, true) {
+      tab.reload()
+      tab.type("Title", "Trips")  // A reload doesn't always put back what was typed.
+    } else {
+      tab.click("Discard that change")
+    }
+
+    tab.click("Save")
+    expect saved_plan(trial) == Plan { title: "Trips", briefing: "Rate for care homes." }
+  })
+}
+
+test "the form says why the briefing is fixed, and frees it between rounds" with test_tabs {
+  play(() => {
+    trial = open_trial(["Walk."])
+    tab = trial.lead_tab("/settings")
+    expect tab.is_disabled("Briefing for the panel") and tab.count(css(".unsaved-briefing")) == 0
+    expect tab.is_visible(
+      "The briefing is fixed until round 1 closes, so that everyone rates under the same one."
+    )
+
+    trial.close_round()
+    expect becomes_true(5s, () => not tab.is_disabled("Briefing for the panel"))
+    expect tab.is_disabled("Agreement threshold (%)")
+    tab.type("Briefing for the panel", "Rate for hospitals.\nThank you.")
+    tab.click("Save")
+
+    trial.lead.send(Server.rounds.finish(trial.id, 1))
+    expect becomes_true(5s, () => tab.is_disabled("Briefing for the panel"))
+    expect tab.is_visible("The briefing is fixed, since the study has finished.")
+    tab.type("Title", "Trips")
+    tab.click("Save")
+    expect saved_plan(trial) == Plan { title: "Trips", briefing: "Rate for hospitals.\nThank you." }
   })
 }
 

@@ -70,9 +70,9 @@ view OpenForm(id: Text, agenda: Agenda) {
     skip if running
 
     detail: Text = if agenda.round == 1 {
-      "This fixes the threshold at {agenda.criteria.threshold}% for the whole study. The panel will be mailed, and statements can't change until you close the round."
+      "This fixes the threshold at {agenda.criteria.threshold}% for the whole study. The panel will be mailed, and the statements and the briefing can't change until you close the round."
     } else {
-      "The panel will be mailed, and statements can't change until you close it."
+      "The panel will be mailed, and the statements and the briefing can't change until you close it."
     }
 
     if await dialog.confirm("Open round {agenda.round}?", detail, accept: "Open it") {

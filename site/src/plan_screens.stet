@@ -3,7 +3,7 @@ import editing { Draft }
 import router
 import widgets/dialog
 import widgets/toasts
-import ../../src/studies { Plan }
+import ../../src/studies { Overview, Plan }
 import ./layout { Field, Shell }
 import ./study_layout { StudyLayout }
 
@@ -40,7 +40,7 @@ view Settings(id: Text) at "/studies/{id}/settings" in StudyLayout {
       toasts.show("Saved.", kind: :success)
     }
   >
-    <PlanFields plan={edit @draft} has_started={@study.stage is not :draft}/>
+    <PlanFields plan={edit @draft} study={@study}/>
     <div><button class="primary">"Save"</button></div>
   </form>
   if @study.stage is :draft { <DeleteButton id={id}/> }
@@ -60,31 +60,65 @@ view DeleteButton(id: Text) {
   <p><button class="ghost small" on.click={delete()}>"Delete this study"</button></p>
 }
 
-view PlanFields(edit plan: Draft<Plan>, has_started: Bool = false) {
+// `study` is none until it has been created.
+view PlanFields(edit plan: Draft<Plan>, study: Overview? = none) {
+  live has_started = study is some(saved) and saved.stage is not :draft
+
   <Field label="Title" value={edit @plan.title} required/>
-  <label>
-    "Briefing for the panel"
-    <textarea
-      rows="5"
-      placeholder="What the recommendations are for, and what to keep in mind when rating them"
-      value={edit @plan.briefing}
-    ></textarea>
-  </label>
+  if study is some(saved) and saved.stage is :rating | :finished {
+    <FixedBriefing plan={edit @plan} study={saved}/>
+  } else {
+    <label>
+      "Briefing for the panel"
+      <textarea
+        rows="5"
+        placeholder="What the recommendations are for, and what to keep in mind when rating them"
+        value={edit @plan.briefing}
+      ></textarea>
+    </label>
+  }
   <div class="columns">
     <Field
       label="Agreement threshold (%)"
       inputmode="numeric"
-      disabled={has_started}
+      disabled={@has_started}
       value={edit @plan.criteria.threshold}
     />
     <Field
       label="Fewest ratings"
       inputmode="numeric"
-      disabled={has_started}
+      disabled={@has_started}
       value={edit @plan.criteria.quorum}
     />
   </div>
   <p class="muted">
     "A statement is settled when it has at least the fewest ratings, and the threshold's share of them agree or disagree. Both numbers are fixed once the first round opens."
   </p>
+}
+
+view FixedBriefing(edit plan: Draft<Plan>, study: Overview) {
+  <label>
+    "Briefing for the panel"
+    <textarea rows="5" value={study.plan.briefing} disabled></textarea>
+  </label>
+  <p class="muted">
+    if study.stage is :finished {
+      "The briefing is fixed, since the study has finished."
+    } else {
+      "The briefing is fixed until round {study.round} closes, so that everyone rates under the same one."
+    }
+  </p>
+
+  // What was typed before it became fixed is still in the form, and would have every save refused.
+  if @plan.briefing.text() != study.plan.briefing {
+    <div class="alert warning unsaved-briefing">
+      <div class="stack">
+        <strong>"Your change to the briefing can't be saved now."</strong>
+        <p class="written">{@plan.briefing.text()}</p>
+        <div>
+          <button type="button" on.click={@plan.briefing.set(study.plan.briefing)}>"Discard that change"</button>
+        </div>
+      </div>
+    </div>
+  }
 }
