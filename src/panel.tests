@@ -5,6 +5,7 @@ import ./account { joined, mailed_code, signed_in }
 import ./main { play }
 import ./people { invited }
 import ./reset
+import ./rounds
 import ./studies { Plan }
 
 with scenarios
@@ -53,6 +54,30 @@ test "inviting a newcomer again sends a new link, and keeps their one seat" {
     _ = mailed_code("bo", since)
     _ = seated(lead, id, "bo")
     expect lead.send(Server.panel.list(id)).map(it => it.standing) == [Standing.joined]
+  })
+}
+
+test "an address whose invitation was withdrawn has one seat when it's invited again"
+    with test_tabs {
+  play(() => {
+    lead = signed_in("admin")
+    id = new_study(lead)
+    lead.send(Server.panel.invite(id, "z@example.com"))
+    wait(1m)
+    lead.open_tab("/people").click("Delete z@example.com")
+
+    (tab, since) = (lead.open_tab("/studies/{id}/panel"), checkpoint())
+    expect tab.texts(css("tbody .status")) == ["Account closed"]
+    expect lead.send(Server.rounds.next(id)).panel_size == 1
+    tab.type("Experts to invite", "Z@example.com")
+    tab.click("Invite")
+    expect tab.texts(css("tbody .status")) == ["Hasn't signed up"]
+    expect lead.send(Server.rounds.next(id)).panel_size == 1
+
+    anonymous().send(Server.reset.set_password(mailed_code("z", since), "a-password"))
+    home = signed_in("z").open_tab("/")
+    home.click(css(".study-card"))
+    expect home.address() == "/studies/{id}" and home.is_visible("Leave this panel")
   })
 }
 
@@ -158,5 +183,14 @@ test "a panel can't grow past a hundred" {
     lead.send(Server.panel.invite(id, List.filled_by(100, i => "expert{i}@example.com").join("\n")))
     expect lead.send(Server.panel.invite(id, "zed@example.com")) fails e
       and e.message == "A panel can have up to 100 people."
+  })
+}
+
+test "an address that a list has twice is counted once" {
+  play(() => {
+    lead = signed_in("admin")
+    (id, lines) = (new_study(lead), List.filled_by(100, i => "expert{i}@example.com").join("\n"))
+    lead.send(Server.panel.invite(id, "{lines}\nEXPERT7@example.com"))
+    expect lead.send(Server.rounds.next(id)).panel_size == 100
   })
 }
