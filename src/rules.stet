@@ -48,6 +48,8 @@ pub State is saved_state.Stored {
 
     tx.guard_rule("a panelist isn't made an admin", no_panelist_is_made_admin(after, tx.members))
 
+    tx.guard_rule("an address isn't on a panel twice", addresses_differ(before, after))
+
     kept_seats = tx.keeps_rule(
       "a seat is kept once round 1 has opened, and can only be vacated once the study has finished",
       seats_are_kept(before, after),
@@ -208,6 +210,15 @@ fn no_admin_is_seated(before: State, after: State, accounts: members.Members) ->
 fn no_panelist_is_made_admin(after: State, accounts: members.Members) -> Bool {
   accounts.new_roles()
     .all(given => not roles.is_admin(given.role) or not after.is_on_any_panel(given.id))
+}
+
+// A pair that an earlier release saved can still be vacated.
+fn addresses_differ(before: State, after: State) -> Bool {
+  after.seats.all_changes(before.seats, (key, _, new_seat) => {
+    seat = new_seat else return true
+    not seat.is_active
+      or after.seats_at(key.0, seat.email).count(((_, other)) => other.is_active) == 1
+  })
 }
 
 // Vacating a seat only takes away its holder's access, so that stays possible.

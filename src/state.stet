@@ -5,6 +5,7 @@ part rules
 
 import system
 import time
+import unicode
 import server/members
 import server/private_rows { Private }
 import server/saved_state
@@ -225,6 +226,15 @@ pub fn State.is_on_any_panel(self, user_id: Str) -> Bool {
   claim result == any study_id: Text { @seats.row((study_id, user_id))?.is_active == true }
 
   @seats.count_by(it => it.holder, user_id) > 0
+}
+
+// The seats in a study that have this address, whatever its capitals, each with its holder's id.
+pub fn State.seats_at(self, study_id: Str, email: Str) -> List<(Text, Seat)> {
+  @seats.all()
+    .under(study_id)
+    .to_list()
+    .filter(((_, seat)) => unicode.equals_no_case(seat.email, email))
+    .map(((key, seat)) => (key.1, seat))
 }
 
 // The ids of the people who are on a study's panel now.

@@ -74,11 +74,13 @@ test "only its lead changes a study's statements and rounds" {
   expect breaks(rule, user_id: "bo", stage: :rating, remind)
 }
 
-fn seat(is_active: Bool) -> Seat { Seat { name: "Someone", email: "a@example.com", is_active } }
+fn seat(is_active: Bool, email: Str = "bo@example.com") -> Seat {
+  Seat { name: "Someone", email, is_active }
+}
 
 test "only its lead changes a panel, though anyone may leave it" {
   rule = "only its lead changes a panel"
-  expect is_allowed("ann", current => current.seats.put(("s", "cy"), seat(true)))
+  expect is_allowed("ann", current => current.seats.put(("s", "cy"), seat(true, "cy@example.com")))
   expect is_allowed(each("ann", "bo"), current => current.seats.put(("s", "bo"), seat(false)))
   expect breaks(rule, user_id: "cy", current => current.seats.put(("s", "cy"), seat(true)))
   expect breaks(rule, user_id: "cy", current => current.seats.put(("s", "bo"), seat(false)))
@@ -94,9 +96,9 @@ fn broken_by_role(role: Role, was_active: Bool?, is_active: Bool) -> Text? {
   var before = sample(:draft), tx = saved_state.fake_tx("ann", Moment.epoch())
   id = members.add_account(edit tx, "cy@example.com", members.no_password(), database).id
   members.set_role(edit tx, id, role.rank(), members.allowed_by_app(), database)
-  if was_active is some(active) { before.seats.put(("s", id), seat(active)) }
+  if was_active is some(active) { before.seats.put(("s", id), seat(active, "cy@example.com")) }
   var after = copy before
-  after.seats.put(("s", id), seat(is_active))
+  after.seats.put(("s", id), seat(is_active, "cy@example.com"))
   saved_state.run_rules(before, after, edit tx)
   tx.broken_rule.map(name => "{name}")
 }
@@ -114,6 +116,22 @@ test "a panelist isn't made an admin" {
   expect broken_by_role(:admin, true, true) == "a panelist isn't made an admin"
 }
 
+test "an address isn't on a panel twice" {
+  second = seat(true, each("bo@example.com", "BO@Example.com"))
+  expect breaks("on a panel twice", current => current.seats.put(("s", "bo2"), second))
+  expect is_allowed("ann", current => {
+    current.seats.put(("s", "bo"), seat(false))
+    current.seats.put(("s", "bo2"), second)
+  })
+
+  // If an earlier release saved such a pair, either can still be vacated.
+  var before = sample(:draft)
+  before.seats.put(("s", "bo2"), second)
+  holder = each("bo", "bo2")
+  expect broken_rule(before, "ann", 0, current => current.seats.put(("s", holder), seat(false)))
+    is none
+}
+
 test "a seat is kept once round 1 has opened" {
   stage = each(Stage.rating, Stage.reviewing, Stage.finished)
   expect is_allowed("ann", current => current.seats.remove(("s", "bo")))
@@ -129,7 +147,8 @@ test "a finished study's seats can only be vacated" {
   )
 
   is_active = each(true, false)
-  expect breaks(rule, stage: :finished, current => current.seats.put(("s", "cy"), seat(is_active)))
+  newcomer = seat(is_active, "cy@example.com")
+  expect breaks(rule, stage: :finished, current => current.seats.put(("s", "cy"), newcomer))
   renamed = Seat { ..seat(is_active), name: "Someone else" }
   expect breaks(rule, stage: :finished, current => current.seats.put(("s", "bo"), renamed))
 
