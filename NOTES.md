@@ -8,7 +8,6 @@
 - **May someone be removed from a finished study's panel?** Here the lead can still remove a panelist, and a panelist can still leave, since that's the only way to end their access. It changes no result or figure. Nobody can be added, put back or renamed.
 - **How much may a flag say?** It tells the panel how many dropouts had disagreed, been unsure and agreed. That names nobody. But if a statement's only dissenter drops out, a reader can tell which unsigned reason was the dropout's, and may guess that two such flags are due to one person.
 - **May a researcher learn who has an account?** By inviting an address to a study of her own, she sees whether it has signed up. If she's on a panel, that hints at who else is. Hiding it would also hide from every lead who still has to sign up.
-- **Is someone whose account is closed still on the panel?** Here they are until the lead removes them, so they count toward the size that a round needs, its progress and the number reminded. If an admin deleted their invitation, inviting them again adds a second seat.
 - **What becomes of a study whose lead is demoted or disabled?** Here a demoted lead goes on leading it, but can't invite anyone. Nobody can take over from one who is disabled, so her open round stays open.
 
 ## Who may see and do what
@@ -47,6 +46,8 @@
 - A round's date is only a request. It can't be in the past, and the round stays open until the lead closes it.
 - A round doesn't open unless it has something to ask, and the panel is large enough to settle it.
 - The lead may invite people until the study finishes, including during a round. Someone who leaves or is removed loses access, and their answers still count, even in the open round.
+- An address is listed once on a panel and counted once, whatever its capitals, even if an earlier release gave it two seats. If a list has it twice, the last line gives its name.
+- A closed account keeps its seat until the lead removes it, and counts toward the size that a round needs, its progress and the number reminded. If its invitation was withdrawn, inviting the address again replaces that seat.
 - An invitation list that has an admin's address is refused whole, even if that admin is disabled or has no password yet. The message names the address.
 - Nobody is made an admin while they're on a panel, even a finished study's. The message names no study.
 - A panelist is mailed when they're seated, when a round opens and when the study finishes. The lead can remind those who haven't finished, once in 24 hours for each round.

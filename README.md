@@ -36,11 +36,13 @@ The compiler also checks that a saved answer is only read to give a person their
 - A round's result has as many ratings as there are answers saved for it, whatever their wording.
 - A statement isn't given a text that reads the same as another in its study, or as a wording in which another has been asked. Nor is it given a lookalike of one of its own earlier wordings.
 - Nobody is made an admin while they're on a panel.
+- An address isn't given a place on a panel while it holds another there.
 - Only a researcher or an admin sets someone else's name.
 
 ## What's only tested
 - **Anonymity on every route.** src/anonymity.tests swaps who gave which rating, and fails if any route then tells a panelist or the lead something different. It does the same for links between two statements, two rounds and two flags, and for open rounds, the panel's members and rewordings to come.
 - Which texts read the same (src/wordings.tests), and how a list of invitees is read (src/invitees.tests).
+- That a panel lists and counts each address once (src/seating.tests).
 - That a valid request is accepted, and that each rule refuses a bad change (src/state.tests).
 - Everything on the page, in the spreadsheets and in the mail.
 - Old screens, races, lost replies and crashes (src/mishaps.tests), generated studies against a plain model (src/whole_study.tests), and the largest study on the built server, with its longest texts and its downloads (test/largest_study.py).

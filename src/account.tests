@@ -27,7 +27,7 @@ pub fn mailed_code(name: Str, since: Checkpoint) -> Text {
 }
 
 fn mailed_codes(name: Str, since: Checkpoint) -> List<Text> {
-  mails = since.outgoing_calls("MAIL {name.lower_ascii()}@example.com")
+  mails = since.outgoing_calls("MAIL {name}@example.com")
   first_lines = mails.map(mail => Text(last_as_reply([mail]).body.lines()[0]))
   first_lines.filter(line => not line.has(' ')).map(line => Text(line.cut('#').1 else line))
 }

@@ -6,18 +6,21 @@ import ./state { UserName }
 
 pub data Invitee { name: UserName, email: Text }
 
+// An address that's given twice, whatever its capitals, is read from its last line.
 pub fn parse(lines: Str) -> List<Invitee> {
   typed = lines.lines().filter(line => not line.is_blank())
   if typed.is_empty() {
     fail calls.invalid("Enter at least one person.", field: "lines")
   }
 
-  typed.map(line => {
+  listed = typed.map(line => {
     parse_line(line) else fail calls.invalid(
       "“{line.trim().first_bytes(80)}” isn't a name and one email address.",
       field: "lines",
     )
   })
+
+  Map.of(listed, invitee => (unicode.fold_simple(invitee.email), invitee)).values()
 }
 
 // The name is whatever isn't the address. Without one, the address serves as the name, so a line

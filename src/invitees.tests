@@ -35,3 +35,8 @@ test "a person is read from any usual line, and again from the line that the pan
 test "a line with two people is refused" (naming: Naming, gap: Gap, is_bracketed: Bool) {
   expect parse("{pasted(naming, spelling(gap), is_bracketed)}{spelling(gap)}bo@x.org") fails _
 }
+
+test "an address that's given twice is read from its last line" {
+  expect parse("ann@x.org\nbo@x.org\nAnn Lee <ANN@x.org>").map(it => (it.name, it.email))
+    == [("Ann Lee", "ANN@x.org"), ("bo@x.org", "bo@x.org")]
+}

@@ -33,12 +33,12 @@ export query list(user: User, id: Text) -> List<Panelist> {
   db = database.state()  // A query that takes the State itself can't read the accounts.
   round = access.study_to_lead(db, user, id).round
   asked = db.asked_in(id, round)
-  db.seats.all().under(id).to_list().map(((key, seat)) => Panelist {
-    id: key.1,
+  db.seats_of(id).map(((member_id, seat)) => Panelist {
+    id: member_id,
     name: seat.name,
     email: seat.email,
-    standing: standing(seat, database.members().get(key.1)),
-    answered: db.answer_count(id, asked, round, key.1),
+    standing: standing(seat, database.members().get(member_id)),
+    answered: db.answer_count(id, asked, round, member_id),
     asked: asked.size,
   })
 }
@@ -87,6 +87,8 @@ Invitations is backend.Change {
         panel_mail.send(edit tx, :seated, @id, study.round, [member_id])
       }
 
+      // The address may have had another account, whose invitation was withdrawn.
+      for (holder, _) in db.seats_at(@id, invitee.email) { vacate(edit db, @id, holder) }
       db.seats.put((@id, member_id), Seat { name: invitee.name, email: invitee.email })
     }
 

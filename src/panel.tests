@@ -74,7 +74,7 @@ test "an address whose invitation was withdrawn has one seat when it's invited a
     expect tab.texts(css("tbody .status")) == ["Hasn't signed up"]
     expect lead.send(Server.rounds.next(id)).panel_size == 1
 
-    anonymous().send(Server.reset.set_password(mailed_code("z", since), "a-password"))
+    anonymous().send(Server.reset.set_password(mailed_code("Z", since), "a-password"))
     home = signed_in("z").open_tab("/")
     home.click(css(".study-card"))
     expect home.address() == "/studies/{id}" and home.is_visible("Leave this panel")

@@ -228,22 +228,29 @@ pub fn State.is_on_any_panel(self, user_id: Str) -> Bool {
   @seats.count_by(it => it.holder, user_id) > 0
 }
 
-// The seats in a study that have this address, whatever its capitals, each with its holder's id.
+// Every seat that a study has had, each with its holder's id.
+fn State.all_seats(self, study_id: Str) -> List<(Text, Seat)> {
+  @seats.all().under(study_id).to_list().map(((key, seat)) => (key.1, seat))
+}
+
+// Those that have this address, whatever its capitals.
 pub fn State.seats_at(self, study_id: Str, email: Str) -> List<(Text, Seat)> {
-  @seats.all()
-    .under(study_id)
-    .to_list()
-    .filter(((_, seat)) => unicode.equals_no_case(seat.email, email))
-    .map(((key, seat)) => (key.1, seat))
+  @all_seats(study_id).filter(((_, seat)) => unicode.equals_no_case(seat.email, email))
+}
+
+// The seats that are listed and counted, which is one for each address. Withdrawing an invitation
+// removes the account and its name, and its seat then gives way to any newer account's. That holds
+// even if an earlier release left it active.
+pub fn State.seats_of(self, study_id: Str) -> List<(Text, Seat)> {
+  @all_seats(study_id).filter(((id, seat)) => {
+    @names.has(id)
+      or @seats_at(study_id, seat.email).all(((other, _)) => other <= id and not @names.has(other))
+  })
 }
 
 // The ids of the people who are on a study's panel now.
 pub fn State.panelists_of(self, study_id: Str) -> List<Text> {
-  @seats.all()
-    .under(study_id)
-    .to_list()
-    .filter(((_, seat)) => seat.is_active)
-    .map(((key, _)) => key.1)
+  @seats_of(study_id).filter(((_, seat)) => seat.is_active).map(((id, _)) => id)
 }
 
 // The ids of the statements that a round asked, in the order that they're numbered.

@@ -132,6 +132,16 @@ test "an address isn't on a panel twice" {
     is none
 }
 
+test "of two seats that an earlier release gave one address, only the newer is listed and counted" {
+  var saved = sample(:draft)  // Bo's first account has no name, since it was withdrawn.
+  (is_active, has_account) = (each(true, false), each(true, false))
+  newer = seat(is_active, "BO@example.com")
+  saved.seats.put(("s", "bo2"), newer)
+  if has_account { saved.names.put("bo2", "Bo") }
+  expect saved.seats_of("s") == [("bo2", newer)]
+  expect saved.panelists_of("s").size == (if is_active { 1 } else { 0 })
+}
+
 test "a seat is kept once round 1 has opened" {
   stage = each(Stage.rating, Stage.reviewing, Stage.finished)
   expect is_allowed("ann", current => current.seats.remove(("s", "bo")))

@@ -116,7 +116,9 @@ view FixedBriefing(edit plan: Draft<Plan>, study: Overview) {
         <strong>"Your change to the briefing can't be saved now."</strong>
         <p class="written">{@plan.briefing.text()}</p>
         <div>
-          <button type="button" on.click={@plan.briefing.set(study.plan.briefing)}>"Discard that change"</button>
+          <button type="button" on.click={@plan.briefing.set(study.plan.briefing)}>
+            "Discard that change"
+          </button>
         </div>
       </div>
     </div>
