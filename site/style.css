@@ -108,7 +108,13 @@ h2.wording { max-width: 56rem; margin-block: .25rem; font-size: 1.6rem; font-wei
 /* The panel */
 .seat-buttons { display: flex; justify-content: end; gap: .25rem }
 
+/* The report. Its table's headings wrap, so that every column fits. */
+.rounds th, .rounds th * { white-space: normal }
+.rounds th button { height: auto; text-align: end }
+
 @media print {
+  .rounds :is(th, td), .rounds th * { font-size: .75rem }
+  .rounds th svg { display: none }
   .screen-only, .sections, .shell > header { display: none }
   .findings li { break-inside: avoid }
 }

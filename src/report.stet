@@ -10,14 +10,15 @@ import ./access
 import ./results { Finding }
 import ./state { database, Closing, QuestionKey, State, Study }
 
-// `flagged` are among the accepted and the rejected.
+// Those that are flagged are among the accepted and the rejected.
 pub data RoundFigures {
   key round: Int,
   closing: Closing,
   asked: Int,
   accepted: Int,
   rejected: Int,
-  flagged: Int,
+  flagged_for_dropouts: Int,
+  flagged_after_rewording: Int,
 }
 
 export query rounds(user: User, db: State, id: Text) -> List<RoundFigures> {
@@ -32,7 +33,8 @@ export query rounds(user: User, db: State, id: Text) -> List<RoundFigures> {
       asked: these.size,
       accepted: these.count(finding => finding.verdict is :accepted),
       rejected: these.count(finding => finding.verdict is :rejected),
-      flagged: these.count(finding => finding.flag is not none),
+      flagged_for_dropouts: these.count(finding => finding.flag?.warning == :dropouts),
+      flagged_after_rewording: these.count(finding => finding.flag?.warning == :reworded),
     })
   })
 }

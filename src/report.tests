@@ -3,7 +3,7 @@ import test_tabs { css }
 import server/scenarios { anonymous }
 import ./helpers { Trial, open_trial }
 import ./main { play }
-import ./results { trial_with_dropouts }
+import ./results { trial_with_both_flags, trial_with_dropouts }
 
 with scenarios
 
@@ -17,13 +17,23 @@ test "the report has each round's figures, and each verdict with its warning" wi
     trial = trial_with_dropouts()
     trial.open_round()
     tab = trial.lead_tab("/report")
-    expect tab.texts(css("tbody td:not(:nth-child(2))")).join(" ") == "1 5 0 4 1 1 0 2 3 2 2 1 0 1"
+    expect tab.texts(css("tbody td:not(:nth-child(2))")).join(" ")
+      == "1 5 0 4 1 1 0 0 2 3 2 2 1 0 1 0"
     expect tab.texts(css(".findings h2")) == ["Accepted (2)", "Rejected (1)", "Still open (1)"]
     expect tab.texts(css(".findings .wording")) == ["Walk.", "Nap.", "Fast.", "Swim."]
     expect tab.is_visible("Round 1: 4 of 5 (80%) disagreed, and 4 were needed.")
     expect tab.count(css(".dropout-warning")) == 1
     expect tab.attribute("Results (CSV)", "href") == "/downloads/{trial.id}/results.csv"
     expect tab.attribute("Reasons (CSV)", "href") == "/downloads/{trial.id}/reasons.csv"
+  })
+}
+
+test "the table of rounds counts the two flags apart" with test_tabs {
+  play(() => {
+    tab = trial_with_both_flags().lead_tab("/report")
+    expect tab.texts(css("thead th"))[7..] == ["Flagged: dropouts", "Flagged: reworded"]
+    expect tab.texts(css("tbody td:not(:nth-child(2))")).join(" ")
+      == "1 5 0 2 0 0 0 0 2 3 2 3 3 0 1 1"
   })
 }
 
@@ -53,8 +63,10 @@ test "a warning that follows a rewording is in the lead's list, her figures and 
     trial.rate(1, [8, 8, 8])
     trial.close_round()
 
-    expect trial.lead_tab("/statements").texts(css(".verdict")) == ["Accepted Flagged"]
-    expect trial.lead.send(Server.report.rounds(trial.id)).map(it => it.flagged) == [0, 1]
+    expect trial.lead_tab("/statements").texts(css(".verdict")) == ["Accepted Flagged: reworded"]
+    figures = trial.lead.send(Server.report.rounds(trial.id))
+    expect figures.map(it => (it.flagged_for_dropouts, it.flagged_after_rewording))
+      == [(0, 0), (0, 1)]
     expect download(trial, "results")[2]
       .starts_with("1|2|Run.|accepted|may be lost if dropouts from another wording return|3|")
   })

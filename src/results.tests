@@ -2,6 +2,8 @@ import test_tabs { css }
 import server/scenarios { becomes_true }
 import ./helpers { Trial, open_trial }
 import ./main { play }
+import ./panel
+import ./statements
 
 with scenarios
 
@@ -80,7 +82,7 @@ test "the results give each statement's latest verdict, and flag the one that dr
     expect tab.texts(css(".stats dd")) == ["2", "1 flagged for dropouts", "1", "1"]
     tab.click("Results")
     expect tab.texts(css(".results .verdict"))
-      == ["Accepted Flagged", "Still open", "Rejected", "Accepted"]
+      == ["Accepted Flagged: dropouts", "Still open", "Rejected", "Accepted"]
     expect tab.texts(css(".results .share"))
       == ["3 of 3 (100%)", "2 of 3 (66.6%)", "1 of 5 (20%)", "5 of 5 (100%)"]
     expect tab.texts(css(".split-bar .disagree")) == ["1", "4"]
@@ -93,6 +95,41 @@ test "the results give each statement's latest verdict, and flag the one that dr
     expect tab.texts(css(".dropout-warning")) == [
       "This agreement comes from people dropping out. 2 panelists rated this wording before, but not in round 2. With their last ratings, 3 of 5 (60%) would agree, which is under the 75% threshold.",
     ]
+  })
+}
+
+// Everything is accepted in round 2, once Ed and Flo have left. They had held up "Walk." and
+// "Swim.", which has since been reworded, and "Walk!" is new.
+pub fn trial_with_both_flags() -> Trial {
+  trial = open_trial(["Walk.", "Swim."], panel_size: 5)
+  for number in [1, 2] { trial.rate(number, [8, 8, 8, 1, 1]) }
+  trial.close_round()
+  trial.reword(2, "Swim weekly.")
+  trial.lead.send(Server.statements.add(trial.id, "Walk!"))
+  for dissenter in trial.panel[3..] { dissenter.send(Server.panel.leave(trial.id)) }
+  trial.open_round()
+  for number in [1, 2, 3] { trial.rate(number, [8, 8, 8]) }
+  trial.close_round()
+  trial
+}
+
+test "the badges, the totals and the filter tell the two flags apart" with test_tabs {
+  play(() => {
+    tab = trial_with_both_flags().panelist_tab(0)
+    expect tab.texts(css(".stats dd"))
+      == ["3", "1 flagged for dropouts", "1 flagged after rewording", "0", "0"]
+    tab.click("Results")
+    expect tab.texts(css(".results .verdict"))
+      == ["Accepted Flagged: dropouts", "Accepted Flagged: reworded", "Accepted"]
+
+    (choice, wording) = each(
+      ("Accepted, flagged: dropouts", "Walk."),
+      ("Accepted, flagged: reworded", "Swim weekly."),
+      ("Accepted", "Walk!"),
+    )
+    tab.click("Filter by Verdict")
+    tab.click(choice)
+    expect tab.texts(css(".row-link")) == [wording]
   })
 }
 

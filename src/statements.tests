@@ -149,7 +149,7 @@ test "rewording a statement doesn't wash out the warning about its dropouts" wit
     trial.close_round()
 
     tab = trial.lead_tab("/results/1")
-    expect tab.texts(css(".verdict")) == ["Rejected Flagged", "Still open"]
+    expect tab.texts(css(".verdict")) == ["Rejected Flagged: reworded", "Still open"]
     expect tab.has_text(css(".dropout-warning"), "2 panelists last rated another wording")
     expect tab.has_text(css(".dropout-warning"), "as few as 3 of 5 (60%) might disagree")
     expect tab.is_visible("Worded as: Walk.")

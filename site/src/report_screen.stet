@@ -10,7 +10,7 @@ import ../../src/results { Standing }
 import ../../src/studies
 import ./overview_screen { Method }
 import ./study_layout { StudyLayout }
-import ./verdict { DropoutWarning, explain, label }
+import ./verdict { DropoutWarning, explain, flag_label, label }
 
 view ReportScreen(id: Text) at "/studies/{id}/report" in StudyLayout {
   live study = await Server.studies.overview(id)
@@ -53,7 +53,8 @@ data Row {
   asked: Int,
   accepted: Int,
   rejected: Int,
-  flagged: Int,
+  flagged_for_dropouts: Int,
+  flagged_after_rewording: Int,
 }
 
 Row is fields.Fields
@@ -67,22 +68,24 @@ view RoundsTable(rounds: List<RoundFigures>) {
     asked: figures.asked,
     accepted: figures.accepted,
     rejected: figures.rejected,
-    flagged: figures.flagged,
+    flagged_for_dropouts: figures.flagged_for_dropouts,
+    flagged_after_rewording: figures.flagged_after_rewording,
   })
 
   live columns = [
     data_table.column("round", "Round", width: 90),
     data_table.column("closed", "Closed", sortable: false, width: 220),
-    data_table.column("respondents", "Took part"),
+    data_table.column("respondents", "Took part", width: 110),
     data_table.column("dropouts", "Dropped out"),
     data_table.column("asked", "Statements"),
-    data_table.column("accepted", "Accepted"),
-    data_table.column("rejected", "Rejected"),
-    data_table.column("flagged", "Flagged"),
+    data_table.column("accepted", "Accepted", width: 110),
+    data_table.column("rejected", "Rejected", width: 110),
+    data_table.column("flagged_for_dropouts", flag_label(:dropouts)),
+    data_table.column("flagged_after_rewording", flag_label(:reworded)),
   ]
   live table = data_table.table(@rows, row => "{row.round}", @columns, is_paged: false)
 
-  <data_table.Table table={@table} label="Rounds"/>
+  <data_table.Table table={@table} label="Rounds" class="rounds"/>
 }
 
 view FindingRow(standing: Standing, criteria: Criteria) {

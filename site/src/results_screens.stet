@@ -36,7 +36,7 @@ fn Row.of(standing: Standing) -> Row {
   Row {
     number: standing.number,
     wording: finding.wording,
-    status: if finding.flag is none { status } else { "{status}, flagged" },
+    status: if finding.flag is some(flag) { "{status}, {verdict.flag_label(flag.warning).lower_ascii()}" } else { status },
     agreeing: F64(finding.tally.agree) / F64(max(finding.tally.total(), 1)),
     round: finding.round,
     mine: standing.my_rating.map(rating => Int(rating)),
@@ -47,7 +47,7 @@ view ResultsTable(id: Text, standings: List<Standing>, is_lead: Bool) {
   live rows = standings.map(standing => Row.of(standing))
   live columns = [
     data_table.column("wording", "Statement", cell_class: "wrap"),
-    data_table.column("status", "Verdict", filter: true, width: 200),
+    data_table.column("status", "Verdict", filter: true, width: 260),
     data_table.column("spread", "Ratings", width: 190, has_data: false),
     data_table.column("agreeing", "Agreed", width: 150, searchable: false),
     data_table.column("round", "Round", width: 90, cell_class: "wide-only", searchable: false),

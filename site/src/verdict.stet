@@ -1,12 +1,22 @@
 // A statement's verdict, the counts behind it, and its warning.
 import icons { Icon }
-import ../../share/consensus { Criteria, Tally, Verdict, percent }
+import ../../share/consensus { Criteria, Tally, Verdict, Warning, percent }
 import ../../src/results { Finding, Flag, Standing }
 
 pub table label(verdict: Verdict) -> Str {
   :accepted => "Accepted"
   :rejected => "Rejected"
   :open     => "Still open"
+}
+
+pub table flag_label(warning: Warning) -> Str {
+  :dropouts => "Flagged: dropouts"
+  :reworded => "Flagged: reworded"
+}
+
+table flag_cause(warning: Warning) -> Str {
+  :dropouts => "for dropouts"
+  :reworded => "after rewording"
 }
 
 pub view VerdictBadges(finding: Finding) {
@@ -18,9 +28,9 @@ pub view VerdictBadges(finding: Finding) {
     >
       {label(finding.verdict)}
     </span>
-    if finding.flag is not none {
+    if finding.flag is some(flag) {
       " "
-      <span class="badge warning"><Icon name={icons.triangle_alert}/>"Flagged"</span>
+      <span class="badge warning"><Icon name={icons.triangle_alert}/>{flag_label(flag.warning)}</span>
     }
   </span>
 }
@@ -29,11 +39,13 @@ pub view Totals(standings: List<Standing>) {
   <dl class="stats">
     for verdict in Verdict.all key verdict {
       these = standings.filter(standing => standing.finding.verdict == verdict)
-      flagged = these.count(standing => standing.finding.flag is not none)
       <div>
         <dt>{label(verdict)}</dt>
         <dd>"{these.size}"</dd>
-        if flagged > 0 { <dd class="warning">"{flagged} flagged for dropouts"</dd> }
+        for warning in Warning.all key warning {
+          flagged = these.count(standing => standing.finding.flag?.warning == warning)
+          if flagged > 0 { <dd class="warning">"{flagged} flagged {flag_cause(warning)}"</dd> }
+        }
       </div>
     }
   </dl>
