@@ -6,7 +6,9 @@ A web app for Delphi studies. A researcher puts statements to a panel of experts
 
 Sign in with those, set your name on the account screen, and start a study. Everyone else is invited, by a link in a mail, which `stet run` prints. Admins invite other researchers on the People screen, and can demote or disable each other. `stet test` runs the tests, and `stet prove` the proofs. The tests and `--watch` need Node 22.15 or later.
 
-NOTES.md has the rules, and the questions that the brief left open.
+A flag reads "Flagged: dropouts" if their last ratings would undo the agreement, and "Flagged: reworded" if those who last rated another wording only might. A new statement isn't flagged for people who never rated it, even if it's a near copy of one that they held up. So for any that was first asked after round 1, the report gives that round and its number of dropouts.
+
+NOTES.md has the rules, and the question that's still open.
 
 ## What's proved
 The proofs take the store's word for how it keeps rows. Those about changes say nothing of rows that an earlier release saved.

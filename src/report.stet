@@ -10,7 +10,8 @@ import ./access
 import ./results { Finding }
 import ./state { database, Closing, QuestionKey, State, Study }
 
-// Those that are flagged are among the accepted and the rejected.
+// Those that are flagged are among the accepted and the rejected. `first_asked` has the numbers of
+// the statements that no earlier round asked.
 pub data RoundFigures {
   key round: Int,
   closing: Closing,
@@ -19,14 +20,15 @@ pub data RoundFigures {
   rejected: Int,
   flagged_for_dropouts: Int,
   flagged_after_rewording: Int,
+  first_asked: List<Int>,
 }
 
 export query rounds(user: User, db: State, id: Text) -> List<RoundFigures> {
   study = access.study_to_lead(db, user, id)
-  findings = db.statements_of(id)
-    .flat_map(((statement_id, _)) => results.findings(db, id, study, statement_id))
+  histories =
+    db.statements_of(id).map(((statement_id, _)) => results.findings(db, id, study, statement_id))
   db.rounds.all().under(id).to_list().filter_map(((key, round)) => {
-    these = findings.filter(finding => finding.round == key.1)
+    these = histories.filter_map(history => history.first_where(finding => finding.round == key.1))
     some(RoundFigures {
       round: key.1,
       closing: try round.closing,
@@ -35,8 +37,19 @@ export query rounds(user: User, db: State, id: Text) -> List<RoundFigures> {
       rejected: these.count(finding => finding.verdict is :rejected),
       flagged_for_dropouts: these.count(finding => finding.flag?.warning == :dropouts),
       flagged_after_rewording: these.count(finding => finding.flag?.warning == :reworded),
+      first_asked: first_asked_in(histories, key.1),
     })
   })
+}
+
+// `histories` has each statement's findings, oldest first.
+fn first_asked_in(histories: [List<Finding>], round: Int) -> List<Int> {
+  var numbers = List<Int>()
+  for i, history in histories {
+    if history.first()?.round == round { numbers.push(i + 1) }
+  }
+
+  numbers
 }
 
 pub fn add_downloads(edit router: backend.Router) {

@@ -3,6 +3,8 @@ import test_tabs { css }
 import server/scenarios { anonymous }
 import ./helpers { Trial, open_trial }
 import ./main { play }
+import ./panel
+import ./statements
 import ./results { trial_with_both_flags, trial_with_dropouts }
 
 with scenarios
@@ -34,6 +36,58 @@ test "the table of rounds counts the two flags apart" with test_tabs {
     expect tab.texts(css("thead th"))[7..] == ["Flagged: dropouts", "Flagged: reworded"]
     expect tab.texts(css("tbody td:not(:nth-child(2))")).join(" ")
       == "1 5 0 2 0 0 0 0 2 3 2 3 3 0 1 1"
+  })
+}
+
+test "only a statement that came late is said to have, and not one that was reworded"
+    with test_tabs {
+  play(() => {
+    tab = trial_with_both_flags().lead_tab("/report")
+    expect tab.texts(css(".findings .wording")) == ["Walk.", "Swim weekly.", "Walk!"]
+    expect tab.count(css(".late")) == 1
+    expect tab.texts(css(".findings li:nth-child(3) .late"))
+      == ["First asked in round 2. Dropouts in that round: 2."]
+  })
+}
+
+test "a late statement's line keeps to its first round, and dropouts of both kinds give one flag"
+    with test_tabs {
+  play(() => {
+    trial = open_trial(["Run."], panel_size: 6)
+    trial.rate(1, [8, 8, 8, 1, 1, 1])
+    trial.close_round()
+    trial.reword(1, "Run daily.")
+    trial.panel[5].send(Server.panel.leave(trial.id))
+    trial.open_round()
+    trial.rate(1, [8, 8, 8, 1, 1])
+    trial.close_round()
+    trial.lead.send(Server.statements.add(trial.id, "Rest."))
+    for dissenter in trial.panel[3..5] { dissenter.send(Server.panel.leave(trial.id)) }
+    trial.open_round()
+    trial.rate(1, [8, 8, 8])
+    trial.rate(2, [5, 5, 8])
+    trial.next_round()
+    line = "First asked in round 3. Dropouts in that round: 3."
+    expect trial.lead_tab("/report").texts(css(".late")) == [line]  // It's still open.
+
+    // If one of them comes back, round 4 has fewer dropouts than round 3.
+    is_back = each(false, true)
+    if is_back {
+      trial.lead.send(Server.panel.invite(trial.id, "ed@example.com"))
+    }
+
+    trial.rate(2, [8, 8, 8, if is_back { 8 } else { 0 }])
+    trial.close_round()
+
+    tab = trial.lead_tab()
+    expect tab.texts(css(".stats dd")) == ["2", "1 flagged for dropouts", "0", "0"]
+    tab.click("Results")
+    expect tab.texts(css(".results .verdict")) == ["Accepted Flagged: dropouts", "Accepted"]
+    tab.click("Report")
+    expect tab.texts(css("tbody td:nth-child(8)")) == ["0", "0", "1", "0"]
+    expect tab.texts(css("tbody td:nth-child(9)")) == ["0", "0", "0", "0"]
+    expect tab.count(css(".late")) == 1
+      and tab.texts(css(".findings li:nth-child(2) .late")) == [line]
   })
 }
 

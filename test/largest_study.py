@@ -167,6 +167,10 @@ def play(log_path):
     rate(study, panel[:AGREEING], 8)
     second = close_round(lead, study, finished=AGREEING)
     assert [(it["verdict"], it["flag"]["warning"]) for it in second] == [("accepted", "dropouts")] * STATEMENTS
+    figures = lead.timed("report/rounds", id=study)
+    assert [(it["flagged_for_dropouts"], it["first_asked"]) for it in figures] == [
+        (0, list(range(1, STATEMENTS + 1))), (STATEMENTS, [])
+    ]
     check_downloads(lead, study)
 
 

@@ -38,7 +38,7 @@ view ReportScreen(id: Text) at "/studies/{id}/report" in StudyLayout {
       <section class="findings">
         <h2>"{label(verdict)} ({these.size})"</h2>
         <ul class="list">
-          for standing in these { <FindingRow standing={standing} criteria={@criteria}/> }
+          for standing in these { <FindingRow standing={standing} criteria={@criteria} rounds={@rounds}/> }
         </ul>
       </section>
     }
@@ -88,8 +88,9 @@ view RoundsTable(rounds: List<RoundFigures>) {
   <data_table.Table table={@table} label="Rounds" class="rounds"/>
 }
 
-view FindingRow(standing: Standing, criteria: Criteria) {
+view FindingRow(standing: Standing, criteria: Criteria, rounds: List<RoundFigures>) {
   live finding = standing.finding
+  live first = rounds.first_where(figures => figures.first_asked.has(standing.number))
 
   <li>
     <div class="statement">
@@ -97,6 +98,11 @@ view FindingRow(standing: Standing, criteria: Criteria) {
       <div class="stack">
         <p class="wording">{@finding.wording}</p>
         <p class="muted">"Round {@finding.round}: {explain(@finding, criteria)}"</p>
+        if @first is some(first) and first.round > 1 {
+          <p class="late">
+            "First asked in round {first.round}. Dropouts in that round: {first.closing.dropouts}."
+          </p>
+        }
         <DropoutWarning finding={@finding} criteria={criteria}/>
       </div>
     </div>
