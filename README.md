@@ -6,7 +6,7 @@ A web app for Delphi studies. A researcher puts statements to a panel of experts
 
 Sign in with those, set your name on the account screen, and start a study. Everyone else is invited, by a link in a mail, which `stet run` prints. Admins invite other researchers on the People screen, and can demote or disable each other. `stet test` runs the tests, and `stet prove` the proofs. The tests and `--watch` need Node 22.15 or later.
 
-A flag reads "Flagged: dropouts" if their last ratings would undo the agreement, and "Flagged: reworded" if those who last rated another wording only might. A new statement isn't flagged for people who never rated it, even if it's a near copy of one that they held up. So for any that was first asked after round 1, the report gives that round and its number of dropouts.
+A flag reads "Flagged: dropouts" if restoring dropouts' last ratings would undo the agreement, and "Flagged: reworded" if those who last rated another wording only might. A new statement isn't flagged for people who never rated it, even if it's a near copy of one that they held up. So for any that was first asked after round 1, the report gives that round and its number of dropouts.
 
 NOTES.md has the rules, and the question that's still open.
 
@@ -29,7 +29,7 @@ The proofs take the store's word for how it keeps rows. Those about changes say 
   - Statements only change between rounds, and never once the study has finished. After round 1 opens, none moves, a new one goes last, and one that has been asked isn't removed.
   - A round asks the study's own statements as they're worded: all that are unsettled, and a settled one only if it's flagged. A settled statement isn't reworded. These rules and the routes share the two short functions that read "settled" and "flagged" from a statement's latest result, and those are only tested.
   - Only the lead changes a study or its panel, though anyone may leave. She is never seated on it. No seat is deleted after round 1 opens, and a finished study's can only be vacated.
-  - No seat is given to an admin's account. The other way round, making a panelist an admin, is only checked (below).
+  - No seat is given to an admin's account. The one-line function that says who is an admin is only tested, and that a panelist isn't made an admin is checked on every change (below).
 - **Access.** The check for viewing a study lets in just its lead and its panelists, and the stricter checks let in just one or the other. That each route uses the right check is only tested.
 
 The compiler also checks that a saved answer is only read to give a person their own, to close a round, or by the rules that check its count.
