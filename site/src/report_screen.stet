@@ -38,7 +38,9 @@ view ReportScreen(id: Text) at "/studies/{id}/report" in StudyLayout {
       <section class="findings">
         <h2>"{label(verdict)} ({these.size})"</h2>
         <ul class="list">
-          for standing in these { <FindingRow standing={standing} criteria={@criteria} rounds={@rounds}/> }
+          for standing in these {
+            <FindingRow standing={standing} criteria={@criteria} rounds={@rounds}/>
+          }
         </ul>
       </section>
     }

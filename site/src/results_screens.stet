@@ -36,7 +36,11 @@ fn Row.of(standing: Standing) -> Row {
   Row {
     number: standing.number,
     wording: finding.wording,
-    status: if finding.flag is some(flag) { "{status}, {verdict.flag_label(flag.warning).lower_ascii()}" } else { status },
+    status: if finding.flag is some(flag) {
+      "{status}, {verdict.flag_label(flag.warning).lower_ascii()}"
+    } else {
+      status
+    },
     agreeing: F64(finding.tally.agree) / F64(max(finding.tally.total(), 1)),
     round: finding.round,
     mine: standing.my_rating.map(rating => Int(rating)),

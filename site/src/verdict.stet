@@ -30,7 +30,9 @@ pub view VerdictBadges(finding: Finding) {
     </span>
     if finding.flag is some(flag) {
       " "
-      <span class="badge warning"><Icon name={icons.triangle_alert}/>{flag_label(flag.warning)}</span>
+      <span class="badge warning">
+        <Icon name={icons.triangle_alert}/>{flag_label(flag.warning)}
+      </span>
     }
   </span>
 }
@@ -44,7 +46,9 @@ pub view Totals(standings: List<Standing>) {
         <dd>"{these.size}"</dd>
         for warning in Warning.all key warning {
           flagged = these.count(standing => standing.finding.flag?.warning == warning)
-          if flagged > 0 { <dd class="warning">"{flagged} flagged {flag_cause(warning)}"</dd> }
+          if flagged > 0 {
+            <dd class="warning">"{flagged} flagged {flag_cause(warning)}"</dd>
+          }
         }
       </div>
     }
