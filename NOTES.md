@@ -1,21 +1,21 @@
 # Notes
 
 ## Open questions
-- **May the address on a closed seat be invited as an admin?** Here it may, once its invitation has been withdrawn. That makes a new account, which has no seat, can't see the study and can't be invited to it. But the panel goes on listing the address as "Account closed" until the lead removes it.
+None.
 
 ## Who may see and do what
 - An **admin** invites researchers, gives roles and disables accounts. That opens nobody's study to them. They may lead a study, but not sit on a panel.
-- A **researcher** or an admin can start a study, and is then its **lead**. She writes its statements, chooses its panel, and opens and closes its rounds. She sees who has answered, and each round's results once it has closed.
-- A **panelist** rates the statements of the open round, and sees their own answers and the results of closed rounds. They don't see who else is on the panel, or a wording that hasn't been put to it yet.
+- A **researcher** or an admin can start a study, and is then its **lead**. She writes its statements, chooses its panel and any groups, and opens and closes its rounds. She sees who has answered, and each round's results once it has closed.
+- A **panelist** rates the statements of the open round, and sees their own answers, their own group and the results of closed rounds. They don't see who else is on the panel, anyone else's group, or a wording that hasn't been put to it yet.
 - **Anyone else,** including someone who has left the panel, can't tell that the study exists.
 
 ## Rules that always hold
-1. A panelist never sees who gave a rating or a reason, and isn't told that two came from one person. Its limit is that a flag tells how its dropouts had rated. That names nobody, but a reader may then tell which unsigned reason was a dropout's, or guess that two flags are due to one person.
+1. A panelist never sees who gave a rating or a reason, and isn't told that two came from one person. Its limit is that a flag tells how its dropouts had rated. That names nobody, but a reader may then tell which unsigned reason was a dropout's, or guess that two flags are due to one person. README.md has the limits that groups add.
 2. Nobody sees another person's answer until its round has closed, not even the lead.
 3. Ratings of different wordings are never pooled. An answer from an old screen is refused.
 4. Agreement is judged on exact counts, and never on a rounded percentage.
 5. Agreement is always flagged if restoring dropouts' last ratings would undo it.
-6. The threshold can't change once the first round has opened.
+6. The threshold, the fewest ratings and the groups can't change once the first round has opened.
 7. Only a current panelist can answer, only for themselves, and only while the round is open. Each has one answer to a statement in a round.
 8. No answer is ever deleted, and closing a round counts every answer that was given in it.
 9. What a round asked, what it found and its figures never change, and a statement that has been asked is never removed or renumbered.
@@ -24,6 +24,9 @@
 12. A settled statement isn't reworded, and is only asked again if its agreement is flagged. Every other statement is asked in the next round.
 13. No change makes anyone both an admin and a current panelist.
 14. Everyone in a round rates under the same briefing, and a finished study's briefing never changes.
+15. In a study that has groups, no statement is accepted or rejected unless every group, counted by itself, reached that verdict.
+16. When any group gave too few ratings, the result is the same whoever gave which rating.
+17. Nobody's group changes once they've answered, even if they leave and come back.
 
 ## Other rules
 - Ratings go from 1 to 9. 1 to 3 disagree, 4 to 6 are unsure, and 7 to 9 agree. Each needs a reason.
@@ -48,9 +51,26 @@
 - A researcher can tell whether an address has an account, by inviting it to a study of her own.
 - An address is listed once on a panel and counted once, whatever its capitals, even if an earlier release gave it two seats. If a list has it twice, the last line gives its name.
 - A closed account keeps its seat until the lead removes it, and counts toward the size that a round needs, its progress and the number reminded. If its invitation was withdrawn, inviting the address again replaces that seat.
+- Once its invitation has been withdrawn, a closed seat's address may be invited as an admin. That makes a new account, which has no seat and can't get one. The panel lists the address as "Account closed" until the lead removes it.
 - An invitation list that has an admin's address is refused whole, even if that admin is disabled or has no password yet. The message names the address.
 - Nobody is made an admin while they're on a panel, even a finished study's. The message names no study.
 - A panelist is mailed when they're seated, when a round opens and when the study finishes. The lead can remind those who haven't finished, once in 24 hours for each round.
 - A demoted lead goes on leading her study, but can't invite anyone. Nobody takes over from a disabled lead, so her open round stays open. An admin can enable her again.
 - Only a study that hasn't started can be deleted.
 - A study has up to 200 statements, and 100 panelists at a time.
+
+## Groups
+- A draft has two to six groups, or none, and they can be named as it's created. With groups, the fewest ratings is at least 3.
+- A group's name has 1 to 40 characters. No two read the same, as wordings do, whatever their capitals.
+- Renaming a group keeps its people. Removing it leaves them with none, even if a group of that name is added again.
+- Each invitation list is for one of the study's groups, and moves anyone on it who was in another. If one of those has answered, the list is refused whole, and the message names the address. "Invite again" keeps a person's group.
+- The lead can move someone until they first save an answer, even if they've left, but not once the study has finished.
+- A group's size counts those who are on the panel now, including closed accounts.
+- No round opens, whether it's the first or a later one, until every panelist has a group and each group has at least as many people as the fewest ratings. The message says what's missing. During a round, a group may fall below that.
+- Each group is judged by itself, with the study's threshold and fewest ratings. A statement is accepted if every group accepts it, rejected if every group rejects it, and otherwise open.
+- Dropouts are restored to their own group. Agreement is "Flagged: dropouts" if that would undo it in any group, and otherwise "Flagged: reworded" if any group's dropouts from another wording might. The flag names just the groups that raise its kind, and no counts of dropouts are shown or sent with it. An open statement has no flag, whatever its groups' verdicts are.
+- A statement's history and the rating screen show each group's spread, median and verdict, in the lead's order. Reasons stay in one list, with no group.
+- If the groups' verdicts aren't all the same, the result has the badge "Groups differ". The results' filter offers that as "Still open, groups differ".
+- If any group gave fewer than the fewest ratings, the statement is open, and that result has no figures or verdict for any group, for anyone. It reads "Too few ratings from" each such group, and has no "Groups differ" badge.
+- The report names the groups and states the rule. It gives each group's counts under each statement, and how many of each group took part in each round and dropped out.
+- With groups, the results spreadsheet has a last column, "group". That's empty on the whole panel's row, which has the statement's verdict and warning. A row follows for each group that's shown, with the warning only if the flag names it.
