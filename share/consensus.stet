@@ -9,8 +9,17 @@ pub const all_ratings: List<Rating> = [1, 2, 3, 4, 5, 6, 7, 8, 9]
 pub type Threshold = Int where 51 <= it <= 100, "Choose a whole percentage from 51 to 100."
 pub type Quorum = Int where 2 <= it <= 100, "Choose a number from 2 to 100."
 
-// `quorum` is the fewest ratings that can settle a statement.
-pub data Criteria { threshold: Threshold = 75, quorum: Quorum = 3 }
+pub type GroupName = Text
+  where not it.is_blank() and it.char_count() <= 40, "Enter a name of up to 40 characters."
+
+// A part of the panel that has to agree by itself. Its id stays when it's renamed.
+pub data Group { key id: Int, name: GroupName }
+
+pub const max_groups = 6
+
+// `quorum` is the fewest ratings that can settle a statement. If there are groups, both numbers
+// apply to each of them.
+pub data Criteria { threshold: Threshold = 75, quorum: Quorum = 3, groups: List<Group> = [] }
 
 pub type Side = disagree | unsure | agree
 

@@ -31,6 +31,9 @@
 .sections a:hover { color: var(--foreground) }
 .sections a[aria-current] { border-color: var(--primary); color: var(--primary-text) }
 form.roomy { max-width: 48rem }
+.group-fields { --gap: .5rem }
+.group-fields .row { align-items: start }
+.group-fields .row > div { flex: 0 1 22rem }
 .method { display: grid; gap: .5rem; max-width: 44rem }
 
 .next-step { border-inline-start: 3px solid var(--primary) }

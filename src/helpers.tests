@@ -2,7 +2,7 @@
 import calls { Edit, Seen }
 import test_tabs { BrowserTab }
 import server/scenarios { TestClient }
-import ../share/consensus { Rating }
+import ../share/consensus { Criteria, Rating }
 import ./account { signed_in }
 import ./answers
 import ./closing
@@ -29,6 +29,12 @@ pub fn open_trial(wordings: [Str], panel_size: Int = 3) -> Trial {
   trial = draft_trial(wordings, panel_size)
   trial.open_round()
   trial
+}
+
+pub fn Trial.plan(self) -> Plan { @lead.send(Server.studies.plan(@id)) }
+
+pub fn Trial.set_criteria(self, criteria: Criteria) {
+  _ = @lead.send(Server.studies.revise(@id, Edit.of(@plan(), Plan { ..@plan(), criteria })))
 }
 
 pub fn Trial.open_round(self) {

@@ -57,7 +57,7 @@ pub State is saved_state.Stored {
     proved require kept_seats
 
     kept_criteria = tx.keeps_rule(
-      "the threshold is fixed once the first round has opened",
+      "the threshold is fixed once the first round has opened, and so are the groups",
       criteria_are_fixed(before, after),
     )
     proved require kept_criteria

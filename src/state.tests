@@ -1,6 +1,7 @@
 // These tests break each rule in rules.stet on purpose. The mutations never do, so nothing else
 // would notice if a rule were weakened or removed. Each names the rule that has to refuse the
 // change, so that another rule can't cover for it.
+import ./groups { named }
 
 // Ann leads a study, and Bo is on its panel. Unless it's a draft, round 1 has asked one statement,
 // and he has answered.
@@ -169,8 +170,8 @@ test "a finished study's seats can only be vacated" {
     == true
 }
 
-test "the threshold is fixed once the first round has opened" {
-  criteria = each(Criteria { threshold: 60 }, Criteria { quorum: 2 })
+test "the threshold is fixed once the first round has opened, and so are the groups" {
+  criteria = each(Criteria { threshold: 60 }, Criteria { quorum: 2 }, named(["Carers", "Patients"]))
   revised = Study { ..led_by("ann"), criteria }
   expect is_allowed("ann", current => current.studies.put("s", revised))
 

@@ -4,6 +4,7 @@ import server/backend { Staff, Tx, User }
 import ../share/consensus { Criteria }
 import ./access
 import ./account
+import ./groups
 import ./state { Briefing, Stage, State, Study, Title }
 
 // What the lead decides before the first round.
@@ -47,7 +48,8 @@ export query plan(user: User, db: State, id: Text) -> Plan {
 }
 
 export mutation create(_: Staff, edit db: State, edit tx: Tx, new_plan: Plan) -> Text {
-  Plan { title, briefing, criteria } = new_plan
+  Plan { title, briefing, criteria: typed } = new_plan
+  criteria = groups.checked(typed)
   id = tx.new_id()
   db.studies.insert(id, Study { lead_id: tx.user_id, title, briefing, criteria })
   id
@@ -55,15 +57,19 @@ export mutation create(_: Staff, edit db: State, edit tx: Tx, new_plan: Plan) ->
 
 export mutation revise(user: User, edit db: State, id: Text, change: Edit<Plan>) -> Plan {
   study = access.study_to_lead(db, user, id)
-  revised = change.over(Plan.of(study))
-  Plan { title, briefing, criteria } = revised
+  Plan { title, briefing, criteria: typed } = change.over(Plan.of(study))
+  if study.stage is not :draft and typed.groups != study.criteria.groups {
+    fail calls.invalid("The groups were fixed when round 1 opened, so nothing was saved.")
+  }
+
+  criteria = groups.checked(typed)
   if study.stage is not :draft and criteria != study.criteria {
     fail calls.invalid("The threshold and the fewest ratings were fixed when round 1 opened.")
   }
 
   if briefing != study.briefing { check_briefing_may_change(study) }
   db.studies.put(id, Study { ..study, title, briefing, criteria })
-  revised
+  Plan { title, briefing, criteria }
 }
 
 fn check_briefing_may_change(study: Study) {

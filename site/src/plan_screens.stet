@@ -4,6 +4,7 @@ import router
 import widgets/dialog
 import widgets/toasts
 import ../../src/studies { Overview, Plan }
+import ./group_fields { FixedGroups, GroupFields }
 import ./layout { Field, Shell }
 import ./study_layout { StudyLayout }
 
@@ -94,6 +95,11 @@ view PlanFields(edit plan: Draft<Plan>, study: Overview? = none) {
   <p class="muted">
     "A statement is settled when it has at least the fewest ratings, and the threshold's share of them agree or disagree. Both numbers are fixed once the first round opens."
   </p>
+  if study is some(saved) and @has_started {
+    <FixedGroups criteria={edit @plan.criteria} saved={saved.plan.criteria.groups}/>
+  } else {
+    <GroupFields criteria={edit @plan.criteria}/>
+  }
 }
 
 view FixedBriefing(edit plan: Draft<Plan>, study: Overview) {
