@@ -21,6 +21,10 @@ pub const max_groups = 6
 // apply to each of them.
 pub data Criteria { threshold: Threshold = 75, quorum: Quorum = 3, groups: List<Group> = [] }
 
+pub fn Criteria.group_name(self, id: Int?) -> Text? {
+  (try @groups.first_where(group => group.id == id)).name
+}
+
 pub type Side = disagree | unsure | agree
 
 pub table side_of(rating: Rating) -> Side {

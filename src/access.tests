@@ -4,7 +4,8 @@ import server/scenarios { TestClient, anonymous }
 import server/two_worlds
 import ../share/consensus { Criteria }
 import ./account { joined, signed_in }
-import ./helpers { Trial, draft_trial }
+import ./groups { named }
+import ./helpers { Trial, clinicians, draft_trial, patients }
 import ./main { play }
 import ./panel { seat_id, seated }
 import ./people { invited }
@@ -65,6 +66,11 @@ fn set_up_users(name: Str) -> Customer {
 
   reach_flagged_agreement(ended)
   lead.send(Server.rounds.finish(ended.id, 2))
+
+  grouped = Trial { id: start_study(lead, "grouped {name}"), lead, panel }
+  grouped.set_criteria(named(["Clinicians of {name}", "Patients of {name}"]))
+  lead.send(Server.panel.invite(grouped.id, "mover <expert-{name}@example.com>", clinicians))
+  grouped.move("mover", patients)
 
   leaver = seated(lead, id, "left-{name}")
 

@@ -1,9 +1,11 @@
 import calls { Edit }
 import test_tabs { css }
-import server/scenarios { becomes_true, wait }
+import server/scenarios { becomes_true, checkpoint, wait }
 import ./account { signed_in }
-import ./helpers { Trial, draft_trial }
+import ./helpers { Trial, clinicians, draft_trial, grouped_draft, grouped_trial, patients }
 import ./main { play }
+import ./panel
+import ./rounds
 import ./studies { Plan }
 
 with scenarios
@@ -114,5 +116,121 @@ test "groups that were typed before round 1 opened are refused, and can be disca
     tab.click("Discard the change to the groups")
     tab.click("Save")
     expect trial.plan() == Plan { title: "Trips" }
+  })
+}
+
+// ## Who is in which
+
+// What each panelist is told is their own group.
+fn own_groups(trial: Trial) -> List<Text> {
+  trial.panel.map(panelist => panelist.send(Server.studies.overview(trial.id)).my_group else "-")
+}
+
+test "renaming a group keeps its people, and removing it leaves them with none" {
+  play(() => {
+    trial = grouped_draft(["Walk."], [("Doctors", 1), ("Patients", 1), ("Carers", 2)])
+    trial.set_criteria(named(["Clinicians", "Patients"]))
+    expect own_groups(trial) == ["Clinicians", "Patients", "-", "-"]
+    trial.set_criteria(named(["Patients", "Clinicians", "Carers"]))
+    expect own_groups(trial) == ["Patients", "Clinicians", "-", "-"]
+    trial.set_criteria(named([]))
+    expect trial.lead.send(Server.panel.list(trial.id))
+      .all(it => it.group is none and not it.may_move)
+  })
+}
+
+test "an invitation or a move from an old screen needs one of the study's groups" {
+  play(() => {
+    trial = grouped_draft(["Walk."], [("Clinicians", 1), ("Patients", 0), ("Carers", 0)])
+    expect trial.lead.send(Server.panel.invite(trial.id, "zed@example.com")) fails e
+      and e.message == "This study has groups, so choose one for the people that you invite."
+
+    trial.set_criteria(each(named(["Clinicians", "Patients"]), named([])))
+    expect trial.lead.send(Server.panel.invite(trial.id, "zed@example.com", 2)) fails e
+      and e.message == "That group has been removed."
+    expect trial.move("p0", 2) fails e and e.message == "That group has been removed."
+    expect trial.lead.send(Server.panel.list(trial.id)).size == 1
+  })
+}
+
+test "the panel screen has each person's group and each group's size" with test_tabs {
+  play(() => {
+    trial = draft_trial(["Walk."])
+    tab = trial.lead_tab("/panel")
+    expect not tab.is_visible("Their group") and not tab.is_visible("Group")
+    expect trial.panelist_tab(0).count(css(".my-group")) == 0
+
+    trial.set_criteria(named(["Clinicians", "Patients"]))
+    tab.reload()
+    expect tab.texts(css(".group-sizes dt")) == ["Clinicians", "Patients", "No group"]
+    expect tab.texts(css(".group-sizes dd")) == ["0", "0", "3"]
+
+    tab.type("Group of bo", "Patients")
+    tab.type("Experts to invite", "cy <cy@example.com>\nzed <zed@example.com>")
+    tab.type("Their group", "Clinicians")
+    tab.click("Invite")
+    expect tab.texts(css(".group-sizes dd")) == ["2", "1", "1"]
+    expect ["bo", "cy", "di", "zed"].map(name => tab.value("Group of {name}"))
+      == ["1", "0", "", "0"]
+    expect trial.panelist_tab(0).texts(css(".my-group")) == ["Your group: Patients"]
+
+    trial.leave([0, 2])
+    expect becomes_true(5s, () => tab.texts(css(".group-sizes dd")) == ["2", "0"])
+    tab.click("Invite bo again")
+    expect tab.texts(css(".group-sizes dd")) == ["2", "1"]
+  })
+}
+
+test "someone can be moved until they answer, and not by leaving and coming back" with test_tabs {
+  play(() => {
+    trial = grouped_trial(["Walk."], 3, 4)
+    (ann, bo) = (5, 6)
+    trial.answer(ann, 1, 2)
+    tab = trial.lead_tab("/panel")
+    expect tab.texts(css(".fixed-group")) == ["Patients"] and not tab.is_visible("Group of p5")
+    tab.type("Group of p6", "Clinicians")
+    trial.answer(bo, 1, 9)
+    refusal = "p5@example.com has already answered in another group, and can't be moved."
+    expect trial.move("p5", clinicians) fails e and e.message == refusal
+
+    trial.leave([ann])
+    wait(1m)
+    (since, lines) = (checkpoint(), "zed@example.com\np5@example.com")
+    before = trial.lead.send(Server.panel.list(trial.id))
+    expect trial.move("p5", clinicians) fails e and e.message == refusal
+    expect trial.lead.send(Server.panel.invite(trial.id, lines, clinicians)) fails e
+      and e.message == refusal
+    wait(1m)
+    expect trial.lead.send(Server.panel.list(trial.id)) == before
+    expect since.outgoing_calls("MAIL").is_empty()
+
+    trial.lead.send(Server.panel.invite(trial.id, lines, patients))
+    expect own_groups(trial)[ann..] == ["Patients", "Clinicians"]
+  })
+}
+
+test "an answer fixes its giver's group in later rounds too, but in no other study" {
+  play(() => {
+    trial = grouped_trial(["Walk."], 3, 3)
+    trial.answer(0, 1, 8)
+    trial.next_round()
+    expect trial.lead.send(Server.panel.invite(trial.id, "P0@EXAMPLE.COM", patients)) fails e
+      and e.message.starts_with("P0@EXAMPLE.COM has already answered")
+
+    other = grouped_draft(["Swim."], [("Clinicians", 0), ("Patients", 0)])
+    other.lead.send(Server.panel.invite(other.id, "p0 <p0@example.com>", clinicians))
+    other.move("p0", patients)
+    expect trial.panel[0].send(Server.studies.mine()).map(it => it.study.my_group else "-")
+      == ["Patients", "Clinicians"]
+  })
+}
+
+test "nobody is moved once the study has finished" {
+  play(() => {
+    trial = grouped_trial(["Walk."], 3, 3)
+    trial.close_round()
+    trial.lead.send(Server.rounds.finish(trial.id, 1))
+    expect trial.move("p0", patients) fails e and e.message == "This study has finished."
+    expect trial.lead.send(Server.panel.list(trial.id)).all(it => not it.may_move)
   })
 }

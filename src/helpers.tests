@@ -6,7 +6,8 @@ import ../share/consensus { Criteria, Rating }
 import ./account { signed_in }
 import ./answers
 import ./closing
-import ./panel { seated }
+import ./groups { named }
+import ./panel { seat_id, seated }
 import ./results
 import ./rounds
 import ./state { Opinion, Reason }
@@ -29,6 +30,37 @@ pub fn open_trial(wordings: [Str], panel_size: Int = 3) -> Trial {
   trial = draft_trial(wordings, panel_size)
   trial.open_round()
   trial
+}
+
+// Each group has a name and a size. The panel is in their order, and is named p0, p1 and so on.
+pub fn grouped_draft(wordings: [Str], groups: [(Str, Int)]) -> Trial {
+  var trial = draft_trial(wordings, panel_size: 0)
+  trial.set_criteria(named(groups.map(group => group.0)))
+  for group, (_, size) in groups {
+    for _ in 0..size {
+      trial.panel.push(seated(trial.lead, trial.id, "p{trial.panel.size}", group: group))
+    }
+  }
+
+  trial
+}
+
+pub const clinicians = 0
+pub const patients = 1
+
+// Round 1 is open, and the groups are Clinicians and Patients.
+pub fn grouped_trial(wordings: [Str], clinician_count: Int, patient_count: Int) -> Trial {
+  trial = grouped_draft(wordings, [("Clinicians", clinician_count), ("Patients", patient_count)])
+  trial.open_round()
+  trial
+}
+
+pub fn Trial.move(self, name: Str, group: Int) {
+  @lead.send(Server.panel.move(@id, seat_id(@lead, @id, name), group))
+}
+
+pub fn Trial.leave(self, panelists: [Int]) {
+  for panelist in panelists { @panel[panelist].send(Server.panel.leave(@id)) }
 }
 
 pub fn Trial.plan(self) -> Plan { @lead.send(Server.studies.plan(@id)) }

@@ -4,12 +4,13 @@ import fields
 import server/backend { After, Staff, Tx, User }
 import server/members
 import server/password_reset
+import ../share/consensus { Criteria }
 import ./access
 import ./account_mail
 import ./invitees { Invitee }
 import ./panel_mail
 import ./roles
-import ./state { database, Seat, State }
+import ./state { database, Seat, State, Study }
 
 const max_panel_size = 100
 
@@ -23,6 +24,8 @@ pub data Panelist {
   name: Text,
   email: Text,
   standing: Standing,
+  group: Int?,
+  may_move: Bool,
   answered: Int,
   asked: Int,
 }
@@ -31,13 +34,16 @@ pub Panelist is fields.Fields
 
 export query list(user: User, id: Text) -> List<Panelist> {
   db = database.state()  // A query that takes the State itself can't read the accounts.
-  round = access.study_to_lead(db, user, id).round
+  Study { criteria, stage, round, .. } = access.study_to_lead(db, user, id)
+  may_regroup = not criteria.groups.is_empty() and stage is not :finished
   asked = db.asked_in(id, round)
   db.seats_of(id).map(((member_id, seat)) => Panelist {
     id: member_id,
     name: seat.name,
     email: seat.email,
     standing: standing(seat, database.members().get(member_id)),
+    group: seat.group,
+    may_move: may_regroup and not db.has_answered(member_id, id),
     answered: db.answer_count(id, asked, round, member_id),
     asked: asked.size,
   })
@@ -50,19 +56,25 @@ fn standing(seat: Seat, account: members.Member?) -> Standing {
 }
 
 // Seats a person for each line. Those who have no password yet are mailed a link to choose one, so
-// inviting them again sends a new link.
-export mutation invite(_: Staff, id: Text, lines: Text) -> After<Invitations, ()> {
+// inviting them again sends a new link. If the study has groups, they're all put in `group`.
+export mutation invite(
+  _: Staff,
+  id: Text,
+  lines: Text,
+  group: Int? = none,
+) -> After<Invitations, ()> {
   account_mail.check_can_send()
-  After(Invitations { id, lines })
+  After(Invitations { id, lines, group })
 }
 
-data Invitations { id: Text, lines: Text }
+data Invitations { id: Text, lines: Text, group: Int? }
 
 Invitations is backend.Change {
   fn save(self, lead: Staff, edit db: State, edit tx: Tx) {
     study = access.study_to_lead(db, User.of_staff(lead), @id)
     if study.lead_id != tx.user_id { panic("a change is made for its caller") }
     if study.stage is :finished { fail calls.invalid("This study has finished.") }
+    check_group(study.criteria, @group)
     listed = invitees.parse(@lines)
     check_panel_size(listed.size)
 
@@ -83,16 +95,38 @@ Invitations is backend.Change {
         fail calls.invalid("You can't be on the panel of a study that you lead.", field: "lines")
       }
 
+      check_may_join(db, @id, member_id, invitee.email, @group)
       if not db.is_on_panel(member_id, @id) {
         panel_mail.send(edit tx, :seated, @id, study.round, [member_id])
       }
 
       // The address may have had another account, whose invitation was withdrawn.
       for (holder, _) in db.seats_at(@id, invitee.email) { vacate(edit db, @id, holder) }
-      db.seats.put((@id, member_id), Seat { name: invitee.name, email: invitee.email })
+      db.seats.put((@id, member_id), Seat {
+        name: invitee.name,
+        email: invitee.email,
+        group: @group,
+      })
     }
 
     check_panel_size(db.panelists_of(@id).size)
+  }
+}
+
+// The groups may have changed since the lead's screen was drawn.
+fn check_group(criteria: Criteria, group: Int?) {
+  if group is none and not criteria.groups.is_empty() {
+    fail calls.invalid("This study has groups, so choose one for the people that you invite.")
+  }
+
+  if group is not none and criteria.group_name(group) is none {
+    fail calls.invalid("That group has been removed.")
+  }
+}
+
+fn check_may_join(db: State, id: Str, member_id: Str, email: Str, group: Int?) {
+  if db.group_of(member_id, id) != group and db.has_answered(member_id, id) {
+    fail calls.invalid("{email} has already answered in another group, and can't be moved.")
   }
 }
 
@@ -124,6 +158,15 @@ fn account_for(lead: Staff, edit db: State, edit tx: Tx, invitee: Invitee) -> Te
   member.id
 }
 
+export mutation move(user: User, edit db: State, id: Text, panelist_id: Text, group: Int) {
+  study = access.study_to_lead(db, user, id)
+  if study.stage is :finished { fail calls.invalid("This study has finished.") }
+  seat = find_seat(db, id, panelist_id)
+  check_group(study.criteria, group)
+  check_may_join(db, id, panelist_id, seat.email, group)
+  db.seats.put((id, panelist_id), Seat { ..seat, group })
+}
+
 export mutation remove(user: User, edit db: State, id: Text, panelist_id: Text) {
   _ = access.study_to_lead(db, user, id)
   vacate(edit db, id, panelist_id)
@@ -135,6 +178,10 @@ export mutation leave(user: User, edit db: State, id: Text) {
 }
 
 fn vacate(edit db: State, id: Str, panelist_id: Str) {
-  seat = db.seats.get((id, panelist_id)) else fail calls.not_found("They aren't on this panel.")
+  seat = find_seat(db, id, panelist_id)
   db.seats.put((id, panelist_id), Seat { ..seat, is_active: false })
+}
+
+fn find_seat(db: State, id: Str, panelist_id: Str) -> Seat {
+  db.seats.get((id, panelist_id)) else fail calls.not_found("They aren't on this panel.")
 }

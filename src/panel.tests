@@ -11,9 +11,9 @@ import ./studies { Plan }
 with scenarios
 
 // Invites someone new to a panel, and has them choose a password.
-pub fn seated(lead: TestClient, id: Str, name: Str) -> TestClient {
+pub fn seated(lead: TestClient, id: Str, name: Str, group: Int? = none) -> TestClient {
   since = checkpoint()
-  lead.send(Server.panel.invite(id, "{name} <{name}@example.com>"))
+  lead.send(Server.panel.invite(id, "{name} <{name}@example.com>", group))
   anonymous().send(Server.reset.set_password(mailed_code(name, since), "a-password"))
   signed_in(name)
 }

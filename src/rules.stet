@@ -56,6 +56,12 @@ pub State is saved_state.Stored {
     )
     proved require kept_seats
 
+    kept_groups = tx.keeps_rule(
+      "nobody's group changes once they've answered",
+      groups_stay_once_answered(before, after),
+    )
+    proved require kept_groups
+
     kept_criteria = tx.keeps_rule(
       "the threshold is fixed once the first round has opened, and so are the groups",
       criteria_are_fixed(before, after),
@@ -227,6 +233,16 @@ fn seats_are_kept(before: State, after: State) -> Bool {
     seat = new_seat else return before.is_at(key.0, :draft) and not after.is_at(key.0, :rating)
     if not after.is_at(key.0, :finished) { return true }
     old_seat is some(previous) and seat == Seat { ..previous, is_active: false }
+  })
+}
+
+// Answers are counted in their giver's group, so moving someone would show how they had rated. A
+// draft has no answers.
+fn groups_stay_once_answered(before: State, after: State) -> Bool {
+  after.seats.all_changes(before.seats, (key, old_seat, new_seat) => {
+    old_seat?.group == new_seat?.group
+      or before.is_at(key.0, :draft)
+      or not after.has_answered(key.1, key.0)
   })
 }
 

@@ -62,7 +62,8 @@ pub StatementIndexes is store.Indexes<(Text, Text), Statement> {
 }
 
 // A place on a panel. It stays when its holder leaves, since their ratings still count.
-pub data Seat { name: UserName, email: Text, is_active: Bool = true }
+// `group` is the id of one of the study's groups.
+pub data Seat { name: UserName, email: Text, is_active: Bool = true, group: Int? = none }
 
 pub data SeatIndexes { holder: store.Index<Text> }
 
@@ -108,6 +109,13 @@ pub data Answer { wording: Wording, opinion: Private<Opinion> }
 // A question's key, and then the panelist.
 pub type AnswerKey = (Text, Text, Int, Text)
 
+// `giver` finds a panelist's answers in a study.
+pub data AnswerIndexes { giver: store.Index<(Text, Text)> }
+
+pub AnswerIndexes is store.Indexes<AnswerKey, Answer> {
+  fn add_keys(edit self, key: AnswerKey, _answer: Answer) { @giver.add((key.0, key.3)) }
+}
+
 // What a round found about one statement. It says nothing of who gave what.
 pub data Outcome { opinions: List<Opinion>, dropouts: Dropouts }
 
@@ -131,7 +139,7 @@ pub type State {
   pub seats: store.Table<(Text, Text), Seat, store.InMemory, SeatIndexes> = store.Table(),
   pub rounds: store.Table<(Text, Int), Round> = store.Table(),  // by study and number
   pub questions: store.Table<QuestionKey, Wording, store.InMemory, QuestionIndexes> = store.Table(),
-  pub answers: store.Table<AnswerKey, Answer> = store.Table(),
+  pub answers: store.Table<AnswerKey, Answer, store.InMemory, AnswerIndexes> = store.Table(),
   pub outcomes: store.Table<QuestionKey, Outcome> = store.Table(),
 }
 
@@ -226,6 +234,18 @@ pub fn State.is_on_any_panel(self, user_id: Str) -> Bool {
   claim result == any study_id: Text { @seats.row((study_id, user_id))?.is_active == true }
 
   @seats.count_by(it => it.holder, user_id) > 0
+}
+
+pub fn State.group_of(self, user_id: Str, study_id: Str) -> Int? {
+  @seats.get((study_id, user_id))?.group
+}
+
+pub fn State.has_answered(self, user_id: Str, study_id: Str) -> Bool {
+  claim result == any key: AnswerKey {
+    key.0 == study_id and key.3 == user_id and @answers.row(key) is not none
+  }
+
+  @answers.count_by(it => it.giver, (study_id, user_id)) > 0
 }
 
 // Every seat that a study has had, each with its holder's id.

@@ -170,6 +170,24 @@ test "a finished study's seats can only be vacated" {
     == true
 }
 
+fn regroup(edit current: State, user_id: Str, group: Int?, is_active: Bool = true) {
+  current.seats.put(("s", user_id), Seat { ..seat(is_active, "{user_id}@example.com"), group })
+}
+
+test "nobody's group changes once they've answered" {
+  var before = sample(each(Stage.rating, Stage.reviewing))
+  for user_id in ["bo", "cy"] {
+    regroup(edit before, user_id, 0, is_active: each(true, false))
+  }
+
+  expect broken_rule(before, "ann", 0, current => regroup(edit current, "cy", 1)) is none
+  expect broken_rule(before, "ann", 0, current => regroup(edit current, "bo", 0)) is none
+
+  group = each(some(1), none)
+  expect broken_rule(before, "ann", 0, current => regroup(edit current, "bo", group))
+    == "nobody's group changes once they've answered"
+}
+
 test "the threshold is fixed once the first round has opened, and so are the groups" {
   criteria = each(Criteria { threshold: 60 }, Criteria { quorum: 2 }, named(["Carers", "Patients"]))
   revised = Study { ..led_by("ann"), criteria }

@@ -5,7 +5,7 @@ import ../share/consensus { Criteria }
 import ./access
 import ./account
 import ./groups
-import ./state { Briefing, Stage, State, Study, Title }
+import ./state { Briefing, Seat, Stage, State, Study, Title }
 
 // What the lead decides before the first round.
 pub data Plan { title: Title, briefing: Briefing = "", criteria: Criteria = Criteria {} }
@@ -14,8 +14,16 @@ fn Plan.of(study: Study) -> Plan {
   Plan { title: study.title, briefing: study.briefing, criteria: study.criteria }
 }
 
-// What everyone in a study may know about it.
-pub data Overview { key id: Text, plan: Plan, lead: Text, is_lead: Bool, stage: Stage, round: Int }
+// What everyone in a study may know about it, and the name of the user's own group.
+pub data Overview {
+  key id: Text,
+  plan: Plan,
+  lead: Text,
+  is_lead: Bool,
+  stage: Stage,
+  round: Int,
+  my_group: Text?,
+}
 
 fn describe(db: State, user: User, id: Str) -> Overview {
   study = access.study_to_view(db, user, id)
@@ -26,6 +34,7 @@ fn describe(db: State, user: User, id: Str) -> Overview {
     is_lead: access.leads(user, study),
     stage: study.stage,
     round: study.round,
+    my_group: study.criteria.group_name(db.group_of(user.id, id)),
   }
 }
 
@@ -69,7 +78,17 @@ export mutation revise(user: User, edit db: State, id: Text, change: Edit<Plan>)
 
   if briefing != study.briefing { check_briefing_may_change(study) }
   db.studies.put(id, Study { ..study, title, briefing, criteria })
+  if study.stage is :draft { empty_removed_groups(edit db, id, criteria) }
   Plan { title, briefing, criteria }
+}
+
+fn empty_removed_groups(edit db: State, id: Str, criteria: Criteria) {
+  for key in db.seats.all().under(id).keys() {
+    if db.seats.get(key) is some(seat) and seat.group is not none
+        and criteria.group_name(seat.group) is none {
+      db.seats.put(key, Seat { ..seat, group: none })
+    }
+  }
 }
 
 fn check_briefing_may_change(study: Study) {

@@ -2,6 +2,7 @@
 import extra/data_table
 import widgets/dialog
 import widgets/toasts
+import ../../share/consensus { Criteria, Group }
 import ../../src/panel { Panelist, Standing }
 import ../../src/studies
 import ./study_layout { StudyLayout }
@@ -9,13 +10,15 @@ import ./study_layout { StudyLayout }
 view PanelScreen(id: Text) at "/studies/{id}/panel" in StudyLayout {
   live study = await Server.studies.overview(id)
   live panelists = await Server.panel.list(id)
+  live criteria = @study.plan.criteria
   live columns = [
     data_table.column("name", "Name"),
     data_table.column("email", "Email"),
+    data_table.column("group", "Group", sortable: false),
     data_table.column("standing", "Status"),
     data_table.column("answered", "Answered in round {max(@study.round, 1)}"),
     data_table.actions_column("Actions", width: 220),
-  ]
+  ].filter(column => column.field != "group" or not @criteria.groups.is_empty())
   live table = data_table.table(
     @panelists,
     panelist => panelist.id,
@@ -25,9 +28,13 @@ view PanelScreen(id: Text) at "/studies/{id}/panel" in StudyLayout {
   )
 
   <p class="muted">"Only you can see this list. Panelists aren't told who else is on the panel."</p>
+  if not @criteria.groups.is_empty() {
+    <GroupSizes groups={@criteria.groups} panelists={@panelists}/>
+  }
   <data_table.Table table={@table} label="Panel" empty="Nobody has been invited yet.">
     view cell(panelist, field) {
       match field {
+        "group" => <GroupChoice id={id} panelist={panelist} criteria={@criteria}/>
         "standing" => <StandingLabel standing={panelist.standing}/>
         "answered" => if panelist.asked == 0 {
           "–"
@@ -43,7 +50,42 @@ view PanelScreen(id: Text) at "/studies/{id}/panel" in StudyLayout {
       }
     }
   </data_table.Table>
-  if @study.stage is not :finished { <InviteForm id={id}/> }
+  if @study.stage is not :finished { <InviteForm id={id} groups={@criteria.groups}/> }
+}
+
+view GroupSizes(groups: List<Group>, panelists: List<Panelist>) {
+  live seated = panelists.filter(panelist => panelist.standing is not :left)
+  live ungrouped = @seated.count(panelist => panelist.group is none)
+
+  <dl class="stats group-sizes">
+    for group in groups {
+      <div>
+        <dt>{group.name}</dt>
+        <dd>"{@seated.count(panelist => panelist.group == group.id)}"</dd>
+      </div>
+    }
+    if @ungrouped > 0 { <div><dt>"No group"</dt><dd class="warning">"{@ungrouped}"</dd></div> }
+  </dl>
+}
+
+view GroupChoice(id: Text, panelist: Panelist, criteria: Criteria) {
+  live pending = Server.panel.move.pending.last_where(call => call.args.panelist_id == panelist.id)
+  live chosen = if @pending is some(call) { some(call.args.group) } else { panelist.group }
+
+  if panelist.may_move {
+    <select
+      aria-label="Group of {panelist.name}"
+      value={@chosen}
+      on.change={if value is some(group) { Server.panel.move(id, panelist.id, group) }}
+    >
+      if @chosen is none { <option value="">"No group"</option> }
+      for group in criteria.groups {
+        <option value="{group.id}">{group.name}</option>
+      }
+    </select>
+  } else {
+    <span class="fixed-group">{criteria.group_name(panelist.group) else "No group"}</span>
+  }
 }
 
 view StandingLabel(standing: Standing) {
@@ -59,7 +101,7 @@ view SeatButtons(id: Text, panelist: Panelist, may_invite: Bool) {
   action invite_again() {
     skip if running
 
-    await Server.panel.invite(id, "{panelist.name} <{panelist.email}>")
+    await Server.panel.invite(id, "{panelist.name} <{panelist.email}>", panelist.group)
     toasts.show("{panelist.name} has been invited again.", kind: :success)
   }
 
@@ -95,7 +137,7 @@ view SeatButtons(id: Text, panelist: Panelist, may_invite: Bool) {
   </span>
 }
 
-view InviteForm(id: Text) {
+view InviteForm(id: Text, groups: List<Group>) {
   <form
     class="card roomy"
     key={id}
@@ -111,6 +153,18 @@ view InviteForm(id: Text) {
     <p class="muted">
       "Put a name and an email address on each line. Anyone who is new here is mailed a link to choose a password."
     </p>
+    if not groups.is_empty() {
+      <label>
+        "Their group"
+        <select name="group" required>
+          <option value="">"Choose a group"</option>
+          for group in groups {
+            <option value="{group.id}">{group.name}</option>
+          }
+        </select>
+      </label>
+      <p class="muted">"You can move someone until they first save an answer."</p>
+    }
     <div><button class="primary">"Invite"</button></div>
   </form>
 }

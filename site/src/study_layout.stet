@@ -10,7 +10,11 @@ pub view StudyLayout(id: Text, children: view()) at "/studies/{id}" in Shell {
   <title>{@study.plan.title}</title>
   <div class="study-header">
     <h1>{@study.plan.title}</h1>
-    <p class="row muted"><StageBadge study={@study}/>"Led by {@study.lead}"</p>
+    <p class="row muted">
+      <StageBadge study={@study}/>
+      "Led by {@study.lead}"
+      if @study.my_group is some(name) { <strong class="my-group">"Your group: {name}"</strong> }
+    </p>
     <nav class="sections" aria-label="This study">
       <a href="/studies/{id}" aria-current={if @section == "" { "page" }}>
         "Overview"
