@@ -41,3 +41,22 @@ fn tidy(typed: Str) -> GroupName {
 }
 
 fn reading(name: Str) -> Text { unicode.nfc(unicode.fold_full(wordings.reading(name))) }
+
+// What keeps a round from opening, a sentence for each thing. `panel` has each panelist's group.
+pub fn shortfalls(criteria: Criteria, panel: [Int?]) -> List<Text> {
+  var missing = List<Text>()
+  ungrouped = panel.count(group => group is none)
+  if ungrouped > 0 and not criteria.groups.is_empty() {
+    missing.push("{ungrouped.with_noun("panelist has", "panelists have")} no group.")
+  }
+
+  for group in criteria.groups {
+    size = panel.count(id => id == group.id)
+    if size < criteria.quorum {
+      people = size.with_noun("person", "people")
+      missing.push("The group “{group.name}” has {people}, and needs at least {criteria.quorum}.")
+    }
+  }
+
+  missing
+}

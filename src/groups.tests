@@ -1,10 +1,10 @@
-import calls { Edit }
+import calls { Edit, Seen }
 import test_tabs { css }
 import server/scenarios { becomes_true, checkpoint, wait }
 import ./account { signed_in }
 import ./helpers { Trial, clinicians, draft_trial, grouped_draft, grouped_trial, patients }
 import ./main { play }
-import ./panel
+import ./panel { seated }
 import ./rounds
 import ./studies { Plan }
 
@@ -232,5 +232,81 @@ test "nobody is moved once the study has finished" {
     trial.lead.send(Server.rounds.finish(trial.id, 1))
     expect trial.move("p0", patients) fails e and e.message == "This study has finished."
     expect trial.lead.send(Server.panel.list(trial.id)).all(it => not it.may_move)
+  })
+}
+
+// ## Opening a round
+
+test "round 1 opens once everyone has a group and each is large enough, and fixes the groups"
+    with test_tabs {
+  play(() => {
+    trial = draft_trial(["Walk."], panel_size: 6)
+    _ = seated(trial.lead, trial.id, "hal")
+    trial.set_criteria(named(["Clinicians", "Patients"]))
+    for name in ["bo", "cy", "di", "ed", "flo"] { trial.move(name, clinicians) }
+    expect trial.open_round() fails e
+      and e.message
+        == "2 panelists have no group. The group “Patients” has 0 people, and needs at least 3."
+
+    for name in ["gus", "hal"] { trial.move(name, patients) }
+    too_small = "The group “Patients” has 2 people, and needs at least 3."
+    expect trial.open_round() fails e and e.message == too_small
+    tab = trial.lead_tab()
+    expect tab.is_visible(too_small) and not tab.is_visible("Open round 1")
+    expect tab.is_visible("Invite the panel. It has 7 so far, and needs at least 3 in each group.")
+
+    trial.move("flo", patients)
+    tab.reload()
+    tab.click("Open round 1")
+    expect tab.has_text(css("dialog"), "This fixes the groups and the threshold at 75%")
+    tab.click("Open it")
+    tab.click("Settings")
+    expect tab.has_text(css(".fixed-groups"), "The groups are Clinicians and Patients.")
+    expect not tab.is_visible("Add a group") and tab.count(css(".unsaved-groups")) == 0
+
+    if each(false, true) { trial.close_round() }
+    for criteria in [
+      named(["Clinicians", "Patients", "Carers"]),
+      named(["Doctors", "Patients"]),
+      named([]),
+    ] {
+      expect trial.set_criteria(criteria) fails e
+        and e.message == "The groups were fixed when round 1 opened, so nothing was saved."
+    }
+  })
+}
+
+test "one panelist with no group holds up round 1, unless they've left" {
+  play(() => {
+    trial = grouped_draft(["Walk."], [("Clinicians", 3), ("Patients", 3), ("Carers", 1)])
+    trial.set_criteria(named(["Clinicians", "Patients"]))
+    expect trial.open_round() fails e and e.message == "1 panelist has no group."
+    trial.leave([6])
+    trial.open_round()
+    expect trial.lead.send(Server.panel.invite(trial.id, "p6@example.com")) fails e
+      and e.message.starts_with("This study has groups")
+  })
+}
+
+test "a later round waits until each group is large enough again" with test_tabs {
+  play(() => {
+    trial = grouped_trial(["Walk."], 4, 3)
+    trial.leave([5, 6])
+    trial.close_round()
+    too_small = "The group “Patients” has 1 person, and needs at least 3."
+    expect trial.open_round() fails e and e.message == too_small
+    expect trial.lead_tab().is_visible(too_small)
+    trial.lead.send(Server.panel.invite(trial.id, "p5@example.com\nzed@example.com", patients))
+    trial.open_round()
+  })
+}
+
+test "round 1 doesn't fix groups that the lead hasn't seen" {
+  play(() => {
+    trial = grouped_draft(["Walk."], [("Clinicians", 3), ("Patients", 3)])
+    seen = trial.lead.send(Server.rounds.next(trial.id)).agenda
+    trial.set_criteria(named([]))
+    expect trial.lead.send(Server.rounds.open(trial.id, Seen.of(seen))) fails e
+      and e.code == "changed_elsewhere"
   })
 }

@@ -4,6 +4,7 @@ import time
 import server/backend { Tx, User }
 import ../share/consensus { Criteria }
 import ./access
+import ./groups
 import ./panel_mail
 import ./state { QuestionKey, Round, State, Study }
 
@@ -47,9 +48,12 @@ fn plan_next(db: State, id: Str, study: Study) -> NextRound {
         or (statement.again_in == study.round + 1 and db.is_flagged(id, study, statement_id))
     })
     .map(((statement_id, statement)) => AgendaItem { id: statement_id, wording: statement.wording })
-  panel_size = db.panelists_of(id).size
+  panel = db.panelists_of(id).map(panelist => db.group_of(panelist, id))
+  (panel_size, shortfalls) = (panel.size, groups.shortfalls(study.criteria, panel))
   obstacle: Text? = if items.is_empty() {
     "No statement is waiting to be rated."
+  } else if not shortfalls.is_empty() {
+    shortfalls.join(" ")
   } else if panel_size < study.criteria.quorum {
     "The panel needs at least {study.criteria.quorum} people, since no fewer can settle a statement."
   } else {

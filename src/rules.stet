@@ -130,6 +130,11 @@ pub State is saved_state.Stored {
     )
     proved require kept_authors
 
+    tx.guard_rule(
+      "in a study that has groups, only someone in one of them answers",
+      answers_are_in_groups(before, after),
+    )
+
     kept_timing = tx.keeps_rule(
       "an answer is only given while its round is open",
       answers_are_in_time(before, after),
@@ -379,6 +384,14 @@ fn questions_are_statements(before: State, after: State) -> Bool {
 fn answers_are_own(before: State, after: State, user_id: Str) -> Bool {
   after.answers.all_changes(before.answers, (key, _, answer) => {
     key.3 == user_id and before.is_on_panel(user_id, key.0) and answer?.opinion.owner == user_id
+  })
+}
+
+// Any other answer would be in the whole panel's spread, and would count toward no verdict.
+fn answers_are_in_groups(before: State, after: State) -> Bool {
+  after.answers.all_changes(before.answers, (key, _, _) => {
+    criteria = after.studies.get(key.0)?.criteria else return false
+    criteria.groups.is_empty() or criteria.group_name(after.group_of(key.3, key.0)) is not none
   })
 }
 

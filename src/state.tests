@@ -396,6 +396,19 @@ test "only a panelist answers, for themselves, and no answer is deleted" {
   })
 }
 
+test "in a study that has groups, only someone in one of them answers" {
+  var before = sample(:rating)
+  _ = before.studies.update("s", study => { study.criteria = named(["Carers", "Patients"]) })
+  group = each(some(1), some(2), none)
+  regroup(edit before, "cy", group)
+  broken = broken_rule(before, "cy", 0, current => answer(edit current, "cy"))
+  if group == 1 {
+    expect broken is none
+  } else {
+    expect broken == "in a study that has groups, only someone in one of them answers"
+  }
+}
+
 test "an answer is only given while its round is open" {
   stage = each(Stage.reviewing, Stage.finished)
   expect breaks(

@@ -30,6 +30,9 @@ pub view NextRound(id: Text) {
 }
 
 view SetUp(id: Text, next: rounds.NextRound) {
+  live criteria = next.agenda.criteria
+  live where_needed = if @criteria.groups.is_empty() { "" } else { " in each group" }
+
   <h2>"Get ready for round 1"</h2>
   <ol class="set-up">
     <li>
@@ -38,10 +41,13 @@ view SetUp(id: Text, next: rounds.NextRound) {
     </li>
     <li>
       <a href="/studies/{id}/panel">"Invite the panel."</a>
-      " It has {next.panel_size} so far, and needs at least {next.agenda.criteria.quorum}."
+      " It has {next.panel_size} so far, and needs at least {@criteria.quorum}{@where_needed}."
     </li>
     <li>"Come back here to open the round."</li>
   </ol>
+  if not @criteria.groups.is_empty() and next.obstacle is some(missing) {
+    <p class="alert">{missing}</p>
+  }
 }
 
 view Ready(id: Text, next: rounds.NextRound) {
@@ -69,8 +75,9 @@ view OpenForm(id: Text, agenda: Agenda) {
   action open(due: time.Date?, note: rounds.Note) {
     skip if running
 
+    groups = if agenda.criteria.groups.is_empty() { "" } else { "the groups and " }
     detail: Text = if agenda.round == 1 {
-      "This fixes the threshold at {agenda.criteria.threshold}% for the whole study. The panel will be mailed, and the statements and the briefing can't change until you close the round."
+      "This fixes {groups}the threshold at {agenda.criteria.threshold}% for the whole study. The panel will be mailed, and the statements and the briefing can't change until you close the round."
     } else {
       "The panel will be mailed, and the statements and the briefing can't change until you close it."
     }
