@@ -132,6 +132,18 @@ pub proof fn rewording_hides_nobody(
   )
 }
 
+// The verdict of a panel whose groups reached these. With none to go by, it's open.
+pub fn joint_verdict(verdicts: [Verdict]) -> Verdict {
+  first = verdicts.first() else return :open
+  if verdicts.all(verdict => verdict == first) { first } else { :open }
+}
+
+// The warning on an agreement whose groups raise these.
+pub fn joint_warning(warnings: [Warning?]) -> Warning? {
+  if warnings.has(some(:dropouts)) { return :dropouts }
+  if warnings.has(some(:reworded)) { :reworded } else { none }
+}
+
 // A share as text. It's rounded down, so that one which misses the threshold never seems to meet
 // it.
 pub fn percent(count: Int, total: Int) -> Text {

@@ -1,10 +1,28 @@
 // Turns the signed answers to one statement into a round's unsigned outcome.
-import ../share/consensus { Dropouts, Tally }
-import ./state { Opinion, Outcome }
+import ../share/consensus { Criteria, Dropouts, Group, Tally }
+import ./state { GroupOutcome, Opinion, Outcome }
 
-pub data Vote { panelist: Text, round: Int, wording: Text, opinion: Opinion }
+pub data Vote { panelist: Text, round: Int, wording: Text, opinion: Opinion, group: Int? = none }
 
-// `votes` are from this round and every earlier one, in any order.
+// Counts the whole panel, and then each group by itself. `votes` are from this round and every
+// earlier one, in any order.
+pub fn count_by_group(votes: [Vote], round: Int, wording: Str, criteria: Criteria) -> Outcome {
+  Outcome { opinions, dropouts, .. } = take count(votes, round, wording)
+  counted = criteria.groups.map(group => count_group(votes, round, wording, group))
+  too_few = counted.filter(group => group.ratings.size < criteria.quorum).map(group => group.name)
+  Outcome { opinions, dropouts, groups: if too_few.is_empty() { counted } else { [] }, too_few }
+}
+
+fn count_group(votes: [Vote], round: Int, wording: Str, group: Group) -> GroupOutcome {
+  outcome = count(votes.filter(vote => vote.group == group.id), round, wording)
+  GroupOutcome {
+    name: group.name,
+    ratings: outcome.opinions.map(opinion => opinion.rating),
+    dropouts: outcome.dropouts,
+  }
+}
+
+// Counts these votes together, whatever their groups.
 pub fn count(votes: [Vote], round: Int, wording: Str) -> Outcome {
   claim has_the_opinions(result.opinions, votes, round, wording)
   claim has_the_dropouts(result.dropouts, votes, round, wording)

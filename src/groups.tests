@@ -1,6 +1,7 @@
 import calls { Edit, Seen }
 import test_tabs { css }
 import server/scenarios { becomes_true, checkpoint, wait }
+import ../share/consensus { Tally }
 import ./account { signed_in }
 import ./helpers { Trial, clinicians, draft_trial, grouped_draft, grouped_trial, patients }
 import ./main { play }
@@ -206,6 +207,10 @@ test "someone can be moved until they answer, and not by leaving and coming back
 
     trial.lead.send(Server.panel.invite(trial.id, lines, patients))
     expect own_groups(trial)[ann..] == ["Patients", "Clinicians"]
+    trial.rate(1, [8, 8, 0, 5, 5])
+    trial.close_round()
+    expect trial.finding(1).groups.map(group => group.tally)
+      == [Tally { agree: 3 }, Tally { disagree: 1, unsure: 2 }]
   })
 }
 

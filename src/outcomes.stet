@@ -5,13 +5,12 @@ part of state
 // It returns nothing, and the rules only let its outcome be saved by the change that closes the
 // round.
 pub fn State.save_outcome(edit self, question: QuestionKey) {
-  votes = @votes_on(question.0, question.1)
-  @outcomes.insert(question, counting.count(votes, question.2, @wording_asked(question)))
+  @outcomes.insert(question, @outcome_of(question) else panic("only what was asked is counted"))
 }
 
-fn State.is_outcome_of(self, question: QuestionKey, outcome: Outcome) -> Bool {
-  wording = @questions.get(question) else return false
-  outcome == counting.count(@votes_on(question.0, question.1), question.2, wording)
+fn State.outcome_of(self, question: QuestionKey) -> Outcome? {
+  (study, wording) = (try @studies.get(question.0), try @questions.get(question))
+  counting.count_by_group(@votes_on(question.0, question.1), question.2, wording, study.criteria)
 }
 
 fn State.votes_on(self, study_id: Str, statement_id: Str) -> List<Vote> {
@@ -27,6 +26,7 @@ fn State.votes_on(self, study_id: Str, statement_id: Str) -> List<Vote> {
     wording: answer.wording,
     opinion: answer.opinion.read(private_rows.read_as(answer.opinion.owner))
       else panic("its owner can read it"),
+    group: @group_of(key.3, study_id),
   })
 }
 
@@ -56,6 +56,7 @@ pub spec fn State.saved_votes(self, study_id: Str, statement_id: Str) -> [Vote] 
       round: key.2,
       wording: answer.wording,
       opinion: opinion_in(answer),
+      group: @seats.row((study_id, key.3))?.group,
     })
 }
 

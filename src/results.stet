@@ -3,12 +3,14 @@ import server/backend { User }
 import ../share/consensus { Criteria, Dropouts, Rating, Tally, Verdict, Warning, all_ratings }
 import ./access
 import ./counting
-import ./state { Opinion, Outcome, QuestionKey, State, Study }
+import ./state { GroupOutcome, Opinion, Outcome, QuestionKey, State, Study }
 
-// How the dropouts rated is only told when it's the reason for a warning.
-pub data Flag { warning: Warning, dropouts: Dropouts }
+// How the dropouts rated is only told when it's the reason for a warning. In a study that has
+// groups it never is, and the flag names those that raise its kind of warning.
+pub data Flag { warning: Warning, dropouts: Dropouts?, groups: List<Text> = [] }
 
-// One round's result for one statement. `spread` is how many gave each rating, from 1 to 9.
+// One round's result for one statement. `spread` is how many gave each rating, from 1 to 9. It has
+// no `groups` if `too_few` names any.
 pub data Finding {
   round: Int,
   wording: Text,
@@ -17,6 +19,16 @@ pub data Finding {
   tally: Tally,
   verdict: Verdict,
   flag: Flag?,
+  groups: List<GroupFinding>,
+  too_few: List<Text>,
+}
+
+pub data GroupFinding {
+  key name: Text,
+  spread: List<Int>,
+  median: F64?,
+  tally: Tally,
+  verdict: Verdict,
 }
 
 // Every verdict that's shown or downloaded is made here, so none goes without its warning.
@@ -28,17 +40,34 @@ fn judge(criteria: Criteria, round: Int, wording: Str, outcome: Outcome) -> Find
   }
 
   ratings = outcome.opinions.map(opinion => opinion.rating)
-  tally = outcome.tally()
   Finding {
     round,
     wording,
-    spread: all_ratings.map(rating => ratings.count(given => given == rating)),
+    spread: spread(ratings),
     median: median(ratings),
-    tally,
-    verdict: criteria.verdict(tally),
-    flag: criteria.warning(tally, outcome.dropouts)
-      .map(warning => Flag { warning, dropouts: outcome.dropouts }),
+    tally: outcome.tally(),
+    verdict: outcome.verdict(criteria),
+    flag: flag(criteria, outcome),
+    groups: outcome.groups.map(group => judge_group(criteria, group)),
+    too_few: outcome.too_few,
   }
+}
+
+fn judge_group(criteria: Criteria, group: GroupOutcome) -> GroupFinding {
+  GroupFinding {
+    name: group.name,
+    spread: spread(group.ratings),
+    median: median(group.ratings),
+    tally: Tally.of(group.ratings),
+    verdict: group.verdict(criteria),
+  }
+}
+
+fn flag(criteria: Criteria, outcome: Outcome) -> Flag? {
+  warning = try outcome.warning(criteria)
+  if criteria.groups.is_empty() { return Flag { warning, dropouts: outcome.dropouts } }
+  raising = outcome.groups.filter(group => group.warning(criteria) == warning)
+  Flag { warning, dropouts: none, groups: raising.map(group => group.name) }
 }
 
 spec fn is_judgment_of(finding: Finding, criteria: Criteria, outcome: Outcome) -> Bool {
@@ -105,6 +134,10 @@ spec fn verdict_from(criteria: Criteria, ratings: [Rating]) -> Verdict {
     ratings.count(rating => 4 <= rating <= 6),
     ratings.count(rating => rating >= 7),
   )
+}
+
+fn spread(ratings: [Rating]) -> List<Int> {
+  all_ratings.map(rating => ratings.count(given => given == rating))
 }
 
 fn median(ratings: [Rating]) -> F64? {

@@ -423,7 +423,7 @@ fn all_questions_get_outcomes(before: State, after: State) -> Bool {
 
 fn outcomes_match_answers(before: State, after: State) -> Bool {
   after.outcomes.all_changes(before.outcomes, (key, _, outcome) => {
-    outcome is some(found) and after.is_outcome_of(key, found)
+    outcome is some(found) and after.outcome_of(key) == found
   })
 }
 

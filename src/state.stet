@@ -10,7 +10,7 @@ import server/members
 import server/private_rows { Private }
 import server/saved_state
 import server/store
-import ../share/consensus { Criteria, Dropouts, Rating, Tally }
+import ../share/consensus { Criteria, Dropouts, Rating, Tally, Verdict, Warning }
 import ./counting { Vote }
 import ./roles { Role }
 import ./wordings
@@ -116,8 +116,37 @@ pub AnswerIndexes is store.Indexes<AnswerKey, Answer> {
   fn add_keys(edit self, key: AnswerKey, _answer: Answer) { @giver.add((key.0, key.3)) }
 }
 
-// What a round found about one statement. It says nothing of who gave what.
-pub data Outcome { opinions: List<Opinion>, dropouts: Dropouts }
+// What a round found about one statement. It says nothing of who gave what. `too_few` names the
+// groups that gave too few ratings. If there are any, `groups` is left empty, since subtracting the
+// others from the whole panel would give a small one away.
+pub data Outcome {
+  opinions: List<Opinion>,
+  dropouts: Dropouts,
+  groups: List<GroupOutcome> = [],
+  too_few: List<Text> = [],
+}
+
+// One group's part of an outcome. Its ratings are in order, and are kept apart from their reasons.
+pub data GroupOutcome { name: Text, ratings: List<Rating>, dropouts: Dropouts }
+
+pub fn GroupOutcome.verdict(self, criteria: Criteria) -> Verdict {
+  criteria.verdict(Tally.of(@ratings))
+}
+
+pub fn GroupOutcome.warning(self, criteria: Criteria) -> Warning? {
+  criteria.warning(Tally.of(@ratings), @dropouts)
+}
+
+pub fn Outcome.verdict(self, criteria: Criteria) -> Verdict {
+  if criteria.groups.is_empty() { return criteria.verdict(@tally()) }
+  consensus.joint_verdict(@groups.map(group => group.verdict(criteria)))
+}
+
+pub fn Outcome.warning(self, criteria: Criteria) -> Warning? {
+  if criteria.groups.is_empty() { return criteria.warning(@tally(), @dropouts) }
+  if @verdict(criteria) is :open { return none }
+  consensus.joint_warning(@groups.map(group => group.warning(criteria)))
+}
 
 pub fn Outcome.tally(self) -> Tally {
   claim result.disagree == @opinions.count(opinion => opinion.rating <= 3)
@@ -303,12 +332,12 @@ fn State.last_judged_in(self, study_id: Str, statement_id: Str) -> Int? {
 
 pub fn State.is_settled(self, study_id: Str, study: Study, statement_id: Str) -> Bool {
   outcome = @latest_outcome(study_id, statement_id) else return false
-  study.criteria.verdict(outcome.tally()) is not :open
+  outcome.verdict(study.criteria) is not :open
 }
 
 pub fn State.is_flagged(self, study_id: Str, study: Study, statement_id: Str) -> Bool {
   outcome = @latest_outcome(study_id, statement_id) else return false
-  study.criteria.warning(outcome.tally(), outcome.dropouts) is not none
+  outcome.warning(study.criteria) is not none
 }
 
 // How many of `statement_ids` a panelist has answered in a round.

@@ -494,6 +494,29 @@ test "a result has just the dropouts of the saved answers" {
   }
 }
 
+test "a result has no group's figures if one gave too few ratings" {
+  var before = sample(:rating)
+  _ = before.studies.update("s", study => { study.criteria = named(["Carers", "Patients"]) })
+  regroup(edit before, "bo", 1)
+  bos = GroupOutcome { name: "Patients", ratings: [2], dropouts: Dropouts {} }
+  (has_figures, is_marked) = (each(true, false), each(true, false))
+  broken = broken_rule(before, "ann", 0, current => {
+    _ = current.studies.update("s", study => { study.stage = :reviewing })
+    set_figures(edit current, 1)
+    record(edit current, [2])
+    _ = current.outcomes.update(("s", "1", 1), found => {
+      if has_figures { found.groups.push(bos) }
+      if is_marked { found.too_few = ["Carers", "Patients"] }
+    })
+  })
+
+  if is_marked and not has_figures {
+    expect broken is none
+  } else {
+    expect broken?.contains("of the saved answers") == true
+  }
+}
+
 // No change can save such an answer. If one were there, the count would leave it out.
 test "closing a round counts every answer" {
   var before = sample(:rating)

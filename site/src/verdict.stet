@@ -1,7 +1,8 @@
 // A statement's verdict, the counts behind it, and its warning.
 import icons { Icon }
-import ../../share/consensus { Criteria, Tally, Verdict, Warning, percent }
-import ../../src/results { Finding, Flag, Standing }
+import locale
+import ../../share/consensus { Criteria, Dropouts, Tally, Verdict, Warning, percent }
+import ../../src/results { Finding, Standing }
 
 pub table label(verdict: Verdict) -> Str {
   :accepted => "Accepted"
@@ -98,14 +99,21 @@ pub view DropoutWarning(finding: Finding, criteria: Criteria) {
             :reworded => "This agreement may come from people dropping out. "
           }
         </strong>
-        "{explain_flag(finding, flag)}, which is under the {criteria.threshold}% threshold."
+        if flag.dropouts is some(dropouts) {
+          "{explain_flag(finding, flag.warning, dropouts)}, which is under the {criteria.threshold}% threshold."
+        } else {
+          match flag.warning {
+            :dropouts => "Restoring dropouts' last ratings would undo it in {locale.list(flag.groups)}."
+            :reworded => "Dropouts who last rated another wording might undo it in {locale.list(flag.groups)}."
+          }
+        }
       </p>
     </div>
   }
 }
 
-fn explain_flag(finding: Finding, flag: Flag) -> Text {
-  (restored, unheard) = (flag.dropouts.last_ratings, flag.dropouts.of_other_wordings)
+fn explain_flag(finding: Finding, warning: Warning, dropouts: Dropouts) -> Text {
+  (restored, unheard) = (dropouts.last_ratings, dropouts.of_other_wordings)
   total = finding.tally.total() + restored.total()
   (in_favor, verb) = if finding.verdict is :accepted {
     (finding.tally.agree + restored.agree, "agree")
@@ -113,7 +121,7 @@ fn explain_flag(finding: Finding, flag: Flag) -> Text {
     (finding.tally.disagree + restored.disagree, "disagree")
   }
 
-  match flag.warning {
+  match warning {
     :dropouts => "{panelists(restored.total())} rated this wording before, but not in round {finding.round}. With their last ratings, {share(in_favor, total)} would {verb}"
     :reworded => "{panelists(unheard)} last rated another wording, which can't be counted for this one. If every dropout came back, as few as {share(in_favor, total + unheard)} might {verb}"
   }

@@ -1,0 +1,158 @@
+// What rounds find in a study that has groups.
+import test_tabs { css }
+import server/scenarios
+import ../share/consensus { Verdict }
+import ./helpers { Trial, grouped_draft, grouped_trial }
+import ./main { play }
+import ./results { Finding, Flag }
+import ./statements
+import ./rounds
+
+with scenarios
+
+fn verdicts(finding: Finding) -> List<Verdict> { finding.groups.map(group => group.verdict) }
+
+// Nine clinicians are for it, and all three patients are against.
+pub fn split_trial() -> Trial {
+  trial = grouped_trial(["Walk."], 9, 3)
+  trial.rate(1, List.filled(9, 8) + [2, 2, 3])
+  trial.close_round()
+  trial
+}
+
+test "a majority of the panel can't outvote a group" {
+  play(() => {
+    trial = split_trial()
+    found = trial.finding(1)
+    expect found.verdict is :open and (found.tally.agree, found.tally.total()) == (9, 12)
+    expect found.groups.map(group => (group.name, group.verdict, group.median else 0.0))
+      == [("Clinicians", Verdict.accepted, 8.0), ("Patients", Verdict.rejected, 2.0)]
+
+    trial.reword(1, "Walk if you can.")
+    trial.open_round()
+    expect trial.entry(0, 1).question.wording == "Walk if you can."
+  })
+}
+
+// The statements are accepted, rejected, open with groups that differ, and open in both groups.
+pub fn trial_with_each_verdict() -> Trial {
+  trial = grouped_trial(["Walk.", "Fast.", "Swim.", "Nap."], 4, 4)
+  trial.rate(1, [7, 8, 9, 5, 8, 8, 7, 1])
+  trial.rate(2, [1, 2, 3, 9, 1, 1, 1, 4])
+  trial.rate(3, [8, 8, 8, 8, 8, 8, 5, 5])
+  trial.rate(4, [8, 8, 1, 1, 5, 5, 5, 5])
+  trial.close_round()
+  trial
+}
+
+test "a statement is settled when every group reaches the same verdict, and only then" {
+  play(() => {
+    trial = trial_with_each_verdict()
+    found = [1, 2, 3, 4].map(number => trial.finding(number))
+    expect found.map(it => it.verdict) == [:accepted, :rejected, :open, :open]
+    expect found.map(verdicts)
+      == [[:accepted, :accepted], [:rejected, :rejected], [:accepted, :open], [:open, :open]]
+    expect trial.lead.send(Server.rounds.next(trial.id)).agenda.items.map(it => it.wording)
+      == ["Swim.", "Nap."]
+  })
+}
+
+// Only two of the three patients rate "Swim.", and all ten people rate "Walk.".
+pub fn trial_with_too_few() -> Trial {
+  trial = grouped_draft(["Swim.", "Walk."], [("Clinicians", 4), ("Carers", 3), ("Patients", 3)])
+  trial.open_round()
+  trial.rate(1, List.filled(7, 8) + [9, 2])
+  trial.rate(2, [9, 9, 9, 9, 8, 8, 8, 7, 7, 7])
+  trial.close_round()
+  trial
+}
+
+test "if one group gave too few ratings, no group's figures are sent to anyone" {
+  play(() => {
+    trial = trial_with_too_few()
+    reader = each(copy trial.lead, copy trial.panel[0], copy trial.panel[8])
+    feedback = copy reader.send(Server.results.history(trial.id, 1))[0]
+    found = feedback.finding
+    expect found.verdict is :open and found.too_few == ["Patients"] and found.groups.is_empty()
+    expect found.spread == [0, 1, 0, 0, 0, 0, 0, 7, 1] and feedback.reasons.size == 9
+    expect reader.send(Server.results.standings(trial.id))[0].finding == found
+    expect trial.lead.send(Server.statements.list(trial.id))[0].latest == found
+    expect trial.finding(2).groups.map(group => group.name) == ["Clinicians", "Carers", "Patients"]
+  })
+}
+
+// Two of five patients hold up "Walk." in round 1. `leavers` of them then leave, and in round 2
+// everyone else agrees to `wording`.
+pub fn trial_with_lost_patients(leavers: Int, wording: statements.Wording = "Walk.") -> Trial {
+  trial = grouped_trial(["Walk."], 9, 5)
+  trial.rate(1, List.filled(12, 8) + [1, 1])
+  trial.close_round()
+  expect trial.finding(1).verdict is :open
+  trial.leave([13, 12][..leavers])
+  trial.reword(1, wording)
+  trial.open_round()
+  trial.rate(1, List.filled(14 - leavers, 8))
+  trial.close_round()
+  expect trial.finding(1).verdict is :accepted
+  trial
+}
+
+test "dropouts are restored to their own group, and the flag names it and gives no counts"
+    with test_tabs {
+  play(() => {
+    trial = trial_with_lost_patients(2)
+    expect trial.finding(1).flag
+      == Flag { warning: :dropouts, dropouts: none, groups: ["Patients"] }
+    expect trial.panelist_tab(0, "/results/1").texts(css(".dropout-warning")) == [
+      "This agreement comes from people dropping out. Restoring dropouts' last ratings would undo it in Patients.",
+    ]
+
+    trial.lead.send(Server.statements.ask_again(trial.id, trial.statement(1).id, true))
+    trial.open_round()
+  })
+}
+
+test "a group's dropouts from another wording raise the other flag" with test_tabs {
+  play(() => {
+    trial = trial_with_lost_patients(2, wording: "Walk daily.")
+    expect trial.finding(1).flag
+      == Flag { warning: :reworded, dropouts: none, groups: ["Patients"] }
+    expect trial.panelist_tab(0, "/results/1").texts(css(".dropout-warning")) == [
+      "This agreement may come from people dropping out. Dropouts who last rated another wording might undo it in Patients.",
+    ]
+  })
+}
+
+test "there's no flag if the group would agree with its dropout restored" {
+  play(() => { expect trial_with_lost_patients(1).finding(1).flag is none })
+}
+
+// Two dissenting patients leave as it's reworded, and two dissenting clinicians a round later.
+pub fn trial_with_both_kinds_of_dropout() -> Trial {
+  trial = grouped_trial(["Run."], 5, 5)
+  trial.rate(1, [8, 8, 8, 1, 1, 8, 8, 8, 1, 1])
+  trial.close_round()
+  trial.reword(1, "Run daily.")
+  trial.leave([8, 9])
+  trial.open_round()
+  trial.rate(1, [8, 8, 8, 1, 1, 8, 8, 8])
+  trial.close_round()
+  trial.leave([3, 4])
+  trial.open_round()
+  trial.rate(1, [8, 8, 8, 0, 0, 8, 8, 8])
+  trial.close_round()
+  trial
+}
+
+test "a flag names only the groups that raise its kind, and an open statement has none" {
+  play(() => {
+    trial = trial_with_both_kinds_of_dropout()
+    history = trial.lead.send(Server.results.history(trial.id, 1))
+    (third, second) = (history[0].finding, history[1].finding)
+    expect second.verdict is :open
+      and verdicts(second) == [:open, :accepted]
+      and second.flag is none
+    expect third.verdict is :accepted
+      and third.flag == Flag { warning: :dropouts, dropouts: none, groups: ["Clinicians"] }
+  })
+}
