@@ -91,6 +91,11 @@ h2.wording { max-width: 56rem; margin-block: .25rem; font-size: 1.6rem; font-wei
 .histogram .bar { border-radius: 4px 4px 0 0; background: var(--side) }
 .histogram .tick { padding-block: .15rem; border-top: 2px solid var(--side); color: var(--muted-foreground); font-size: .875rem }
 .histogram .mine .tick { border-radius: 0 0 4px 4px; background: var(--foreground); color: var(--background); font-weight: 700 }
+.badge.too-few { height: auto; white-space: normal; overflow-wrap: anywhere }
+.verdict:has(.too-few) { white-space: normal }
+.group-results { display: grid; grid-template-columns: repeat(auto-fit, minmax(min(17rem, 100%), 1fr)); gap: .75rem }
+.group-result { display: grid; gap: .5rem; align-content: space-between; padding: .75rem; border: 1px solid var(--border); border-radius: var(--radius) }
+.group-result h4 { margin: 0; overflow-wrap: anywhere }
 .reasons { display: grid; gap: 1.25rem }
 .reasons > div { display: grid; gap: .5rem }
 .reasons :is(h4, p) { margin: 0 }

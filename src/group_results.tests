@@ -156,3 +156,70 @@ test "a flag names only the groups that raise its kind, and an open statement ha
       and third.flag == Flag { warning: :dropouts, dropouts: none, groups: ["Clinicians"] }
   })
 }
+
+// ## On the screen
+
+test "the history and the rating screen have each group beside the whole panel" with test_tabs {
+  play(() => {
+    trial = split_trial()
+    trial.open_round()
+    tab = trial.panelist_tab(10, each("/results/1", "/rate/1"))
+    expect tab.texts(css(".verdict")) == ["Still open Groups differ"]
+    expect tab.texts(css(".explanation")) == [
+      "In the whole panel, 9 of 12 (75%) agreed and 3 of 12 (25%) disagreed. It's only settled if every group accepts it, or every group rejects it.",
+    ]
+
+    expect tab.texts(css(".group-result h4")) == ["Clinicians", "Patients"]
+    expect tab.texts(css(".group-result .badge")) == ["Accepted", "Rejected"]
+    expect tab.texts(css(".group-result .end")) == ["Median 8", "Median 2"]
+    expect tab.texts(css(".histogram .count")).chunks(9).map(counts => counts.join(","))
+      == [",2,1,,,,,9,", ",,,,,,,9,", ",2,1,,,,,,"]
+    expect tab.count(css(".reasons")) == 1 and tab.count(css(".reasons .reason")) == 12
+    expect not tab.has_text(css(".reasons"), "Patients")
+  })
+}
+
+test "the results have a badge where groups differ, and the filter picks those" with test_tabs {
+  play(() => {
+    trial = trial_with_each_verdict()
+    badges: List<Text> = ["Accepted", "Rejected", "Still open Groups differ", "Still open"]
+    expect trial.lead_tab("/statements").texts(css(".verdict")) == badges
+    tab = trial.panelist_tab(0, "/results")
+    expect tab.texts(css(".results .verdict")) == badges
+    tab.click("Filter by Verdict")
+    tab.click("Still open, groups differ")
+    expect tab.texts(css(".row-link")) == ["Swim."]
+  })
+}
+
+test "a result with too few ratings names the group, and only shows the whole panel"
+    with test_tabs {
+  play(() => {
+    trial = trial_with_too_few()
+    tab = if each(true, false) {
+      trial.lead_tab("/results")
+    } else {
+      trial.panelist_tab(0, "/results")
+    }
+
+    expect tab.texts(css(".verdict")) == ["Still open Too few ratings from Patients", "Accepted"]
+    tab.click("Swim.")
+    expect tab.is_visible("Too few ratings from Patients") and tab.count(css(".group-result")) == 0
+    expect tab.texts(css(".histogram .count")).join(",") == ",1,,,,,,7,1"
+    expect tab.count(css(".reasons .reason")) == 9
+
+    tab.click("Next")
+    expect tab.texts(css(".group-result h4")) == ["Clinicians", "Carers", "Patients"]
+    expect tab.texts(css(".group-result .end")) == ["Median 9", "Median 8", "Median 7"]
+  })
+}
+
+test "every group that gave too few ratings is named, even if nobody rated it" with test_tabs {
+  play(() => {
+    trial = grouped_trial(["Walk."], 3, 3)
+    if each(false, true) { trial.rate(1, [9, 9, 0, 1, 1]) }
+    trial.close_round()
+    expect trial.lead_tab("/results/1").texts(css(".verdict"))
+      == ["Still open Too few ratings from Clinicians and Patients"]
+  })
+}

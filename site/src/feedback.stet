@@ -2,10 +2,10 @@
 // answer.
 import extra/diff_view
 import extra/prose_diff
-import ../../share/consensus { Criteria, Rating, Side, all_ratings, side_of }
-import ../../src/results { Feedback, Finding }
+import ../../share/consensus { Criteria, Rating, Side, Tally, all_ratings, side_of }
+import ../../src/results { Feedback, GroupFinding }
 import ./scale { Score }
-import ./verdict { DropoutWarning, VerdictBadges, explain }
+import ./verdict { DropoutWarning, VerdictBadge, VerdictBadges, explain }
 
 pub view RoundSummary(feedback: Feedback, criteria: Criteria) {
   live finding = feedback.finding
@@ -19,7 +19,12 @@ pub view RoundSummary(feedback: Feedback, criteria: Criteria) {
   </div>
   <p class="explanation">{explain(@finding, criteria)}</p>
   <DropoutWarning finding={@finding} criteria={criteria}/>
-  <Histogram finding={@finding} mine={feedback.mine?.rating}/>
+  <Histogram spread={@finding.spread} tally={@finding.tally} mine={feedback.mine?.rating}/>
+  if not @finding.groups.is_empty() {
+    <div class="group-results">
+      for group in @finding.groups { <GroupSummary group={group}/> }
+    </div>
+  }
   if feedback.mine is some(mine) {
     <div class="reason own">
       <Score rating={mine.rating}/>
@@ -28,17 +33,31 @@ pub view RoundSummary(feedback: Feedback, criteria: Criteria) {
   }
 }
 
+view GroupSummary(group: GroupFinding) {
+  <div class="group-result" role="group" aria-label={group.name}>
+    <div class="row">
+      <h4>{group.name}</h4>
+      <VerdictBadge verdict={group.verdict}/>
+      if group.median is some(median) {
+        <span class="muted end">"Median {median_text(median)}"</span>
+      }
+    </div>
+    <Histogram spread={group.spread} tally={group.tally} height={40}/>
+  </div>
+}
+
 pub fn median_text(median: F64) -> Text {
   median.to_fixed(if median == median.floor() { 0 } else { 1 })
 }
 
-view Histogram(finding: Finding, mine: Rating?) {
-  live tallest = max(finding.spread.max() else 0, 1)
+// `height` is that of the tallest bar, in pixels.
+view Histogram(spread: List<Int>, tally: Tally, mine: Rating? = none, height: Int = 80) {
+  live tallest = max(spread.max() else 0, 1)
 
   <div class="histogram">
     <ol class="nine" aria-label="How many gave each rating">
       for rating in all_ratings {
-        count = finding.spread[rating - 1]
+        count = spread[rating - 1]
         <li
           class="{side_of(rating).name}"
           class.mine={mine == rating}
@@ -47,7 +66,7 @@ view Histogram(finding: Finding, mine: Rating?) {
           <span class="count">
             if count > 0 { "{count}" }
           </span>
-          <span class="bar" style.height="{count * 80 / @tallest}px"></span>
+          <span class="bar" style.height="{count * height / @tallest}px"></span>
           <span class="tick">
             if mine == rating { "You" } else { "{rating}" }
           </span>
@@ -55,9 +74,9 @@ view Histogram(finding: Finding, mine: Rating?) {
       }
     </ol>
     <div class="thirds">
-      <span>"{finding.tally.disagree} disagree"</span>
-      <span>"{finding.tally.unsure} unsure"</span>
-      <span>"{finding.tally.agree} agree"</span>
+      <span>"{tally.disagree} disagree"</span>
+      <span>"{tally.unsure} unsure"</span>
+      <span>"{tally.agree} agree"</span>
     </div>
   </div>
 }

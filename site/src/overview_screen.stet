@@ -1,4 +1,5 @@
 // A study's first screen.
+import locale
 import router
 import widgets/dialog
 import ../../share/consensus { Criteria }
@@ -43,10 +44,10 @@ view OverviewScreen(id: Text) at "/studies/{id}" in StudyLayout {
       <Method criteria={@study.plan.criteria}/>
     </section>
   </div>
-  if not @study.is_lead { <Privacy id={id}/> }
+  if not @study.is_lead { <Privacy id={id} has_groups={not @study.plan.criteria.groups.is_empty()}/> }
 }
 
-view Privacy(id: Text) {
+view Privacy(id: Text, has_groups: Bool) {
   action leave() {
     skip if running
 
@@ -62,6 +63,11 @@ view Privacy(id: Text) {
     <p class="muted">
       "Other panelists see your ratings and reasons unsigned, and aren't told that you're on the panel. The lead isn't shown who gave what either. But the lead does see who has answered, and so can sometimes work it out, as when one person drops out."
     </p>
+    if has_groups {
+      <p class="muted">
+        "Each group's ratings are also shown by themselves. That may show which group wrote a reason, and if a group is unanimous, how its members rated."
+      </p>
+    }
     <p><button on.click={leave()}>"Leave this panel"</button></p>
   </section>
 }
@@ -86,5 +92,15 @@ pub view Method(criteria: Criteria) {
       <strong>"flagged"</strong>
       " if restoring dropouts' last ratings would undo it, or if dropouts who last rated another wording could."
     </li>
+    if not criteria.groups.is_empty() {
+      <li>
+        "The panel's "
+        <strong>"groups"</strong>
+        " are {locale.list(criteria.groups.map(group => group.name))}. Each is judged by itself in that way, with its own dropouts. A statement is only accepted if every group accepts it, and only rejected if every group rejects it. Otherwise it stays open."
+      </li>
+      <li>
+        "If any group gives a statement fewer than {criteria.quorum} ratings, no group's figures are shown for it."
+      </li>
+    }
   </ul>
 }

@@ -38,6 +38,8 @@ fn Row.of(standing: Standing) -> Row {
     wording: finding.wording,
     status: if finding.flag is some(flag) {
       "{status}, {verdict.flag_label(flag.warning).lower_ascii()}"
+    } else if verdict.groups_differ(finding) {
+      "{status}, groups differ"
     } else {
       status
     },

@@ -22,13 +22,8 @@ table flag_cause(warning: Warning) -> Str {
 
 pub view VerdictBadges(finding: Finding) {
   <span class="verdict">
-    <span
-      class="badge"
-      class.success={finding.verdict is :accepted}
-      class.danger={finding.verdict is :rejected}
-    >
-      {label(finding.verdict)}
-    </span>
+    <VerdictBadge verdict={finding.verdict}/>
+    <GroupsBadge finding={finding}/>
     if finding.flag is some(flag) {
       " "
       <span class="badge warning">
@@ -36,6 +31,26 @@ pub view VerdictBadges(finding: Finding) {
       </span>
     }
   </span>
+}
+
+pub view VerdictBadge(verdict: Verdict) {
+  <span class="badge" class.success={verdict is :accepted} class.danger={verdict is :rejected}>
+    {label(verdict)}
+  </span>
+}
+
+pub fn groups_differ(finding: Finding) -> Bool {
+  finding.groups.any(group => group.verdict != finding.groups[0].verdict)
+}
+
+pub view GroupsBadge(finding: Finding) {
+  if not finding.too_few.is_empty() {
+    " "
+    <span class="badge too-few">"Too few ratings from {locale.list(finding.too_few)}"</span>
+  } else if groups_differ(finding) {
+    " "
+    <span class="badge primary">"Groups differ"</span>
+  }
 }
 
 pub view Totals(standings: List<Standing>) {
@@ -76,6 +91,7 @@ view Segment(count: Int, ...span) {
 pub fn share(count: Int, total: Int) -> Text { "{count} of {total} ({percent(count, total)})" }
 
 pub fn explain(finding: Finding, criteria: Criteria) -> Text {
+  if not criteria.groups.is_empty() { return explain_by_groups(finding, criteria) }
   (tally, total) = (finding.tally, finding.tally.total())
   if total < criteria.quorum {
     return "It had {total.with_noun("rating", "ratings")}, and needs {criteria.quorum} to be settled."
@@ -87,6 +103,21 @@ pub fn explain(finding: Finding, criteria: Criteria) -> Text {
     :rejected => "{share(tally.disagree, total)} disagreed, and {needed} were needed."
     :open => "{share(tally.agree, total)} agreed and {tally.disagree} disagreed. It takes {needed} on one side."
   }
+}
+
+fn explain_by_groups(finding: Finding, criteria: Criteria) -> Text {
+  reason: Text = match finding.verdict {
+    :accepted => "Every group accepted it."
+    :rejected => "Every group rejected it."
+    :open if finding.too_few.is_empty() => "It's only settled if every group accepts it, or every group rejects it."
+    :open => "No group's figures are shown unless each gives {criteria.quorum} ratings."
+  }
+
+  "In the whole panel, {sides(finding.tally)}. {reason}"
+}
+
+pub fn sides(tally: Tally) -> Text {
+  "{share(tally.agree, tally.total())} agreed and {share(tally.disagree, tally.total())} disagreed"
 }
 
 pub view DropoutWarning(finding: Finding, criteria: Criteria) {
