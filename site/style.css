@@ -119,6 +119,8 @@ h2.wording { max-width: 56rem; margin-block: .25rem; font-size: 1.6rem; font-wei
 /* The report. Its table's headings wrap, so that every column fits. */
 .rounds th, .rounds th * { white-space: normal }
 .rounds th button { height: auto; text-align: end }
+.attendance { max-width: 44rem }
+.group-counts { overflow-wrap: anywhere }
 
 @media print {
   .rounds :is(th, td), .rounds th * { font-size: .75rem }

@@ -4,7 +4,7 @@ import time
 import server/backend { Tx, User }
 import ./access
 import ./panel_mail
-import ./state { Closing, QuestionKey, Round, State, Study }
+import ./state { Closing, GroupAttendance, QuestionKey, Round, State, Study }
 
 // How far the current panel has got. This says who has answered, and never what.
 pub data Progress {
@@ -58,7 +58,7 @@ export mutation close(user: User, edit db: State, edit tx: Tx, id: Text, round: 
   study = access.study_to_lead(db, user, id)
   check_is_open(study, round)
   saved = db.round(id, round)
-  db.rounds.put((id, round), Round { ..saved, closing: attendance(db, id, round, tx.now) })
+  db.rounds.put((id, round), Round { ..saved, closing: attendance(db, id, study, tx.now) })
   db.studies.put(id, Study { ..study, stage: :reviewing })
   asked = db.questions.all().under(id).keys().filter(question => question.2 == round)
   for done, question in asked {
@@ -73,9 +73,15 @@ export mutation close(user: User, edit db: State, edit tx: Tx, id: Text, round: 
   }
 }
 
-fn attendance(db: State, id: Str, round: Int, now: Moment) -> Closing {
+fn attendance(db: State, id: Str, study: Study, now: Moment) -> Closing {
   keys = db.answers.all().under(id).keys()
-  present = Set.of(keys.filter(key => key.2 == round).map(key => key.3))
+  present = Set.of(keys.filter(key => key.2 == study.round).map(key => key.3))
   ever = Set.of(keys.map(key => key.3))
-  Closing { at: now, respondents: present.size, dropouts: ever.size - present.size }
+  groups = study.criteria.groups.map(group => {
+    respondents = present.count(panelist => db.group_of(panelist, id) == group.id)
+    dropouts = ever.count(panelist => db.group_of(panelist, id) == group.id) - respondents
+    GroupAttendance { name: group.name, respondents, dropouts }
+  })
+
+  Closing { at: now, respondents: present.size, dropouts: ever.size - present.size, groups }
 }

@@ -5,9 +5,9 @@ import server/backend { User }
 import server/http { Request }
 import server/sheets
 import server/verbs { Verbs }
-import ../share/consensus { all_ratings }
+import ../share/consensus { Verdict, Warning, all_ratings }
 import ./access
-import ./results { Finding }
+import ./results { Finding, Flag, GroupFinding }
 import ./state { database, Closing, QuestionKey, State, Study }
 
 // Those that are flagged are among the accepted and the rejected. `first_asked` has the numbers of
@@ -67,39 +67,51 @@ fn study_to_download(db: State, user: User, id: Str) -> Study {
   access.study_to_lead(db, user, id) catch _ { fail error.not_found() }
 }
 
-// A row for each statement in each round that asked it.
+// A row for each statement in each round that asked it, and then one for each group that's shown.
 fn results_sheet(db: State, id: Str, study: Study) -> csv.Writer {
-  var sheet = csv.Writer.for_people(',', [:general, :general, :words])
-  headings: List<Text> = [
-    "statement", "round", "wording", "verdict", "warning", "ratings", "median",
-  ]
-  sheet.write_row(headings + all_ratings.map(rating => "rated {rating}"))
+  summary: List<Text> = ["statement", "round", "wording", "verdict", "warning", "ratings", "median"]
+  var headings = summary + all_ratings.map(rating => "rated {rating}")
+  has_groups = not study.criteria.groups.is_empty()
+  if has_groups { headings.push("group") }
+  formats: List<csv.ColumnFormat> =
+    headings.map(heading => if heading is "wording" | "group" { :words } else { :general })
+  var sheet = csv.Writer.for_people(',', formats)
+  sheet.write_row(headings)
   for i, (statement_id, _) in db.statements_of(id) {
     for finding in results.findings(db, id, study, statement_id) {
-      sheet.write_row(cells(i + 1, finding))
+      question: List<Text> = ["{i + 1}", "{finding.round}", finding.wording]
+      var row =
+        question + cells(finding.verdict, finding.flag?.warning, finding.median, finding.spread)
+      if has_groups { row.push("") }
+      sheet.write_row(row)
+      for group in finding.groups {
+        sheet.write_row((copy question) + group_cells(group, finding.flag))
+      }
     }
   }
 
   sheet
 }
 
-fn cells(number: Int, finding: Finding) -> List<Text> {
-  warning = match finding.flag?.warning {
+fn group_cells(group: GroupFinding, flag: Flag?) -> List<Text> {
+  warning = if flag?.groups.has(group.name) == true { flag?.warning } else { none }
+  cells(group.verdict, warning, group.median, group.spread) + [group.name]
+}
+
+fn cells(verdict: Verdict, warning: Warning?, median: F64?, spread: [Int]) -> List<Text> {
+  caution = match warning {
     some(:dropouts) => "lost if dropouts are restored"
     some(:reworded) => "may be lost if dropouts from another wording return"
     none => ""
   }
 
   summary: List<Text> = [
-    "{number}",
-    "{finding.round}",
-    finding.wording,
-    finding.verdict.name,
-    warning,
-    "{finding.tally.total()}",
-    finding.median.map(median => median.to_fixed(1)) else "",
+    verdict.name,
+    caution,
+    "{spread.sum()}",
+    median.map(middle => middle.to_fixed(1)) else "",
   ]
-  summary + finding.spread.map(count => "{count}")
+  summary + spread.map(count => "{count}")
 }
 
 // A row for each unsigned answer. That can be hundreds of megabytes, so it's sent a question at a

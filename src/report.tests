@@ -1,9 +1,12 @@
 import csv
 import test_tabs { css }
 import server/scenarios { anonymous }
-import ./helpers { Trial, open_trial }
+import ./group_results {
+  split_trial, trial_with_both_kinds_of_dropout, trial_with_lost_patients, trial_with_too_few,
+}
+import ./helpers { Trial, grouped_draft, open_trial }
 import ./main { play }
-import ./panel
+import ./panel { seated }
 import ./statements
 import ./results { trial_with_both_flags, trial_with_dropouts }
 
@@ -162,5 +165,105 @@ test "the reasons spreadsheet is unsigned, has only closed rounds, and is only f
 
     path = "/downloads/{trial.id}/{each("results", "reasons")}.csv"
     expect trial.panel[0].get(path).status() == 404 and anonymous().get(path).status() == 401
+  })
+}
+
+// ## Groups
+
+const headings = "statement|round|wording|verdict|warning|ratings|median|rated 1|rated 2|rated 3|rated 4|rated 5|rated 6|rated 7|rated 8|rated 9"
+
+test "the report names the groups, states the rule and gives each group's counts" with test_tabs {
+  play(() => {
+    tab = split_trial().lead_tab("/report")
+    expect tab.has_text(css(".method"), "The panel's groups are Clinicians and Patients.")
+    expect tab.has_text(css(".method"), "only accepted if every group accepts it")
+    expect tab.texts(css(".findings h2")) == ["Still open (1)"] and tab.is_visible("Groups differ")
+    expect tab.texts(css(".group-counts")) == [
+      "Clinicians: 9 of 9 (100%) agreed and 0 of 9 (0%) disagreed.",
+      "Patients: 0 of 3 (0%) agreed and 3 of 3 (100%) disagreed.",
+    ]
+  })
+}
+
+test "the report says how many of each group took part in each round, and dropped out"
+    with test_tabs {
+  play(() => {
+    tab = trial_with_lost_patients(2).lead_tab("/report")
+    expect tab.texts(css(".attendance tbody td")).chunks(4).map(row => row.join(" "))
+      == ["1 Clinicians 9 0", "1 Patients 5 0", "2 Clinicians 9 0", "2 Patients 3 2"]
+    expect tab.texts(css(".rounds tbody td:not(:nth-child(2))")).join(" ")
+      == "1 14 0 1 0 0 0 0 2 12 2 1 1 0 1 0"
+    expect tab.has_text(css(".dropout-warning"), "would undo it in Patients.")
+  })
+}
+
+test "the results spreadsheet has a row for the whole panel, and one for each group" {
+  play(() => {
+    trial = split_trial()
+    expect download(trial, "results") == [
+      "{headings}|group",
+      "1|1|Walk.|open||12|8.0|0|2|1|0|0|0|0|9|0|",
+      "1|1|Walk.|accepted||9|8.0|0|0|0|0|0|0|0|9|0|Clinicians",
+      "1|1|Walk.|rejected||3|2.0|0|2|1|0|0|0|0|0|0|Patients",
+    ]
+
+    expect download(trial, "reasons")
+      == ["statement|round|wording|rating|reason"]
+        + ([2, 2, 3] + List.filled(9, 8)).map(rating => "1|1|Walk.|{rating}|Because.")
+  })
+}
+
+test "without groups the same ratings accept it, and the report has nothing about groups"
+    with test_tabs {
+  play(() => {
+    var trial = grouped_draft(["Walk."], [])
+    for i in 0..12 { trial.panel.push(seated(trial.lead, trial.id, "p{i}")) }
+    trial.open_round()
+    trial.rate(1, List.filled(9, 8) + [2, 2, 3])
+    trial.close_round()
+    expect download(trial, "results") == [headings, "1|1|Walk.|accepted||12|8.0|0|2|1|0|0|0|0|9|0"]
+    expect not trial.lead_tab("/report").screen().lower_ascii().contains("group")
+  })
+}
+
+test "a result with too few ratings has no group's figures in the report or the spreadsheet"
+    with test_tabs {
+  play(() => {
+    trial = trial_with_too_few()
+    expect download(trial, "results")[1..] == [
+      "1|1|Swim.|open||9|8.0|0|1|0|0|0|0|0|7|1|",
+      "2|1|Walk.|accepted||10|8.0|0|0|0|0|0|0|3|3|4|",
+      "2|1|Walk.|accepted||4|9.0|0|0|0|0|0|0|0|0|4|Clinicians",
+      "2|1|Walk.|accepted||3|8.0|0|0|0|0|0|0|0|3|0|Carers",
+      "2|1|Walk.|accepted||3|7.0|0|0|0|0|0|0|3|0|0|Patients",
+    ]
+
+    tab = trial.lead_tab("/report")
+    expect tab.is_visible("Too few ratings from Patients") and not tab.is_visible("Groups differ")
+    expect tab.texts(css(".group-counts strong")) == ["Clinicians:", "Carers:", "Patients:"]
+  })
+}
+
+test "a group's row only has a warning if the flag names it" {
+  play(() => {
+    expect download(trial_with_both_kinds_of_dropout(), "results")[4..] == [
+      "1|2|Run daily.|open||8|8.0|2|0|0|0|0|0|0|6|0|",
+      "1|2|Run daily.|open||5|8.0|2|0|0|0|0|0|0|3|0|Clinicians",
+      "1|2|Run daily.|accepted||3|8.0|0|0|0|0|0|0|0|3|0|Patients",
+      "1|3|Run daily.|accepted|lost if dropouts are restored|6|8.0|0|0|0|0|0|0|0|6|0|",
+      "1|3|Run daily.|accepted|lost if dropouts are restored|3|8.0|0|0|0|0|0|0|0|3|0|Clinicians",
+      "1|3|Run daily.|accepted||3|8.0|0|0|0|0|0|0|0|3|0|Patients",
+    ]
+  })
+}
+
+test "a spreadsheet won't run a group's name, or take it for a date" {
+  play(() => {
+    trial = grouped_draft(["Walk."], [("=1+1", 3), ("3-4", 3)])
+    trial.open_round()
+    trial.rate(1, List.filled(6, 8))
+    trial.close_round()
+    expect download(trial, "results")[2..].map(row => row.cut_last('|').1 else "")
+      == ["'=1+1", "'3-4"]
   })
 }

@@ -83,7 +83,8 @@ pub data Round {
 }
 
 // `respondents` answered something in the round. `dropouts` didn't, but had in an earlier one.
-pub data Closing { at: Moment, respondents: Int, dropouts: Int }
+pub data Closing { at: Moment, respondents: Int, dropouts: Int, groups: List<GroupAttendance> = [] }
+pub data GroupAttendance { name: Text, respondents: Int, dropouts: Int }
 
 // A question is one statement as one round asked it. Its key is the study, the statement and the
 // round.

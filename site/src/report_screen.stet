@@ -10,7 +10,7 @@ import ../../src/results { Standing }
 import ../../src/studies
 import ./overview_screen { Method }
 import ./study_layout { StudyLayout }
-import ./verdict { DropoutWarning, explain, flag_label, label }
+import ./verdict { DropoutWarning, GroupsBadge, explain, flag_label, label, sides }
 
 view ReportScreen(id: Text) at "/studies/{id}/report" in StudyLayout {
   live study = await Server.studies.overview(id)
@@ -32,6 +32,9 @@ view ReportScreen(id: Text) at "/studies/{id}/report" in StudyLayout {
     </div>
     <section><h2>"Method"</h2><Method criteria={@criteria}/></section>
     <section><h2>"Rounds"</h2><RoundsTable rounds={@rounds}/></section>
+    if not @criteria.groups.is_empty() {
+      <section><h2>"Groups in each round"</h2><AttendanceTable rounds={@rounds}/></section>
+    }
     for verdict in Verdict.all key verdict {
       these = @standings.filter(standing => standing.finding.verdict == verdict)
       if these.is_empty() { continue }
@@ -90,6 +93,29 @@ view RoundsTable(rounds: List<RoundFigures>) {
   <data_table.Table table={@table} label="Rounds" class="rounds"/>
 }
 
+data AttendanceRow { round: Int, group: Text, respondents: Int, dropouts: Int }
+
+AttendanceRow is fields.Fields
+
+view AttendanceTable(rounds: List<RoundFigures>) {
+  live rows = rounds.flat_map(figures => figures.closing.groups.map(group => AttendanceRow {
+    round: figures.round,
+    group: group.name,
+    respondents: group.respondents,
+    dropouts: group.dropouts,
+  }))
+
+  live columns = [
+    data_table.column("round", "Round", width: 90),
+    data_table.column("group", "Group", cell_class: "wrap"),
+    data_table.column("respondents", "Took part", width: 130),
+    data_table.column("dropouts", "Dropped out", width: 150),
+  ]
+  live table = data_table.table(@rows, row => "{row.round} {row.group}", @columns, is_paged: false)
+
+  <data_table.Table table={@table} label="Groups in each round" class="attendance"/>
+}
+
 view FindingRow(standing: Standing, criteria: Criteria, rounds: List<RoundFigures>) {
   live finding = standing.finding
   live first = rounds.first_where(figures => figures.first_asked.has(standing.number))
@@ -99,7 +125,13 @@ view FindingRow(standing: Standing, criteria: Criteria, rounds: List<RoundFigure
       <span class="ordinal">"{standing.number}"</span>
       <div class="stack">
         <p class="wording">{@finding.wording}</p>
-        <p class="muted">"Round {@finding.round}: {explain(@finding, criteria)}"</p>
+        <p class="muted">
+          "Round {@finding.round}: {explain(@finding, criteria)}"
+          <GroupsBadge finding={@finding}/>
+        </p>
+        for group in @finding.groups {
+          <p class="group-counts"><strong>"{group.name}: "</strong>"{sides(group.tally)}."</p>
+        }
         if @first is some(first) and first.round > 1 {
           <p class="late">
             "First asked in round {first.round}. Dropouts in that round: {first.closing.dropouts}."
