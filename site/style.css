@@ -32,8 +32,9 @@
 .sections a[aria-current] { border-color: var(--primary); color: var(--primary-text) }
 form.roomy { max-width: 48rem }
 .group-fields { --gap: .5rem }
-.group-fields .row { align-items: start }
-.group-fields .row > div { flex: 0 1 22rem }
+.group-fields .row { flex-wrap: nowrap; align-items: start }
+.group-fields .row > div { flex: 0 1 22rem; min-width: 0 }
+.group-fields input { width: 100% }
 .method { display: grid; gap: .5rem; max-width: 44rem }
 
 .next-step { border-inline-start: 3px solid var(--primary) }
@@ -91,7 +92,7 @@ h2.wording { max-width: 56rem; margin-block: .25rem; font-size: 1.6rem; font-wei
 .histogram .bar { border-radius: 4px 4px 0 0; background: var(--side) }
 .histogram .tick { padding-block: .15rem; border-top: 2px solid var(--side); color: var(--muted-foreground); font-size: .875rem }
 .histogram .mine .tick { border-radius: 0 0 4px 4px; background: var(--foreground); color: var(--background); font-weight: 700 }
-.badge.too-few { height: auto; white-space: normal; overflow-wrap: anywhere }
+.badge.too-few { min-width: 12rem; height: auto; margin-block: .15rem; white-space: normal; overflow-wrap: anywhere }
 .verdict:has(.too-few) { white-space: normal }
 .group-results { display: grid; grid-template-columns: repeat(auto-fit, minmax(min(17rem, 100%), 1fr)); gap: .75rem }
 .group-result { display: grid; gap: .5rem; align-content: space-between; padding: .75rem; border: 1px solid var(--border); border-radius: var(--radius) }
@@ -114,6 +115,8 @@ h2.wording { max-width: 56rem; margin-block: .25rem; font-size: 1.6rem; font-wei
 .histogram, .score, .split-bar { print-color-adjust: exact }
 
 /* The panel */
+.group-choice { width: 100%; text-overflow: ellipsis }
+.group-sizes dt, .fixed-group, .my-group { overflow-wrap: anywhere }
 .seat-buttons { display: flex; justify-content: end; gap: .25rem }
 
 /* The report. Its table's headings wrap, so that every column fits. */

@@ -14,11 +14,11 @@ view PanelScreen(id: Text) at "/studies/{id}/panel" in StudyLayout {
   live columns = [
     data_table.column("name", "Name"),
     data_table.column("email", "Email"),
-    data_table.column("group", "Group", sortable: false),
-    data_table.column("standing", "Status"),
+    data_table.column("membership", "Group", cell_class: "wrap", has_data: false),
+    data_table.column("standing", "Status", width: 170),
     data_table.column("answered", "Answered in round {max(@study.round, 1)}"),
     data_table.actions_column("Actions", width: 220),
-  ].filter(column => column.field != "group" or not @criteria.groups.is_empty())
+  ].filter(column => column.field != "membership" or not @criteria.groups.is_empty())
   live table = data_table.table(
     @panelists,
     panelist => panelist.id,
@@ -34,7 +34,7 @@ view PanelScreen(id: Text) at "/studies/{id}/panel" in StudyLayout {
   <data_table.Table table={@table} label="Panel" empty="Nobody has been invited yet.">
     view cell(panelist, field) {
       match field {
-        "group" => <GroupChoice id={id} panelist={panelist} criteria={@criteria}/>
+        "membership" => <GroupChoice id={id} panelist={panelist} criteria={@criteria}/>
         "standing" => <StandingLabel standing={panelist.standing}/>
         "answered" => if panelist.asked == 0 {
           "–"
@@ -74,6 +74,7 @@ view GroupChoice(id: Text, panelist: Panelist, criteria: Criteria) {
 
   if panelist.may_move {
     <select
+      class="group-choice"
       aria-label="Group of {panelist.name}"
       value={@chosen}
       on.change={if value is some(group) { Server.panel.move(id, panelist.id, group) }}

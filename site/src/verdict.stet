@@ -110,7 +110,7 @@ fn explain_by_groups(finding: Finding, criteria: Criteria) -> Text {
     :accepted => "Every group accepted it."
     :rejected => "Every group rejected it."
     :open if finding.too_few.is_empty() => "It's only settled if every group accepts it, or every group rejects it."
-    :open => "No group's figures are shown unless each gives {criteria.quorum} ratings."
+    :open => "No group's figures are shown unless each gives at least {criteria.quorum} ratings."
   }
 
   "In the whole panel, {sides(finding.tally)}. {reason}"
