@@ -5,9 +5,9 @@ import server/scenarios { Reply }
 import server/two_worlds
 import ../share/consensus { Rating }
 import ./answers { Opinion }
-import ./helpers { Trial, open_trial }
+import ./helpers { Trial, clinicians, grouped_draft, grouped_trial, open_trial, patients }
 import ./main { play }
-import ./panel
+import ./panel { seat_id }
 import ./results
 import ./statements
 
@@ -160,5 +160,92 @@ test "a panelist can't tell who joins the panel, or what the next round will ask
     change = Edit.of(none, some(Opinion { rating: 9, reason: "Yes." }))
     _ = trial.panel[0].post_call(Server.answers.save(trial.id, question, change))
     _ = trial.panel[0].send(Server.results.history(trial.id, 2))
+  })
+}
+
+// ## Groups
+
+// Panelist 0 is a clinician, and panelist 8 a patient.
+fn post_across_groups(trial: Trial, clinicians_rating: Rating, patients_rating: Rating) -> Reply {
+  _ = post_answer(trial, 8, patients_rating)
+  post_answer(trial, 0, clinicians_rating)
+}
+
+test "when a group gave too few ratings, nobody can tell which group gave which" {
+  set_time_limit(15m)
+  two_worlds.run(play, worlds => {
+    trial = grouped_draft(["Swim."], [("Clinicians", 4), ("Carers", 3), ("Patients", 3)])
+    trial.open_round()
+    _ = worlds.secretly_either(
+      owner: trial.panel[0],
+      outsiders: [trial.lead] + trial.panel[1..8] + [trial.panel[9]],
+      () => post_across_groups(trial, 8, 2),
+      () => post_across_groups(trial, 2, 8),
+    )
+
+    trial.rate(1, [0, 8, 8, 8, 8, 8, 8, 9])
+    trial.close_round()
+    expect trial.finding(1).too_few == ["Patients"]
+    for panelist in [1, 2, 3, 4, 5, 6, 7, 9] { read_history(trial, panelist) }
+  })
+}
+
+test "nobody can tell which of two people in a group gave which rating" {
+  set_time_limit(5m)
+  two_worlds.run(play, worlds => {
+    trial = grouped_trial(["Walk."], 3, 3)
+    _ = worlds.secretly_either(
+      owner: trial.panel[0],
+      outsiders: [trial.panel[2], trial.lead],
+      () => post_both(trial, 2, 9),
+      () => post_both(trial, 9, 2),
+    )
+
+    trial.rate(1, [0, 0, 5, 8, 8, 8])
+    trial.next_round()
+    trial.answer(2, 1, 6)
+    expect trial.finding(1).groups.size == 2
+    read_history(trial, 2)
+  })
+}
+
+// In one world the two dropouts both disagreed, and in the other one was unsure. Round 1 doesn't
+// tell, since it only has the whole panel's spread, where a clinician makes up the difference.
+test "a group's flag doesn't tell how its dropouts had rated" {
+  set_time_limit(5m)
+  two_worlds.run(play, worlds => {
+    trial = grouped_trial(["Walk."], 4, 5)
+    _ = worlds.secretly_either(
+      owner: trial.panel[0],
+      outsiders: [trial.panel[2], trial.lead],
+      () => post_across_groups(trial, 5, 1),
+      () => post_across_groups(trial, 1, 5),
+    )
+
+    trial.answer(7, 1, 1)
+    trial.next_round()
+    trial.rate(1, List.filled(7, 8))
+    trial.close_round()
+    expect trial.finding(1).flag?.warning == :dropouts
+    read_history(trial, 2)
+  })
+}
+
+test "a panelist can't tell anyone else's group" {
+  set_time_limit(5m)
+  two_worlds.run(play, worlds => {
+    trial = grouped_trial(["Walk."], 4, 3)
+    moved = seat_id(trial.lead, trial.id, "p0")
+    _ = worlds.secretly_either(
+      owner: trial.lead,
+      outsiders: [trial.panel[1], trial.panel[4]],
+      () => trial.lead.post_call(Server.panel.move(trial.id, moved, clinicians)),
+      () => trial.lead.post_call(Server.panel.move(trial.id, moved, patients)),
+    )
+
+    trial.rate(1, [0, 8, 8, 8, 2, 2, 2])
+    trial.next_round()
+    trial.answer(1, 1, 6)
+    read_history(trial, 1)
   })
 }

@@ -7,11 +7,12 @@ import server/scenarios { becomes_true, kill, start, wait }
 import ../share/consensus { Tally }
 import ./answers { Opinion, fill_in }
 import ./closing
-import ./helpers { Trial, draft_trial, open_trial }
+import ./helpers { Trial, draft_trial, grouped_trial, open_trial, patients }
 import ./main { play }
 import ./panel { seat_id }
 import ./results { trial_with_dropouts }
 import ./rounds
+import ./studies
 
 with scenarios
 
@@ -34,6 +35,31 @@ test "of the answers that race a Close, exactly those that were accepted are cou
 
     expect statuses[2] == 200 and statuses.all(status => status is 200 | 400)
     expect trial.finding(1).tally == Tally { agree: statuses.count(status => status == 200) - 1 }
+  })
+}
+
+test "if a first answer races a move and an invitation, it counts in the group that its giver keeps" {
+  play(() => {
+    trial = grouped_trial(["Walk."], 4, 3)
+    trial.rate(1, [0, 5, 5, 5, 2, 2, 2])
+    saving = agreeing(trial)
+    moves = [
+      Server.panel.move(trial.id, seat_id(trial.lead, trial.id, "p0"), patients),
+      Server.panel.invite(trial.id, "p0@example.com", patients),
+    ]
+
+    statuses = simulate(only: [], () => tasks.map_index(3, i => {
+      if i == 2 { return trial.panel[0].post_call(saving).status() }
+      trial.lead.post_call(moves[i]).status()
+    }))
+
+    expect statuses[2] == 200 and statuses.all(status => status is 200 | 400)
+    was_moved = statuses[..2].has(200)
+    expect trial.panel[0].send(Server.studies.overview(trial.id)).my_group
+      == (if was_moved { "Patients" } else { "Clinicians" })
+    trial.close_round()
+    expect trial.finding(1).groups.map(group => group.tally.agree)
+      == (if was_moved { [0, 1] } else { [1, 0] })
   })
 }
 

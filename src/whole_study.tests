@@ -2,8 +2,9 @@
 // model that's written from the brief.
 import server/scenarios
 import ../share/consensus { Verdict, Warning }
-import ./helpers { open_trial }
+import ./helpers { grouped_trial, open_trial }
 import ./main { play }
+import ./results { Finding, Flag }
 import ./statements { Wording }
 
 type Choice = skips | disagrees | is_unsure | agrees | agrees_strongly
@@ -66,5 +67,112 @@ test "every round's verdict and warning match the model's" (plan: [PlannedRound;
 
       trial.open_round()
     }
+  })
+}
+
+// ## Groups
+
+// What the five people in a group do in a round. The first three are steadier than the rest, or
+// else two groups would seldom agree.
+type Mood = most_agree | most_disagree | one_wavers | too_few
+
+data GroupPlan { mood: Mood, others: [Choice; 2] }
+data GroupedRound { is_second_wording: Bool, groups: [GroupPlan; 2] }
+
+fn planned_ratings(plan: GroupPlan) -> List<Int> {
+  steady: List<Int> = match plan.mood {
+    :most_agree => [7, 8, 9]
+    :most_disagree => [1, 2, 3]
+    :one_wavers => [8, 8, 4]
+    :too_few => [0, 0, 8]
+  }
+
+  steady + plan.others.map(rating_for)
+}
+
+// `given` is this round's ratings, and `last` is as in `model_warning`.
+data ModelGroup { name: Text, given: List<Int> = [], last: Map<Int, (Wording, Int)> = Map() }
+
+fn check_against_model(found: Finding, groups: [ModelGroup]) {
+  expect found.tally.total() == groups.sum(group => group.given.size)
+  short = groups.filter(group => group.given.size < 3).map(group => group.name)
+  expect found.too_few == short
+  if not short.is_empty() {
+    expect found.verdict is :open and found.flag is none and found.groups.is_empty()
+    return
+  }
+
+  expect found.groups.size == groups.size
+  for i, group in groups {
+    shown = found.groups[i]
+    expect shown.name == group.name and shown.verdict == model_verdict(group.given)
+    expect shown.spread == List.filled_by(9, at => group.given.count(rating => rating == at + 1))
+  }
+
+  expect (found.verdict is :accepted) == groups.all(it => model_verdict(it.given) is :accepted)
+  expect (found.verdict is :rejected) == groups.all(it => model_verdict(it.given) is :rejected)
+  if found.verdict is not :open {
+    for warning in [Warning.dropouts, Warning.reworded] {
+      raising =
+        groups.filter(it => model_warning(it.given, it.last.values(), found.wording) == warning)
+      if raising.is_empty() { continue }
+      expect found.flag == Flag { warning, dropouts: none, groups: raising.map(it => it.name) }
+      return
+    }
+  }
+
+  expect found.flag is none
+}
+
+fn play_grouped(plan: [GroupedRound]) {
+  trial = grouped_trial(["Walk."], 5, 5)
+  var groups = [ModelGroup { name: "Clinicians" }, ModelGroup { name: "Patients" }]
+  var wording: Wording = "Walk."
+  for planned in plan {
+    trial.rate(1, planned.groups.flat_map(planned_ratings))
+    trial.close_round()
+    for i, edit group in groups {
+      ratings = planned_ratings(planned.groups[i])
+      group.given = ratings.filter(rating => rating > 0)
+      for panelist, rating in ratings {
+        if rating > 0 { group.last[panelist] = (wording, rating) }
+      }
+    }
+
+    found = trial.finding(1)
+    expect found.wording == wording
+    check_against_model(found, groups)
+    if found.verdict is :open {
+      wording = if planned.is_second_wording { "Run." } else { "Walk." }
+      trial.reword(1, wording)
+    } else if found.flag is not none {
+      trial.lead.send(Server.statements.ask_again(trial.id, trial.statement(1).id, true))
+    } else {
+      expect trial.open_round() fails e and e.message == "No statement is waiting to be rated."
+      return
+    }
+
+    trial.open_round()
+  }
+}
+
+test "with groups, every round's result matches the model's" (plan: [GroupedRound; 4])
+    with scenarios {
+  play(() => play_grouped(plan))
+}
+
+// Generated studies seldom lose just the people that a flag takes. Here each group's last two are
+// against it in round 1, and in round 2 the rest agree.
+test "whichever dissenters drop out, the flag matches the model's" with scenarios {
+  play(() => {
+    (mood, dissent) = each((Mood.most_agree, Choice.disagrees), (Mood.most_disagree, Choice.agrees))
+    assent = if mood is :most_agree { Choice.agrees } else { Choice.disagrees }
+    split = GroupPlan { mood, others: [dissent, dissent] }
+    clinicians = GroupPlan { mood, others: [:skips, each(Choice.skips, assent)] }
+    patients = GroupPlan { mood, others: [:skips, each(Choice.skips, assent)] }
+    play_grouped([
+      GroupedRound { is_second_wording: each(false, true), groups: [split, split] },
+      GroupedRound { is_second_wording: false, groups: [clinicians, patients] },
+    ])
   })
 }
