@@ -92,10 +92,16 @@ def mailed_codes(log_path, count):
     return codes if len(codes) == count else None
 
 
-def seat(lead, study, log_path, numbers):
-    """Seats the experts who have these numbers, which follow on from the last that were seated."""
+def seat(lead, study, log_path, numbers, groups):
+    """Seats the experts who have these numbers, which follow on from the last that were seated.
+
+    They're dealt out evenly among any groups.
+    """
     emails = [f"expert{i}@example.com" for i in numbers]
-    lead.timed("panel/invite", id=study, lines="\n".join(f"{WIDEST * 100} {it}" for it in emails))
+    lines = [f"{WIDEST * 100} {it}" for it in emails]
+    ids = range(len(groups)) or [None]
+    for at, group in enumerate(ids):
+        lead.timed("panel/invite", id=study, lines="\n".join(lines[at::len(ids)]), group=group)
     for code in wait_for(lambda: mailed_codes(log_path, numbers.stop))[numbers.start:]:
         Client().call("reset/set_password", code=code, password=PASSWORD)
     return [signed_in(email) for email in emails]
@@ -131,12 +137,14 @@ def close_round(lead, study, finished):
     return [standing["finding"] for standing in lead.timed("results/standings", id=study)]
 
 
-def check_downloads(lead, study):
-    results = [row[:4] for row in lead.download(study, "results.csv")]
+def check_downloads(lead, study, groups):
+    results = [row[:4] + row[16:] for row in lead.download(study, "results.csv")]
+    endings = [[name] for name in ["", *groups]] if groups else [[]]
     assert results == [
-        [str(number), round, wording, verdict]
+        [str(number), round, wording, verdict, *ending]
         for number, wording in enumerate(WORDINGS, 1)
         for round, verdict in [("1", "open"), ("2", "accepted")]
+        for ending in endings
     ]
 
     counts = {("1", "2"): 2 * DISSENTING, ("1", "8"): AGREEING, ("2", "8"): AGREEING}
@@ -147,18 +155,20 @@ def check_downloads(lead, study):
     }
 
 
-def play(log_path):
+def play(log_path, groups):
     wait_for(is_listening)
     lead = signed_in("lead@example.com")
-    study = lead.call("studies/create", new_plan={"title": WIDEST * 150, "briefing": WIDEST * 3000})
+    criteria = {"groups": [{"id": id, "name": name} for id, name in enumerate(groups)]}
+    plan = {"title": WIDEST * 150, "briefing": WIDEST * 3000, "criteria": criteria}
+    study = lead.call("studies/create", new_plan=plan)
     lead.timed("statements/add", id=study, lines="\n".join(WORDINGS))
-    panel = seat(lead, study, log_path, range(PANELISTS))
+    panel = seat(lead, study, log_path, range(PANELISTS), groups)
 
     open_round(lead, study)
     rate(study, panel[:AGREEING], 8)
     rate(study, panel[AGREEING:], 2)
     unseat(lead, study, range(AGREEING, PANELISTS))
-    rate(study, seat(lead, study, log_path, range(PANELISTS, PANELISTS + DISSENTING)), 2)
+    rate(study, seat(lead, study, log_path, range(PANELISTS, PANELISTS + DISSENTING), groups), 2)
     first = close_round(lead, study, finished=PANELISTS)
     tally = {"disagree": 2 * DISSENTING, "unsure": 0, "agree": AGREEING}
     assert [(it["verdict"], it["tally"]) for it in first] == [("open", tally)] * STATEMENTS
@@ -167,24 +177,26 @@ def play(log_path):
     rate(study, panel[:AGREEING], 8)
     second = close_round(lead, study, finished=AGREEING)
     assert [(it["verdict"], it["flag"]["warning"]) for it in second] == [("accepted", "dropouts")] * STATEMENTS
+    assert [it["flag"]["groups"] for it in second] == [groups] * STATEMENTS
     figures = lead.timed("report/rounds", id=study)
     assert [(it["flagged_for_dropouts"], it["first_asked"]) for it in figures] == [
         (0, list(range(1, STATEMENTS + 1))), (STATEMENTS, [])
     ]
-    check_downloads(lead, study)
+    check_downloads(lead, study, groups)
 
 
-def main():
+def main(groups):
     with tempfile.TemporaryDirectory() as folder, open(f"{folder}/log", "w") as log:
         settings = {"ADMIN_EMAIL": "lead@example.com", "ADMIN_PASSWORD": PASSWORD, "SMTP": "log"}
         server = subprocess.Popen(
             [os.environ["PROGRAM"]], cwd=folder, env=os.environ | settings, stdout=log, stderr=log
         )
         try:
-            play(log.name)
+            play(log.name, groups)
         finally:
             server.terminate()
             server.wait()
 
 
-main()
+if __name__ == "__main__":
+    main(groups=[])
