@@ -9,7 +9,9 @@ pub view GroupFields(edit criteria: Draft<Criteria>) {
     <legend>"Groups (optional)"</legend>
     for i, group in @criteria.groups {
       <div class="row">
-        <div><input aria-label="Group {i + 1}" value={edit @criteria.groups[i].name} required/></div>
+        <div>
+          <input aria-label="Group {i + 1}" value={edit @criteria.groups[i].name} required/>
+        </div>
         <button
           type="button"
           class="ghost"
@@ -42,7 +44,8 @@ pub view FixedGroups(edit criteria: Draft<Criteria>, saved: List<Group>) {
     </p>
   }
 
-  // What was typed before they became fixed is still in the form, and would have every save refused.
+  // What was typed before they became fixed is still in the form, and would have every save
+  // refused.
   if @criteria.groups.value() != saved {
     <div class="alert warning unsaved-groups">
       <div class="stack">

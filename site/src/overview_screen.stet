@@ -44,7 +44,9 @@ view OverviewScreen(id: Text) at "/studies/{id}" in StudyLayout {
       <Method criteria={@study.plan.criteria}/>
     </section>
   </div>
-  if not @study.is_lead { <Privacy id={id} has_groups={not @study.plan.criteria.groups.is_empty()}/> }
+  if not @study.is_lead {
+    <Privacy id={id} has_groups={not @study.plan.criteria.groups.is_empty()}/>
+  }
 }
 
 view Privacy(id: Text, has_groups: Bool) {

@@ -64,7 +64,9 @@ view GroupSizes(groups: List<Group>, panelists: List<Panelist>) {
         <dd>"{@seated.count(panelist => panelist.group == group.id)}"</dd>
       </div>
     }
-    if @ungrouped > 0 { <div><dt>"No group"</dt><dd class="warning">"{@ungrouped}"</dd></div> }
+    if @ungrouped > 0 {
+      <div><dt>"No group"</dt><dd class="warning">"{@ungrouped}"</dd></div>
+    }
   </dl>
 }
 

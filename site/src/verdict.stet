@@ -109,7 +109,8 @@ fn explain_by_groups(finding: Finding, criteria: Criteria) -> Text {
   reason: Text = match finding.verdict {
     :accepted => "Every group accepted it."
     :rejected => "Every group rejected it."
-    :open if finding.too_few.is_empty() => "It's only settled if every group accepts it, or every group rejects it."
+    :open if finding.too_few.is_empty() =>
+      "It's only settled if every group accepts it, or every group rejects it."
     :open => "No group's figures are shown unless each gives at least {criteria.quorum} ratings."
   }
 
