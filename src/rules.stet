@@ -204,17 +204,17 @@ fn only_lead_changes_panel(before: State, after: State, user_id: Str) -> Bool {
 }
 
 fn lead_stays_apart(before: State, after: State) -> Bool {
-  after.seats.all_changes(before.seats, (key, _, seat) => {
-    seat?.is_active != true or not after.leads(key.1, key.0)
+  after.seats.all_changes(before.seats, (key, old_seat, seat) => {
+    seat?.is_active != true or only_group_differs(old_seat, seat) or not after.leads(key.1, key.0)
   })
 }
 
 // An admin can disable one panelist, and then read their rating from what the next round lacks. A
 // seat that an earlier release gave to an admin stays until it's vacated.
 fn no_admin_is_seated(before: State, after: State, accounts: members.Members) -> Bool {
-  after.seats.all_changes(before.seats, (key, _, seat) => {
+  after.seats.all_changes(before.seats, (key, old_seat, seat) => {
     holder = accounts.get(key.1) else return true
-    seat?.is_active != true or not roles.is_admin(holder.role)
+    seat?.is_active != true or only_group_differs(old_seat, seat) or not roles.is_admin(holder.role)
   })
 }
 
@@ -225,11 +225,18 @@ fn no_panelist_is_made_admin(after: State, accounts: members.Members) -> Bool {
 
 // A pair that an earlier release saved can still be vacated.
 fn addresses_differ(before: State, after: State) -> Bool {
-  after.seats.all_changes(before.seats, (key, _, new_seat) => {
+  after.seats.all_changes(before.seats, (key, old_seat, new_seat) => {
     seat = new_seat else return true
     not seat.is_active
+      or only_group_differs(old_seat, new_seat)
       or after.seats_at(key.0, seat.email).count(((_, other)) => other.is_active) == 1
   })
+}
+
+// Changing someone's group seats nobody.
+fn only_group_differs(old_seat: Seat?, new_seat: Seat?) -> Bool {
+  (some(previous), some(seat)) = (old_seat, new_seat) else return false
+  seat == Seat { ..previous, group: seat.group }
 }
 
 // Vacating a seat only takes away its holder's access, so that stays possible.

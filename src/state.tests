@@ -188,6 +188,26 @@ test "nobody's group changes once they've answered" {
     == "nobody's group changes once they've answered"
 }
 
+test "a seat that an earlier release gave an admin, or gave twice, can still be put in a group" {
+  var before = sample(:draft), tx = saved_state.fake_tx("ann", Moment.epoch())
+  id = members.add_account(edit tx, "cy@example.com", members.no_password(), database).id
+  members.set_role(edit tx, id, Role.admin.rank(), members.allowed_by_app(), database)
+  before.seats.put(("s", id), seat(true, "cy@example.com"))
+  before.seats.put(("s", "bo2"), seat(true))
+  var after = copy before
+  for holder in [id, "bo2"] {
+    _ = after.seats.update(("s", holder), held => { held.group = 1 })
+  }
+
+  expect no_admin_is_seated(before, after, tx.members) and addresses_differ(before, after)
+
+  for holder in [id, "bo2"] {
+    _ = after.seats.update(("s", holder), held => { held.name = "Al" })
+  }
+
+  expect not no_admin_is_seated(before, after, tx.members) and not addresses_differ(before, after)
+}
+
 test "the threshold is fixed once the first round has opened, and so are the groups" {
   criteria = each(Criteria { threshold: 60 }, Criteria { quorum: 2 }, named(["Carers", "Patients"]))
   revised = Study { ..led_by("ann"), criteria }
