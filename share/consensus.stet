@@ -134,6 +134,9 @@ pub proof fn rewording_hides_nobody(
 
 // The verdict of a panel whose groups reached these. With none to go by, it's open.
 pub fn joint_verdict(verdicts: [Verdict]) -> Verdict {
+  claim (result is :accepted) == (verdicts.size > 0 and every it in verdicts { it is :accepted })
+  claim (result is :rejected) == (verdicts.size > 0 and every it in verdicts { it is :rejected })
+
   first = verdicts.first() else return :open
   if verdicts.all(verdict => verdict == first) { first } else { :open }
 }

@@ -1,5 +1,5 @@
 // Turns the signed answers to one statement into a round's unsigned outcome.
-import ../share/consensus { Criteria, Dropouts, Group, Tally }
+import ../share/consensus { Criteria, Dropouts, Group, Rating, Tally }
 import ./state { GroupOutcome, Opinion, Outcome }
 
 pub data Vote { panelist: Text, round: Int, wording: Text, opinion: Opinion, group: Int? = none }
@@ -7,13 +7,30 @@ pub data Vote { panelist: Text, round: Int, wording: Text, opinion: Opinion, gro
 // Counts the whole panel, and then each group by itself. `votes` are from this round and every
 // earlier one, in any order.
 pub fn count_by_group(votes: [Vote], round: Int, wording: Str, criteria: Criteria) -> Outcome {
+  claim has_the_opinions(result.opinions, votes, round, wording)
+  claim has_the_dropouts(result.dropouts, votes, round, wording)
+  claim has_the_groups(result, votes, round, wording, criteria)
+
   Outcome { opinions, dropouts, .. } = take count(votes, round, wording)
-  counted = criteria.groups.map(group => count_group(votes, round, wording, group))
-  too_few = counted.filter(group => group.ratings.size < criteria.quorum).map(group => group.name)
-  Outcome { opinions, dropouts, groups: if too_few.is_empty() { counted } else { [] }, too_few }
+  too_few = criteria.groups
+    .filter(group => rating_count(votes, round, wording, group) < criteria.quorum)
+    .map(group => Text(group.name))
+  prove too_few == short_groups(votes, round, wording, criteria)
+  if not too_few.is_empty() { return Outcome { opinions, dropouts, too_few } }
+  groups = criteria.groups.map(group => count_group(votes, round, wording, group))
+  Outcome { opinions, dropouts, groups }
+}
+
+fn rating_count(votes: [Vote], round: Int, wording: Str, group: Group) -> Int {
+  claim result == ratings_in(votes_from(votes, group), round, wording).size
+
+  votes.count(vote => vote.group == group.id and vote.round == round and vote.wording == wording)
 }
 
 fn count_group(votes: [Vote], round: Int, wording: Str, group: Group) -> GroupOutcome {
+  claim result.name == group.name
+  claim is_count_of(result, votes_from(votes, group), round, wording)
+
   outcome = count(votes.filter(vote => vote.group == group.id), round, wording)
   GroupOutcome {
     name: group.name,
@@ -68,6 +85,48 @@ pub spec fn has_the_dropouts(dropouts: Dropouts, votes: [Vote], round: Int, word
     and dropouts.last_ratings.unsure == restored.count(rating => 4 <= rating <= 6)
     and dropouts.last_ratings.agree == restored.count(rating => rating >= 7)
     and dropouts.of_other_wordings == last.count(vote => vote.wording != wording)
+}
+
+// It names the groups that gave too few ratings. If there are none it has every group's count, in
+// the lead's order, and otherwise it has no group's.
+pub spec fn has_the_groups(
+  outcome: Outcome,
+  votes: [Vote],
+  round: Int,
+  wording: Str,
+  criteria: Criteria,
+) -> Bool {
+  short = short_groups(votes, round, wording, criteria)
+  outcome.too_few == short
+    and outcome.groups.size == (if short.is_empty() { criteria.groups.size } else { 0 })
+    and every i, counted in outcome.groups {
+      counted.name == criteria.groups[i].name
+        and is_count_of(counted, votes_from(votes, criteria.groups[i]), round, wording)
+    }
+}
+
+pub spec fn short_groups(votes: [Vote], round: Int, wording: Str, criteria: Criteria) -> [Text] {
+  criteria.groups
+    .filter(group => ratings_in(votes_from(votes, group), round, wording).size < criteria.quorum)
+    .map(group => Text(group.name))
+}
+
+// `votes` are the group's own.
+pub spec fn is_count_of(counted: GroupOutcome, votes: [Vote], round: Int, wording: Str) -> Bool {
+  is_permutation(counted.ratings, ratings_in(votes, round, wording))
+    and (every i in 1..counted.ratings.size { counted.ratings[i - 1] <= counted.ratings[i] })
+    and has_the_dropouts(counted.dropouts, votes, round, wording)
+}
+
+pub spec fn votes_from(votes: [Vote], group: Group) -> [Vote] {
+  votes.filter(vote => vote.group == group.id)
+}
+
+pub spec fn ratings_in(votes: [Vote], round: Int, wording: Str) -> [Rating] {
+  votes
+    .filter(vote => vote.round == round and vote.wording == wording)
+    .map(vote => vote.opinion)
+    .map(opinion => opinion.rating)
 }
 
 // The last vote of each person who voted before `round`, and hasn't since.

@@ -45,6 +45,8 @@ pub spec fn State.follows_from_answers(self, question: QuestionKey, outcome: Out
   @questions.row(question) is some(wording)
     and counting.has_the_opinions(outcome.opinions, votes, question.2, wording)
     and counting.has_the_dropouts(outcome.dropouts, votes, question.2, wording)
+    and @studies.row(question.0) is some(study)
+    and counting.has_the_groups(outcome, votes, question.2, wording, study.criteria)
 }
 
 // Every answer in the table that's to this statement, from any round.

@@ -90,6 +90,11 @@ Invitations is backend.Change {
           or (key.0 == @id and db.seats.row(key) is not none)
       }
 
+      invariant every key: (Text, Text) {
+        db.seats.row(key)?.group == (old db).seats.row(key)?.group
+          or not db.has_answered(key.1, key.0)
+      }
+
       check_is_no_admin(tx.members.get(member_id), invitee)
       if member_id == study.lead_id {
         fail calls.invalid("You can't be on the panel of a study that you lead.", field: "lines")

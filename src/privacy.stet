@@ -5,14 +5,14 @@ part privacy_lemmas
 
 import calls { Edit }
 import server/backend { User }
-import ../share/consensus { Dropouts }
+import ../share/consensus { Criteria, Dropouts, Group }
 import ./answers { Opinion, Question }
 import ./closing
-import ./counting { Vote, is_dropouts_last }
+import ./counting { Vote, is_dropouts_last, ratings_in, votes_from }
 import ./report
 import ./results
 import ./rounds
-import ./state { Answer, AnswerKey, Outcome, QuestionKey, State }
+import ./state { Answer, AnswerKey, GroupOutcome, Outcome, QuestionKey, State }
 import ./statements
 import ./studies
 
@@ -120,9 +120,10 @@ fn are_same<T, E>(first: fn() -> T fails E, second: fn() -> T fails E) -> ProofO
 // ## Outcomes
 
 // If two people had given each other's answers to one statement, its outcomes would be the same.
-// Nothing is required of their answers to any other statement, so no outcomes can show whether two
-// answers to different statements came from one person. rules.stet proves `follows_from_answers`
-// of every outcome as it's saved.
+// Each answer keeps its group, so if the study has groups, the two are in the same one. Nothing is
+// required of their answers to any other statement, so no outcomes can show whether two answers to
+// different statements came from one person. rules.stet proves `follows_from_answers` of every
+// outcome as it's saved.
 pub proof fn outcomes_are_unsigned(
   db: State,
   other: State,
@@ -135,6 +136,7 @@ pub proof fn outcomes_are_unsigned(
   require db.follows_from_answers(question, outcome)
   require other.follows_from_answers(question, other_outcome)
   require db.questions.row(question) == other.questions.row(question)
+  require identical(db.studies.row(question.0)?.criteria, other.studies.row(question.0)?.criteria)
   require is_permutation(
     other.saved_votes(question.0, question.1),
     db.saved_votes(question.0, question.1).map(vote => exchanged(vote, bo, cy)),
@@ -150,6 +152,61 @@ pub proof fn outcomes_are_unsigned(
   same_dropouts(
     outcome.dropouts, other_outcome.dropouts, votes, others, question.2, wording, bo, cy,
   )
+
+  study = db.studies.row(question.0) else return
+  same_groups(outcome, other_outcome, study.criteria, votes, others, question.2, wording, bo, cy)
+}
+
+// If a group gave too few ratings, the round's answers could be dealt out afresh among those who
+// gave them, across groups too, and its finding and reasons would be the same. Nothing is required
+// of earlier rounds.
+pub proof fn small_groups_are_hidden(
+  db: State,
+  other: State,
+  criteria: Criteria,
+  question: QuestionKey,
+  wording: Text,
+  outcome: Outcome,
+  other_outcome: Outcome,
+) {
+  require db.follows_from_answers(question, outcome)
+  require other.follows_from_answers(question, other_outcome)
+  require db.questions.row(question) == wording and other.questions.row(question) == wording
+  require db.studies.row(question.0) is some(study) and identical(study.criteria, criteria)
+  require other.studies.row(question.0) is some(study) and identical(study.criteria, criteria)
+
+  spec (votes, others) =
+    (db.saved_votes(question.0, question.1), other.saved_votes(question.0, question.1))
+  spec round = question.2
+
+  require is_permutation(opinions_in(votes, round, wording), opinions_in(others, round, wording))
+  require every group in criteria.groups {
+    ratings_in(votes_from(votes, group), round, wording).size
+      == ratings_in(votes_from(others, group), round, wording).size
+  }
+
+  require any group in criteria.groups {
+    ratings_in(votes_from(votes, group), round, wording).size < criteria.quorum
+  }
+
+  claim outcome.groups.is_empty() and outcome.opinions == other_outcome.opinions
+  claim if results.judge(criteria, round, wording, outcome) returns finding {
+    if results.judge(criteria, round, wording, other_outcome) returns other_finding {
+      identical(finding, other_finding)
+    }
+  }
+
+  permutation_sorted(
+    outcome.opinions,
+    other_outcome.opinions,
+    (a, b) => (a.rating, a.reason[..]) < (b.rating, b.reason[..]),
+  )
+  same_too_few(outcome, other_outcome, criteria, votes, others, round, wording)
+  same_finding(outcome, other_outcome, criteria, round, wording)
+}
+
+spec fn opinions_in(votes: [Vote], round: Int, wording: Str) -> [Opinion] {
+  votes.filter(vote => vote.round == round and vote.wording == wording).map(vote => vote.opinion)
 }
 
 spec fn exchanged(vote: Vote, bo: Text, cy: Text) -> Vote {

@@ -114,3 +114,114 @@ proof fn same_ratings(votes: [Vote], others: [Vote], wording: Str, bo: Text, cy:
   claim others.count(vote => vote.wording != wording)
     == votes.count(vote => vote.wording != wording)
 }
+
+proof fn same_groups(
+  first: Outcome,
+  second: Outcome,
+  criteria: Criteria,
+  votes: [Vote],
+  others: [Vote],
+  round: Int,
+  wording: Str,
+  bo: Text,
+  cy: Text,
+) {
+  require is_permutation(others, votes.map(vote => exchanged(vote, bo, cy)))
+  require counting.has_the_groups(first, votes, round, wording, criteria)
+  require counting.has_the_groups(second, others, round, wording, criteria)
+  claim first.too_few == second.too_few and first.groups == second.groups
+
+  prove every group in criteria.groups {
+    is_permutation(
+      ratings_in(votes_from(votes, group), round, wording),
+      ratings_in(votes_from(others, group), round, wording),
+    )
+  } by {
+    same_group_votes(group, votes, others, round, wording, bo, cy)
+  }
+
+  same_too_few(first, second, criteria, votes, others, round, wording)
+  prove every i, counted in first.groups { counted == second.groups[i] } by {
+    same_group_votes(criteria.groups[i], votes, others, round, wording, bo, cy)
+    permutation_sorted(counted.ratings, second.groups[i].ratings, (a, b) => a < b)
+    same_dropouts(
+      counted.dropouts,
+      second.groups[i].dropouts,
+      votes_from(votes, criteria.groups[i]),
+      votes_from(others, criteria.groups[i]),
+      round,
+      wording,
+      bo,
+      cy,
+    )
+  }
+}
+
+proof fn same_group_votes(
+  group: Group,
+  votes: [Vote],
+  others: [Vote],
+  round: Int,
+  wording: Str,
+  bo: Text,
+  cy: Text,
+) {
+  require is_permutation(others, votes.map(vote => exchanged(vote, bo, cy)))
+
+  spec (ours, theirs) = (votes_from(votes, group), votes_from(others, group))
+  claim is_permutation(theirs, ours.map(vote => exchanged(vote, bo, cy)))
+  claim is_permutation(ratings_in(ours, round, wording), ratings_in(theirs, round, wording))
+
+  permutation_filter(
+    others,
+    votes.map(vote => exchanged(vote, bo, cy)),
+    vote => vote.group == group.id,
+  )
+  renaming_keeps_opinions(ours, round, wording, bo, cy)
+}
+
+proof fn same_too_few(
+  first: Outcome,
+  second: Outcome,
+  criteria: Criteria,
+  votes: [Vote],
+  others: [Vote],
+  round: Int,
+  wording: Str,
+) {
+  require counting.has_the_groups(first, votes, round, wording, criteria)
+  require counting.has_the_groups(second, others, round, wording, criteria)
+  require every group in criteria.groups {
+    ratings_in(votes_from(votes, group), round, wording).size
+      == ratings_in(votes_from(others, group), round, wording).size
+  }
+
+  claim first.too_few == second.too_few and first.groups.size == second.groups.size
+
+  prove identical(
+    criteria.groups.filter(
+      group => ratings_in(votes_from(votes, group), round, wording).size < criteria.quorum
+    ),
+    criteria.groups.filter(
+      group => ratings_in(votes_from(others, group), round, wording).size < criteria.quorum
+    ),
+  )
+}
+
+proof fn same_finding(
+  first: Outcome,
+  second: Outcome,
+  criteria: Criteria,
+  round: Int,
+  wording: Str,
+) {
+  require first.opinions == second.opinions and first.too_few == second.too_few
+  require first.groups.is_empty() and second.groups.is_empty() and not criteria.groups.is_empty()
+  claim if results.judge(criteria, round, wording, first) returns finding {
+    if results.judge(criteria, round, wording, second) returns other_finding {
+      identical(finding, other_finding)
+    }
+  }
+
+  prove identical(first.opinions, second.opinions) and identical(first.too_few, second.too_few)
+}

@@ -2,7 +2,7 @@
 import server/backend { User }
 import ../share/consensus { Criteria, Dropouts, Rating, Tally, Verdict, Warning, all_ratings }
 import ./access
-import ./counting
+import ./counting { Vote, ratings_in, votes_from }
 import ./state { GroupOutcome, Opinion, Outcome, QuestionKey, State, Study }
 
 // How the dropouts rated is only told when it's the reason for a warning. In a study that has
@@ -32,9 +32,10 @@ pub data GroupFinding {
 }
 
 // Every verdict that's shown or downloaded is made here, so none goes without its warning.
-fn judge(criteria: Criteria, round: Int, wording: Str, outcome: Outcome) -> Finding {
+pub fn judge(criteria: Criteria, round: Int, wording: Str, outcome: Outcome) -> Finding {
   claim result.round == round and result.wording == wording
   claim is_judgment_of(result, criteria, outcome)
+  claim result.flag?.warning == outcome.warning(criteria)
   claim result.spread.size == 9 and every i, count in result.spread {
     count == outcome.opinions.count(opinion => opinion.rating == i + 1)
   }
@@ -54,6 +55,8 @@ fn judge(criteria: Criteria, round: Int, wording: Str, outcome: Outcome) -> Find
 }
 
 fn judge_group(criteria: Criteria, group: GroupOutcome) -> GroupFinding {
+  claim is_group_judgment_of(result, criteria, group)
+
   GroupFinding {
     name: group.name,
     spread: spread(group.ratings),
@@ -64,6 +67,11 @@ fn judge_group(criteria: Criteria, group: GroupOutcome) -> GroupFinding {
 }
 
 fn flag(criteria: Criteria, outcome: Outcome) -> Flag? {
+  claim result?.warning == outcome.warning(criteria)
+  claim if result is some(raised) {
+    raised.dropouts == (if criteria.groups.is_empty() { some(outcome.dropouts) } else { none })
+  }
+
   warning = try outcome.warning(criteria)
   if criteria.groups.is_empty() { return Flag { warning, dropouts: outcome.dropouts } }
   raising = outcome.groups.filter(group => group.warning(criteria) == warning)
@@ -74,9 +82,36 @@ spec fn is_judgment_of(finding: Finding, criteria: Criteria, outcome: Outcome) -
   finding.tally.disagree == outcome.opinions.count(opinion => opinion.rating <= 3)
     and finding.tally.unsure == outcome.opinions.count(opinion => 4 <= opinion.rating <= 6)
     and finding.tally.agree == outcome.opinions.count(opinion => opinion.rating >= 7)
-    and finding.verdict == criteria.verdict(finding.tally)
+    and finding.too_few == outcome.too_few
+    and finding.groups.size == outcome.groups.size
+    and (every i, group in finding.groups {
+      is_group_judgment_of(group, criteria, outcome.groups[i])
+    })
+    and if criteria.groups.is_empty() {
+      is_judged_as_one(finding, criteria, outcome)
+    } else {
+      is_judged_by_groups(finding, criteria, outcome)
+    }
+}
+
+spec fn is_judged_as_one(finding: Finding, criteria: Criteria, outcome: Outcome) -> Bool {
+  finding.verdict == criteria.verdict(finding.tally)
     and finding.flag?.warning == criteria.warning(finding.tally, outcome.dropouts)
     and (finding.flag is none or finding.flag?.dropouts == outcome.dropouts)
+}
+
+spec fn is_judged_by_groups(finding: Finding, criteria: Criteria, outcome: Outcome) -> Bool {
+  is_undone = any group in outcome.groups { group.is_undone_by_dropouts(criteria) }
+  (finding.verdict is :accepted) == outcome.all_groups_reach(criteria, :accepted)
+    and (finding.verdict is :rejected) == outcome.all_groups_reach(criteria, :rejected)
+    and (finding.flag?.warning == :dropouts) == (finding.verdict is not :open and is_undone)
+    and finding.flag?.dropouts is none
+}
+
+spec fn is_group_judgment_of(found: GroupFinding, criteria: Criteria, group: GroupOutcome) -> Bool {
+  found.name == group.name
+    and is_tally_of(found.tally, group.ratings)
+    and found.verdict == criteria.verdict(found.tally)
 }
 
 // The finding judges the outcome that its round saved, by the study's own criteria.
@@ -89,8 +124,8 @@ spec fn is_on_record(db: State, id: Str, statement_id: Str, finding: Finding) ->
     and is_judgment_of(finding, study.criteria, outcome)
 }
 
-// The brief's promise, from the saved answers to the verdict and the flag that are sent. The first
-// `require` is what rules.stet proves of every outcome as it's saved.
+// The brief's promise, from the saved answers to the verdict and the flag that are sent, in a study
+// without groups. The first `require` is what rules.stet proves of every outcome as it's saved.
 pub proof fn flags_follow_the_answers(
   db: State,
   criteria: Criteria,
@@ -100,7 +135,7 @@ pub proof fn flags_follow_the_answers(
 ) {
   require db.follows_from_answers(question, outcome)
   require db.questions.row(question) == finding.wording
-  require is_judgment_of(finding, criteria, outcome)
+  require is_judgment_of(finding, criteria, outcome) and criteria.groups.is_empty()
 
   spec votes = db.saved_votes(question.0, question.1)
   spec given = votes
@@ -119,6 +154,105 @@ pub proof fn flags_follow_the_answers(
   prove is_tally_of(finding.tally, outcome.opinions.map(opinion => opinion.rating))
   prove is_tally_of(finding.tally, ratings)
   prove is_tally_of(outcome.dropouts.last_ratings, restored)
+}
+
+// The same for a study that has groups. No group can be outvoted, or lose its dissenters unnoticed.
+pub proof fn every_group_has_its_say(
+  db: State,
+  criteria: Criteria,
+  question: QuestionKey,
+  outcome: Outcome,
+  finding: Finding,
+) {
+  require db.follows_from_answers(question, outcome)
+  require db.questions.row(question) == finding.wording
+  require db.studies.row(question.0) is some(study) and identical(study.criteria, criteria)
+  require is_judgment_of(finding, criteria, outcome) and not criteria.groups.is_empty()
+
+  spec (votes, round, wording) =
+    (db.saved_votes(question.0, question.1), question.2, finding.wording)
+  claim (finding.verdict is :accepted) == every group in criteria.groups {
+    verdict_of(criteria, votes_from(votes, group), round, wording) is :accepted
+  }
+
+  claim (finding.verdict is :rejected) == every group in criteria.groups {
+    verdict_of(criteria, votes_from(votes, group), round, wording) is :rejected
+  }
+
+  claim (finding.flag?.warning == :dropouts)
+    == (finding.verdict != :open and any group in criteria.groups {
+      verdict_if_restored(criteria, votes_from(votes, group), round, wording) != finding.verdict
+    })
+
+  groups_follow_votes(outcome, criteria, votes, round, wording)
+}
+
+proof fn groups_follow_votes(
+  outcome: Outcome,
+  criteria: Criteria,
+  votes: [Vote],
+  round: Int,
+  wording: Str,
+) {
+  require counting.has_the_groups(outcome, votes, round, wording, criteria)
+  claim outcome.groups.size == criteria.groups.size
+    or (outcome.groups.is_empty() and any group in criteria.groups {
+      verdict_of(criteria, votes_from(votes, group), round, wording) is :open
+    })
+
+  claim every i, counted in outcome.groups {
+    judges_votes(counted, criteria, votes_from(votes, criteria.groups[i]), round, wording)
+  }
+
+  prove every group in criteria.groups {
+    ratings_in(votes_from(votes, group), round, wording).size >= criteria.quorum
+      or verdict_of(criteria, votes_from(votes, group), round, wording) is :open
+  }
+
+  prove every i, counted in outcome.groups {
+    judges_votes(counted, criteria, votes_from(votes, criteria.groups[i]), round, wording)
+  } by {
+    group_follows_votes(counted, criteria, votes_from(votes, criteria.groups[i]), round, wording)
+  }
+}
+
+proof fn group_follows_votes(
+  counted: GroupOutcome,
+  criteria: Criteria,
+  votes: [Vote],
+  round: Int,
+  wording: Str,
+) {
+  require counting.is_count_of(counted, votes, round, wording)
+  claim judges_votes(counted, criteria, votes, round, wording)
+}
+
+spec fn judges_votes(
+  counted: GroupOutcome,
+  criteria: Criteria,
+  votes: [Vote],
+  round: Int,
+  wording: Str,
+) -> Bool {
+  counted.verdict_with(criteria, Tally {}) == verdict_of(criteria, votes, round, wording)
+    and counted.verdict_with(criteria, counted.dropouts.last_ratings)
+      == verdict_if_restored(criteria, votes, round, wording)
+}
+
+spec fn verdict_of(criteria: Criteria, votes: [Vote], round: Int, wording: Str) -> Verdict {
+  verdict_from(criteria, ratings_in(votes, round, wording))
+}
+
+spec fn verdict_if_restored(
+  criteria: Criteria,
+  votes: [Vote],
+  round: Int,
+  wording: Str,
+) -> Verdict {
+  restored = counting.dropouts_last_votes(votes, round)
+    .filter(vote => vote.wording == wording)
+    .map(vote => vote.opinion.rating)
+  verdict_from(criteria, ratings_in(votes, round, wording) + restored)
 }
 
 spec fn is_tally_of(tally: Tally, ratings: [Rating]) -> Bool {

@@ -84,7 +84,15 @@ export mutation revise(user: User, edit db: State, id: Text, change: Edit<Plan>)
 
 fn empty_removed_groups(edit db: State, id: Str, criteria: Criteria) {
   for key in db.seats.all().under(id).keys() {
-    if db.seats.get(key) is some(seat) and seat.group is not none
+    invariant every other: (Text, Text) {
+      identical(db.seats.row(other), (old db).seats.row(other))
+        or (other.0 == id
+          and (old db).seats.row(other) is some(seat)
+          and identical(db.seats.row(other), some(Seat { ..seat, group: none })))
+    }
+
+    if db.seats.get(key) is some(seat)
+        and seat.group is not none
         and criteria.group_name(seat.group) is none {
       db.seats.put(key, Seat { ..seat, group: none })
     }
@@ -113,6 +121,14 @@ export mutation delete(user: User, edit db: State, id: Text) {
     db.statements.remove(key)
   }
 
-  for key in db.seats.all().under(id).keys() { db.seats.remove(key) }
+  for key in db.seats.all().under(id).keys() {
+    invariant every other: (Text, Text) {
+      identical(db.seats.row(other), (old db).seats.row(other))
+        or (other.0 == id and db.seats.row(other) is none)
+    }
+
+    db.seats.remove(key)
+  }
+
   db.studies.remove(id)
 }
