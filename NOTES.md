@@ -69,7 +69,7 @@ None.
 - No round opens, whether it's the first or a later one, until every panelist has a group and each group has at least as many people as the fewest ratings. The message says what's missing. During a round, a group may fall below that.
 - Each group is judged by itself, with the study's threshold and fewest ratings. A statement is accepted if every group accepts it, rejected if every group rejects it, and otherwise open.
 - Dropouts are restored to their own group. Agreement is "Flagged: dropouts" if that would undo it in any group, and otherwise "Flagged: reworded" if any group's dropouts from another wording might. The flag names just the groups that raise its kind, and no counts of dropouts are shown or sent with it. An open statement has no flag, whatever its groups' verdicts are.
-- A statement's history and the rating screen show each group's spread, median and verdict, in the lead's order. Reasons stay in one list, with no group.
+- A statement's history and the rating screen show each group's spread, median and verdict, in the order that the lead added them. Reasons stay in one list, with no group.
 - If the groups' verdicts aren't all the same, the result has the badge "Groups differ". The results' filter offers that as "Still open, groups differ".
 - If any group gave fewer than the fewest ratings, the statement is open, and that result has no figures or verdict for any group, for anyone. It reads "Too few ratings from" each such group, and has no "Groups differ" badge.
 - The report names the groups and states the rule. It gives each group's counts under each statement, and how many of each group took part in each round and dropped out.

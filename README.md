@@ -8,22 +8,26 @@ Sign in with those, set your name on the account screen, and start a study. Ever
 
 A flag reads "Flagged: dropouts" if restoring dropouts' last ratings would undo the agreement, and "Flagged: reworded" if those who last rated another wording only might. A new statement isn't flagged for people who never rated it, even if it's a near copy of one that they held up. So for any that was first asked after round 1, the report gives that round and its number of dropouts.
 
-NOTES.md has the rules, and the question that's still open.
+A panel can have two to six groups, such as clinicians and patients. Each is then judged by itself, with its own dropouts, and a statement is only settled if they all reach the same verdict. Results show each group beside the whole panel, unless one of them gave too few ratings. Groups reveal more about who said what, so read their limits below.
+
+NOTES.md has the rules.
 
 ## What's proved
 The proofs take the store's word for how it keeps rows. Those about changes say nothing of rows that an earlier release saved.
 
-- **Verdicts.** A statement is accepted or rejected exactly when enough people rated it and the threshold's share is on that side, with no rounding.
-- **Counting.** Whichever change saves a result, it has just that round's saved answers to that wording, in an order that depends only on what they say. Each of the statement's dropouts is counted once, by their last rating, and never by a rating of another wording. Closing a round gives a result to everything that it asked.
-- **Warnings.** For such a result, agreement gets the dropout flag exactly when restoring their last ratings would undo it. Agreement with no flag would also stand however those who last rated another wording had rated this one. Each verdict and flag that `results.standings` and `results.history` send is that of one of the study's saved results. That none is missing or misnumbered is only tested, and so are the lead's list of statements, her report and her downloads.
+- **Verdicts.** A statement is accepted or rejected exactly when enough people rated it and the threshold's share is on that side, with no rounding. With groups, it's accepted or rejected exactly when that's so of every group's own saved answers.
+- **Counting.** Whichever change saves a result, it has just that round's saved answers to that wording, in an order that depends only on what they say. Each of the statement's dropouts is counted once, by their last rating, and never by a rating of another wording. It names just the groups that gave too few ratings. If there are none it has each group's ratings and dropouts, in the lead's order, and otherwise no group's. Closing a round gives a result to everything that it asked.
+- **Warnings.** For such a result, agreement gets the dropout flag exactly when restoring their last ratings would undo it. Agreement with no flag would also stand however those who last rated another wording had rated this one. With groups, both hold for each group by itself, and a flag is sent with no counts of dropouts. Which groups a flag names is only tested, and so are a group's spread and median. Each verdict and flag that `results.standings` and `results.history` send is that of one of the study's saved results. That none is missing or misnumbered is only tested, and so are the lead's list of statements, her report and her downloads.
 - **Anonymity,** in src/privacy.stet:
   - Adding, changing or removing someone else's saved answer makes no difference to the five queries that show a panelist their studies, or to the reply when they save an answer. That includes refusals. So others' ratings only reach them there in a closed round's result.
   - What a saved answer says makes no difference to the lead's plan, statements, next round, progress or round figures. She can see who has answered.
-  - A statement's result is the same if two people's answers to it are exchanged, whatever they gave to other statements. So results alone don't show who gave an answer, or that answers to two statements came from one person.
+  - A statement's result is the same if two people's answers to it are exchanged, whatever they gave to other statements. With groups, the two have to be in the same one. So results alone don't show who gave an answer, or that answers to two statements came from one person.
+  - If a group gave too few ratings, that round's figures, verdict, flag and reasons for the statement are the same whoever gave which answer, across groups too. Later rounds' flags aren't covered.
   - This stops at the queries that the file lists. It doesn't cover the lead's panel list, downloads, mail, or how long a reply takes.
 - **No change to the saved data can break these:**
   - Only a current panelist answers, for themselves, in the open round, and to the wording that it asked. No answer is deleted.
-  - The threshold is fixed once round 1 opens. Rounds go in order, and a finished study stays finished.
+  - Once round 1 has opened, nobody's group changes if they've saved an answer.
+  - The threshold, the fewest ratings and the groups are fixed once round 1 opens. Rounds go in order, and a finished study stays finished.
   - The briefing only changes in a draft or between rounds, so never during a round or once the study has finished.
   - What a round asked and found never changes, and a result only appears when its round closes. Nor do a closed round's dates, note or attendance figures change. Working out those figures is only tested.
   - Statements only change between rounds, and never once the study has finished. After round 1 opens, none moves, a new one goes last, and one that has been asked isn't removed.
@@ -37,29 +41,36 @@ The compiler also checks that a saved answer is only read to give a person their
 ## What's checked on every change, but not proved
 - A round's result has as many ratings as there are answers saved for it, whatever their wording.
 - A statement isn't given a text that reads the same as another in its study, or as a wording in which another has been asked. Nor is it given a lookalike of one of its own earlier wordings.
+- In a study that has groups, only someone who is in one of them answers.
 - Nobody is made an admin while they're on a panel.
 - An address isn't given a place on a panel while it holds another there.
 - Only a researcher or an admin sets someone else's name.
 
 ## What's only tested
-- **Anonymity on every route.** src/anonymity.tests swaps who gave which rating, and fails if any route then tells a panelist or the lead something different. It does the same for links between two statements, two rounds and two flags, and for open rounds, the panel's members and rewordings to come.
+- **Anonymity on every route.** src/anonymity.tests swaps who gave which rating, and fails if any route then tells a panelist or the lead something different. It does the same for links between two statements, two rounds and two flags, and for open rounds, the panel's members and rewordings to come. With groups, it swaps ratings within a group, and across groups when one gave too few, and changes someone else's group.
 - Which texts read the same (src/wordings.tests), and how a list of invitees is read (src/invitees.tests).
 - That a panel lists and counts each address once (src/seating.tests).
+- Which groups a draft may have, who is put in which, and that a round waits until each is large enough (src/groups.tests).
 - That a valid request is accepted, and that each rule refuses a bad change (src/state.tests).
 - Everything on the page, in the spreadsheets and in the mail.
-- Old screens, races, lost replies and crashes (src/mishaps.tests), generated studies against a plain model (src/whole_study.tests), and the largest study on the built server, with its longest texts and its downloads (test/largest_study.py).
+- Old screens, races, lost replies and crashes (src/mishaps.tests), generated studies against a plain model (src/whole_study.tests), and the largest study on the built server, with its longest texts and its downloads, without groups and with six (test/largest_study.py and test/largest_grouped_study.py).
 
 Answers are saved with their giver's id, so whoever runs the server could read them. A reason can also give its writer away by what it says, and a flag tells how its dropouts had rated. So someone who knows who dropped out may learn that person's answer, as the lead can.
+
+Groups add three limits. The lead knows who is in each group, and panelists may guess.
+- A group's spread may show which group wrote a reason, since each reason is shown with its rating.
+- A unanimous group shows how its members rated.
+- A flag tells that the named group's dropouts dissented, even if their last ratings were in a result that showed no group's figures. "Flagged: reworded" only tells that it had dropouts from another wording.
 
 An admin could make someone drop out by disabling them, so admins are kept off panels. That has two limits. A seat that an admin already holds in saved data stays until it's vacated, by their leaving or by the lead. And the app can't recognize an admin's second address, so only make admins of people whom the panels would trust.
 
 ## The code
 Start with share/consensus.stet, which judges agreement, and src/counting.stet. src/state.stet has the saved data, src/outcomes.stet how a result is taken from it, src/rules.stet what every change must keep true, and src/access.stet who may do what. Most other files in src/ export what the screens in site/src/ call.
 
-The page uses Stet's data table, sortable list, diff view, dialogs, toasts and icons. It leaves out widgets/tabs, since a study's sections are screens with addresses of their own, and `MultiSelect`, since an invitee is a name and an address, which are often pasted with a comma between them.
+The page uses Stet's data table, sortable list, diff view, dialogs, toasts and icons. It leaves out widgets/tabs, since a study's sections are screens with addresses of their own, and `MultiSelect`, since an invitee is a name and an address, which are often pasted with a comma between them. A group is picked from a plain select and not a combobox, since there are at most six. Groups aren't a sortable list, since they keep the order in which they were added.
 
 ## Putting it online
-Stet's pages are experimental. After changing a saved type, run `stet accept`.
+Stet's pages are experimental. After changing a saved type, run `stet accept`. Once a study has groups, a release from before groups won't start on the data, so take a backup before you upgrade.
 
 For a hosting service, run `stet release --verify --target x86_64-linux-gnu` and then `stet deploy docker`, which adds a Dockerfile and out/backup. Ship everything in out/, and give it these settings. `stet doc DEPLOY BACKUPS` has the rest.
 - HOST=0.0.0.0 serves other machines, and PORT is 8080 by default. HOSTS lists the names that people call it by, separated by commas, such as notes.example.com or a router's nas.lan or nas.fritz.box. The server refuses any other, apart from an address or a local name such as localhost.
