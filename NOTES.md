@@ -1,12 +1,12 @@
 # Notes
 
 ## Open questions
-None.
+- **Should agreement be flagged if it comes from dissenters abstaining?** Say that two people rate a statement 1 in round 1, and abstain in round 2, and it's then accepted. The ticket says that whoever abstains hasn't dropped out, and that the result comes from the others' ratings. So for now it has no flag, and just says "2 abstained". If they later give it no answer at all they're dropouts, and rule 5 restores their 1s.
 
 ## Who may see and do what
 - An **admin** invites researchers, gives roles and disables accounts. That opens nobody's study to them. They may lead a study, but not sit on a panel.
 - A **researcher** or an admin can start a study, and is then its **lead**. She writes its statements, chooses its panel and any groups, and opens and closes its rounds. She sees who has answered, and each round's results once it has closed.
-- A **panelist** rates the statements of the open round, and sees their own answers, their own group and the results of closed rounds. They don't see who else is on the panel, anyone else's group, or a wording that hasn't been put to it yet.
+- A **panelist** rates the statements of the open round or abstains, and sees their own answers, their own group and the results of closed rounds. They don't see who else is on the panel, anyone else's group, or a wording that hasn't been put to it yet.
 - **Anyone else,** including someone who has left the panel, can't tell that the study exists.
 
 ## Rules that always hold
@@ -27,12 +27,14 @@ None.
 15. In a study that has groups, no statement is accepted or rejected unless every group, counted by itself, reached that verdict.
 16. When any group gave too few ratings, the result is the same whoever gave which rating.
 17. Nobody's group changes once they've answered, even if they leave and come back.
+18. An abstention is never counted as a rating.
+19. Nobody is told who else abstained, not even the lead. README.md has what can be worked out from the counts.
 
 ## Other rules
 - Ratings go from 1 to 9. 1 to 3 disagree, 4 to 6 are unsure, and 7 to 9 agree. Each needs a reason.
 - A statement is accepted if at least the threshold's share of its ratings agree, and rejected if that share disagree. The threshold is from 51% to 100%.
 - The lead also fixes the fewest ratings that can settle a statement, which is at least two.
-- A statement's dropouts are those who rated it in an earlier round and not in this one, whether they left, were removed or just skipped it.
+- A statement's dropouts are those who rated it in an earlier round and gave it no answer in this one, whether they left, were removed or just skipped it.
 - The briefing can change in a draft and between rounds, and its old text isn't kept. At other times a save that changes it is refused whole. The title can change at any time.
 - Dropouts whose last rating was of another wording are counted as people, never by their ratings. Agreement is also flagged if it would be lost had they rated against it.
 - A flag reads "Flagged: dropouts" if restoring last ratings would undo the agreement, and otherwise "Flagged: reworded". The results' filter, the totals and the report's table of rounds keep the two apart.
@@ -58,6 +60,15 @@ None.
 - A demoted lead goes on leading her study, but can't invite anyone. Nobody takes over from a disabled lead, so her open round stays open. An admin can enable her again.
 - Only a study that hasn't started can be deleted.
 - A study has up to 200 statements, and 100 panelists at a time.
+
+## Abstaining
+- An answer is a rating with its reason, or an abstention, which the rating screen calls "Outside my expertise". An abstention has no reason. Either can replace the other until the round closes, and "Use my last answer" repeats either if the wording is the same.
+- An abstention counts toward progress and toward who took part, and fixes its giver's group. Until the round closes, nobody else can tell it from a rating.
+- It counts neither for nor against a statement, nor toward the fewest ratings, in the whole panel or in a group.
+- Whoever abstains on a statement isn't one of its dropouts in that round, even if they rated it before. If they give it no answer in a later round they are, by the last rating that they gave. Someone who only ever abstained on it has no rating to restore, and raises neither flag.
+- A panelist sees their own abstention wherever they'd see their own rating.
+- Once the round closes, the statement's history, the rating screen and the report say "2 abstained", or nothing if nobody did. That's one number for the whole panel, even when a group gave too few ratings.
+- The results spreadsheet has "abstained" straight after "rated 9". It's empty on a group's row, and 0 for a round that closed before anyone could abstain. The reasons spreadsheet has no row for an abstention.
 
 ## Groups
 - A draft has two to six groups, or none, and they can be named as it's created. With groups, the fewest ratings is at least 3.
