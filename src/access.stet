@@ -54,9 +54,9 @@ pub fn own_study_ids(db: State, user: User) -> List<Text> {
 // What the user answered to a question. Nothing else shows an answer whose giver is known.
 pub fn own_opinion(db: State, user: User, question: QuestionKey) -> Opinion? {
   claim if result is not none {
-    db.answers.row((question.0, question.1, question.2, user.id))?.opinion.owner == user.id
+    db.answers.row((question.0, question.1, question.2, user.id))?.content.owner == user.id
   }
 
   answer = try db.answers.get((question.0, question.1, question.2, user.id))
-  answer.opinion.read(private_rows.read_as(user.id))
+  answer.content.read(private_rows.read_as(user.id))?.opinion
 }

@@ -4,7 +4,7 @@ import time
 import server/backend { User }
 import server/private_rows { Private }
 import ./access
-import ./state { Answer, State, Study }
+import ./state { Answer, Content, State, Study }
 
 pub type Opinion = state.Opinion
 
@@ -53,7 +53,7 @@ export mutation save(
 
   db.answers.put((id, statement_id, round, user.id), Answer {
     wording,
-    opinion: Private(user.id, opinion),
+    content: Private(user.id, Content { opinion }),
   })
 
   opinion

@@ -2,29 +2,36 @@
 import ../share/consensus { Criteria, Dropouts, Group, Rating, Tally }
 import ./state { GroupOutcome, Opinion, Outcome }
 
-pub data Vote { panelist: Text, round: Int, wording: Text, opinion: Opinion, group: Int? = none }
+// An abstention has no opinion.
+pub data Vote { panelist: Text, round: Int, wording: Text, opinion: Opinion?, group: Int? = none }
 
 // Counts the whole panel, and then each group by itself. `votes` are from this round and every
 // earlier one, in any order.
 pub fn count_by_group(votes: [Vote], round: Int, wording: Str, criteria: Criteria) -> Outcome {
   claim has_the_opinions(result.opinions, votes, round, wording)
+  claim result.abstained == abstentions_in(votes, round, wording)
   claim has_the_dropouts(result.dropouts, votes, round, wording)
   claim has_the_groups(result, votes, round, wording, criteria)
 
-  Outcome { opinions, dropouts, .. } = take count(votes, round, wording)
+  Outcome { opinions, dropouts, abstained, .. } = take count(votes, round, wording)
   too_few = criteria.groups
     .filter(group => rating_count(votes, round, wording, group) < criteria.quorum)
     .map(group => Text(group.name))
   prove too_few == short_groups(votes, round, wording, criteria)
-  if not too_few.is_empty() { return Outcome { opinions, dropouts, too_few } }
+  if not too_few.is_empty() { return Outcome { opinions, dropouts, too_few, abstained } }
   groups = criteria.groups.map(group => count_group(votes, round, wording, group))
-  Outcome { opinions, dropouts, groups }
+  Outcome { opinions, dropouts, groups, abstained }
 }
 
 fn rating_count(votes: [Vote], round: Int, wording: Str, group: Group) -> Int {
   claim result == ratings_in(votes_from(votes, group), round, wording).size
 
-  votes.count(vote => vote.group == group.id and vote.round == round and vote.wording == wording)
+  votes.count(vote => {
+    vote.group == group.id
+      and vote.round == round
+      and vote.wording == wording
+      and vote.opinion is not none
+  })
 }
 
 fn count_group(votes: [Vote], round: Int, wording: Str, group: Group) -> GroupOutcome {
@@ -42,45 +49,51 @@ fn count_group(votes: [Vote], round: Int, wording: Str, group: Group) -> GroupOu
 // Counts these votes together, whatever their groups.
 pub fn count(votes: [Vote], round: Int, wording: Str) -> Outcome {
   claim has_the_opinions(result.opinions, votes, round, wording)
+  claim result.abstained == abstentions_in(votes, round, wording)
   claim has_the_dropouts(result.dropouts, votes, round, wording)
 
-  var opinions =
-    votes.filter(vote => vote.round == round and vote.wording == wording).map(vote => vote.opinion)
+  given = votes.filter(vote => vote.round == round and vote.wording == wording)
+  var opinions = given.filter_map(vote => vote.opinion)
   opinions.sort_by(opinion => (opinion.rating, opinion.reason[..]))
 
-  parting = votes.filter(vote => vote.round < round and not is_superseded(votes, vote))
+  parting = votes.filter(vote => {
+    vote.round < round and vote.opinion is not none and not is_superseded(votes, vote, round)
+  })
+
   prove identical(parting, dropouts_last_votes(votes, round))
   restored = parting.filter(vote => vote.wording == wording)
   reworded = parting.filter(vote => vote.wording != wording)
   dropouts = Dropouts {
-    last_ratings: Tally.of(restored.map(vote => vote.opinion.rating)),
+    last_ratings: Tally.of(restored.filter_map(vote => vote.opinion?.rating)),
     of_other_wordings: reworded.size,
   }
 
-  Outcome { opinions, dropouts }
+  Outcome { opinions, dropouts, abstained: given.count(vote => vote.opinion is none) }
 }
 
-fn is_superseded(votes: [Vote], vote: Vote) -> Bool {
-  votes.any(other => other.round > vote.round and other.panelist == vote.panelist)
+// Whoever abstains in `round` hasn't dropped out. An earlier abstention replaces no rating, or else
+// a dissenter could abstain and then leave unnoticed.
+fn is_superseded(votes: [Vote], vote: Vote, round: Int) -> Bool {
+  votes.any(other => {
+    other.round > vote.round
+      and other.panelist == vote.panelist
+      and (other.opinion is not none or other.round >= round)
+  })
 }
 
-// They're this round's answers to this wording, and no others. Their order comes from what they
+// They're this round's ratings of this wording, and no others. Their order comes from what they
 // say, so it can't show who gave them.
 pub spec fn has_the_opinions(opinions: [Opinion], votes: [Vote], round: Int, wording: Str) -> Bool {
-  is_permutation(
-    opinions,
-    votes.filter(vote => vote.round == round and vote.wording == wording).map(vote => vote.opinion),
-  )
-    and every i in 1..opinions.size {
-      (opinions[i - 1].rating, opinions[i - 1].reason[..])
-        <= (opinions[i].rating, opinions[i].reason[..])
-    }
+  is_permutation(opinions, opinions_in(votes, round, wording)) and every i in 1..opinions.size {
+    (opinions[i - 1].rating, opinions[i - 1].reason[..])
+      <= (opinions[i].rating, opinions[i].reason[..])
+  }
 }
 
 // Each dropout is counted once, by their last rating if it was of this wording.
 pub spec fn has_the_dropouts(dropouts: Dropouts, votes: [Vote], round: Int, wording: Str) -> Bool {
   last = dropouts_last_votes(votes, round)
-  restored = last.filter(vote => vote.wording == wording).map(vote => vote.opinion.rating)
+  restored = last.filter(vote => vote.wording == wording).filter_map(vote => vote.opinion?.rating)
   dropouts.last_ratings.disagree == restored.count(rating => rating <= 3)
     and dropouts.last_ratings.unsure == restored.count(rating => 4 <= rating <= 6)
     and dropouts.last_ratings.agree == restored.count(rating => rating >= 7)
@@ -122,19 +135,28 @@ pub spec fn votes_from(votes: [Vote], group: Group) -> [Vote] {
   votes.filter(vote => vote.group == group.id)
 }
 
-pub spec fn ratings_in(votes: [Vote], round: Int, wording: Str) -> [Rating] {
+pub spec fn opinions_in(votes: [Vote], round: Int, wording: Str) -> [Opinion] {
   votes
     .filter(vote => vote.round == round and vote.wording == wording)
-    .map(vote => vote.opinion)
-    .map(opinion => opinion.rating)
+    .filter_map(vote => vote.opinion)
 }
 
-// The last vote of each person who voted before `round`, and hasn't since.
+pub spec fn ratings_in(votes: [Vote], round: Int, wording: Str) -> [Rating] {
+  opinions_in(votes, round, wording).map(opinion => opinion.rating)
+}
+
+pub spec fn abstentions_in(votes: [Vote], round: Int, wording: Str) -> Int {
+  votes.count(vote => vote.round == round and vote.wording == wording and vote.opinion is none)
+}
+
+// The last rating of each person who rated before `round`, and gave no answer in it or since.
 pub spec fn dropouts_last_votes(votes: [Vote], round: Int) -> [Vote] {
   votes.filter(vote => is_dropouts_last(votes, vote, round))
 }
 
 pub spec fn is_dropouts_last(votes: [Vote], vote: Vote, round: Int) -> Bool {
-  vote.round < round
-    and every other in votes { other.panelist != vote.panelist or other.round <= vote.round }
+  vote.round < round and vote.opinion is not none and every other in votes {
+    other.panelist != vote.panelist
+      or (other.round < round and (other.opinion is none or other.round <= vote.round))
+  }
 }

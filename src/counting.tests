@@ -34,3 +34,28 @@ test "the outcome is the same whoever gave which rating" (first: Rating, second:
   expect count([vote("bo", 1, first), vote("cy", 1, second)], 1, "Walk.")
     == count([vote("bo", 1, second), vote("cy", 1, first)], 1, "Walk.")
 }
+
+fn abstention(panelist: Str, round: Int, wording: Str = "Walk.") -> Vote {
+  Vote { panelist, round, wording, opinion: none }
+}
+
+test "an abstention is counted apart from the ratings, and only in its own round" {
+  votes = [abstention("bo", 1), abstention("cy", 1), abstention("bo", 2), vote("cy", 2, 8)]
+  outcome = count(votes, 2, "Walk.")
+  expect outcome.tally() == Tally { agree: 1 } and outcome.abstained == 1
+}
+
+test "whoever abstains isn't a dropout, even if they rated it before" {
+  votes = [vote("bo", 1, 2, each("Walk.", "Run.")), abstention("bo", 2)]
+  expect count(votes, 2, "Walk.").dropouts == Dropouts {}
+}
+
+test "someone who only ever abstained has nothing to restore" {
+  expect count([abstention("bo", 1, each("Walk.", "Run."))], 2, "Walk.").dropouts == Dropouts {}
+}
+
+test "someone who rates, abstains and then drops out is restored by that rating" {
+  votes = [vote("bo", 1, 2), abstention("bo", 2, each("Walk.", "Run."))]
+  expect count(votes, 3, "Walk.").dropouts == Dropouts { last_ratings: Tally { disagree: 1 } }
+  expect count(votes, 3, "Run.").dropouts == Dropouts { of_other_wordings: 1 }
+}

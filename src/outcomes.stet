@@ -20,13 +20,16 @@ fn State.votes_on(self, study_id: Str, statement_id: Str) -> List<Vote> {
   spec wanted = @answers.entries().filter(((key, _)) => key.0 == study_id and key.1 == statement_id)
   prove every row in rows { @answers.entries().has(row) }
   proof same_members_sorted(rows, wanted, (a, b) => a.0 < b.0)
-  rows.map(((key, answer)) => Vote {
-    panelist: key.3,
-    round: key.2,
-    wording: answer.wording,
-    opinion: answer.opinion.read(private_rows.read_as(answer.opinion.owner))
-      else panic("its owner can read it"),
-    group: @group_of(key.3, study_id),
+  rows.map(((key, answer)) => {
+    content = answer.content.read(private_rows.read_as(answer.content.owner))
+      else panic("its owner can read it")
+    Vote {
+      panelist: key.3,
+      round: key.2,
+      wording: answer.wording,
+      opinion: content.opinion,
+      group: @group_of(key.3, study_id),
+    }
   })
 }
 
@@ -44,6 +47,7 @@ pub spec fn State.follows_from_answers(self, question: QuestionKey, outcome: Out
   votes = @saved_votes(question.0, question.1)
   @questions.row(question) is some(wording)
     and counting.has_the_opinions(outcome.opinions, votes, question.2, wording)
+    and outcome.abstained == counting.abstentions_in(votes, question.2, wording)
     and counting.has_the_dropouts(outcome.dropouts, votes, question.2, wording)
     and @studies.row(question.0) is some(study)
     and counting.has_the_groups(outcome, votes, question.2, wording, study.criteria)
@@ -62,8 +66,7 @@ pub spec fn State.saved_votes(self, study_id: Str, statement_id: Str) -> [Vote] 
     })
 }
 
-// Its owner can always read it, so the `else` is never reached.
-pub spec fn opinion_in(answer: Answer) -> Opinion {
-  answer.opinion.read(private_rows.read_as(answer.opinion.owner))
-    else Opinion { rating: 1, reason: "-" }
+// Its owner can always read it, so this is only none for an abstention.
+pub spec fn opinion_in(answer: Answer) -> Opinion? {
+  answer.content.read(private_rows.read_as(answer.content.owner))?.opinion
 }

@@ -8,7 +8,7 @@ import server/backend { User }
 import ../share/consensus { Criteria, Dropouts, Group }
 import ./answers { Opinion, Question }
 import ./closing
-import ./counting { Vote, is_dropouts_last, ratings_in, votes_from }
+import ./counting { Vote, is_dropouts_last, opinions_in, ratings_in, votes_from }
 import ./report
 import ./results
 import ./rounds
@@ -203,10 +203,6 @@ pub proof fn small_groups_are_hidden(
   )
   same_too_few(outcome, other_outcome, criteria, votes, others, round, wording)
   same_finding(outcome, other_outcome, criteria, round, wording)
-}
-
-spec fn opinions_in(votes: [Vote], round: Int, wording: Str) -> [Opinion] {
-  votes.filter(vote => vote.round == round and vote.wording == wording).map(vote => vote.opinion)
 }
 
 spec fn exchanged(vote: Vote, bo: Text, cy: Text) -> Vote {

@@ -108,8 +108,8 @@ proof fn renaming_keeps_last(
 proof fn same_ratings(votes: [Vote], others: [Vote], wording: Str, bo: Text, cy: Text) {
   require is_permutation(others, votes.map(vote => exchanged(vote, bo, cy)))
   claim is_permutation(
-    others.filter(vote => vote.wording == wording).map(vote => vote.opinion.rating),
-    votes.filter(vote => vote.wording == wording).map(vote => vote.opinion.rating),
+    others.filter(vote => vote.wording == wording).filter_map(vote => vote.opinion?.rating),
+    votes.filter(vote => vote.wording == wording).filter_map(vote => vote.opinion?.rating),
   )
   claim others.count(vote => vote.wording != wording)
     == votes.count(vote => vote.wording != wording)

@@ -138,13 +138,11 @@ pub proof fn flags_follow_the_answers(
   require is_judgment_of(finding, criteria, outcome) and criteria.groups.is_empty()
 
   spec votes = db.saved_votes(question.0, question.1)
-  spec given = votes
-    .filter(vote => vote.round == question.2 and vote.wording == finding.wording)
-    .map(vote => vote.opinion)
+  spec given = counting.opinions_in(votes, question.2, finding.wording)
   spec ratings = given.map(opinion => opinion.rating)
   spec restored = counting.dropouts_last_votes(votes, question.2)
     .filter(vote => vote.wording == finding.wording)
-    .map(vote => vote.opinion.rating)
+    .filter_map(vote => vote.opinion?.rating)
 
   claim finding.verdict == verdict_from(criteria, ratings)
   claim (finding.flag?.warning == :dropouts)
@@ -251,7 +249,7 @@ spec fn verdict_if_restored(
 ) -> Verdict {
   restored = counting.dropouts_last_votes(votes, round)
     .filter(vote => vote.wording == wording)
-    .map(vote => vote.opinion.rating)
+    .filter_map(vote => vote.opinion?.rating)
   verdict_from(criteria, ratings_in(votes, round, wording) + restored)
 }
 

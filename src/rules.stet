@@ -161,7 +161,7 @@ pub State is saved_state.Stored {
 
     // The guard counts again. The proof compares with a spec that shares no code with the count.
     tx.guard_rule(
-      "a result has just the ratings, reasons and dropouts of the saved answers",
+      "a result has just the ratings, reasons, abstentions and dropouts of the saved answers",
       outcomes_match_answers(before, after),
     )
     if not tx.skips_proof {
@@ -390,7 +390,7 @@ fn questions_are_statements(before: State, after: State) -> Bool {
 
 fn answers_are_own(before: State, after: State, user_id: Str) -> Bool {
   after.answers.all_changes(before.answers, (key, _, answer) => {
-    key.3 == user_id and before.is_on_panel(user_id, key.0) and answer?.opinion.owner == user_id
+    key.3 == user_id and before.is_on_panel(user_id, key.0) and answer?.content.owner == user_id
   })
 }
 
@@ -440,7 +440,8 @@ fn all_answers_are_counted(before: State, after: State) -> Bool {
     if not before.is_open(id, round) or after.is_open(id, round) { return true }
     after.asked_in(id, round).all(statement_id => {
       key = (copy id, copy statement_id, round)
-      after.outcomes.get(key)?.opinions.size == after.answers.count_under(key)
+      after.outcomes.get(key) is some(outcome)
+        and outcome.opinions.size + outcome.abstained == after.answers.count_under(key)
     })
   })
 }

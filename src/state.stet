@@ -104,8 +104,20 @@ pub type Reason = Text
 
 pub data Opinion { rating: Rating, reason: Reason }
 
-// `wording` is the one that was on the panelist's screen. main.stet lists who can read `opinion`.
-pub data Answer { wording: Wording, opinion: Private<Opinion> }
+// What an answer says. An abstention has no opinion.
+pub data Content { opinion: Opinion? }
+
+// Earlier releases saved just the opinion.
+pub Content is store.Row {
+  version = 2
+  fn upgrade(take old: Opinion) -> Content { Content { opinion: old } }
+}
+
+// `wording` is the one that was on the panelist's screen. main.stet lists who can read `content`,
+// so an abstention is as private as a rating.
+pub data Answer { wording: Wording, content: Private<Content> }
+
+pub Answer is store.Row { content as "opinion" }
 
 // A question's key, and then the panelist.
 pub type AnswerKey = (Text, Text, Int, Text)
@@ -125,6 +137,7 @@ pub data Outcome {
   dropouts: Dropouts,
   groups: List<GroupOutcome> = [],
   too_few: List<Text> = [],
+  abstained: Int = 0,
 }
 
 // One group's part of an outcome. Its ratings are in order, and are kept apart from their reasons.

@@ -401,8 +401,13 @@ test "a round only asks the study's own statements, as they're worded" {
 // ## Answers
 
 fn answer(edit current: State, user_id: Str, rating: Rating = 9, wording: Wording = "Walk.") {
-  opinion = Private(user_id, Opinion { rating, reason: "It works." })
-  current.answers.put(("s", "1", 1, user_id), Answer { wording, opinion })
+  content = Private(user_id, Content { opinion: Opinion { rating, reason: "It works." } })
+  current.answers.put(("s", "1", 1, user_id), Answer { wording, content })
+}
+
+fn abstain(edit current: State, user_id: Str, wording: Wording = "Walk.") {
+  content = Private(user_id, Content { opinion: none })
+  current.answers.put(("s", "1", 1, user_id), Answer { wording, content })
 }
 
 test "only a panelist answers, for themselves, and no answer is deleted" {
@@ -488,6 +493,23 @@ test "a result has just the ratings and reasons of the saved answers" {
   })
 }
 
+test "a result has just the abstentions of the saved answers, and none as a rating" {
+  var before = sample(:rating)
+  abstain(edit before, "cy")
+  ratings: List<Rating> = if each(true, false) { [2] } else { [2, 5] }
+  abstained = each(0, 1, 2)
+  broken = broken_rule(before, "ann", 0, current => {
+    close_with(edit current, ratings)
+    _ = current.outcomes.update(("s", "1", 1), found => { found.abstained = abstained })
+  })
+
+  if ratings == [2] and abstained == 1 {
+    expect broken is none
+  } else {
+    expect broken?.contains("abstentions and dropouts of the saved answers") == true
+  }
+}
+
 test "a result has just the dropouts of the saved answers" {
   // Bo rated it 2 in round 1, and gives no answer in round 2.
   var before = sample(:reviewing)
@@ -540,7 +562,12 @@ test "a result has no group's figures if one gave too few ratings" {
 // No change can save such an answer. If one were there, the count would leave it out.
 test "closing a round counts every answer" {
   var before = sample(:rating)
-  answer(edit before, "cy", wording: "Run.")
+  if each(true, false) {
+    answer(edit before, "cy", wording: "Run.")
+  } else {
+    abstain(edit before, "cy", wording: "Run.")
+  }
+
   expect broken_rule(before, "ann", 0, current => close_with(edit current, [2]))
     == "closing a round counts every answer"
 }
