@@ -64,9 +64,11 @@ h2.wording { max-width: 56rem; margin-block: .25rem; font-size: 1.6rem; font-wei
 .entries a[aria-current] { box-shadow: 0 0 0 1px var(--primary); font-weight: 700 }
 .entries .score { width: 1.35rem; height: 1.35rem; font-size: .75rem }
 .score { display: inline-grid; flex: none; place-items: center; width: 1.6rem; height: 1.6rem; border-radius: 50%; background: var(--side); color: var(--on-side); font-size: .875rem; font-weight: 700 }
+.score.abstained { border: 1.5px solid var(--muted-foreground); color: var(--foreground) }
 .score.unrated { border: 1.5px dashed var(--input) }
 .nine { display: grid; grid-template-columns: repeat(9, minmax(0, 1fr)); gap: .3rem }
 .scale label { position: relative; display: flex; align-items: center; justify-content: center; height: 3rem; padding: 0; border: 1px solid color-mix(in srgb, var(--side) 55%, transparent); border-radius: var(--radius); background: color-mix(in srgb, var(--side) 10%, transparent); font-size: 1.125rem; font-weight: 600 }
+.scale .abstain { --side: var(--muted-foreground); height: 2.5rem; margin-top: .25rem; font-size: 1rem; font-weight: 500 }
 .scale label:hover { background: color-mix(in srgb, var(--side) 25%, transparent) }
 .scale label:has(:checked) { background: var(--side); color: var(--on-side) }
 .scale label:has(:focus-visible) { outline: 2px solid var(--ring); outline-offset: 2px }

@@ -3,7 +3,8 @@
 import calls
 import server/backend { User }
 import server/private_rows
-import ./state { Opinion, QuestionKey, State, Study }
+import ../share/response { Response, abstention, rated }
+import ./state { QuestionKey, State, Study }
 
 // A stranger gets the same answer whether or not the study exists.
 const no_such_study = "That study doesn't exist, or you aren't on its panel."
@@ -52,11 +53,12 @@ pub fn own_study_ids(db: State, user: User) -> List<Text> {
 }
 
 // What the user answered to a question. Nothing else shows an answer whose giver is known.
-pub fn own_opinion(db: State, user: User, question: QuestionKey) -> Opinion? {
+pub fn own_response(db: State, user: User, question: QuestionKey) -> Response? {
   claim if result is not none {
     db.answers.row((question.0, question.1, question.2, user.id))?.content.owner == user.id
   }
 
   answer = try db.answers.get((question.0, question.1, question.2, user.id))
-  answer.content.read(private_rows.read_as(user.id))?.opinion
+  content = try answer.content.read(private_rows.read_as(user.id))
+  if content.opinion is some(opinion) { rated(opinion.rating, opinion.reason) } else { abstention }
 }

@@ -4,7 +4,8 @@ import calls { Edit }
 import server/scenarios { Reply }
 import server/two_worlds
 import ../share/consensus { Rating }
-import ./answers { Opinion }
+import ../share/response { rated }
+import ./answers
 import ./helpers { Trial, clinicians, grouped_draft, grouped_trial, open_trial, patients }
 import ./main { play }
 import ./panel { seat_id }
@@ -15,7 +16,7 @@ with scenarios
 
 fn post_answer(trial: Trial, panelist: Int, rating: Rating, number: Int = 1) -> Reply {
   entry = trial.entry(panelist, number)
-  change = Edit.of(entry.mine, some(Opinion { rating, reason: "It deserves {rating}." }))
+  change = Edit.of(entry.mine, some(rated(rating, "It deserves {rating}.")))
   trial.panel[panelist].post_call(Server.answers.save(trial.id, entry.question, change))
 }
 
@@ -157,7 +158,7 @@ test "a panelist can't tell who joins the panel, or what the next round will ask
       trial.lead.post_call(Server.panel.invite(trial.id, "zed@example.com"))
     })
 
-    change = Edit.of(none, some(Opinion { rating: 9, reason: "Yes." }))
+    change = Edit.of(none, some(rated(9, "Yes.")))
     _ = trial.panel[0].post_call(Server.answers.save(trial.id, question, change))
     _ = trial.panel[0].send(Server.results.history(trial.id, 2))
   })

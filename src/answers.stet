@@ -3,15 +3,16 @@ import calls { Edit }
 import time
 import server/backend { User }
 import server/private_rows { Private }
+import ../share/response { Response, abstention }
 import ./access
-import ./state { Answer, Content, State, Study }
+import ./state { Answer, Content, Reason, State, Study }
 
 pub type Opinion = state.Opinion
 
 // What a screen asked. It comes back with the answer, so that an old screen can be told apart.
 pub data Question { statement_id: Text, round: Int, wording: state.Wording }
 
-pub data Entry { key number: Int, question: Question, mine: Opinion? }
+pub data Entry { key number: Int, question: Question, mine: Response? }
 
 // It has no entries unless a round is open.
 pub data Sheet { entries: List<Entry> = [], due: time.Date? = none, note: Text = "" }
@@ -23,7 +24,7 @@ export query sheet(user: User, db: State, id: Text) -> Sheet {
   entries = numbered_questions(db, id, study.round).map(((number, question)) => Entry {
     number,
     question,
-    mine: access.own_opinion(db, user, (id, question.statement_id, question.round)),
+    mine: access.own_response(db, user, (id, question.statement_id, question.round)),
   })
 
   Sheet { entries, due: round.due, note: round.note }
@@ -44,19 +45,32 @@ export mutation save(
   edit db: State,
   id: Text,
   question: Question,
-  change: Edit<Opinion?>,
-) -> Opinion? {
+  change: Edit<Response?>,
+) -> Response? {
   check_is_current(db, id, access.study_to_answer(db, user, id), question)
   Question { statement_id, round, wording } = question
-  opinion = change.over(access.own_opinion(db, user, (id, statement_id, round)))
+  sent = change.over(access.own_response(db, user, (id, statement_id, round)))
     else fail calls.invalid("Choose a rating, and give a reason.")
 
+  opinion = opinion_of(sent)
   db.answers.put((id, statement_id, round, user.id), Answer {
     wording,
     content: Private(user.id, Content { opinion }),
   })
 
-  opinion
+  if opinion is none { abstention } else { sent }
+}
+
+fn opinion_of(sent: Response) -> Opinion? {
+  claim if succeeds { (result is none) == (sent.choice is :abstain) }
+  claim if succeeds and result is some(opinion) {
+    sent.choice == :rate(opinion.rating) and sent.reason == opinion.reason
+  }
+
+  rating = try sent.rating()
+  reason = Reason.of(sent.reason)
+    else fail calls.invalid("Give a reason, in up to 1,000 characters.", field: "reason")
+  Opinion { rating, reason }
 }
 
 // This only looks at what rounds have asked, so that a refusal can't hint at a rewording to come.

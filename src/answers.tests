@@ -1,5 +1,6 @@
 import test_tabs { BrowserTab, css }
 import server/scenarios
+import ../share/response { rated }
 import ./helpers { open_trial }
 import ./main { play }
 import ./panel { seat_id }
@@ -30,7 +31,7 @@ test "a panelist skips a statement, is brought back to it, and changes an answer
     expect tab.texts(css(".entries .score")) == ["8", "2"] and tab.is_checked("Rate 8")
     tab.click("Rate 9")
     tab.click("Save")
-    expect trial.entry(0, 1).mine == Opinion { rating: 9, reason: "It's free." }
+    expect trial.entry(0, 1).mine == rated(9, "It's free.")
     expect trial.entry(1, 1).mine is none
   })
 }
@@ -53,7 +54,7 @@ test "an answer needs both a rating and a reason" with test_tabs {
 test "an answer that arrives late doesn't replace a newer one" {
   play(() => {
     trial = open_trial(["Walk."])
-    late = Edit.of(none, some(Opinion { rating: 2, reason: "No." }))
+    late = Edit.of(none, some(rated(2, "No.")))
     trial.answer(0, 1, 8)
     expect trial.panel[0].send(
       Server.answers.save(trial.id, trial.entry(0, 1).question, late)
@@ -64,7 +65,7 @@ test "an answer that arrives late doesn't replace a newer one" {
 test "neither the lead nor someone who has been removed can answer" {
   play(() => {
     trial = open_trial(["Walk."])
-    change = Edit.of(none, some(Opinion { rating: 9, reason: "Yes." }))
+    change = Edit.of(none, some(rated(9, "Yes.")))
     saving = Server.answers.save(trial.id, trial.entry(0, 1).question, change)
     trial.lead.send(Server.panel.remove(trial.id, seat_id(trial.lead, trial.id, "bo")))
     expect trial.lead.send(saving) fails e and e.message == "Only a panelist can do that."

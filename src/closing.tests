@@ -1,7 +1,8 @@
 import calls { Edit }
 import test_tabs { css }
 import server/scenarios
-import ./answers { Opinion }
+import ../share/response { rated }
+import ./answers
 import ./helpers { open_trial }
 import ./main { play }
 import ./panel
@@ -48,7 +49,7 @@ test "the next round asks only what's unsettled, under its old number" {
 test "an answer or a Close from an earlier round is refused" {
   play(() => {
     trial = open_trial(["Walk."])
-    change = Edit.of(none, some(Opinion { rating: 9, reason: "Yes." }))
+    change = Edit.of(none, some(rated(9, "Yes.")))
     late = Server.answers.save(trial.id, trial.entry(0, 1).question, change)
     trial.close_round()
     if each(false, true) { trial.open_round() }

@@ -3,6 +3,7 @@ import calls { Edit, Seen }
 import test_tabs { BrowserTab }
 import server/scenarios { TestClient }
 import ../share/consensus { Criteria, Rating }
+import ../share/response { Response, abstention, rated }
 import ./account { signed_in }
 import ./answers
 import ./closing
@@ -10,7 +11,7 @@ import ./groups { named }
 import ./panel { seat_id, seated }
 import ./results
 import ./rounds
-import ./state { Opinion, Reason }
+import ./state { Reason }
 import ./statements
 import ./studies { Plan }
 
@@ -92,15 +93,22 @@ pub fn Trial.entry(self, panelist: Int, number: Int) -> answers.Entry {
   copy (sheet.entries.first_where(entry => entry.number == number) else panic("it isn't asked"))
 }
 
-pub fn Trial.answer(self, panelist: Int, number: Int, rating: Rating, reason: Reason = "Because.") {
+pub fn Trial.respond(self, panelist: Int, number: Int, given: Response) {
   entry = @entry(panelist, number)
-  change = Edit.of(entry.mine, some(Opinion { rating, reason }))
+  change = Edit.of(entry.mine, some(given))
   _ = @panel[panelist].send(Server.answers.save(@id, entry.question, change))
 }
 
-// Has the panelists rate a statement in turn. One whose rating is 0 gives none.
+pub fn Trial.answer(self, panelist: Int, number: Int, rating: Rating, reason: Reason = "Because.") {
+  @respond(panelist, number, rated(rating, reason))
+}
+
+pub const abstain = -1
+
+// Has the panelists rate a statement in turn, or `abstain`. One whose rating is 0 gives no answer.
 pub fn Trial.rate(self, number: Int, ratings: [Int]) {
   for panelist, given in ratings {
+    if given == abstain { @respond(panelist, number, abstention) }
     if Rating.of(given) is some(rating) { @answer(panelist, number, rating) }
   }
 }

@@ -19,10 +19,10 @@ import ./privacy  // so that its claims are proved
 import ./routes
 import ./state { database }
 
-// A saved rating or reason can only be read for the person who gave it, to close its round, or to
+// What a saved answer says can only be read for the person who gave it, to close its round, or to
 // check that round's count.
 claim never uses private_rows.read_as except [
-  access.own_opinion,
+  access.own_response,
   state.State.save_outcome,
   state.State.rules,
 ]

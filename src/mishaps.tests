@@ -5,7 +5,8 @@ import test_tabs { css }
 import time
 import server/scenarios { becomes_true, kill, start, wait }
 import ../share/consensus { Tally }
-import ./answers { Opinion, fill_in }
+import ../share/response { Response, rated }
+import ./answers { fill_in }
 import ./closing
 import ./helpers { Trial, draft_trial, grouped_trial, open_trial, patients }
 import ./main { play }
@@ -16,8 +17,8 @@ import ./studies
 
 with scenarios
 
-fn agreeing(trial: Trial) -> ExportCall<Opinion?> {
-  change = Edit.of(none, some(Opinion { rating: 8, reason: "Yes." }))
+fn agreeing(trial: Trial) -> ExportCall<Response?> {
+  change = Edit.of(none, some(rated(8, "Yes.")))
   Server.answers.save(trial.id, trial.entry(0, 1).question, change)
 }
 
@@ -133,7 +134,7 @@ test "results, warnings and a panelist's own answers outlast a restart" {
     kill()
     start([])
     expect trial.panel[0].send(Server.results.history(trial.id, 1)) == before
-    expect before[0].finding.flag is not none and before[0].mine?.rating == 9
+    expect before[0].finding.flag is not none and before[0].mine?.rating() == 9
   })
 }
 
@@ -160,6 +161,6 @@ test "a round still takes answers after its date has passed" {
     trial.lead.send(Server.rounds.open(trial.id, Seen.of(agenda), time.Date.of(2027, 3, 1)))
     wait(72h)
     trial.answer(0, 1, 8)
-    expect trial.entry(0, 1).mine?.rating == 8
+    expect trial.entry(0, 1).mine?.rating() == 8
   })
 }

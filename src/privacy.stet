@@ -6,6 +6,7 @@ part privacy_lemmas
 import calls { Edit }
 import server/backend { User }
 import ../share/consensus { Criteria, Dropouts, Group }
+import ../share/response { Response }
 import ./answers { Opinion, Question }
 import ./closing
 import ./counting { Vote, is_dropouts_last, opinions_in, ratings_in, votes_from }
@@ -56,7 +57,7 @@ pub fn saving_cannot_tell(
   user: User,
   id: Text,
   question: Question,
-  change: Edit<Opinion?>,
+  change: Edit<Response?>,
   key: AnswerKey,
   answer: Answer?,
 ) -> ProofOnly<Bool> fails nothing {

@@ -1,6 +1,7 @@
 // What closed rounds found. The lead and the panel see the same, apart from their own answers.
 import server/backend { User }
 import ../share/consensus { Criteria, Dropouts, Rating, Tally, Verdict, Warning, all_ratings }
+import ../share/response { Choice, Response }
 import ./access
 import ./counting { Vote, ratings_in, votes_from }
 import ./state { GroupOutcome, Opinion, Outcome, QuestionKey, State, Study }
@@ -289,7 +290,7 @@ pub fn findings(db: State, id: Str, study: Study, statement_id: Str) -> List<Fin
 }
 
 // Where a statement stands, which is what the last round to ask it found.
-pub data Standing { key number: Int, finding: Finding, my_rating: Rating? }
+pub data Standing { key number: Int, finding: Finding, my_choice: Choice? }
 
 export query standings(user: User, db: State, id: Text) -> List<Standing> {
   claim if succeeds {
@@ -302,7 +303,7 @@ export query standings(user: User, db: State, id: Text) -> List<Standing> {
   latest_findings(db, id, study).map(((number, statement_id, finding)) => Standing {
     number,
     finding,
-    my_rating: access.own_opinion(db, user, (id, statement_id, finding.round))?.rating,
+    my_choice: access.own_response(db, user, (id, statement_id, finding.round))?.choice,
   })
 }
 
@@ -322,7 +323,7 @@ fn latest_findings(db: State, id: Str, study: Study) -> List<(Int, Text, Finding
 }
 
 // `reasons` are everyone's, unsigned, and include the user's own.
-pub data Feedback { finding: Finding, reasons: List<Opinion>, mine: Opinion? }
+pub data Feedback { finding: Finding, reasons: List<Opinion>, mine: Response? }
 
 // Each closed round that asked a statement, newest first. A statement that's still to be asked
 // looks just like one that doesn't exist.
@@ -341,7 +342,7 @@ export query history(user: User, db: State, id: Text, number: Int) -> List<Feedb
     Feedback {
       finding,
       reasons: db.outcomes.get(question)?.opinions else panic("a finding is made from its outcome"),
-      mine: access.own_opinion(db, user, question),
+      mine: access.own_response(db, user, question),
     }
   })
 }

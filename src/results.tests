@@ -1,5 +1,6 @@
 import test_tabs { css }
 import server/scenarios { becomes_true }
+import ../share/response { rated }
 import ./helpers { Trial, open_trial }
 import ./main { play }
 import ./panel
@@ -38,7 +39,7 @@ test "a panelist rates again beside the spread, the unsigned reasons and their o
 
     tab.click("Use my last answer")
     tab.click("Save")
-    expect trial.entry(1, 1).mine == Opinion { rating: 2, reason: "Ice is a risk." }
+    expect trial.entry(1, 1).mine == rated(2, "Ice is a risk.")
   })
 }
 

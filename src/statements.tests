@@ -1,7 +1,8 @@
 import test_tabs { css }
 import server/scenarios { TestClient }
+import ../share/response { rated }
 import ./account { signed_in }
-import ./answers { Opinion }
+import ./answers
 import ./helpers { draft_trial, open_trial }
 import ./main { play }
 import ./results { trial_with_dropouts }
@@ -128,7 +129,7 @@ test "a rating of the old wording isn't pooled, whichever round it claims to be 
     trial.open_round()
 
     question = answers.Question { ..old_question, round: each(1, 2) }
-    change = Edit.of(none, some(Opinion { rating: 9, reason: "Yes." }))
+    change = Edit.of(none, some(rated(9, "Yes.")))
     expect trial.panel[3].send(Server.answers.save(trial.id, question, change)) fails e
       and e.message.contains("has been reworded")
     trial.rate(1, [0, 0, 8])

@@ -115,8 +115,7 @@ def unseat(lead, study, numbers):
 
 def answer_all(panelist, study, rating):
     for entry in panelist.call("answers/sheet", id=study)["entries"]:
-        opinion = {"rating": rating, "reason": REASON}
-        change = {"was": None, "now": opinion}
+        change = {"was": None, "now": {"choice": str(rating), "reason": REASON}}
         panelist.call("answers/save", id=study, question=entry["question"], change=change)
 
 

@@ -4,7 +4,7 @@ import extra/diff_view
 import extra/prose_diff
 import ../../share/consensus { Criteria, Rating, Side, Tally, all_ratings, side_of }
 import ../../src/results { Feedback, GroupFinding }
-import ./scale { Score }
+import ./scale { Score, abstention_label }
 import ./verdict { DropoutWarning, VerdictBadge, VerdictBadges, explain }
 
 pub view RoundSummary(feedback: Feedback, criteria: Criteria) {
@@ -19,7 +19,7 @@ pub view RoundSummary(feedback: Feedback, criteria: Criteria) {
   </div>
   <p class="explanation">{explain(@finding, criteria)}</p>
   <DropoutWarning finding={@finding} criteria={criteria}/>
-  <Histogram spread={@finding.spread} tally={@finding.tally} mine={feedback.mine?.rating}/>
+  <Histogram spread={@finding.spread} tally={@finding.tally} mine={feedback.mine?.rating()}/>
   if not @finding.groups.is_empty() {
     <div class="group-results">
       for group in @finding.groups { <GroupSummary group={group}/> }
@@ -27,8 +27,12 @@ pub view RoundSummary(feedback: Feedback, criteria: Criteria) {
   }
   if feedback.mine is some(mine) {
     <div class="reason own">
-      <Score rating={mine.rating}/>
-      <p class="written"><strong>"You said: "</strong>{mine.reason}</p>
+      <Score choice={mine.choice}/>
+      if mine.choice is :abstain {
+        <p><strong>"You abstained: "</strong>{abstention_label}</p>
+      } else {
+        <p class="written"><strong>"You said: "</strong>{mine.reason}</p>
+      }
     </div>
   }
 }
@@ -90,7 +94,7 @@ pub view Reasons(feedback: Feedback) {
         <h4 class="eyebrow">{heading(side)}</h4>
         for i, opinion in reasons key i {
           <div class="reason">
-            <Score rating={opinion.rating}/><p class="written">{opinion.reason}</p>
+            <Score choice={:rate(opinion.rating)}/><p class="written">{opinion.reason}</p>
           </div>
         }
       </div>

@@ -3,7 +3,8 @@ import editing { Draft }
 import router
 import widgets/toasts
 import ../../share/consensus { Criteria }
-import ../../src/answers { Entry, Opinion }
+import ../../share/response { Response }
+import ../../src/answers { Entry }
 import ../../src/results { Feedback }
 import ../../src/studies
 import ./feedback { Reasons, RoundSummary, WordingChange }
@@ -68,7 +69,7 @@ view EntryList(id: Text, entries: List<Entry>, current: Int) {
           aria-current={if entry.number == current { "page" }}
         >
           "{entry.number}"
-          <Score rating={entry.mine?.rating}/>
+          <Score choice={entry.mine?.choice}/>
         </a>
       }
     </nav>
@@ -91,8 +92,9 @@ view LastRound(feedback: Feedback, wording: Str, criteria: Criteria) {
 
 // `earlier` is their answer in the last round, if that was to this same wording.
 // The form starts over with each round, so that nothing typed for one wording is sent for another.
-view AnswerForm(id: Text, entry: Entry, next: Int?, earlier: Opinion?) {
+view AnswerForm(id: Text, entry: Entry, next: Int?, earlier: Response?) {
   var draft = Draft.of(entry.mine)
+  live is_abstaining = @draft.choice.value() is some(:abstain)
 
   <form
     class="card"
@@ -108,17 +110,22 @@ view AnswerForm(id: Text, entry: Entry, next: Int?, earlier: Opinion?) {
       }
     }
   >
-    <ScaleField rating={edit @draft.rating}/>
-    <label>
+    <ScaleField choice={edit @draft.choice}/>
+    // It's only hidden, since the page forgets what was typed in a field that isn't drawn.
+    <label hidden={@is_abstaining}>
       "Your reason"
-      <textarea rows="3" value={edit @draft.reason} required></textarea>
+      <textarea rows="3" value={edit @draft.reason} required={not @is_abstaining}></textarea>
     </label>
     <p class="muted">
-      "The panel will see this unsigned when the round closes, so leave out anything that says who you are."
+      if @is_abstaining {
+        "This needs no reason, and none is saved. When the round closes, the panel will see how many abstained, but not who."
+      } else {
+        "The panel will see this unsigned when the round closes, so leave out anything that says who you are."
+      }
     </p>
     <div class="row actions">
-      if earlier is some(opinion) {
-        <button type="button" on.click={@draft.set(opinion)}>"Use my last answer"</button>
+      if earlier is some(last) {
+        <button type="button" on.click={@draft.set(last)}>"Use my last answer"</button>
       }
       <button class="primary">
         if next is none { "Save" } else { "Save and continue" }

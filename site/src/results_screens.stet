@@ -45,7 +45,7 @@ fn Row.of(standing: Standing) -> Row {
     },
     agreeing: F64(finding.tally.agree) / F64(max(finding.tally.total(), 1)),
     round: finding.round,
-    mine: standing.my_rating.map(rating => Int(rating)),
+    mine: if standing.my_choice is some(:rate(rating)) { Int(rating) } else { none },
   }
 }
 
@@ -77,7 +77,7 @@ view ResultsTable(id: Text, standings: List<Standing>, is_lead: Bool) {
         "status" => <VerdictBadges finding={standing.finding}/>
         "spread" => <SplitBar tally={tally}/>
         "agreeing" => <span class="share">{share(tally.agree, tally.total())}</span>
-        "mine" => <Score rating={standing.my_rating}/>
+        "mine" => <Score choice={standing.my_choice}/>
         else => "{@table.cell_text(row, field)}"
       }
     }
