@@ -1,13 +1,16 @@
 // Answering "Outside my expertise".
 import calls { Edit }
 import test_tabs { css }
-import server/scenarios { wait }
+import server/scenarios { checkpoint, wait }
 import ../share/response { Response, abstention, rated }
 import ./answers { fill_in }
-import ./helpers { abstain, open_trial }
+import ./helpers { abstain, clinicians, grouped_trial, open_trial }
 import ./main { play }
 import ./panel
+import ./panel_mail { mail_counts }
+import ./report { download }
 import ./results
+import ./studies
 
 with scenarios
 
@@ -137,5 +140,203 @@ test "an abstention is refused after its round, for an old wording, or from some
     trial.lead.send(Server.panel.invite(trial.id, "bo@example.com"))
     expect trial.entry(0, 1).mine is none
     expect trial.panel[0].send(Server.results.history(trial.id, 1)).all(it => it.mine is none)
+  })
+}
+
+// ## Results
+
+test "five who agree and two who can't judge accept a statement" with test_tabs {
+  play(() => {
+    trial = open_trial(["Walk."], panel_size: 7)
+    trial.rate(1, [7, 8, 8, 9, 9, abstain, abstain])
+    trial.close_round()
+    tab = trial.panelist_tab(0, "/results/1")
+    expect tab.is_visible("Accepted") and tab.is_visible("Median 8")
+    expect tab.is_visible("5 of 5 (100%) agreed, and 4 were needed.")
+    expect tab.count(css(".reasons p")) == 5 and tab.is_visible("2 abstained")
+    expect trial.lead_tab("/report").texts(css(".findings .muted"))
+      == ["Round 1: 5 of 5 (100%) agreed, and 4 were needed. 2 abstained"]
+    expect download(trial, "results")[1..] == ["1|1|Walk.|accepted||5|8.0|0|0|0|0|0|0|1|2|2|2"]
+    expect download(trial, "reasons")[1..] == [7, 8, 8, 9, 9].map(it => "1|1|Walk.|{it}|Because.")
+  })
+}
+
+test "had those two rated it 5, it would be open, and wouldn't mention abstaining" with test_tabs {
+  play(() => {
+    trial = open_trial(["Walk."], panel_size: 7)
+    trial.rate(1, [7, 8, 8, 9, 9, 5, 5])
+    trial.close_round()
+    tab = trial.panelist_tab(0, "/results/1")
+    expect tab.is_visible("Still open")
+      and tab.has_text(css(".explanation"), "5 of 7 (71.4%) agreed")
+    expect not tab.screen().lower_ascii().contains("abst")
+    expect not trial.lead_tab("/report").has_text(css(".findings"), "abst")
+    expect download(trial, "results")[1..] == ["1|1|Walk.|open||7|8.0|0|0|0|0|2|0|1|2|2|0"]
+  })
+}
+
+test "an abstention counts toward neither the threshold nor the fewest ratings" with test_tabs {
+  play(() => {
+    trial = open_trial(["Fast.", "Swim.", "Nap."], panel_size: 5)
+    trial.rate(1, [1, 2, 3, 8, abstain])
+    trial.rate(2, [9, 9, abstain, abstain, abstain])
+    trial.rate(3, List.filled(5, abstain))
+    trial.next_round()
+    expect trial.panel[0].send(Server.answers.sheet(trial.id)).entries.map(it => it.number)
+      == [2, 3]
+
+    tab = trial.panelist_tab(0, "/results/1")
+    expect tab.is_visible("Rejected") and tab.is_visible("1 abstained")
+    expect tab.is_visible("3 of 4 (75%) disagreed, and 3 were needed.")
+    tab.visit("/studies/{trial.id}/rate/2")
+    expect tab.is_visible("Still open") and tab.is_visible("3 abstained")
+    expect tab.is_visible("It had 2 ratings, and needs 3 to be settled.")
+    tab.visit("/studies/{trial.id}/rate/3")
+    expect tab.is_visible("Still open") and tab.is_visible("5 abstained")
+    expect not tab.screen().contains("Median")
+    expect download(trial, "results")[3] == "3|1|Nap.|open||0||0|0|0|0|0|0|0|0|0|5"
+  })
+}
+
+test "an abstention counts toward progress, and its giver took part" with test_tabs {
+  play(() => {
+    trial = open_trial(["Walk.", "Swim."])
+    trial.rate(1, [abstain, 8, abstain])
+    trial.rate(2, [abstain, abstain])
+    expect trial.panelist_tab(0).is_visible("You've finished round 1")
+    expect trial.panel[2].send(Server.studies.mine())[0].unanswered == 1
+    wait(1m)
+    (since, tab) = (checkpoint(), trial.lead_tab())
+    expect tab.is_visible("2 of 3 have finished round 1")
+    expect tab.has_text(css(".next-step"), "1 partway through, and 0 yet to start.")
+    tab.click("Send a reminder")
+    expect mail_counts(since, ["bo", "cy", "di"]) == [0, 0, 1]
+
+    trial.close_round()
+    tab.click("Report")
+    expect tab.texts(css(".rounds tbody td"))[2..4] == ["3", "0"]
+  })
+}
+
+test "a rating that's replaced by an abstention leaves no trace" with test_tabs {
+  play(() => {
+    trial = open_trial(["Swim."], panel_size: 4)
+    trial.answer(0, 1, 2, "Too cold")
+    ann = trial.panelist_tab(0, "/rate/1")
+    ann.click(outside)
+    ann.click("Save")
+    ann.click("Review your answers")
+    ann.click("Rate 2")
+    expect ann.value("Your reason") == ""
+
+    trial.rate(1, [0, abstain, 8, 8])
+    bo = trial.panelist_tab(1, "/rate/1")
+    fill_in(bo, 8, each("", " "))
+    bo.click("Save")
+    expect bo.count(css(".field-error")) == 1 and trial.entry(1, 1).mine == abstention
+    bo.type("Your reason", "It's gentle.")
+    bo.click("Save")
+    trial.close_round()
+
+    tab = trial.panelist_tab(0, "/results/1")
+    expect tab.is_visible("Accepted") and tab.is_visible("1 abstained")
+    expect tab.is_visible("3 of 3 (100%) agreed, and 3 were needed.")
+    expect tab.texts(css(".own p")) == ["You abstained: {outside}"]
+    expect tab.count(css(".histogram .mine")) == 0
+    expect tab.texts(css(".reasons p")) == ["Because.", "Because.", "It's gentle."]
+    shown = [
+      tab.screen(),
+      trial.lead_tab("/results/1").screen(),
+      trial.lead_tab("/report").screen(),
+    ]
+    for text in download(trial, "results") + download(trial, "reasons") + shown {
+      expect not text.contains("Too cold")
+    }
+  })
+}
+
+test "people who only abstained raise no flag by leaving, but are counted as having dropped out"
+    with test_tabs {
+  play(() => {
+    trial = open_trial(["Run."], panel_size: 6)
+    trial.rate(1, [8, 8, 1, abstain, abstain, abstain])
+    trial.close_round()
+    trial.reword(1, "Run daily.")
+    trial.leave([4, 5])
+    trial.open_round()
+    trial.rate(1, [8, 8, 8, abstain])
+    trial.close_round()
+
+    tab = trial.lead_tab("/results/1")
+    expect tab.texts(css(".verdict")) == ["Accepted", "Still open"]
+    expect tab.texts(css(".abstentions")) == ["1 abstained", "3 abstained"]
+    tab.click("Report")
+    expect tab.texts(css(".rounds tbody td:not(:nth-child(2))")).join(" ")
+      == "1 6 0 1 0 0 0 0 2 4 2 1 1 0 0 0"
+  })
+}
+
+test "dissenters who abstain haven't dropped out, until they stop answering" {
+  play(() => {
+    trial = open_trial(["Walk.", "Swim."], panel_size: 5)
+    for number in [1, 2] { trial.rate(number, [8, 8, 8, 1, 1]) }
+    trial.next_round()
+    trial.rate(1, [8, 8, 8, abstain, abstain])
+    trial.rate(2, [8, 8, 5, abstain, abstain])
+    trial.next_round()
+    trial.rate(2, [8, 8, 8])
+    trial.close_round()
+
+    (walk, swim) = (trial.finding(1), trial.finding(2))
+    expect walk.verdict is :accepted and walk.flag is none and walk.abstained == 2
+    expect swim.verdict is :accepted and swim.flag?.warning == :dropouts and swim.abstained == 0
+  })
+}
+
+test "the method says that abstentions aren't ratings" with test_tabs {
+  play(() => {
+    trial = open_trial(["Walk."])
+    trial.close_round()
+    for tab in [trial.panelist_tab(0), trial.lead_tab("/report")] {
+      expect tab.has_text(css(".method"), "Abstentions aren't counted as ratings")
+    }
+  })
+}
+
+// ## Groups
+
+test "an abstention fixes its giver's group, and is only counted for the whole panel"
+    with test_tabs {
+  play(() => {
+    trial = grouped_trial(["Walk."], 4, 4)
+    trial.rate(1, List.filled(7, 8) + [abstain])
+    expect trial.move("p7", clinicians) fails e and e.message.contains("can't be moved")
+    trial.close_round()
+
+    tab = trial.lead_tab("/results/1")
+    expect tab.texts(css(".verdict")) == ["Accepted"]
+    expect tab.texts(css(".abstentions")) == ["1 abstained"]
+    tab.click("Report")
+    expect tab.texts(css(".group-counts"))[1]
+      == "Patients: 3 of 3 (100%) agreed and 0 of 3 (0%) disagreed."
+    rows = download(trial, "results")
+    expect rows[0].ends_with("|rated 9|abstained|group")
+    expect rows[1..] == [
+      "1|1|Walk.|accepted||7|8.0|0|0|0|0|0|0|0|7|0|1|",
+      "1|1|Walk.|accepted||4|8.0|0|0|0|0|0|0|0|4|0||Clinicians",
+      "1|1|Walk.|accepted||3|8.0|0|0|0|0|0|0|0|3|0||Patients",
+    ]
+  })
+}
+
+test "abstentions can leave a group with too few ratings" with test_tabs {
+  play(() => {
+    trial = grouped_trial(["Walk."], 4, 4)
+    trial.rate(1, List.filled(6, 8) + [abstain, abstain])
+    trial.close_round()
+    tab = trial.lead_tab(each("/results/1", "/report"))
+    expect tab.is_visible("Too few ratings from Patients") and tab.is_visible("2 abstained")
+    expect tab.count(css(".group-result, .group-counts")) == 0
+    expect download(trial, "results")[1..] == ["1|1|Walk.|open||6|8.0|0|0|0|0|0|0|0|6|0|2|"]
   })
 }

@@ -15,7 +15,7 @@ import ./state { Reason }
 import ./statements
 import ./studies { Plan }
 
-pub const panelist_names: List<Text> = ["bo", "cy", "di", "ed", "flo", "gus"]
+pub const panelist_names: List<Text> = ["bo", "cy", "di", "ed", "flo", "gus", "hal"]
 
 // The admin leads it, with a threshold of 75%, and three ratings can settle a statement.
 pub data Trial { id: Text, lead: TestClient, panel: List<TestClient> }

@@ -11,7 +11,7 @@ import ./rounds
 
 with scenarios
 
-fn mail_counts(since: Checkpoint, names: [Str]) -> List<Int> {
+pub fn mail_counts(since: Checkpoint, names: [Str]) -> List<Int> {
   wait(1m)
   names.map(name => Int(since.outgoing_calls("MAIL {name}@example.com").size))
 }

@@ -71,6 +71,7 @@ fn study_to_download(db: State, user: User, id: Str) -> Study {
 fn results_sheet(db: State, id: Str, study: Study) -> csv.Writer {
   summary: List<Text> = ["statement", "round", "wording", "verdict", "warning", "ratings", "median"]
   var headings = summary + all_ratings.map(rating => "rated {rating}")
+  headings.push("abstained")
   has_groups = not study.criteria.groups.is_empty()
   if has_groups { headings.push("group") }
   formats: List<csv.ColumnFormat> =
@@ -82,6 +83,7 @@ fn results_sheet(db: State, id: Str, study: Study) -> csv.Writer {
       question: List<Text> = ["{i + 1}", "{finding.round}", finding.wording]
       var row =
         question + cells(finding.verdict, finding.flag?.warning, finding.median, finding.spread)
+      row.push("{finding.abstained}")
       if has_groups { row.push("") }
       sheet.write_row(row)
       for group in finding.groups {
@@ -93,9 +95,10 @@ fn results_sheet(db: State, id: Str, study: Study) -> csv.Writer {
   sheet
 }
 
+// A group's abstentions aren't told.
 fn group_cells(group: GroupFinding, flag: Flag?) -> List<Text> {
   warning = if flag?.groups.has(group.name) == true { flag?.warning } else { none }
-  cells(group.verdict, warning, group.median, group.spread) + [group.name]
+  cells(group.verdict, warning, group.median, group.spread) + ["", group.name]
 }
 
 fn cells(verdict: Verdict, warning: Warning?, median: F64?, spread: [Int]) -> List<Text> {
@@ -114,7 +117,7 @@ fn cells(verdict: Verdict, warning: Warning?, median: F64?, spread: [Int]) -> Li
   summary + spread.map(count => "{count}")
 }
 
-// A row for each unsigned answer. That can be hundreds of megabytes, so it's sent a question at a
+// A row for each unsigned rating. That can be hundreds of megabytes, so it's sent a question at a
 // time. A closed round never changes, so the pieces all agree.
 fn send_reasons(user: User, edit out: http.Stream, id: Str) {
   _ = study_to_download(database.state(), user, id)

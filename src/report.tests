@@ -12,7 +12,7 @@ import ./results { trial_with_both_flags, trial_with_dropouts }
 
 with scenarios
 
-fn download(trial: Trial, name: Str) -> List<Text> {
+pub fn download(trial: Trial, name: Str) -> List<Text> {
   body = trial.lead.get("/downloads/{trial.id}/{name}.csv").body
   csv.rows(body, ',').map(row => row.join("|"))
 }
@@ -99,12 +99,12 @@ test "the results spreadsheet has every round of every statement, with its warni
     rows = download(trial_with_dropouts(), "results")
     expect rows[0].starts_with("statement|round|wording|verdict|warning|ratings|median|rated 1|")
     expect rows[1..] == [
-      "1|1|Walk.|open||5|7.0|0|1|0|0|1|0|1|2|0",
-      "1|2|Walk.|accepted|lost if dropouts are restored|3|8.0|0|0|0|0|0|0|1|1|1",
-      "2|1|Swim.|open||5|5.0|0|2|0|0|1|0|0|2|0",
-      "2|2|Swim.|open||3|7.0|0|0|1|0|0|0|2|0|0",
-      "3|1|Fast.|rejected||5|3.0|1|1|2|0|0|0|0|0|1",
-      "4|1|Nap.|accepted||5|9.0|0|0|0|0|0|0|1|0|4",
+      "1|1|Walk.|open||5|7.0|0|1|0|0|1|0|1|2|0|0",
+      "1|2|Walk.|accepted|lost if dropouts are restored|3|8.0|0|0|0|0|0|0|1|1|1|0",
+      "2|1|Swim.|open||5|5.0|0|2|0|0|1|0|0|2|0|0",
+      "2|2|Swim.|open||3|7.0|0|0|1|0|0|0|2|0|0|0",
+      "3|1|Fast.|rejected||5|3.0|1|1|2|0|0|0|0|0|1|0",
+      "4|1|Nap.|accepted||5|9.0|0|0|0|0|0|0|1|0|4|0",
     ]
   })
 }
@@ -170,7 +170,7 @@ test "the reasons spreadsheet is unsigned, has only closed rounds, and is only f
 
 // ## Groups
 
-const headings = "statement|round|wording|verdict|warning|ratings|median|rated 1|rated 2|rated 3|rated 4|rated 5|rated 6|rated 7|rated 8|rated 9"
+const headings = "statement|round|wording|verdict|warning|ratings|median|rated 1|rated 2|rated 3|rated 4|rated 5|rated 6|rated 7|rated 8|rated 9|abstained"
 
 test "the report names the groups, states the rule and gives each group's counts" with test_tabs {
   play(() => {
@@ -202,9 +202,9 @@ test "the results spreadsheet has a row for the whole panel, and one for each gr
     trial = split_trial()
     expect download(trial, "results") == [
       "{headings}|group",
-      "1|1|Walk.|open||12|8.0|0|2|1|0|0|0|0|9|0|",
-      "1|1|Walk.|accepted||9|8.0|0|0|0|0|0|0|0|9|0|Clinicians",
-      "1|1|Walk.|rejected||3|2.0|0|2|1|0|0|0|0|0|0|Patients",
+      "1|1|Walk.|open||12|8.0|0|2|1|0|0|0|0|9|0|0|",
+      "1|1|Walk.|accepted||9|8.0|0|0|0|0|0|0|0|9|0||Clinicians",
+      "1|1|Walk.|rejected||3|2.0|0|2|1|0|0|0|0|0|0||Patients",
     ]
 
     expect download(trial, "reasons")
@@ -221,7 +221,8 @@ test "without groups the same ratings accept it, and the report has nothing abou
     trial.open_round()
     trial.rate(1, List.filled(9, 8) + [2, 2, 3])
     trial.close_round()
-    expect download(trial, "results") == [headings, "1|1|Walk.|accepted||12|8.0|0|2|1|0|0|0|0|9|0"]
+    expect download(trial, "results")
+      == [headings, "1|1|Walk.|accepted||12|8.0|0|2|1|0|0|0|0|9|0|0"]
     expect not trial.lead_tab("/report").screen().lower_ascii().contains("group")
   })
 }
@@ -231,11 +232,11 @@ test "a result with too few ratings has no group's figures in the report or the 
   play(() => {
     trial = trial_with_too_few()
     expect download(trial, "results")[1..] == [
-      "1|1|Swim.|open||9|8.0|0|1|0|0|0|0|0|7|1|",
-      "2|1|Walk.|accepted||10|8.0|0|0|0|0|0|0|3|3|4|",
-      "2|1|Walk.|accepted||4|9.0|0|0|0|0|0|0|0|0|4|Clinicians",
-      "2|1|Walk.|accepted||3|8.0|0|0|0|0|0|0|0|3|0|Carers",
-      "2|1|Walk.|accepted||3|7.0|0|0|0|0|0|0|3|0|0|Patients",
+      "1|1|Swim.|open||9|8.0|0|1|0|0|0|0|0|7|1|0|",
+      "2|1|Walk.|accepted||10|8.0|0|0|0|0|0|0|3|3|4|0|",
+      "2|1|Walk.|accepted||4|9.0|0|0|0|0|0|0|0|0|4||Clinicians",
+      "2|1|Walk.|accepted||3|8.0|0|0|0|0|0|0|0|3|0||Carers",
+      "2|1|Walk.|accepted||3|7.0|0|0|0|0|0|0|3|0|0||Patients",
     ]
 
     tab = trial.lead_tab("/report")
@@ -247,12 +248,12 @@ test "a result with too few ratings has no group's figures in the report or the 
 test "a group's row only has a warning if the flag names it" {
   play(() => {
     expect download(trial_with_both_kinds_of_dropout(), "results")[4..] == [
-      "1|2|Run daily.|open||8|8.0|2|0|0|0|0|0|0|6|0|",
-      "1|2|Run daily.|open||5|8.0|2|0|0|0|0|0|0|3|0|Clinicians",
-      "1|2|Run daily.|accepted||3|8.0|0|0|0|0|0|0|0|3|0|Patients",
-      "1|3|Run daily.|accepted|lost if dropouts are restored|6|8.0|0|0|0|0|0|0|0|6|0|",
-      "1|3|Run daily.|accepted|lost if dropouts are restored|3|8.0|0|0|0|0|0|0|0|3|0|Clinicians",
-      "1|3|Run daily.|accepted||3|8.0|0|0|0|0|0|0|0|3|0|Patients",
+      "1|2|Run daily.|open||8|8.0|2|0|0|0|0|0|0|6|0|0|",
+      "1|2|Run daily.|open||5|8.0|2|0|0|0|0|0|0|3|0||Clinicians",
+      "1|2|Run daily.|accepted||3|8.0|0|0|0|0|0|0|0|3|0||Patients",
+      "1|3|Run daily.|accepted|lost if dropouts are restored|6|8.0|0|0|0|0|0|0|0|6|0|0|",
+      "1|3|Run daily.|accepted|lost if dropouts are restored|3|8.0|0|0|0|0|0|0|0|3|0||Clinicians",
+      "1|3|Run daily.|accepted||3|8.0|0|0|0|0|0|0|0|3|0||Patients",
     ]
   })
 }

@@ -11,7 +11,7 @@ import ./state { GroupOutcome, Opinion, Outcome, QuestionKey, State, Study }
 pub data Flag { warning: Warning, dropouts: Dropouts?, groups: List<Text> = [] }
 
 // One round's result for one statement. `spread` is how many gave each rating, from 1 to 9. It has
-// no `groups` if `too_few` names any.
+// no `groups` if `too_few` names any. `abstained` is for the whole panel, and never for a group.
 pub data Finding {
   round: Int,
   wording: Text,
@@ -22,6 +22,7 @@ pub data Finding {
   flag: Flag?,
   groups: List<GroupFinding>,
   too_few: List<Text>,
+  abstained: Int,
 }
 
 pub data GroupFinding {
@@ -52,6 +53,7 @@ pub fn judge(criteria: Criteria, round: Int, wording: Str, outcome: Outcome) -> 
     flag: flag(criteria, outcome),
     groups: outcome.groups.map(group => judge_group(criteria, group)),
     too_few: outcome.too_few,
+    abstained: outcome.abstained,
   }
 }
 
@@ -84,6 +86,7 @@ spec fn is_judgment_of(finding: Finding, criteria: Criteria, outcome: Outcome) -
     and finding.tally.unsure == outcome.opinions.count(opinion => 4 <= opinion.rating <= 6)
     and finding.tally.agree == outcome.opinions.count(opinion => opinion.rating >= 7)
     and finding.too_few == outcome.too_few
+    and finding.abstained == outcome.abstained
     and finding.groups.size == outcome.groups.size
     and (every i, group in finding.groups {
       is_group_judgment_of(group, criteria, outcome.groups[i])

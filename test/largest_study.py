@@ -138,7 +138,7 @@ def close_round(lead, study, finished):
 
 def check_downloads(lead, study, groups):
     results = [row[:4] + row[16:] for row in lead.download(study, "results.csv")]
-    endings = [[name] for name in ["", *groups]] if groups else [[]]
+    endings = [["0", ""]] + [["", name] for name in groups] if groups else [["0"]]
     assert results == [
         [str(number), round, wording, verdict, *ending]
         for number, wording in enumerate(WORDINGS, 1)

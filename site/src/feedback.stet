@@ -5,7 +5,7 @@ import extra/prose_diff
 import ../../share/consensus { Criteria, Rating, Side, Tally, all_ratings, side_of }
 import ../../src/results { Feedback, GroupFinding }
 import ./scale { Score, abstention_label }
-import ./verdict { DropoutWarning, VerdictBadge, VerdictBadges, explain }
+import ./verdict { Abstentions, DropoutWarning, VerdictBadge, VerdictBadges, explain }
 
 pub view RoundSummary(feedback: Feedback, criteria: Criteria) {
   live finding = feedback.finding
@@ -13,6 +13,7 @@ pub view RoundSummary(feedback: Feedback, criteria: Criteria) {
   <div class="row">
     <h3>"Round {@finding.round}"</h3>
     <VerdictBadges finding={@finding}/>
+    <Abstentions finding={@finding}/>
     if @finding.median is some(median) {
       <span class="muted end">"Median {median_text(median)}"</span>
     }

@@ -8,6 +8,7 @@ import ../../src/results
 import ../../src/studies
 import ./next_round { NextRound }
 import ./round_progress { RoundProgress }
+import ./scale { abstention_label }
 import ./study_layout { StudyLayout }
 import ./verdict { Totals }
 import ./your_turn { YourTurn }
@@ -77,6 +78,11 @@ view Privacy(id: Text, has_groups: Bool) {
 pub view Method(criteria: Criteria) {
   <ul class="method">
     <li>"Each panelist rates each statement from 1 (strongly disagree) to 9 (strongly agree)."</li>
+    <li>
+      "They can "
+      <strong>"abstain"</strong>
+      " instead, by answering “{abstention_label}”. Abstentions aren't counted as ratings, and whoever abstains hasn't dropped out."
+    </li>
     <li>
       "A statement is "
       <strong>"accepted"</strong>

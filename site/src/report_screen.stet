@@ -10,7 +10,7 @@ import ../../src/results { Standing }
 import ../../src/studies
 import ./overview_screen { Method }
 import ./study_layout { StudyLayout }
-import ./verdict { DropoutWarning, GroupsBadge, explain, flag_label, label, sides }
+import ./verdict { Abstentions, DropoutWarning, GroupsBadge, explain, flag_label, label, sides }
 
 view ReportScreen(id: Text) at "/studies/{id}/report" in StudyLayout {
   live study = await Server.studies.overview(id)
@@ -128,6 +128,7 @@ view FindingRow(standing: Standing, criteria: Criteria, rounds: List<RoundFigure
         <p class="muted">
           "Round {@finding.round}: {explain(@finding, criteria)}"
           <GroupsBadge finding={@finding}/>
+          <Abstentions finding={@finding}/>
         </p>
         for group in @finding.groups {
           <p class="group-counts"><strong>"{group.name}: "</strong>"{sides(group.tally)}."</p>

@@ -53,6 +53,13 @@ pub view GroupsBadge(finding: Finding) {
   }
 }
 
+pub view Abstentions(finding: Finding) {
+  if finding.abstained > 0 {
+    " "
+    <span class="badge abstentions">"{finding.abstained} abstained"</span>
+  }
+}
+
 pub view Totals(standings: List<Standing>) {
   <dl class="stats">
     for verdict in Verdict.all key verdict {
