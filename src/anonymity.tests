@@ -4,20 +4,25 @@ import calls { Edit }
 import server/scenarios { Reply }
 import server/two_worlds
 import ../share/consensus { Rating }
-import ../share/response { rated }
+import ../share/response { Response, abstention, rated }
 import ./answers
-import ./helpers { Trial, clinicians, grouped_draft, grouped_trial, open_trial, patients }
+import ./helpers { Trial, abstain, clinicians, grouped_draft, grouped_trial, open_trial, patients }
 import ./main { play }
 import ./panel { seat_id }
 import ./results
 import ./statements
+import ./closing
 
 with scenarios
 
-fn post_answer(trial: Trial, panelist: Int, rating: Rating, number: Int = 1) -> Reply {
+fn post_response(trial: Trial, panelist: Int, given: Response, number: Int = 1) -> Reply {
   entry = trial.entry(panelist, number)
-  change = Edit.of(entry.mine, some(rated(rating, "It deserves {rating}.")))
+  change = Edit.of(entry.mine, some(given))
   trial.panel[panelist].post_call(Server.answers.save(trial.id, entry.question, change))
+}
+
+fn post_answer(trial: Trial, panelist: Int, rating: Rating, number: Int = 1) -> Reply {
+  post_response(trial, panelist, rated(rating, "It deserves {rating}."), number: number)
 }
 
 fn post_both(trial: Trial, bos_rating: Rating, cys_rating: Rating, number: Int = 1) -> Reply {
@@ -247,6 +252,70 @@ test "a panelist can't tell anyone else's group" {
     trial.rate(1, [0, 8, 8, 8, 2, 2, 2])
     trial.next_round()
     trial.answer(1, 1, 6)
+    read_history(trial, 1)
+  })
+}
+
+// ## Abstaining
+
+// One of the two abstains, and the other rates it 8.
+fn post_abstention(trial: Trial, abstainer: Int, rater: Int) -> Reply {
+  _ = post_answer(trial, rater, 8)
+  post_response(trial, abstainer, abstention)
+}
+
+test "neither a panelist nor the lead can tell which of two people abstained" {
+  set_time_limit(5m)
+  two_worlds.run(play, worlds => {
+    trial = open_trial(["Walk."])
+    _ = worlds.secretly_either(
+      owner: trial.panel[0],
+      outsiders: [trial.panel[2], trial.lead],
+      () => post_abstention(trial, 0, 1),
+      () => post_abstention(trial, 1, 0),
+    )
+
+    trial.answer(2, 1, 5)
+    trial.next_round()
+    trial.answer(2, 1, 6)
+    expect trial.finding(1).abstained == 1
+    read_history(trial, 2)
+  })
+}
+
+test "nobody else can tell an abstention from a rating until its round has closed" {
+  set_time_limit(5m)
+  two_worlds.run(play, except: ["POST /_calls/closing/close"], scene: worlds => {
+    trial = open_trial(["Walk.", "Swim."])
+    trial.rate(2, [abstain, abstain])
+    _ = worlds.secretly_either(
+      owner: trial.panel[0],
+      outsiders: [trial.panel[1], trial.lead],
+      () => post_response(trial, 0, abstention),
+      () => post_answer(trial, 0, 9),
+    )
+
+    trial.answer(1, 1, 5)
+    expect trial.lead.send(Server.closing.remind(trial.id, 1)) == 1
+    read_history(trial, 1)
+  })
+}
+
+// The patients are short of ratings in both worlds, and the clinicians in neither.
+test "when a group gave too few ratings, nobody can tell which group an abstention came from" {
+  set_time_limit(5m)
+  two_worlds.run(play, worlds => {
+    trial = grouped_trial(["Walk."], 4, 3)
+    _ = worlds.secretly_either(
+      owner: trial.panel[0],
+      outsiders: [trial.panel[1], trial.lead],
+      () => post_abstention(trial, 0, 4),
+      () => post_abstention(trial, 4, 0),
+    )
+
+    trial.rate(1, [0, 8, 8, 8, 0, 2])
+    trial.close_round()
+    expect trial.finding(1).too_few == ["Patients"]
     read_history(trial, 1)
   })
 }

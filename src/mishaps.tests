@@ -5,7 +5,7 @@ import test_tabs { css }
 import time
 import server/scenarios { becomes_true, kill, start, wait }
 import ../share/consensus { Tally }
-import ../share/response { Response, rated }
+import ../share/response { Response, abstention, rated }
 import ./answers { fill_in }
 import ./closing
 import ./helpers { Trial, draft_trial, grouped_trial, open_trial, patients }
@@ -36,6 +36,23 @@ test "of the answers that race a Close, exactly those that were accepted are cou
 
     expect statuses[2] == 200 and statuses.all(status => status is 200 | 400)
     expect trial.finding(1).tally == Tally { agree: statuses.count(status => status == 200) - 1 }
+  })
+}
+
+test "if abstentions race a Close, each counts in place of its giver's rating or not at all" {
+  play(() => {
+    trial = open_trial(["Walk."])
+    trial.rate(1, [8, 8, 8])
+    entry = trial.entry(0, 1)
+    saving = Server.answers.save(trial.id, entry.question, Edit.of(entry.mine, some(abstention)))
+    statuses = simulate(only: [], () => tasks.map_index(3, i => {
+      if i < 2 { return trial.panel[i].post_call(saving).status() }
+      trial.lead.post_call(Server.closing.close(trial.id, 1)).status()
+    }))
+
+    expect statuses[2] == 200 and statuses.all(status => status is 200 | 400)
+    (found, saved) = (trial.finding(1), statuses[..2].count(status => status == 200))
+    expect found.abstained == saved and found.tally == Tally { agree: 3 - saved }
   })
 }
 
@@ -135,6 +152,19 @@ test "results, warnings and a panelist's own answers outlast a restart" {
     start([])
     expect trial.panel[0].send(Server.results.history(trial.id, 1)) == before
     expect before[0].finding.flag is not none and before[0].mine?.rating() == 9
+  })
+}
+
+test "an abstention outlasts a restart, in its round and after it" {
+  play(() => {
+    trial = open_trial(["Walk."])
+    trial.respond(0, 1, abstention)
+    if each(false, true) { trial.close_round() }
+    kill()
+    start([])
+    if trial.lead.send(Server.closing.progress(trial.id)) is not none { trial.close_round() }
+    feedback = copy trial.panel[0].send(Server.results.history(trial.id, 1))[0]
+    expect feedback.mine == abstention and feedback.finding.abstained == 1
   })
 }
 

@@ -2,15 +2,16 @@
 // model that's written from the brief.
 import server/scenarios
 import ../share/consensus { Verdict, Warning }
-import ./helpers { grouped_trial, open_trial }
+import ./helpers { abstain, grouped_trial, open_trial }
 import ./main { play }
 import ./results { Finding, Flag }
 import ./statements { Wording }
 
-type Choice = skips | disagrees | is_unsure | agrees | agrees_strongly
+type Choice = skips | abstains | disagrees | is_unsure | agrees | agrees_strongly
 
 table rating_for(choice: Choice) -> Int {
   :skips           => 0
+  :abstains        => abstain
   :disagrees       => 3
   :is_unsure       => 6
   :agrees          => 7
@@ -19,6 +20,8 @@ table rating_for(choice: Choice) -> Int {
 
 data PlannedRound { is_second_wording: Bool, choices: [Choice; 6] }
 
+fn ratings_among(answers: [Int]) -> List<Int> { answers.filter(rating => rating > 0) }
+
 // The threshold is three quarters, and it takes three ratings.
 fn model_verdict(ratings: [Int]) -> Verdict {
   if ratings.size < 3 { return :open }
@@ -26,10 +29,12 @@ fn model_verdict(ratings: [Int]) -> Verdict {
   if ratings.count(rating => rating < 4) * 4 >= ratings.size * 3 { :rejected } else { :open }
 }
 
-// `last` has each panelist's most recent rating, with its wording.
-fn model_warning(given: [Int], last: [(Wording, Int)], wording: Str) -> Warning? {
-  verdict = model_verdict(given)
+// `answers` has what each panelist did in this round, and `latest` each one's most recent rating,
+// with its wording. Whoever abstains hasn't dropped out, so theirs isn't restored.
+fn model_warning(answers: [Int], latest: Map<Int, (Wording, Int)>, wording: Str) -> Warning? {
+  verdict = model_verdict(ratings_among(answers))
   if verdict is :open { return none }
+  last = latest.keys().filter(panelist => answers[panelist] != abstain).map(it => latest[it])
   restored = last.filter(it => it.0 == wording).map(it => it.1)
   if model_verdict(restored) != verdict { return :dropouts }
   opposed = if verdict is :accepted { 1 } else { 9 }
@@ -50,10 +55,11 @@ test "every round's verdict and warning match the model's" (plan: [PlannedRound;
         if rating > 0 { last[panelist] = (wording, rating) }
       }
 
-      (found, given) = (trial.finding(1), ratings.filter(rating => rating > 0))
+      (found, given) = (trial.finding(1), ratings_among(ratings))
       expect found.wording == wording and found.tally.total() == given.size
+      expect found.abstained == ratings.count(rating => rating == abstain)
       expect found.verdict == model_verdict(given)
-      expect found.flag?.warning == model_warning(given, last.values(), wording)
+      expect found.flag?.warning == model_warning(ratings, last, wording)
 
       if found.verdict is :open {
         wording = if planned.is_second_wording { "Run." } else { "Walk." }
@@ -90,11 +96,17 @@ fn planned_ratings(plan: GroupPlan) -> List<Int> {
   steady + plan.others.map(rating_for)
 }
 
-// `given` is this round's ratings, and `last` is as in `model_warning`.
-data ModelGroup { name: Text, given: List<Int> = [], last: Map<Int, (Wording, Int)> = Map() }
+// `given` is the ratings among this round's `answers`, and `last` is `model_warning`'s `latest`.
+data ModelGroup {
+  name: Text,
+  answers: List<Int> = [],
+  given: List<Int> = [],
+  last: Map<Int, (Wording, Int)> = Map(),
+}
 
 fn check_against_model(found: Finding, groups: [ModelGroup]) {
   expect found.tally.total() == groups.sum(group => group.given.size)
+  expect found.abstained == groups.sum(group => group.answers.count(rating => rating == abstain))
   short = groups.filter(group => group.given.size < 3).map(group => group.name)
   expect found.too_few == short
   if not short.is_empty() {
@@ -113,8 +125,7 @@ fn check_against_model(found: Finding, groups: [ModelGroup]) {
   expect (found.verdict is :rejected) == groups.all(it => model_verdict(it.given) is :rejected)
   if found.verdict is not :open {
     for warning in [Warning.dropouts, Warning.reworded] {
-      raising =
-        groups.filter(it => model_warning(it.given, it.last.values(), found.wording) == warning)
+      raising = groups.filter(it => model_warning(it.answers, it.last, found.wording) == warning)
       if raising.is_empty() { continue }
       expect found.flag == Flag { warning, dropouts: none, groups: raising.map(it => it.name) }
       return
@@ -133,7 +144,8 @@ fn play_grouped(plan: [GroupedRound]) {
     trial.close_round()
     for i, edit group in groups {
       ratings = planned_ratings(planned.groups[i])
-      group.given = ratings.filter(rating => rating > 0)
+      group.answers = ratings
+      group.given = ratings_among(ratings)
       for panelist, rating in ratings {
         if rating > 0 { group.last[panelist] = (wording, rating) }
       }
@@ -174,5 +186,20 @@ test "whichever dissenters drop out, the flag matches the model's" with scenario
       GroupedRound { is_second_wording: each(false, true), groups: [split, split] },
       GroupedRound { is_second_wording: false, groups: [clinicians, patients] },
     ])
+  })
+}
+
+// Two patients dissent in round 1, and round 2 stays open. Each then abstains or gives no answer.
+test "whenever dissenters abstain, the flag matches the model's" with scenarios {
+  play(() => {
+    steady = GroupPlan { mood: :most_agree, others: [:skips, :skips] }
+    patients = [
+      GroupPlan { mood: :most_agree, others: [:disagrees, :disagrees] },
+      GroupPlan { mood: :one_wavers, others: [:abstains, each(Choice.skips, Choice.abstains)] },
+      GroupPlan { mood: :most_agree, others: [:skips, each(Choice.skips, Choice.abstains)] },
+    ]
+
+    is_second_wording = each(false, true)
+    play_grouped(patients.map(plan => GroupedRound { is_second_wording, groups: [steady, plan] }))
   })
 }

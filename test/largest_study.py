@@ -3,8 +3,8 @@
 
 That's 100 panelists and 200 statements, with every text at its limit. In round 1, 70 agree and 30
 disagree. Those 30 are replaced by others who do too, so the round has more answers than the panel
-has seats, and nothing is settled. In round 2 only the 70 answer, so every statement has to be
-accepted and flagged.
+has seats, and nothing is settled. In round 2 only the 70 rate, and 12 of the newcomers abstain, so
+every statement has to be accepted and flagged.
 """
 import csv
 import http.client
@@ -21,7 +21,7 @@ from concurrent.futures import ThreadPoolExecutor
 
 PORT = int(os.environ["PORT"])
 PASSWORD = "a-long-password"
-PANELISTS, AGREEING, STATEMENTS = 100, 70, 200
+PANELISTS, AGREEING, ABSTAINING, STATEMENTS = 100, 70, 12, 200
 DISSENTING = PANELISTS - AGREEING
 WIDEST = "\U00020000"  # The limits count characters, and this one takes four bytes.
 REASON = WIDEST * 1000
@@ -113,15 +113,15 @@ def unseat(lead, study, numbers):
         lead.call("panel/remove", id=study, panelist_id=ids[f"expert{i}@example.com"])
 
 
-def answer_all(panelist, study, rating):
+def answer_all(panelist, study, choice):
     for entry in panelist.call("answers/sheet", id=study)["entries"]:
-        change = {"was": None, "now": {"choice": str(rating), "reason": REASON}}
+        change = {"was": None, "now": {"choice": str(choice), "reason": REASON}}
         panelist.call("answers/save", id=study, question=entry["question"], change=change)
 
 
-def rate(study, panel, rating):
+def rate(study, panel, choice):
     with ThreadPoolExecutor(16) as pool:
-        list(pool.map(lambda panelist: answer_all(panelist, study, rating), panel))
+        list(pool.map(lambda panelist: answer_all(panelist, study, choice), panel))
 
 
 def open_round(lead, study):
@@ -138,12 +138,11 @@ def close_round(lead, study, finished):
 
 def check_downloads(lead, study, groups):
     results = [row[:4] + row[16:] for row in lead.download(study, "results.csv")]
-    endings = [["0", ""]] + [["", name] for name in groups] if groups else [["0"]]
     assert results == [
         [str(number), round, wording, verdict, *ending]
         for number, wording in enumerate(WORDINGS, 1)
-        for round, verdict in [("1", "open"), ("2", "accepted")]
-        for ending in endings
+        for round, verdict, abstained in [("1", "open", "0"), ("2", "accepted", str(ABSTAINING))]
+        for ending in ([[abstained, ""], *(["", name] for name in groups)] if groups else [[abstained]])
     ]
 
     counts = {("1", "2"): 2 * DISSENTING, ("1", "8"): AGREEING, ("2", "8"): AGREEING}
@@ -167,14 +166,16 @@ def play(log_path, groups):
     rate(study, panel[:AGREEING], 8)
     rate(study, panel[AGREEING:], 2)
     unseat(lead, study, range(AGREEING, PANELISTS))
-    rate(study, seat(lead, study, log_path, range(PANELISTS, PANELISTS + DISSENTING), groups), 2)
+    newcomers = seat(lead, study, log_path, range(PANELISTS, PANELISTS + DISSENTING), groups)
+    rate(study, newcomers, 2)
     first = close_round(lead, study, finished=PANELISTS)
     tally = {"disagree": 2 * DISSENTING, "unsure": 0, "agree": AGREEING}
     assert [(it["verdict"], it["tally"]) for it in first] == [("open", tally)] * STATEMENTS
 
     open_round(lead, study)
     rate(study, panel[:AGREEING], 8)
-    second = close_round(lead, study, finished=AGREEING)
+    rate(study, newcomers[:ABSTAINING], "abstain")
+    second = close_round(lead, study, finished=AGREEING + ABSTAINING)
     assert [(it["verdict"], it["flag"]["warning"]) for it in second] == [("accepted", "dropouts")] * STATEMENTS
     assert [it["flag"]["groups"] for it in second] == [groups] * STATEMENTS
     figures = lead.timed("report/rounds", id=study)
