@@ -81,6 +81,38 @@ fn is_superseded(votes: [Vote], vote: Vote, round: Int) -> Bool {
   })
 }
 
+// An abstention counts neither for nor against. The panel and each group have the same ratings as
+// if those who abstained had skipped the statement.
+pub proof fn abstaining_sways_nothing(votes: [Vote], round: Int, wording: Str, group: Group) {
+  spec rated = votes.filter(vote => vote.opinion is not none)
+  claim opinions_in(votes, round, wording) == opinions_in(rated, round, wording)
+  claim ratings_in(votes_from(votes, group), round, wording)
+    == ratings_in(votes_from(rated, group), round, wording)
+}
+
+// A dissenter can't escape the flag by abstaining first, and dropping out in a later round.
+pub proof fn abstaining_hides_no_dropout(votes: [Vote], round: Int, last: Vote) {
+  require votes.has(last) and last.opinion is not none and last.round < round
+  require every vote in votes {
+    if vote.panelist == last.panelist and vote.round > last.round {
+      vote.opinion is none and vote.round < round
+    }
+  }
+
+  claim dropouts_last_votes(votes, round).has(last)
+}
+
+// Whoever answers in a round isn't one of its dropouts, even if they only abstain.
+pub proof fn abstaining_is_taking_part(votes: [Vote], round: Int, answer: Vote) {
+  require votes.has(answer) and answer.round == round
+  claim every last in dropouts_last_votes(votes, round) { last.panelist != answer.panelist }
+}
+
+pub proof fn each_answer_counts_once(votes: [Vote], round: Int, wording: Str) {
+  claim opinions_in(votes, round, wording).size + abstentions_in(votes, round, wording)
+    == votes.count(vote => vote.round == round and vote.wording == wording)
+}
+
 // They're this round's ratings of this wording, and no others. Their order comes from what they
 // say, so it can't show who gave them.
 pub spec fn has_the_opinions(opinions: [Opinion], votes: [Vote], round: Int, wording: Str) -> Bool {

@@ -74,7 +74,8 @@ pub fn saving_cannot_tell(
   proof_only(identical(before, after))
 }
 
-// The lead may see who has answered, so this only changes what an answer says.
+// The lead may see who has answered, so this only changes what an answer says, which includes
+// whether it's an abstention.
 pub fn lead_cannot_tell(
   db: State,
   user: User,
@@ -120,11 +121,11 @@ fn are_same<T, E>(first: fn() -> T fails E, second: fn() -> T fails E) -> ProofO
 
 // ## Outcomes
 
-// If two people had given each other's answers to one statement, its outcomes would be the same.
-// Each answer keeps its group, so if the study has groups, the two are in the same one. Nothing is
-// required of their answers to any other statement, so no outcomes can show whether two answers to
-// different statements came from one person. rules.stet proves `follows_from_answers` of every
-// outcome as it's saved.
+// If two people had given each other's answers to one statement, its outcomes would be the same,
+// whether they rated it or abstained. Each answer keeps its group, so if the study has groups, the
+// two are in the same one. Nothing is required of their answers to any other statement, so no
+// outcomes can show whether two answers to different statements came from one person. rules.stet
+// proves `follows_from_answers` of every outcome as it's saved.
 pub proof fn outcomes_are_unsigned(
   db: State,
   other: State,
@@ -159,8 +160,8 @@ pub proof fn outcomes_are_unsigned(
 }
 
 // If a group gave too few ratings, the round's answers could be dealt out afresh among those who
-// gave them, across groups too, and its finding and reasons would be the same. Nothing is required
-// of earlier rounds.
+// gave them, across groups too, and its finding and reasons would be the same. That includes its
+// abstentions, so long as the same groups are short. Nothing is required of earlier rounds.
 pub proof fn small_groups_are_hidden(
   db: State,
   other: State,
@@ -181,9 +182,11 @@ pub proof fn small_groups_are_hidden(
   spec round = question.2
 
   require is_permutation(opinions_in(votes, round, wording), opinions_in(others, round, wording))
+  require counting.abstentions_in(votes, round, wording)
+    == counting.abstentions_in(others, round, wording)
   require every group in criteria.groups {
-    ratings_in(votes_from(votes, group), round, wording).size
-      == ratings_in(votes_from(others, group), round, wording).size
+    (ratings_in(votes_from(votes, group), round, wording).size < criteria.quorum)
+      == (ratings_in(votes_from(others, group), round, wording).size < criteria.quorum)
   }
 
   require any group in criteria.groups {

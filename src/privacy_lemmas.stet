@@ -31,25 +31,52 @@ proof fn same_opinions(
   require counting.has_the_opinions(second, others, round, wording)
   claim first == second
 
-  renamed = votes.map(vote => exchanged(vote, bo, cy))
-  renaming_keeps_opinions(votes, round, wording, bo, cy)
-  permutation_filter(others, renamed, vote => vote.round == round and vote.wording == wording)
-  permutation_map(
-    others.filter(vote => vote.round == round and vote.wording == wording),
-    renamed.filter(vote => vote.round == round and vote.wording == wording),
-    vote => vote.opinion,
-  )
+  same_opinions_in(votes, others, round, wording, bo, cy)
   prove is_permutation(first, second)
   permutation_sorted(first, second, (a, b) => (a.rating, a.reason[..]) < (b.rating, b.reason[..]))
 }
 
+proof fn same_opinions_in(
+  votes: [Vote],
+  others: [Vote],
+  round: Int,
+  wording: Str,
+  bo: Text,
+  cy: Text,
+) {
+  require is_permutation(others, votes.map(vote => exchanged(vote, bo, cy)))
+  claim is_permutation(opinions_in(others, round, wording), opinions_in(votes, round, wording))
+
+  renamed = votes.map(vote => exchanged(vote, bo, cy))
+  renaming_keeps_opinions(votes, round, wording, bo, cy)
+  permutation_filter(others, renamed, vote => vote.round == round and vote.wording == wording)
+  permutation_filter_map(
+    others.filter(vote => vote.round == round and vote.wording == wording),
+    renamed.filter(vote => vote.round == round and vote.wording == wording),
+    vote => vote.opinion,
+  )
+}
+
+proof fn permutation_filter_map<U: Exact>(first: [Vote], second: [Vote], f: fn(Vote) -> U?) {
+  require is_permutation(first, second)
+  claim is_permutation(first.filter_map(f), second.filter_map(f))
+
+  prove every item in first.filter_map(f) + second.filter_map(f) {
+    first.filter_map(f).count_of(item) == second.filter_map(f).count_of(item)
+  } by {
+    count_after_filter_map(first, f, item)
+    count_after_filter_map(second, f, item)
+  }
+}
+
+proof fn count_after_filter_map<U: Exact>(votes: [Vote], f: fn(Vote) -> U?, item: U) {
+  claim votes.filter_map(f).count_of(item) == votes.count(vote => identical(f(vote), some(item)))
+}
+
 proof fn renaming_keeps_opinions(votes: [Vote], round: Int, wording: Str, bo: Text, cy: Text) {
   claim identical(
-    votes
-      .map(vote => exchanged(vote, bo, cy))
-      .filter(vote => vote.round == round and vote.wording == wording)
-      .map(vote => vote.opinion),
-    votes.filter(vote => vote.round == round and vote.wording == wording).map(vote => vote.opinion),
+    opinions_in(votes.map(vote => exchanged(vote, bo, cy)), round, wording),
+    opinions_in(votes, round, wording),
   )
 }
 
@@ -113,6 +140,25 @@ proof fn same_ratings(votes: [Vote], others: [Vote], wording: Str, bo: Text, cy:
   )
   claim others.count(vote => vote.wording != wording)
     == votes.count(vote => vote.wording != wording)
+
+  renamed = votes.map(vote => exchanged(vote, bo, cy))
+  permutation_filter(others, renamed, vote => vote.wording == wording)
+  permutation_filter_map(
+    others.filter(vote => vote.wording == wording),
+    renamed.filter(vote => vote.wording == wording),
+    vote => vote.opinion?.rating,
+  )
+  renaming_keeps_ratings(votes, wording, bo, cy)
+}
+
+proof fn renaming_keeps_ratings(votes: [Vote], wording: Str, bo: Text, cy: Text) {
+  claim identical(
+    votes
+      .map(vote => exchanged(vote, bo, cy))
+      .filter(vote => vote.wording == wording)
+      .filter_map(vote => vote.opinion?.rating),
+    votes.filter(vote => vote.wording == wording).filter_map(vote => vote.opinion?.rating),
+  )
 }
 
 proof fn same_groups(
@@ -177,7 +223,7 @@ proof fn same_group_votes(
     votes.map(vote => exchanged(vote, bo, cy)),
     vote => vote.group == group.id,
   )
-  renaming_keeps_opinions(ours, round, wording, bo, cy)
+  same_opinions_in(ours, theirs, round, wording, bo, cy)
 }
 
 proof fn same_too_few(
@@ -192,8 +238,8 @@ proof fn same_too_few(
   require counting.has_the_groups(first, votes, round, wording, criteria)
   require counting.has_the_groups(second, others, round, wording, criteria)
   require every group in criteria.groups {
-    ratings_in(votes_from(votes, group), round, wording).size
-      == ratings_in(votes_from(others, group), round, wording).size
+    (ratings_in(votes_from(votes, group), round, wording).size < criteria.quorum)
+      == (ratings_in(votes_from(others, group), round, wording).size < criteria.quorum)
   }
 
   claim first.too_few == second.too_few and first.groups.size == second.groups.size
@@ -216,6 +262,7 @@ proof fn same_finding(
   wording: Str,
 ) {
   require first.opinions == second.opinions and first.too_few == second.too_few
+  require first.abstained == second.abstained
   require first.groups.is_empty() and second.groups.is_empty() and not criteria.groups.is_empty()
   claim if results.judge(criteria, round, wording, first) returns finding {
     if results.judge(criteria, round, wording, second) returns other_finding {

@@ -189,6 +189,36 @@ pub proof fn every_group_has_its_say(
   groups_follow_votes(outcome, criteria, votes, round, wording)
 }
 
+// With groups or without, every answer is in the tally or among the abstentions, and none in both.
+pub proof fn abstentions_are_not_ratings(
+  db: State,
+  criteria: Criteria,
+  question: QuestionKey,
+  outcome: Outcome,
+  finding: Finding,
+) {
+  require db.follows_from_answers(question, outcome)
+  require db.questions.row(question) == finding.wording
+  require is_judgment_of(finding, criteria, outcome)
+
+  spec (votes, round, wording) =
+    (db.saved_votes(question.0, question.1), question.2, finding.wording)
+  spec given = votes.filter(vote => vote.round == round and vote.wording == wording)
+  claim finding.abstained == given.count(vote => vote.opinion is none)
+  claim finding.tally.total() + finding.abstained == given.size
+
+  counting.each_answer_counts_once(votes, round, wording)
+  tally_has_every_opinion(outcome.opinions)
+  prove outcome.opinions.size == counting.opinions_in(votes, round, wording).size
+}
+
+proof fn tally_has_every_opinion(opinions: [Opinion]) {
+  claim opinions.size
+    == opinions.count(opinion => opinion.rating <= 3)
+      + opinions.count(opinion => 4 <= opinion.rating <= 6)
+      + opinions.count(opinion => opinion.rating >= 7)
+}
+
 proof fn groups_follow_votes(
   outcome: Outcome,
   criteria: Criteria,
