@@ -10,19 +10,22 @@ A flag reads "Flagged: dropouts" if restoring dropouts' last ratings would undo 
 
 A panel can have two to six groups, such as clinicians and patients. Each is then judged by itself, with its own dropouts, and a statement is only settled if they all reach the same verdict. Results show each group beside the whole panel, unless one of them gave too few ratings. Groups reveal more about who said what, so read their limits below.
 
+A panelist who can't judge a statement can answer "Outside my expertise". That abstention counts as an answer, but never as a rating, and a result only says how many abstained. Whoever abstains hasn't dropped out, so dissenters who abstain in a later round raise no flag in it.
+
 NOTES.md has the rules.
 
 ## What's proved
 The proofs take the store's word for how it keeps rows. Those about changes say nothing of rows that an earlier release saved.
 
-- **Verdicts.** A statement is accepted or rejected exactly when enough people rated it and the threshold's share is on that side, with no rounding. With groups, it's accepted or rejected exactly when that's so of every group's own saved answers.
-- **Counting.** Whichever change saves a result, it has just that round's saved answers to that wording, in an order that depends only on what they say. Each of the statement's dropouts is counted once, by their last rating, and never by a rating of another wording. It names just the groups that gave too few ratings. If there are none it has each group's ratings and dropouts, in the lead's order, and otherwise no group's. Closing a round gives a result to everything that it asked.
+- **Verdicts.** A statement is accepted or rejected exactly when enough people rated it and the threshold's share is on that side, with no rounding. With groups, it's accepted or rejected exactly when that's so of every group's own saved ratings.
+- **Counting.** Whichever change saves a result, it has just that round's saved ratings of that wording, in an order that depends only on what they say, and the number of its abstentions. Each of the statement's dropouts is counted once, by their last rating, and never by a rating of another wording. It names just the groups that gave too few ratings. If there are none it has each group's ratings and dropouts, in the lead's order, and otherwise no group's. Closing a round gives a result to everything that it asked.
+- **Abstaining.** Each of those answers is counted once, as a rating or as an abstention. The panel and each group have the same ratings as if those who abstained had skipped the statement. Whoever abstains isn't one of its dropouts in that round, and abstaining in an earlier round doesn't hide a dropout's last rating. That choosing "Outside my expertise" saves an abstention is only tested, and so is its counting toward progress and attendance.
 - **Warnings.** For such a result, agreement gets the dropout flag exactly when restoring their last ratings would undo it. Agreement with no flag would also stand however those who last rated another wording had rated this one. With groups, both hold for each group by itself, and a flag is sent with no counts of dropouts. Which groups a flag names is only tested, and so are a group's spread and median. Each verdict and flag that `results.standings` and `results.history` send is that of one of the study's saved results. That none is missing or misnumbered is only tested, and so are the lead's list of statements, her report and her downloads.
 - **Anonymity,** in src/privacy.stet:
-  - Adding, changing or removing someone else's saved answer makes no difference to the five queries that show a panelist their studies, or to the reply when they save an answer. That includes refusals. So others' ratings only reach them there in a closed round's result.
-  - What a saved answer says makes no difference to the lead's plan, statements, next round, progress or round figures. She can see who has answered.
-  - A statement's result is the same if two people's answers to it are exchanged, whatever they gave to other statements. With groups, the two have to be in the same one. So results alone don't show who gave an answer, or that answers to two statements came from one person.
-  - If a group gave too few ratings, that round's figures, verdict, flag and reasons for the statement are the same whoever gave which answer, across groups too. Later rounds' flags aren't covered.
+  - Adding, changing or removing someone else's saved answer makes no difference to the five queries that show a panelist their studies, or to the reply when they save an answer. That includes refusals. So others' ratings and abstentions only reach them there in a closed round's result.
+  - What a saved answer says, or whether it's an abstention, makes no difference to the lead's plan, statements, next round, progress or round figures. She can see who has answered.
+  - A statement's result is the same if two people's answers to it are exchanged, whatever they gave to other statements. With groups, the two have to be in the same one. So results alone don't show who gave a rating or who abstained, or that answers to two statements came from one person.
+  - If a group gave too few ratings, that round's figures, verdict, flag and reasons for the statement are the same whoever gave which answer, across groups too. That includes who abstained, so long as the same groups are short. Later rounds' flags aren't covered.
   - This stops at the queries that the file lists. It doesn't cover the lead's panel list, downloads, mail, or how long a reply takes.
 - **No change to the saved data can break these:**
   - Only a current panelist answers, for themselves, in the open round, and to the wording that it asked. No answer is deleted.
@@ -39,7 +42,7 @@ The proofs take the store's word for how it keeps rows. Those about changes say 
 The compiler also checks that a saved answer is only read to give a person their own, to close a round, or by the rules that check its count.
 
 ## What's checked on every change, but not proved
-- A round's result has as many ratings as there are answers saved for it, whatever their wording.
+- A round's result has as many ratings and abstentions as there are answers saved for it, whatever their wording.
 - A statement isn't given a text that reads the same as another in its study, or as a wording in which another has been asked. Nor is it given a lookalike of one of its own earlier wordings.
 - In a study that has groups, only someone who is in one of them answers.
 - Nobody is made an admin while they're on a panel.
@@ -47,7 +50,7 @@ The compiler also checks that a saved answer is only read to give a person their
 - Only a researcher or an admin sets someone else's name.
 
 ## What's only tested
-- **Anonymity on every route.** src/anonymity.tests swaps who gave which rating, and fails if any route then tells a panelist or the lead something different. It does the same for links between two statements, two rounds and two flags, and for open rounds, the panel's members and rewordings to come. With groups, it swaps ratings within a group, and across groups when one gave too few, and changes someone else's group.
+- **Anonymity on every route.** src/anonymity.tests swaps who gave which rating, and fails if any route then tells a panelist or the lead something different. It does the same for links between two statements, two rounds and two flags, and for open rounds, the panel's members and rewordings to come. With groups, it swaps ratings within a group, and across groups when one gave too few, and changes someone else's group. It also swaps who abstained, and swaps an abstention for a rating in an open round.
 - Which texts read the same (src/wordings.tests), and how a list of invitees is read (src/invitees.tests).
 - That a panel lists and counts each address once (src/seating.tests).
 - Which groups a draft may have, who is put in which, and that a round waits until each is large enough (src/groups.tests).
@@ -62,6 +65,11 @@ Groups add three limits. The lead knows who is in each group, and panelists may 
 - A unanimous group shows how its members rated.
 - A flag tells that the named group's dropouts dissented, even if their last ratings were in a result that showed no group's figures. "Flagged: reworded" only tells that it had dropouts from another wording.
 
+Nobody is told who abstained, but the counts can give it away, most of all to the lead, who sees who has answered.
+- If everyone who answered a statement abstained, its result shows that.
+- A group's number of ratings, or its having too few, can show that some of its members abstained.
+- A flag only counts dropouts who had rated, so it can show that someone who left had abstained.
+
 An admin could make someone drop out by disabling them, so admins are kept off panels. That has two limits. A seat that an admin already holds in saved data stays until it's vacated, by their leaving or by the lead. And the app can't recognize an admin's second address, so only make admins of people whom the panels would trust.
 
 ## The code
@@ -70,7 +78,7 @@ Start with share/consensus.stet, which judges agreement, and src/counting.stet. 
 The page uses Stet's data table, sortable list, diff view, dialogs, toasts and icons. It leaves out widgets/tabs, since a study's sections are screens with addresses of their own, and `MultiSelect`, since an invitee is a name and an address, which are often pasted with a comma between them. A group is picked from a plain select and not a combobox, since there are at most six. Groups aren't a sortable list, since they keep the order in which they were added.
 
 ## Putting it online
-Stet's pages are experimental. After changing a saved type, run `stet accept`. Once a study has groups, a release from before groups won't start on the data, so take a backup before you upgrade.
+Stet's pages are experimental. After changing a saved type, run `stet accept`. Take a backup before you upgrade. This release reads earlier data, but saves answers in a new form, so expect a release from before abstentions not to start on it afterward. A rating screen that was open during that upgrade has to be reloaded before it can save.
 
 For a hosting service, run `stet release --verify --target x86_64-linux-gnu` and then `stet deploy docker`, which adds a Dockerfile and out/backup. Ship everything in out/, and give it these settings. `stet doc DEPLOY BACKUPS` has the rest.
 - HOST=0.0.0.0 serves other machines, and PORT is 8080 by default. HOSTS lists the names that people call it by, separated by commas, such as notes.example.com or a router's nas.lan or nas.fritz.box. The server refuses any other, apart from an address or a local name such as localhost.

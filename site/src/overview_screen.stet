@@ -68,7 +68,7 @@ view Privacy(id: Text, has_groups: Bool) {
     </p>
     if has_groups {
       <p class="muted">
-        "Each group's ratings are also shown by themselves. That may show which group wrote a reason, and if a group is unanimous, how its members rated."
+        "Each group's ratings are also shown by themselves. That may show which group wrote a reason or had an abstention, and if a group is unanimous, how its members rated."
       </p>
     }
     <p><button on.click={leave()}>"Leave this panel"</button></p>
