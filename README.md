@@ -15,31 +15,42 @@ A panelist who can't judge a statement can answer "Outside my expertise". That a
 NOTES.md has the rules.
 
 ## What's proved
-The proofs take the store's word for how it keeps rows. Those about changes say nothing of rows that an earlier release saved.
+The proofs start from the saved answers. That an answer is saved as the panelist chose it, whether it's a rating or an abstention, is only tested. They also trust the store to keep what it's given, and don't cover what an earlier release saved.
 
-- **Verdicts.** A statement is accepted or rejected exactly when enough people rated it and the threshold's share is on that side, with no rounding. With groups, it's accepted or rejected exactly when that's so of every group's own saved ratings.
-- **Counting.** Whichever change saves a result, it has just that round's saved ratings of that wording, in an order that depends only on what they say, and the number of its abstentions. Each of the statement's dropouts is counted once, by their last rating, and never by a rating of another wording. It names just the groups that gave too few ratings. If there are none it has each group's ratings and dropouts, in the lead's order, and otherwise no group's. Closing a round gives a result to everything that it asked.
-- **Abstaining.** Each of those answers is counted once, as a rating or as an abstention. The panel and each group have the same ratings as if those who abstained had skipped the statement. Whoever abstains isn't one of its dropouts in that round, and abstaining in an earlier round doesn't hide a dropout's last rating. That choosing "Outside my expertise" saves an abstention is only tested, and so is its counting toward progress and attendance.
-- **Warnings.** For such a result, agreement gets the dropout flag exactly when restoring their last ratings would undo it. Agreement with no flag would also stand however those who last rated another wording had rated this one. With groups, both hold for each group by itself, and a flag is sent with no counts of dropouts. Which groups a flag names is only tested, and so are a group's spread and median. Each verdict and flag that `results.standings` and `results.history` send is that of one of the study's saved results. That none is missing or misnumbered is only tested, and so are the lead's list of statements, her report and her downloads.
-- **Anonymity,** in src/privacy.stet:
-  - Adding, changing or removing someone else's saved answer makes no difference to the five queries that show a panelist their studies, or to the reply when they save an answer. That includes refusals. So others' ratings and abstentions only reach them there in a closed round's result.
-  - What a saved answer says, or whether it's an abstention, makes no difference to the lead's plan, statements, next round, progress or round figures. She can see who has answered.
-  - A statement's result is the same if two people's answers to it are exchanged, whatever they gave to other statements. With groups, the two have to be in the same one. So results alone don't show who gave a rating or who abstained, or that answers to two statements came from one person.
-  - If a group gave too few ratings, that round's figures, verdict, flag and reasons for the statement are the same whoever gave which answer, across groups too. That includes who abstained, so long as the same groups are short. Later rounds' flags aren't covered.
-  - This stops at the queries that the file lists. It doesn't cover the lead's panel list, downloads, mail, or how long a reply takes.
+- **Verdicts.** A statement is accepted or rejected exactly when enough people rated it and the threshold's share is on that side, with no rounding. With groups, that has to be so in every group.
+- **Counting.**
+  - Closing a round gives a result to every statement that it asked.
+  - A result has just that round's ratings of that wording. Their order depends only on what they say.
+  - Each of the statement's dropouts is counted once, by their last rating. If that was of another wording, they're counted as a person and not as a rating.
+  - A result names just the groups that gave too few ratings. If there are any, it has no group's figures. Otherwise it has each group's own ratings and dropouts.
+- **Abstaining.**
+  - Each answer is counted once, as a rating or as an abstention. The panel and each group have the same ratings as if those who abstained had skipped the statement.
+  - Whoever abstains on a statement isn't one of its dropouts in that round. If they drop out later, their last rating is still restored.
+  - That an abstention counts toward progress and attendance is only tested.
+- **Flags.** Agreement is "Flagged: dropouts" exactly when restoring dropouts' last ratings would undo it. Agreement with no flag would also stand if those who last rated another wording came back, however they rated. With groups, both hold for each group by itself.
+- **What's sent to the results and rating screens.** Each verdict, each "Flagged: dropouts", and the numbers who agreed, disagreed, were unsure and abstained are those of one of the study's saved results. With groups, a flag comes with no counts of dropouts. These are only tested:
+  - That it's the right statement's result, that the results table has the latest round's, and that none is missing.
+  - With groups, that "Flagged: reworded" is sent when it should be, and which groups a flag names. Without groups, that flag is proved too.
+  - The medians, the spread from 1 to 9 and the list of reasons.
+  - The verdicts and figures in the lead's list of statements, her report and her downloads.
+- **Anonymity.** This covers the replies that src/privacy.stet lists. It doesn't cover the lead's panel list, downloads, mail, or how long a reply takes. What the results themselves can give away is under "What's only tested".
+  - Other people's answers only reach a panelist in a closed round's result. Nothing else that they're sent about their studies depends on those answers, even a refusal.
+  - Until a round closes, the lead can see who has answered, but not what they said or whether they abstained.
+  - A statement's results are the same if two people swap their answers to it in every round. With groups, the two have to be in the same one. So results alone don't show who gave a rating or who abstained, or that answers to two statements came from one person. That they don't link one person's answers across rounds is only tested.
+  - If a group gave too few ratings, that round's result for the statement is the same whoever gave which answer, across groups too. That includes who abstained, so long as the same groups are short. A later round's flag can still tell more.
 - **No change to the saved data can break these:**
   - Only a current panelist answers, for themselves, in the open round, and to the wording that it asked. No answer is deleted.
   - Once round 1 has opened, nobody's group changes if they've saved an answer.
   - The threshold, the fewest ratings and the groups are fixed once round 1 opens. Rounds go in order, and a finished study stays finished.
-  - The briefing only changes in a draft or between rounds, so never during a round or once the study has finished.
+  - The briefing and the statements only change in a draft or between rounds, and never once the study has finished.
+  - After round 1 opens, no statement moves, a new one goes last, and one that has been asked isn't removed.
   - What a round asked and found never changes, and a result only appears when its round closes. Nor do a closed round's dates, note or attendance figures change. Working out those figures is only tested.
-  - Statements only change between rounds, and never once the study has finished. After round 1 opens, none moves, a new one goes last, and one that has been asked isn't removed.
-  - A round asks the study's own statements as they're worded: all that are unsettled, and a settled one only if it's flagged. A settled statement isn't reworded. These rules and the routes share the two short functions that read "settled" and "flagged" from a statement's latest result, and those are only tested.
-  - Only the lead changes a study or its panel, though anyone may leave. She is never seated on it. No seat is deleted after round 1 opens, and a finished study's can only be vacated.
-  - No seat is given to an admin's account. The one-line function that says who is an admin is only tested, and that a panelist isn't made an admin is checked on every change (below).
+  - A round asks the study's own statements as they're worded: all that are unsettled, and a settled one only if it's flagged. A settled statement isn't reworded. Reading "settled" and "flagged" from a statement's latest result is only tested.
+  - Only the lead changes a study or its panel, though anyone may leave. She is never on the panel herself. After round 1 opens, the study keeps a record of everyone who has been on it, and once it has finished, nobody joins.
+  - No admin is put on a panel. Telling who is an admin is only tested, and that a panelist isn't made one is checked on every change (below).
 - **Access.** The check for viewing a study lets in just its lead and its panelists, and the stricter checks let in just one or the other. That each route uses the right check is only tested.
 
-The compiler also checks that a saved answer is only read to give a person their own, to close a round, or by the rules that check its count.
+The compiler also checks that what a saved answer says is only read to give a person their own, to close a round, or to check that round's count.
 
 ## What's checked on every change, but not proved
 - A round's result has as many ratings and abstentions as there are answers saved for it, whatever their wording.
