@@ -32,3 +32,36 @@ All of it was on the built server, with the screens in Chromium.
 - Data from the first release (bd3a466), upgraded in the middle of a round.
 - Two tabs on one answer, Back, a reload, a slow or offline save across a rewording, and a second person on the same browser. I also looked at the phone and print layouts.
 - Odd titles, reasons, dates and invitation lines, and a mail relay that refused or put off some addresses among good ones.
+
+## 2027-01-09, a second review, at 30ff48f
+I looked where the review above didn't, and found two small bugs, both on the rating screen. I found no wrong verdict, missing flag or lost answer. The code hasn't changed since that review, so its two bugs are still open.
+
+### Bugs
+1. **In a high-contrast theme, a panelist can't see which rating they've chosen.**
+   - Input: turn on forced colors, as a Windows contrast theme does. I used Chromium's emulation, both light and dark. On the rating screen click 2, and then type a reason.
+   - Right answer: 2 is marked as chosen. People with poor sight use these themes, and have to be able to check a rating before they save it.
+   - What it did: 2 was selected, but all nine boxes looked alike. The screen looked the same with 8 selected. The spread's bars were invisible too, though their counts showed.
+2. **Someone who missed a round isn't offered "Use my last answer", or shown that answer while they rate.**
+   - Input: the threshold is 75%. "Walk." gets 8, 8, 8, 1, 1 in round 1. In round 2 the dissenters skip it, so it's accepted and flagged. The lead asks it again, and a dissenter opens it in round 3.
+   - Right answer: the button is there, and repeats their 1 and its reason. NOTES.md says that it repeats an answer "if the wording is the same", and SPEC.md that panelists see the spread "beside their own answer". These are the people whom "Ask again" is for, and the flag on that screen counts their last ratings.
+   - What it did: there was no button and no answer of theirs, just round 2's three reasons for agreeing. Someone who had answered in round 2 got both. The dissenter's answer was still in the statement's history, under Results.
+
+### For the owner to decide
+None of these breaks a rule in NOTES.md. I tried each, and each could hurt someone.
+
+1. **What the lead types beside an address isn't private, and she can't take it back.** She pastes a spreadsheet's row with four cells: Ann Lee, ann@x.org, stroke survivor, likely to object. Ann's new account is named "Ann Lee stroke survivor likely to object", which Ann sees at the top of her screens, and admins see under People. The Panel screen asks for just a name and an address, but also says "Only you can see this list". Inviting her again as "Ann Lee" corrects that list, so it looks mended, but Ann and the admins still see the old name.
+2. **"Use my last answer" links a person's answers across rounds.** It copies the reason word for word, and doesn't warn of that. Five people rate in round 1. In round 2 four press it, and one of them then changes the rating. Everyone can see that whoever wrote "Unclear" moved from 5 to 3. The lead sees who didn't answer, and that just the 1 with "Costly" has gone, so she learns that person's rating and reason even though nothing is flagged. README.md warns that a reason can give its writer away, but not that this button does it.
+3. **Pasting the list again puts back someone who chose to leave.** A panelist leaves. To add one expert, the lead pastes her whole list with a new line. The leaver is back "On the panel" and is mailed a new invitation, and she isn't asked or told. It also undoes leaving for someone who has withdrawn their consent.
+4. **A round's mail sends people to a link that has expired.** The lead invites Zed, and opens round 1 eight days later, before he has chosen a password. That mail and her reminder both say "First choose a password, with the link in our other email". The link is refused, and "Get a new link" mails nothing, though its screen does say to ask for another invitation. Her list just says "Hasn't signed up", so nothing tells her that he can't get in until she presses "Invite again".
+
+### What I tried
+It was on the built server and in Chromium, apart from the passing of days, which was in a scene.
+- Printing a report of 200 statements and six groups, and printing in dark mode. Long results and panel tables, other time zones, and tablet widths, where the tables are cramped and scroll sideways.
+- Rows that move while a dialog or an editor is open, reordering by keyboard, odd thresholds, a half-typed date, and a refused reason followed by an abstention.
+- A session that ends under a typed answer, followed by the same person or another. Being removed and put back while rating, and going Back to typing for a wording that has since changed.
+- A very slow first load. A click on a rating is ignored until the page's script comes, though a reason can be typed by then.
+- Markup and control characters in statements and reasons, formulas in both spreadsheets, and small rewordings, such as 0.5 to 5, in the diff.
+- 99 panelists saving at once in a study of 200 statements, while 100 clients polled for changes. No save failed, and the slowest took under 0.1 s.
+- Inviting someone who was already invited in another role, ADMIN_EMAIL set to an existing account, and SITE_URL with a path or a trailing slash.
+- A data file cut short, which the server refuses to start on, and a mail relay that's down for four days, after which the mail that waited had been given up.
+- I couldn't try `stet deploy docker` or out/backup, since this toolchain lacks the tool that makes them.
