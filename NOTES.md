@@ -1,7 +1,7 @@
 # Notes
 
 ## Open questions
-- **Should agreement be flagged if it comes from dissenters abstaining?** Say that two people rate a statement 1 in round 1, and abstain in round 2, and it's then accepted. The ticket says that whoever abstains hasn't dropped out, and that the result comes from the others' ratings. So for now it has no flag, and just says "2 abstained". If they later give it no answer at all they're dropouts, and rule 5 restores their 1s.
+- **Should a report say which of its rounds were judged before abstainers counted as dropouts?** Those rounds keep their flags, which leave out anyone who had rated and then abstained. But the method and the flag's explanation read the same for every round, and say that such people are included. That only matters where such a round says "abstained".
 
 ## Who may see and do what
 - An **admin** invites researchers, gives roles and disables accounts. That opens nobody's study to them. They may lead a study, but not sit on a panel.
@@ -14,7 +14,7 @@
 2. Nobody sees another person's answer until its round has closed, not even the lead.
 3. Ratings of different wordings are never pooled. An answer from an old screen is refused.
 4. Agreement is judged on exact counts, and never on a rounded percentage.
-5. Agreement is always flagged if restoring dropouts' last ratings would undo it.
+5. Agreement is always flagged if it would be undone by restoring the last ratings of all who gave no rating, whether they left, skipped or abstained.
 6. The threshold, the fewest ratings and the groups can't change once the first round has opened.
 7. Only a current panelist can answer, only for themselves, and only while the round is open. Each has one answer to a statement in a round.
 8. No answer is ever deleted, and closing a round counts every answer that was given in it.
@@ -34,7 +34,7 @@
 - Ratings go from 1 to 9. 1 to 3 disagree, 4 to 6 are unsure, and 7 to 9 agree. Each needs a reason.
 - A statement is accepted if at least the threshold's share of its ratings agree, and rejected if that share disagree. The threshold is from 51% to 100%.
 - The lead also fixes the fewest ratings that can settle a statement, which is at least two.
-- A statement's dropouts are those who rated it in an earlier round and gave it no answer in this one, whether they left, were removed or just skipped it.
+- A statement's dropouts are those who rated it in an earlier round and gave it no rating in this one, whether they left, were removed, skipped it or abstained.
 - The briefing can change in a draft and between rounds, and its old text isn't kept. At other times a save that changes it is refused whole. The title can change at any time.
 - Dropouts whose last rating was of another wording are counted as people, never by their ratings. Agreement is also flagged if it would be lost had they rated against it.
 - A flag reads "Flagged: dropouts" if restoring last ratings would undo the agreement, and otherwise "Flagged: reworded". The results' filter, the totals and the report's table of rounds keep the two apart.
@@ -65,7 +65,8 @@
 - An answer is a rating with its reason, or an abstention, which the rating screen calls "Outside my expertise". An abstention has no reason. Either can replace the other until the round closes, and "Use my last answer" repeats either if the wording is the same.
 - An abstention counts toward progress and toward who took part, and fixes its giver's group. Until the round closes, nobody else can tell it from a rating.
 - It counts neither for nor against a statement, nor toward the fewest ratings, in the whole panel or in a group.
-- Whoever abstains on a statement isn't one of its dropouts in that round, even if they rated it before. If they give it no answer in a later round they are, by the last rating that they gave. Someone who only ever abstained on it has no rating to restore, and raises neither flag.
+- Both flags are just what they'd be had those who abstained skipped the statement. So someone who only ever abstained on it has no rating to restore, and raises neither. The report's "Dropped out" only counts people who answered nothing in the round.
+- The method and every flag's explanation say that dropouts include people who rated and then abstained, but never how many did, or whether any did.
 - A panelist sees their own abstention wherever they'd see their own rating.
 - Once the round closes, the statement's history, the rating screen and the report say "2 abstained", or nothing if nobody did. That's one number for the whole panel, even when a group gave too few ratings.
 - The results spreadsheet has "abstained" straight after "rated 9". It's empty on a group's row, and 0 for a round that closed before anyone could abstain. The reasons spreadsheet has no row for an abstention.
