@@ -2,14 +2,16 @@
 import calls { Edit }
 import test_tabs { css }
 import server/scenarios { checkpoint, wait }
+import ../share/consensus { Dropouts, Tally }
 import ../share/response { Response, abstention, rated }
 import ./answers { fill_in }
-import ./helpers { abstain, clinicians, grouped_trial, open_trial }
+import ./helpers { Trial, abstain, clinicians, draft_trial, grouped_trial, open_trial }
 import ./main { play }
-import ./panel
+import ./panel { seated }
 import ./panel_mail { mail_counts }
 import ./report { download }
-import ./results
+import ./results { Flag }
+import ./statements { Wording }
 import ./studies
 
 with scenarios
@@ -276,29 +278,108 @@ test "people who only abstained raise no flag by leaving, but are counted as hav
   })
 }
 
-test "dissenters who abstain haven't dropped out, until they stop answering" {
-  play(() => {
-    trial = open_trial(["Walk.", "Swim."], panel_size: 5)
-    for number in [1, 2] { trial.rate(number, [8, 8, 8, 1, 1]) }
-    trial.next_round()
-    trial.rate(1, [8, 8, 8, abstain, abstain])
-    trial.rate(2, [8, 8, 5, abstain, abstain])
-    trial.next_round()
-    trial.rate(2, [8, 8, 8])
-    trial.close_round()
+// ## Flags
 
-    (walk, swim) = (trial.finding(1), trial.finding(2))
-    expect walk.verdict is :accepted and walk.flag is none and walk.abstained == 2
-    expect swim.verdict is :accepted and swim.flag?.warning == :dropouts and swim.abstained == 0
+// Takes a statement through two rounds, and rewords it between them if `wording` is another.
+fn after_two_rounds(first: [Int], second: [Int], wording: Wording = "Walk.") -> Trial {
+  var trial = draft_trial(["Walk."], panel_size: 0)
+  trial.panel = List.filled_by(first.size, i => seated(trial.lead, trial.id, "p{i}"))
+  trial.open_round()
+  trial.rate(1, first)
+  trial.close_round()
+  trial.reword(1, wording)
+  trial.open_round()
+  trial.rate(1, second)
+  trial.close_round()
+  trial
+}
+
+const includes_abstainers = "Dropouts include any who rated it and then abstained."
+
+test "agreement is flagged if its dissenters abstain, though they took part" with test_tabs {
+  play(() => {
+    trial = after_two_rounds([8, 8, 8, 1, 1], [8, 8, 8, abstain, abstain])
+    tab = trial.lead_tab("/results/1")
+    expect tab.texts(css(".verdict")) == ["Accepted Flagged: dropouts", "Still open"]
+    expect tab.is_visible("3 of 3 (100%) agreed, and 3 were needed.")
+    expect tab.texts(css(".abstentions")) == ["2 abstained"]
+    expect tab.has_text(css(".dropout-warning"), "3 of 5 (60%) would agree")
+    tab.click("Report")
+    expect tab.texts(css(".rounds tbody tr:nth-child(2) td"))[2..4] == ["5", "0"]
+
+    trial.lead.send(Server.statements.ask_again(trial.id, trial.statement(1).id, true))
+    trial.open_round()
+    expect trial.entry(3, 1).question.round == 3
   })
 }
 
-test "the method says that abstentions aren't ratings" with test_tabs {
+test "a flag reads the same however many of its dropouts abstained" with test_tabs {
+  play(() => {
+    (wording, badge, explanation) = each(
+      (
+        Wording("Walk."),
+        "Accepted Flagged: dropouts",
+        "This agreement comes from people dropping out. 2 panelists rated this wording before, but not in round 2. With their last ratings, 3 of 5 (60%) would agree",
+      ),
+      (
+        Wording("Run."),
+        "Accepted Flagged: reworded",
+        "This agreement may come from people dropping out. 2 panelists last rated another wording, which can't be counted for this one. If every dropout came back, as few as 3 of 5 (60%) might agree",
+      ),
+    )
+
+    second = [8, 8, 8, each(abstain, 0), each(abstain, 0)]
+    tab = after_two_rounds([8, 8, 8, 1, 1], second, wording: wording).panelist_tab(0, "/results/1")
+    expect tab.texts(css(".verdict"))[0] == badge
+    expect tab.texts(css(".dropout-warning"))
+      == ["{explanation}, which is under the 75% threshold. {includes_abstainers}"]
+  })
+}
+
+test "someone who abstains twice has no rating to restore" {
+  play(() => {
+    found = after_two_rounds([8, 8, 5, 1, abstain], [8, 8, 8, abstain, abstain]).finding(1)
+    expect found.verdict is :accepted and found.flag is none
+  })
+}
+
+test "supporters who abstain are restored too, along with dissenters who skip" {
+  play(() => {
+    earlier = each(8, abstain)
+    found = after_two_rounds(
+      [8, 8, 5, 1, 1, earlier, earlier, earlier],
+      [8, 8, 8, 0, 0, abstain, abstain, abstain],
+    ).finding(1)
+    expect found.verdict is :accepted and found.tally == Tally { agree: 3 } and found.abstained == 3
+    if earlier == abstain {
+      dropouts = Dropouts { last_ratings: Tally { disagree: 2 } }
+      expect found.flag == Flag { warning: :dropouts, dropouts }
+    } else {
+      expect found.flag is none
+    }
+  })
+}
+
+test "dissenters who abstain and then stop answering are still restored" {
+  play(() => {
+    trial = after_two_rounds([8, 8, 8, 1, 1], [8, 8, 5, abstain, abstain])
+    trial.open_round()
+    trial.rate(1, [8, 8, 8])
+    trial.close_round()
+    found = trial.finding(1)
+    expect found.verdict is :accepted and found.flag?.warning == :dropouts and found.abstained == 0
+  })
+}
+
+test "the method says that abstentions aren't ratings, and that a flag includes them"
+    with test_tabs {
   play(() => {
     trial = open_trial(["Walk."])
     trial.close_round()
     for tab in [trial.panelist_tab(0), trial.lead_tab("/report")] {
       expect tab.has_text(css(".method"), "Abstentions aren't counted as ratings")
+      expect tab.has_text(css(".method"), "including people who rated it and then abstained")
+      expect not tab.has_text(css(".method"), "hasn't dropped out")
     }
   })
 }
@@ -338,5 +419,24 @@ test "abstentions can leave a group with too few ratings" with test_tabs {
     expect tab.is_visible("Too few ratings from Patients") and tab.is_visible("2 abstained")
     expect tab.count(css(".group-result, .group-counts")) == 0
     expect download(trial, "results")[1..] == ["1|1|Walk.|open||6|8.0|0|0|0|0|0|0|0|6|0|2|"]
+  })
+}
+
+test "a group whose dissenters abstain is named by the flag, with no counts" with test_tabs {
+  play(() => {
+    trial = grouped_trial(["Walk."], 5, 5)
+    trial.rate(1, List.filled(8, 8) + [1, 1])
+    trial.next_round()
+    trial.rate(1, List.filled(8, 8) + [abstain, abstain])
+    trial.close_round()
+    expect trial.finding(1).flag
+      == Flag { warning: :dropouts, dropouts: none, groups: ["Patients"] }
+
+    tab = trial.panelist_tab(0, "/results/1")
+    expect tab.texts(css(".verdict"))[0] == "Accepted Flagged: dropouts"
+    expect tab.texts(css(".abstentions")) == ["2 abstained"]
+    expect tab.texts(css(".dropout-warning")) == [
+      "This agreement comes from people dropping out. Restoring dropouts' last ratings would undo it in Patients. {includes_abstainers}",
+    ]
   })
 }

@@ -45,9 +45,11 @@ test "an abstention is counted apart from the ratings, and only in its own round
   expect outcome.tally() == Tally { agree: 1 } and outcome.abstained == 1
 }
 
-test "whoever abstains isn't a dropout, even if they rated it before" {
-  votes = [vote("bo", 1, 2, each("Walk.", "Run.")), abstention("bo", 2)]
-  expect count(votes, 2, "Walk.").dropouts == Dropouts {}
+test "whoever rated it before and now abstains is a dropout" {
+  expect count([vote("bo", 1, 2), abstention("bo", 2)], 2, "Walk.").dropouts
+    == Dropouts { last_ratings: Tally { disagree: 1 } }
+  expect count([vote("bo", 1, 2, "Run."), abstention("bo", 2)], 2, "Walk.").dropouts
+    == Dropouts { of_other_wordings: 1 }
 }
 
 test "someone who only ever abstained has nothing to restore" {
