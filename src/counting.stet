@@ -81,30 +81,31 @@ fn is_superseded(votes: [Vote], vote: Vote, round: Int) -> Bool {
   })
 }
 
-// An abstention counts neither for nor against. The panel and each group have the same ratings as
-// if those who abstained had skipped the statement.
+// The panel and each group have the same ratings and the same dropouts as if those who abstained
+// had skipped the statement. Verdicts and flags are made from nothing else.
 pub proof fn abstaining_sways_nothing(votes: [Vote], round: Int, wording: Str, group: Group) {
   spec rated = votes.filter(vote => vote.opinion is not none)
   claim opinions_in(votes, round, wording) == opinions_in(rated, round, wording)
   claim ratings_in(votes_from(votes, group), round, wording)
     == ratings_in(votes_from(rated, group), round, wording)
+  claim dropouts_last_votes(votes, round) == dropouts_last_votes(rated, round)
+  claim dropouts_last_votes(votes_from(votes, group), round)
+    == dropouts_last_votes(votes_from(rated, group), round)
 }
 
-// A dissenter can't escape the flag by abstaining first, and dropping out in a later round.
+// A dissenter can't escape the flag by abstaining, whether in this round or an earlier one.
 pub proof fn abstaining_hides_no_dropout(votes: [Vote], round: Int, last: Vote) {
   require votes.has(last) and last.opinion is not none and last.round < round
   require every vote in votes {
-    if vote.panelist == last.panelist and vote.round > last.round {
-      vote.opinion is none and vote.round < round
-    }
+    if vote.panelist == last.panelist and vote.round > last.round { vote.opinion is none }
   }
 
   claim dropouts_last_votes(votes, round).has(last)
 }
 
-// Whoever answers in a round isn't one of its dropouts, even if they only abstain.
-pub proof fn abstaining_is_taking_part(votes: [Vote], round: Int, answer: Vote) {
-  require votes.has(answer) and answer.round == round
+// Whoever rates it in a round isn't one of its dropouts, so they aren't counted twice.
+pub proof fn raters_are_not_restored(votes: [Vote], round: Int, answer: Vote) {
+  require votes.has(answer) and answer.round == round and answer.opinion is not none
   claim every last in dropouts_last_votes(votes, round) { last.panelist != answer.panelist }
 }
 
@@ -181,14 +182,13 @@ pub spec fn abstentions_in(votes: [Vote], round: Int, wording: Str) -> Int {
   votes.count(vote => vote.round == round and vote.wording == wording and vote.opinion is none)
 }
 
-// The last rating of each person who rated before `round`, and gave no answer in it or since.
+// The last rating of each person who rated before `round`, and gave no rating in it or since.
 pub spec fn dropouts_last_votes(votes: [Vote], round: Int) -> [Vote] {
   votes.filter(vote => is_dropouts_last(votes, vote, round))
 }
 
 pub spec fn is_dropouts_last(votes: [Vote], vote: Vote, round: Int) -> Bool {
   vote.round < round and vote.opinion is not none and every other in votes {
-    other.panelist != vote.panelist
-      or (other.round < round and (other.opinion is none or other.round <= vote.round))
+    other.panelist != vote.panelist or other.opinion is none or other.round <= vote.round
   }
 }

@@ -29,12 +29,12 @@ fn model_verdict(ratings: [Int]) -> Verdict {
   if ratings.count(rating => rating < 4) * 4 >= ratings.size * 3 { :rejected } else { :open }
 }
 
-// `answers` has what each panelist did in this round, and `latest` each one's most recent rating,
-// with its wording. Whoever abstains hasn't dropped out, so theirs isn't restored.
-fn model_warning(answers: [Int], latest: Map<Int, (Wording, Int)>, wording: Str) -> Warning? {
-  verdict = model_verdict(ratings_among(answers))
+// `given` is this round's ratings, and `latest` has each panelist's most recent one, with its
+// wording.
+fn model_warning(given: [Int], latest: Map<Int, (Wording, Int)>, wording: Str) -> Warning? {
+  verdict = model_verdict(given)
   if verdict is :open { return none }
-  last = latest.keys().filter(panelist => answers[panelist] != abstain).map(it => latest[it])
+  last = latest.values()
   restored = last.filter(it => it.0 == wording).map(it => it.1)
   if model_verdict(restored) != verdict { return :dropouts }
   opposed = if verdict is :accepted { 1 } else { 9 }
@@ -59,7 +59,7 @@ test "every round's verdict and warning match the model's" (plan: [PlannedRound;
       expect found.wording == wording and found.tally.total() == given.size
       expect found.abstained == ratings.count(rating => rating == abstain)
       expect found.verdict == model_verdict(given)
-      expect found.flag?.warning == model_warning(ratings, last, wording)
+      expect found.flag?.warning == model_warning(given, last, wording)
 
       if found.verdict is :open {
         wording = if planned.is_second_wording { "Run." } else { "Walk." }
@@ -125,7 +125,7 @@ fn check_against_model(found: Finding, groups: [ModelGroup]) {
   expect (found.verdict is :rejected) == groups.all(it => model_verdict(it.given) is :rejected)
   if found.verdict is not :open {
     for warning in [Warning.dropouts, Warning.reworded] {
-      raising = groups.filter(it => model_warning(it.answers, it.last, found.wording) == warning)
+      raising = groups.filter(it => model_warning(it.given, it.last, found.wording) == warning)
       if raising.is_empty() { continue }
       expect found.flag == Flag { warning, dropouts: none, groups: raising.map(it => it.name) }
       return
@@ -189,6 +189,8 @@ test "whichever dissenters drop out, the flag matches the model's" with scenario
   })
 }
 
+fn gone() -> Choice { each(Choice.skips, Choice.abstains) }
+
 // Two patients dissent in round 1, and round 2 stays open. Each then abstains or gives no answer.
 test "whenever dissenters abstain, the flag matches the model's" with scenarios {
   play(() => {
@@ -196,7 +198,7 @@ test "whenever dissenters abstain, the flag matches the model's" with scenarios 
     patients = [
       GroupPlan { mood: :most_agree, others: [:disagrees, :disagrees] },
       GroupPlan { mood: :one_wavers, others: [:abstains, each(Choice.skips, Choice.abstains)] },
-      GroupPlan { mood: :most_agree, others: [:skips, each(Choice.skips, Choice.abstains)] },
+      GroupPlan { mood: :most_agree, others: [gone(), gone()] },
     ]
 
     is_second_wording = each(false, true)
