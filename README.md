@@ -10,7 +10,7 @@ A flag reads "Flagged: dropouts" if restoring dropouts' last ratings would undo 
 
 A panel can have two to six groups, such as clinicians and patients. Each is then judged by itself, with its own dropouts, and a statement is only settled if they all reach the same verdict. Results show each group beside the whole panel, unless one of them gave too few ratings. Groups reveal more about who said what, so read their limits below.
 
-A panelist who can't judge a statement can answer "Outside my expertise". That abstention counts as an answer, but never as a rating, and a result only says how many abstained. Whoever abstains hasn't dropped out, so dissenters who abstain in a later round raise no flag in it.
+A panelist who can't judge a statement can answer "Outside my expertise". That abstention counts as an answer, but never as a rating, and a result only says how many abstained. Someone who rated a statement and then abstains is one of its dropouts, so the flags are just what they'd be had they skipped it. Rounds that an earlier release closed keep their flags, which left such people out.
 
 NOTES.md has the rules.
 
@@ -21,11 +21,11 @@ The proofs start from the saved answers. That an answer is saved as the panelist
 - **Counting.**
   - Closing a round gives a result to every statement that it asked.
   - A result has just that round's ratings of that wording. Their order depends only on what they say.
-  - Each of the statement's dropouts is counted once, by their last rating. If that was of another wording, they're counted as a person and not as a rating.
+  - The statement's dropouts are all who rated it earlier and gave it no rating in that round, whether they left, skipped or abstained. Each is counted once, by their last rating. If that was of another wording, they're counted as a person and not as a rating.
   - A result names just the groups that gave too few ratings. If there are any, it has no group's figures. Otherwise it has each group's own ratings and dropouts.
 - **Abstaining.**
-  - Each answer is counted once, as a rating or as an abstention. The panel and each group have the same ratings as if those who abstained had skipped the statement.
-  - Whoever abstains on a statement isn't one of its dropouts in that round. If they drop out later, their last rating is still restored.
+  - Each answer is counted once, as a rating or as an abstention.
+  - The panel and each group have the same ratings and the same dropouts as if those who abstained had skipped the statement.
   - That an abstention counts toward progress and attendance is only tested.
 - **Flags.** Agreement is "Flagged: dropouts" exactly when restoring dropouts' last ratings would undo it. Agreement with no flag would also stand if those who last rated another wording came back, however they rated. With groups, both hold for each group by itself.
 - **What's sent to the results and rating screens.** Each verdict, each "Flagged: dropouts", and the numbers who agreed, disagreed, were unsure and abstained are those of one of the study's saved results. With groups, a flag comes with no counts of dropouts. These are only tested:
@@ -80,6 +80,7 @@ Nobody is told who abstained, but the counts can give it away, most of all to th
 - If everyone who answered a statement abstained, its result shows that.
 - A group's number of ratings, or its having too few, can show that some of its members abstained.
 - A flag only counts dropouts who had rated, so it can show that someone who left had abstained.
+- A flag counts people who rated and then abstained. So someone who knows who answered may work out how many of those there were, how they had rated, and which group they're in.
 
 An admin could make someone drop out by disabling them, so admins are kept off panels. That has two limits. A seat that an admin already holds in saved data stays until it's vacated, by their leaving or by the lead. And the app can't recognize an admin's second address, so only make admins of people whom the panels would trust.
 

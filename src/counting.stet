@@ -57,7 +57,7 @@ pub fn count(votes: [Vote], round: Int, wording: Str) -> Outcome {
   opinions.sort_by(opinion => (opinion.rating, opinion.reason[..]))
 
   parting = votes.filter(vote => {
-    vote.round < round and vote.opinion is not none and not is_superseded(votes, vote, round)
+    vote.round < round and vote.opinion is not none and not is_superseded(votes, vote)
   })
 
   prove identical(parting, dropouts_last_votes(votes, round))
@@ -71,26 +71,58 @@ pub fn count(votes: [Vote], round: Int, wording: Str) -> Outcome {
   Outcome { opinions, dropouts, abstained: given.count(vote => vote.opinion is none) }
 }
 
-// Whoever abstains in `round` hasn't dropped out. An earlier abstention replaces no rating, or else
-// a dissenter could abstain and then leave unnoticed.
-fn is_superseded(votes: [Vote], vote: Vote, round: Int) -> Bool {
+// An abstention replaces no rating, or else a dissenter could go unnoticed by abstaining.
+fn is_superseded(votes: [Vote], vote: Vote) -> Bool {
   votes.any(other => {
-    other.round > vote.round
-      and other.panelist == vote.panelist
-      and (other.opinion is not none or other.round >= round)
+    other.round > vote.round and other.panelist == vote.panelist and other.opinion is not none
   })
 }
 
-// The panel and each group have the same ratings and the same dropouts as if those who abstained
-// had skipped the statement. Verdicts and flags are made from nothing else.
+// An abstention counts neither for nor against. The panel and each group have the same ratings as
+// if those who abstained had skipped the statement.
 pub proof fn abstaining_sways_nothing(votes: [Vote], round: Int, wording: Str, group: Group) {
   spec rated = votes.filter(vote => vote.opinion is not none)
   claim opinions_in(votes, round, wording) == opinions_in(rated, round, wording)
   claim ratings_in(votes_from(votes, group), round, wording)
     == ratings_in(votes_from(rated, group), round, wording)
+}
+
+// They have the same dropouts too. A flag is made from nothing else, so it's the same as well.
+pub proof fn abstaining_flags_like_skipping(votes: [Vote], round: Int, group: Group) {
+  spec rated = votes.filter(vote => vote.opinion is not none)
   claim dropouts_last_votes(votes, round) == dropouts_last_votes(rated, round)
   claim dropouts_last_votes(votes_from(votes, group), round)
     == dropouts_last_votes(votes_from(rated, group), round)
+
+  filters_commute(votes, vote => vote.opinion is not none, vote => vote.group == group.id)
+  only_ratings_make_dropouts(votes, rated, round)
+  only_ratings_make_dropouts(votes_from(votes, group), votes_from(rated, group), round)
+}
+
+proof fn only_ratings_make_dropouts(votes: [Vote], rated: [Vote], round: Int) {
+  require identical(rated, votes.filter(vote => vote.opinion is not none))
+  claim identical(dropouts_last_votes(votes, round), dropouts_last_votes(rated, round))
+
+  filters_combine(
+    votes,
+    vote => vote.opinion is not none,
+    vote => is_dropouts_last(rated, vote, round),
+    vote => is_dropouts_last(votes, vote, round),
+  )
+}
+
+proof fn filters_commute(votes: [Vote], f: fn(Vote) -> Bool, g: fn(Vote) -> Bool) {
+  claim identical(votes.filter(f).filter(g), votes.filter(g).filter(f))
+}
+
+proof fn filters_combine(
+  votes: [Vote],
+  f: fn(Vote) -> Bool,
+  g: fn(Vote) -> Bool,
+  both: fn(Vote) -> Bool,
+) {
+  require every vote in votes { both(vote) == (f(vote) and g(vote)) }
+  claim identical(votes.filter(f).filter(g), votes.filter(both))
 }
 
 // A dissenter can't escape the flag by abstaining, whether in this round or an earlier one.

@@ -104,7 +104,7 @@ test "dropouts are restored to their own group, and the flag names it and gives 
     expect trial.finding(1).flag
       == Flag { warning: :dropouts, dropouts: none, groups: ["Patients"] }
     expect trial.panelist_tab(0, "/results/1").texts(css(".dropout-warning")) == [
-      "This agreement comes from people dropping out. Restoring dropouts' last ratings would undo it in Patients.",
+      "This agreement comes from people dropping out. Restoring dropouts' last ratings would undo it in Patients. Dropouts include any who rated it and then abstained.",
     ]
 
     trial.lead.send(Server.statements.ask_again(trial.id, trial.statement(1).id, true))
@@ -118,7 +118,7 @@ test "a group's dropouts from another wording raise the other flag" with test_ta
     expect trial.finding(1).flag
       == Flag { warning: :reworded, dropouts: none, groups: ["Patients"] }
     expect trial.panelist_tab(0, "/results/1").texts(css(".dropout-warning")) == [
-      "This agreement may come from people dropping out. Dropouts who last rated another wording might undo it in Patients.",
+      "This agreement may come from people dropping out. Dropouts who last rated another wording might undo it in Patients. Dropouts include any who rated it and then abstained.",
     ]
   })
 }

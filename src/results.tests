@@ -94,7 +94,7 @@ test "the results give each statement's latest verdict, and flag the one that dr
     tab.click("Walk.")
     expect tab.texts(css(".history h3")) == ["Round 2", "Round 1"]
     expect tab.texts(css(".dropout-warning")) == [
-      "This agreement comes from people dropping out. 2 panelists rated this wording before, but not in round 2. With their last ratings, 3 of 5 (60%) would agree, which is under the 75% threshold.",
+      "This agreement comes from people dropping out. 2 panelists rated this wording before, but not in round 2. With their last ratings, 3 of 5 (60%) would agree, which is under the 75% threshold. Dropouts include any who rated it and then abstained.",
     ]
   })
 }

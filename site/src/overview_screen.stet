@@ -81,7 +81,7 @@ pub view Method(criteria: Criteria) {
     <li>
       "They can "
       <strong>"abstain"</strong>
-      " instead, by answering “{abstention_label}”. Abstentions aren't counted as ratings, and whoever abstains hasn't dropped out."
+      " instead, by answering “{abstention_label}”. Abstentions aren't counted as ratings, but do count as taking part."
     </li>
     <li>
       "A statement is "
@@ -98,7 +98,7 @@ pub view Method(criteria: Criteria) {
     <li>
       "Agreement is "
       <strong>"flagged"</strong>
-      " if restoring dropouts' last ratings would undo it, or if dropouts who last rated another wording could."
+      " if restoring dropouts' last ratings would undo it, or if dropouts who last rated another wording could. A statement's dropouts are all who rated it earlier and gave it no rating in this round, including people who rated it and then abstained."
     </li>
     if not criteria.groups.is_empty() {
       <li>

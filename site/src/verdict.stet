@@ -146,6 +146,7 @@ pub view DropoutWarning(finding: Finding, criteria: Criteria) {
             :reworded => "Dropouts who last rated another wording might undo it in {locale.list(flag.groups)}."
           }
         }
+        " Dropouts include any who rated it and then abstained."
       </p>
     </div>
   }
