@@ -1,17 +1,20 @@
 // Each test plays a scene twice, changing only a secret, and fails if any route then sends an
 // outsider something different. That covers routes that are added later.
 import calls { Edit }
-import server/scenarios { Reply }
+import server/scenarios { Reply, TestClient }
 import server/two_worlds
 import ../share/consensus { Rating }
 import ../share/response { Response, abstention, rated }
+import ./account { signed_in }
 import ./answers
 import ./helpers { Trial, abstain, clinicians, grouped_draft, grouped_trial, open_trial, patients }
 import ./main { play }
-import ./panel { seat_id }
+import ./panel { new_study, seat_id }
+import ./people { invited }
 import ./results
 import ./statements
 import ./closing
+import ./studies
 
 with scenarios
 
@@ -166,6 +169,29 @@ test "a panelist can't tell who joins the panel, or what the next round will ask
     change = Edit.of(none, some(rated(9, "Yes.")))
     _ = trial.panel[0].post_call(Server.answers.save(trial.id, question, change))
     _ = trial.panel[0].send(Server.results.history(trial.id, 2))
+  })
+}
+
+// Ann is new here, Bo has an account, and an admin has invited Cy, who has no password yet.
+fn post_notes(lead: TestClient, id: Str, note: Str) -> Reply {
+  lines = ["ann", "bo", "cy"].map(name => "{name}\t{name}@example.com\t{note}").join("\n")
+  lead.post_call(Server.panel.invite(id, lines))
+}
+
+test "neither an invitee nor an admin can tell what the lead typed beside an address" {
+  set_time_limit(5m)
+  two_worlds.run(play, worlds => {
+    (admin, (lead, _), (bo, _)) = (signed_in("admin"), invited("rae", :researcher), invited("bo"))
+    admin.send(Server.people.invite("Cy", "cy@example.com", :member))
+    id = new_study(lead)
+    _ = worlds.secretly_either(
+      owner: lead,
+      outsiders: [admin, bo],
+      () => post_notes(lead, id, "likely to object"),
+      () => post_notes(lead, id, "sure to agree"),
+    )
+
+    _ = bo.send(Server.studies.overview(id))
   })
 }
 

@@ -27,6 +27,11 @@ pub State is saved_state.Stored {
         or tx.role >= Role.researcher.rank(),
     )
 
+    tx.guard_rule(
+      "seating someone gives their account no name but its address",
+      seats_name_nobody(before, after, tx.members),
+    )
+
     kept_study = tx.keeps_rule(
       "only its lead changes a study",
       only_lead_changes_study(before, after, tx.user_id),
@@ -200,6 +205,14 @@ fn only_lead_changes_study(before: State, after: State, user_id: Str) -> Bool {
 fn only_lead_changes_panel(before: State, after: State, user_id: Str) -> Bool {
   after.seats.all_changes(before.seats, (key, _, seat) => {
     before.leads(user_id, key.0) or (key.1 == user_id and seat?.is_active == false)
+  })
+}
+
+// A seat's name may hold the lead's private notes, and an account's is shown to other people.
+fn seats_name_nobody(before: State, after: State, accounts: members.Members) -> Bool {
+  after.seats.all_changes(before.seats, (key, _, _) => {
+    name = after.names.get(key.1) else return true
+    before.names.get(key.1) == name or accounts.get(key.1)?.name == Text(name)
   })
 }
 

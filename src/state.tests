@@ -87,6 +87,24 @@ test "only its lead changes a panel, though anyone may leave it" {
   expect breaks(rule, user_id: "cy", current => current.seats.put(("s", "bo"), seat(false)))
 }
 
+test "seating someone gives their account no name but its address" {
+  role = each(Role.researcher, Role.admin).rank()
+  var before = sample(:draft), tx = saved_state.fake_tx("ann", Moment.epoch(), role)
+  id = members.add_account(edit tx, "cy@example.com", members.no_password(), database).id
+  (was_named, name) = (each(false, true), each(UserName("cy@example.com"), "Someone"))
+  if was_named { before.names.put(id, name) }
+  var after = copy before
+  after.names.put(id, name)
+  after.seats.put(("s", id), seat(true, "cy@example.com"))
+  saved_state.run_rules(before, after, edit tx)
+  broken = tx.broken_rule.map(rule => "{rule}")
+  if was_named or name == "cy@example.com" {
+    expect broken is none
+  } else {
+    expect broken == "seating someone gives their account no name but its address"
+  }
+}
+
 test "a lead isn't on her own panel" {
   expect breaks("her own panel", current => current.seats.put(("s", "ann"), seat(true)))
 }
