@@ -29,6 +29,7 @@
 17. Nobody's group changes once they've answered, even if they leave and come back.
 18. An abstention is never counted as a rating.
 19. Nobody is told who else abstained, not even the lead. README.md has what can be worked out from the counts.
+20. What the lead types beside an address reaches nobody else.
 
 ## Other rules
 - Ratings go from 1 to 9. 1 to 3 disagree, 4 to 6 are unsure, and 7 to 9 agree. Each needs a reason.
@@ -51,6 +52,7 @@
 - The lead may invite people until the study finishes, including during a round. Someone who leaves or is removed loses access, and their answers still count, even in the open round.
 - A finished study's panelists can leave or be removed, which changes no result or figure. Nobody can be added, put back or renamed.
 - A researcher can tell whether an address has an account, by inviting it to a study of her own.
+- An account that a panel invitation makes goes by its address, even one of over 100 characters, until its owner sets a name or an admin invites it by name under People. Neither changes the lead's list. Inviting an existing account to a panel doesn't rename it.
 - An address is listed once on a panel and counted once, whatever its capitals, even if an earlier release gave it two seats. If a list has it twice, the last line gives its name.
 - A closed account keeps its seat until the lead removes it, and counts toward the size that a round needs, its progress and the number reminded. If its invitation was withdrawn, inviting the address again replaces that seat.
 - Once its invitation has been withdrawn, a closed seat's address may be invited as an admin. That makes a new account, which has no seat and can't get one. The panel lists the address as "Account closed" until the lead removes it.

@@ -58,10 +58,10 @@ The compiler also checks that what a saved answer says is only read to give a pe
 - In a study that has groups, only someone who is in one of them answers.
 - Nobody is made an admin while they're on a panel.
 - An address isn't given a place on a panel while it holds another there.
-- Only a researcher or an admin sets someone else's name.
+- Only a researcher or an admin sets someone else's name. Putting someone on a panel gives their account no name but its address.
 
 ## What's only tested
-- **Anonymity on every route.** src/anonymity.tests swaps who gave which rating, and fails if any route then tells a panelist or the lead something different. It does the same for links between two statements, two rounds and two flags, and for open rounds, the panel's members and rewordings to come. With groups, it swaps ratings within a group, and across groups when one gave too few, and changes someone else's group. It also swaps who abstained, and swaps an abstention for a rating in an open round.
+- **Anonymity on every route.** src/anonymity.tests swaps who gave which rating, and fails if any route then tells a panelist or the lead something different. It does the same for links between two statements, two rounds and two flags, and for open rounds, the panel's members, rewordings to come and what the lead typed beside an address. With groups, it swaps ratings within a group, and across groups when one gave too few, and changes someone else's group. It also swaps who abstained, and swaps an abstention for a rating in an open round.
 - Which texts read the same (src/wordings.tests), and how a list of invitees is read (src/invitees.tests).
 - That a panel lists and counts each address once (src/seating.tests).
 - Which groups a draft may have, who is put in which, and that a round waits until each is large enough (src/groups.tests).
@@ -81,6 +81,8 @@ Nobody is told who abstained, but the counts can give it away, most of all to th
 - A group's number of ratings, or its having too few, can show that some of its members abstained.
 - A flag only counts dropouts who had rated, so it can show that someone who left had abstained.
 - A flag counts people who rated and then abstained. So someone who knows who answered may work out how many of those there were, how they had rated, and which group they're in.
+
+What the lead types beside an address is for her list alone, and a new invitee goes by their address until they set a name. But existing accounts keep their names, so one that an earlier release made may still be named with her notes. Its owner and the admins see that name until the owner changes it on the account screen.
 
 An admin could make someone drop out by disabling them, so admins are kept off panels. That has two limits. A seat that an admin already holds in saved data stays until it's vacated, by their leaving or by the lead. And the app can't recognize an admin's second address, so only make admins of people whom the panels would trust.
 

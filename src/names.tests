@@ -1,13 +1,15 @@
 // What an account is called, and who sees what the lead typed beside its address.
 import test_tabs { css, open_tab }
 import server/scenarios { TestClient, anonymous, checkpoint, last_as_reply, wait }
-import ./account { mailed_code, signed_in }
+import ./account { UserName, mailed_code, signed_in }
 import ./main { play }
 import ./panel { new_study }
 import ./people { invited }
 import ./reset
 
 with scenarios
+
+expect UserName.of("ann@{"x.".repeat(124)}org") is none  // An address has up to 254 characters.
 
 // The name that an admin sees for this address under People.
 fn listed_name(address: Str) -> Text? {
@@ -29,7 +31,11 @@ test "a row of notes stays on the lead's list, and its invitee goes by their add
     ann = signed_in("ann").open_tab("/studies/{id}")
     expect ann.texts(css("header .wide-only")) == ["ann@example.com"]
     ann.click("Your account")
-    for tab in [office, ann] { expect not tab.received_text().contains("stroke") }
+    for tab in [office, ann] {
+      // The page's own styles have the word "stroke".
+      expect not tab.screen().contains("stroke") and not tab.received_text().contains("survivor")
+    }
+
     wait(1m)
     mails = since.outgoing_calls("MAIL ann@example.com")
     expect mails.size == 2 and mails.all(mail => not last_as_reply([mail]).contains("stroke"))

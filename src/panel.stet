@@ -10,7 +10,7 @@ import ./account_mail
 import ./invitees { Invitee }
 import ./panel_mail
 import ./roles
-import ./state { database, Seat, State, Study }
+import ./state { database, Seat, State, Study, UserName }
 
 const max_panel_size = 100
 
@@ -81,7 +81,7 @@ Invitations is backend.Change {
     // The accounts are all made first, so that each role is checked as it will be saved.
     var accounts = List<(Text, Invitee)>()
     for invitee in listed {
-      accounts.push((account_for(lead, edit db, edit tx, invitee), invitee))
+      accounts.push((account_for(lead, edit db, edit tx, invitee.email), invitee))
     }
 
     for (member_id, invitee) in accounts {
@@ -151,15 +151,15 @@ fn check_panel_size(size: Int) {
 }
 
 // Returns the id of the account that has this address, which is made if there's none.
-fn account_for(lead: Staff, edit db: State, edit tx: Tx, invitee: Invitee) -> Text {
+fn account_for(lead: Staff, edit db: State, edit tx: Tx, email: Str) -> Text {
   // A researcher can't renew a link that an admin has sent to another researcher.
-  if tx.members.by_name(invitee.email) is some(known)
+  if tx.members.by_name(email) is some(known)
       and (not known.invited or known.disabled or known.role >= lead.role) {
     return known.id
   }
 
-  member = password_reset.invite(edit tx, invitee.email, members.as_staff(lead), database)
-  if not db.names.has(member.id) { db.names.put(member.id, invitee.name) }
+  member = password_reset.invite(edit tx, email, members.as_staff(lead), database)
+  if not db.names.has(member.id) { db.names.put(member.id, UserName(member.name)) }
   member.id
 }
 

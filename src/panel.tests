@@ -23,7 +23,9 @@ pub fn seat_id(lead: TestClient, id: Str, name: Str) -> Text {
     else panic("not listed")).id
 }
 
-pub fn new_study(lead: TestClient) -> Text { lead.send(Server.studies.create(Plan { title: "Falls" })) }
+pub fn new_study(lead: TestClient) -> Text {
+  lead.send(Server.studies.create(Plan { title: "Falls" }))
+}
 
 test "the lead invites a newcomer and a member, and removes one" with test_tabs {
   play(() => {

@@ -3,6 +3,7 @@
 part outcomes
 part rules
 
+import email { Email }
 import system
 import time
 import unicode
@@ -15,9 +16,10 @@ import ./counting { Vote }
 import ./roles { Role }
 import ./wordings
 
-// A form shows the message that follows each `where`.
+// A form shows the message that follows each `where`. Someone with no name goes by their address,
+// however long that is.
 pub type UserName = Text
-  where not it.is_blank() and it.char_count() <= 100, "Enter a name of up to 100 characters."
+  where not it.is_blank() and (it.char_count() <= 100 or Email.read(it) is not none), "Enter a name of up to 100 characters."
 
 pub type Title = Text
   where not it.is_blank() and it.char_count() <= 150, "Enter a title of up to 150 characters."
@@ -62,7 +64,8 @@ pub StatementIndexes is store.Indexes<(Text, Text), Statement> {
 }
 
 // A place on a panel. It stays when its holder leaves, since their ratings still count.
-// `group` is the id of one of the study's groups.
+// `name` is whatever the lead typed, and is only for her. `group` is the id of one of the study's
+// groups.
 pub data Seat { name: UserName, email: Text, is_active: Bool = true, group: Int? = none }
 
 pub data SeatIndexes { holder: store.Index<Text> }

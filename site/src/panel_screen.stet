@@ -154,7 +154,7 @@ view InviteForm(id: Text, groups: List<Group>) {
       <textarea name="lines" rows="3" placeholder="Ada Okafor, ada@example.org" required></textarea>
     </label>
     <p class="muted">
-      "Put a name and an email address on each line. Anyone who is new here is mailed a link to choose a password."
+      "Put a name and an email address on each line. The name is only for your list. Anyone who is new here is mailed a link to choose a password."
     </p>
     if not groups.is_empty() {
       <label>
