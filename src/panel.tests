@@ -2,7 +2,9 @@ import tasks
 import test_tabs { css }
 import server/scenarios { TestClient, anonymous, checkpoint, wait }
 import ./account { joined, mailed_code, signed_in }
+import ./helpers { draft_trial }
 import ./main { play }
+import ./panel_mail { mail_counts }
 import ./people { invited }
 import ./reset
 import ./rounds
@@ -175,6 +177,72 @@ test "a panelist can't see the panel, but can leave it" with test_tabs {
     tab.click("Leave")
     expect tab.address() == "/" and not tab.is_visible("Falls")
     expect lead.send(Server.panel.list(id))[0].standing is :left
+  })
+}
+
+pub fn has_left(address: Str) -> Text {
+  "{address} has left this panel. Take them off your list. To put them back, press “Invite again” on their row."
+}
+
+test "a list that has someone who left is refused whole, and only their own button puts them back"
+    with test_tabs {
+  play(() => {
+    trial = draft_trial(["Walk."])
+    (lead, id) = (trial.lead, trial.id)
+    if each("left", "removed") == "left" {
+      trial.leave([0])
+    } else {
+      lead.send(Server.panel.remove(id, seat_id(lead, id, "bo")))
+    }
+
+    wait(1m)
+    (tab, since, before) =
+      (trial.lead_tab("/panel"), checkpoint(), lead.send(Server.panel.list(id)))
+    tab.type("Experts to invite", "cy@example.com\nBO@example.com\ndi@example.com\ned@example.com")
+    tab.click("Invite")
+    expect tab.is_visible(has_left("BO@example.com"))
+    wait(1m)
+    expect lead.send(Server.panel.list(id)) == before and since.outgoing_calls("MAIL").is_empty()
+    expect lead.send(Server.people.list()).all(it => it.email != "ed@example.com")
+
+    tab.type("Experts to invite", "cy@example.com\ndi@example.com\ned@example.com")
+    tab.click("Invite")
+    expect tab.texts(css("tbody .status"))
+      == ["Left", "On the panel", "On the panel", "Hasn't signed up"]
+    expect mail_counts(since, ["bo"]) == [0]
+
+    tab.click("Invite bo again")
+    expect tab.texts(css("tbody .status"))[0] == "On the panel"
+    expect mail_counts(since, ["bo"]) == [1]
+      and trial.panel[0].send(Server.studies.mine()).size == 1
+  })
+}
+
+test "an old screen's offer of a new link doesn't put back someone who has since left"
+    with test_tabs {
+  play(() => {
+    (trial, since) = (draft_trial(["Walk."], panel_size: 0), checkpoint())
+    trial.lead.send(Server.panel.invite(trial.id, "bo@example.com"))
+    code = mailed_code("bo", since)
+    tab = trial.lead_tab("/panel")
+    tab.set_network(:late_request(5s))
+    tab.click("Invite bo@example.com again")
+    anonymous().send(Server.reset.set_password(code, "a-password"))
+    signed_in("bo").send(Server.panel.leave(trial.id))
+    tab.set_network(:ok)
+    wait(1m)
+    expect trial.lead.send(Server.panel.list(trial.id))[0].standing is :left
+  })
+}
+
+test "a full panel's list with one more line names its leaver, and not the limit" {
+  play(() => {
+    lead = signed_in("admin")
+    (id, lines) = (new_study(lead), List.filled_by(100, i => "expert{i}@example.com").join("\n"))
+    lead.send(Server.panel.invite(id, lines))
+    lead.send(Server.panel.remove(id, seat_id(lead, id, "expert7@example.com")))
+    expect lead.send(Server.panel.invite(id, "{lines}\nzed@example.com")) fails e
+      and e.message == has_left("expert7@example.com")
   })
 }
 
