@@ -81,6 +81,22 @@ test "if a first answer races a move and an invitation, it counts in the group t
   })
 }
 
+test "whoever leaves while a list is being pasted stays off the panel" {
+  play(() => {
+    trial = draft_trial(["Walk."], panel_size: 1)
+    pasting = Server.panel.invite(trial.id, "bo@example.com\nzed@example.com")
+    statuses = simulate(only: [], () => tasks.map_index(2, i => {
+      if i == 0 { return trial.lead.post_call(pasting).status() }
+      trial.panel[0].post_call(Server.panel.leave(trial.id)).status()
+    }))
+
+    rows = trial.lead.send(Server.panel.list(trial.id))
+    expect statuses[1] == 200 and statuses[0] is 200 | 400
+    expect rows.filter(row => row.standing is not :left).map(row => row.email)
+      == (if statuses[0] == 200 { ["zed@example.com"] } else { [] })
+  })
+}
+
 test "an answer that's held up until after a rewording is refused, and the panelist is told"
     with test_tabs {
   play(() => {

@@ -1,6 +1,7 @@
 // Who is on a study's panel. Only its lead sees that.
 import calls
 import fields
+import unicode
 import server/backend { After, Staff, Tx, User }
 import server/members
 import server/password_reset
@@ -71,6 +72,15 @@ data Invitations { id: Text, lines: Text, group: Int? }
 
 Invitations is backend.Change {
   fn save(self, lead: Staff, edit db: State, edit tx: Tx) {
+    // Someone who left may have withdrawn their consent, so a list never seats their address.
+    claim if succeeds {
+      every key: (Text, Text) {
+        if db.seats.row(key) is some(seat) and seat.is_active {
+          identical(some(seat), (old db).seats.row(key)) or not is_shown_as_left(old db, key.0, seat.email)
+        }
+      }
+    }
+
     study = access.study_to_lead(db, User.of_staff(lead), @id)
     if study.lead_id != tx.user_id { panic("a change is made for its caller") }
     if study.stage is :finished { fail calls.invalid("This study has finished.") }
@@ -115,6 +125,12 @@ Invitations is backend.Change {
     }
 
     check_panel_size(db.panelists_of(@id).size)
+  }
+}
+
+spec fn is_shown_as_left(db: State, id: Str, email: Str) -> Bool {
+  any (_, seat) in db.seats_of(id) {
+    not seat.is_active and unicode.equals_no_case(seat.email, email)
   }
 }
 

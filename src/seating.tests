@@ -4,7 +4,7 @@ import server/scenarios
 import ./closing
 import ./helpers { Trial, draft_trial }
 import ./main { play }
-import ./panel { Standing }
+import ./panel { Standing, has_left }
 import ./people
 import ./roles { Role }
 import ./rounds
@@ -12,28 +12,37 @@ import ./rounds
 type Who = yan | zoe
 
 // The lead invites people and removes them. An admin withdraws an invitation, or sends her own.
-type Move = invite | invite_in_capitals | remove | withdraw | enroll(Role)
+type Move = invite | invite_in_capitals | invite_everyone | remove | withdraw | enroll(Role)
 
 data Step { who: Who, move: Move }
 
 data Model { accounts: Map<Text, Role> = Map(), panel: Map<Text, Standing> = Map() }
 
+const everyone: List<Text> = ["xi@example.com", "yan@example.com", "zoe@example.com"]
+
+fn Model.paste(edit self, trial: Trial, lines: [Text]) {
+  inviting = Server.panel.invite(trial.id, lines.join("\n"))
+  if lines.first_where(line => @panel.get(line.lower_ascii()) == :left) is some(line) {
+    expect trial.lead.send(inviting) fails e and e.message == has_left(line)
+  } else if lines.any(line => @accounts.get(line.lower_ascii()) == :admin) {
+    expect trial.lead.send(inviting) fails e and e.message.contains("is an admin's address")
+  } else {
+    trial.lead.send(inviting)
+    for line in lines { @seat(line.lower_ascii()) }
+  }
+}
+
+fn Model.seat(edit self, address: Str) {
+  if not @accounts.has(address) { @accounts[address] = :member }
+  @panel[address] = :invited
+}
+
 fn Model.follow(edit self, trial: Trial, address: Str, move: Move) {
   lead = trial.lead
   match move {
-    :invite | :invite_in_capitals => {
-      inviting = Server.panel.invite(
-        trial.id,
-        if move is :invite { Text(address) } else { address.upper_ascii() },
-      )
-      if @accounts.get_or_insert(address, :member) is :admin {
-        expect lead.send(inviting) fails e and e.message.contains("is an admin's address")
-        return
-      }
-
-      lead.send(inviting)
-      @panel[address] = :invited
-    }
+    :invite => @paste(trial, [address])
+    :invite_in_capitals => @paste(trial, [address.upper_ascii()])
+    :invite_everyone => @paste(trial, everyone)
     :remove => {
       row = lead.send(Server.panel.list(trial.id))
           .first_where(it => it.email.lower_ascii() == address)
@@ -73,14 +82,14 @@ fn Model.check(self, trial: Trial) {
   }
 }
 
-test "each address is listed once and counted once, and none is a seated admin's" (
+test "each address is listed and counted once, no admin is seated, and no list seats a leaver" (
   is_open: Bool,
   steps: [Step; 16],
 ) with scenarios {
   play(() => {
     trial = draft_trial(["Walk."], panel_size: 0)
     var model = Model {}
-    for name in ["xi", "yan", "zoe"] { model.follow(trial, "{name}@example.com", :invite) }
+    model.paste(trial, everyone)
     if is_open { trial.open_round() }
     for step in steps {
       model.follow(trial, "{step.who.name}@example.com", step.move)
