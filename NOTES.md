@@ -30,6 +30,7 @@
 18. An abstention is never counted as a rating.
 19. Nobody is told who else abstained, not even the lead. README.md has what can be worked out from the counts.
 20. What the lead types beside an address reaches nobody else.
+21. A pasted list never puts back someone who has left.
 
 ## Other rules
 - Ratings go from 1 to 9. 1 to 3 disagree, 4 to 6 are unsure, and 7 to 9 agree. Each needs a reason.
@@ -56,6 +57,7 @@
 - An address is listed once on a panel and counted once, whatever its capitals, even if an earlier release gave it two seats. If a list has it twice, the last line gives its name.
 - A closed account keeps its seat until the lead removes it, and counts toward the size that a round needs, its progress and the number reminded. If its invitation was withdrawn, inviting the address again replaces that seat.
 - Once its invitation has been withdrawn, a closed seat's address may be invited as an admin. That makes a new account, which has no seat and can't get one. The panel lists the address as "Account closed" until the lead removes it.
+- An invitation list that has the address of anyone shown as "Left" is refused whole, whatever its capitals, and even if the lead removed them. The message names the first such address as she typed it. Only "Invite again" on a row that reads "Left" puts them back.
 - An invitation list that has an admin's address is refused whole, even if that admin is disabled or has no password yet. The message names the address.
 - Nobody is made an admin while they're on a panel, even a finished study's. The message names no study.
 - A panelist is mailed when they're seated, when a round opens and when the study finishes. The lead can remind those who haven't finished, once in 24 hours for each round.

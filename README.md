@@ -48,6 +48,7 @@ The proofs start from the saved answers. That an answer is saved as the panelist
   - A round asks the study's own statements as they're worded: all that are unsettled, and a settled one only if it's flagged. A settled statement isn't reworded. Reading "settled" and "flagged" from a statement's latest result is only tested.
   - Only the lead changes a study or its panel, though anyone may leave. She is never on the panel herself. After round 1 opens, the study keeps a record of everyone who has been on it, and once it has finished, nobody joins.
   - No admin is put on a panel. Telling who is an admin is only tested, and that a panelist isn't made one is checked on every change (below).
+- **Leaving.** A pasted list never gives a seat to an address that the panel lists as "Left", whatever its capitals. Which rows the panel lists is only tested, and so is "Invite again".
 - **Access.** The check for viewing a study lets in just its lead and its panelists, and the stricter checks let in just one or the other. That each route uses the right check is only tested.
 
 The compiler also checks that what a saved answer says is only read to give a person their own, to close a round, or to check that round's count.

@@ -139,7 +139,7 @@ test "an abstention is refused after its round, for an old wording, or from some
     }
 
     expect trial.panel[0].send(late) fails e and e.message == message
-    trial.lead.send(Server.panel.invite(trial.id, "bo@example.com"))
+    trial.put_back("bo")
     expect trial.entry(0, 1).mine is none
     expect trial.panel[0].send(Server.results.history(trial.id, 1)).all(it => it.mine is none)
   })

@@ -73,6 +73,8 @@ fn set_up_users(name: Str) -> Customer {
   grouped.move("mover", patients)
 
   leaver = seated(lead, id, "left-{name}")
+  lead.send(Server.panel.remove(id, seat_id(lead, id, "dissenter-{name}")))
+  ongoing.put_back("dissenter-{name}")
 
   Customer {
     people: [copy lead] + panel,

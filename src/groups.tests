@@ -5,7 +5,7 @@ import ../share/consensus { Tally }
 import ./account { signed_in }
 import ./helpers { Trial, clinicians, draft_trial, grouped_draft, grouped_trial, patients }
 import ./main { play }
-import ./panel { seated }
+import ./panel { has_left, seated }
 import ./rounds
 import ./studies { Plan }
 
@@ -194,17 +194,19 @@ test "someone can be moved until they answer, and not by leaving and coming back
     refusal = "p5@example.com has already answered in another group, and can't be moved."
     expect trial.move("p5", clinicians) fails e and e.message == refusal
 
-    trial.leave([ann])
+    is_gone = each(false, true)
+    if is_gone { trial.leave([ann]) }
     wait(1m)
     (since, lines) = (checkpoint(), "zed@example.com\np5@example.com")
     before = trial.lead.send(Server.panel.list(trial.id))
     expect trial.move("p5", clinicians) fails e and e.message == refusal
     expect trial.lead.send(Server.panel.invite(trial.id, lines, clinicians)) fails e
-      and e.message == refusal
+      and e.message == (if is_gone { has_left("p5@example.com") } else { refusal })
     wait(1m)
     expect trial.lead.send(Server.panel.list(trial.id)) == before
     expect since.outgoing_calls("MAIL").is_empty()
 
+    if is_gone { trial.put_back("p5") }
     trial.lead.send(Server.panel.invite(trial.id, lines, patients))
     expect own_groups(trial)[ann..] == ["Patients", "Clinicians"]
     trial.rate(1, [8, 8, 0, 5, 5])
@@ -290,6 +292,7 @@ test "one panelist with no group holds up round 1, unless they've left" {
     trial.open_round()
     expect trial.lead.send(Server.panel.invite(trial.id, "p6@example.com")) fails e
       and e.message.starts_with("This study has groups")
+    expect trial.put_back("p6") fails e and e.message.starts_with("This study has groups")
   })
 }
 
@@ -301,7 +304,8 @@ test "a later round waits until each group is large enough again" with test_tabs
     too_small = "The group “Patients” has 1 person, and needs at least 3."
     expect trial.open_round() fails e and e.message == too_small
     expect trial.lead_tab().is_visible(too_small)
-    trial.lead.send(Server.panel.invite(trial.id, "p5@example.com\nzed@example.com", patients))
+    trial.put_back("p5")
+    trial.lead.send(Server.panel.invite(trial.id, "zed@example.com", patients))
     trial.open_round()
   })
 }

@@ -64,6 +64,10 @@ pub fn Trial.leave(self, panelists: [Int]) {
   for panelist in panelists { @panel[panelist].send(Server.panel.leave(@id)) }
 }
 
+pub fn Trial.put_back(self, name: Str) {
+  @lead.send(Server.panel.put_back(@id, seat_id(@lead, @id, name)))
+}
+
 pub fn Trial.plan(self) -> Plan { @lead.send(Server.studies.plan(@id)) }
 
 pub fn Trial.set_criteria(self, criteria: Criteria) {

@@ -73,24 +73,19 @@ data Invitations { id: Text, lines: Text, group: Int? }
 Invitations is backend.Change {
   fn save(self, lead: Staff, edit db: State, edit tx: Tx) {
     // Someone who left may have withdrawn their consent, so a list never seats their address.
-    claim if succeeds {
-      every key: (Text, Text) {
-        if db.seats.row(key) is some(seat) and seat.is_active {
-          identical(some(seat), (old db).seats.row(key)) or not is_shown_as_left(old db, key.0, seat.email)
-        }
-      }
-    }
+    claim if succeeds { seats_no_leaver(old db, db) }
 
-    study = access.study_to_lead(db, User.of_staff(lead), @id)
-    if study.lead_id != tx.user_id { panic("a change is made for its caller") }
-    if study.stage is :finished { fail calls.invalid("This study has finished.") }
+    study = study_to_fill(db, tx, lead, @id)
     check_group(study.criteria, @group)
     listed = invitees.parse(@lines)
+    check_nobody_has_left(db, @id, listed)
     check_panel_size(listed.size)
 
     // The accounts are all made first, so that each role is checked as it will be saved.
     var accounts = List<(Text, Invitee)>()
     for invitee in listed {
+      invariant every (_, added) in accounts { not is_shown_as_left(old db, @id, added.email) }
+
       accounts.push((account_for(lead, edit db, edit tx, invitee.email), invitee))
     }
 
@@ -105,26 +100,35 @@ Invitations is backend.Change {
           or not db.has_answered(key.1, key.0)
       }
 
-      check_is_no_admin(tx.members.get(member_id), invitee)
-      if member_id == study.lead_id {
-        fail calls.invalid("You can't be on the panel of a study that you lead.", field: "lines")
-      }
+      invariant seats_no_leaver(old db, db)
 
-      check_may_join(db, @id, member_id, invitee.email, @group)
-      if not db.is_on_panel(member_id, @id) {
-        panel_mail.send(edit tx, :seated, @id, study.round, [member_id])
-      }
-
-      // The address may have had another account, whose invitation was withdrawn.
-      for (holder, _) in db.seats_at(@id, invitee.email) { vacate(edit db, @id, holder) }
-      db.seats.put((@id, member_id), Seat {
-        name: invitee.name,
-        email: invitee.email,
-        group: @group,
-      })
+      give_seat(edit db, edit tx, @id, study, member_id, invitee, @group)
     }
 
     check_panel_size(db.panelists_of(@id).size)
+  }
+}
+
+fn check_nobody_has_left(db: State, id: Str, listed: [Invitee]) {
+  claim fails == any invitee in listed { is_shown_as_left(db, id, invitee.email) }
+
+  vacated = db.seats_of(id).filter(((_, seat)) => not seat.is_active)
+  for invitee in listed {
+    if vacated.any(((_, seat)) => unicode.equals_no_case(seat.email, invitee.email)) {
+      fail calls.invalid(
+        "{invitee.email} has left this panel. Take them off your list. To put them back, press “Invite again” on their row.",
+        field: "lines",
+      )
+    }
+  }
+}
+
+spec fn seats_no_leaver(before: State, after: State) -> Bool {
+  every key: (Text, Text) {
+    if after.seats.row(key) is some(seat) and seat.is_active {
+      identical(some(seat), before.seats.row(key))
+        or not is_shown_as_left(before, key.0, seat.email)
+    }
   }
 }
 
@@ -132,6 +136,68 @@ spec fn is_shown_as_left(db: State, id: Str, email: Str) -> Bool {
   any (_, seat) in db.seats_of(id) {
     not seat.is_active and unicode.equals_no_case(seat.email, email)
   }
+}
+
+// Invites someone who left or was removed, with the name and the group that they had.
+export mutation put_back(_: Staff, id: Text, panelist_id: Text) -> After<Comeback, ()> {
+  account_mail.check_can_send()
+  After(Comeback { id, panelist_id })
+}
+
+data Comeback { id: Text, panelist_id: Text }
+
+Comeback is backend.Change {
+  fn save(self, lead: Staff, edit db: State, edit tx: Tx) {
+    study = study_to_fill(db, tx, lead, @id)
+    Seat { name, email, group, .. } = find_seat(db, @id, @panelist_id)
+    check_group(study.criteria, group)
+
+    // It's a new account if their invitation has been withdrawn.
+    member_id = account_for(lead, edit db, edit tx, email)
+    give_seat(edit db, edit tx, @id, study, member_id, Invitee { name, email }, group)
+    check_panel_size(db.panelists_of(@id).size)
+  }
+}
+
+fn study_to_fill(db: State, tx: Tx, lead: Staff, id: Str) -> Study {
+  study = access.study_to_lead(db, User.of_staff(lead), id)
+  if study.lead_id != tx.user_id { panic("a change is made for its caller") }
+  if study.stage is :finished { fail calls.invalid("This study has finished.") }
+  study
+}
+
+fn give_seat(
+  edit db: State,
+  edit tx: Tx,
+  id: Str,
+  study: Study,
+  member_id: Str,
+  invitee: Invitee,
+  group: Int?,
+) {
+  check_is_no_admin(tx.members.get(member_id), invitee)
+  if member_id == study.lead_id {
+    fail calls.invalid("You can't be on the panel of a study that you lead.", field: "lines")
+  }
+
+  check_may_join(db, id, member_id, invitee.email, group)
+  if not db.is_on_panel(member_id, id) {
+    panel_mail.send(edit tx, :seated, id, study.round, [member_id])
+  }
+
+  // The address may have had another account, whose invitation was withdrawn.
+  for (holder, _) in db.seats_at(id, invitee.email) {
+    invariant every key: (Text, Text) {
+      identical(db.seats.row(key), (old db).seats.row(key))
+        or (key.0 == id
+          and (old db).seats.row(key) is some(seat)
+          and identical(db.seats.row(key), some(Seat { ..seat, is_active: false })))
+    }
+
+    vacate(edit db, id, holder)
+  }
+
+  db.seats.put((id, member_id), Seat { name: invitee.name, email: invitee.email, group })
 }
 
 // The groups may have changed since the lead's screen was drawn.

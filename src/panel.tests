@@ -2,7 +2,7 @@ import tasks
 import test_tabs { css }
 import server/scenarios { TestClient, anonymous, checkpoint, wait }
 import ./account { joined, mailed_code, signed_in }
-import ./helpers { draft_trial }
+import ./helpers { draft_trial, open_trial }
 import ./main { play }
 import ./panel_mail { mail_counts }
 import ./people { invited }
@@ -218,6 +218,16 @@ test "a list that has someone who left is refused whole, and only their own butt
   })
 }
 
+test "nobody is put back once the study has finished" {
+  play(() => {
+    trial = open_trial(["Walk."])
+    trial.leave([0])
+    trial.close_round()
+    trial.lead.send(Server.rounds.finish(trial.id, 1))
+    expect trial.put_back("bo") fails e and e.message == "This study has finished."
+  })
+}
+
 test "an old screen's offer of a new link doesn't put back someone who has since left"
     with test_tabs {
   play(() => {
@@ -235,14 +245,18 @@ test "an old screen's offer of a new link doesn't put back someone who has since
   })
 }
 
-test "a full panel's list with one more line names its leaver, and not the limit" {
+test "a full panel's list names its leaver and not the limit, which putting them back keeps to" {
   play(() => {
     lead = signed_in("admin")
     (id, lines) = (new_study(lead), List.filled_by(100, i => "expert{i}@example.com").join("\n"))
     lead.send(Server.panel.invite(id, lines))
-    lead.send(Server.panel.remove(id, seat_id(lead, id, "expert7@example.com")))
+    leaver = seat_id(lead, id, "expert7@example.com")
+    lead.send(Server.panel.remove(id, leaver))
     expect lead.send(Server.panel.invite(id, "{lines}\nzed@example.com")) fails e
       and e.message == has_left("expert7@example.com")
+    lead.send(Server.panel.invite(id, "zed@example.com"))
+    expect lead.send(Server.panel.put_back(id, leaver)) fails e
+      and e.message == "A panel can have up to 100 people."
   })
 }
 

@@ -75,9 +75,7 @@ test "a late statement's line keeps to its first round, and dropouts of both kin
 
     // If one of them comes back, round 4 has fewer dropouts than round 3.
     is_back = each(false, true)
-    if is_back {
-      trial.lead.send(Server.panel.invite(trial.id, "ed@example.com"))
-    }
+    if is_back { trial.put_back("ed") }
 
     trial.rate(2, [8, 8, 8, if is_back { 8 } else { 0 }])
     trial.close_round()

@@ -11,8 +11,16 @@ import ./rounds
 
 type Who = yan | zoe
 
-// The lead invites people and removes them. An admin withdraws an invitation, or sends her own.
-type Move = invite | invite_in_capitals | invite_everyone | remove | withdraw | enroll(Role)
+// The lead invites people, removes them and puts them back. An admin withdraws an invitation, or
+// sends her own.
+type Move =
+  | invite
+  | invite_in_capitals
+  | invite_everyone
+  | remove
+  | put_back
+  | withdraw
+  | enroll(Role)
 
 data Step { who: Who, move: Move }
 
@@ -37,6 +45,11 @@ fn Model.seat(edit self, address: Str) {
   @panel[address] = :invited
 }
 
+fn row_id(trial: Trial, address: Str) -> Text {
+  rows = trial.lead.send(Server.panel.list(trial.id))
+  rows.first_where(row => row.email.lower_ascii() == address)?.id else panic("not listed")
+}
+
 fn Model.follow(edit self, trial: Trial, address: Str, move: Move) {
   lead = trial.lead
   match move {
@@ -44,11 +57,18 @@ fn Model.follow(edit self, trial: Trial, address: Str, move: Move) {
     :invite_in_capitals => @paste(trial, [address.upper_ascii()])
     :invite_everyone => @paste(trial, everyone)
     :remove => {
-      row = lead.send(Server.panel.list(trial.id))
-          .first_where(it => it.email.lower_ascii() == address)
-        else return
-      lead.send(Server.panel.remove(trial.id, row.id))
+      lead.send(Server.panel.remove(trial.id, row_id(trial, address)))
       @panel[address] = :left
+    }
+    :put_back => {
+      putting_back = Server.panel.put_back(trial.id, row_id(trial, address))
+      if @accounts.get(address) == :admin {
+        expect lead.send(putting_back) fails e and e.message.contains("is an admin's address")
+        return
+      }
+
+      lead.send(putting_back)
+      @seat(address)
     }
     :withdraw => {
       person = lead.send(Server.people.list()).first_where(it => it.email.lower_ascii() == address)

@@ -19,7 +19,8 @@ import ./wordings
 // A form shows the message that follows each `where`. Someone with no name goes by their address,
 // however long that is.
 pub type UserName = Text
-  where not it.is_blank() and (it.char_count() <= 100 or Email.read(it) is not none), "Enter a name of up to 100 characters."
+  where not it.is_blank() and (it.char_count() <= 100 or Email.read(it) is not none),
+    "Enter a name of up to 100 characters."
 
 pub type Title = Text
   where not it.is_blank() and it.char_count() <= 150, "Enter a title of up to 150 characters."

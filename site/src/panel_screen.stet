@@ -104,7 +104,13 @@ view SeatButtons(id: Text, panelist: Panelist, may_invite: Bool) {
   action invite_again() {
     skip if running
 
-    await Server.panel.invite(id, "{panelist.name} <{panelist.email}>", panelist.group)
+    // A list is refused if they've left since this row was drawn.
+    if panelist.standing is :left {
+      await Server.panel.put_back(id, panelist.id)
+    } else {
+      await Server.panel.invite(id, "{panelist.name} <{panelist.email}>", panelist.group)
+    }
+
     toasts.show("{panelist.name} has been invited again.", kind: :success)
   }
 
