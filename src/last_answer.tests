@@ -1,8 +1,9 @@
 // A panelist's latest answer to a statement, as the rating screen shows and repeats it.
-import test_tabs { css }
+import test_tabs { BrowserTab, css }
 import server/scenarios
-import ../share/response { rated }
-import ./helpers { Trial, open_trial }
+import ../share/consensus { Rating }
+import ../share/response { Response, abstention, rated }
+import ./helpers { Trial, draft_trial, open_trial }
 import ./main { play }
 import ./panel { seated }
 import ./statements { Wording }
@@ -56,5 +57,76 @@ test "someone who has just joined has no last answer" with test_tabs {
     tab = seated(trial.lead, trial.id, "zed").open_tab("/studies/{trial.id}/rate/1")
     expect tab.is_visible("Round 2") and tab.count(css(".own, .histogram .mine")) == 0
     expect not tab.is_visible(repeat)
+  })
+}
+
+type Turn = skips | abstains | rates
+
+data PlannedRound { wording: Wording, turn: Turn }
+data Given { round: Int, wording: Wording, response: Response }
+
+fn any_turn() -> Turn { each(Turn.skips, Turn.abstains, Turn.rates) }
+fn any_wording() -> Wording { each(Wording("Walk."), "Run.") }
+
+// `latest` is the last answer that the panelist gave before `round`, which asks `wording`.
+fn check_screen(tab: BrowserTab, round: Int, wording: Str, latest: Given?) {
+  given = latest else {
+    expect tab.count(css(".own, .histogram .mine")) == 0 and not tab.is_visible(repeat)
+    return
+  }
+
+  (rating, is_recent) = (given.response.rating(), given.round == round - 1)
+  expect tab.texts(css(".own .score")) == [rating.map(it => "{it}") else "–"]
+  expect tab.has_text(css(".own"), if rating is none { "abstained" } else { given.response.reason })
+  expect tab.count(css(".histogram .mine"))
+    == (if is_recent and rating is not none { 1 } else { 0 })
+  if is_recent {
+    expect tab.is_visible("Round {given.round}")
+    expect tab.screen().contains("were of the old wording") == (given.wording != wording)
+  } else {
+    expect tab.has_text(css(".own"), "In round {given.round},")
+    expect tab.screen().contains("was to another wording") == (given.wording != wording)
+  }
+
+  expect tab.is_visible(repeat) == (given.wording == wording)
+  if given.wording == wording {
+    tab.click(repeat)
+    expect tab.is_checked(rating.map(it => "Rate {it}") else "Outside my expertise")
+    expect rating is none or tab.value("Your reason") == given.response.reason
+  }
+}
+
+test "whichever rounds someone missed, and however it was reworded, they see their latest answer"
+    with test_tabs {
+  set_time_limit(2m)
+  play(() => {
+    plan = [
+      PlannedRound { wording: "Walk.", turn: any_turn() },
+      PlannedRound { wording: any_wording(), turn: any_turn() },
+      PlannedRound { wording: any_wording(), turn: :skips },
+      PlannedRound { wording: "Walk.", turn: :skips },
+    ]
+
+    trial = draft_trial(["Walk."])
+    var latest: Given? = none
+    for i, planned in plan {
+      (round, wording) = (i + 1, planned.wording)
+      trial.reword(1, wording)
+      trial.open_round()
+      check_screen(trial.panelist_tab(0, "/rate/1"), round, wording, latest)
+      trial.answer(1, 1, 9, "Someone else's.")
+      if planned.turn is not :skips {
+        response = if planned.turn is :rates {
+          rated(Rating(round), "Reason {round}.")
+        } else {
+          abstention
+        }
+
+        trial.respond(0, 1, response)
+        latest = Given { round, wording, response }
+      }
+
+      trial.close_round()
+    }
   })
 }
