@@ -43,6 +43,7 @@
 - Flagged agreement of either kind settles a statement, and the lead may ask it again.
 - A statement isn't flagged for people who never rated it, even if it's a near copy of one that they did. If it was first asked after round 1, the report says in which round, and gives that round's dropouts from its table of rounds.
 - The lead isn't shown who gave a rating. But she sees who has answered, so she can sometimes work it out, as when one person drops out.
+- The rating screen shows a panelist's latest answer to the statement from any closed round, and which round that was. "Use my last answer" repeats it if it was to the wording now asked. Otherwise the screen says that it wasn't, and has no button, even if an older answer of theirs was. It's only marked on its own round's spread.
 - Statements are added and reworded between rounds, and never during one.
 - A wording is its text, apart from spacing of any kind, invisible characters, and whether an accent is typed as one character or two. Case counts, and so do letters of other alphabets that look alike. Going back to an earlier text is going back to that wording, exactly as it was asked.
 - Statements can't be reordered once round 1 has opened, and a new one goes last. Until it's asked it can be removed, and any newer ones then move up.

@@ -3,6 +3,7 @@
 import extra/diff_view
 import extra/prose_diff
 import ../../share/consensus { Criteria, Rating, Side, Tally, all_ratings, side_of }
+import ../../share/response { Response }
 import ../../src/results { Feedback, GroupFinding }
 import ./scale { Score, abstention_label }
 import ./verdict { Abstentions, DropoutWarning, VerdictBadge, VerdictBadges, explain }
@@ -26,16 +27,21 @@ pub view RoundSummary(feedback: Feedback, criteria: Criteria) {
       for group in @finding.groups { <GroupSummary group={group}/> }
     </div>
   }
-  if feedback.mine is some(mine) {
-    <div class="reason own">
-      <Score choice={mine.choice}/>
-      if mine.choice is :abstain {
-        <p><strong>"You abstained: "</strong>{abstention_label}</p>
-      } else {
-        <p class="written"><strong>"You said: "</strong>{mine.reason}</p>
-      }
-    </div>
-  }
+  if feedback.mine is some(mine) { <OwnAnswer mine={mine}/> }
+}
+
+// `round` is for an answer that isn't shown under its own round's heading.
+pub view OwnAnswer(mine: Response, round: Int? = none) {
+  live you = round.map(number => "In round {number}, you") else "You"
+
+  <div class="reason own">
+    <Score choice={mine.choice}/>
+    if mine.choice is :abstain {
+      <p><strong>"{@you} abstained: "</strong>{abstention_label}</p>
+    } else {
+      <p class="written"><strong>"{@you} said: "</strong>{mine.reason}</p>
+    }
+  </div>
 }
 
 view GroupSummary(group: GroupFinding) {

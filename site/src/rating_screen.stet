@@ -7,7 +7,7 @@ import ../../share/response { Response }
 import ../../src/answers { Entry }
 import ../../src/results { Feedback }
 import ../../src/studies
-import ./feedback { Reasons, RoundSummary, WordingChange }
+import ./feedback { OwnAnswer, Reasons, RoundSummary, WordingChange }
 import ./scale { Score, ScaleField }
 import ./study_layout { StudyLayout }
 
@@ -17,6 +17,7 @@ view RatingScreen(id: Text, number: Int) at "/studies/{id}/rate/{number}" in Stu
   live history = await Server.results.history(id, number)
   live entries = @sheet.entries
   live last = @history.first()
+  live answered = @history.first_where(feedback => feedback.mine is not none)
 
   if @entries.first_where(entry => entry.number == number) is some(entry) {
     wording = entry.question.wording
@@ -26,14 +27,19 @@ view RatingScreen(id: Text, number: Int) at "/studies/{id}/rate/{number}" in Stu
     </div>
     <div class="rating-desk" class.has-feedback={@last is not none}>
       if @last is some(last) {
-        <LastRound feedback={last} wording={wording} criteria={@study.plan.criteria}/>
+        <div class="stack">
+          if last.mine is none and @answered is some(answered) {
+            <OlderAnswer feedback={answered} wording={wording}/>
+          }
+          <LastRound feedback={last} wording={wording} criteria={@study.plan.criteria}/>
+        </div>
       }
       <AnswerForm
         key={entry.question.round}
         id={id}
         entry={entry}
         next={next_unanswered(@entries, number)}
-        earlier={if @last?.finding.wording == wording { @last?.mine } else { none }}
+        earlier={if @answered?.finding.wording == wording { @answered?.mine } else { none }}
       />
     </div>
     <EntryList id={id} entries={@entries} current={number}/>
@@ -76,6 +82,20 @@ view EntryList(id: Text, entries: List<Entry>, current: Int) {
   </section>
 }
 
+// For someone who missed the last round. It's kept apart, since it isn't in that round's spread.
+view OlderAnswer(feedback: Feedback, wording: Str) {
+  mine = feedback.mine else return
+  <div class="card stack">
+    <h3>"Your last answer"</h3>
+    <OwnAnswer mine={mine} round={feedback.finding.round}/>
+    if feedback.finding.wording != wording {
+      <p class="written">
+        <strong>"That answer was to another wording: "</strong>{feedback.finding.wording}
+      </p>
+    }
+  </div>
+}
+
 view LastRound(feedback: Feedback, wording: Str, criteria: Criteria) {
   <div class="card stack">
     if feedback.finding.wording != wording {
@@ -90,7 +110,7 @@ view LastRound(feedback: Feedback, wording: Str, criteria: Criteria) {
   </div>
 }
 
-// `earlier` is their answer in the last round, if that was to this same wording.
+// `earlier` is their latest answer in any closed round, if that was to this same wording.
 // The form starts over with each round, so that nothing typed for one wording is sent for another.
 view AnswerForm(id: Text, entry: Entry, next: Int?, earlier: Response?) {
   var draft = Draft.of(entry.mine)
