@@ -18,6 +18,7 @@ import time
 import uuid
 from collections import Counter
 from concurrent.futures import ThreadPoolExecutor
+from contextlib import contextmanager
 
 PORT = int(os.environ["PORT"])
 PASSWORD = "a-long-password"
@@ -154,7 +155,6 @@ def check_downloads(lead, study, groups):
 
 
 def play(log_path, groups):
-    wait_for(is_listening)
     lead = signed_in("lead@example.com")
     criteria = {"groups": [{"id": id, "name": name} for id, name in enumerate(groups)]}
     plan = {"title": WIDEST * 150, "briefing": WIDEST * 3000, "criteria": criteria}
@@ -185,17 +185,25 @@ def play(log_path, groups):
     check_downloads(lead, study, groups)
 
 
-def main(groups):
+@contextmanager
+def running_server():
+    """Yields the path of its log, which has the mail."""
     with tempfile.TemporaryDirectory() as folder, open(f"{folder}/log", "w") as log:
         settings = {"ADMIN_EMAIL": "lead@example.com", "ADMIN_PASSWORD": PASSWORD, "SMTP": "log"}
         server = subprocess.Popen(
             [os.environ["PROGRAM"]], cwd=folder, env=os.environ | settings, stdout=log, stderr=log
         )
         try:
-            play(log.name, groups)
+            wait_for(is_listening)
+            yield log.name
         finally:
             server.terminate()
             server.wait()
+
+
+def main(groups):
+    with running_server() as log_path:
+        play(log_path, groups)
 
 
 if __name__ == "__main__":
