@@ -113,6 +113,7 @@ def set_up(log_path):
         answer_all(panelist, study, rating)
     close_round(lead, study, finished=4)
     open_round(lead, study)
+    answer_all(panel[0], study, 4)
     return study, lead, panel[0]
 
 
@@ -136,12 +137,54 @@ def check_rating_screen(browser, study, panelist):
     assert bars == [True] * 3, f"the bars that show are {bars}"
 
 
+# Whatever is marked as chosen or current, or is sized by a figure, and how to take that away.
+MARKS = {
+    "main label:has(:checked)": "it.control.checked = false",
+    "main [aria-current]": "it.removeAttribute('aria-current')",
+    "main [style*='height'], main [style*='flex-grow']": "it.style.visibility = 'hidden'",
+}
+
+
+def measure_marks(browser, client, path, awaited):
+    """Yields each mark on a screen, and how many pixels clearly change when it's taken away."""
+    browser.visit(client, path, awaited)
+    for selector, erase in MARKS.items():
+        browser.call("selector => { window.marks = [...document.querySelectorAll(selector)] }", selector)
+        for i in range(browser.call("() => marks.length")):
+            html, box = browser.call("i => [marks[i].outerHTML, marks[i].getBoundingClientRect().toJSON()]", i)
+            if not (box["width"] and box["height"]):
+                continue
+            around = {"x": box["x"] - 4, "y": box["y"] - 4, "width": box["width"] + 8, "height": box["height"] + 8}
+            before = browser.pixels(around)
+            browser.call(f"i => {{ const it = marks[i]; {erase} }}", i)
+            yield html, sum(map(contrast, before, browser.pixels(around)))
+
+
+def check_no_mark_is_lost(browser, scheme, screens):
+    """Each mark has to be at least half as plain in forced colors as it is without them."""
+    lost = []
+    for client, path, awaited in screens:
+        browser.set_theme(scheme, is_forced=False)
+        usual = list(measure_marks(browser, client, path, awaited))
+        browser.set_theme(scheme, is_forced=True)
+        forced = list(measure_marks(browser, client, path, awaited))
+        assert usual and len(usual) == len(forced), path
+        lost += [html[:100] for (html, was), (_, now) in zip(usual, forced) if now < was / 2]
+    assert not lost, "\n".join([f"these are lost in {scheme} forced colors:", *lost])
+
+
 def main():
     with running_server() as log_path, tempfile.TemporaryDirectory(ignore_cleanup_errors=True) as profile:
         study, lead, panelist = set_up(log_path)
+        screens = [
+            (panelist, f"/studies/{study}/rate/2", ".scale :checked"),
+            (panelist, f"/studies/{study}/results/1", ".histogram"),
+            (lead, f"/studies/{study}/results", ".split-bar"),
+        ]
         browser = Browser(profile)
         try:
             for scheme in ["light", "dark"]:
+                check_no_mark_is_lost(browser, scheme, screens)
                 browser.set_theme(scheme, is_forced=True)
                 check_rating_screen(browser, study, panelist)
         finally:
