@@ -49,6 +49,7 @@
 - Statements can't be reordered once round 1 has opened, and a new one goes last. Until it's asked it can be removed, and any newer ones then move up.
 - No two statements in a study read the same, and a text that has been asked as one statement can't be given to another, since its dropouts wouldn't go with it. A clash that an earlier release saved stays until the lead rewords it.
 - Percentages are shown rounded down.
+- In forced colors, light or dark, the chosen rating or "Outside my expertise" stands out, every spread's bars show, and the current section's name can be read.
 - A round's date is only a request. It can't be in the past, and the round stays open until the lead closes it.
 - A round doesn't open unless it has something to ask, and the panel is large enough to settle it.
 - The lead may invite people until the study finishes, including during a round. Someone who leaves or is removed loses access, and their answers still count, even in the open round.

@@ -67,7 +67,7 @@ The compiler also checks that what a saved answer says is only read to give a pe
 - That a panel lists and counts each address once (src/seating.tests).
 - Which groups a draft may have, who is put in which, and that a round waits until each is large enough (src/groups.tests).
 - That a valid request is accepted, and that each rule refuses a bad change (src/state.tests).
-- Everything on the page, in the spreadsheets and in the mail.
+- Everything on the page, in the spreadsheets and in the mail. That includes which earlier answer the rating screen shows and repeats (src/last_answer.tests), and the rating and results screens in Chromium's forced colors (test/forced_colors.py).
 - Old screens, races, lost replies and crashes (src/mishaps.tests), generated studies against a plain model (src/whole_study.tests), and the largest study on the built server, with its longest texts and its downloads, without groups and with six (test/largest_study.py and test/largest_grouped_study.py).
 
 Answers are saved with their giver's id, so whoever runs the server could read them. A reason can also give its writer away by what it says, and a flag tells how its dropouts had rated. So someone who knows who dropped out may learn that person's answer, as the lead can.

@@ -116,6 +116,15 @@ h2.wording { max-width: 56rem; margin-block: .25rem; font-size: 1.6rem; font-wei
 .wording-change .prose-toolbar { display: none }
 .histogram, .score, .split-bar { print-color-adjust: exact }
 
+/* A high-contrast theme removes backgrounds, unless they're in its own colors. The results table's
+   bars keep ours, since it has none for the three sides. */
+@media (forced-colors: active) {
+  .scale label:has(:checked) { forced-color-adjust: none; border-color: Highlight; outline-color: CanvasText; background: Highlight; color: HighlightText }
+  .sections a[aria-current] { border-color: Highlight; color: HighlightText }
+  .histogram .bar { background: CanvasText }
+  .split-bar, .legend span::before { forced-color-adjust: none }
+}
+
 /* The panel */
 .group-choice { width: 100%; text-overflow: ellipsis }
 .group-sizes dt, .fixed-group, .my-group { overflow-wrap: anywhere }

@@ -110,10 +110,10 @@ def set_up(log_path):
     panel = seat(lead, study, log_path, range(4), groups=[])
     open_round(lead, study)
     for panelist, rating in zip(panel, [2, 5, 8, 8]):
-        answer_all(panelist, study, rating)
+        answer_all(panelist, study, rating, "Because.")
     close_round(lead, study, finished=4)
     open_round(lead, study)
-    answer_all(panel[0], study, 4)
+    answer_all(panel[0], study, 4, "Perhaps.")
     return study, lead, panel[0]
 
 
@@ -138,17 +138,19 @@ def check_rating_screen(browser, study, panelist):
 
 
 # Whatever is marked as chosen or current, or is sized by a figure, and how to take that away.
-MARKS = {
-    "main label:has(:checked)": "it.control.checked = false",
-    "main [aria-current]": "it.removeAttribute('aria-current')",
-    "main [style*='height'], main [style*='flex-grow']": "it.style.visibility = 'hidden'",
-}
+# The first row takes away its words, since a mark mustn't hide them.
+MARKS = [
+    ("main label:has(:checked), main [aria-current]", "it.style.webkitTextFillColor = 'transparent'"),
+    ("main label:has(:checked)", "it.control.checked = false"),
+    ("main [aria-current]", "it.removeAttribute('aria-current')"),
+    ("main [style*='height'], main [style*='flex-grow']", "it.style.visibility = 'hidden'"),
+]
 
 
 def measure_marks(browser, client, path, awaited):
     """Yields each mark on a screen, and how many pixels clearly change when it's taken away."""
     browser.visit(client, path, awaited)
-    for selector, erase in MARKS.items():
+    for selector, erase in MARKS:
         browser.call("selector => { window.marks = [...document.querySelectorAll(selector)] }", selector)
         for i in range(browser.call("() => marks.length")):
             html, box = browser.call("i => [marks[i].outerHTML, marks[i].getBoundingClientRect().toJSON()]", i)

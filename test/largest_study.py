@@ -114,9 +114,9 @@ def unseat(lead, study, numbers):
         lead.call("panel/remove", id=study, panelist_id=ids[f"expert{i}@example.com"])
 
 
-def answer_all(panelist, study, choice):
+def answer_all(panelist, study, choice, reason=REASON):
     for entry in panelist.call("answers/sheet", id=study)["entries"]:
-        change = {"was": None, "now": {"choice": str(choice), "reason": REASON}}
+        change = {"was": None, "now": {"choice": str(choice), "reason": reason}}
         panelist.call("answers/save", id=study, question=entry["question"], change=change)
 
 
