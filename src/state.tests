@@ -2,6 +2,7 @@
 // would notice if a rule were weakened or removed. Each names the rule that has to refuse the
 // change, so that another rule can't cover for it.
 import ./groups { named }
+import ./results
 
 // Ann leads a study, and Bo is on its panel. Unless it's a draft, round 1 has asked one statement,
 // and he has answered.
@@ -552,6 +553,32 @@ test "a result has just the dropouts of the saved answers" {
   } else {
     expect broken?.contains("dropouts of the saved answers") == true
   }
+}
+
+test "a round that an earlier release closed gains no flag for a dissenter who abstained" {
+  var saved = sample(:reviewing)  // Bo rated it 2 in round 1.
+  open_round(edit saved, 2)
+  for user_id in ["bo", "cy", "di", "ed"] {
+    opinion = if user_id == "bo" { none } else { some(Opinion { rating: 8, reason: "It works." }) }
+    content = Private(user_id, Content { opinion })
+    saved.answers.put(("s", "1", 2, user_id), Answer { wording: "Walk.", content })
+  }
+
+  study = Study {
+    ..led_by("ann"),
+    criteria: Criteria { threshold: 80 },
+    stage: :reviewing,
+    round: 2,
+  }
+
+  saved.studies.put("s", study)
+  counted_now = saved.outcome_of(("s", "1", 2)) else panic("it was asked")
+  expect counted_now.warning(study.criteria) == :dropouts
+
+  saved.outcomes.put(("s", "1", 2), Outcome { ..counted_now, dropouts: Dropouts {} })
+  found = results.findings(saved, "s", study, "1")[1]
+  expect found.verdict is :accepted and found.abstained == 1 and found.flag is none
+  expect not saved.is_flagged("s", study, "1")
 }
 
 test "a result has no group's figures if one gave too few ratings" {

@@ -110,8 +110,13 @@ def seat(lead, study, log_path, numbers, groups):
 
 def unseat(lead, study, numbers):
     ids = {panelist["email"]: panelist["id"] for panelist in lead.timed("panel/list", id=study)}
-    for i in numbers:
-        lead.call("panel/remove", id=study, panelist_id=ids[f"expert{i}@example.com"])
+    leavers = [ids[f"expert{i}@example.com"] for i in numbers]
+    for leaver in leavers:
+        lead.call("panel/remove", id=study, panelist_id=leaver)
+
+    # One of them is put back for a moment.
+    lead.timed("panel/put_back", id=study, panelist_id=leavers[0])
+    lead.call("panel/remove", id=study, panelist_id=leavers[0])
 
 
 def answer_all(panelist, study, choice, reason=REASON):
@@ -178,6 +183,8 @@ def play(log_path, groups):
     second = close_round(lead, study, finished=AGREEING + ABSTAINING)
     assert [(it["verdict"], it["flag"]["warning"]) for it in second] == [("accepted", "dropouts")] * STATEMENTS
     assert [it["flag"]["groups"] for it in second] == [groups] * STATEMENTS
+    if not groups:  # Those who abstained are restored with the rest.
+        assert [it["flag"]["dropouts"]["last_ratings"]["disagree"] for it in second] == [2 * DISSENTING] * STATEMENTS
     figures = lead.timed("report/rounds", id=study)
     assert [(it["flagged_for_dropouts"], it["first_asked"]) for it in figures] == [
         (0, list(range(1, STATEMENTS + 1))), (STATEMENTS, [])
