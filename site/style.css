@@ -17,6 +17,9 @@
 /* Text that people wrote keeps its line breaks. */
 .written { white-space: pre-line; overflow-wrap: anywhere }
 
+/* An account's name may be a long address. */
+.own-name { max-width: 35vw; overflow: hidden; text-overflow: ellipsis }
+
 /* The home screen */
 .study-cards { display: grid; grid-template-columns: repeat(auto-fill, minmax(min(22rem, 100%), 1fr)); gap: 1rem }
 .study-card { display: grid; gap: .5rem; align-content: start; color: inherit; text-decoration: none; overflow-wrap: anywhere }

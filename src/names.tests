@@ -67,6 +67,8 @@ test "an address that's longer than a name may be serves as one too" with test_t
     tab.type("Password", "a-password")
     tab.click("Sign in")
     expect tab.value("Your name") == address
+    tab.resize(each(1280, 780), 800)
+    expect not tab.overflows_horizontally(css("html"))
     tab.type("Your name", "x".repeat(101))
     tab.click("Save name")
     expect tab.is_visible("Enter a name of up to 100 characters.")
