@@ -93,7 +93,7 @@ Start with share/consensus.stet, which judges agreement, and src/counting.stet. 
 The page uses Stet's data table, sortable list, diff view, dialogs, toasts and icons. It leaves out widgets/tabs, since a study's sections are screens with addresses of their own, and `MultiSelect`, since an invitee is a name and an address, which are often pasted with a comma between them. A group is picked from a plain select and not a combobox, since there are at most six. Groups aren't a sortable list, since they keep the order in which they were added.
 
 ## Putting it online
-Stet's pages are experimental. After changing a saved type, run `stet accept`. Take a backup before you upgrade. This release reads earlier data, but saves answers in a new form, so expect a release from before abstentions not to start on it afterward. A rating screen that was open during that upgrade has to be reloaded before it can save.
+Stet's pages are experimental. After changing a saved type, run `stet accept`. Take a backup before you upgrade. This release reads earlier data, but an earlier release may not start on it afterward. A round that's open during an upgrade is judged by this release's rules. A screen that was open may have to be reloaded before it can save an answer, or put back someone who left.
 
 For a hosting service, run `stet release --verify --target x86_64-linux-gnu` and then `stet deploy docker`, which adds a Dockerfile and out/backup. Ship everything in out/, and give it these settings. `stet doc DEPLOY BACKUPS` has the rest.
 - HOST=0.0.0.0 serves other machines, and PORT is 8080 by default. HOSTS lists the names that people call it by, separated by commas, such as notes.example.com or a router's nas.lan or nas.fritz.box. The server refuses any other, apart from an address or a local name such as localhost.
