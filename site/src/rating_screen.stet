@@ -85,6 +85,7 @@ view EntryList(id: Text, entries: List<Entry>, current: Int) {
 // For someone who missed the last round. It's kept apart, since it isn't in that round's spread.
 view OlderAnswer(feedback: Feedback, wording: Str) {
   mine = feedback.mine else return
+
   <div class="card stack">
     <h3>"Your last answer"</h3>
     <OwnAnswer mine={mine} round={feedback.finding.round}/>
