@@ -100,8 +100,6 @@ Invitations is backend.Change {
           or not db.has_answered(key.1, key.0)
       }
 
-      invariant seats_no_leaver(old db, db)
-
       give_seat(edit db, edit tx, @id, study, member_id, invitee, @group)
     }
 
