@@ -1,8 +1,5 @@
 # Notes
 
-## Open questions
-- **Should a report say which of its rounds were judged before abstainers counted as dropouts?** Those rounds keep their flags, which leave out anyone who had rated and then abstained. But the method and the flag's explanation read the same for every round, and say that such people are included. That only matters where such a round says "abstained".
-
 ## Who may see and do what
 - An **admin** invites researchers, gives roles and disables accounts. That opens nobody's study to them. They may lead a study, but not sit on a panel.
 - A **researcher** or an admin can start a study, and is then its **lead**. She writes its statements, chooses its panel and any groups, and opens and closes its rounds. She sees who has answered, and each round's results once it has closed.

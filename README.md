@@ -6,11 +6,11 @@ A web app for Delphi studies. A researcher puts statements to a panel of experts
 
 Sign in with those, set your name on the account screen, and start a study. Everyone else is invited, by a link in a mail, which `stet run` prints. Admins invite other researchers on the People screen, and can demote or disable each other. `stet test` runs the tests, and `stet prove` the proofs. The tests and `--watch` need Node 22.15 or later.
 
-A flag reads "Flagged: dropouts" if restoring dropouts' last ratings would undo the agreement, and "Flagged: reworded" if those who last rated another wording only might. A new statement isn't flagged for people who never rated it, even if it's a near copy of one that they held up. So for any that was first asked after round 1, the report gives that round and its number of dropouts.
+A flag reads "Flagged: dropouts" if restoring dropouts' last ratings would undo the agreement, and "Flagged: reworded" if those who last rated another wording only might.
 
 A panel can have two to six groups, such as clinicians and patients. Each is then judged by itself, with its own dropouts, and a statement is only settled if they all reach the same verdict. Results show each group beside the whole panel, unless one of them gave too few ratings. Groups reveal more about who said what, so read their limits below.
 
-A panelist who can't judge a statement can answer "Outside my expertise". That abstention counts as an answer, but never as a rating, and a result only says how many abstained. Someone who rated a statement and then abstains is one of its dropouts, so the flags are just what they'd be had they skipped it. Rounds that an earlier release closed keep their flags, which left such people out.
+A panelist who can't judge a statement can answer "Outside my expertise". That abstention counts as an answer, but never as a rating, and a result only says how many abstained. Someone who rated a statement and then abstains is one of its dropouts, so the flags are just what they'd be had they skipped it.
 
 NOTES.md has the rules.
 
@@ -33,7 +33,7 @@ The proofs start from the saved answers. That an answer is saved as the panelist
   - With groups, that "Flagged: reworded" is sent when it should be, and which groups a flag names. Without groups, that flag is proved too.
   - The medians, the spread from 1 to 9 and the list of reasons.
   - The verdicts and figures in the lead's list of statements, her report and her downloads.
-- **Anonymity.** This covers the replies that src/privacy.stet lists. It doesn't cover the lead's panel list, downloads, mail, or how long a reply takes. What the results themselves can give away is under "What's only tested".
+- **Anonymity.** This covers the replies that src/privacy.stet lists. It doesn't cover the lead's panel list, downloads, mail, or how long a reply takes. What the results themselves can give away is under "Limits".
   - Other people's answers only reach a panelist in a closed round's result. Nothing else that they're sent about their studies depends on those answers, even a refusal.
   - Until a round closes, the lead can see who has answered, but not what they said or whether they abstained.
   - A statement's results are the same if two people swap their answers to it in every round. With groups, the two have to be in the same one. So results alone don't show who gave a rating or who abstained, or that answers to two statements came from one person. That they don't link one person's answers across rounds is only tested.
@@ -70,22 +70,38 @@ The compiler also checks that what a saved answer says is only read to give a pe
 - Everything on the page, in the spreadsheets and in the mail. That includes which earlier answer the rating screen shows and repeats (src/last_answer.tests), and the rating and results screens in Chromium's forced colors (test/forced_colors.py).
 - Old screens, races, lost replies and crashes (src/mishaps.tests), generated studies against a plain model (src/whole_study.tests), and the largest study on the built server, with its longest texts and its downloads, without groups and with six (test/largest_study.py and test/largest_grouped_study.py).
 
-Answers are saved with their giver's id, so whoever runs the server could read them. A reason can also give its writer away by what it says, and a flag tells how its dropouts had rated. So someone who knows who dropped out may learn that person's answer, as the lead can.
+## Limits
+### What can give an answer away
+- Answers are saved with their giver's id, so whoever runs the server could read them.
+- A reason can give its writer away by what it says.
+- "Use my last answer" copies a reason word for word, which can link a person's answers across rounds.
+- The lead isn't shown who gave a rating. But she sees who has answered, so she can sometimes work it out, as when one person drops out.
+- A flag tells how its dropouts had rated. That names nobody, but someone who knows who dropped out may learn that person's answer. Any reader may then tell which unsigned reason was a dropout's, or guess that two flags are due to one person.
 
-Groups add three limits. The lead knows who is in each group, and panelists may guess.
+Groups add three limits, since the lead knows who is in each group, and panelists may guess.
 - A group's spread may show which group wrote a reason, since each reason is shown with its rating.
 - A unanimous group shows how its members rated.
 - A flag tells that the named group's dropouts dissented, even if their last ratings were in a result that showed no group's figures. "Flagged: reworded" only tells that it had dropouts from another wording.
 
-Nobody is told who abstained, but the counts can give it away, most of all to the lead, who sees who has answered.
+Nobody is told who abstained, but the counts can give it away, most of all to the lead.
 - If everyone who answered a statement abstained, its result shows that.
 - A group's number of ratings, or its having too few, can show that some of its members abstained.
 - A flag only counts dropouts who had rated, so it can show that someone who left had abstained.
 - A flag counts people who rated and then abstained. So someone who knows who answered may work out how many of those there were, how they had rated, and which group they're in.
 
-What the lead types beside an address is for her list alone, and a new invitee goes by their address until they set a name. But existing accounts keep their names, so one that an earlier release made may still be named with her notes. Its owner and the admins see that name until the owner changes it on the account screen.
+### What a flag can miss
+- A statement isn't flagged for people who never rated it, even if it's a near copy of one that they held up. So if it was first asked after round 1, the report gives that round, and how many people its table of rounds has as "Dropped out" then.
+- A round that an earlier release closed keeps its flags, which may have left out people who rated and then abstained. The method and a flag's explanation say that abstainers are included, even for such a round.
 
-An admin could make someone drop out by disabling them, so admins are kept off panels. That has two limits. A seat that an admin already holds in saved data stays until it's vacated, by their leaving or by the lead. And the app can't recognize an admin's second address, so only make admins of people whom the panels would trust.
+### Accounts and mail
+- An admin could make someone drop out by disabling them, so admins are kept off panels. But the app can't recognize an admin's second address, so only make admins of people whom the panels would trust. A seat that an earlier release gave to an admin stays until they leave or the lead removes them.
+- A researcher can tell whether an address has an account, by inviting it to a study of her own.
+- An account that an earlier release made may still be named with what the lead typed beside its address. Its owner and the admins see that name until the owner changes it on the account screen.
+- "Invite again" mails nothing to a researcher who has no password yet, unless an admin presses it.
+- A round's mail may point to a password link that has expired. "Invite again" sends a new one.
+
+### Settings
+- If round 1 opens while Settings has an unsaved threshold, the screen shows that threshold as fixed, and saves nothing until it's reloaded.
 
 ## The code
 Start with share/consensus.stet, which judges agreement, and src/counting.stet. src/state.stet has the saved data, src/outcomes.stet how a result is taken from it, src/rules.stet what every change must keep true, and src/access.stet who may do what. Most other files in src/ export what the screens in site/src/ call.
