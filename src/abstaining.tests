@@ -4,12 +4,12 @@ import test_tabs { css }
 import server/scenarios { checkpoint, wait }
 import ../share/consensus { Dropouts, Tally }
 import ../share/response { Response, abstention, rated }
-import ./answers { fill_in }
-import ./helpers { Trial, abstain, clinicians, draft_trial, grouped_trial, open_trial }
+import ./account_helpers { mail_counts }
+import ./answers
+import ./helpers {
+  Trial, abstain, clinicians, download, draft_trial, fill_in, grouped_trial, open_trial, seated,
+}
 import ./main { play }
-import ./panel { seated }
-import ./panel_mail { mail_counts }
-import ./report { download }
 import ./results { Flag }
 import ./statements { Wording }
 import ./studies

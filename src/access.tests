@@ -3,17 +3,16 @@ import server/access_test { Customer }
 import server/scenarios { TestClient, anonymous }
 import server/two_worlds
 import ../share/consensus { Criteria }
-import ./account { joined, signed_in }
-import ./groups { named }
-import ./helpers { Trial, clinicians, draft_trial, patients }
+import ./account_helpers { invited, joined, signed_in }
+import ./closing
+import ./helpers { Trial, clinicians, draft_trial, named, patients, seat_id, seated }
 import ./main { play }
-import ./panel { seat_id, seated }
-import ./people { invited }
-import ./studies { Plan }
-import ./statements
+import ./panel
+import ./people
 import ./results
 import ./rounds
-import ./closing
+import ./statements
+import ./studies { Plan }
 
 // This fails if a user can see or change what's another's, or use what's only for staff. It finds
 // each export by itself.

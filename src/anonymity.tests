@@ -5,15 +5,18 @@ import server/scenarios { Reply, TestClient }
 import server/two_worlds
 import ../share/consensus { Rating }
 import ../share/response { Response, abstention, rated }
-import ./account { signed_in }
+import ./account_helpers { invited, signed_in }
 import ./answers
-import ./helpers { Trial, abstain, clinicians, grouped_draft, grouped_trial, open_trial, patients }
+import ./closing
+import ./helpers {
+  Trial, abstain, clinicians, grouped_draft, grouped_trial, new_study, open_trial, patients,
+  seat_id,
+}
 import ./main { play }
-import ./panel { new_study, seat_id }
-import ./people { invited }
+import ./panel
+import ./people
 import ./results
 import ./statements
-import ./closing
 import ./studies
 
 with scenarios

@@ -1,16 +1,11 @@
 import test_tabs { BrowserTab, css }
 import server/scenarios
 import ../share/response { rated }
-import ./helpers { open_trial }
+import ./helpers { fill_in, open_trial, seat_id }
 import ./main { play }
-import ./panel { seat_id }
+import ./panel
 
 with scenarios
-
-pub fn fill_in(tab: BrowserTab, rating: Int, reason: Str) {
-  tab.click("Rate {rating}")
-  tab.type("Your reason", reason)
-}
 
 test "a panelist skips a statement, is brought back to it, and changes an answer" with test_tabs {
   play(() => {

@@ -3,7 +3,7 @@ import test_tabs { css }
 import server/scenarios
 import ../share/response { rated }
 import ./answers
-import ./helpers { open_trial }
+import ./helpers { open_trial, seat_id }
 import ./main { play }
 import ./panel
 import ./report
@@ -88,7 +88,7 @@ test "a finished study's panelists can still leave or be removed, and its record
     (figures, finding) = (trial.lead.send(Server.report.rounds(trial.id)), trial.finding(1))
 
     trial.panel[0].send(Server.panel.leave(trial.id))
-    trial.lead.send(Server.panel.remove(trial.id, panel.seat_id(trial.lead, trial.id, "cy")))
+    trial.lead.send(Server.panel.remove(trial.id, seat_id(trial.lead, trial.id, "cy")))
     expect trial.panel[each(0, 1)].send(Server.results.standings(trial.id)) fails e
       and e.kind is :not_found
     expect trial.lead.send(Server.report.rounds(trial.id)) == figures

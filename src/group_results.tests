@@ -2,23 +2,18 @@
 import test_tabs { css }
 import server/scenarios
 import ../share/consensus { Verdict }
-import ./helpers { Trial, grouped_draft, grouped_trial }
+import ./helpers { Trial, grouped_trial }
 import ./main { play }
 import ./results { Finding, Flag }
-import ./statements
 import ./rounds
+import ./sample_trials {
+  split_trial, trial_with_both_kinds_of_dropout, trial_with_lost_patients, trial_with_too_few,
+}
+import ./statements
 
 with scenarios
 
 fn verdicts(finding: Finding) -> List<Verdict> { finding.groups.map(group => group.verdict) }
-
-// Nine clinicians are for it, and all three patients are against.
-pub fn split_trial() -> Trial {
-  trial = grouped_trial(["Walk."], 9, 3)
-  trial.rate(1, List.filled(9, 8) + [2, 2, 3])
-  trial.close_round()
-  trial
-}
 
 test "a majority of the panel can't outvote a group" {
   play(() => {
@@ -35,7 +30,7 @@ test "a majority of the panel can't outvote a group" {
 }
 
 // The statements are accepted, rejected, open with groups that differ, and open in both groups.
-pub fn trial_with_each_verdict() -> Trial {
+fn trial_with_each_verdict() -> Trial {
   trial = grouped_trial(["Walk.", "Fast.", "Swim.", "Nap."], 4, 4)
   trial.rate(1, [7, 8, 9, 5, 8, 8, 7, 1])
   trial.rate(2, [1, 2, 3, 9, 1, 1, 1, 4])
@@ -57,16 +52,6 @@ test "a statement is settled when every group reaches the same verdict, and only
   })
 }
 
-// Only two of the three patients rate "Swim.", and all ten people rate "Walk.".
-pub fn trial_with_too_few() -> Trial {
-  trial = grouped_draft(["Swim.", "Walk."], [("Clinicians", 4), ("Carers", 3), ("Patients", 3)])
-  trial.open_round()
-  trial.rate(1, List.filled(7, 8) + [9, 2])
-  trial.rate(2, [9, 9, 9, 9, 8, 8, 8, 7, 7, 7])
-  trial.close_round()
-  trial
-}
-
 test "if one group gave too few ratings, no group's figures are sent to anyone" {
   play(() => {
     trial = trial_with_too_few()
@@ -79,22 +64,6 @@ test "if one group gave too few ratings, no group's figures are sent to anyone" 
     expect trial.lead.send(Server.statements.list(trial.id))[0].latest == found
     expect trial.finding(2).groups.map(group => group.name) == ["Clinicians", "Carers", "Patients"]
   })
-}
-
-// Two of five patients hold up "Walk." in round 1. `leavers` of them then leave, and in round 2
-// everyone else agrees to `wording`.
-pub fn trial_with_lost_patients(leavers: Int, wording: statements.Wording = "Walk.") -> Trial {
-  trial = grouped_trial(["Walk."], 9, 5)
-  trial.rate(1, List.filled(12, 8) + [1, 1])
-  trial.close_round()
-  expect trial.finding(1).verdict is :open
-  trial.leave([13, 12][..leavers])
-  trial.reword(1, wording)
-  trial.open_round()
-  trial.rate(1, List.filled(14 - leavers, 8))
-  trial.close_round()
-  expect trial.finding(1).verdict is :accepted
-  trial
 }
 
 test "dropouts are restored to their own group, and the flag names it and gives no counts"
@@ -125,23 +94,6 @@ test "a group's dropouts from another wording raise the other flag" with test_ta
 
 test "there's no flag if the group would agree with its dropout restored" {
   play(() => { expect trial_with_lost_patients(1).finding(1).flag is none })
-}
-
-// Two dissenting patients leave as it's reworded, and two dissenting clinicians a round later.
-pub fn trial_with_both_kinds_of_dropout() -> Trial {
-  trial = grouped_trial(["Run."], 5, 5)
-  trial.rate(1, [8, 8, 8, 1, 1, 8, 8, 8, 1, 1])
-  trial.close_round()
-  trial.reword(1, "Run daily.")
-  trial.leave([8, 9])
-  trial.open_round()
-  trial.rate(1, [8, 8, 8, 1, 1, 8, 8, 8])
-  trial.close_round()
-  trial.leave([3, 4])
-  trial.open_round()
-  trial.rate(1, [8, 8, 8, 0, 0, 8, 8, 8])
-  trial.close_round()
-  trial
 }
 
 test "a flag names only the groups that raise its kind, and an open statement has none" {

@@ -2,20 +2,16 @@ import calls { Edit, Seen }
 import test_tabs { css }
 import server/scenarios { becomes_true, checkpoint, wait }
 import ../share/consensus { Tally }
-import ./account { signed_in }
-import ./helpers { Trial, clinicians, draft_trial, grouped_draft, grouped_trial, patients }
+import ./account_helpers { signed_in }
+import ./helpers {
+  Trial, clinicians, draft_trial, grouped_draft, grouped_trial, has_left, named, patients, seated,
+}
 import ./main { play }
-import ./panel { has_left, seated }
+import ./panel
 import ./rounds
 import ./studies { Plan }
 
 with scenarios
-
-// Each group's id is its place in the list, from 0.
-pub fn named(names: [Str], quorum: consensus.Quorum = 3) -> Criteria {
-  groups = List.filled_by(names.size, id => Group { id, name: GroupName(names[id]) })
-  Criteria { quorum, groups }
-}
 
 fn saved_names(trial: Trial) -> List<Text> {
   trial.plan().criteria.groups.map(group => Text(group.name))

@@ -1,14 +1,15 @@
 // Sets up a study for a scene, and takes it through its rounds.
 import calls { Edit, Seen }
+import csv
 import test_tabs { BrowserTab }
-import server/scenarios { TestClient }
-import ../share/consensus { Criteria, Rating }
+import server/scenarios { TestClient, anonymous, checkpoint }
+import ../share/consensus { Criteria, Group, GroupName, Quorum, Rating }
 import ../share/response { Response, abstention, rated }
-import ./account { signed_in }
+import ./account_helpers { mailed_code, signed_in }
 import ./answers
 import ./closing
-import ./groups { named }
-import ./panel { seat_id, seated }
+import ./panel
+import ./reset
 import ./results
 import ./rounds
 import ./state { Reason }
@@ -19,6 +20,23 @@ pub const panelist_names: List<Text> = ["bo", "cy", "di", "ed", "flo", "gus", "h
 
 // The admin leads it, with a threshold of 75%, and three ratings can settle a statement.
 pub data Trial { id: Text, lead: TestClient, panel: List<TestClient> }
+
+pub fn new_study(lead: TestClient) -> Text {
+  lead.send(Server.studies.create(Plan { title: "Falls" }))
+}
+
+// Invites someone new to a panel, and has them choose a password.
+pub fn seated(lead: TestClient, id: Str, name: Str, group: Int? = none) -> TestClient {
+  since = checkpoint()
+  lead.send(Server.panel.invite(id, "{name} <{name}@example.com>", group))
+  anonymous().send(Server.reset.set_password(mailed_code(name, since), "a-password"))
+  signed_in(name)
+}
+
+pub fn seat_id(lead: TestClient, id: Str, name: Str) -> Text {
+  copy (lead.send(Server.panel.list(id)).first_where(it => it.name == name)
+    else panic("not listed")).id
+}
 
 pub fn draft_trial(wordings: [Str], panel_size: Int = 3) -> Trial {
   lead = signed_in("admin")
@@ -31,6 +49,12 @@ pub fn open_trial(wordings: [Str], panel_size: Int = 3) -> Trial {
   trial = draft_trial(wordings, panel_size)
   trial.open_round()
   trial
+}
+
+// Each group's id is its place in the list, from 0.
+pub fn named(names: [Str], quorum: Quorum = 3) -> Criteria {
+  groups = List.filled_by(names.size, id => Group { id, name: GroupName(names[id]) })
+  Criteria { quorum, groups }
 }
 
 // Each group has a name and a size. The panel is in their order, and is named p0, p1 and so on.
@@ -134,4 +158,18 @@ pub fn Trial.reword(self, number: Int, wording: statements.Wording) {
 // What the last closed round found about a statement.
 pub fn Trial.finding(self, number: Int) -> results.Finding {
   copy @lead.send(Server.results.history(@id, number))[0].finding
+}
+
+pub fn download(trial: Trial, name: Str) -> List<Text> {
+  body = trial.lead.get("/downloads/{trial.id}/{name}.csv").body
+  csv.rows(body, ',').map(row => row.join("|"))
+}
+
+pub fn fill_in(tab: BrowserTab, rating: Int, reason: Str) {
+  tab.click("Rate {rating}")
+  tab.type("Your reason", reason)
+}
+
+pub fn has_left(address: Str) -> Text {
+  "{address} has left this panel. Take them off your list. To put them back, press “Invite again” on their row."
 }

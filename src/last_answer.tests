@@ -3,9 +3,8 @@ import test_tabs { BrowserTab, css }
 import server/scenarios
 import ../share/consensus { Rating }
 import ../share/response { Response, abstention, rated }
-import ./helpers { Trial, draft_trial, open_trial }
+import ./helpers { Trial, draft_trial, open_trial, seated }
 import ./main { play }
-import ./panel { seated }
 import ./statements { Wording }
 
 with scenarios

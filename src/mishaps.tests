@@ -6,13 +6,14 @@ import time
 import server/scenarios { becomes_true, kill, start, wait }
 import ../share/consensus { Tally }
 import ../share/response { Response, abstention, rated }
-import ./answers { fill_in }
+import ./answers
 import ./closing
-import ./helpers { Trial, draft_trial, grouped_trial, open_trial, patients }
+import ./helpers { Trial, draft_trial, fill_in, grouped_trial, open_trial, patients, seat_id }
 import ./main { play }
-import ./panel { seat_id }
-import ./results { trial_with_dropouts }
+import ./panel
+import ./results
 import ./rounds
+import ./sample_trials { trial_with_dropouts }
 import ./studies
 
 with scenarios

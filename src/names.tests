@@ -1,10 +1,12 @@
 // What an account is called, and who sees what the lead typed beside its address.
 import test_tabs { css, open_tab }
 import server/scenarios { TestClient, anonymous, checkpoint, last_as_reply, wait }
-import ./account { UserName, mailed_code, signed_in }
+import ./account { UserName }
+import ./account_helpers { invited, mailed_code, signed_in }
+import ./helpers { new_study }
 import ./main { play }
-import ./panel { new_study }
-import ./people { invited }
+import ./panel
+import ./people
 import ./reset
 
 with scenarios

@@ -1,33 +1,16 @@
 import tasks
 import test_tabs { css }
 import server/scenarios { TestClient, anonymous, checkpoint, wait }
-import ./account { joined, mailed_code, signed_in }
-import ./helpers { draft_trial, open_trial }
+import ./account
+import ./account_helpers { invited, joined, mail_counts, mailed_code, signed_in }
+import ./helpers { draft_trial, has_left, new_study, open_trial, seat_id, seated }
 import ./main { play }
-import ./panel_mail { mail_counts }
-import ./people { invited }
+import ./people
 import ./reset
 import ./rounds
 import ./studies { Plan }
 
 with scenarios
-
-// Invites someone new to a panel, and has them choose a password.
-pub fn seated(lead: TestClient, id: Str, name: Str, group: Int? = none) -> TestClient {
-  since = checkpoint()
-  lead.send(Server.panel.invite(id, "{name} <{name}@example.com>", group))
-  anonymous().send(Server.reset.set_password(mailed_code(name, since), "a-password"))
-  signed_in(name)
-}
-
-pub fn seat_id(lead: TestClient, id: Str, name: Str) -> Text {
-  copy (lead.send(Server.panel.list(id)).first_where(it => it.name == name)
-    else panic("not listed")).id
-}
-
-pub fn new_study(lead: TestClient) -> Text {
-  lead.send(Server.studies.create(Plan { title: "Falls" }))
-}
 
 test "the lead invites a newcomer and a member, and removes one" with test_tabs {
   play(() => {
@@ -178,10 +161,6 @@ test "a panelist can't see the panel, but can leave it" with test_tabs {
     expect tab.address() == "/" and not tab.is_visible("Falls")
     expect lead.send(Server.panel.list(id))[0].standing is :left
   })
-}
-
-pub fn has_left(address: Str) -> Text {
-  "{address} has left this panel. Take them off your list. To put them back, press “Invite again” on their row."
 }
 
 test "a list that has someone who left is refused whole, and only their own button puts them back"

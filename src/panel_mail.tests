@@ -2,7 +2,7 @@ import calls { Seen }
 import test_tabs
 import time
 import server/scenarios { Checkpoint, checkpoint, last_as_reply, set_peer, wait }
-import ./account { joined }
+import ./account_helpers { joined, last_mail, mail_counts }
 import ./closing
 import ./helpers { draft_trial, open_trial }
 import ./main { play }
@@ -10,15 +10,6 @@ import ./panel
 import ./rounds
 
 with scenarios
-
-pub fn mail_counts(since: Checkpoint, names: [Str]) -> List<Int> {
-  wait(1m)
-  names.map(name => Int(since.outgoing_calls("MAIL {name}@example.com").size))
-}
-
-fn last_mail(since: Checkpoint, name: Str) -> Text {
-  last_as_reply(since.outgoing_calls("MAIL {name}@example.com")).body
-}
 
 test "opening a round mails each panelist its date, its note and a link" {
   play(() => {

@@ -1,21 +1,15 @@
-import csv
 import test_tabs { css }
 import server/scenarios { anonymous }
-import ./group_results {
-  split_trial, trial_with_both_kinds_of_dropout, trial_with_lost_patients, trial_with_too_few,
-}
-import ./helpers { Trial, grouped_draft, open_trial }
+import ./helpers { download, grouped_draft, open_trial, seated }
 import ./main { play }
-import ./panel { seated }
+import ./panel
+import ./sample_trials {
+  split_trial, trial_with_both_flags, trial_with_both_kinds_of_dropout, trial_with_dropouts,
+  trial_with_lost_patients, trial_with_too_few,
+}
 import ./statements
-import ./results { trial_with_both_flags, trial_with_dropouts }
 
 with scenarios
-
-pub fn download(trial: Trial, name: Str) -> List<Text> {
-  body = trial.lead.get("/downloads/{trial.id}/{name}.csv").body
-  csv.rows(body, ',').map(row => row.join("|"))
-}
 
 test "the report has each round's figures, and each verdict with its warning" with test_tabs {
   play(() => {

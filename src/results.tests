@@ -1,10 +1,9 @@
 import test_tabs { css }
 import server/scenarios { becomes_true }
 import ../share/response { rated }
-import ./helpers { Trial, open_trial }
+import ./helpers { open_trial }
 import ./main { play }
-import ./panel
-import ./statements
+import ./sample_trials { trial_with_both_flags, trial_with_dropouts }
 
 with scenarios
 
@@ -61,21 +60,6 @@ test "how dropouts rated is only sent when it undoes an agreement" {
   })
 }
 
-// In round 1, "Fast." is rejected and "Nap." accepted. In round 2 Ed and Flo are gone. They had
-// held up "Walk.", which is now accepted, and "Swim." stays open.
-pub fn trial_with_dropouts() -> Trial {
-  trial = open_trial(["Walk.", "Swim.", "Fast.", "Nap."], panel_size: 5)
-  trial.rate(1, [8, 8, 7, 2, 5])
-  trial.rate(2, [8, 2, 5, 8, 2])
-  trial.rate(3, [1, 2, 3, 3, 9])
-  trial.rate(4, [9, 9, 9, 9, 7])
-  trial.next_round()
-  trial.rate(1, [9, 8, 7])
-  trial.rate(2, [7, 7, 3])
-  trial.close_round()
-  trial
-}
-
 test "the results give each statement's latest verdict, and flag the one that dropouts made"
     with test_tabs {
   play(() => {
@@ -97,21 +81,6 @@ test "the results give each statement's latest verdict, and flag the one that dr
       "This agreement comes from people dropping out. 2 panelists rated this wording before, but not in round 2. With their last ratings, 3 of 5 (60%) would agree, which is under the 75% threshold. Dropouts include any who rated it and then abstained.",
     ]
   })
-}
-
-// Everything is accepted in round 2, once Ed and Flo have left. They had held up "Walk." and
-// "Swim.", which has since been reworded, and "Walk!" is new.
-pub fn trial_with_both_flags() -> Trial {
-  trial = open_trial(["Walk.", "Swim."], panel_size: 5)
-  for number in [1, 2] { trial.rate(number, [8, 8, 8, 1, 1]) }
-  trial.close_round()
-  trial.reword(2, "Swim weekly.")
-  trial.lead.send(Server.statements.add(trial.id, "Walk!"))
-  for dissenter in trial.panel[3..] { dissenter.send(Server.panel.leave(trial.id)) }
-  trial.open_round()
-  for number in [1, 2, 3] { trial.rate(number, [8, 8, 8]) }
-  trial.close_round()
-  trial
 }
 
 test "the badges, the totals and the filter tell the two flags apart" with test_tabs {

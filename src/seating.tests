@@ -2,9 +2,9 @@
 // model that knows people only by their address.
 import server/scenarios
 import ./closing
-import ./helpers { Trial, draft_trial }
+import ./helpers { Trial, draft_trial, has_left }
 import ./main { play }
-import ./panel { Standing, has_left }
+import ./panel { Standing }
 import ./people
 import ./roles { Role }
 import ./rounds

@@ -1,7 +1,7 @@
 // These tests break each rule in rules.stet on purpose. The mutations never do, so nothing else
 // would notice if a rule were weakened or removed. Each names the rule that has to refuse the
 // change, so that another rule can't cover for it.
-import ./groups { named }
+import ./helpers { named }
 import ./results
 
 // Ann leads a study, and Bo is on its panel. Unless it's a draft, round 1 has asked one statement,

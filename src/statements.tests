@@ -1,17 +1,15 @@
 import test_tabs { css }
 import server/scenarios { TestClient }
 import ../share/response { rated }
-import ./account { signed_in }
+import ./account_helpers { signed_in }
 import ./answers
-import ./helpers { draft_trial, open_trial }
+import ./helpers { draft_trial, new_study, open_trial }
 import ./main { play }
-import ./results { trial_with_dropouts }
-import ./studies { Plan }
+import ./results
+import ./sample_trials { trial_with_dropouts }
 import ../share/consensus
 
 with scenarios
-
-fn new_study(lead: TestClient) -> Text { lead.send(Server.studies.create(Plan { title: "Falls" })) }
 
 fn wordings(lead: TestClient, id: Str) -> List<Text> {
   lead.send(Server.statements.list(id)).map(listed => Text(listed.item.wording))

@@ -1,6 +1,6 @@
 import test_tabs { css }
 import server/scenarios { becomes_true, wait }
-import ./account { joined, signed_in }
+import ./account_helpers { joined, signed_in }
 import ./helpers { Trial, draft_trial, open_trial }
 import ./main { play }
 import ./rounds

@@ -1,0 +1,62 @@
+// Gives a scene its users, and reads their mail. Someone called "bo" has the address
+// bo@example.com.
+//
+// `Server.FILE.NAME(…)` makes the call that the page would. A client's `send` sends it and returns
+// the result, or fails as it would on the page. `post_call` returns the whole reply.
+import test_tabs { BrowserTab }
+import server/scenarios {
+  Checkpoint, TestClient, anonymous, as_user, becomes_true, checkpoint, last_as_reply, wait,
+}
+import ./account
+import ./people
+import ./reset
+import ./roles { Role }
+
+// The settings in `play` add an admin, who is `signed_in("admin")`.
+pub fn signed_in(name: Str) -> TestClient {
+  signing_in = Server.account.sign_in("{name}@example.com", "a-password")
+  as_user(name).with_login(anonymous().post_call(signing_in))
+}
+
+pub fn sign_in_by_form(tab: BrowserTab, name: Str, password: Str) {
+  tab.type("Email", "{name}@example.com")
+  tab.type("Password", password)
+  tab.click("Sign in")
+}
+
+// Returns someone whom the admin has invited, and their account's id.
+pub fn invited(name: Str, role: Role = :member) -> (TestClient, Text) {
+  (admin, since) = (signed_in("admin"), checkpoint())
+  admin.send(Server.people.invite(name, "{name}@example.com", role))
+  anonymous().send(Server.reset.set_password(mailed_code(name, since), "a-password"))
+  (signed_in(name), id_of(admin, name))
+}
+
+pub fn joined(name: Str) -> TestClient { invited(name).0 }
+
+pub fn id_of(staff: TestClient, name: Str) -> Text {
+  everyone = staff.send(Server.people.list())
+  copy (everyone.first_where(it => it.email == "{name}@example.com") else panic("not listed")).id
+}
+
+// Returns the newest code that has been mailed to them. Such a mail starts with the code, or with a
+// link that ends in it.
+pub fn mailed_code(name: Str, since: Checkpoint) -> Text {
+  expect becomes_true(20s, () => not mailed_codes(name, since).is_empty())
+  mailed_codes(name, since).last() else never
+}
+
+fn mailed_codes(name: Str, since: Checkpoint) -> List<Text> {
+  mails = since.outgoing_calls("MAIL {name}@example.com")
+  first_lines = mails.map(mail => Text(last_as_reply([mail]).body.lines()[0]))
+  first_lines.filter(line => not line.has(' ')).map(line => Text(line.cut('#').1 else line))
+}
+
+pub fn mail_counts(since: Checkpoint, names: [Str]) -> List<Int> {
+  wait(1m)
+  names.map(name => Int(since.outgoing_calls("MAIL {name}@example.com").size))
+}
+
+pub fn last_mail(since: Checkpoint, name: Str) -> Text {
+  last_as_reply(since.outgoing_calls("MAIL {name}@example.com")).body
+}
