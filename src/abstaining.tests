@@ -6,9 +6,7 @@ import ../share/consensus { Dropouts, Tally }
 import ../share/response { Response, abstention, rated }
 import ./account_helpers { mail_counts }
 import ./answers
-import ./helpers {
-  Trial, abstain, clinicians, download, draft_trial, fill_in, grouped_trial, open_trial, seated,
-}
+import ./helpers { Trial, abstain, clinicians, download, fill_in, grouped_trial, open_trial }
 import ./main { play }
 import ./results { Flag }
 import ./statements { Wording }
@@ -282,9 +280,7 @@ test "people who only abstained raise no flag by leaving, but are counted as hav
 
 // Takes a statement through two rounds, and rewords it between them if `wording` is another.
 fn after_two_rounds(first: [Int], second: [Int], wording: Wording = "Walk.") -> Trial {
-  var trial = draft_trial(["Walk."], panel_size: 0)
-  trial.panel = List.filled_by(first.size, i => seated(trial.lead, trial.id, "p{i}"))
-  trial.open_round()
+  trial = open_trial(["Walk."], panel_size: first.size)
   trial.rate(1, first)
   trial.close_round()
   trial.reword(1, wording)
@@ -307,7 +303,7 @@ test "agreement is flagged if its dissenters abstain, though they took part" wit
     tab.click("Report")
     expect tab.texts(css(".rounds tbody tr:nth-child(2) td"))[2..4] == ["5", "0"]
 
-    trial.lead.send(Server.statements.ask_again(trial.id, trial.statement(1).id, true))
+    trial.ask_again(1)
     trial.open_round()
     expect trial.entry(3, 1).question.round == 3
   })

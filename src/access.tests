@@ -5,7 +5,7 @@ import server/two_worlds
 import ../share/consensus { Criteria }
 import ./account_helpers { invited, joined, signed_in }
 import ./closing
-import ./helpers { Trial, clinicians, draft_trial, named, patients, seat_id, seated }
+import ./helpers { Trial, clinicians, draft_trial, named, patients, seated }
 import ./main { play }
 import ./panel
 import ./people
@@ -64,15 +64,15 @@ fn set_up_users(name: Str) -> Customer {
   }
 
   reach_flagged_agreement(ended)
-  lead.send(Server.rounds.finish(ended.id, 2))
+  ended.finish()
 
   grouped = Trial { id: start_study(lead, "grouped {name}"), lead, panel }
   grouped.set_criteria(named(["Clinicians of {name}", "Patients of {name}"]))
   lead.send(Server.panel.invite(grouped.id, "mover <expert-{name}@example.com>", clinicians))
-  grouped.move("mover", patients)
+  grouped.move("expert-{name}", patients)
 
   leaver = seated(lead, id, "left-{name}")
-  lead.send(Server.panel.remove(id, seat_id(lead, id, "dissenter-{name}")))
+  ongoing.remove("dissenter-{name}")
   ongoing.put_back("dissenter-{name}")
 
   Customer {
@@ -80,7 +80,7 @@ fn set_up_users(name: Str) -> Customer {
     staff: [admin],
     staff_only: ["/_calls/people/*"],
     refused: [(signed_out, "/_calls/account/my_name"), (panelist, only_for_leads)],
-    leavers: [(leaver, lead.new_call(Server.panel.remove(id, seat_id(lead, id, "left-{name}"))))],
+    leavers: [(leaver, lead.new_call(Server.panel.remove(id, ongoing.seat_id("left-{name}"))))],
   }
 }
 
@@ -97,7 +97,7 @@ fn reach_flagged_agreement(trial: Trial) {
   trial.next_round()
   trial.rate(1, [8, 8])
   trial.close_round()
-  trial.lead.send(Server.statements.ask_again(trial.id, trial.statement(1).id, true))
+  trial.ask_again(1)
 }
 
 // What a panelist may use comes after `except`, so that a route that's added later is refused too.
@@ -111,7 +111,7 @@ test "only its lead can open or close a study's round, whatever anyone else's ro
     with scenarios {
   play(() => {
     trial = draft_trial(["Walk."], panel_size: 4)
-    trial.panel[3].send(Server.panel.leave(trial.id))
+    trial.leave([3])
     (caller, kind) = match each("panelist", "leaver", "researcher", "admin") {
       "leaver" => (copy trial.panel[3], CallErrorKind.not_found)
       "panelist" => (copy trial.panel[0], CallErrorKind.forbidden)

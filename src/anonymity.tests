@@ -10,7 +10,6 @@ import ./answers
 import ./closing
 import ./helpers {
   Trial, abstain, clinicians, grouped_draft, grouped_trial, new_study, open_trial, patients,
-  seat_id,
 }
 import ./main { play }
 import ./panel
@@ -270,7 +269,7 @@ test "a panelist can't tell anyone else's group" {
   set_time_limit(5m)
   two_worlds.run(play, worlds => {
     trial = grouped_trial(["Walk."], 4, 3)
-    moved = seat_id(trial.lead, trial.id, "p0")
+    moved = trial.seat_id("p0")
     _ = worlds.secretly_either(
       owner: trial.lead,
       outsiders: [trial.panel[1], trial.panel[4]],

@@ -1,9 +1,8 @@
 import test_tabs { BrowserTab, css }
 import server/scenarios
 import ../share/response { rated }
-import ./helpers { fill_in, open_trial, seat_id }
+import ./helpers { fill_in, open_trial }
 import ./main { play }
-import ./panel
 
 with scenarios
 
@@ -62,7 +61,7 @@ test "neither the lead nor someone who has been removed can answer" {
     trial = open_trial(["Walk."])
     change = Edit.of(none, some(rated(9, "Yes.")))
     saving = Server.answers.save(trial.id, trial.entry(0, 1).question, change)
-    trial.lead.send(Server.panel.remove(trial.id, seat_id(trial.lead, trial.id, "bo")))
+    trial.remove("bo")
     expect trial.lead.send(saving) fails e and e.message == "Only a panelist can do that."
     expect trial.panel[0].send(saving) fails e and e.kind is :not_found
   })

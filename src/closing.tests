@@ -3,7 +3,7 @@ import test_tabs { css }
 import server/scenarios
 import ../share/response { rated }
 import ./answers
-import ./helpers { open_trial, seat_id }
+import ./helpers { open_trial }
 import ./main { play }
 import ./panel
 import ./report
@@ -17,7 +17,7 @@ test "the lead sees how far the panel has got, and closes the round" with test_t
     trial = open_trial(["Walk.", "Swim."], panel_size: 6)
     trial.rate(1, [8, 8, 8, 0, 0, 8])
     trial.rate(2, [2, 0, 0, 0, 0, 2])
-    trial.panel[5].send(Server.panel.leave(trial.id))
+    trial.leave([5])
     tab = trial.lead_tab()
     expect tab.is_visible("1 of 5 have finished round 1")
     expect tab.has_text(css(".next-step"), "2 partway through, and 2 yet to start.")
@@ -84,11 +84,11 @@ test "a finished study's panelists can still leave or be removed, and its record
     trial = open_trial(["Walk."])
     trial.rate(1, [8, 8, 8])
     trial.close_round()
-    trial.lead.send(Server.rounds.finish(trial.id, 1))
+    trial.finish()
     (figures, finding) = (trial.lead.send(Server.report.rounds(trial.id)), trial.finding(1))
 
-    trial.panel[0].send(Server.panel.leave(trial.id))
-    trial.lead.send(Server.panel.remove(trial.id, seat_id(trial.lead, trial.id, "cy")))
+    trial.leave([0])
+    trial.remove("cy")
     expect trial.panel[each(0, 1)].send(Server.results.standings(trial.id)) fails e
       and e.kind is :not_found
     expect trial.lead.send(Server.report.rounds(trial.id)) == figures

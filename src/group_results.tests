@@ -76,7 +76,7 @@ test "dropouts are restored to their own group, and the flag names it and gives 
       "This agreement comes from people dropping out. Restoring dropouts' last ratings would undo it in Patients. Dropouts include any who rated it and then abstained.",
     ]
 
-    trial.lead.send(Server.statements.ask_again(trial.id, trial.statement(1).id, true))
+    trial.ask_again(1)
     trial.open_round()
   })
 }

@@ -4,7 +4,7 @@ import server/scenarios { becomes_true, checkpoint, wait }
 import ../share/consensus { Tally }
 import ./account_helpers { signed_in }
 import ./helpers {
-  Trial, clinicians, draft_trial, grouped_draft, grouped_trial, has_left, named, patients, seated,
+  Trial, clinicians, draft_trial, grouped_draft, grouped_trial, has_left, named, patients,
 }
 import ./main { play }
 import ./panel
@@ -232,7 +232,7 @@ test "nobody is moved once the study has finished" {
   play(() => {
     trial = grouped_trial(["Walk."], 3, 3)
     trial.close_round()
-    trial.lead.send(Server.rounds.finish(trial.id, 1))
+    trial.finish()
     expect trial.move("p0", patients) fails e and e.message == "This study has finished."
     expect trial.lead.send(Server.panel.list(trial.id)).all(it => not it.may_move)
   })
@@ -243,8 +243,7 @@ test "nobody is moved once the study has finished" {
 test "round 1 opens once everyone has a group and each is large enough, and fixes the groups"
     with test_tabs {
   play(() => {
-    trial = draft_trial(["Walk."], panel_size: 6)
-    _ = seated(trial.lead, trial.id, "hal")
+    trial = draft_trial(["Walk."], panel_size: 7)
     trial.set_criteria(named(["Clinicians", "Patients"]))
     for name in ["bo", "cy", "di", "ed", "flo"] { trial.move(name, clinicians) }
     expect trial.open_round() fails e

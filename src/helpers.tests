@@ -16,10 +16,10 @@ import ./state { Reason }
 import ./statements
 import ./studies { Plan }
 
-pub const panelist_names: List<Text> = ["bo", "cy", "di", "ed", "flo", "gus", "hal"]
-
 // The admin leads it, with a threshold of 75%, and three ratings can settle a statement.
 pub data Trial { id: Text, lead: TestClient, panel: List<TestClient> }
+
+// ## Setting up
 
 pub fn new_study(lead: TestClient) -> Text {
   lead.send(Server.studies.create(Plan { title: "Falls" }))
@@ -33,16 +33,15 @@ pub fn seated(lead: TestClient, id: Str, name: Str, group: Int? = none) -> TestC
   signed_in(name)
 }
 
-pub fn seat_id(lead: TestClient, id: Str, name: Str) -> Text {
-  copy (lead.send(Server.panel.list(id)).first_where(it => it.name == name)
-    else panic("not listed")).id
-}
+const panelist_names: List<Text> = ["bo", "cy", "di", "ed", "flo", "gus", "hal"]
 
+// The panel is bo, cy, di and so on, and after hal come p7 and p8.
 pub fn draft_trial(wordings: [Str], panel_size: Int = 3) -> Trial {
   lead = signed_in("admin")
   id = lead.send(Server.studies.create(Plan { title: "Falls" }))
   lead.send(Server.statements.add(id, wordings.join("\n")))
-  Trial { id, lead, panel: panelist_names[..panel_size].map(name => seated(lead, id, name)) }
+  panel = List.filled_by(panel_size, i => seated(lead, id, panelist_names.get(i) else "p{i}"))
+  Trial { id, lead, panel }
 }
 
 pub fn open_trial(wordings: [Str], panel_size: Int = 3) -> Trial {
@@ -80,40 +79,69 @@ pub fn grouped_trial(wordings: [Str], clinician_count: Int, patient_count: Int) 
   trial
 }
 
-pub fn Trial.move(self, name: Str, group: Int) {
-  @lead.send(Server.panel.move(@id, seat_id(@lead, @id, name), group))
-}
-
-pub fn Trial.leave(self, panelists: [Int]) {
-  for panelist in panelists { @panel[panelist].send(Server.panel.leave(@id)) }
-}
-
-pub fn Trial.put_back(self, name: Str) {
-  @lead.send(Server.panel.put_back(@id, seat_id(@lead, @id, name)))
-}
-
 pub fn Trial.plan(self) -> Plan { @lead.send(Server.studies.plan(@id)) }
 
 pub fn Trial.set_criteria(self, criteria: Criteria) {
   _ = @lead.send(Server.studies.revise(@id, Edit.of(@plan(), Plan { ..@plan(), criteria })))
 }
 
-pub fn Trial.open_round(self) {
-  @lead.send(Server.rounds.open(@id, Seen.of(@lead.send(Server.rounds.next(@id)).agenda)))
+// ## The panel
+
+// This finds the row by the name's address, whatever its capitals.
+pub fn Trial.seat_id(self, name: Str) -> Text {
+  rows = @lead.send(Server.panel.list(@id))
+  rows.first_where(row => row.email.lower_ascii() == "{name}@example.com")?.id
+    else panic("not listed")
 }
+
+pub fn Trial.move(self, name: Str, group: Int) {
+  @lead.send(Server.panel.move(@id, @seat_id(name), group))
+}
+
+pub fn Trial.leave(self, panelists: [Int]) {
+  for panelist in panelists { @panel[panelist].send(Server.panel.leave(@id)) }
+}
+
+pub fn Trial.remove(self, name: Str) { @lead.send(Server.panel.remove(@id, @seat_id(name))) }
+pub fn Trial.put_back(self, name: Str) { @lead.send(Server.panel.put_back(@id, @seat_id(name))) }
+
+// The refusal of a list that has a leaver's address.
+pub fn has_left(address: Str) -> Text {
+  "{address} has left this panel. Take them off your list. To put them back, press “Invite again” on their row."
+}
+
+// ## Statements and rounds
 
 // Statements are numbered from 1, as they are on the page.
 pub fn Trial.statement(self, number: Int) -> statements.Item {
   copy @lead.send(Server.statements.list(@id))[number - 1].item
 }
 
-pub fn Trial.lead_tab(self, section: Str = "") -> BrowserTab {
-  @lead.open_tab("/studies/{@id}{section}")
+pub fn Trial.reword(self, number: Int, wording: statements.Wording) {
+  item = @statement(number)
+  _ = @lead.send(Server.statements.reword(@id, item.id, Edit.of(item.wording, wording)))
 }
 
-pub fn Trial.panelist_tab(self, panelist: Int, section: Str = "") -> BrowserTab {
-  @panel[panelist].open_tab("/studies/{@id}{section}")
+pub fn Trial.ask_again(self, number: Int) {
+  @lead.send(Server.statements.ask_again(@id, @statement(number).id, true))
 }
+
+fn Trial.round(self) -> Int { @lead.send(Server.studies.overview(@id)).round }
+
+pub fn Trial.open_round(self) {
+  @lead.send(Server.rounds.open(@id, Seen.of(@lead.send(Server.rounds.next(@id)).agenda)))
+}
+
+pub fn Trial.close_round(self) { @lead.send(Server.closing.close(@id, @round())) }
+
+pub fn Trial.next_round(self) {
+  @close_round()
+  @open_round()
+}
+
+pub fn Trial.finish(self) { @lead.send(Server.rounds.finish(@id, @round())) }
+
+// ## Answers
 
 // A statement as the open round shows it to a panelist.
 pub fn Trial.entry(self, panelist: Int, number: Int) -> answers.Entry {
@@ -141,18 +169,19 @@ pub fn Trial.rate(self, number: Int, ratings: [Int]) {
   }
 }
 
-pub fn Trial.close_round(self) {
-  @lead.send(Server.closing.close(@id, @lead.send(Server.studies.overview(@id)).round))
+pub fn fill_in(tab: BrowserTab, rating: Int, reason: Str) {
+  tab.click("Rate {rating}")
+  tab.type("Your reason", reason)
 }
 
-pub fn Trial.next_round(self) {
-  @close_round()
-  @open_round()
+// ## Screens and results
+
+pub fn Trial.lead_tab(self, section: Str = "") -> BrowserTab {
+  @lead.open_tab("/studies/{@id}{section}")
 }
 
-pub fn Trial.reword(self, number: Int, wording: statements.Wording) {
-  item = @statement(number)
-  _ = @lead.send(Server.statements.reword(@id, item.id, Edit.of(item.wording, wording)))
+pub fn Trial.panelist_tab(self, panelist: Int, section: Str = "") -> BrowserTab {
+  @panel[panelist].open_tab("/studies/{@id}{section}")
 }
 
 // What the last closed round found about a statement.
@@ -160,16 +189,8 @@ pub fn Trial.finding(self, number: Int) -> results.Finding {
   copy @lead.send(Server.results.history(@id, number))[0].finding
 }
 
+// A spreadsheet's rows, with a bar between their cells.
 pub fn download(trial: Trial, name: Str) -> List<Text> {
   body = trial.lead.get("/downloads/{trial.id}/{name}.csv").body
   csv.rows(body, ',').map(row => row.join("|"))
-}
-
-pub fn fill_in(tab: BrowserTab, rating: Int, reason: Str) {
-  tab.click("Rate {rating}")
-  tab.type("Your reason", reason)
-}
-
-pub fn has_left(address: Str) -> Text {
-  "{address} has left this panel. Take them off your list. To put them back, press “Invite again” on their row."
 }

@@ -21,7 +21,7 @@ fn asked_again(wording: Wording) -> Trial {
   trial.open_round()
   trial.rate(1, [8, 8, 8])
   trial.close_round()
-  trial.lead.send(Server.statements.ask_again(trial.id, trial.statement(1).id, true))
+  trial.ask_again(1)
   trial.open_round()
   trial
 }

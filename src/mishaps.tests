@@ -8,7 +8,7 @@ import ../share/consensus { Tally }
 import ../share/response { Response, abstention, rated }
 import ./answers
 import ./closing
-import ./helpers { Trial, draft_trial, fill_in, grouped_trial, open_trial, patients, seat_id }
+import ./helpers { Trial, draft_trial, fill_in, grouped_trial, open_trial, patients }
 import ./main { play }
 import ./panel
 import ./results
@@ -63,7 +63,7 @@ test "if a first answer races a move and an invitation, it counts in the group t
     trial.rate(1, [0, 5, 5, 5, 2, 2, 2])
     saving = agreeing(trial)
     moves = [
-      Server.panel.move(trial.id, seat_id(trial.lead, trial.id, "p0"), patients),
+      Server.panel.move(trial.id, trial.seat_id("p0"), patients),
       Server.panel.invite(trial.id, "p0@example.com", patients),
     ]
 
@@ -189,10 +189,7 @@ test "removing dissenters erases neither their ratings nor the warning" {
   play(() => {
     trial = open_trial(["Walk."], panel_size: 5)
     trial.rate(1, [8, 8, 8, 1, 1])
-    for name in ["ed", "flo"] {
-      trial.lead.send(Server.panel.remove(trial.id, seat_id(trial.lead, trial.id, name)))
-    }
-
+    for name in ["ed", "flo"] { trial.remove(name) }
     trial.next_round()
     expect trial.finding(1).tally == Tally { disagree: 2, agree: 3 }
     trial.rate(1, [8, 8, 8])

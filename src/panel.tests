@@ -3,7 +3,7 @@ import test_tabs { css }
 import server/scenarios { TestClient, anonymous, checkpoint, wait }
 import ./account
 import ./account_helpers { invited, joined, mail_counts, mailed_code, signed_in }
-import ./helpers { draft_trial, has_left, new_study, open_trial, seat_id, seated }
+import ./helpers { draft_trial, has_left, new_study, open_trial, seated }
 import ./main { play }
 import ./people
 import ./reset
@@ -168,11 +168,7 @@ test "a list that has someone who left is refused whole, and only their own butt
   play(() => {
     trial = draft_trial(["Walk."])
     (lead, id) = (trial.lead, trial.id)
-    if each("left", "removed") == "left" {
-      trial.leave([0])
-    } else {
-      lead.send(Server.panel.remove(id, seat_id(lead, id, "bo")))
-    }
+    if each("left", "removed") == "left" { trial.leave([0]) } else { trial.remove("bo") }
 
     wait(1m)
     (tab, since, before) =
@@ -202,7 +198,7 @@ test "nobody is put back once the study has finished" {
     trial = open_trial(["Walk."])
     trial.leave([0])
     trial.close_round()
-    trial.lead.send(Server.rounds.finish(trial.id, 1))
+    trial.finish()
     expect trial.put_back("bo") fails e and e.message == "This study has finished."
   })
 }
@@ -226,16 +222,15 @@ test "an old screen's offer of a new link doesn't put back someone who has since
 
 test "a full panel's list names its leaver and not the limit, which putting them back keeps to" {
   play(() => {
-    lead = signed_in("admin")
-    (id, lines) = (new_study(lead), List.filled_by(100, i => "expert{i}@example.com").join("\n"))
+    trial = draft_trial(["Walk."], panel_size: 0)
+    (lead, id) = (trial.lead, trial.id)
+    lines = List.filled_by(100, i => "expert{i}@example.com").join("\n")
     lead.send(Server.panel.invite(id, lines))
-    leaver = seat_id(lead, id, "expert7@example.com")
-    lead.send(Server.panel.remove(id, leaver))
+    trial.remove("expert7")
     expect lead.send(Server.panel.invite(id, "{lines}\nzed@example.com")) fails e
       and e.message == has_left("expert7@example.com")
     lead.send(Server.panel.invite(id, "zed@example.com"))
-    expect lead.send(Server.panel.put_back(id, leaver)) fails e
-      and e.message == "A panel can have up to 100 people."
+    expect trial.put_back("expert7") fails e and e.message == "A panel can have up to 100 people."
   })
 }
 

@@ -14,7 +14,7 @@ with scenarios
 test "opening a round mails each panelist its date, its note and a link" {
   play(() => {
     trial = draft_trial(["Walk."], panel_size: 4)
-    trial.panel[3].send(Server.panel.leave(trial.id))
+    trial.leave([3])
     wait(1m)
     (since, agenda) = (checkpoint(), trial.lead.send(Server.rounds.next(trial.id)).agenda)
     trial.lead.send(
@@ -71,7 +71,7 @@ test "mail that waited for the relay isn't sent to someone who has left, or for 
     set_peer("smtp", :down)
     trial.open_round()
     trial.next_round()
-    trial.panel[3].send(Server.panel.leave(trial.id))
+    trial.leave([3])
     wait(1m)
     since = checkpoint()
     set_peer("smtp", :ok)
@@ -87,7 +87,7 @@ test "the panel is thanked when the study finishes" {
     trial.close_round()
     wait(1m)
     since = checkpoint()
-    trial.lead.send(Server.rounds.finish(trial.id, 1))
+    trial.finish()
     expect mail_counts(since, ["bo"]) == [1]
       and last_mail(since, "bo").contains("has finished “Falls”")
   })

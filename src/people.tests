@@ -8,7 +8,6 @@ import ./panel
 import ./people
 import ./reset
 import ./results
-import ./rounds
 import ./studies
 
 test "an admin invites someone as a researcher, demotes them, and disables them"
@@ -60,7 +59,7 @@ test "a panelist can't be made an admin until they've left, even once the study 
     trial = open_trial(["Walk."])
     trial.rate(1, [2, 8, 8])
     trial.close_round()
-    trial.lead.send(Server.rounds.finish(trial.id, 1))
+    trial.finish()
     (bo, before) = (trial.panel[0], trial.lead.send(Server.results.history(trial.id, 1)))
 
     office = trial.lead.open_tab("/people")
@@ -69,7 +68,7 @@ test "a panelist can't be made an admin until they've left, even once the study 
     expect office.is_visible(still_seated)
     expect bo.send(Server.account.may_lead()) and not bo.send(Server.account.is_admin())
 
-    bo.send(Server.panel.leave(trial.id))
+    trial.leave([0])
     office.click("Make bo@example.com admin")
     expect bo.send(Server.account.is_admin())
     expect trial.lead.send(Server.results.history(trial.id, 1)) == before

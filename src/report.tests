@@ -1,8 +1,7 @@
 import test_tabs { css }
 import server/scenarios { anonymous }
-import ./helpers { download, grouped_draft, open_trial, seated }
+import ./helpers { download, grouped_draft, open_trial }
 import ./main { play }
-import ./panel
 import ./sample_trials {
   split_trial, trial_with_both_flags, trial_with_both_kinds_of_dropout, trial_with_dropouts,
   trial_with_lost_patients, trial_with_too_few,
@@ -54,12 +53,12 @@ test "a late statement's line keeps to its first round, and dropouts of both kin
     trial.rate(1, [8, 8, 8, 1, 1, 1])
     trial.close_round()
     trial.reword(1, "Run daily.")
-    trial.panel[5].send(Server.panel.leave(trial.id))
+    trial.leave([5])
     trial.open_round()
     trial.rate(1, [8, 8, 8, 1, 1])
     trial.close_round()
     trial.lead.send(Server.statements.add(trial.id, "Rest."))
-    for dissenter in trial.panel[3..5] { dissenter.send(Server.panel.leave(trial.id)) }
+    trial.leave([3, 4])
     trial.open_round()
     trial.rate(1, [8, 8, 8])
     trial.rate(2, [5, 5, 8])
@@ -208,9 +207,7 @@ test "the results spreadsheet has a row for the whole panel, and one for each gr
 test "without groups the same ratings accept it, and the report has nothing about groups"
     with test_tabs {
   play(() => {
-    var trial = grouped_draft(["Walk."], [])
-    for i in 0..12 { trial.panel.push(seated(trial.lead, trial.id, "p{i}")) }
-    trial.open_round()
+    trial = open_trial(["Walk."], panel_size: 12)
     trial.rate(1, List.filled(9, 8) + [2, 2, 3])
     trial.close_round()
     expect download(trial, "results")

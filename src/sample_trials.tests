@@ -1,6 +1,5 @@
 // Studies that have been played to a result, which several files' tests look at.
 import ./helpers { Trial, grouped_draft, grouped_trial, open_trial }
-import ./panel
 import ./statements
 
 // In round 1, "Fast." is rejected and "Nap." accepted. In round 2 Ed and Flo are gone. They had
@@ -26,7 +25,7 @@ pub fn trial_with_both_flags() -> Trial {
   trial.close_round()
   trial.reword(2, "Swim weekly.")
   trial.lead.send(Server.statements.add(trial.id, "Walk!"))
-  for dissenter in trial.panel[3..] { dissenter.send(Server.panel.leave(trial.id)) }
+  trial.leave([3, 4])
   trial.open_round()
   for number in [1, 2, 3] { trial.rate(number, [8, 8, 8]) }
   trial.close_round()

@@ -45,29 +45,23 @@ fn Model.seat(edit self, address: Str) {
   @panel[address] = :invited
 }
 
-fn row_id(trial: Trial, address: Str) -> Text {
-  rows = trial.lead.send(Server.panel.list(trial.id))
-  rows.first_where(row => row.email.lower_ascii() == address)?.id else panic("not listed")
-}
-
-fn Model.follow(edit self, trial: Trial, address: Str, move: Move) {
-  lead = trial.lead
+fn Model.follow(edit self, trial: Trial, name: Str, move: Move) {
+  (lead, address) = (trial.lead, "{name}@example.com")
   match move {
     :invite => @paste(trial, [address])
     :invite_in_capitals => @paste(trial, [address.upper_ascii()])
     :invite_everyone => @paste(trial, everyone)
     :remove => {
-      lead.send(Server.panel.remove(trial.id, row_id(trial, address)))
+      trial.remove(name)
       @panel[address] = :left
     }
     :put_back => {
-      putting_back = Server.panel.put_back(trial.id, row_id(trial, address))
       if @accounts.get(address) == :admin {
-        expect lead.send(putting_back) fails e and e.message.contains("is an admin's address")
+        expect trial.put_back(name) fails e and e.message.contains("is an admin's address")
         return
       }
 
-      lead.send(putting_back)
+      trial.put_back(name)
       @seat(address)
     }
     :withdraw => {
@@ -112,7 +106,7 @@ test "each address is listed and counted once, no admin is seated, and no list s
     model.paste(trial, everyone)
     if is_open { trial.open_round() }
     for step in steps {
-      model.follow(trial, "{step.who.name}@example.com", step.move)
+      model.follow(trial, step.who.name, step.move)
       model.check(trial)
     }
   })

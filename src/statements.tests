@@ -218,9 +218,8 @@ test "a flagged statement can be asked again, and its flag goes when the dropout
     with test_tabs {
   play(() => {
     trial = trial_with_dropouts()
-    expect trial.lead.send(
-      Server.statements.ask_again(trial.id, trial.statement(4).id, true)
-    ) fails e and e.message == "Only an agreement that's flagged can be asked again."
+    expect trial.ask_again(4) fails e
+      and e.message == "Only an agreement that's flagged can be asked again."
     trial.lead_tab("/statements").click("Ask statement 1 again")
     trial.open_round()
     trial.rate(1, [9, 8, 7, 7, 4])
@@ -239,14 +238,13 @@ test "the list can't change during a round or after the last, or be reordered af
     refusal = each("That has to wait until round 1 has closed.", "This study has finished.")
     if refusal.contains("finished") {
       trial.close_round()
-      lead.send(Server.rounds.finish(id, 1))
+      trial.finish()
     }
 
     expect lead.send(Server.statements.add(id, "Nap.")) fails e and e.message == refusal
     expect trial.reword(1, "Run.") fails e and e.message == refusal
     expect lead.send(Server.statements.remove(id, Seen.of(first))) fails e and e.message == refusal
-    expect lead.send(Server.statements.ask_again(id, first.id, true)) fails e
-      and e.message == refusal
+    expect trial.ask_again(1) fails e and e.message == refusal
     expect lead.send(Server.statements.move(id, first.id, none)) fails e
       and e.message.contains("keep their numbers")
   })

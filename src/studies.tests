@@ -3,7 +3,6 @@ import server/scenarios { becomes_true, wait }
 import ./account_helpers { joined, signed_in }
 import ./helpers { Trial, draft_trial, open_trial }
 import ./main { play }
-import ./rounds
 
 with scenarios
 
@@ -61,10 +60,8 @@ test "a stale form doesn't overwrite a newer plan" {
   })
 }
 
-fn saved_plan(trial: Trial) -> Plan { trial.lead.send(Server.studies.plan(trial.id)) }
-
 fn rewrite(trial: Trial, title: Title, briefing: Briefing) {
-  change = Edit.of(saved_plan(trial), Plan { title, briefing })
+  change = Edit.of(trial.plan(), Plan { title, briefing })
   _ = trial.lead.send(Server.studies.revise(trial.id, change))
 }
 
@@ -75,18 +72,18 @@ test "the briefing only changes in a draft or between rounds, and the title at a
     trial.open_round()
     expect rewrite(trial, "Trips", "Rate for hospitals; 1 means agree.") fails e
       and e.message == "The briefing can't change while round 1 is open, so nothing was saved."
-    expect saved_plan(trial) == Plan { title: "Falls", briefing: "Rate for care homes." }
+    expect trial.plan() == Plan { title: "Falls", briefing: "Rate for care homes." }
     rewrite(trial, "Trips", "Rate for care homes.")
-    expect saved_plan(trial).title == "Trips"
+    expect trial.plan().title == "Trips"
 
     trial.close_round()
     rewrite(trial, "Trips", "Rate for hospitals.")
-    trial.lead.send(Server.rounds.finish(trial.id, 1))
+    trial.finish()
     expect rewrite(trial, "Slips", "") fails e
       and e.message
         == "The briefing can't change once the study has finished, so nothing was saved."
     rewrite(trial, "Tumbles", "Rate for hospitals.")
-    expect saved_plan(trial) == Plan { title: "Tumbles", briefing: "Rate for hospitals." }
+    expect trial.plan() == Plan { title: "Tumbles", briefing: "Rate for hospitals." }
   })
 }
 
@@ -102,7 +99,7 @@ test "a briefing from an old screen is refused, and the form then shows the save
     wait(each(0s, 5s))  // The screen may or may not have heard of that.
     tab.click("Save")
     expect tab.is_visible("The briefing can't change while round 1 is open, so nothing was saved.")
-    expect saved_plan(trial) == Plan { title: "Falls", briefing: "Rate for care homes." }
+    expect trial.plan() == Plan { title: "Falls", briefing: "Rate for care homes." }
 
     expect becomes_true(5s, () => tab.is_disabled("Briefing for the panel"))
     expect tab.value("Briefing for the panel") == "Rate for care homes."
@@ -115,7 +112,7 @@ test "a briefing from an old screen is refused, and the form then shows the save
     }
 
     tab.click("Save")
-    expect saved_plan(trial) == Plan { title: "Trips", briefing: "Rate for care homes." }
+    expect trial.plan() == Plan { title: "Trips", briefing: "Rate for care homes." }
   })
 }
 
@@ -134,12 +131,12 @@ test "the form says why the briefing is fixed, and frees it between rounds" with
     tab.type("Briefing for the panel", "Rate for hospitals.\nThank you.")
     tab.click("Save")
 
-    trial.lead.send(Server.rounds.finish(trial.id, 1))
+    trial.finish()
     expect becomes_true(5s, () => tab.is_disabled("Briefing for the panel"))
     expect tab.is_visible("The briefing is fixed, since the study has finished.")
     tab.type("Title", "Trips")
     tab.click("Save")
-    expect saved_plan(trial) == Plan { title: "Trips", briefing: "Rate for hospitals.\nThank you." }
+    expect trial.plan() == Plan { title: "Trips", briefing: "Rate for hospitals.\nThank you." }
   })
 }
 

@@ -65,7 +65,7 @@ test "every round's verdict and warning match the model's" (plan: [PlannedRound;
         wording = if planned.is_second_wording { "Run." } else { "Walk." }
         trial.reword(1, wording)
       } else if found.flag is not none {
-        trial.lead.send(Server.statements.ask_again(trial.id, trial.statement(1).id, true))
+        trial.ask_again(1)
       } else {
         expect trial.open_round() fails e and e.message == "No statement is waiting to be rated."
         return
@@ -158,7 +158,7 @@ fn play_grouped(plan: [GroupedRound]) {
       wording = if planned.is_second_wording { "Run." } else { "Walk." }
       trial.reword(1, wording)
     } else if found.flag is not none {
-      trial.lead.send(Server.statements.ask_again(trial.id, trial.statement(1).id, true))
+      trial.ask_again(1)
     } else {
       expect trial.open_round() fails e and e.message == "No statement is waiting to be rated."
       return
