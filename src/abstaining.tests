@@ -6,7 +6,9 @@ import ../share/consensus { Dropouts, Tally }
 import ../share/response { Response, abstention, rated }
 import ./account_helpers { mail_counts }
 import ./answers
-import ./helpers { Trial, abstain, clinicians, download, fill_in, grouped_trial, open_trial }
+import ./helpers {
+  Trial, Turn, abstain, clinicians, download, fill_in, grouped_trial, open_trial, skip,
+}
 import ./main { play }
 import ./results { Flag }
 import ./statements { Wording }
@@ -229,7 +231,7 @@ test "a rating that's replaced by an abstention leaves no trace" with test_tabs 
     ann.click("Rate 2")
     expect ann.value("Your reason") == ""
 
-    trial.rate(1, [0, abstain, 8, 8])
+    trial.rate(1, [skip, abstain, 8, 8])
     bo = trial.panelist_tab(1, "/rate/1")
     fill_in(bo, 8, each("", " "))
     bo.click("Save")
@@ -279,7 +281,7 @@ test "people who only abstained raise no flag by leaving, but are counted as hav
 // ## Flags
 
 // Takes a statement through two rounds, and rewords it between them if `wording` is another.
-fn after_two_rounds(first: [Int], second: [Int], wording: Wording = "Walk.") -> Trial {
+fn after_two_rounds(first: [Turn], second: [Turn], wording: Wording = "Walk.") -> Trial {
   trial = open_trial(["Walk."], panel_size: first.size)
   trial.rate(1, first)
   trial.close_round()
@@ -324,7 +326,7 @@ test "a flag reads the same however many of its dropouts abstained" with test_ta
       ),
     )
 
-    second = [8, 8, 8, each(abstain, 0), each(abstain, 0)]
+    second = [8, 8, 8, each(abstain, skip), each(abstain, skip)]
     tab = after_two_rounds([8, 8, 8, 1, 1], second, wording: wording).panelist_tab(0, "/results/1")
     expect tab.texts(css(".verdict"))[0] == badge
     expect tab.texts(css(".dropout-warning"))
@@ -344,7 +346,7 @@ test "supporters who abstain are restored too, along with dissenters who skip" {
     earlier = each(8, abstain)
     found = after_two_rounds(
       [8, 8, 5, 1, 1, earlier, earlier, earlier],
-      [8, 8, 8, 0, 0, abstain, abstain, abstain],
+      [8, 8, 8, skip, skip, abstain, abstain, abstain],
     ).finding(1)
     expect found.verdict is :accepted and found.tally == Tally { agree: 3 } and found.abstained == 3
     if earlier == abstain {

@@ -9,7 +9,7 @@ import ./account_helpers { invited, signed_in }
 import ./answers
 import ./closing
 import ./helpers {
-  Trial, abstain, clinicians, grouped_draft, grouped_trial, new_study, open_trial, patients,
+  Trial, abstain, clinicians, grouped_draft, grouped_trial, new_study, open_trial, patients, skip,
 }
 import ./main { play }
 import ./panel
@@ -63,7 +63,7 @@ test "a panelist can't tell which dissenter dropped out" {
     trial = open_trial(["Walk."], panel_size: 4)
     trial.rate(1, [2, 2, 8, 8])
     trial.next_round()
-    trial.rate(1, [0, 0, 8, 8])
+    trial.rate(1, [skip, skip, 8, 8])
     _ = worlds.secretly_either(
       owner: trial.panel[0],
       outsiders: [trial.panel[2]],
@@ -123,8 +123,8 @@ test "a panelist can't tell that two statements' flags are due to one person" {
     trial = open_trial(["Walk.", "Swim."], panel_size: 5)
     for number in [1, 2] { trial.rate(number, [2, 2, 8, 8, 8]) }
     trial.next_round()
-    trial.rate(1, [0, 3, 8, 8, 8])
-    trial.rate(2, [0, 0, 8, 8, 8])
+    trial.rate(1, [skip, 3, 8, 8, 8])
+    trial.rate(2, [skip, skip, 8, 8, 8])
     _ = worlds.secretly_either(
       owner: trial.panel[0],
       outsiders: [trial.panel[2]],
@@ -217,7 +217,7 @@ test "when a group gave too few ratings, nobody can tell which group gave which"
       () => post_across_groups(trial, 2, 8),
     )
 
-    trial.rate(1, [0, 8, 8, 8, 8, 8, 8, 9])
+    trial.rate(1, [skip, 8, 8, 8, 8, 8, 8, 9])
     trial.close_round()
     expect trial.finding(1).too_few == ["Patients"]
     for panelist in [1, 2, 3, 4, 5, 6, 7, 9] { read_history(trial, panelist) }
@@ -235,7 +235,7 @@ test "nobody can tell which of two people in a group gave which rating" {
       () => post_both(trial, 9, 2),
     )
 
-    trial.rate(1, [0, 0, 5, 8, 8, 8])
+    trial.rate(1, [skip, skip, 5, 8, 8, 8])
     trial.next_round()
     trial.answer(2, 1, 6)
     expect trial.finding(1).groups.size == 2
@@ -277,7 +277,7 @@ test "a panelist can't tell anyone else's group" {
       () => trial.lead.post_call(Server.panel.move(trial.id, moved, patients)),
     )
 
-    trial.rate(1, [0, 8, 8, 8, 2, 2, 2])
+    trial.rate(1, [skip, 8, 8, 8, 2, 2, 2])
     trial.next_round()
     trial.answer(1, 1, 6)
     read_history(trial, 1)
@@ -341,7 +341,7 @@ test "when a group gave too few ratings, nobody can tell which group an abstenti
       () => post_abstention(trial, 4, 0),
     )
 
-    trial.rate(1, [0, 8, 8, 8, 0, 2])
+    trial.rate(1, [skip, 8, 8, 8, skip, 2])
     trial.close_round()
     expect trial.finding(1).too_few == ["Patients"]
     read_history(trial, 1)

@@ -3,7 +3,7 @@ import test_tabs { css }
 import server/scenarios
 import ../share/response { rated }
 import ./answers
-import ./helpers { open_trial }
+import ./helpers { open_trial, skip }
 import ./main { play }
 import ./panel
 import ./report
@@ -15,8 +15,8 @@ with scenarios
 test "the lead sees how far the panel has got, and closes the round" with test_tabs {
   play(() => {
     trial = open_trial(["Walk.", "Swim."], panel_size: 6)
-    trial.rate(1, [8, 8, 8, 0, 0, 8])
-    trial.rate(2, [2, 0, 0, 0, 0, 2])
+    trial.rate(1, [8, 8, 8, skip, skip, 8])
+    trial.rate(2, [2, skip, skip, skip, skip, 2])
     trial.leave([5])
     tab = trial.lead_tab()
     expect tab.is_visible("1 of 5 have finished round 1")
@@ -39,7 +39,7 @@ test "the next round asks only what's unsettled, under its old number" {
     trial.rate(1, [7, 8, 9])
     trial.rate(2, [7, 8, 6])
     trial.rate(3, [1, 2, 3])
-    trial.rate(4, [9, 9, 0])
+    trial.rate(4, [9, 9, skip])
     trial.next_round()
     entries = trial.panel[0].send(Server.answers.sheet(trial.id)).entries
     expect entries.map(entry => (entry.number, entry.mine is none)) == [(2, true), (4, true)]

@@ -2,7 +2,7 @@
 import test_tabs { css }
 import server/scenarios
 import ../share/consensus { Verdict }
-import ./helpers { Trial, grouped_trial }
+import ./helpers { Trial, grouped_trial, skip }
 import ./main { play }
 import ./results { Finding, Flag }
 import ./rounds
@@ -169,7 +169,7 @@ test "a result with too few ratings names the group, and only shows the whole pa
 test "every group that gave too few ratings is named, even if nobody rated it" with test_tabs {
   play(() => {
     trial = grouped_trial(["Walk."], 3, 3)
-    if each(false, true) { trial.rate(1, [9, 9, 0, 1, 1]) }
+    if each(false, true) { trial.rate(1, [9, 9, skip, 1, 1]) }
     trial.close_round()
     expect trial.lead_tab("/results/1").texts(css(".verdict"))
       == ["Still open Too few ratings from Clinicians and Patients"]

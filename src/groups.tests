@@ -4,7 +4,7 @@ import server/scenarios { becomes_true, checkpoint, wait }
 import ../share/consensus { Tally }
 import ./account_helpers { signed_in }
 import ./helpers {
-  Trial, clinicians, draft_trial, grouped_draft, grouped_trial, has_left, named, patients,
+  Trial, clinicians, draft_trial, grouped_draft, grouped_trial, has_left, named, patients, skip,
 }
 import ./main { play }
 import ./panel
@@ -205,7 +205,7 @@ test "someone can be moved until they answer, and not by leaving and coming back
     if is_gone { trial.put_back("p5") }
     trial.lead.send(Server.panel.invite(trial.id, lines, patients))
     expect own_groups(trial)[ann..] == ["Patients", "Clinicians"]
-    trial.rate(1, [8, 8, 0, 5, 5])
+    trial.rate(1, [8, 8, skip, 5, 5])
     trial.close_round()
     expect trial.finding(1).groups.map(group => group.tally)
       == [Tally { agree: 3 }, Tally { disagree: 1, unsure: 2 }]

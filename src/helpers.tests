@@ -159,13 +159,22 @@ pub fn Trial.answer(self, panelist: Int, number: Int, rating: Rating, reason: Re
   @respond(panelist, number, rated(rating, reason))
 }
 
-pub const abstain = -1
+// What a panelist does about a statement in one round: a rating from 1 to 9, `skip` or `abstain`.
+// It's a number so that a whole panel's can be written as [8, 8, skip, abstain].
+pub type Turn = Int where -1 <= it <= 9
 
-// Has the panelists rate a statement in turn, or `abstain`. One whose rating is 0 gives no answer.
-pub fn Trial.rate(self, number: Int, ratings: [Int]) {
-  for panelist, given in ratings {
-    if given == abstain { @respond(panelist, number, abstention) }
-    if Rating.of(given) is some(rating) { @answer(panelist, number, rating) }
+pub const skip: Turn = 0
+pub const abstain: Turn = -1
+
+// What's saved for a turn, which is nothing if it's skipped.
+pub fn response_for(turn: Turn, reason: Str = "Because.") -> Response? {
+  if turn == abstain { abstention } else { rated(try Rating.of(turn), reason) }
+}
+
+// Has the panelists take these turns, in the panel's order. Any who come after them skip it.
+pub fn Trial.rate(self, number: Int, turns: [Turn]) {
+  for panelist, turn in turns {
+    if response_for(turn) is some(given) { @respond(panelist, number, given) }
   }
 }
 

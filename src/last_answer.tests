@@ -3,7 +3,7 @@ import test_tabs { BrowserTab, css }
 import server/scenarios
 import ../share/consensus { Rating }
 import ../share/response { Response, abstention, rated }
-import ./helpers { Trial, draft_trial, open_trial, seated }
+import ./helpers { Trial, Turn, abstain, draft_trial, open_trial, response_for, seated, skip }
 import ./main { play }
 import ./statements { Wording }
 
@@ -14,7 +14,7 @@ const repeat = "Use my last answer"
 // Ed and Flo dissent in round 1 and skip round 2, which asks `wording`. Round 3 asks that again.
 fn asked_again(wording: Wording) -> Trial {
   trial = open_trial(["Walk."], panel_size: 5)
-  trial.rate(1, [8, 8, 8, 0, 1])
+  trial.rate(1, [8, 8, 8, skip, 1])
   trial.answer(3, 1, 1, "Too costly")
   trial.close_round()
   trial.reword(1, wording)
@@ -59,12 +59,10 @@ test "someone who has just joined has no last answer" with test_tabs {
   })
 }
 
-type Turn = skips | abstains | rates
-
 data PlannedRound { wording: Wording, turn: Turn }
 data Given { round: Int, wording: Wording, response: Response }
 
-fn any_turn() -> Turn { each(Turn.skips, Turn.abstains, Turn.rates) }
+fn any_turn(rating: Rating) -> Turn { each(skip, abstain, Turn(rating)) }
 fn any_wording() -> Wording { each(Wording("Walk."), "Run.") }
 
 // `latest` is the last answer that the panelist gave before `round`, which asks `wording`.
@@ -100,10 +98,10 @@ test "whichever rounds someone missed, and however it was reworded, they see the
   set_time_limit(2m)
   play(() => {
     plan = [
-      PlannedRound { wording: "Walk.", turn: any_turn() },
-      PlannedRound { wording: any_wording(), turn: any_turn() },
-      PlannedRound { wording: any_wording(), turn: :skips },
-      PlannedRound { wording: "Walk.", turn: :skips },
+      PlannedRound { wording: "Walk.", turn: any_turn(1) },
+      PlannedRound { wording: any_wording(), turn: any_turn(2) },
+      PlannedRound { wording: any_wording(), turn: skip },
+      PlannedRound { wording: "Walk.", turn: skip },
     ]
 
     trial = draft_trial(["Walk."])
@@ -114,13 +112,7 @@ test "whichever rounds someone missed, and however it was reworded, they see the
       trial.open_round()
       check_screen(trial.panelist_tab(0, "/rate/1"), round, wording, latest)
       trial.answer(1, 1, 9, "Someone else's.")
-      if planned.turn is not :skips {
-        response = if planned.turn is :rates {
-          rated(Rating(round), "Reason {round}.")
-        } else {
-          abstention
-        }
-
+      if response_for(planned.turn, reason: "Reason {round}.") is some(response) {
         trial.respond(0, 1, response)
         latest = Given { round, wording, response }
       }

@@ -8,7 +8,7 @@ import ../share/consensus { Tally }
 import ../share/response { Response, abstention, rated }
 import ./answers
 import ./closing
-import ./helpers { Trial, draft_trial, fill_in, grouped_trial, open_trial, patients }
+import ./helpers { Trial, draft_trial, fill_in, grouped_trial, open_trial, patients, skip }
 import ./main { play }
 import ./panel
 import ./results
@@ -60,7 +60,7 @@ test "if abstentions race a Close, each counts in place of its giver's rating or
 test "if a first answer races a move and an invitation, it counts in the group that its giver keeps" {
   play(() => {
     trial = grouped_trial(["Walk."], 4, 3)
-    trial.rate(1, [0, 5, 5, 5, 2, 2, 2])
+    trial.rate(1, [skip, 5, 5, 5, 2, 2, 2])
     saving = agreeing(trial)
     moves = [
       Server.panel.move(trial.id, trial.seat_id("p0"), patients),

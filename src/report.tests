@@ -1,6 +1,6 @@
 import test_tabs { css }
 import server/scenarios { anonymous }
-import ./helpers { download, grouped_draft, open_trial }
+import ./helpers { download, grouped_draft, open_trial, skip }
 import ./main { play }
 import ./sample_trials {
   split_trial, trial_with_both_flags, trial_with_both_kinds_of_dropout, trial_with_dropouts,
@@ -70,7 +70,7 @@ test "a late statement's line keeps to its first round, and dropouts of both kin
     is_back = each(false, true)
     if is_back { trial.put_back("ed") }
 
-    trial.rate(2, [8, 8, 8, if is_back { 8 } else { 0 }])
+    trial.rate(2, [8, 8, 8, if is_back { 8 } else { skip }])
     trial.close_round()
 
     tab = trial.lead_tab()
@@ -123,8 +123,8 @@ test "a warning that follows a rewording is in the lead's list, her figures and 
 test "someone counts as a dropout in every round until they come back" {
   play(() => {
     trial = open_trial(["Walk."], panel_size: 4)
-    for ratings in [[5, 5, 5, 0], [5, 0, 0, 0], [5, 0, 5, 5]] {
-      trial.rate(1, ratings)
+    for turns in [[5, 5, 5, skip], [5, skip, skip, skip], [5, skip, 5, 5]] {
+      trial.rate(1, turns)
       trial.next_round()
     }
 

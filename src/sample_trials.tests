@@ -1,5 +1,5 @@
 // Studies that have been played to a result, which several files' tests look at.
-import ./helpers { Trial, grouped_draft, grouped_trial, open_trial }
+import ./helpers { Trial, grouped_draft, grouped_trial, open_trial, skip }
 import ./statements
 
 // In round 1, "Fast." is rejected and "Nap." accepted. In round 2 Ed and Flo are gone. They had
@@ -80,7 +80,7 @@ pub fn trial_with_both_kinds_of_dropout() -> Trial {
   trial.close_round()
   trial.leave([3, 4])
   trial.open_round()
-  trial.rate(1, [8, 8, 8, 0, 0, 8, 8, 8])
+  trial.rate(1, [8, 8, 8, skip, skip, 8, 8, 8])
   trial.close_round()
   trial
 }

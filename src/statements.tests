@@ -3,7 +3,7 @@ import server/scenarios { TestClient }
 import ../share/response { rated }
 import ./account_helpers { signed_in }
 import ./answers
-import ./helpers { draft_trial, new_study, open_trial }
+import ./helpers { draft_trial, new_study, open_trial, skip }
 import ./main { play }
 import ./results
 import ./sample_trials { trial_with_dropouts }
@@ -130,7 +130,7 @@ test "a rating of the old wording isn't pooled, whichever round it claims to be 
     change = Edit.of(none, some(rated(9, "Yes.")))
     expect trial.panel[3].send(Server.answers.save(trial.id, question, change)) fails e
       and e.message.contains("has been reworded")
-    trial.rate(1, [0, 0, 8])
+    trial.rate(1, [skip, skip, 8])
     trial.close_round()
     expect trial.finding(1).tally == consensus.Tally { agree: 1 }
       and trial.finding(1).verdict is :open

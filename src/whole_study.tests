@@ -2,23 +2,17 @@
 // model that's written from the brief.
 import server/scenarios
 import ../share/consensus { Verdict, Warning }
-import ./helpers { abstain, grouped_trial, open_trial }
+import ./helpers { Turn, abstain, grouped_trial, open_trial, skip }
 import ./main { play }
 import ./results { Finding, Flag }
 import ./statements { Wording }
 
-type Choice = skips | abstains | disagrees | is_unsure | agrees | agrees_strongly
+// Most of these ratings are at the edge of a side, and a third of the turns give none.
+const drawn_turns: List<Turn> = [skip, abstain, 3, 6, 7, 9]
 
-table rating_for(choice: Choice) -> Int {
-  :skips           => 0
-  :abstains        => abstain
-  :disagrees       => 3
-  :is_unsure       => 6
-  :agrees          => 7
-  :agrees_strongly => 9
-}
+type DrawnTurn = Turn where drawn_turns.has(it)
 
-data PlannedRound { is_second_wording: Bool, choices: [Choice; 6] }
+data PlannedRound { is_second_wording: Bool, turns: [DrawnTurn; 6] }
 
 fn ratings_among(answers: [Int]) -> List<Int> { answers.filter(rating => rating > 0) }
 
@@ -48,7 +42,7 @@ test "every round's verdict and warning match the model's" (plan: [PlannedRound;
     trial = open_trial(["Walk."], panel_size: 6)
     var last = Map<Int, (Wording, Int)>(), wording: Wording = "Walk."
     for planned in plan {
-      ratings = planned.choices.map(rating_for)
+      ratings = planned.turns
       trial.rate(1, ratings)
       trial.close_round()
       for panelist, rating in ratings {
@@ -82,18 +76,18 @@ test "every round's verdict and warning match the model's" (plan: [PlannedRound;
 // else two groups would seldom agree.
 type Mood = most_agree | most_disagree | one_wavers | too_few
 
-data GroupPlan { mood: Mood, others: [Choice; 2] }
+data GroupPlan { mood: Mood, others: [DrawnTurn; 2] }
 data GroupedRound { is_second_wording: Bool, groups: [GroupPlan; 2] }
 
-fn planned_ratings(plan: GroupPlan) -> List<Int> {
-  steady: List<Int> = match plan.mood {
+fn planned_ratings(plan: GroupPlan) -> List<Turn> {
+  steady: List<Turn> = match plan.mood {
     :most_agree => [7, 8, 9]
     :most_disagree => [1, 2, 3]
     :one_wavers => [8, 8, 4]
-    :too_few => [0, 0, 8]
+    :too_few => [skip, skip, 8]
   }
 
-  steady + plan.others.map(rating_for)
+  steady + plan.others
 }
 
 // `given` is the ratings among this round's `answers`, and `last` is `model_warning`'s `latest`.
@@ -177,11 +171,11 @@ test "with groups, every round's result matches the model's" (plan: [GroupedRoun
 // against it in round 1, and in round 2 the rest agree.
 test "whichever dissenters drop out, the flag matches the model's" with scenarios {
   play(() => {
-    (mood, dissent) = each((Mood.most_agree, Choice.disagrees), (Mood.most_disagree, Choice.agrees))
-    assent = if mood is :most_agree { Choice.agrees } else { Choice.disagrees }
+    (mood, dissent) = each((Mood.most_agree, 3), (Mood.most_disagree, 7))
+    assent = if mood is :most_agree { 7 } else { 3 }
     split = GroupPlan { mood, others: [dissent, dissent] }
-    clinicians = GroupPlan { mood, others: [:skips, each(Choice.skips, assent)] }
-    patients = GroupPlan { mood, others: [:skips, each(Choice.skips, assent)] }
+    clinicians = GroupPlan { mood, others: [skip, each(skip, assent)] }
+    patients = GroupPlan { mood, others: [skip, each(skip, assent)] }
     play_grouped([
       GroupedRound { is_second_wording: each(false, true), groups: [split, split] },
       GroupedRound { is_second_wording: false, groups: [clinicians, patients] },
@@ -189,15 +183,15 @@ test "whichever dissenters drop out, the flag matches the model's" with scenario
   })
 }
 
-fn gone() -> Choice { each(Choice.skips, Choice.abstains) }
+fn gone() -> DrawnTurn { each(skip, abstain) }
 
 // Two patients dissent in round 1, and round 2 stays open. Each then abstains or gives no answer.
 test "whenever dissenters abstain, the flag matches the model's" with scenarios {
   play(() => {
-    steady = GroupPlan { mood: :most_agree, others: [:skips, :skips] }
+    steady = GroupPlan { mood: :most_agree, others: [skip, skip] }
     patients = [
-      GroupPlan { mood: :most_agree, others: [:disagrees, :disagrees] },
-      GroupPlan { mood: :one_wavers, others: [:abstains, each(Choice.skips, Choice.abstains)] },
+      GroupPlan { mood: :most_agree, others: [3, 3] },
+      GroupPlan { mood: :one_wavers, others: [abstain, gone()] },
       GroupPlan { mood: :most_agree, others: [gone(), gone()] },
     ]
 
