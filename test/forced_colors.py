@@ -9,7 +9,7 @@ import shutil
 import subprocess
 import tempfile
 
-from largest_study import PORT, answer_all, close_round, open_round, running_server, seat, signed_in, wait_for
+from harness import PORT, answer_all, close_round, open_round, running_server, seat, signed_in, wait_for
 
 CHROMIUM = shutil.which("chromium") or shutil.which("chromium-browser")
 
