@@ -56,6 +56,26 @@ test "an answer that arrives late doesn't replace a newer one" {
   })
 }
 
+test "a settled statement can't be rated, and none can between rounds" with test_tabs {
+  play(() => {
+    trial = open_trial(["Walk.", "Swim."])
+    trial.rate(1, [8, 8, 8])
+    trial.rate(2, [8, 5, 2])
+    question = Question { ..trial.entry(0, 1).question, round: 2 }
+    trial.next_round()
+    expect trial.finding(1).verdict is :accepted and trial.finding(2).verdict is :open
+
+    not_asked = "That statement isn't part of this round."
+    expect trial.panelist_tab(0, "/rate/1").is_visible(not_asked)
+    saving = Server.answers.save(trial.id, question, Edit.of(none, some(rated(9, "Yes."))))
+    expect trial.panel[0].send(saving) fails e and e.message == not_asked
+
+    trial.close_round()
+    expect trial.panelist_tab(0, "/rate/2")
+      .is_visible("No round is open, so there's nothing to rate for now.")
+  })
+}
+
 test "neither the lead nor someone who has been removed can answer" {
   play(() => {
     trial = open_trial(["Walk."])

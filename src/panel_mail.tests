@@ -1,10 +1,10 @@
 import calls { Seen }
-import test_tabs
+import test_tabs { css }
 import time
 import server/scenarios { Checkpoint, checkpoint, last_as_reply, set_peer, wait }
 import ./account_helpers { joined, last_mail, mail_counts }
 import ./closing
-import ./helpers { draft_trial, open_trial }
+import ./helpers { draft_trial, open_trial, seated }
 import ./main { play }
 import ./panel
 import ./rounds
@@ -26,6 +26,20 @@ test "opening a round mails each panelist its date, its note and a link" {
       "Thanks!",
       "https://app.example/studies/{trial.id}",
     ]
+  })
+}
+
+test "only someone who has no password is told to choose one first" {
+  play(() => {
+    trial = draft_trial(["Walk."], panel_size: 2)
+    trial.lead.send(Server.panel.invite(trial.id, "di@example.com"))
+    wait(1m)
+    since = checkpoint()
+    trial.open_round()
+    expect mail_counts(since, ["bo", "cy", "di"]) == [1, 1, 1]
+    hint = "First choose a password, with the link in our other email."
+    expect ["bo", "cy", "di"].map(name => last_mail(since, name).contains(hint))
+      == [false, false, true]
   })
 }
 
@@ -61,6 +75,29 @@ test "a reminder goes to those who haven't finished, at most once a day" with te
       and e.message.contains("24 hours")
     wait(1h)
     expect trial.lead.send(Server.closing.remind(trial.id, 1)) == 2
+  })
+}
+
+test "once everyone has finished there's no reminder, and asking for one doesn't use up the day's"
+    with test_tabs {
+  play(() => {
+    trial = open_trial(["Walk.", "Swim."])
+    for number in [1, 2] { trial.rate(number, [8, 5, 2]) }
+    wait(1m)
+    (since, tab) = (checkpoint(), trial.lead_tab())
+    expect tab.is_visible("3 of 3 have finished round 1") and not tab.is_visible("Send a reminder")
+    tab.click("Close round 1")
+    expect tab.has_text(css("dialog"), "Everyone has finished.")
+
+    reminding = Server.closing.remind(trial.id, 1)
+    expect trial.lead.send(reminding) fails e and e.message == "Everyone has finished."
+    expect mail_counts(since, ["bo", "cy", "di"]) == [0, 0, 0]
+
+    _ = seated(trial.lead, trial.id, "ed")
+    wait(1m)
+    since_seated = checkpoint()
+    expect trial.lead.send(reminding) == 1
+    expect mail_counts(since_seated, ["bo", "cy", "di", "ed"]) == [0, 0, 0, 1]
   })
 }
 

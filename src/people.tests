@@ -2,13 +2,16 @@ import test_tabs { open_tab }
 import server/scenarios { TestClient, anonymous, checkpoint, start }
 import ./account
 import ./account_helpers { id_of, invited, mailed_code, signed_in }
-import ./helpers { draft_trial, open_trial }
+import ./closing
+import ./helpers { Trial, draft_trial, new_study, open_trial, seated }
 import ./main { play }
 import ./panel
 import ./people
 import ./reset
 import ./results
+import ./statements
 import ./studies
+import ../share/consensus { Tally }
 
 test "an admin invites someone as a researcher, demotes them, and disables them"
     with scenarios, test_tabs {
@@ -48,6 +51,33 @@ test "an admin can disable another, even the first, but not themselves" with sce
     ann.send(Server.people.set_disabled(id_of(ann, "admin"), true))
     expect first.send(Server.people.list()) fails e and e.kind is :signed_out
     expect ann.send(Server.people.set_disabled(ann_id, true)) fails e and e.kind is :forbidden
+  })
+}
+
+test "a demoted lead can't invite anyone, and a disabled one's round waits for her" with scenarios {
+  play(() => {
+    (admin, (lead, lead_id)) = (signed_in("admin"), invited("rae", :researcher))
+    id = new_study(lead)
+    lead.send(Server.statements.add(id, "Walk."))
+    panel = ["bo", "cy", "di", "ed"].map(name => seated(lead, id, name))
+    var trial = Trial { id, lead, panel }
+    trial.open_round()
+    trial.leave([3])
+
+    admin.send(Server.people.set_role(lead_id, :member))
+    expect lead.send(Server.panel.invite(id, "zed@example.com")) fails e and e.kind is :forbidden
+    expect trial.put_back("ed") fails e and e.kind is :forbidden
+    trial.next_round()
+
+    admin.send(Server.people.set_disabled(lead_id, true))
+    trial.answer(0, 1, 8)
+    expect trial.close_round() fails e and e.kind is :signed_out
+    expect admin.send(Server.closing.close(id, 2)) fails e and e.kind is :not_found
+
+    admin.send(Server.people.set_disabled(lead_id, false))
+    trial.lead = signed_in("rae")
+    trial.close_round()
+    expect trial.finding(1).round == 2 and trial.finding(1).tally == Tally { agree: 1 }
   })
 }
 

@@ -3,7 +3,7 @@ import server/scenarios { becomes_true }
 import ../share/response { rated }
 import ./helpers { open_trial }
 import ./main { play }
-import ./sample_trials { trial_with_both_flags, trial_with_dropouts }
+import ./sample_trials { trial_with_both_flags, trial_with_dropouts, trial_with_flagged_rejection }
 
 with scenarios
 
@@ -83,6 +83,17 @@ test "the results give each statement's latest verdict, and flag the one that dr
   })
 }
 
+test "a rejection is flagged too, if those who were for it drop out" with test_tabs {
+  play(() => {
+    tab = trial_with_flagged_rejection().panelist_tab(0, "/results/1")
+    expect tab.texts(css(".verdict")) == ["Rejected Flagged: dropouts", "Still open"]
+    expect tab.has_text(
+      css(".dropout-warning"),
+      "With their last ratings, 3 of 5 (60%) would disagree",
+    )
+  })
+}
+
 test "the badges, the totals and the filter tell the two flags apart" with test_tabs {
   play(() => {
     tab = trial_with_both_flags().panelist_tab(0)
@@ -129,6 +140,23 @@ test "a warning counts dropouts from both this wording and an earlier one" with 
     tab = trial.lead_tab("/results/1")
     expect tab.has_text(css(".dropout-warning"), "1 panelist last rated another wording")
     expect tab.has_text(css(".dropout-warning"), "as few as 4 of 6 (66.6%) might agree")
+  })
+}
+
+test "a statement's history leads to the next and the previous, where there is one" with test_tabs {
+  play(() => {
+    trial = open_trial(["Walk.", "Swim."])
+    trial.close_round()
+    tab = trial.panelist_tab(0, "/results/1")
+    expect tab.texts(css(".history > .row .eyebrow")) == ["Statement 1 of 2"]
+    expect tab.is_visible("Next") and not tab.is_visible("Previous")
+
+    tab.click("Next")
+    expect tab.texts(css("h2.wording")) == ["Swim."]
+    expect tab.is_visible("Previous") and not tab.is_visible("Next")
+    tab.click("Previous")
+    expect tab.address() == "/studies/{trial.id}/results/1"
+    expect tab.texts(css("h2.wording")) == ["Walk."]
   })
 }
 

@@ -80,3 +80,17 @@ test "the lead's date and note reach the panel" with test_tabs {
     expect panelist.is_visible("Think of winter too.")
   })
 }
+
+test "a draft can't finish, and there's no report until round 1 has closed" with test_tabs {
+  play(() => {
+    trial = draft_trial(["Walk."])
+    no_report = "There will be a report when the first round has closed."
+    expect trial.finish() fails e and e.message == "A study can't finish before its first round."
+    expect trial.lead_tab("/report").is_visible(no_report)
+    trial.open_round()
+    expect trial.lead_tab("/report").is_visible(no_report)
+    trial.close_round()
+    tab = trial.lead_tab("/report")
+    expect tab.is_visible("Still open (1)") and not tab.is_visible(no_report)
+  })
+}

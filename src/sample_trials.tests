@@ -32,6 +32,16 @@ pub fn trial_with_both_flags() -> Trial {
   trial
 }
 
+// "Walk." is rejected in round 2, which the two who were for it skip.
+pub fn trial_with_flagged_rejection() -> Trial {
+  trial = open_trial(["Walk."], panel_size: 5)
+  trial.rate(1, [2, 2, 2, 9, 9])
+  trial.next_round()
+  trial.rate(1, [2, 2, 2, skip, skip])
+  trial.close_round()
+  trial
+}
+
 // ## Groups
 
 // Nine clinicians are for it, and all three patients are against.

@@ -6,7 +6,7 @@ import ./answers
 import ./helpers { draft_trial, new_study, open_trial, skip }
 import ./main { play }
 import ./results
-import ./sample_trials { trial_with_dropouts }
+import ./sample_trials { trial_with_dropouts, trial_with_flagged_rejection }
 import ../share/consensus
 
 with scenarios
@@ -228,6 +228,25 @@ test "a flagged statement can be asked again, and its flag goes when the dropout
     expect trial.finding(1).verdict is :accepted and trial.finding(1).flag is none
     expect trial.lead.send(Server.rounds.next(trial.id)).agenda.items
       == [rounds.AgendaItem { id: trial.statement(2).id, wording: "Swim." }]
+  })
+}
+
+test "unticking “Ask again” takes a statement out of the next round, and keeps its flag"
+    with test_tabs {
+  play(() => {
+    tab = trial_with_flagged_rejection().lead_tab("/statements")
+    tab.click("Ask statement 1 again")
+    tab.click("Overview")
+    expect tab.is_visible("Next: round 3")
+
+    tab.click("Statements")
+    expect tab.is_checked("Ask statement 1 again")
+    tab.click("Ask statement 1 again")
+    tab.click("Overview")
+    expect tab.is_visible("There's no round 3 to open")
+    expect tab.is_visible("No statement is waiting to be rated.")
+    tab.click("Results")
+    expect tab.texts(css(".results .verdict")) == ["Rejected Flagged: dropouts"]
   })
 }
 
