@@ -10,6 +10,7 @@ import ../share/response { Response }
 import ./answers { Opinion, Question }
 import ./closing
 import ./counting { Vote, is_dropouts_last, opinions_in, ratings_in, votes_from }
+import ./list_lemmas { permutation_filter_map }
 import ./report
 import ./results
 import ./rounds

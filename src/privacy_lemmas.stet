@@ -57,22 +57,6 @@ proof fn same_opinions_in(
   )
 }
 
-proof fn permutation_filter_map<U: Exact>(first: [Vote], second: [Vote], f: fn(Vote) -> U?) {
-  require is_permutation(first, second)
-  claim is_permutation(first.filter_map(f), second.filter_map(f))
-
-  prove every item in first.filter_map(f) + second.filter_map(f) {
-    first.filter_map(f).count_of(item) == second.filter_map(f).count_of(item)
-  } by {
-    count_after_filter_map(first, f, item)
-    count_after_filter_map(second, f, item)
-  }
-}
-
-proof fn count_after_filter_map<U: Exact>(votes: [Vote], f: fn(Vote) -> U?, item: U) {
-  claim votes.filter_map(f).count_of(item) == votes.count(vote => identical(f(vote), some(item)))
-}
-
 proof fn renaming_keeps_opinions(votes: [Vote], round: Int, wording: Str, bo: Text, cy: Text) {
   claim identical(
     opinions_in(votes.map(vote => exchanged(vote, bo, cy)), round, wording),

@@ -1,4 +1,7 @@
 // What closed rounds found. The lead and the panel see the same, apart from their own answers.
+part results_proofs
+part results_specs
+
 import server/backend { User }
 import ../share/consensus { Criteria, Dropouts, Rating, Tally, Verdict, Warning, all_ratings }
 import ../share/response { Choice, Response }
@@ -79,227 +82,6 @@ fn flag(criteria: Criteria, outcome: Outcome) -> Flag? {
   if criteria.groups.is_empty() { return Flag { warning, dropouts: outcome.dropouts } }
   raising = outcome.groups.filter(group => group.warning(criteria) == warning)
   Flag { warning, dropouts: none, groups: raising.map(group => group.name) }
-}
-
-spec fn is_judgment_of(finding: Finding, criteria: Criteria, outcome: Outcome) -> Bool {
-  finding.tally.disagree == outcome.opinions.count(opinion => opinion.rating <= 3)
-    and finding.tally.unsure == outcome.opinions.count(opinion => 4 <= opinion.rating <= 6)
-    and finding.tally.agree == outcome.opinions.count(opinion => opinion.rating >= 7)
-    and finding.too_few == outcome.too_few
-    and finding.abstained == outcome.abstained
-    and finding.groups.size == outcome.groups.size
-    and (every i, group in finding.groups {
-      is_group_judgment_of(group, criteria, outcome.groups[i])
-    })
-    and if criteria.groups.is_empty() {
-      is_judged_as_one(finding, criteria, outcome)
-    } else {
-      is_judged_by_groups(finding, criteria, outcome)
-    }
-}
-
-spec fn is_judged_as_one(finding: Finding, criteria: Criteria, outcome: Outcome) -> Bool {
-  finding.verdict == criteria.verdict(finding.tally)
-    and finding.flag?.warning == criteria.warning(finding.tally, outcome.dropouts)
-    and (finding.flag is none or finding.flag?.dropouts == outcome.dropouts)
-}
-
-spec fn is_judged_by_groups(finding: Finding, criteria: Criteria, outcome: Outcome) -> Bool {
-  is_undone = any group in outcome.groups { group.is_undone_by_dropouts(criteria) }
-  (finding.verdict is :accepted) == outcome.all_groups_reach(criteria, :accepted)
-    and (finding.verdict is :rejected) == outcome.all_groups_reach(criteria, :rejected)
-    and (finding.flag?.warning == :dropouts) == (finding.verdict is not :open and is_undone)
-    and finding.flag?.dropouts is none
-}
-
-spec fn is_group_judgment_of(found: GroupFinding, criteria: Criteria, group: GroupOutcome) -> Bool {
-  found.name == group.name
-    and is_tally_of(found.tally, group.ratings)
-    and found.verdict == criteria.verdict(found.tally)
-}
-
-// The finding judges the outcome that its round saved, by the study's own criteria.
-spec fn is_on_record(db: State, id: Str, statement_id: Str, finding: Finding) -> Bool {
-  opaque
-
-  db.studies.row(id) is some(study)
-    and db.outcomes.row((id, statement_id, finding.round)) is some(outcome)
-    and db.questions.row((id, statement_id, finding.round)) == finding.wording
-    and is_judgment_of(finding, study.criteria, outcome)
-}
-
-// The brief's promise, from the saved answers to the verdict and the flag that are sent, in a study
-// without groups. The first `require` is what rules.stet proves of every outcome as it's saved.
-pub proof fn flags_follow_the_answers(
-  db: State,
-  criteria: Criteria,
-  question: QuestionKey,
-  outcome: Outcome,
-  finding: Finding,
-) {
-  require db.follows_from_answers(question, outcome)
-  require db.questions.row(question) == finding.wording
-  require is_judgment_of(finding, criteria, outcome) and criteria.groups.is_empty()
-
-  spec votes = db.saved_votes(question.0, question.1)
-  spec given = counting.opinions_in(votes, question.2, finding.wording)
-  spec ratings = given.map(opinion => opinion.rating)
-  spec restored = counting.dropouts_last_votes(votes, question.2)
-    .filter(vote => vote.wording == finding.wording)
-    .filter_map(vote => vote.opinion?.rating)
-
-  claim finding.verdict == verdict_from(criteria, ratings)
-  claim (finding.flag?.warning == :dropouts)
-    == (finding.verdict != :open and verdict_from(criteria, ratings + restored) != finding.verdict)
-
-  prove is_permutation(outcome.opinions, given)
-  prove is_tally_of(finding.tally, outcome.opinions.map(opinion => opinion.rating))
-  prove is_tally_of(finding.tally, ratings)
-  prove is_tally_of(outcome.dropouts.last_ratings, restored)
-}
-
-// The same for a study that has groups. No group can be outvoted, or lose its dissenters unnoticed.
-pub proof fn every_group_has_its_say(
-  db: State,
-  criteria: Criteria,
-  question: QuestionKey,
-  outcome: Outcome,
-  finding: Finding,
-) {
-  require db.follows_from_answers(question, outcome)
-  require db.questions.row(question) == finding.wording
-  require db.studies.row(question.0) is some(study) and identical(study.criteria, criteria)
-  require is_judgment_of(finding, criteria, outcome) and not criteria.groups.is_empty()
-
-  spec (votes, round, wording) =
-    (db.saved_votes(question.0, question.1), question.2, finding.wording)
-  claim (finding.verdict is :accepted) == every group in criteria.groups {
-    verdict_of(criteria, votes_from(votes, group), round, wording) is :accepted
-  }
-
-  claim (finding.verdict is :rejected) == every group in criteria.groups {
-    verdict_of(criteria, votes_from(votes, group), round, wording) is :rejected
-  }
-
-  claim (finding.flag?.warning == :dropouts)
-    == (finding.verdict != :open and any group in criteria.groups {
-      verdict_if_restored(criteria, votes_from(votes, group), round, wording) != finding.verdict
-    })
-
-  groups_follow_votes(outcome, criteria, votes, round, wording)
-}
-
-// With groups or without, every answer is in the tally or among the abstentions, and none in both.
-pub proof fn abstentions_are_not_ratings(
-  db: State,
-  criteria: Criteria,
-  question: QuestionKey,
-  outcome: Outcome,
-  finding: Finding,
-) {
-  require db.follows_from_answers(question, outcome)
-  require db.questions.row(question) == finding.wording
-  require is_judgment_of(finding, criteria, outcome)
-
-  spec (votes, round, wording) =
-    (db.saved_votes(question.0, question.1), question.2, finding.wording)
-  spec given = votes.filter(vote => vote.round == round and vote.wording == wording)
-  claim finding.abstained == given.count(vote => vote.opinion is none)
-  claim finding.tally.total() + finding.abstained == given.size
-
-  counting.each_answer_counts_once(votes, round, wording)
-  tally_has_every_opinion(outcome.opinions)
-  prove outcome.opinions.size == counting.opinions_in(votes, round, wording).size
-}
-
-proof fn tally_has_every_opinion(opinions: [Opinion]) {
-  claim opinions.size
-    == opinions.count(opinion => opinion.rating <= 3)
-      + opinions.count(opinion => 4 <= opinion.rating <= 6)
-      + opinions.count(opinion => opinion.rating >= 7)
-}
-
-proof fn groups_follow_votes(
-  outcome: Outcome,
-  criteria: Criteria,
-  votes: [Vote],
-  round: Int,
-  wording: Str,
-) {
-  require counting.has_the_groups(outcome, votes, round, wording, criteria)
-  claim outcome.groups.size == criteria.groups.size
-    or (outcome.groups.is_empty() and any group in criteria.groups {
-      verdict_of(criteria, votes_from(votes, group), round, wording) is :open
-    })
-
-  claim every i, counted in outcome.groups {
-    judges_votes(counted, criteria, votes_from(votes, criteria.groups[i]), round, wording)
-  }
-
-  prove every group in criteria.groups {
-    ratings_in(votes_from(votes, group), round, wording).size >= criteria.quorum
-      or verdict_of(criteria, votes_from(votes, group), round, wording) is :open
-  }
-
-  prove every i, counted in outcome.groups {
-    judges_votes(counted, criteria, votes_from(votes, criteria.groups[i]), round, wording)
-  } by {
-    group_follows_votes(counted, criteria, votes_from(votes, criteria.groups[i]), round, wording)
-  }
-}
-
-proof fn group_follows_votes(
-  counted: GroupOutcome,
-  criteria: Criteria,
-  votes: [Vote],
-  round: Int,
-  wording: Str,
-) {
-  require counting.is_count_of(counted, votes, round, wording)
-  claim judges_votes(counted, criteria, votes, round, wording)
-}
-
-spec fn judges_votes(
-  counted: GroupOutcome,
-  criteria: Criteria,
-  votes: [Vote],
-  round: Int,
-  wording: Str,
-) -> Bool {
-  counted.verdict_with(criteria, Tally {}) == verdict_of(criteria, votes, round, wording)
-    and counted.verdict_with(criteria, counted.dropouts.last_ratings)
-      == verdict_if_restored(criteria, votes, round, wording)
-}
-
-spec fn verdict_of(criteria: Criteria, votes: [Vote], round: Int, wording: Str) -> Verdict {
-  verdict_from(criteria, ratings_in(votes, round, wording))
-}
-
-spec fn verdict_if_restored(
-  criteria: Criteria,
-  votes: [Vote],
-  round: Int,
-  wording: Str,
-) -> Verdict {
-  restored = counting.dropouts_last_votes(votes, round)
-    .filter(vote => vote.wording == wording)
-    .filter_map(vote => vote.opinion?.rating)
-  verdict_from(criteria, ratings_in(votes, round, wording) + restored)
-}
-
-spec fn is_tally_of(tally: Tally, ratings: [Rating]) -> Bool {
-  tally.disagree == ratings.count(rating => rating <= 3)
-    and tally.unsure == ratings.count(rating => 4 <= rating <= 6)
-    and tally.agree == ratings.count(rating => rating >= 7)
-}
-
-spec fn verdict_from(criteria: Criteria, ratings: [Rating]) -> Verdict {
-  consensus.by_the_rule(
-    criteria,
-    ratings.count(rating => rating <= 3),
-    ratings.count(rating => 4 <= rating <= 6),
-    ratings.count(rating => rating >= 7),
-  )
 }
 
 fn spread(ratings: [Rating]) -> List<Int> {
