@@ -12,12 +12,12 @@ pub spec fn has_the_opinions(opinions: [Opinion], votes: [Vote], round: Int, wor
 
 // Each dropout is counted once, by their last rating if it was of this wording.
 pub spec fn has_the_dropouts(dropouts: Dropouts, votes: [Vote], round: Int, wording: Str) -> Bool {
-  last = dropouts_last_votes(votes, round)
-  restored = last.filter(vote => vote.wording == wording).filter_map(vote => vote.opinion?.rating)
+  restored = restored_ratings(votes, round, wording)
   dropouts.last_ratings.disagree == restored.count(rating => rating <= 3)
     and dropouts.last_ratings.unsure == restored.count(rating => 4 <= rating <= 6)
     and dropouts.last_ratings.agree == restored.count(rating => rating >= 7)
-    and dropouts.of_other_wordings == last.count(vote => vote.wording != wording)
+    and dropouts.of_other_wordings
+      == dropouts_last_votes(votes, round).count(vote => vote.wording != wording)
 }
 
 // It names the groups that gave too few ratings. If there are none it has every group's count, in
@@ -67,6 +67,13 @@ pub spec fn ratings_in(votes: [Vote], round: Int, wording: Str) -> [Rating] {
 
 pub spec fn abstentions_in(votes: [Vote], round: Int, wording: Str) -> Int {
   votes.count(vote => vote.round == round and vote.wording == wording and vote.opinion is none)
+}
+
+// The dropouts' last ratings of this wording.
+pub spec fn restored_ratings(votes: [Vote], round: Int, wording: Str) -> [Rating] {
+  dropouts_last_votes(votes, round)
+    .filter(vote => vote.wording == wording)
+    .filter_map(vote => vote.opinion?.rating)
 }
 
 // The last rating of each person who rated before `round`, and gave no rating in it or since.

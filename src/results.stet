@@ -6,7 +6,7 @@ import server/backend { User }
 import ../share/consensus { Criteria, Dropouts, Rating, Tally, Verdict, Warning, all_ratings }
 import ../share/response { Choice, Response }
 import ./access
-import ./counting { Vote, ratings_in, votes_from }
+import ./counting { Vote, ratings_in, restored_ratings, votes_from }
 import ./state { GroupOutcome, Opinion, Outcome, QuestionKey, State, Study }
 
 // How the dropouts rated is only told when it's the reason for a warning. In a study that has

@@ -3,7 +3,7 @@ part of results
 
 // The brief's promise, from the saved answers to the verdict and the flag that are sent, in a study
 // without groups. The first `require` is what rules.stet proves of every outcome as it's saved.
-pub proof fn flags_follow_the_answers(
+pub proof fn flags_follow_the_answers_without_groups(
   db: State,
   criteria: Criteria,
   question: QuestionKey,
@@ -14,21 +14,17 @@ pub proof fn flags_follow_the_answers(
   require db.questions.row(question) == finding.wording
   require is_judgment_of(finding, criteria, outcome) and criteria.groups.is_empty()
 
-  spec votes = db.saved_votes(question.0, question.1)
-  spec given = counting.opinions_in(votes, question.2, finding.wording)
-  spec ratings = given.map(opinion => opinion.rating)
-  spec restored = counting.dropouts_last_votes(votes, question.2)
-    .filter(vote => vote.wording == finding.wording)
-    .filter_map(vote => vote.opinion?.rating)
-
-  claim finding.verdict == verdict_from(criteria, ratings)
+  spec (votes, round, wording) =
+    (db.saved_votes(question.0, question.1), question.2, finding.wording)
+  claim finding.verdict == verdict_of(criteria, votes, round, wording)
   claim (finding.flag?.warning == :dropouts)
-    == (finding.verdict != :open and verdict_from(criteria, ratings + restored) != finding.verdict)
+    == (finding.verdict != :open
+      and verdict_if_restored(criteria, votes, round, wording) != finding.verdict)
 
-  prove is_permutation(outcome.opinions, given)
+  prove is_permutation(outcome.opinions, counting.opinions_in(votes, round, wording))
   prove is_tally_of(finding.tally, outcome.opinions.map(opinion => opinion.rating))
-  prove is_tally_of(finding.tally, ratings)
-  prove is_tally_of(outcome.dropouts.last_ratings, restored)
+  prove is_tally_of(finding.tally, ratings_in(votes, round, wording))
+  prove is_tally_of(outcome.dropouts.last_ratings, restored_ratings(votes, round, wording))
 }
 
 // The same for a study that has groups. No group can be outvoted, or lose its dissenters unnoticed.

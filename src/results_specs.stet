@@ -68,10 +68,10 @@ spec fn verdict_if_restored(
   round: Int,
   wording: Str,
 ) -> Verdict {
-  restored = counting.dropouts_last_votes(votes, round)
-    .filter(vote => vote.wording == wording)
-    .filter_map(vote => vote.opinion?.rating)
-  verdict_from(criteria, ratings_in(votes, round, wording) + restored)
+  verdict_from(
+    criteria,
+    ratings_in(votes, round, wording) + restored_ratings(votes, round, wording),
+  )
 }
 
 spec fn verdict_from(criteria: Criteria, ratings: [Rating]) -> Verdict {
