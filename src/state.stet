@@ -1,5 +1,9 @@
 // What the server saves. Rows are held in memory, and each change is synced to a log on disk before
-// the reply is sent. rules.stet has what every change must keep true.
+// the reply is sent. The code that reads the rows is in the parts below, and rules.stet has what
+// every change must keep true.
+part judging
+part lookalikes
+part lookups
 part outcomes
 part rules
 
@@ -147,83 +151,6 @@ pub data Outcome {
 // One group's part of an outcome. Its ratings are in order, and are kept apart from their reasons.
 pub data GroupOutcome { name: Text, ratings: List<Rating>, dropouts: Dropouts }
 
-pub fn GroupOutcome.verdict(self, criteria: Criteria) -> Verdict {
-  claim result == @verdict_with(criteria, Tally {})
-
-  criteria.verdict(Tally.of(@ratings))
-}
-
-pub fn GroupOutcome.warning(self, criteria: Criteria) -> Warning? {
-  spec apparent = @verdict_with(criteria, Tally {})
-  spec last = @dropouts.last_ratings
-
-  claim (result == :dropouts) == @is_undone_by_dropouts(criteria)
-
-  // With no warning, its agreement would stand however those who last rated another wording rated.
-  claim if result is none and apparent != :open {
-    every returned: Tally {
-      if returned.disagree >= last.disagree
-          and returned.unsure >= last.unsure
-          and returned.agree >= last.agree
-          and returned.total() <= last.total() + @dropouts.of_other_wordings {
-        @verdict_with(criteria, returned) == apparent
-      }
-    }
-  }
-
-  criteria.warning(Tally.of(@ratings), @dropouts)
-}
-
-// The group's verdict by the rule, with these ratings added to its own.
-pub spec fn GroupOutcome.verdict_with(self, criteria: Criteria, added: Tally) -> Verdict {
-  consensus.by_the_rule(
-    criteria,
-    @ratings.count(rating => rating <= 3) + added.disagree,
-    @ratings.count(rating => 4 <= rating <= 6) + added.unsure,
-    @ratings.count(rating => rating >= 7) + added.agree,
-  )
-}
-
-pub spec fn GroupOutcome.is_undone_by_dropouts(self, criteria: Criteria) -> Bool {
-  apparent = @verdict_with(criteria, Tally {})
-  apparent != :open and @verdict_with(criteria, @dropouts.last_ratings) != apparent
-}
-
-pub fn Outcome.verdict(self, criteria: Criteria) -> Verdict {
-  claim if not criteria.groups.is_empty() {
-    (result is :accepted) == @all_groups_reach(criteria, :accepted)
-      and (result is :rejected) == @all_groups_reach(criteria, :rejected)
-  }
-
-  if criteria.groups.is_empty() { return criteria.verdict(@tally()) }
-  consensus.joint_verdict(@groups.map(group => group.verdict(criteria)))
-}
-
-pub spec fn Outcome.all_groups_reach(self, criteria: Criteria, verdict: Verdict) -> Bool {
-  not @groups.is_empty()
-    and every group in @groups { group.verdict_with(criteria, Tally {}) == verdict }
-}
-
-pub fn Outcome.warning(self, criteria: Criteria) -> Warning? {
-  claim if @verdict(criteria) is :open { result is none }
-  claim if not criteria.groups.is_empty() and @verdict(criteria) is not :open {
-    (result == :dropouts) == (any group in @groups { group.is_undone_by_dropouts(criteria) })
-      and (result is none) == (every group in @groups { group.warning(criteria) is none })
-  }
-
-  if criteria.groups.is_empty() { return criteria.warning(@tally(), @dropouts) }
-  if @verdict(criteria) is :open { return none }
-  consensus.joint_warning(@groups.map(group => group.warning(criteria)))
-}
-
-pub fn Outcome.tally(self) -> Tally {
-  claim result.disagree == @opinions.count(opinion => opinion.rating <= 3)
-  claim result.unsure == @opinions.count(opinion => 4 <= opinion.rating <= 6)
-  claim result.agree == @opinions.count(opinion => opinion.rating >= 7)
-
-  Tally.of(@opinions.map(opinion => opinion.rating))
-}
-
 pub type State {
   pub names: store.Table<Text, UserName> = store.Table(),  // by user
   pub studies: store.Table<Text, Study, store.InMemory, StudyIndexes> = store.Table(),
@@ -256,165 +183,4 @@ pub const store_options: saved_state.Options = saved_state.Options {
   // Closing a round copies all of its reasons in one change. Replacing panelists adds to those, so
   // no fixed limit is sure to be enough.
   max_change_bytes: system.no_limit,
-}
-
-// A study's statements, in the order that they're numbered, each with its id.
-pub fn State.statements_of(self, study_id: Str) -> List<(Text, Statement)> {
-  claim every (id, statement) in result {
-    identical(@statements.row((study_id, id)), some(statement))
-  }
-
-  claim every id: Text {
-    @statements.row((study_id, id)) is none or any row in result { row.0 == id }
-  }
-
-  claim every i in 1..result.size { result[i - 1].1.place <= result[i].1.place }
-
-  rows = @statements.all().under(study_id).to_list().map(((key, statement)) => (key.1, statement))
-  rows.sorted_by(((_, statement)) => statement.place)
-}
-
-pub spec fn State.same_statements_outside(self, earlier: State, study_id: Str) -> Bool {
-  every key: (Text, Text) {
-    key.0 == study_id or identical(@statements.row(key), earlier.statements.row(key))
-  }
-}
-
-pub spec fn State.keeps_wordings_of(self, earlier: State) -> Bool {
-  every key: (Text, Text) {
-    if @statements.row(key) is some(row) { earlier.statements.row(key)?.wording == row.wording }
-  }
-}
-
-// A statement that's placed after this goes last.
-pub fn State.last_place(self, study_id: Str) -> Int {
-  claim every id: Text {
-    if @statements.row((study_id, id)) is some(row) { row.place <= result }
-  }
-
-  @statements.all().under(study_id).values().map(statement => statement.place).max() else 0
-}
-
-pub fn State.has_been_asked(self, study_id: Str, statement_id: Str) -> Bool {
-  claim result == any round: Int { @questions.row((study_id, statement_id, round)) is not none }
-
-  @questions.count_under((study_id, statement_id)) > 0
-}
-
-// How many of a study's statements read the same as `wording`.
-pub fn State.count_alike(self, study_id: Str, wording: Str) -> Int {
-  @statements.count_by(it => it.reading, (study_id, wordings.reading(wording)))
-}
-
-// The wordings in which a statement has been asked that read the same as `wording`, oldest first.
-pub fn State.asked_alike(self, study_id: Str, statement_id: Str, wording: Str) -> List<Wording> {
-  reading = wordings.reading(wording)
-  @questions.all()
-    .under((study_id, statement_id))
-    .values()
-    .filter(asked => wordings.reading(asked) == reading)
-}
-
-// The ids of the statements that have been asked in a wording that reads the same as this one.
-pub fn State.asked_as(self, study_id: Str, wording: Str) -> List<Text> {
-  @questions
-    .all_with_key(it => it.reading, (study_id, wordings.reading(wording)))
-    .keys()
-    .map(key => key.1)
-}
-
-pub fn State.is_on_panel(self, user_id: Str, study_id: Str) -> Bool {
-  @seats.get((study_id, user_id)) is some(seat) and seat.is_active
-}
-
-pub fn State.is_on_any_panel(self, user_id: Str) -> Bool {
-  claim result == any study_id: Text { @seats.row((study_id, user_id))?.is_active == true }
-
-  @seats.count_by(it => it.holder, user_id) > 0
-}
-
-pub fn State.group_of(self, user_id: Str, study_id: Str) -> Int? {
-  @seats.get((study_id, user_id))?.group
-}
-
-pub fn State.has_answered(self, user_id: Str, study_id: Str) -> Bool {
-  claim result == any key: AnswerKey {
-    key.0 == study_id and key.3 == user_id and @answers.row(key) is not none
-  }
-
-  @answers.count_by(it => it.giver, (study_id, user_id)) > 0
-}
-
-// Every seat that a study has had, each with its holder's id.
-fn State.all_seats(self, study_id: Str) -> List<(Text, Seat)> {
-  @seats.all().under(study_id).to_list().map(((key, seat)) => (key.1, seat))
-}
-
-// Those that have this address, whatever its capitals.
-pub fn State.seats_at(self, study_id: Str, email: Str) -> List<(Text, Seat)> {
-  @all_seats(study_id).filter(((_, seat)) => unicode.equals_no_case(seat.email, email))
-}
-
-// The seats that are listed and counted, which is one for each address. Withdrawing an invitation
-// removes the account and its name, and its seat then gives way to any newer account's. That holds
-// even if an earlier release left it active.
-pub fn State.seats_of(self, study_id: Str) -> List<(Text, Seat)> {
-  @all_seats(study_id).filter(((id, seat)) => {
-    @names.has(id)
-      or @seats_at(study_id, seat.email).all(((other, _)) => other <= id and not @names.has(other))
-  })
-}
-
-// The ids of the people who are on a study's panel now.
-pub fn State.panelists_of(self, study_id: Str) -> List<Text> {
-  @seats_of(study_id).filter(((_, seat)) => seat.is_active).map(((id, _)) => id)
-}
-
-// The ids of the statements that a round asked, in the order that they're numbered.
-pub fn State.asked_in(self, study_id: Str, round: Int) -> List<Text> {
-  @statements_of(study_id).map(((id, _)) => id).filter(id => @questions.has((study_id, id, round)))
-}
-
-pub fn State.round(self, study_id: Str, number: Int) -> Round {
-  @rounds.get((study_id, number)) else panic("opening a round saves it")
-}
-
-pub fn State.wording_asked(self, question: QuestionKey) -> Wording {
-  @questions.get(question) else panic("a round only has outcomes for what it asked")
-}
-
-// What the last closed round to ask a statement found.
-pub fn State.latest_outcome(self, study_id: Str, statement_id: Str) -> Outcome? {
-  @outcomes.get((study_id, statement_id, try @last_judged_in(study_id, statement_id)))
-}
-
-fn State.last_judged_in(self, study_id: Str, statement_id: Str) -> Int? {
-  claim if result is some(round) { @outcomes.row((study_id, statement_id, round)) is not none }
-  claim every round: Int {
-    @outcomes.row((study_id, statement_id, round)) is none
-      or (result is some(last) and round <= last)
-  }
-
-  @outcomes.all().under((study_id, statement_id)).keys().map(key => key.2).max()
-}
-
-pub fn State.is_settled(self, study_id: Str, study: Study, statement_id: Str) -> Bool {
-  outcome = @latest_outcome(study_id, statement_id) else return false
-  outcome.verdict(study.criteria) is not :open
-}
-
-pub fn State.is_flagged(self, study_id: Str, study: Study, statement_id: Str) -> Bool {
-  outcome = @latest_outcome(study_id, statement_id) else return false
-  outcome.warning(study.criteria) is not none
-}
-
-// How many of `statement_ids` a panelist has answered in a round.
-pub fn State.answer_count(
-  self,
-  study_id: Str,
-  statement_ids: [Text],
-  round: Int,
-  user_id: Str,
-) -> Int {
-  statement_ids.count(id => @answers.has((study_id, id, round, user_id)))
 }
