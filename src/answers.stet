@@ -31,13 +31,10 @@ export query sheet(user: User, db: State, id: Text) -> Sheet {
 }
 
 fn numbered_questions(db: State, id: Str, round: Int) -> List<(Int, Question)> {
-  var listed = List<(Int, Question)>()
-  for i, (statement_id, _) in db.statements_of(id) {
-    wording = db.questions.get((id, statement_id, round)) else continue
-    listed.push((i + 1, Question { statement_id, round, wording }))
-  }
-
-  listed
+  db.statements_of(id).filter_map(row => {
+    wording = try db.questions.get((id, row.id, round))
+    some((row.number, Question { statement_id: row.id, round, wording }))
+  })
 }
 
 export mutation save(
@@ -87,7 +84,7 @@ fn check_is_current(db: State, id: Str, study: Study, question: Question) {
     )
   }
 
-  if study.stage is not :rating or study.round != question.round {
+  if not study.is_round_open(question.round) {
     fail calls.invalid("Round {question.round} has closed, so that answer wasn't saved.")
   }
 

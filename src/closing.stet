@@ -31,9 +31,7 @@ export query progress(user: User, db: State, id: Text) -> Progress? {
 }
 
 fn check_is_open(study: Study, round: Int) {
-  if study.stage is not :rating or study.round != round {
-    fail calls.invalid("Round {round} isn't open.")
-  }
+  if not study.is_round_open(round) { fail calls.invalid("Round {round} isn't open.") }
 }
 
 // Mails those who haven't finished, and returns how many that is.

@@ -3,20 +3,24 @@ part of state
 
 // ## Statements
 
-// A study's statements, in the order that they're numbered, each with its id.
-pub fn State.statements_of(self, study_id: Str) -> List<(Text, Statement)> {
-  claim every (id, statement) in result {
-    identical(@statements.row((study_id, id)), some(statement))
+// `number` is what people know a statement by. It's its position in the study's list, from 1.
+pub data Numbered { number: Int, id: Text, statement: Statement }
+
+// A study's statements, in the order of their numbers.
+pub fn State.statements_of(self, study_id: Str) -> List<Numbered> {
+  claim every row in result {
+    identical(@statements.row((study_id, row.id)), some(row.statement))
   }
 
   claim every id: Text {
-    @statements.row((study_id, id)) is none or any row in result { row.0 == id }
+    @statements.row((study_id, id)) is none or any row in result { row.id == id }
   }
 
-  claim every i in 1..result.size { result[i - 1].1.place <= result[i].1.place }
+  claim every i in 1..result.size { result[i - 1].statement.place <= result[i].statement.place }
+  claim every i, row in result { row.number == i + 1 }
 
-  rows = @statements.all().under(study_id).to_list().map(((key, statement)) => (key.1, statement))
-  rows.sorted_by(((_, statement)) => statement.place)
+  rows = @statements.all().under(study_id).to_list().sorted_by(((_, statement)) => statement.place)
+  List.filled_by(rows.size, i => Numbered { number: i + 1, id: rows[i].0.1, statement: rows[i].1 })
 }
 
 // A statement that's placed after this goes last.
@@ -74,7 +78,8 @@ pub fn State.seats_at(self, study_id: Str, email: Str) -> List<(Text, Seat)> {
 
 // The seats that are listed and counted, which is one for each address. Withdrawing an invitation
 // removes the account and its name, and its seat then gives way to any newer account's. That holds
-// even if an earlier release left it active.
+// even if an earlier release left it active. An account's id begins with the time when it was made,
+// so `other <= id` holds unless the other account is newer.
 pub fn State.seats_of(self, study_id: Str) -> List<(Text, Seat)> {
   @all_seats(study_id).filter(((id, seat)) => {
     @names.has(id)
@@ -89,13 +94,15 @@ pub fn State.panelists_of(self, study_id: Str) -> List<Text> {
 
 // ## Rounds and answers
 
+pub fn Study.is_round_open(self, round: Int) -> Bool { @stage is :rating and @round == round }
+
 pub fn State.round(self, study_id: Str, number: Int) -> Round {
   @rounds.get((study_id, number)) else panic("opening a round saves it")
 }
 
 // The ids of the statements that a round asked, in the order that they're numbered.
 pub fn State.asked_in(self, study_id: Str, round: Int) -> List<Text> {
-  @statements_of(study_id).map(((id, _)) => id).filter(id => @questions.has((study_id, id, round)))
+  @statements_of(study_id).map(row => row.id).filter(id => @questions.has((study_id, id, round)))
 }
 
 pub fn State.wording_asked(self, question: QuestionKey) -> Wording {

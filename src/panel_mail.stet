@@ -63,9 +63,8 @@ fn deliver(mailer: Mailer, site_url: Href, notice: Notice) {
 
 // A mail may wait for days if the relay is down.
 fn is_still_wanted(db: State, study: Study, notice: Notice) -> Bool {
-  is_round_open = study.stage is :rating and study.round == notice.round
   db.is_on_panel(notice.panelist_id, notice.study_id)
-    and (is_round_open or notice.occasion is :seated | :study_finished)
+    and (study.is_round_open(notice.round) or notice.occasion is :seated | :study_finished)
 }
 
 fn headline(notice: Notice) -> Text {

@@ -23,12 +23,15 @@ pub data RoundFigures {
   first_asked: List<Int>,
 }
 
+// A statement's findings, oldest first.
+data History { number: Int, findings: List<Finding> }
+
 export query rounds(user: User, db: State, id: Text) -> List<RoundFigures> {
   study = access.study_to_lead(db, user, id)
-  histories =
-    db.statements_of(id).map(((statement_id, _)) => results.findings(db, id, study, statement_id))
+  histories = db.statements_of(id)
+    .map(row => History { number: row.number, findings: results.findings(db, id, study, row.id) })
   db.rounds.all().under(id).to_list().filter_map(((key, round)) => {
-    these = histories.filter_map(history => history.first_where(finding => finding.round == key.1))
+    these = histories.filter_map(it => it.findings.first_where(finding => finding.round == key.1))
     some(RoundFigures {
       round: key.1,
       closing: try round.closing,
@@ -42,14 +45,8 @@ export query rounds(user: User, db: State, id: Text) -> List<RoundFigures> {
   })
 }
 
-// `histories` has each statement's findings, oldest first.
-fn first_asked_in(histories: [List<Finding>], round: Int) -> List<Int> {
-  var numbers = List<Int>()
-  for i, history in histories {
-    if history.first()?.round == round { numbers.push(i + 1) }
-  }
-
-  numbers
+fn first_asked_in(histories: [History], round: Int) -> List<Int> {
+  histories.filter_map(it => if it.findings.first()?.round == round { it.number } else { none })
 }
 
 pub fn add_downloads(edit router: backend.Router) {
@@ -78,9 +75,9 @@ fn results_sheet(db: State, id: Str, study: Study) -> csv.Writer {
     headings.map(heading => if heading is "wording" | "group" { :words } else { :general })
   var sheet = csv.Writer.for_people(',', formats)
   sheet.write_row(headings)
-  for i, (statement_id, _) in db.statements_of(id) {
-    for finding in results.findings(db, id, study, statement_id) {
-      question: List<Text> = ["{i + 1}", "{finding.round}", finding.wording]
+  for statement in db.statements_of(id) {
+    for finding in results.findings(db, id, study, statement.id) {
+      question: List<Text> = ["{statement.number}", "{finding.round}", finding.wording]
       var row =
         question + cells(finding.verdict, finding.flag?.warning, finding.median, finding.spread)
       row.push("{finding.abstained}")
@@ -135,14 +132,9 @@ fn send_reasons(user: User, edit out: http.Stream, id: Str) {
 
 // What the closed rounds asked, each with its statement's number.
 fn judged_questions(db: State, id: Str) -> List<(Int, QuestionKey)> {
-  var listed = List<(Int, QuestionKey)>()
-  for i, (statement_id, _) in db.statements_of(id) {
-    for question in db.outcomes.all().under((id, statement_id)).keys() {
-      listed.push((i + 1, question))
-    }
-  }
-
-  listed
+  db.statements_of(id).flat_map(row => {
+    db.outcomes.all().under((id, row.id)).keys().map(question => (row.number, question))
+  })
 }
 
 fn write_reasons(edit sheet: csv.Writer, db: State, number: Int, question: QuestionKey) {

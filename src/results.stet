@@ -128,13 +128,10 @@ fn latest_findings(db: State, id: Str, study: Study) -> List<(Int, Text, Finding
     every (_, statement_id, finding) in result { is_on_record(db, id, statement_id, finding) }
   }
 
-  var listed = List<(Int, Text, Finding)>()
-  for i, (statement_id, _) in db.statements_of(id) {
-    finding = findings(db, id, study, statement_id).last() else continue
-    listed.push((i + 1, statement_id, finding))
-  }
-
-  listed
+  db.statements_of(id).filter_map(row => {
+    finding = try findings(db, id, study, row.id).last()
+    some((row.number, row.id, finding))
+  })
 }
 
 // `reasons` are everyone's, unsigned, and include the user's own.
@@ -150,8 +147,7 @@ export query history(user: User, db: State, id: Text, number: Int) -> List<Feedb
   }
 
   study = access.study_to_view(db, user, id)
-  if number < 1 { return [] }
-  (statement_id, _) = db.statements_of(id).get(number - 1) else return []
+  statement_id = db.statements_of(id).first_where(row => row.number == number)?.id else return []
   findings(db, id, study, statement_id).reversed().map(finding => {
     question = (copy id, copy statement_id, finding.round)
     Feedback {

@@ -43,11 +43,11 @@ fn plan_next(db: State, id: Str, study: Study) -> NextRound {
   }
 
   items = db.statements_of(id)
-    .filter(((statement_id, statement)) => {
-      not db.is_settled(id, study, statement_id)
-        or (statement.again_in == study.round + 1 and db.is_flagged(id, study, statement_id))
+    .filter(row => {
+      not db.is_settled(id, study, row.id)
+        or (row.statement.again_in == study.round + 1 and db.is_flagged(id, study, row.id))
     })
-    .map(((statement_id, statement)) => AgendaItem { id: statement_id, wording: statement.wording })
+    .map(row => AgendaItem { id: row.id, wording: row.statement.wording })
   panel = db.panelists_of(id).map(panelist => db.group_of(panelist, id))
   (panel_size, shortfalls) = (panel.size, groups.shortfalls(study.criteria, panel))
   obstacle: Text? = if items.is_empty() {

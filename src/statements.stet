@@ -27,20 +27,15 @@ pub data Listed {
 export query list(user: User, db: State, id: Text) -> List<Listed> {
   study = access.study_to_lead(db, user, id)
   is_between_rounds = study.stage is :draft | :reviewing
-  var listed = List<Listed>()
-  for i, (statement_id, saved) in db.statements_of(id) {
-    listed.push(Listed {
-      item: Item { id: statement_id, wording: saved.wording },
-      number: i + 1,
-      latest: results.findings(db, id, study, statement_id).last(),
-      is_asked_again: is_between_rounds and saved.again_in == study.round + 1,
-      may_edit: is_between_rounds and not db.is_settled(id, study, statement_id),
-      may_remove: is_between_rounds and not db.has_been_asked(id, statement_id),
-      may_ask_again: is_between_rounds and db.is_flagged(id, study, statement_id),
-    })
-  }
-
-  listed
+  db.statements_of(id).map(row => Listed {
+    item: Item { id: row.id, wording: row.statement.wording },
+    number: row.number,
+    latest: results.findings(db, id, study, row.id).last(),
+    is_asked_again: is_between_rounds and row.statement.again_in == study.round + 1,
+    may_edit: is_between_rounds and not db.is_settled(id, study, row.id),
+    may_remove: is_between_rounds and not db.has_been_asked(id, row.id),
+    may_ask_again: is_between_rounds and db.is_flagged(id, study, row.id),
+  })
 }
 
 // Adds a statement for each line that isn't blank.
@@ -137,7 +132,7 @@ export mutation move(user: User, edit db: State, id: Text, statement_id: Text, b
   }
 
   _ = find(db, id, statement_id)
-  var order = db.statements_of(id).map(((other, _)) => other).filter(other => other != statement_id)
+  var order = db.statements_of(id).map(row => row.id).filter(other => other != statement_id)
   order.insert(order.find_where(other => other == before) else order.size, statement_id)
   for place, other in order {
     invariant db.same_statements_outside(old db, id)
