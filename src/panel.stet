@@ -100,10 +100,86 @@ Invitations is backend.Change {
           or not db.has_answered(key.1, key.0)
       }
 
-      give_seat(edit db, edit tx, @id, study, member_id, invitee, @group)
+      seat = Seat { name: invitee.name, email: invitee.email, group: @group }
+      check_may_sit(study, tx.members, member_id, seat.email)
+      check_group_change(db, @id, member_id, seat)
+      mail_if_new(db, edit tx, @id, study.round, member_id)
+      give_seat(edit db, @id, member_id, seat)
     }
 
     check_panel_size(db.panelists_of(@id).size)
+  }
+}
+
+// Invites someone who left or was removed, with the name and the group that they had.
+export mutation put_back(_: Staff, id: Text, panelist_id: Text) -> After<Comeback, ()> {
+  account_mail.check_can_send()
+  After(Comeback { id, panelist_id })
+}
+
+data Comeback { id: Text, panelist_id: Text }
+
+Comeback is backend.Change {
+  fn save(self, lead: Staff, edit db: State, edit tx: Tx) {
+    study = study_to_fill(db, tx, lead, @id)
+    seat = Seat { ..find_seat(db, @id, @panelist_id), is_active: true }
+    check_group(study.criteria, seat.group)
+
+    // It's a new account if their invitation has been withdrawn.
+    member_id = account_for(lead, edit db, edit tx, seat.email)
+    check_may_sit(study, tx.members, member_id, seat.email)
+    check_group_change(db, @id, member_id, seat)
+    mail_if_new(db, edit tx, @id, study.round, member_id)
+    give_seat(edit db, @id, member_id, seat)
+    check_panel_size(db.panelists_of(@id).size)
+  }
+}
+
+export mutation move(user: User, edit db: State, id: Text, panelist_id: Text, group: Int) {
+  study = access.study_to_lead(db, user, id)
+  if study.stage is :finished { fail calls.invalid("This study has finished.") }
+  seat = Seat { ..find_seat(db, id, panelist_id), group }
+  check_group(study.criteria, group)
+  check_group_change(db, id, panelist_id, seat)
+  db.seats.put((id, panelist_id), seat)
+}
+
+export mutation remove(user: User, edit db: State, id: Text, panelist_id: Text) {
+  _ = access.study_to_lead(db, user, id)
+  vacate(edit db, id, panelist_id)
+}
+
+export mutation leave(user: User, edit db: State, id: Text) {
+  _ = access.study_to_answer(db, user, id)
+  vacate(edit db, id, user.id)
+}
+
+// ## Refusals
+
+fn study_to_fill(db: State, tx: Tx, lead: Staff, id: Str) -> Study {
+  study = access.study_to_lead(db, User.of_staff(lead), id)
+
+  // The rules go by `tx.user_id`, and the prover can't see that `lead` is always that same person.
+  // This test shows it that only a study's lead changes its panel.
+  if study.lead_id != tx.user_id { panic("a change's Staff and its Tx are the same person's") }
+  if study.stage is :finished { fail calls.invalid("This study has finished.") }
+  study
+}
+
+// The groups may have changed since the lead's screen was drawn.
+fn check_group(criteria: Criteria, group: Int?) {
+  if group is none and not criteria.groups.is_empty() {
+    fail calls.invalid("This study has groups, so choose one for the people that you invite.")
+  }
+
+  if group is not none and criteria.group_name(group) is none {
+    fail calls.invalid("That group has been removed.")
+  }
+}
+
+fn check_panel_size(size: Int) {
+  if size > max_panel_size {
+    fail calls.invalid("A panel can have up to {max_panel_size} people.", field: "lines")
   }
 }
 
@@ -136,99 +212,27 @@ spec fn is_shown_as_left(db: State, id: Str, email: Str) -> Bool {
   }
 }
 
-// Invites someone who left or was removed, with the name and the group that they had.
-export mutation put_back(_: Staff, id: Text, panelist_id: Text) -> After<Comeback, ()> {
-  account_mail.check_can_send()
-  After(Comeback { id, panelist_id })
-}
-
-data Comeback { id: Text, panelist_id: Text }
-
-Comeback is backend.Change {
-  fn save(self, lead: Staff, edit db: State, edit tx: Tx) {
-    study = study_to_fill(db, tx, lead, @id)
-    Seat { name, email, group, .. } = find_seat(db, @id, @panelist_id)
-    check_group(study.criteria, group)
-
-    // It's a new account if their invitation has been withdrawn.
-    member_id = account_for(lead, edit db, edit tx, email)
-    give_seat(edit db, edit tx, @id, study, member_id, Invitee { name, email }, group)
-    check_panel_size(db.panelists_of(@id).size)
-  }
-}
-
-fn study_to_fill(db: State, tx: Tx, lead: Staff, id: Str) -> Study {
-  study = access.study_to_lead(db, User.of_staff(lead), id)
-  if study.lead_id != tx.user_id { panic("a change is made for its caller") }
-  if study.stage is :finished { fail calls.invalid("This study has finished.") }
-  study
-}
-
-fn give_seat(
-  edit db: State,
-  edit tx: Tx,
-  id: Str,
-  study: Study,
-  member_id: Str,
-  invitee: Invitee,
-  group: Int?,
-) {
-  check_is_no_admin(tx.members.get(member_id), invitee)
-  if member_id == study.lead_id {
-    fail calls.invalid("You can't be on the panel of a study that you lead.", field: "lines")
-  }
-
-  check_may_join(db, id, member_id, invitee.email, group)
-  if not db.is_on_panel(member_id, id) {
-    panel_mail.send(edit tx, :seated, id, study.round, [member_id])
-  }
-
-  // The address may have had another account, whose invitation was withdrawn.
-  for (holder, _) in db.seats_at(id, invitee.email) {
-    invariant every key: (Text, Text) {
-      identical(db.seats.row(key), (old db).seats.row(key))
-        or (key.0 == id
-          and (old db).seats.row(key) is some(seat)
-          and identical(db.seats.row(key), some(Seat { ..seat, is_active: false })))
-    }
-
-    vacate(edit db, id, holder)
-  }
-
-  db.seats.put((id, member_id), Seat { name: invitee.name, email: invitee.email, group })
-}
-
-// The groups may have changed since the lead's screen was drawn.
-fn check_group(criteria: Criteria, group: Int?) {
-  if group is none and not criteria.groups.is_empty() {
-    fail calls.invalid("This study has groups, so choose one for the people that you invite.")
-  }
-
-  if group is not none and criteria.group_name(group) is none {
-    fail calls.invalid("That group has been removed.")
-  }
-}
-
-fn check_may_join(db: State, id: Str, member_id: Str, email: Str, group: Int?) {
-  if db.group_of(member_id, id) != group and db.has_answered(member_id, id) {
-    fail calls.invalid("{email} has already answered in another group, and can't be moved.")
-  }
-}
-
-fn check_is_no_admin(account: members.Member?, invitee: Invitee) {
-  if account is some(member) and roles.is_admin(member.role) {
+fn check_may_sit(study: Study, accounts: members.Members, member_id: Str, email: Str) {
+  if accounts.get(member_id) is some(member) and roles.is_admin(member.role) {
     fail calls.invalid(
-      "{invitee.email} is an admin's address. An admin can't be on a panel, since they could find out who gave a rating.",
+      "{email} is an admin's address. An admin can't be on a panel, since they could find out who gave a rating.",
       field: "lines",
     )
   }
-}
 
-fn check_panel_size(size: Int) {
-  if size > max_panel_size {
-    fail calls.invalid("A panel can have up to {max_panel_size} people.", field: "lines")
+  if member_id == study.lead_id {
+    fail calls.invalid("You can't be on the panel of a study that you lead.", field: "lines")
   }
 }
+
+// `seat` is the one that they would have. Their group is fixed once they've answered.
+fn check_group_change(db: State, id: Str, member_id: Str, seat: Seat) {
+  if db.group_of(member_id, id) != seat.group and db.has_answered(member_id, id) {
+    fail calls.invalid("{seat.email} has already answered in another group, and can't be moved.")
+  }
+}
+
+// ## Accounts and seats
 
 // Returns the id of the account that has this address, which is made if there's none.
 fn account_for(lead: Staff, edit db: State, edit tx: Tx, email: Str) -> Text {
@@ -239,27 +243,33 @@ fn account_for(lead: Staff, edit db: State, edit tx: Tx, email: Str) -> Text {
   }
 
   member = password_reset.invite(edit tx, email, members.as_staff(lead), database)
-  if not db.names.has(member.id) { db.names.put(member.id, UserName(member.name)) }
+  if not db.names.has(member.id) {
+    name = UserName.of(member.name) else panic("an account's address is a valid name")
+    db.names.put(member.id, name)
+  }
+
   member.id
 }
 
-export mutation move(user: User, edit db: State, id: Text, panelist_id: Text, group: Int) {
-  study = access.study_to_lead(db, user, id)
-  if study.stage is :finished { fail calls.invalid("This study has finished.") }
-  seat = find_seat(db, id, panelist_id)
-  check_group(study.criteria, group)
-  check_may_join(db, id, panelist_id, seat.email, group)
-  db.seats.put((id, panelist_id), Seat { ..seat, group })
+// This has to come before `give_seat`, after which everyone would seem to be there already.
+fn mail_if_new(db: State, edit tx: Tx, id: Str, round: Int, member_id: Str) {
+  if not db.is_on_panel(member_id, id) { panel_mail.send(edit tx, :seated, id, round, [member_id]) }
 }
 
-export mutation remove(user: User, edit db: State, id: Text, panelist_id: Text) {
-  _ = access.study_to_lead(db, user, id)
-  vacate(edit db, id, panelist_id)
-}
+// It replaces any seat that the address has, even that of an account that has been withdrawn.
+fn give_seat(edit db: State, id: Str, member_id: Str, seat: Seat) {
+  for (holder, _) in db.seats_at(id, seat.email) {
+    invariant every key: (Text, Text) {
+      identical(db.seats.row(key), (old db).seats.row(key))
+        or (key.0 == id
+          and (old db).seats.row(key) is some(held)
+          and identical(db.seats.row(key), some(Seat { ..held, is_active: false })))
+    }
 
-export mutation leave(user: User, edit db: State, id: Text) {
-  _ = access.study_to_answer(db, user, id)
-  vacate(edit db, id, user.id)
+    vacate(edit db, id, holder)
+  }
+
+  db.seats.put((id, member_id), seat)
 }
 
 fn vacate(edit db: State, id: Str, panelist_id: Str) {
