@@ -1,4 +1,4 @@
-// How ratings become a verdict, and when that verdict needs a warning. It's all in whole numbers,
+// How ratings become a verdict, and when that verdict needs a flag. It's all in whole numbers,
 // so nothing is ever rounded up to the threshold.
 
 pub type Rating = Int where 1 <= it <= 9, "Choose a rating from 1 to 9."
@@ -81,17 +81,18 @@ fn Criteria.decide(self, disagree: Int, agree: Int, total: Int) -> Verdict {
   if disagree >= @needed(total) { :rejected } else { :open }
 }
 
-// The people who rated a statement in an earlier round, and not in this one.
+// The people who rated a statement in an earlier round, and gave it no rating in this one.
 pub data Dropouts {
   last_ratings: Tally = Tally {},    // of those whose last rating was of this wording
   of_other_wordings: Headcount = 0,  // Their ratings can't be pooled, so only their number is kept.
 }
 
-pub type Warning =
+// Why an agreement is flagged.
+pub type FlagKind =
   | dropouts  // Restoring their last ratings would undo the agreement.
   | reworded  // It would be undone if those who last rated another wording were against this one.
 
-pub fn Criteria.warning(self, given: Tally, dropouts: Dropouts) -> Warning? {
+pub fn Criteria.flag_kind(self, given: Tally, dropouts: Dropouts) -> FlagKind? {
   spec last = dropouts.last_ratings
   spec apparent = by_the_rule(self, given.disagree, given.unsure, given.agree)
   spec restored = by_the_rule(
@@ -114,7 +115,7 @@ pub fn Criteria.warning(self, given: Tally, dropouts: Dropouts) -> Warning? {
   none
 }
 
-// Agreement that has no warning would stand whatever those who last rated another wording made of
+// Agreement that has no flag would stand whatever those who last rated another wording made of
 // this one. So rewording a statement can't hide its dissenters.
 pub proof fn rewording_hides_nobody(
   criteria: Criteria,
@@ -123,7 +124,7 @@ pub proof fn rewording_hides_nobody(
   theirs: Tally,
 ) {
   require theirs.total() <= dropouts.of_other_wordings
-  require criteria.verdict(given) != :open and criteria.warning(given, dropouts) is none
+  require criteria.verdict(given) != :open and criteria.flag_kind(given, dropouts) is none
   claim criteria.verdict(given) == by_the_rule(
     criteria,
     given.disagree + dropouts.last_ratings.disagree + theirs.disagree,
@@ -141,10 +142,10 @@ pub fn joint_verdict(verdicts: [Verdict]) -> Verdict {
   if verdicts.all(verdict => verdict == first) { first } else { :open }
 }
 
-// The warning on an agreement whose groups raise these.
-pub fn joint_warning(warnings: [Warning?]) -> Warning? {
-  if warnings.has(some(:dropouts)) { return :dropouts }
-  if warnings.has(some(:reworded)) { :reworded } else { none }
+// The kind of flag on an agreement whose groups raise these.
+pub fn joint_flag_kind(kinds: [FlagKind?]) -> FlagKind? {
+  if kinds.has(some(:dropouts)) { return :dropouts }
+  if kinds.has(some(:reworded)) { :reworded } else { none }
 }
 
 // A share as text. It's rounded down, so that one which misses the threshold never seems to meet

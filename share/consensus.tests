@@ -25,17 +25,17 @@ test "too few ratings settle nothing" {
 }
 
 test "agreement is flagged only if the dropouts would undo it" {
-  expect usual.warning(tally(0, 0, 3), Dropouts { last_ratings: tally(1, 0, 0) }) is none
-  expect usual.warning(tally(0, 0, 3), Dropouts { last_ratings: tally(1, 1, 0) }) == :dropouts
-  expect usual.warning(tally(0, 0, 3), Dropouts { last_ratings: tally(2, 0, 3) }) is none
-  expect usual.warning(tally(3, 0, 0), Dropouts { last_ratings: tally(0, 0, 20) }) == :dropouts
-  expect usual.warning(tally(1, 1, 1), Dropouts { last_ratings: tally(0, 0, 20) }) is none
+  expect usual.flag_kind(tally(0, 0, 3), Dropouts { last_ratings: tally(1, 0, 0) }) is none
+  expect usual.flag_kind(tally(0, 0, 3), Dropouts { last_ratings: tally(1, 1, 0) }) == :dropouts
+  expect usual.flag_kind(tally(0, 0, 3), Dropouts { last_ratings: tally(2, 0, 3) }) is none
+  expect usual.flag_kind(tally(3, 0, 0), Dropouts { last_ratings: tally(0, 0, 20) }) == :dropouts
+  expect usual.flag_kind(tally(1, 1, 1), Dropouts { last_ratings: tally(0, 0, 20) }) is none
 }
 
 test "those who only rated another wording count against either verdict" {
   given = each(tally(0, 0, 3), tally(3, 0, 0))
-  expect usual.warning(given, Dropouts { of_other_wordings: 1 }) is none
-  expect usual.warning(given, Dropouts { of_other_wordings: 2 }) == :reworded
+  expect usual.flag_kind(given, Dropouts { of_other_wordings: 1 }) is none
+  expect usual.flag_kind(given, Dropouts { of_other_wordings: 2 }) == :reworded
 }
 
 expect percent(3, 4) == "75%"

@@ -77,8 +77,8 @@ fn attendance(db: State, id: Str, study: Study, now: Moment) -> Closing {
   ever = Set.of(keys.map(key => key.3))
   groups = study.criteria.groups.map(group => {
     respondents = present.count(panelist => db.group_of(panelist, id) == group.id)
-    dropouts = ever.count(panelist => db.group_of(panelist, id) == group.id) - respondents
-    GroupAttendance { name: group.name, respondents, dropouts }
+    absentees = ever.count(panelist => db.group_of(panelist, id) == group.id) - respondents
+    GroupAttendance { name: group.name, respondents, dropouts: absentees }
   })
 
   Closing { at: now, respondents: present.size, dropouts: ever.size - present.size, groups }

@@ -1,4 +1,4 @@
-// The verdict and the warning that follow from an outcome, and so where a statement stands.
+// The verdict and the flag that follow from an outcome, and so where a statement stands.
 part of state
 
 // ## One group
@@ -9,13 +9,13 @@ pub fn GroupOutcome.verdict(self, criteria: Criteria) -> Verdict {
   criteria.verdict(Tally.of(@ratings))
 }
 
-pub fn GroupOutcome.warning(self, criteria: Criteria) -> Warning? {
+pub fn GroupOutcome.flag_kind(self, criteria: Criteria) -> FlagKind? {
   spec apparent = @verdict_with(criteria, Tally {})
   spec last = @dropouts.last_ratings
 
   claim (result == :dropouts) == @is_undone_by_dropouts(criteria)
 
-  // With no warning, its agreement would stand however those who last rated another wording rated.
+  // With no flag, its agreement would stand however those who last rated another wording rated.
   claim if result is none and apparent != :open {
     every returned: Tally {
       if returned.disagree >= last.disagree
@@ -27,7 +27,7 @@ pub fn GroupOutcome.warning(self, criteria: Criteria) -> Warning? {
     }
   }
 
-  criteria.warning(Tally.of(@ratings), @dropouts)
+  criteria.flag_kind(Tally.of(@ratings), @dropouts)
 }
 
 // The group's verdict by the rule, with these ratings added to its own.
@@ -62,16 +62,16 @@ pub spec fn Outcome.all_groups_reach(self, criteria: Criteria, verdict: Verdict)
     and every group in @groups { group.verdict_with(criteria, Tally {}) == verdict }
 }
 
-pub fn Outcome.warning(self, criteria: Criteria) -> Warning? {
+pub fn Outcome.flag_kind(self, criteria: Criteria) -> FlagKind? {
   claim if @verdict(criteria) is :open { result is none }
   claim if not criteria.groups.is_empty() and @verdict(criteria) is not :open {
     (result == :dropouts) == (any group in @groups { group.is_undone_by_dropouts(criteria) })
-      and (result is none) == (every group in @groups { group.warning(criteria) is none })
+      and (result is none) == (every group in @groups { group.flag_kind(criteria) is none })
   }
 
-  if criteria.groups.is_empty() { return criteria.warning(@tally(), @dropouts) }
+  if criteria.groups.is_empty() { return criteria.flag_kind(@tally(), @dropouts) }
   if @verdict(criteria) is :open { return none }
-  consensus.joint_warning(@groups.map(group => group.warning(criteria)))
+  consensus.joint_flag_kind(@groups.map(group => group.flag_kind(criteria)))
 }
 
 pub fn Outcome.tally(self) -> Tally {
@@ -91,7 +91,7 @@ pub fn State.is_settled(self, study_id: Str, study: Study, statement_id: Str) ->
 
 pub fn State.is_flagged(self, study_id: Str, study: Study, statement_id: Str) -> Bool {
   outcome = @latest_outcome(study_id, statement_id) else return false
-  outcome.warning(study.criteria) is not none
+  outcome.flag_kind(study.criteria) is not none
 }
 
 // What the last closed round to ask a statement found.

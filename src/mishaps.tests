@@ -161,7 +161,7 @@ test "a round closes wholly and once, even if the server crashes or its disk fai
   })
 }
 
-test "results, warnings and a panelist's own answers outlast a restart" {
+test "results, flags and a panelist's own answers outlast a restart" {
   play(() => {
     trial = trial_with_dropouts()
     before = trial.panel[0].send(Server.results.history(trial.id, 1))
@@ -185,7 +185,7 @@ test "an abstention outlasts a restart, in its round and after it" {
   })
 }
 
-test "removing dissenters erases neither their ratings nor the warning" {
+test "removing dissenters erases neither their ratings nor the flag" {
   play(() => {
     trial = open_trial(["Walk."], panel_size: 5)
     trial.rate(1, [8, 8, 8, 1, 1])

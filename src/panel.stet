@@ -17,14 +17,15 @@ const max_panel_size = 100
 
 // `invited` is someone who hasn't chosen a password yet, and `locked_out` someone whose account an
 // admin has disabled or removed.
-pub type Standing = joined | invited | locked_out | left
+pub type SeatStatus = joined | invited | locked_out | left
 
-// `answered` is out of the `asked` statements of the latest round.
+// `standing` is the name under which their seat's status is sent. `answered` is out of the `asked`
+// statements of the latest round.
 pub data Panelist {
   key id: Text,
   name: Text,
   email: Text,
-  standing: Standing,
+  standing: SeatStatus,
   group: Int?,
   may_move: Bool,
   answered: Int,
@@ -42,7 +43,7 @@ export query list(user: User, id: Text) -> List<Panelist> {
     id: member_id,
     name: seat.name,
     email: seat.email,
-    standing: standing(seat, database.members().get(member_id)),
+    standing: status_of(seat, database.members().get(member_id)),
     group: seat.group,
     may_move: may_regroup and not db.has_answered(member_id, id),
     answered: db.answer_count(id, asked, round, member_id),
@@ -50,7 +51,7 @@ export query list(user: User, id: Text) -> List<Panelist> {
   })
 }
 
-fn standing(seat: Seat, account: members.Member?) -> Standing {
+fn status_of(seat: Seat, account: members.Member?) -> SeatStatus {
   if not seat.is_active { return :left }
   member = account else return :locked_out
   if member.disabled { :locked_out } else if member.invited { :invited } else { :joined }

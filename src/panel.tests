@@ -40,7 +40,7 @@ test "inviting a newcomer again sends a new link, and keeps their one seat" {
     lead.send(Server.panel.invite(id, "bo@example.com"))
     _ = mailed_code("bo", since)
     _ = seated(lead, id, "bo")
-    expect lead.send(Server.panel.list(id)).map(it => it.standing) == [Standing.joined]
+    expect lead.send(Server.panel.list(id)).map(it => it.standing) == [SeatStatus.joined]
   })
 }
 

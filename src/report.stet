@@ -5,7 +5,7 @@ import server/backend { User }
 import server/http { Request }
 import server/sheets
 import server/verbs { Verbs }
-import ../share/consensus { Verdict, Warning, all_ratings }
+import ../share/consensus { FlagKind, Verdict, all_ratings }
 import ./access
 import ./results { Finding, Flag, GroupFinding }
 import ./state { database, Closing, QuestionKey, State, Study }
@@ -65,6 +65,7 @@ fn study_to_download(db: State, user: User, id: Str) -> Study {
 }
 
 // A row for each statement in each round that asked it, and then one for each group that's shown.
+// The column "warning" has its flag.
 fn results_sheet(db: State, id: Str, study: Study) -> csv.Writer {
   summary: List<Text> = ["statement", "round", "wording", "verdict", "warning", "ratings", "median"]
   var headings = summary + all_ratings.map(rating => "rated {rating}")
@@ -94,12 +95,12 @@ fn results_sheet(db: State, id: Str, study: Study) -> csv.Writer {
 
 // A group's abstentions aren't told.
 fn group_cells(group: GroupFinding, flag: Flag?) -> List<Text> {
-  warning = if flag?.groups.has(group.name) == true { flag?.warning } else { none }
-  cells(group.verdict, warning, group.median, group.spread) + ["", group.name]
+  kind = if flag?.groups.has(group.name) == true { flag?.warning } else { none }
+  cells(group.verdict, kind, group.median, group.spread) + ["", group.name]
 }
 
-fn cells(verdict: Verdict, warning: Warning?, median: F64?, spread: [Int]) -> List<Text> {
-  caution = match warning {
+fn cells(verdict: Verdict, kind: FlagKind?, median: F64?, spread: [Int]) -> List<Text> {
+  flag_text = match kind {
     some(:dropouts) => "lost if dropouts are restored"
     some(:reworded) => "may be lost if dropouts from another wording return"
     none => ""
@@ -107,7 +108,7 @@ fn cells(verdict: Verdict, warning: Warning?, median: F64?, spread: [Int]) -> Li
 
   summary: List<Text> = [
     verdict.name,
-    caution,
+    flag_text,
     "{spread.sum()}",
     median.map(middle => middle.to_fixed(1)) else "",
   ]

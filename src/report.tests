@@ -10,7 +10,7 @@ import ./statements
 
 with scenarios
 
-test "the report has each round's figures, and each verdict with its warning" with test_tabs {
+test "the report has each round's figures, and each verdict with its flag" with test_tabs {
   play(() => {
     trial = trial_with_dropouts()
     trial.open_round()
@@ -85,7 +85,7 @@ test "a late statement's line keeps to its first round, and dropouts of both kin
   })
 }
 
-test "the results spreadsheet has every round of every statement, with its warning" {
+test "the results spreadsheet has every round of every statement, with its flag" {
   play(() => {
     rows = download(trial_with_dropouts(), "results")
     expect rows[0].starts_with("statement|round|wording|verdict|warning|ratings|median|rated 1|")
@@ -100,7 +100,7 @@ test "the results spreadsheet has every round of every statement, with its warni
   })
 }
 
-test "a warning that follows a rewording is in the lead's list, her figures and her spreadsheet"
+test "a flag that follows a rewording is in the lead's list, her figures and her spreadsheet"
     with test_tabs {
   play(() => {
     trial = open_trial(["Walk."], panel_size: 5)
@@ -120,7 +120,7 @@ test "a warning that follows a rewording is in the lead's list, her figures and 
   })
 }
 
-test "someone counts as a dropout in every round until they come back" {
+test "someone counts as absent in every round until they come back" {
   play(() => {
     trial = open_trial(["Walk."], panel_size: 4)
     for turns in [[5, 5, 5, skip], [5, skip, skip, skip], [5, skip, 5, 5]] {
@@ -234,7 +234,7 @@ test "a result with too few ratings has no group's figures in the report or the 
   })
 }
 
-test "a group's row only has a warning if the flag names it" {
+test "a group's row only shows a flag that names it" {
   play(() => {
     expect download(trial_with_both_kinds_of_dropout(), "results")[4..] == [
       "1|2|Run daily.|open||8|8.0|2|0|0|0|0|0|0|6|0|0|",

@@ -3,15 +3,16 @@ part results_proofs
 part results_specs
 
 import server/backend { User }
-import ../share/consensus { Criteria, Dropouts, Rating, Tally, Verdict, Warning, all_ratings }
+import ../share/consensus { Criteria, Dropouts, FlagKind, Rating, Tally, Verdict, all_ratings }
 import ../share/response { Choice, Response }
 import ./access
 import ./counting { Vote, ratings_in, restored_ratings, votes_from }
 import ./state { GroupOutcome, Opinion, Outcome, QuestionKey, State, Study }
 
-// How the dropouts rated is only told when it's the reason for a warning. In a study that has
-// groups it never is, and the flag names those that raise its kind of warning.
-pub data Flag { warning: Warning, dropouts: Dropouts?, groups: List<Text> = [] }
+// `warning` is the name under which a flag's kind is sent. How the dropouts rated is only told when
+// it's the reason for a flag. In a study that has groups it never is, and the flag names those that
+// raise its kind.
+pub data Flag { warning: FlagKind, dropouts: Dropouts?, groups: List<Text> = [] }
 
 // One round's result for one statement. `spread` is how many gave each rating, from 1 to 9. It has
 // no `groups` if `too_few` names any. `abstained` is for the whole panel, and never for a group.
@@ -36,11 +37,11 @@ pub data GroupFinding {
   verdict: Verdict,
 }
 
-// Every verdict that's shown or downloaded is made here, so none goes without its warning.
+// Every verdict that's shown or downloaded is made here, so none goes without its flag.
 pub fn judge(criteria: Criteria, round: Int, wording: Str, outcome: Outcome) -> Finding {
   claim result.round == round and result.wording == wording
   claim is_judgment_of(result, criteria, outcome)
-  claim result.flag?.warning == outcome.warning(criteria)
+  claim result.flag?.warning == outcome.flag_kind(criteria)
   claim result.spread.size == 9 and every i, count in result.spread {
     count == outcome.opinions.count(opinion => opinion.rating == i + 1)
   }
@@ -73,15 +74,15 @@ fn judge_group(criteria: Criteria, group: GroupOutcome) -> GroupFinding {
 }
 
 fn flag(criteria: Criteria, outcome: Outcome) -> Flag? {
-  claim result?.warning == outcome.warning(criteria)
+  claim result?.warning == outcome.flag_kind(criteria)
   claim if result is some(raised) {
     raised.dropouts == (if criteria.groups.is_empty() { some(outcome.dropouts) } else { none })
   }
 
-  warning = try outcome.warning(criteria)
-  if criteria.groups.is_empty() { return Flag { warning, dropouts: outcome.dropouts } }
-  raising = outcome.groups.filter(group => group.warning(criteria) == warning)
-  Flag { warning, dropouts: none, groups: raising.map(group => group.name) }
+  kind = try outcome.flag_kind(criteria)
+  if criteria.groups.is_empty() { return Flag { warning: kind, dropouts: outcome.dropouts } }
+  raising = outcome.groups.filter(group => group.flag_kind(criteria) == kind)
+  Flag { warning: kind, dropouts: none, groups: raising.map(group => group.name) }
 }
 
 fn spread(ratings: [Rating]) -> List<Int> {

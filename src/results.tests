@@ -124,7 +124,7 @@ test "the results can be sorted by agreement and searched" with test_tabs {
   })
 }
 
-test "a warning counts dropouts from both this wording and an earlier one" with test_tabs {
+test "a flag counts dropouts from both this wording and an earlier one" with test_tabs {
   play(() => {
     trial = open_trial(["Walk."], panel_size: 6)
     trial.rate(1, [5, 5, 5, 5, 5, 9])

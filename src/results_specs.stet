@@ -32,7 +32,7 @@ spec fn is_judgment_of(finding: Finding, criteria: Criteria, outcome: Outcome) -
 
 spec fn is_judged_as_one(finding: Finding, criteria: Criteria, outcome: Outcome) -> Bool {
   finding.verdict == criteria.verdict(finding.tally)
-    and finding.flag?.warning == criteria.warning(finding.tally, outcome.dropouts)
+    and finding.flag?.warning == criteria.flag_kind(finding.tally, outcome.dropouts)
     and (finding.flag is none or finding.flag?.dropouts == outcome.dropouts)
 }
 

@@ -4,7 +4,7 @@ import server/scenarios
 import ./closing
 import ./helpers { Trial, draft_trial, has_left }
 import ./main { play }
-import ./panel { Standing }
+import ./panel { SeatStatus }
 import ./people
 import ./roles { Role }
 import ./rounds
@@ -24,7 +24,7 @@ type Move =
 
 data Step { who: Who, move: Move }
 
-data Model { accounts: Map<Text, Role> = Map(), panel: Map<Text, Standing> = Map() }
+data Model { accounts: Map<Text, Role> = Map(), panel: Map<Text, SeatStatus> = Map() }
 
 const everyone: List<Text> = ["xi@example.com", "yan@example.com", "zoe@example.com"]
 
@@ -89,7 +89,7 @@ fn Model.check(self, trial: Trial) {
   expect rows.size == @panel.size
   expect Map.of(rows, row => (row.email.lower_ascii(), row.standing)) == @panel
 
-  size = @panel.count((_, standing) => standing is not :left)
+  size = @panel.count((_, status) => status is not :left)
   expect trial.lead.send(Server.rounds.next(trial.id)).panel_size == size
   if trial.lead.send(Server.closing.progress(trial.id)) is some(progress) {
     expect progress.not_started == size

@@ -15,7 +15,7 @@ import server/members
 import server/private_rows { Private }
 import server/saved_state
 import server/store
-import ../share/consensus { Criteria, Dropouts, Rating, Tally, Verdict, Warning }
+import ../share/consensus { Criteria, Dropouts, FlagKind, Rating, Tally, Verdict }
 import ./counting { Vote }
 import ./roles { Role }
 import ./wordings
@@ -90,8 +90,12 @@ pub data Round {
   closing: Closing? = none,
 }
 
-// `respondents` answered something in the round. `dropouts` didn't, but had in an earlier one.
+// `respondents` answered something in the round. `dropouts` is the saved name for its absentees,
+// who answered nothing in it but had in an earlier one. The report has them as "Dropped out". They
+// aren't a statement's `Dropouts`, who may have abstained on it or answered others.
 pub data Closing { at: Moment, respondents: Int, dropouts: Int, groups: List<GroupAttendance> = [] }
+
+// The same two counts for one group.
 pub data GroupAttendance { name: Text, respondents: Int, dropouts: Int }
 
 // A question is one statement as one round asked it. Its key is the study, the statement and the

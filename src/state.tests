@@ -573,7 +573,7 @@ test "a round that an earlier release closed gains no flag for a dissenter who a
 
   saved.studies.put("s", study)
   counted_now = saved.outcome_of(("s", "1", 2)) else panic("it was asked")
-  expect counted_now.warning(study.criteria) == :dropouts
+  expect counted_now.flag_kind(study.criteria) == :dropouts
 
   saved.outcomes.put(("s", "1", 2), Outcome { ..counted_now, dropouts: Dropouts {} })
   found = results.findings(saved, "s", study, "1")[1]

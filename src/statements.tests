@@ -137,7 +137,7 @@ test "a rating of the old wording isn't pooled, whichever round it claims to be 
   })
 }
 
-test "rewording a statement doesn't wash out the warning about its dropouts" with test_tabs {
+test "rewording a statement doesn't wash out the flag for its dropouts" with test_tabs {
   play(() => {
     trial = open_trial(["Walk."], panel_size: 5)
     trial.rate(1, [1, 2, 3, 9, 9])

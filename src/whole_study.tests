@@ -1,7 +1,7 @@
 // Plays generated studies against the real server, and compares each round's result with a plain
 // model that's written from the brief.
 import server/scenarios
-import ../share/consensus { Verdict, Warning }
+import ../share/consensus { FlagKind, Verdict }
 import ./helpers { Turn, abstain, grouped_trial, open_trial, skip }
 import ./main { play }
 import ./results { Finding, Flag }
@@ -25,7 +25,7 @@ fn model_verdict(ratings: [Int]) -> Verdict {
 
 // `given` is this round's ratings, and `latest` has each panelist's most recent one, with its
 // wording.
-fn model_warning(given: [Int], latest: Map<Int, (Wording, Int)>, wording: Str) -> Warning? {
+fn model_flag_kind(given: [Int], latest: Map<Int, (Wording, Int)>, wording: Str) -> FlagKind? {
   verdict = model_verdict(given)
   if verdict is :open { return none }
   last = latest.values()
@@ -36,8 +36,7 @@ fn model_warning(given: [Int], latest: Map<Int, (Wording, Int)>, wording: Str) -
   if model_verdict(at_worst) != verdict { :reworded } else { none }
 }
 
-test "every round's verdict and warning match the model's" (plan: [PlannedRound; 4])
-    with scenarios {
+test "every round's verdict and flag match the model's" (plan: [PlannedRound; 4]) with scenarios {
   play(() => {
     trial = open_trial(["Walk."], panel_size: 6)
     var last = Map<Int, (Wording, Int)>(), wording: Wording = "Walk."
@@ -53,7 +52,7 @@ test "every round's verdict and warning match the model's" (plan: [PlannedRound;
       expect found.wording == wording and found.tally.total() == given.size
       expect found.abstained == ratings.count(rating => rating == abstain)
       expect found.verdict == model_verdict(given)
-      expect found.flag?.warning == model_warning(given, last, wording)
+      expect found.flag?.warning == model_flag_kind(given, last, wording)
 
       if found.verdict is :open {
         wording = if planned.is_second_wording { "Run." } else { "Walk." }
@@ -90,7 +89,7 @@ fn planned_ratings(plan: GroupPlan) -> List<Turn> {
   steady + plan.others
 }
 
-// `given` is the ratings among this round's `answers`, and `last` is `model_warning`'s `latest`.
+// `given` is the ratings among this round's `answers`, and `last` is `model_flag_kind`'s `latest`.
 data ModelGroup {
   name: Text,
   answers: List<Int> = [],
@@ -118,10 +117,11 @@ fn check_against_model(found: Finding, groups: [ModelGroup]) {
   expect (found.verdict is :accepted) == groups.all(it => model_verdict(it.given) is :accepted)
   expect (found.verdict is :rejected) == groups.all(it => model_verdict(it.given) is :rejected)
   if found.verdict is not :open {
-    for warning in [Warning.dropouts, Warning.reworded] {
-      raising = groups.filter(it => model_warning(it.given, it.last, found.wording) == warning)
+    for kind in [FlagKind.dropouts, FlagKind.reworded] {
+      raising = groups.filter(it => model_flag_kind(it.given, it.last, found.wording) == kind)
       if raising.is_empty() { continue }
-      expect found.flag == Flag { warning, dropouts: none, groups: raising.map(it => it.name) }
+      expect found.flag
+        == Flag { warning: kind, dropouts: none, groups: raising.map(it => it.name) }
       return
     }
   }

@@ -6,7 +6,7 @@ import ../../share/consensus { Criteria, Rating, Side, Tally, all_ratings, side_
 import ../../share/response { Response }
 import ../../src/results { Feedback, GroupFinding }
 import ./scale { Score, abstention_label }
-import ./verdict { Abstentions, DropoutWarning, VerdictBadge, VerdictBadges, explain }
+import ./verdict { Abstentions, FlagExplanation, VerdictBadge, VerdictBadges, explain }
 
 pub view RoundSummary(feedback: Feedback, criteria: Criteria) {
   live finding = feedback.finding
@@ -20,7 +20,7 @@ pub view RoundSummary(feedback: Feedback, criteria: Criteria) {
     }
   </div>
   <p class="explanation">{explain(@finding, criteria)}</p>
-  <DropoutWarning finding={@finding} criteria={criteria}/>
+  <FlagExplanation finding={@finding} criteria={criteria}/>
   <Histogram spread={@finding.spread} tally={@finding.tally} mine={feedback.mine?.rating()}/>
   if not @finding.groups.is_empty() {
     <div class="group-results">

@@ -3,7 +3,7 @@ import extra/data_table
 import widgets/dialog
 import widgets/toasts
 import ../../share/consensus { Criteria, Group }
-import ../../src/panel { Panelist, Standing }
+import ../../src/panel { Panelist, SeatStatus }
 import ../../src/studies
 import ./study_layout { StudyLayout }
 
@@ -35,7 +35,7 @@ view PanelScreen(id: Text) at "/studies/{id}/panel" in StudyLayout {
     view cell(panelist, field) {
       match field {
         "membership" => <GroupChoice id={id} panelist={panelist} criteria={@criteria}/>
-        "standing" => <StandingLabel standing={panelist.standing}/>
+        "standing" => <StatusLabel status={panelist.standing}/>
         "answered" => if panelist.asked == 0 {
           "–"
         } else {
@@ -91,8 +91,8 @@ view GroupChoice(id: Text, panelist: Panelist, criteria: Criteria) {
   }
 }
 
-view StandingLabel(standing: Standing) {
-  match standing {
+view StatusLabel(status: SeatStatus) {
+  match status {
     :joined => <span class="status success">"On the panel"</span>
     :invited => <span class="status warning">"Hasn't signed up"</span>
     :locked_out => <span class="status danger">"Account closed"</span>

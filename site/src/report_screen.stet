@@ -10,7 +10,7 @@ import ../../src/results { Standing }
 import ../../src/studies
 import ./overview_screen { Method }
 import ./study_layout { StudyLayout }
-import ./verdict { Abstentions, DropoutWarning, GroupsBadge, explain, flag_label, label, sides }
+import ./verdict { Abstentions, FlagExplanation, GroupsBadge, explain, flag_label, label, sides }
 
 view ReportScreen(id: Text) at "/studies/{id}/report" in StudyLayout {
   live study = await Server.studies.overview(id)
@@ -54,7 +54,7 @@ data Row {
   round: Int,
   closed: Text,
   respondents: Int,
-  dropouts: Int,
+  absentees: Int,
   asked: Int,
   accepted: Int,
   rejected: Int,
@@ -69,7 +69,7 @@ view RoundsTable(rounds: List<RoundFigures>) {
     round: figures.round,
     closed: locale.date_time(figures.closing.at),
     respondents: figures.closing.respondents,
-    dropouts: figures.closing.dropouts,
+    absentees: figures.closing.dropouts,
     asked: figures.asked,
     accepted: figures.accepted,
     rejected: figures.rejected,
@@ -81,7 +81,7 @@ view RoundsTable(rounds: List<RoundFigures>) {
     data_table.column("round", "Round", width: 90),
     data_table.column("closed", "Closed", sortable: false, width: 220),
     data_table.column("respondents", "Took part", width: 110),
-    data_table.column("dropouts", "Dropped out"),
+    data_table.column("absentees", "Dropped out"),
     data_table.column("asked", "Statements"),
     data_table.column("accepted", "Accepted", width: 110),
     data_table.column("rejected", "Rejected", width: 110),
@@ -93,7 +93,7 @@ view RoundsTable(rounds: List<RoundFigures>) {
   <data_table.Table table={@table} label="Rounds" class="rounds"/>
 }
 
-data AttendanceRow { round: Int, group: Text, respondents: Int, dropouts: Int }
+data AttendanceRow { round: Int, group: Text, respondents: Int, absentees: Int }
 
 AttendanceRow is fields.Fields
 
@@ -102,14 +102,14 @@ view AttendanceTable(rounds: List<RoundFigures>) {
     round: figures.round,
     group: group.name,
     respondents: group.respondents,
-    dropouts: group.dropouts,
+    absentees: group.dropouts,
   }))
 
   live columns = [
     data_table.column("round", "Round", width: 90),
     data_table.column("group", "Group", cell_class: "wrap"),
     data_table.column("respondents", "Took part", width: 130),
-    data_table.column("dropouts", "Dropped out", width: 150),
+    data_table.column("absentees", "Dropped out", width: 150),
   ]
   live table = data_table.table(@rows, row => "{row.round} {row.group}", @columns, is_paged: false)
 
@@ -138,7 +138,7 @@ view FindingRow(standing: Standing, criteria: Criteria, rounds: List<RoundFigure
             "First asked in round {first.round}. Dropouts in that round: {first.closing.dropouts}."
           </p>
         }
-        <DropoutWarning finding={@finding} criteria={criteria}/>
+        <FlagExplanation finding={@finding} criteria={criteria}/>
       </div>
     </div>
   </li>

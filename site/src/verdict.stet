@@ -1,7 +1,7 @@
-// A statement's verdict, the counts behind it, and its warning.
+// A statement's verdict, the counts behind it, and its flag.
 import icons { Icon }
 import locale
-import ../../share/consensus { Criteria, Dropouts, Tally, Verdict, Warning, percent }
+import ../../share/consensus { Criteria, Dropouts, FlagKind, Tally, Verdict, percent }
 import ../../src/results { Finding, Standing }
 
 pub table label(verdict: Verdict) -> Str {
@@ -10,12 +10,12 @@ pub table label(verdict: Verdict) -> Str {
   :open     => "Still open"
 }
 
-pub table flag_label(warning: Warning) -> Str {
+pub table flag_label(kind: FlagKind) -> Str {
   :dropouts => "Flagged: dropouts"
   :reworded => "Flagged: reworded"
 }
 
-table flag_cause(warning: Warning) -> Str {
+table flag_cause(kind: FlagKind) -> Str {
   :dropouts => "for dropouts"
   :reworded => "after rewording"
 }
@@ -67,10 +67,10 @@ pub view Totals(standings: List<Standing>) {
       <div>
         <dt>{label(verdict)}</dt>
         <dd>"{these.size}"</dd>
-        for warning in Warning.all key warning {
-          flagged = these.count(standing => standing.finding.flag?.warning == warning)
+        for kind in FlagKind.all key kind {
+          flagged = these.count(standing => standing.finding.flag?.warning == kind)
           if flagged > 0 {
-            <dd class="warning">"{flagged} flagged {flag_cause(warning)}"</dd>
+            <dd class="warning">"{flagged} flagged {flag_cause(kind)}"</dd>
           }
         }
       </div>
@@ -128,7 +128,8 @@ pub fn sides(tally: Tally) -> Text {
   "{share(tally.agree, tally.total())} agreed and {share(tally.disagree, tally.total())} disagreed"
 }
 
-pub view DropoutWarning(finding: Finding, criteria: Criteria) {
+// Its class "dropout-warning" is for a flag of either kind.
+pub view FlagExplanation(finding: Finding, criteria: Criteria) {
   if finding.flag is some(flag) {
     <div class="alert warning dropout-warning">
       <p>
@@ -152,7 +153,7 @@ pub view DropoutWarning(finding: Finding, criteria: Criteria) {
   }
 }
 
-fn explain_flag(finding: Finding, warning: Warning, dropouts: Dropouts) -> Text {
+fn explain_flag(finding: Finding, kind: FlagKind, dropouts: Dropouts) -> Text {
   (restored, unheard) = (dropouts.last_ratings, dropouts.of_other_wordings)
   total = finding.tally.total() + restored.total()
   (in_favor, verb) = if finding.verdict is :accepted {
@@ -161,7 +162,7 @@ fn explain_flag(finding: Finding, warning: Warning, dropouts: Dropouts) -> Text 
     (finding.tally.disagree + restored.disagree, "disagree")
   }
 
-  match warning {
+  match kind {
     :dropouts => "{panelists(restored.total())} rated this wording before, but not in round {finding.round}. With their last ratings, {share(in_favor, total)} would {verb}"
     :reworded => "{panelists(unheard)} last rated another wording, which can't be counted for this one. If every dropout came back, as few as {share(in_favor, total + unheard)} might {verb}"
   }
