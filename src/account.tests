@@ -1,13 +1,7 @@
-import test_tabs { BrowserTab, open_tab }
-import server/scenarios {
-  Checkpoint, Reply, TestClient, anonymous, as_user, becomes_true, checkpoint, last_as_reply,
-}
-import ./account_helpers { joined, mailed_code, sign_in_by_form }
+import test_tabs { open_tab }
+import server/scenarios { anonymous, checkpoint }
+import ./account_helpers { joined, mail_counts, sign_in_by_form }
 import ./main { play }
-
-fn post_join(name: Str, code: Text?) -> Reply {
-  anonymous().post_call(Server.account.join(name, "{name}@example.com", "a-password", code))
-}
 
 test "signing in takes the right password, which its owner can change" with scenarios, test_tabs {
   play(() => {
@@ -23,13 +17,13 @@ test "signing in takes the right password, which its owner can change" with scen
   })
 }
 
-test "nobody joins without the code that was mailed to their address" with scenarios {
+test "a request to join is refused, and makes no account and no mail" with scenarios {
   play(() => {
-    since = checkpoint()
-    _ = post_join("ann", none)
-    code = if anyone_may_join { mailed_code("ann", since) } else { "" }
-    refusal = if anyone_may_join { "That code is wrong" } else { "You need an invitation" }
-    expect post_join("bo", code).contains(refusal)
+    (since, code) = (checkpoint(), each(none, some(Text("")), some(Text("123456"))))
+    expect anonymous().send(Server.account.join("Bo", "bo@example.com", "a-password", code)) fails e
+      and e.kind is :forbidden
+      and e.message == "You need an invitation to join."
+    expect mail_counts(since, ["bo"]) == [0]
     expect anonymous().send(Server.account.sign_in("bo@example.com", "a-password")) fails _
   })
 }

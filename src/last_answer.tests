@@ -2,7 +2,7 @@
 import test_tabs { BrowserTab, css }
 import server/scenarios
 import ../share/consensus { Rating }
-import ../share/response { Response, abstention, rated }
+import ../share/response { Response, rated }
 import ./helpers { Trial, Turn, abstain, draft_trial, open_trial, response_for, seated, skip }
 import ./main { play }
 import ./statements { Wording }

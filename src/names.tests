@@ -1,6 +1,6 @@
 // What an account is called, and who sees what the lead typed beside its address.
 import test_tabs { css, open_tab }
-import server/scenarios { TestClient, anonymous, checkpoint, last_as_reply, wait }
+import server/scenarios { anonymous, checkpoint, last_as_reply, wait }
 import ./account { UserName }
 import ./account_helpers { invited, mailed_code, signed_in }
 import ./helpers { new_study }

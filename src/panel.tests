@@ -1,6 +1,6 @@
 import tasks
 import test_tabs { css }
-import server/scenarios { TestClient, anonymous, checkpoint, wait }
+import server/scenarios { anonymous, checkpoint, wait }
 import ./account
 import ./account_helpers { invited, joined, mail_counts, mailed_code, signed_in }
 import ./helpers { draft_trial, has_left, new_study, open_trial, seated }
@@ -8,7 +8,7 @@ import ./main { play }
 import ./people
 import ./reset
 import ./rounds
-import ./studies { Plan }
+import ./studies
 
 with scenarios
 

@@ -1,7 +1,7 @@
 import calls { Seen }
 import test_tabs { css }
 import time
-import server/scenarios { Checkpoint, checkpoint, last_as_reply, set_peer, wait }
+import server/scenarios { checkpoint, set_peer, wait }
 import ./account_helpers { joined, last_mail, mail_counts }
 import ./closing
 import ./helpers { draft_trial, open_trial, seated }

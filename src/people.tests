@@ -1,5 +1,5 @@
-import test_tabs { open_tab }
-import server/scenarios { TestClient, anonymous, checkpoint, start }
+import test_tabs
+import server/scenarios { anonymous, checkpoint, start }
 import ./account
 import ./account_helpers { id_of, invited, mailed_code, signed_in }
 import ./closing
