@@ -35,8 +35,8 @@ Nobody can join without an invitation. The first admin comes from the server's s
 Ratings of 1 to 3 disagree, 4 to 6 are unsure, and 7 to 9 agree. A statement that has enough ratings is *accepted* if at least the threshold's share of them agree, and *rejected* if that share disagree. Either verdict settles it. Otherwise it's still open, and the next round asks it again.
 
 A statement's *dropouts* are the people who rated it in an earlier round and gave it no rating in this one, whether they left, were removed, skipped it or abstained. A settled statement can have one of two flags, and stays settled with either.
-- It's "Flagged: dropouts" if restoring their last ratings would undo the verdict.
-- Otherwise it's "Flagged: reworded" if the verdict would be undone had those who last rated another wording been against it. They're counted as people, since ratings of different wordings are never pooled.
+- It's "Flagged: dropouts" if restoring their last ratings of this wording would undo the verdict.
+- A dropout whose last rating was of another wording has none to restore, since wordings are never pooled. It's "Flagged: reworded" if the verdict would only be undone by also counting all such people against it.
 
 ### Groups
 A panel can have two to six groups, such as clinicians and patients. Each is then judged by itself, with the study's threshold and fewest ratings, and with its own dropouts. A statement is only settled if they all reach the same verdict. Results show each group beside the whole panel, unless one of them gave too few ratings. Groups reveal more about who said what, so read "Limits" before you use them.
