@@ -39,8 +39,8 @@ pub fn id_of(staff: TestClient, name: Str) -> Text {
   copy (everyone.first_where(it => it.email == "{name}@example.com") else panic("not listed")).id
 }
 
-// Returns the newest code that has been mailed to them. Such a mail starts with the code, or with a
-// link that ends in it.
+// Returns the newest code that has been mailed to them. Such a mail starts with a link that ends
+// in it.
 pub fn mailed_code(name: Str, since: Checkpoint) -> Text {
   expect becomes_true(20s, () => not mailed_codes(name, since).is_empty())
   mailed_codes(name, since).last() else never
@@ -49,7 +49,7 @@ pub fn mailed_code(name: Str, since: Checkpoint) -> Text {
 fn mailed_codes(name: Str, since: Checkpoint) -> List<Text> {
   mails = since.outgoing_calls("MAIL {name}@example.com")
   first_lines = mails.map(mail => Text(last_as_reply([mail]).body.lines()[0]))
-  first_lines.filter(line => not line.has(' ')).map(line => Text(line.cut('#').1 else line))
+  first_lines.filter_map(line => line.cut_text("/reset#").1.map(code => Text(code)))
 }
 
 pub fn mail_counts(since: Checkpoint, names: [Str]) -> List<Int> {
